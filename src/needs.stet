@@ -21,6 +21,8 @@ pub type Needs { pub readonly places: List<Place> = [] }
   }
   claim every id, place in @places { place.inner_need == need_inside(@places, id) }
 
+pub fn Needs.new() -> Needs { Needs {} }
+
 pub fn Needs.of(self, id: PlaceId) -> Int {
   // A place needs the larger of its own report and the total of the places directly inside it.
   claim result == max(@places[id].reported, need_inside(@places, id))

@@ -1,0 +1,130 @@
+// What each place needs of one item in one period, set against what's on the way to it.
+import ./needs { Needs, PlaceId }
+
+pub data Supply {
+  lineage: List<PlaceId>,  // the places that contain this one, from the top, and then itself
+  direct: Int = 0,         // what's on the way for this very place
+}
+
+spec fn supply_within(supplies: [Supply], outer: Int) -> Int {
+  supplies.sum(supply => if supply.lineage.has(outer) { supply.direct } else { 0 })
+}
+
+pub type Tally {
+  pub readonly needs: Needs = Needs.new(),
+  pub readonly supplies: List<Supply> = [],
+  // What's on the way for each place and all the places inside it.
+  pub readonly totals: List<Int> = [],
+}
+  claim @supplies.size == @needs.places.size and @totals.size == @needs.places.size
+  claim every id, supply in @supplies {
+    match @needs.places[id].parent {
+      some(parent) => supply.lineage == @supplies[parent].lineage + [id]
+      none => supply.lineage == [id]
+    }
+  }
+  claim every id, supply in @supplies {
+    every outer in supply.lineage { outer <= id }
+  }
+  claim every supply in @supplies {
+    every j in 0..supply.lineage.size {
+      every i in 0..j { supply.lineage[i] < supply.lineage[j] }
+    }
+  }
+  claim every supply in @supplies { supply.direct >= 0 }
+  claim every id, total in @totals { total == supply_within(@supplies, id) }
+
+  // No place ever has more on the way than it needs.
+  claim every id, total in @totals { total <= @needs.places[id].need() }
+
+pub fn Tally.new() -> Tally { Tally {} }
+
+pub fn Tally.add_place(edit self, parent: PlaceId?) -> PlaceId {
+  id = @needs.add_place(parent)
+  var lineage: List<PlaceId> = if parent is some(outer) {
+    copy @supplies[outer].lineage
+  } else {
+    []
+  }
+
+  lineage.push(id)
+  @supplies.push(Supply { lineage })
+  @totals.push(0)
+  id
+}
+
+pub fn Tally.report(edit self, id: PlaceId, quantity: Int) {
+  claim @supplies == old @supplies
+
+  @needs.report(id, quantity)
+}
+
+pub fn Tally.is_within(self, id: PlaceId, outer: PlaceId) -> Bool {
+  @supplies[id].lineage.has(outer)
+}
+
+// How much the place needs that isn't on the way to it, or to a place inside it.
+pub fn Tally.uncovered(self, id: PlaceId) -> Int {
+  claim result == @needs.of(id) - supply_within(@supplies, id)
+
+  @needs.of(id) - @totals[id]
+}
+
+// The part of what's uncovered that no place inside this one has asked for. It's negative if the
+// place has been sent goods that the places inside it have since reported.
+pub fn Tally.own_gap(self, id: PlaceId) -> Int {
+  @needs.of(id) - @needs.places[id].inner_need - @supplies[id].direct
+}
+
+// Cuts a quantity to what can be added for a place without oversupplying it or any place around it.
+// Goods that come from `source`, a place around it, already count there and above.
+pub fn Tally.fit(self, id: PlaceId, quantity: Int, source: PlaceId? = none) -> Int {
+  claim result <= quantity
+  claim every outer in @supplies[id].lineage {
+    if outer > (source else -1) { result <= @uncovered(outer) }
+  }
+
+  // It cuts no more than it has to.
+  claim result == quantity or any outer in @supplies[id].lineage {
+    outer > (source else -1) and result == @uncovered(outer)
+  }
+
+  var fitting = quantity
+  for outer in @supplies[id].lineage {
+    if outer > (source else -1) { fitting = min(fitting, @uncovered(outer)) }
+  }
+
+  fitting
+}
+
+// Counts more as on the way for a place, or less if `change` is negative. Returns false, and
+// changes nothing, if that would oversupply a place.
+pub fn Tally.adjust(edit self, id: PlaceId, change: Int) -> Bool {
+  require @supplies[id].direct + change >= 0
+  claim result
+    == every outer in (old @supplies)[id].lineage { change <= (old self).uncovered(outer) }
+  claim @needs == old @needs
+  claim @supplies
+    == if result {
+      (old @supplies).with_item_at(id, Supply {
+        ..(old @supplies)[id],
+        direct: (old @supplies)[id].direct + change,
+      })
+    } else {
+      old @supplies
+    }
+
+  if @fit(id, change) < change { return false }
+  lineage = @supplies[id].lineage
+  for at, outer in lineage {
+    invariant @totals.size == old @totals.size
+    invariant every other, total in @totals {
+      total == (old @totals)[other] + if lineage[..at].has(other) { change } else { 0 }
+    }
+
+    @totals[outer] += change
+  }
+
+  @supplies[id].direct += change
+  true
+}

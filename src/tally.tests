@@ -1,0 +1,33 @@
+const district = 0
+const east = 1
+const west = 2
+
+fn two_villages() -> Tally {
+  var tally = Tally {}
+  _ = tally.add_place(none)
+  for _ in 0..2 { _ = tally.add_place(district) }
+  tally
+}
+
+test "what's on the way to a village counts toward its district, but not its neighbor" {
+  var tally = two_villages()
+  tally.report(district, 100)
+  tally.report(east, 30)
+  tally.report(west, 20)
+  expect tally.adjust(east, 30)
+  expect tally.uncovered(district) == 70 and tally.uncovered(west) == 20
+  expect tally.own_gap(district) == 50
+}
+
+test "what's on the way to a district leaves less to order for its villages" {
+  var tally = two_villages()
+  tally.report(district, 100)
+  expect tally.adjust(district, 100)
+  tally.report(east, 80)
+  tally.report(west, 70)
+  expect tally.fit(east, 80) == 50 and tally.fit(east, 80, source: district) == 80
+  expect not tally.adjust(east, 51) and tally.adjust(east, 50)
+
+  expect tally.adjust(district, -100)
+  expect tally.fit(west, 70) == 70
+}
