@@ -1,0 +1,154 @@
+// The queue of unmet needs for one item in one period. A place is named by its path from the top of
+// the tree, as in "delta/ashford".
+import ./needs { PlaceId }
+import ./tally { Tally }
+
+pub table Urgency | level: Int {
+  critical        | 3
+  urgent          | 2
+  routine         | 1
+}
+
+// A request's position in the queue. `arrival` counts the requests that came before it.
+pub data Rank { urgency: Urgency, arrival: Int }
+
+// Lower keys go first.
+pub fn Rank.key(self) -> (Int, Int) { (-@urgency.level, @arrival) }
+
+// All of a place's reports that have the same urgency, merged. Keeping urgencies apart stops a
+// small critical report from carrying a large routine one to the front of the queue.
+data Demand { place: PlaceId, rank: Rank, quantity: Int }
+
+// What a warehouse should be asked for next.
+pub data Shortfall { place: Text, quantity: Int, rank: Rank }
+
+// What warehouses have accepted for a place. Unlike the Tally, this leaves out unanswered orders,
+// so it never falls.
+pub data Cover {
+  accepted: Int = 0,  // for the place and all the places inside it
+}
+
+pub type Backlog {
+  tally: Tally = Tally.new(),
+  ids: Map<Text, PlaceId> = Map(),
+  names: List<Text> = [],
+  covers: List<Cover> = [],
+  // The demands that accepted orders don't yet meet.
+  demands: List<Demand> = [],
+}
+  claim every later in 0..@demands.size {
+    every earlier in 0..later {
+      @demands[earlier].rank.urgency.level >= @demands[later].rank.urgency.level
+    }
+  }
+
+pub fn Backlog.new() -> Backlog { Backlog {} }
+
+// Returns the place's id, after adding it and the places around it if they're new.
+fn Backlog.intern(edit self, place: Str) -> PlaceId {
+  var id: PlaceId? = none
+  for end in 1..=place.size {
+    if end < place.size and place[end] != '/' { continue }
+    name = place[..end]
+    if not @ids.has(name) {
+      @ids[name] = @tally.add_place(id)
+      @names.push(name)
+      @covers.push(Cover {})
+    }
+
+    id = @ids[name]
+  }
+
+  id else panic("a place's name is never empty")
+}
+
+// Merges a report into the queue. Reports have to be added in the order that they arrived.
+pub fn Backlog.report(edit self, place: Str, quantity: Int, rank: Rank) {
+  id = @intern(place)
+  @tally.report(id, quantity)
+  if @covers[id].accepted >= quantity { return }
+
+  if @demands.find_where(it => it.place == id and it.rank.urgency == rank.urgency) is some(at) {
+    @demands[at].quantity = max(@demands[at].quantity, quantity)
+  } else {
+    at = @demands.find_where(it => it.rank.urgency.level < rank.urgency.level) else @demands.size
+    @demands.insert(at, Demand { place: id, rank, quantity })
+  }
+}
+
+pub fn Backlog.cover(self, place: Str) -> Cover {
+  if @ids.get(place) is some(id) { @covers[id] } else { Cover {} }
+}
+
+// How much of a demand isn't on the way.
+fn Backlog.lack(self, demand: Demand) -> Int { demand.quantity - @tally.totals[demand.place] }
+
+// How much could be ordered for the demand's own place right now.
+fn Backlog.orderable(self, demand: Demand, excluded: Set<Text>) -> Int {
+  wanted = min(@lack(demand), @tally.own_gap(demand.place))
+  if wanted <= 0 or excluded.has(@names[demand.place]) { return 0 }
+  @tally.fit(demand.place, wanted)
+}
+
+// Returns the most urgent need that's still uncovered, apart from those of the excluded places.
+pub fn Backlog.next(self, excluded: Set<Text>) -> Shortfall? {
+  // No need that could be ordered is passed over, except for one that's at least as urgent.
+  claim every demand in @demands {
+    if @orderable(demand, excluded) > 0 {
+      result is some(chosen) and chosen.rank.urgency.level >= demand.rank.urgency.level
+    }
+  }
+
+  claim if result is some(chosen) { chosen.quantity > 0 and not excluded.has(chosen.place) }
+
+  for demand in @demands {
+    quantity = @orderable(demand, excluded)
+    if quantity > 0 {
+      return Shortfall { place: @names[demand.place], quantity, rank: demand.rank }
+    }
+
+    if @next_inside(demand, excluded) is some(shortfall) { return shortfall }
+  }
+
+  none
+}
+
+// The part of a district's demand that its villages have also reported is ordered for those
+// villages, but with the district's rank.
+fn Backlog.next_inside(self, outer: Demand, excluded: Set<Text>) -> Shortfall? {
+  claim if result is some(chosen) {
+    chosen.rank == outer.rank and chosen.quantity > 0 and not excluded.has(chosen.place)
+  }
+
+  if @tally.needs.places[outer.place].inner_need == 0 { return none }
+  room = @tally.fit(outer.place, @lack(outer))
+  if room <= 0 { return none }
+
+  for inner in @demands {
+    if not @tally.is_within(inner.place, outer.place) { continue }
+    quantity = min(room, @orderable(inner, excluded))
+    if quantity > 0 {
+      return Shortfall { place: @names[inner.place], quantity, rank: outer.rank }
+    }
+  }
+
+  none
+}
+
+// Counts an order as on the way. Returns false, and changes nothing, if it isn't needed.
+pub fn Backlog.order(edit self, place: Str, quantity: Int) -> Bool {
+  require quantity > 0
+
+  id = @ids.get(place) else return false
+  @tally.adjust(id, quantity)
+}
+
+// Records the answer to an order. What wasn't accepted is uncovered again, at its old rank.
+pub fn Backlog.settle(edit self, place: Str, ordered: Int, accepted: Int) {
+  require 0 <= accepted <= ordered
+
+  id = @ids[place]
+  if not @tally.adjust(id, accepted - ordered) { panic("sending less never oversupplies a place") }
+  for outer in @tally.supplies[id].lineage { @covers[outer].accepted += accepted }
+  @demands.retain(demand => @covers[demand.place].accepted < demand.quantity)
+}
