@@ -22,10 +22,11 @@ data Demand { place: PlaceId, rank: Rank, quantity: Int }
 // What a warehouse should be asked for next.
 pub data Shortfall { place: Text, quantity: Int, rank: Rank }
 
-// What warehouses have accepted for a place. Unlike the Tally, this leaves out unanswered orders,
-// so it never falls.
+// What warehouses have accepted for a place. Unlike the Tally, this leaves out unanswered orders.
 pub data Cover {
-  accepted: Int = 0,  // for the place and all the places inside it
+  accepted: Int = 0,    // for the place and all the places inside it, which never falls
+  from_above: Int = 0,  // the part of that which was shipped to a place around this one
+  direct: Int = 0,      // the part that's for this very place
 }
 
 pub type Backlog {
@@ -62,7 +63,8 @@ fn Backlog.intern(edit self, place: Str) -> PlaceId {
   id else panic("a place's name is never empty")
 }
 
-// Merges a report into the queue. Reports have to be added in the order that they arrived.
+// Merges a report into the queue. Reports have to be added in the order that they arrived, and each
+// batch of them followed by `share_out`.
 pub fn Backlog.report(edit self, place: Str, quantity: Int, rank: Rank) {
   id = @intern(place)
   @tally.report(id, quantity)
@@ -83,9 +85,12 @@ pub fn Backlog.cover(self, place: Str) -> Cover {
 // How much of a demand isn't on the way.
 fn Backlog.lack(self, demand: Demand) -> Int { demand.quantity - @tally.totals[demand.place] }
 
+// The part of that which is for the demand's own place, and not for a place inside it.
+fn Backlog.wanted(self, demand: Demand) -> Int { min(@lack(demand), @tally.own_gap(demand.place)) }
+
 // How much could be ordered for the demand's own place right now.
 fn Backlog.orderable(self, demand: Demand, excluded: Set<Text>) -> Int {
-  wanted = min(@lack(demand), @tally.own_gap(demand.place))
+  wanted = @wanted(demand)
   if wanted <= 0 or excluded.has(@names[demand.place]) { return 0 }
   @tally.fit(demand.place, wanted)
 }
@@ -150,5 +155,41 @@ pub fn Backlog.settle(edit self, place: Str, ordered: Int, accepted: Int) {
   id = @ids[place]
   if not @tally.adjust(id, accepted - ordered) { panic("sending less never oversupplies a place") }
   for outer in @tally.supplies[id].lineage { @covers[outer].accepted += accepted }
+  @covers[id].direct += accepted
+  @share_out()
+}
+
+// Goods that were accepted for a district may be what its villages have since reported. This sets
+// those aside for the villages, most urgent first, so that they aren't ordered again. It's never
+// undone, because the villages' teams are told. Demands that are now met leave the queue.
+pub fn Backlog.share_out(edit self) {
+  for at in 0..@demands.size {
+    demand = @demands[at]
+    var above = @tally.needs.places[demand.place].parent
+    while above is some(source) {
+      @hand_down(source, demand)
+      above = @tally.needs.places[source].parent
+    }
+  }
+
   @demands.retain(demand => @covers[demand.place].accepted < demand.quantity)
+}
+
+fn Backlog.hand_down(edit self, source: PlaceId, demand: Demand) {
+  spare = min(@covers[source].direct, -@tally.own_gap(source))
+  if spare <= 0 { return }
+  quantity = @tally.fit(demand.place, min(spare, @wanted(demand)), source)
+  if quantity <= 0 { return }
+
+  if not (@tally.adjust(source, -quantity) and @tally.adjust(demand.place, quantity)) {
+    panic("`fit` leaves room for what's handed down")
+  }
+
+  @covers[source].direct -= quantity
+  @covers[demand.place].direct += quantity
+  for outer in @tally.supplies[demand.place].lineage {
+    if outer <= source { continue }
+    @covers[outer].accepted += quantity
+    @covers[outer].from_above += quantity
+  }
 }

@@ -65,3 +65,124 @@ test "an excluded place is passed over" {
   backlog = backlog_of([("d/a", 50, :critical), ("d/b", 20, :routine)])
   expect backlog.next(Set.of(["d/a"]))?.place == "d/b"
 }
+
+test "a district's shipment is shared among its villages, and only the rest is ordered" {
+  var backlog = backlog_of([("d", 100, :routine)])
+  expect backlog.order("d", 100)
+  backlog.settle("d", 100, 100)
+  backlog.report("d/a", 80, Rank { urgency: :routine, arrival: 1 })
+  backlog.report("d/b", 70, Rank { urgency: :critical, arrival: 2 })
+  backlog.share_out()
+  expect backlog.cover("d/b") == Cover { accepted: 70, from_above: 70, direct: 70 }
+  expect backlog.cover("d/a") == Cover { accepted: 30, from_above: 30, direct: 30 }
+  expect backlog.cover("d") == Cover { accepted: 100 }
+  expect backlog.order_all() == "d/a 50 routine"
+}
+
+test "a district keeps the part that only it reported" {
+  var backlog = backlog_of([("d/a", 30, :critical), ("d", 100, :routine)])
+  expect backlog.order_all() == "d/a 30 critical, d 70 routine"
+  backlog.settle("d", 70, 70)
+  backlog.settle("d/a", 30, 0)
+  expect backlog.order_all() == "d/a 30 critical"
+}
+
+// ## A plain model, written from the spec's words
+
+table Spot | path: Str | parent: Str {
+  province | "p"       | ""
+  district | "p/d"     | "p"
+  east     | "p/d/a"   | "p/d"
+  west     | "p/d/b"   | "p/d"
+  town     | "p/dd"    | "p"
+  island   | "q"       | ""
+}
+
+type Small = Int where 1 <= it <= 40
+type Step = report(Spot, Small, Urgency) | order | answer(which: u8, accepted: u8)
+
+type Model {
+  reports: List<(Spot, Int, Urgency)> = [],
+  unanswered: List<Shortfall> = [],
+  accepted: List<Shortfall> = [],
+}
+
+fn Model.need(self, spot: Spot) -> Int {
+  var own = 0, villages = 0
+  for (reported, quantity, _) in @reports {
+    if reported == spot { own = max(own, quantity) }
+  }
+
+  for inner in Spot.all {
+    if inner.parent == spot.path { villages += @need(inner) }
+  }
+
+  max(own, villages)
+}
+
+fn is_inside(place: Str, spot: Spot) -> Bool { "{place}/".starts_with("{spot.path}/") }
+
+fn total_inside(orders: [Shortfall], spot: Spot) -> Int {
+  orders.sum(order => if is_inside(order.place, spot) { order.quantity } else { 0 })
+}
+
+// A report may only be passed over if it's covered, or a place around it has all that it needs.
+fn Model.expect_none_passed_over(self, backlog: Backlog, chosen: Shortfall?) {
+  for (spot, quantity, urgency) in @reports {
+    if chosen is some(order) and order.rank.urgency.level >= urgency.level { continue }
+    coming = Spot.all.map(it => backlog.cover(it.path).accepted + total_inside(@unanswered, it))
+    expect coming[Int(spot)] >= quantity
+      or Spot.all.any(it => is_inside(spot.path, it) and coming[Int(it)] == @need(it))
+  }
+}
+
+fn Model.step(edit self, edit backlog: Backlog, step: Step) {
+  match step {
+    :report(spot, quantity, urgency) => {
+      backlog.report(spot.path, quantity, Rank { urgency, arrival: @reports.size })
+      backlog.share_out()
+      @reports.push((spot, quantity, urgency))
+    }
+    :order => {
+      next = backlog.next(Set())
+      @expect_none_passed_over(backlog, next)
+      order = next else return
+      expect backlog.order(order.place, order.quantity)
+      @unanswered.push(order)
+    }
+    :answer(which, offered) => {
+      if @unanswered.is_empty() { return }
+      order = @unanswered.remove(Int(which) % @unanswered.size)
+      quantity = min(Int(offered), order.quantity)
+      backlog.settle(order.place, order.quantity, quantity)
+      @accepted.push(Shortfall { ..order, quantity })
+    }
+  }
+}
+
+test "nothing is ordered twice or promised twice, and in the end every need is met" (
+  steps: List<Step>,
+) {
+  var backlog = Backlog.new(), model = Model {}
+  for step in steps {
+    before = Spot.all.map(spot => backlog.cover(spot.path).accepted)
+    model.step(edit backlog, step)
+    for spot in Spot.all {
+      cover = backlog.cover(spot.path)
+      inner =
+        Spot.all.sum(it => if it.parent == spot.path { backlog.cover(it.path).accepted } else { 0 })
+      expect cover.accepted + total_inside(model.unanswered, spot) <= model.need(spot)
+      expect cover.accepted == total_inside(model.accepted, spot) + cover.from_above
+      expect cover.accepted >= before[Int(spot)] and cover.accepted >= inner
+      expect spot.parent != "" or cover.from_above == 0
+    }
+  }
+
+  while backlog.next(Set()) is not none or not model.unanswered.is_empty() {
+    model.step(edit backlog, :order)
+    model.step(edit backlog, :answer(0, 255))
+  }
+
+  for spot in Spot.all { expect backlog.cover(spot.path).accepted == model.need(spot) }
+  expect backlog.demands.is_empty()
+}
