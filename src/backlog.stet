@@ -1,6 +1,7 @@
 // The queue of unmet needs for one item in one period. A place is named by its path from the top of
 // the tree, as in "delta/ashford".
 import ./needs { PlaceId }
+import ./plan
 import ./tally { Tally }
 
 pub table Urgency | level: Int {
@@ -48,9 +49,7 @@ pub fn Backlog.new() -> Backlog { Backlog {} }
 // Returns the place's id, after adding it and the places around it if they're new.
 fn Backlog.intern(edit self, place: Str) -> PlaceId {
   var id: PlaceId? = none
-  for end in 1..=place.size {
-    if end < place.size and place[end] != '/' { continue }
-    name = place[..end]
+  for name in plan.lineage(place) {
     if not @ids.has(name) {
       @ids[name] = @tally.add_place(id)
       @names.push(name)
@@ -60,7 +59,7 @@ fn Backlog.intern(edit self, place: Str) -> PlaceId {
     id = @ids[name]
   }
 
-  id else panic("a place's name is never empty")
+  id else panic("a lineage is never empty")
 }
 
 // Merges a report into the queue. Reports have to be added in the order that they arrived, and each

@@ -1,0 +1,64 @@
+// The names that a request may use: the operation's places, items, kits and periods.
+
+// This is far above any real need, and keeps the totals of millions of places within an Int.
+pub const max_quantity = 1_000_000_000_000
+
+pub type Quantity = Int where 0 <= it <= max_quantity
+
+// A quantity for each item, or for each kit.
+pub type Quantities = Map<Text, Quantity>
+
+pub type Plan {
+  pub readonly places: Set<Text>,
+  pub readonly items: Set<Text>,
+  pub readonly kits: Map<Text, Quantities>,
+  pub readonly period_ends: Map<Text, Moment>,
+}
+
+pub data InvalidPlan { reason: Text }
+
+// Each path, such as "delta/ashford", also declares the places around it.
+pub fn Plan.new(
+  paths: [Text],
+  items: [Text],
+  kits: Map<Text, Quantities>,
+  period_ends: Map<Text, Moment>,
+) -> Plan {
+  var places = Set<Text>()
+  for path in paths {
+    if path.split('/').any(name => name.is_empty() or name != name.trim()) {
+      fail InvalidPlan {
+        reason: "the place '{path}' has a part that's empty, or padded with spaces",
+      }
+    }
+
+    for place in lineage(path) { places.add(place) }
+  }
+
+  for kit, contents in kits {
+    if contents.values().sum() == 0 { fail InvalidPlan { reason: "the kit '{kit}' is empty" } }
+    for item, _ in contents {
+      if not items.has(item) {
+        fail InvalidPlan { reason: "the kit '{kit}' has an unknown item, '{item}'" }
+      }
+    }
+  }
+
+  Plan { places, items: Set.of(items), kits, period_ends }
+}
+
+// Returns the places that contain this one, from the top, and then the place itself.
+pub fn lineage(path: Str) -> List<Str> {
+  var places = List<Str>()
+  for at, byte in path.bytes {
+    if byte == '/' { places.push(path[..at]) }
+  }
+
+  places.push(path)
+  places
+}
+
+// A period that has been taken out of the plan has ended.
+pub fn Plan.is_open(self, period: Str, now: Moment) -> Bool {
+  @period_ends.get(period) is some(end) and now < end
+}

@@ -1,0 +1,84 @@
+// Reads a team's request, checks it against the plan, and converts its kits into items.
+import json { Json }
+import ./backlog { Urgency }
+import ./plan { Plan, Quantities, Quantity }
+
+pub type Name = Text where not it.is_blank(), "can't be blank"
+
+// A request as its team sent it. `id` only has to be unique within the team.
+pub data Request {
+  team: Name,
+  id: Name,
+  place: Text,
+  period: Text,
+  urgency: Urgency,
+  items: Quantities = Map(),
+  kits: Quantities = Map(),
+}
+
+pub Request is Json
+
+// A request that has been checked. `items` includes the contents of its kits.
+pub data Report { request: Request, items: Quantities }
+
+// The team and the id are none if they couldn't be read.
+pub data Refusal { team: Text?, id: Text?, reason: Text }
+
+pub fn Request.refusal(self, reason: Str) -> Refusal { Refusal { team: @team, id: @id, reason } }
+
+// An unknown field is refused, since it may be a misspelling that would lose part of the need.
+pub fn parse(line: [u8]) -> Request {
+  json.decode_strict<Request>(line) catch problem {
+    sender = json.try_decode<Sender>(line.utf8_lossy()) else Sender {}
+    fail Refusal { team: text_of(sender.team), id: text_of(sender.id), reason: describe(problem) }
+  }
+}
+
+fn describe(problem: json.Error) -> Text {
+  reason = "{problem.reason}"
+
+  // The message for an unknown field names it already, after a line number that's always 1.
+  if reason.strip_prefix("line 1: ") is some(rest) { return rest }
+  if problem.path.is_empty() { "the request {reason}" } else { "{problem.path} {reason}" }
+}
+
+// As much as can be read of who sent a malformed request, so that they hear of its refusal.
+data Sender is Json { team: json.RawJson? = none, id: json.RawJson? = none }
+
+fn text_of(field: json.RawJson?) -> Text? {
+  (try field).decode<Text?>() catch _ { none }
+}
+
+pub fn check(request: Request, plan: Plan, now: Moment) -> Report {
+  Request { place, period, .. } = request
+  if not plan.places.has(place) { fail request.refusal("unknown place '{place}'") }
+  if not plan.period_ends.has(period) { fail request.refusal("unknown period '{period}'") }
+  if not plan.is_open(period, now) { fail request.refusal("the period '{period}' has ended") }
+
+  items = unpack(request, plan)
+  if items.is_empty() { fail request.refusal("it asks for nothing") }
+  Report { request, items }
+}
+
+// The parts of one request are added together, since they're one team's count of one need.
+fn unpack(request: Request, plan: Plan) -> Quantities {
+  var totals = Quantities()
+  for item, quantity in request.items {
+    if not plan.items.has(item) { fail request.refusal("unknown item '{item}'") }
+    add(edit totals, item, quantity, request)
+  }
+
+  for kit, count in request.kits {
+    contents = plan.kits.get(kit) else fail request.refusal("unknown kit '{kit}'")
+    for item, per_kit in contents { add(edit totals, item, i128(per_kit) * count, request) }
+  }
+
+  totals
+}
+
+fn add(edit totals: Quantities, item: Str, quantity: i128, request: Request) {
+  if quantity == 0 { return }
+  edit total = totals.get_or_insert(item, 0)
+  total = Quantity.of(total + quantity)
+    else fail request.refusal("it asks for more than {plan.max_quantity} of '{item}'")
+}

@@ -1,0 +1,49 @@
+import ./samples { blankets, line, sample_plan, start }
+
+fn outcome(text: Str) -> Text {
+  report = check(parse(text), sample_plan(), start) catch refusal {
+    return "{refusal.team else "nobody"}: {refusal.reason}"
+  }
+
+  report.items.map((item, quantity) => "{quantity} {item}").join(", ")
+}
+
+fn asking(supplies: Str) -> Text { outcome(line("red", "delta", supplies)) }
+
+test "kits become items, which are added to the request's loose items" {
+  expect asking(`"kits":{"family":10},"items":{"blanket":5}`) == "25 blanket, 200 water"
+  expect asking(`"kits":{"family":0},"items":{"blanket":5,"water":0}`) == "5 blanket"
+}
+
+test "a name that isn't in the plan is refused" {
+  expect asking(`"items":{"tent":1}`) == "red: unknown item 'tent'"
+  expect asking(`"kits":{"blanket":1}`) == "red: unknown kit 'blanket'"
+  expect outcome(line("red", "ashford", blankets(1))) == "red: unknown place 'ashford'"
+  expect outcome(line("red", "delta", blankets(1), period: "w9")) == "red: unknown period 'w9'"
+}
+
+test "a request that's empty, late or huge is refused" {
+  expect asking(blankets(0)) == "red: it asks for nothing"
+  expect outcome(line("red", "delta", blankets(1), period: "w0"))
+    == "red: the period 'w0' has ended"
+  expect asking(blankets(1_000_000_000_000)) == "1000000000000 blanket"
+  expect asking(`"kits":{"family":1000000000000}`)
+    == "red: it asks for more than 1000000000000 of 'blanket'"
+}
+
+test "a malformed request is refused, to its team if that can be read" {
+  expect asking(blankets(-1)) == "red: items.blanket must be 0 to 1000000000000"
+  expect asking(`"kit":{"family":1}`) == "red: kit isn't allowed here. Did you mean kits?"
+  expect asking(`"items":{"water":1,"water":2}`) == "red: items.water appears twice"
+  expect outcome(`{"team":"red","id":7}`).starts_with("red: id ")
+  expect outcome(each("blankets!", "[]", `{"team":7}`)).starts_with("nobody: ")
+}
+
+test "a damaged request never crashes the reader" (position: u16, byte: u8) {
+  var bytes = copy line("red", "delta", `"kits":{"family":10}`).bytes
+  bytes[Int(position) % bytes.size] = byte
+  _ = check(parse(bytes), sample_plan(), start) catch refusal {
+    expect not refusal.reason.is_empty()
+    return
+  }
+}

@@ -1,0 +1,39 @@
+// A small operation, for the tests of several modules.
+import ./plan { Plan, Quantities }
+
+pub const start = Moment.epoch()
+
+pub fn sample_plan() -> Plan {
+  family: Quantities = Map.of_pairs([("blanket", 2), ("water", 20)])
+  Plan.new(
+    ["delta/ashford", "delta/brook"],
+    ["blanket", "water"],
+    Map.of_pairs([("family", family)]),
+    Map.of_pairs([("w0", start), ("w1", start + 1h), ("w2", start + 2h)]),
+  ) catch e {
+    panic("the sample plan is valid: {e.reason}")
+  }
+}
+
+// A request with the id "1". `supplies` is its last fields, in JSON.
+pub fn line(
+  team: Str,
+  place: Str,
+  supplies: Str,
+  urgency: Str = "routine",
+  period: Str = "w1",
+) -> Text {
+  `{"team":"`
+    + team
+    + `","id":"1","place":"`
+    + place
+    + `","period":"`
+    + period
+    + `","urgency":"`
+    + urgency
+    + `",`
+    + supplies
+    + "}"
+}
+
+pub fn blankets(count: Int) -> Text { "\"items\":\{\"blanket\":{count}\}" }
