@@ -1,0 +1,57 @@
+import ./requests
+import ./samples { blankets, line, sample_plan, start }
+
+fn received(text: Str) -> Event {
+  :received(requests.check(requests.parse(text), sample_plan(), start))
+}
+
+fn ordered(id: Str, quantity: Int) -> Event {
+  subject = Subject { item: "blanket", period: "w1" }
+  :ordered(Order { id, warehouse: "north", subject, place: "delta", quantity, urgency: :routine })
+}
+
+fn ledger_after(events: [Event]) -> Ledger {
+  var ledger = Ledger.new()
+  for event in events { ledger.apply(event) }
+  ledger
+}
+
+fn Ledger.uncovered(self) -> List<Text> {
+  @backlogs.filter_map((subject, backlog) => {
+    "{(try backlog.next(Set())).quantity} {subject.item} {subject.period}"
+  })
+}
+
+test "reports count once they're merged, and each item and period is separate" {
+  var ledger = ledger_after([
+    received(line("red", "delta", blankets(15))),
+    received(line("blue", "delta", `"kits":{"family":10}`)),
+    received(line("green", "delta", blankets(7), period: "w2")),
+  ])
+  expect ledger.is_holding() and ledger.uncovered().is_empty()
+
+  ledger.apply(:merged)
+  expect not ledger.is_holding()
+  expect ledger.uncovered() == ["20 blanket w1", "200 water w1", "7 blanket w2"]
+}
+
+test "an order counts as on the way until it's answered" {
+  var ledger =
+    ledger_after([received(line("red", "delta", blankets(15))), :merged, ordered("a", 15)])
+  expect ledger.uncovered().is_empty()
+  ledger.apply(:answered("a", 5))
+  expect ledger.uncovered() == ["10 blanket w1"] and ledger.unanswered.is_empty()
+}
+
+test "an event that conflicts with the earlier ones changes nothing" {
+  report = received(line("red", "delta", blankets(15)))
+  var ledger = ledger_after([report, :merged, ordered("a", 10)])
+  before = copy ledger
+  expect ledger.apply(report) fails Conflict.repeated_report
+  expect ledger.apply(
+    each(ordered("b", 6), ordered("b", 0), ordered("a", 1))
+  ) fails Conflict.unneeded_order
+  expect ledger.apply(:answered("b", 1)) fails Conflict.no_such_order
+  expect ledger.apply(:answered("a", each(-1, 11))) fails Conflict.wrong_quantity
+  expect ledger == before
+}
