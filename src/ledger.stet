@@ -14,15 +14,22 @@ pub data Order {
   urgency: Urgency,
 }
 
+pub type Status = waiting | partial | covered | expired
+
+// Enough of a notice to tell whether a later one has news. `accepted` adds up all of its items.
+pub data Progress { status: Status, accepted: Int }
+
 pub type Event =
   | received(Report)
   | merged  // all the reports that were being held
   | ordered(Order)
   | answered(order_id: Text, accepted: Int)
+  | told(arrival: Size, progress: Progress)
 
 // An event that can't follow the ones before it. The ledger is left as it was.
 pub table Conflict | message: LogLine {
   repeated_report  | "that request was already received"
+  no_such_report   | "that request was never received"
   unneeded_order   | "that order isn't needed"
   no_such_order    | "no order with that id is waiting for an answer"
   wrong_quantity   | "a warehouse can only accept from 0 to the quantity that was ordered"
@@ -36,6 +43,8 @@ pub type Ledger {
   pub readonly backlogs: Map<Subject, Backlog> = Map(),
   // The orders that haven't been answered, by id. They count as on the way.
   pub readonly unanswered: Map<Text, Order> = Map(),
+  // What each report's team last heard.
+  pub readonly told: List<Progress?> = [],
 }
 
 pub fn Ledger.new() -> Ledger { Ledger {} }
@@ -62,6 +71,10 @@ pub fn Ledger.apply(edit self, event: Event) {
     :merged => @merge()
     :ordered(order) => @place(order)
     :answered(order_id, accepted) => @settle(order_id, accepted)
+    :told(arrival, progress) => {
+      if arrival >= @told.size { fail Conflict.no_such_report }
+      @told[arrival] = progress
+    }
   }
 }
 
@@ -69,6 +82,7 @@ fn Ledger.receive(edit self, report: Report) {
   if @find(report.request.team, report.request.id) is not none { fail Conflict.repeated_report }
   @arrivals[(report.request.team, report.request.id)] = @reports.size
   @reports.push(report)
+  @told.push(none)
 }
 
 fn Ledger.merge(edit self) {

@@ -1,20 +1,4 @@
-import ./requests
-import ./samples { blankets, line, sample_plan, start }
-
-fn received(text: Str) -> Event {
-  :received(requests.check(requests.parse(text), sample_plan(), start))
-}
-
-fn ordered(id: Str, quantity: Int) -> Event {
-  subject = Subject { item: "blanket", period: "w1" }
-  :ordered(Order { id, warehouse: "north", subject, place: "delta", quantity, urgency: :routine })
-}
-
-fn ledger_after(events: [Event]) -> Ledger {
-  var ledger = Ledger.new()
-  for event in events { ledger.apply(event) }
-  ledger
-}
+import ./samples { blankets, ledger_after, line, ordered, received }
 
 fn Ledger.uncovered(self) -> List<Text> {
   @backlogs.filter_map((subject, backlog) => {

@@ -1,5 +1,7 @@
 // A small operation, for the tests of several modules.
+import ./ledger { Event, Ledger, Order, Subject }
 import ./plan { Plan, Quantities }
+import ./requests
 
 pub const start = Moment.epoch()
 
@@ -37,3 +39,18 @@ pub fn line(
 }
 
 pub fn blankets(count: Int) -> Text { "\"items\":\{\"blanket\":{count}\}" }
+
+pub fn received(text: Str) -> Event {
+  :received(requests.check(requests.parse(text), sample_plan(), start))
+}
+
+pub fn ordered(id: Str, quantity: Int) -> Event {
+  subject = Subject { item: "blanket", period: "w1" }
+  :ordered(Order { id, warehouse: "north", subject, place: "delta", quantity, urgency: :routine })
+}
+
+pub fn ledger_after(events: [Event]) -> Ledger {
+  var ledger = Ledger.new()
+  for event in events { ledger.apply(event) }
+  ledger
+}

@@ -1,0 +1,75 @@
+// What the teams are told about their requests.
+import json { Json }
+import ./backlog { Cover }
+import ./ledger { Event, Ledger, Progress, Status, Subject }
+import ./plan { Plan }
+import ./requests { Refusal }
+
+// `from_above` is the part of `accepted` that's in shipments to a place around the team's own.
+pub data Share { requested: Int, accepted: Int, from_above: Int }
+
+pub data Notice { team: Text, id: Text, status: Status, items: Map<Text, Share> }
+pub Notice is Json
+
+data Refused is Json { team: Text?, id: Text?, status: Text, line: Int, reason: Text }
+
+// Lines to print, and the events to record once they've been printed.
+pub data Bulletin { text: Text = "", events: List<Event> = [] }
+
+fn share_of(requested: Int, cover: Cover) -> Share {
+  // A team is promised only what was accepted, and hears of all of it, up to what it asked for.
+  claim result.accepted == min(requested, cover.accepted) and result.requested == requested
+
+  accepted = min(requested, cover.accepted)
+  shipped_there = min(accepted, cover.accepted - cover.from_above)
+  Share { requested, accepted, from_above: accepted - shipped_there }
+}
+
+fn status_of(items: Map<Text, Share>, is_open: Bool) -> Status {
+  // A request is called covered exactly when all of every item has been accepted.
+  claim (result is :covered) == every _, share in items { share.accepted >= share.requested }
+
+  if items.all((_, share) => share.accepted >= share.requested) { return :covered }
+  if not is_open { return :expired }
+  if items.any((_, share) => share.accepted > 0) { :partial } else { :waiting }
+}
+
+fn notice_for(ledger: Ledger, arrival: Size, plan: Plan, now: Moment) -> Notice {
+  report = ledger.reports[arrival]
+  request = report.request
+  var items = Map<Text, Share>()
+  for item, requested in report.items {
+    cover = ledger.cover(Subject { item, period: request.period }, request.place)
+    items[item] = share_of(requested, cover)
+  }
+
+  status = status_of(items, plan.is_open(request.period, now))
+  Notice { team: request.team, id: request.id, status, items }
+}
+
+// Has a notice for each request with news that its team hasn't heard, and for those in `repeats`.
+pub fn news(ledger: Ledger, repeats: Set<Size>, plan: Plan, now: Moment) -> Bulletin {
+  var bulletin = Bulletin {}
+  for arrival, told in ledger.told {
+    if told?.status == :covered and not repeats.has(arrival) { continue }
+    notice = notice_for(ledger, arrival, plan, now)
+    accepted = notice.items.values().sum(share => share.accepted)
+    progress = Progress { status: notice.status, accepted }
+    if told == progress and not repeats.has(arrival) { continue }
+
+    bulletin.text.add("{json.encode(notice)}\n")
+    bulletin.events.push(:told(arrival, progress))
+  }
+
+  bulletin
+}
+
+// Whether every team has heard that its request is covered or has expired.
+pub fn are_all_final(ledger: Ledger) -> Bool {
+  ledger.told.all(told => told?.status is some(:covered | :expired))
+}
+
+pub fn refusal_line(refusal: Refusal, line: Int) -> Text {
+  Refusal { team, id, reason } = refusal
+  "{json.encode(Refused { team, id, status: "refused", line, reason })}\n"
+}
