@@ -1,0 +1,156 @@
+// Decides which warehouse to call with which order, and when. Each has one order at a time.
+import ./backlog { Shortfall }
+import ./ledger { Event, Ledger, Order, Subject }
+import ./plan { Plan }
+
+// How long after a warehouse last declined an order it's offered such orders again.
+const declined_rest = 10m
+
+// Periods end by the calendar. Pauses go by `uptime`, so that setting the clock can't stretch them.
+pub data Now { calendar: Moment, uptime: Duration }
+
+// What came of one call to a warehouse.
+pub type Outcome =
+  | accepted(Int)  // from 0 to the quantity that was ordered
+  | declined       // it won't supply that item to that place
+  | not_taken      // this call had no effect, as when the warehouse is busy or can't be reached
+  | unknown        // this call may have had an effect, or may yet have one
+
+// An order that has no answer yet. It's in doubt once a call's outcome has been unknown.
+data Open { order: Order, is_in_doubt: Bool, is_being_sent: Bool }
+
+type Warehouse {
+  open: Open? = none,
+  rests_until: Duration = 0s,
+  short_until: Map<Text, Duration> = Map(),  // for each item that it last ran short of
+  declined: Map<Text, Set<Text>> = Map(),    // for each item, the places that it won't supply
+  declined_until: Duration = 0s,
+}
+
+pub type Dispatcher {
+  warehouses: Map<Text, Warehouse>,
+  retry: Duration,
+  id_prefix: Text,
+  order_count: Int = 0,
+}
+
+// `id_prefix` has to be new in every run, so that no two orders share an id.
+pub fn Dispatcher.new(names: [Text], retry: Duration, id_prefix: Str) -> Dispatcher {
+  Dispatcher { warehouses: Map.of(names, name => (name, Warehouse {})), retry, id_prefix }
+}
+
+// Takes over an order that an earlier run may have sent.
+pub fn Dispatcher.resume(edit self, order: Order) {
+  @warehouses[order.warehouse].open = Open { order, is_in_doubt: true, is_being_sent: false }
+}
+
+// Returns the order in doubt that this warehouse should now be sent again.
+pub fn Dispatcher.start_repeat(edit self, name: Str, now: Now) -> Order? {
+  edit warehouse = @warehouses[name]
+  edit open = warehouse.open else return none
+  if open.is_being_sent or now.uptime < warehouse.rests_until { return none }
+  open.is_being_sent = true
+  open.order
+}
+
+// Returns the new order that this warehouse should now be sent. It has to be recorded first.
+pub fn Dispatcher.start_order(
+  edit self,
+  name: Str,
+  ledger: Ledger,
+  plan: Plan,
+  now: Now,
+) -> Order? {
+  edit warehouse = @warehouses[name]
+  if warehouse.open is not none or now.uptime < warehouse.rests_until { return none }
+  if now.uptime >= warehouse.declined_until { warehouse.declined.clear() }
+
+  (subject, shortfall) = try @most_urgent(@warehouses[name], ledger, plan, now)
+  @order_count += 1
+  order = Order {
+    id: "{@id_prefix}-{@order_count}",
+    warehouse: name,
+    subject,
+    place: shortfall.place,
+    quantity: shortfall.quantity,
+    urgency: shortfall.rank.urgency,
+  }
+
+  @warehouses[name].open = Open { order, is_in_doubt: false, is_being_sent: true }
+  order
+}
+
+fn Dispatcher.most_urgent(
+  self,
+  warehouse: Warehouse,
+  ledger: Ledger,
+  plan: Plan,
+  now: Now,
+) -> (Subject, Shortfall)? {
+  nowhere = Set<Text>()
+  offers = ledger.backlogs.filter_map((subject, backlog) => {
+    if not plan.is_open(subject.period, now.calendar) { return none }
+    if warehouse.short_until.get(subject.item) is some(until) and now.uptime < until { return none }
+    shortfall = try backlog.next(warehouse.declined.get(subject.item) else nowhere)
+    if @must_wait(subject.item, shortfall) { none } else { (subject, shortfall) }
+  })
+
+  offers.min_by(((_, shortfall)) => shortfall.rank.key())
+}
+
+// A more urgent order for the same item may come back unfilled in a moment, and should then find
+// the other warehouses' stock still there. An order in doubt may take hours, so it holds up nobody.
+fn Dispatcher.must_wait(self, item: Str, shortfall: Shortfall) -> Bool {
+  @warehouses.any((_, warehouse) => {
+    warehouse.open is some(open)
+      and not open.is_in_doubt
+      and open.order.subject.item == item
+      and open.order.urgency.level > shortfall.rank.urgency.level
+  })
+}
+
+// Returns how much of an order the warehouse has accepted, or none if that isn't known.
+fn resolution(outcome: Outcome, is_in_doubt: Bool) -> Int? {
+  match outcome {
+    :accepted(quantity) => quantity
+    :declined => 0
+    // That this call had no effect says nothing about an earlier one.
+    :not_taken => if is_in_doubt { none } else { 0 }
+    :unknown => none
+  }
+}
+
+// Takes the outcome of the call to this warehouse, and returns the answer to record, if it's one.
+pub fn Dispatcher.finish_call(edit self, name: Str, outcome: Outcome, now: Now) -> Event? {
+  spec before = (old @warehouses)[name].open
+
+  // An unknown outcome leaves the order in doubt, and only the warehouse's own answer ends that.
+  claim if before is some(open)
+      and (outcome is :unknown or (open.is_in_doubt and outcome is :not_taken)) {
+    result is none
+      and @warehouses[name].open
+        == Open { order: open.order, is_in_doubt: true, is_being_sent: false }
+  }
+
+  claim if before is some(open) and outcome is :accepted(quantity) {
+    result == Event.answered(open.order.id, quantity)
+  }
+
+  until = now.uptime + @retry
+  edit warehouse = @warehouses[name]
+  Open { order, is_in_doubt, .. } = warehouse.open.take() else panic("only an open order is sent")
+  match outcome {
+    :accepted(quantity) => if quantity < order.quantity {
+      warehouse.short_until[order.subject.item] = until
+    }
+    :declined => {
+      warehouse.declined.get_or_insert(order.subject.item, Set()).add(order.place)
+      warehouse.declined_until = now.uptime + declined_rest
+    }
+    :not_taken | :unknown => warehouse.rests_until = until
+  }
+
+  if resolution(outcome, is_in_doubt) is some(accepted) { return :answered(order.id, accepted) }
+  warehouse.open = Open { order, is_in_doubt: true, is_being_sent: false }
+  none
+}

@@ -1,0 +1,103 @@
+import ./samples { blankets, ledger_after, line, received, sample_plan, start }
+
+type Desk { ledger: Ledger, dispatcher: Dispatcher, uptime: Duration = 0s }
+
+fn desk_with(lines: [Text]) -> Desk {
+  ledger = ledger_after(lines.map(text => received(text)) + [Event.merged])
+  Desk { ledger, dispatcher: Dispatcher.new(["north", "south"], 30s, "run") }
+}
+
+fn Desk.now(self) -> Now { Now { calendar: start + @uptime, uptime: @uptime } }
+
+// Returns what the warehouse is sent now, or "" for nothing.
+fn Desk.call(edit self, name: Str) -> Text {
+  if @dispatcher.start_repeat(name, @now()) is some(order) { return "{order.id} again" }
+  order = @dispatcher.start_order(name, @ledger, sample_plan(), @now()) else return ""
+  @ledger.apply(:ordered(order))
+  "{order.quantity} {order.subject.item} to {order.place}"
+}
+
+fn Desk.reply(edit self, name: Str, outcome: Outcome) {
+  if @dispatcher.finish_call(name, outcome, @now()) is some(event) { @ledger.apply(event) }
+}
+
+fn blankets_and_water() -> Desk {
+  desk_with([
+    line("red", "delta/ashford", `"items":{"water":90}`),
+    line("blue", "delta/brook", blankets(50), "urgent"),
+  ])
+}
+
+fn critical_and_routine() -> Desk {
+  desk_with([
+    line("red", "delta/ashford", blankets(20)),
+    line("blue", "delta/brook", blankets(50), "critical"),
+  ])
+}
+
+test "warehouses work side by side, each on one order, and the most urgent goes first" {
+  var desk = blankets_and_water()
+  expect desk.call("north") == "50 blanket to delta/brook" and desk.call("north") == ""
+  expect desk.call("south") == "90 water to delta/ashford"
+}
+
+test "a warehouse that's short of an item is offered others, and that one again later" {
+  var desk = blankets_and_water()
+  _ = desk.call("north")
+  desk.reply("north", :accepted(20))
+  expect desk.call("north") == "90 water to delta/ashford"
+  desk.reply("north", :accepted(90))
+  expect desk.call("north") == ""
+  desk.uptime = 30s
+  expect desk.call("north") == "30 blanket to delta/brook"
+}
+
+test "a busy warehouse is left alone, and its order goes to another" {
+  var desk = blankets_and_water()
+  _ = desk.call("north")
+  desk.reply("north", :not_taken)
+  expect desk.call("north") == "" and desk.call("south") == "50 blanket to delta/brook"
+}
+
+test "a place that a warehouse declines doesn't hold up the others" {
+  var desk = critical_and_routine()
+  _ = desk.call("north")
+  desk.reply("north", :declined)
+  expect desk.call("north") == "20 blanket to delta/ashford"
+  desk.reply("north", :accepted(20))
+  desk.uptime = 9m
+  expect desk.call("north") == ""
+  desk.uptime = 10m
+  expect desk.call("north") == "50 blanket to delta/brook"
+}
+
+test "a routine order can't take the stock that a critical one may come back for" {
+  var desk = critical_and_routine()
+  expect desk.call("north") == "50 blanket to delta/brook" and desk.call("south") == ""
+  desk.reply("north", :accepted(0))
+  expect desk.call("south") == "50 blanket to delta/brook"
+}
+
+test "an order in doubt is repeated until it's answered, and never goes to another warehouse" {
+  var desk = critical_and_routine()
+  _ = desk.call("north")
+  desk.reply("north", :unknown)
+  expect desk.call("north") == "" and desk.call("south") == "20 blanket to delta/ashford"
+  desk.reply("south", :accepted(20))
+
+  desk.uptime = 30s
+  expect desk.call("north") == "run-1 again" and desk.call("north") == ""
+  desk.reply("north", :not_taken)
+  expect desk.call("south") == ""
+
+  desk.uptime = 60s
+  expect desk.call("north") == "run-1 again"
+  desk.reply("north", :accepted(45))
+  expect desk.call("south") == "5 blanket to delta/brook"
+}
+
+test "nothing is ordered for a period that has ended" {
+  var desk = blankets_and_water()
+  desk.uptime = 1h
+  expect desk.call("north") == ""
+}
