@@ -11,10 +11,10 @@ pub data Now { calendar: Moment, uptime: Duration }
 
 // What came of one call to a warehouse.
 pub type Outcome =
-  | accepted(Int)  // from 0 to the quantity that was ordered
-  | declined       // it won't supply that item to that place
-  | not_taken      // this call had no effect, as when the warehouse is busy or can't be reached
-  | unknown        // this call may have had an effect, or may yet have one
+  | accepted(Int)               // from 0 to the quantity that was ordered
+  | declined                    // it won't supply that item to that place
+  | not_taken(pause: Duration)  // this call had no effect, and the warehouse asked for this pause
+  | unknown                     // this call may have had an effect, or may yet have one
 
 // An order that has no answer yet. It's in doubt once a call's outcome has been unknown.
 data Open { order: Order, is_in_doubt: Bool, is_being_sent: Bool }
@@ -115,7 +115,7 @@ fn resolution(outcome: Outcome, is_in_doubt: Bool) -> Int? {
     :accepted(quantity) => quantity
     :declined => 0
     // That this call had no effect says nothing about an earlier one.
-    :not_taken => if is_in_doubt { none } else { 0 }
+    :not_taken(_) => if is_in_doubt { none } else { 0 }
     :unknown => none
   }
 }
@@ -126,7 +126,7 @@ pub fn Dispatcher.finish_call(edit self, name: Str, outcome: Outcome, now: Now) 
 
   // An unknown outcome leaves the order in doubt, and only the warehouse's own answer ends that.
   claim if before is some(open)
-      and (outcome is :unknown or (open.is_in_doubt and outcome is :not_taken)) {
+      and (outcome is :unknown or (open.is_in_doubt and outcome is :not_taken(_))) {
     result is none
       and @warehouses[name].open
         == Open { order: open.order, is_in_doubt: true, is_being_sent: false }
@@ -147,7 +147,8 @@ pub fn Dispatcher.finish_call(edit self, name: Str, outcome: Outcome, now: Now) 
       warehouse.declined.get_or_insert(order.subject.item, Set()).add(order.place)
       warehouse.declined_until = now.uptime + declined_rest
     }
-    :not_taken | :unknown => warehouse.rests_until = until
+    :not_taken(pause) => warehouse.rests_until = max(until, now.uptime + pause)
+    :unknown => warehouse.rests_until = until
   }
 
   if resolution(outcome, is_in_doubt) is some(accepted) { return :answered(order.id, accepted) }

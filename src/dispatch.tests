@@ -55,8 +55,18 @@ test "a warehouse that's short of an item is offered others, and that one again 
 test "a busy warehouse is left alone, and its order goes to another" {
   var desk = blankets_and_water()
   _ = desk.call("north")
-  desk.reply("north", :not_taken)
+  desk.reply("north", :not_taken(0s))
   expect desk.call("north") == "" and desk.call("south") == "50 blanket to delta/brook"
+}
+
+test "a warehouse gets the pause that it asks for" {
+  var desk = blankets_and_water()
+  _ = desk.call("north")
+  desk.reply("north", :not_taken(2m))
+  desk.uptime = 119s
+  expect desk.call("north") == ""
+  desk.uptime = 2m
+  expect desk.call("north") == "50 blanket to delta/brook"
 }
 
 test "a place that a warehouse declines doesn't hold up the others" {
@@ -87,7 +97,7 @@ test "an order in doubt is repeated until it's answered, and never goes to anoth
 
   desk.uptime = 30s
   expect desk.call("north") == "run-1 again" and desk.call("north") == ""
-  desk.reply("north", :not_taken)
+  desk.reply("north", :not_taken(0s))
   expect desk.call("south") == ""
 
   desk.uptime = 60s

@@ -1,0 +1,42 @@
+// A warehouse's HTTP API, which README.md describes.
+import json { Json }
+import web
+import ./backlog { Urgency }
+import ./dispatch { Outcome }
+import ./ledger { Order }
+
+const declined_status = 422
+
+data OrderBody is Json { place: Text, item: Text, period: Text, quantity: Int, urgency: Urgency }
+data Answer is Json { accepted: Int }
+
+// Makes one call. The order's id is in the path, so the warehouse can recognize a repeat.
+pub fn submit(api: web.Client, order: Order) -> Outcome {
+  Order { id, subject, place, quantity, urgency, .. } = order
+  body = OrderBody { place, item: subject.item, period: subject.period, quantity, urgency }
+  sent = api.send("/orders/{id}", web.Request { method: "PUT", body: :json(json.encode(body)) })
+  outcome = outcome_of(sent, quantity, Clock.now())
+  match outcome {
+    :accepted(_) | :declined => {}
+    :not_taken(_) => Log.line("{order.warehouse} didn't take order {id}: {sent.describe()}")
+    :unknown => Log.line("{order.warehouse} gave no clear answer to order {id}: {sent.describe()}")
+  }
+
+  outcome
+}
+
+fn outcome_of(sent: web.SendResult, ordered: Int, now: Moment) -> Outcome {
+  claim if result is :accepted(quantity) { 0 <= quantity <= ordered }
+
+  // A call that got no reply may have arrived.
+  claim if sent is :timed_out | :lost(_) | :canceled(_) { result is :unknown }
+
+  :response(response) = sent
+    else return if sent is :not_sent(_) | :invalid(_) { :not_taken(0s) } else { :unknown }
+  if response.status == declined_status { return :declined }
+  if response.shows_not_done() { return :not_taken(response.retry_after(now) else 0s) }
+  if not response.ok() { return :unknown }
+
+  answer = response.parse_json<Answer>() catch _ { return :unknown }
+  if 0 <= answer.accepted <= ordered { :accepted(answer.accepted) } else { :unknown }
+}
