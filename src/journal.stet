@@ -1,0 +1,43 @@
+// Keeps the ledger on disk, as a log of its events.
+import bytes { Bytes }
+import server/wal
+import ./ledger { Event, Ledger }
+
+// Events that are saved together, so a crash keeps all of them or none.
+data Batch { events: List<Event> = [] }
+Batch is Bytes { is_saved = true }
+
+pub unique type Journal {
+  pub readonly ledger: Ledger,
+  log: wal.BlockingLog,
+  unsaved: Batch = Batch {},
+}
+
+// The folder stays locked against other runs until the program ends.
+pub fn Journal.open(folder: Path) -> Journal {
+  var ledger = Ledger.new()
+  log = wal.open_blocking(folder, "journal", record => replay(edit ledger, record))
+  Journal { ledger, log }
+}
+
+fn replay(edit ledger: Ledger, record: [u8]) -> Bool {
+  batch = bytes.try_decode<Batch>(record) else return false
+  for event in batch.events {
+    ledger.apply(event) catch _ { return false }
+  }
+
+  true
+}
+
+// The ledger changes at once, but nobody may hear of the change until `save` has returned.
+pub fn Journal.record(edit self, take event: Event) {
+  @ledger.apply(event)
+  @unsaved.events.push(event)
+}
+
+// If this fails, the ledger is ahead of the disk, so the program has to stop.
+pub fn Journal.save(edit self) {
+  if @unsaved.events.is_empty() { return }
+  @log.append(bytes.encode(@unsaved))
+  @unsaved.events.clear()
+}
