@@ -1,4 +1,5 @@
 // The names that a request may use: the operation's places, items, kits and periods.
+import system
 
 // This is far above any real need, and keeps the totals of millions of places within an Int.
 pub const max_quantity = 1_000_000_000_000
@@ -16,6 +17,10 @@ pub type Plan {
 }
 
 pub data InvalidPlan { reason: Text }
+
+pub InvalidPlan is Shown {
+  fn text(self) -> LogLine { system.unquoted_line(@reason) }
+}
 
 // Each path, such as "delta/ashford", also declares the places around it.
 pub fn Plan.new(

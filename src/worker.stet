@@ -1,0 +1,213 @@
+// The event loop. It owns all the state, and other tasks do all the waiting: one reads requests,
+// one prints notices, and there's a courier for each warehouse.
+import io
+import queue
+import tasks
+import uuid
+import web
+import ./dispatch { Dispatcher, Now, Outcome }
+import ./journal { Journal }
+import ./ledger { Order }
+import ./notices { Bulletin }
+import ./plan { Plan }
+import ./requests
+import ./warehouse
+
+// How often the loop looks at the time when nothing happens.
+const tick = 200ms
+
+// Progress within this time is gathered into one notice.
+const notice_interval = 1s
+
+// The most messages that are handled, and saved, at once.
+const batch_size = 1024
+
+pub data Setup { plan: Plan, warehouses: Map<Text, web.Client>, hold: Duration, retry: Duration }
+
+type Message =
+  | line(List<u8>)
+  | input_ended
+  | called(warehouse: Text, Outcome)
+  | printed
+  | stream_failed(io.Error)
+
+shared port Inbox = queue.Queue<Message> { handle }
+shared port Couriers = queue.Queue<Order> { handle }
+shared port Printer = queue.Queue<Text> { handle }
+
+fn inbox(take it: queue.Request<Message>) -> queue.Response<Message> { Inbox.handle(it) }
+fn couriers(take it: queue.Request<Order>) -> queue.Response<Order> { Couriers.handle(it) }
+fn printer(take it: queue.Request<Text>) -> queue.Response<Text> { Printer.handle(it) }
+
+// Returns once the input has ended, every order is answered, and every team has heard the outcome.
+pub fn run(setup: Setup, take journal: Journal) {
+  var dispatcher =
+    Dispatcher.new(setup.warehouses.keys(), setup.retry, "{uuid.v4(Random.bytes(16))}")
+  for _, order in journal.ledger.unanswered { dispatcher.resume(order) }
+
+  var worker = Worker { journal, dispatcher, started: Clock.monotonic() }
+  with Inbox = queue.Queue<Message>.new(batch_size),
+      Couriers = queue.Queue<Order>.new(setup.warehouses.size),
+      Printer = queue.Queue<Text>.new(1) {
+    tasks.cancel_when(
+      () => worker.work(setup),
+      () => {
+        _ = tasks.all(read_requests, print_notices, () => {
+          tasks.each_index(setup.warehouses.size, _ => carry_orders(setup.warehouses))
+        })
+      },
+    )
+  }
+}
+
+// ## The tasks that wait. A `put` only returns false once the loop has ended.
+
+fn read_requests() {
+  var input = io.stdin()
+  loop {
+    line = input.read_line() catch e {
+      _ = queue.put(inbox, :stream_failed(e))
+      return
+    }
+
+    if not queue.put(inbox, :line(line else break)) { return }
+  }
+
+  _ = queue.put(inbox, :input_ended)
+}
+
+fn print_notices() {
+  while queue.pop(printer) is :ok(text) {
+    io.write_stdout(text) catch e {
+      _ = queue.put(inbox, :stream_failed(e))
+      return
+    }
+
+    _ = queue.put(inbox, :printed)
+  }
+}
+
+fn carry_orders(warehouses: Map<Text, web.Client>) {
+  while queue.pop(couriers) is :ok(order) {
+    outcome = warehouse.submit(warehouses[order.warehouse], order)
+    _ = queue.put(inbox, :called(order.warehouse, outcome))
+  }
+}
+
+// ## The loop
+
+type Worker {
+  journal: Journal,
+  dispatcher: Dispatcher,
+  started: MonotonicTime,
+  line_count: Int = 0,
+  has_input_ended: Bool = false,
+  hold_until: Duration? = none,
+  refusals: Text = "",         // lines that are waiting to be printed
+  repeats: Set<Size> = Set(),  // requests that were sent again, and get their status again
+  printing: Bulletin? = none,
+  next_notices: Duration = 0s,
+  is_done: Bool = false,
+}
+
+fn Worker.work(edit self, setup: Setup) {
+  while not @is_done {
+    next = tasks.limit_waits(tick, () => queue.pop_many(inbox, batch_size))
+    if tasks.cancel_reason() is some(reason) { fail reason }
+    now = Now { calendar: Clock.now(), uptime: Clock.monotonic() - @started }
+    if next is :ok(messages) {
+      for message in messages { @handle(message, setup.plan, now) }
+    }
+
+    @end_hold_if_due(setup.hold, now)
+    orders = @choose_orders(setup, now)
+    text = @gather_notices(setup.plan, now)
+
+    // Nothing is sent or printed that a crash could make the worker forget.
+    @journal.save()
+    for order in orders {
+      if not queue.try_put(couriers, order) { panic("there's room for an order per warehouse") }
+    }
+
+    if text is some(lines) and not queue.try_put(printer, lines) { panic("the printer was idle") }
+  }
+}
+
+fn Worker.handle(edit self, message: Message, plan: Plan, now: Now) {
+  match message {
+    :line(line) => {
+      @line_count += 1
+      if line.trim().is_empty() { return }
+      @receive(line, plan, now) catch requests.Refusal(refusal) {
+        @refusals.add(notices.refusal_line(refusal, @line_count))
+      }
+    }
+    :input_ended => @has_input_ended = true
+    :called(name, outcome) => if @dispatcher.finish_call(name, outcome, now) is some(answer) {
+      @journal.record(answer)
+    }
+    :printed => {
+      bulletin = @printing.take() else panic("only a bulletin is printed")
+      for event in bulletin.events { @journal.record(event) }
+    }
+    :stream_failed(problem) => fail problem
+  }
+}
+
+fn Worker.receive(edit self, line: [u8], plan: Plan, now: Now) {
+  request = requests.parse(line)
+  if @journal.ledger.find(request.team, request.id) is some(arrival) {
+    @repeats.add(arrival)
+    if @journal.ledger.reports[arrival].request != request {
+      fail request.refusal("an earlier request has this id, and that one still stands")
+    }
+
+    return
+  }
+
+  @journal.record(:received(requests.check(request, plan, now.calendar)))
+}
+
+// The first request starts the hold, and those that follow don't extend it.
+fn Worker.end_hold_if_due(edit self, hold: Duration, now: Now) {
+  if not @journal.ledger.is_holding() { return }
+  until = @hold_until else (now.uptime + hold)
+  @hold_until = until
+  if now.uptime < until and not @has_input_ended { return }
+
+  @journal.record(:merged)
+  @hold_until = none
+}
+
+fn Worker.choose_orders(edit self, setup: Setup, now: Now) -> List<Order> {
+  var orders = List<Order>()
+  for name, _ in setup.warehouses {
+    if @dispatcher.start_repeat(name, now) is some(order) {
+      orders.push(order)
+    } else if @dispatcher.start_order(name, @journal.ledger, setup.plan, now) is some(order) {
+      @journal.record(:ordered(order))
+      orders.push(order)
+    }
+  }
+
+  orders
+}
+
+// Returns the next lines to print. When there will never be any more, the worker is done.
+fn Worker.gather_notices(edit self, plan: Plan, now: Now) -> Text? {
+  if @printing is not none or now.uptime < @next_notices { return none }
+  @next_notices = now.uptime + notice_interval
+
+  bulletin = notices.news(@journal.ledger, @repeats, plan, now.calendar)
+  @repeats.clear()
+  text = replace(edit @refusals, "") + bulletin.text
+  if text.is_empty() {
+    @is_done = @has_input_ended
+      and @journal.ledger.unanswered.is_empty()
+      and notices.are_all_final(@journal.ledger)
+    return none
+  }
+
+  @printing = bulletin
+  text
+}
