@@ -1,9 +1,10 @@
 // These tests run the real main against fake warehouses, on a simulated disk, network and clock.
 // Each test begins on 2027-03-01 at 09:00 UTC.
 import json
+import tasks
 import server/scenarios {
   CommandResult, FakeResponse, HostProcess, PeerRequest, Peers, peer_address, run_command, set_peer,
-  start_command, wait,
+  start_command, wait, power_loss, set_disk_fault, set_peer_behavior, Behavior,
 }
 import ./samples { blankets, line }
 
@@ -133,5 +134,129 @@ test "a request that's sent again counts once, and a bad line doesn't stop the o
     expect heard(first.stdout, "red") == ["waiting 0", "refused", "covered 10"]
     expect heard(run_command(run_worker, request).stdout, "red") == ["covered 10"]
     expect shipments() == ["north: 10/10 blanket to delta"]
+  })
+}
+
+// ## Failures
+
+test "an order with no answer counts as on the way, even after a power cut, until it's answered" {
+  with_plan(() => {
+    set_peer("north", :slow(15s))
+    worker = start_command(run_worker)
+    ask(worker, "red", "delta", 100)
+    wait(2m)
+    power_loss()
+
+    restarted = start_command(run_worker)
+    ask(restarted, "blue", "delta/brook", 130)
+    wait(2m)
+    expect shipments() == ["north: 100/100 blanket to delta", "south: 30/30 blanket to delta/brook"]
+    expect heard(restarted.stdout(), "red") == ["partial 30"]
+
+    set_peer("north", :ok)
+    restarted.close_input()
+    expect restarted.wait_for_exit(1m) == 0 and Peers.shipments.size == 2
+    expect heard(restarted.stdout(), "red") == ["partial 30", "covered 100"]
+    expect heard(restarted.stdout(), "blue") == ["waiting 0", "partial 30", "covered 130"]
+  })
+}
+
+test "an order that a warehouse plainly didn't take goes to another" {
+  with_plan(() => {
+    set_peer("north", each(:down, :status(429), :status(422), :status(401)))
+    expect run_command(run_worker, line("red", "delta", blankets(10))).exit_code == 0
+    expect shipments() == ["south: 10/10 blanket to delta"]
+  })
+}
+
+test "a busy warehouse is left alone for as long as it asks" {
+  with_plan(() => {
+    Peers.stock["south"] = 0
+    set_peer_behavior("north", Behavior {
+      response: :status(503),
+      headers: [("retry-after", "120")],
+    })
+
+    worker = start_command(run_worker)
+    ask(worker, "red", "delta", 10)
+    wait(10s)
+    set_peer("north", :ok)
+    wait(110s)
+    expect heard(worker.stdout(), "red") == ["waiting 0"]
+    wait(10s)
+    expect heard(worker.stdout(), "red") == ["waiting 0", "covered 10"]
+  })
+}
+
+test "a notice that couldn't be printed is printed by the next run" {
+  with_plan(() => {
+    worker = start_command(run_worker)
+    ask(worker, "red", "delta", 10)
+    wait(2s)
+    worker.close_output()
+    expect worker.wait_for_exit(1m) == 1
+    expect heard(run_command(run_worker).stdout, "red") == ["covered 10"]
+  })
+}
+
+test "a request that can't be saved isn't confirmed or ordered" {
+  with_plan(() => {
+    worker = start_command("{run_worker} --hold 0s")
+    wait(1s)
+    set_disk_fault(:full)
+    ask(worker, "red", "delta", 10)
+    expect worker.wait_for_exit(1m) == 1 and worker.stdout() == "" and shipments().is_empty()
+  })
+}
+
+test "two workers can't share a journal" {
+  with_plan(() => {
+    request = line("red", "delta", blankets(10))
+    runs = tasks.map_index(2, _ => run_command(run_worker, request))
+    expect runs.map(run => run.exit_code).sorted() == [0, 1]
+    expect shipments() == ["north: 10/10 blanket to delta"]
+  })
+}
+
+fn shipped(item: Str, place: Str) -> Int {
+  Peers.shipments.values()
+    .sum(it => if it.item == item and it.place.starts_with(place) { it.accepted } else { 0 })
+}
+
+// The teams send their requests again only if they've heard nothing.
+fn expect_exact_supply_after(trouble: fn(Str) -> CommandResult) {
+  Peers.stock["north"] = 45
+  requests = [
+    ("red", line("red", "delta/ashford", blankets(40))),
+    ("blue", line("blue", "delta/ashford", `"kits":{"family":25}`, "critical")),
+    ("green", line("green", "delta", blankets(120), "urgent")),
+  ]
+  first = trouble(requests.map(it => it.1).join("\n"))
+  whole_lines = first.stdout.cut_last('\n')
+  var output: Text = if whole_lines.1 is none { "" } else { "{whole_lines.0}\n" }
+  unheard = requests.filter(it => heard(output, it.0).is_empty())
+  second = run_command(run_worker, unheard.map(it => it.1).join("\n"))
+  output.add(second.stdout)
+
+  expect second.exit_code == 0
+  expect shipped("blanket", "delta") == 120 and shipped("blanket", "delta/ashford") <= 50
+  expect shipped("water", "delta") == 500 and shipped("water", "delta/ashford") == 500
+  expect heard(output, "red").last() == "covered 40"
+    and heard(output, "blue").last() == "covered 50"
+  expect heard(output, "green").last() == "covered 120"
+}
+
+test "whatever fails, exactly what's needed is shipped, and every team hears" {
+  with_plan(() => {
+    expect_exact_supply_after(input => simulate(() => run_command(run_worker, input)))
+  })
+}
+
+test "unreliable warehouses ship exactly what's needed" {
+  with_plan(() => {
+    for name in ["north", "south"] { set_peer(name, :flaky(40)) }
+    expect_exact_supply_after(input => {
+      simulate(only: [], () => run_command("{run_worker} --retry 1s --timeout 2s", input))
+    })
   })
 }
