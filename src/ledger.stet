@@ -35,6 +35,10 @@ pub table Conflict | message: LogLine {
   wrong_quantity   | "a warehouse can only accept from 0 to the quantity that was ordered"
 }
 
+pub Conflict is Shown {
+  fn text(self) -> LogLine { @message }
+}
+
 pub type Ledger {
   // In order of arrival. Those from `merged_count` on are still being held.
   pub readonly reports: List<Report> = [],

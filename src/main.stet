@@ -1,4 +1,5 @@
 // relief run --plan FILE --data FOLDER
+// relief resolve ORDER ACCEPTED --data FOLDER
 //
 // Reads supply requests from standard input, orders what's uncovered from the warehouses, and
 // prints what becomes of each request.
@@ -15,6 +16,8 @@ import ./worker
 // Merges relief teams' supply requests, and orders what's uncovered from warehouses.
 type Command =
   | run(Run)  // read requests from standard input, and print what becomes of them
+  // record an answer that a warehouse gave some other way
+  | resolve(order: Text, accepted: Int, Resolve)
 
 data Run {
   plan: cli.File,           // the places, items, kits, periods and warehouses
@@ -24,9 +27,14 @@ data Run {
   timeout: Positive = 10s,  // how long to wait for a warehouse's answer
 }
 
+data Resolve {
+  data: cli.File,  // where the journal is kept
+}
+
 type Positive = Duration where it > 0s, "has to be more than 0"
 
 Command is cli.Cli
+Resolve is cli.Cli { data as "--data FOLDER" }
 
 Run is cli.Cli {
   plan as "--plan FILE"
@@ -46,7 +54,7 @@ data PlanFile is Json {
 
 fn load_setup(options: Run) -> worker.Setup {
   file = settings.load(() => {
-    :run(given) = cli.given<Command>()
+    :run(given) = cli.given<Command>() else panic("only `run` loads the plan")
     settings.read_json<PlanFile>(given.plan.path())
   })
 
@@ -66,13 +74,28 @@ fn load_setup(options: Run) -> worker.Setup {
 fn run(options: Run) -> u8 {
   setup = load_setup(options) catch e { return io.report(2, "relief: bad plan: {e}") }
   journal = Journal.open(options.data.path()) catch e { return io.report(1, "relief: {e}") }
+  setup.check_fits(journal.ledger, Clock.now()) catch e {
+    return io.report(2, "relief: bad plan: {e}")
+  }
+
   worker.run(setup, journal) catch e { return io.report(1, "relief: {e}") }
   0
+}
+
+// The next run tells the teams, and orders what wasn't accepted.
+fn resolve(order_id: Str, accepted: Int, options: Resolve) {
+  var journal = Journal.open(options.data.path())
+  journal.record(:answered(order_id, accepted))
+  journal.save()
 }
 
 fn main() -> u8 {
   command = cli.read<Command>("relief") catch e { return cli.report(e) }
   match command {
     :run(options) => run(options)
+    :resolve(order_id, accepted, options) => {
+      resolve(order_id, accepted, options) catch e { return io.report(1, "relief: {e}") }
+      0
+    }
   }
 }

@@ -4,7 +4,7 @@ import json
 import tasks
 import server/scenarios {
   CommandResult, FakeResponse, HostProcess, PeerRequest, Peers, peer_address, run_command, set_peer,
-  start_command, wait, power_loss, set_disk_fault, set_peer_behavior, Behavior,
+  start_command, write_file, wait, power_loss, set_disk_fault, set_peer_behavior, Behavior,
 }
 import ./samples { blankets, line }
 
@@ -258,5 +258,77 @@ test "unreliable warehouses ship exactly what's needed" {
     expect_exact_supply_after(input => {
       simulate(only: [], () => run_command("{run_worker} --retry 1s --timeout 2s", input))
     })
+  })
+}
+
+// ## The operator
+
+// Leaves an order for 100 blankets in doubt at north, and returns its id as the log gives it.
+fn strand_an_order() -> Text {
+  set_peer("north", :stall)
+  worker = start_command(run_worker)
+  ask(worker, "red", "delta/brook", 100)
+  wait(1m)
+  worker.signal(:term)
+  expect worker.wait_for_exit(1s) == 143
+
+  last_line = copy (worker.stderr().lines().last() else panic("the order is logged"))
+  expect last_line.ends_with("to north, of 100 blanket for delta/brook, is in doubt")
+  last_line.words().get(1) else panic("the id is the second word")
+}
+
+test "the operator resolves an order whose warehouse is gone, and the rest is ordered elsewhere" {
+  with_plan(() => {
+    id = strand_an_order()
+    write_file("plan.json", plan_text().replace(`"north":`, `"west":`))
+    set_peer("north", :down)
+    expect run_command(run_worker) == CommandResult {
+      exit_code: 2,
+      stderr: "relief: bad plan: the warehouse 'north' has yet to answer order {id}\n",
+    }
+
+    expect run_command("resolve {id} 101 --data data").exit_code == 1
+    expect run_command("resolve {id} 60 --data data") == CommandResult {}
+    expect run_command("resolve {id} 60 --data data") == CommandResult {
+      exit_code: 1,
+      stderr: "relief: no order with that id is waiting for an answer\n",
+    }
+
+    expect heard(run_command(run_worker).stdout, "red") == ["partial 60", "covered 100"]
+    expect shipments() == ["south: 40/40 blanket to delta/brook"]
+  })
+}
+
+test "a place or an item can't be renamed until its period has ended" {
+  with_plan(() => {
+    expect run_command(run_worker, line("red", "delta/brook", blankets(5))).exit_code == 0
+    name = each("brook", "blanket")
+    write_file("plan.json", plan_text().replace(name, "other"))
+    refused = run_command(run_worker)
+    expect refused.exit_code == 2 and refused.stderr.ends_with("{name}' is still in use\n")
+    wait(20m)
+    expect run_command(run_worker) == CommandResult {}
+  })
+}
+
+test "a period that's extended takes up its expired requests again" {
+  with_plan(() => {
+    Peers.stock = Map.of_pairs([("north", 0), ("south", 0)])
+    first = run_command("{run_worker} --retry 10m", line("red", "delta", blankets(5)))
+    expect heard(first.stdout, "red") == ["waiting 0", "expired 0"]
+    Peers.stock["north"] = 5
+    write_file("plan.json", plan_text().replace("09:20", "10:00"))
+    expect heard(run_command(run_worker).stdout, "red") == ["waiting 0", "covered 5"]
+  })
+}
+
+test "a bad plan is refused before anything is done" {
+  with_plan(() => {
+    (right, wrong) =
+      each(("http://", "ftp://"), (`"kits"`, `"kit"`), ("delta/brook", "delta//brook"))
+    write_file("plan.json", plan_text().replace(right, wrong))
+    result = run_command(run_worker, line("red", "delta", blankets(5)))
+    expect result.exit_code == 2 and result.stderr.starts_with("relief: bad plan: ")
+    expect result.stdout == "" and shipments().is_empty()
   })
 }

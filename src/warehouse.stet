@@ -16,10 +16,8 @@ pub fn submit(api: web.Client, order: Order) -> Outcome {
   body = OrderBody { place, item: subject.item, period: subject.period, quantity, urgency }
   sent = api.send("/orders/{id}", web.Request { method: "PUT", body: :json(json.encode(body)) })
   outcome = outcome_of(sent, quantity, Clock.now())
-  match outcome {
-    :accepted(_) | :declined => {}
-    :not_taken(_) => Log.line("{order.warehouse} didn't take order {id}: {sent.describe()}")
-    :unknown => Log.line("{order.warehouse} gave no clear answer to order {id}: {sent.describe()}")
+  if outcome is not :accepted(_) {
+    Log.line("calling {order.warehouse} about order {id}: {sent.describe()}")
   }
 
   outcome

@@ -7,9 +7,9 @@ import uuid
 import web
 import ./dispatch { Dispatcher, Now, Outcome }
 import ./journal { Journal }
-import ./ledger { Order }
+import ./ledger { Ledger, Order }
 import ./notices { Bulletin }
-import ./plan { Plan }
+import ./plan { InvalidPlan, Plan }
 import ./requests
 import ./warehouse
 
@@ -23,6 +23,29 @@ const notice_interval = 1s
 const batch_size = 1024
 
 pub data Setup { plan: Plan, warehouses: Map<Text, web.Client>, hold: Duration, retry: Duration }
+
+// The plan may change between runs, but it has to keep the names that are still in use. Under a new
+// name, a place or an item would be supplied a second time.
+pub fn Setup.check_fits(self, ledger: Ledger, now: Moment) {
+  for id, order in ledger.unanswered {
+    if not @warehouses.has(order.warehouse) {
+      fail InvalidPlan { reason: "the warehouse '{order.warehouse}' has yet to answer order {id}" }
+    }
+  }
+
+  for report in ledger.reports {
+    if not @plan.is_open(report.request.period, now) { continue }
+    if not @plan.places.has(report.request.place) {
+      fail InvalidPlan { reason: "the place '{report.request.place}' is still in use" }
+    }
+
+    for item, _ in report.items {
+      if not @plan.items.has(item) {
+        fail InvalidPlan { reason: "the item '{item}' is still in use" }
+      }
+    }
+  }
+}
 
 type Message =
   | line(List<u8>)
@@ -145,12 +168,23 @@ fn Worker.handle(edit self, message: Message, plan: Plan, now: Now) {
     :input_ended => @has_input_ended = true
     :called(name, outcome) => if @dispatcher.finish_call(name, outcome, now) is some(answer) {
       @journal.record(answer)
+    } else {
+      @log_unanswered(name)
     }
     :printed => {
       bulletin = @printing.take() else panic("only a bulletin is printed")
       for event in bulletin.events { @journal.record(event) }
     }
     :stream_failed(problem) => fail problem
+  }
+}
+
+// Gives the operator what they need to ask the warehouse about the order, and to resolve it.
+fn Worker.log_unanswered(self, name: Str) {
+  for id, order in @journal.ledger.unanswered {
+    if order.warehouse != name { continue }
+    Order { quantity, subject, place, .. } = order
+    Log.line("order {id} to {name}, of {quantity} {subject.item} for {place}, is in doubt")
   }
 }
 
