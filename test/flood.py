@@ -1,0 +1,106 @@
+#!/usr/bin/env python3
+# Runs the built program, $PROGRAM, on a whole flood's requests against four warehouses on real sockets. It's killed
+# partway through, and then left for a while with nobody reading its notices. DISTRICTS sets the size.
+import collections
+import http.server
+import json
+import os
+import random
+import subprocess
+import threading
+import time
+
+random.seed(1)
+districts = [f"province/d{n}" for n in range(int(os.environ.get("DISTRICTS", 10)))]
+villages = {district: [f"{district}/v{n}" for n in range(40)] for district in districts}
+items = [f"item{n}" for n in range(10)]
+
+requests = []
+for place in districts + [village for inside in villages.values() for village in inside]:
+    for team in ["red", "blue", "green"]:
+        most = 3000 if place in villages else 100
+        wanted = {item: random.randint(1, most) for item in random.sample(items, 4)}
+        urgency = random.choice(["critical", "urgent", "routine"])
+        requests.append({"team": team, "id": place, "place": place, "period": "w1", "urgency": urgency, "items": wanted})
+random.shuffle(requests)
+
+reported = collections.Counter()
+for request in requests:
+    for item, quantity in request["items"].items():
+        reported[request["place"], item] = max(reported[request["place"], item], quantity)
+
+lock = threading.Lock()
+answers = {}
+shipped = collections.Counter()
+
+
+class Warehouses(http.server.BaseHTTPRequestHandler):
+    protocol_version = "HTTP/1.1"
+    wbufsize = -1
+
+    def do_PUT(self):
+        order = json.loads(self.rfile.read(int(self.headers["Content-Length"])))
+        # The first warehouse only serves every other district.
+        is_declined = self.path.startswith("/w0/") and order["place"].split("/")[1][-1] in "13579"
+        with lock:
+            if self.path not in answers:
+                answers[self.path] = 0 if is_declined else order["quantity"] // (2 if random.random() < 0.02 else 1)
+                shipped[order["place"], order["item"]] += answers[self.path]
+        body = json.dumps({"accepted": answers[self.path]}).encode()
+        self.send_response(422 if is_declined else 200)
+        self.send_header("Content-Length", str(len(body)))
+        self.end_headers()
+        self.wfile.write(body)
+
+    def log_message(self, *_):
+        pass
+
+
+server = http.server.ThreadingHTTPServer(("127.0.0.1", int(os.environ["PORT"])), Warehouses)
+server.handle_error = lambda *_: None  # The kill resets its connections.
+threading.Thread(target=server.serve_forever, daemon=True).start()
+
+with open("plan.json", "w") as file:
+    json.dump({
+        "places": [village for inside in villages.values() for village in inside],
+        "items": items,
+        "periods": {"w1": "2099-01-01T00:00:00Z"},
+        "warehouses": {f"w{n}": f"http://127.0.0.1:{server.server_port}/w{n}" for n in range(4)},
+    }, file)
+with open("requests.jsonl", "w") as file:
+    file.writelines(json.dumps(request) + "\n" for request in requests)
+
+
+def run_until_orders(count):
+    """Starts the worker, and returns once the warehouses have had this many orders. Nothing reads its output meanwhile."""
+    command = [os.environ["PROGRAM"], "run", "--plan", "plan.json", "--data", "data", "--retry", "50ms"]
+    worker = subprocess.Popen(command, stdin=open("requests.jsonl"), stdout=subprocess.PIPE, stderr=open("log", "a"))
+    deadline = time.monotonic() + 120
+    while len(answers) < count:
+        if worker.poll() is not None or time.monotonic() > deadline:
+            worker.kill()
+            raise SystemExit(f"the worker stopped after {len(answers)} orders")
+        time.sleep(0.01)
+    return worker
+
+
+first = run_until_orders(len(requests) // 2)
+first.kill()
+first.wait()
+
+second = run_until_orders(len(requests))
+try:
+    output, _ = second.communicate(timeout=300)
+finally:
+    second.kill()
+assert second.returncode == 0, second.returncode
+
+for district, inside in villages.items():
+    for item in items:
+        need = max(reported[district, item], sum(reported[village, item] for village in inside))
+        assert sum(shipped[place, item] for place in [district] + inside) == need, (district, item)
+        assert all(shipped[village, item] <= reported[village, item] for village in inside), (district, item)
+
+last_heard = {(notice["team"], notice["id"]): notice["status"] for notice in map(json.loads, output.splitlines())}
+assert last_heard == {(request["team"], request["id"]): "covered" for request in requests}
+print(f"{len(requests)} requests, {len(answers)} orders")
