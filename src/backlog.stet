@@ -155,12 +155,26 @@ pub fn Backlog.settle(edit self, place: Str, ordered: Int, accepted: Int) {
   if not @tally.adjust(id, accepted - ordered) { panic("sending less never oversupplies a place") }
   for outer in @tally.supplies[id].lineage { @covers[outer].accepted += accepted }
   @covers[id].direct += accepted
-  @share_out()
+
+  // An answer only makes room along its own lineage, so spare goods elsewhere can't move. This
+  // keeps a long shortage, with its many empty answers, quick to replay.
+  if @tally.supplies[id].lineage.any(outer => @spare(outer) > 0) {
+    @share_out()
+  } else if accepted > 0 {
+    @drop_met_demands()
+  }
+}
+
+// How much was accepted for this very place beyond the part of its need that's its own.
+fn Backlog.spare(self, id: PlaceId) -> Int { min(@covers[id].direct, -@tally.own_gap(id)) }
+
+fn Backlog.drop_met_demands(edit self) {
+  @demands.retain(demand => @covers[demand.place].accepted < demand.quantity)
 }
 
 // Goods that were accepted for a district may be what its villages have since reported. This sets
 // those aside for the villages, most urgent first, so that they aren't ordered again. It's never
-// undone, because the villages' teams are told. Demands that are now met leave the queue.
+// undone, because the villages' teams are told.
 pub fn Backlog.share_out(edit self) {
   for at in 0..@demands.size {
     demand = @demands[at]
@@ -171,11 +185,11 @@ pub fn Backlog.share_out(edit self) {
     }
   }
 
-  @demands.retain(demand => @covers[demand.place].accepted < demand.quantity)
+  @drop_met_demands()
 }
 
 fn Backlog.hand_down(edit self, source: PlaceId, demand: Demand) {
-  spare = min(@covers[source].direct, -@tally.own_gap(source))
+  spare = @spare(source)
   if spare <= 0 { return }
   quantity = @tally.fit(demand.place, min(spare, @wanted(demand)), source)
   if quantity <= 0 { return }

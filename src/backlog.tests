@@ -167,6 +167,12 @@ test "nothing is ordered twice or promised twice, and in the end every need is m
   for step in steps {
     before = Spot.all.map(spot => backlog.cover(spot.path).accepted)
     model.step(edit backlog, step)
+
+    // Whatever could be shared out already has been.
+    var shared_again = copy backlog
+    shared_again.share_out()
+    expect shared_again == backlog
+
     for spot in Spot.all {
       cover = backlog.cover(spot.path)
       inner =
