@@ -19,3 +19,26 @@ SPEC.md is a brief, so these were decided here. Each is the owner's to overrule.
 5. Nothing that's needed is forgotten. What a warehouse doesn't accept goes back in the queue.
 6. A warehouse is always offered the most urgent need that it could take.
 7. Every team hears what became of its request, and is never promised more than was accepted.
+
+## Other rules
+- Within one request, kits and loose items are added together. No item may come to more than 10^12.
+- A request is refused whole if any of it is wrong, including a field or a name that isn't known, or
+  a period that has ended. Names have to match the plan exactly.
+- A different request with an id that its team has already used is refused, and the first stands.
+- The hold starts at the first request, and later ones don't extend it. It ends with the input.
+- Among needs of equal urgency, the oldest goes first. One that's raised before it's met keeps its turn.
+- An urgency applies only to the quantity that was reported with it. A district's also applies to
+  its villages' orders, up to the district's quantity.
+- What a village has reported is ordered for the village, and the district gets only the remainder.
+  If the district's goods were accepted first, they're set aside for its villages for good, most
+  urgent first.
+- Each warehouse has one order at a time, so one with an order in doubt gets no others. Free
+  warehouses are tried in the plan's order.
+- While an order awaits its first response, no less urgent order for that item goes to any warehouse.
+- A warehouse is offered the needs that it declined again once it has declined nothing for 10 minutes.
+  A restart forgets that, and every other pause.
+- An order in doubt is repeated even after its period ends, so `expired` may be followed by better
+  news. Extending a period in the plan takes up its expired requests again.
+- Notices come at most once a second, so steps may be skipped. After a crash, one may be repeated.
+- The worker won't start if the plan drops a place or an item that was requested for an open period,
+  or a warehouse with an unanswered order. A period that's dropped counts as ended.
