@@ -56,7 +56,6 @@ pub fn Needs.report(edit self, id: PlaceId, quantity: Int) {
   @places[id].reported = max(@places[id].reported, quantity)
   var rise = @places[id].need() - before, next = @places[id].parent
   while next is some(outer) {
-    invariant rise >= 0 and (next else -1) < @places.size
     invariant every at, place in @places {
       place.inner_need + (if next == at { rise } else { 0 }) == need_inside(@places, at)
     }

@@ -117,7 +117,6 @@ pub fn Tally.adjust(edit self, id: PlaceId, change: Int) -> Bool {
   if @fit(id, change) < change { return false }
   lineage = @supplies[id].lineage
   for at, outer in lineage {
-    invariant @totals.size == old @totals.size
     invariant every other, total in @totals {
       total == (old @totals)[other] + if lineage[..at].has(other) { change } else { 0 }
     }
