@@ -58,4 +58,4 @@ Also proved:
 - A call that times out or is lost leaves its order in doubt, and a later call that has no effect doesn't end the doubt. The order stays on the books until an answer to it is recorded.
 - A notice's figure is what's counted as accepted for the place, up to what the team asked for, and it says `covered` just when those figures meet the whole request.
 
-Only tested: converting kits, finding a place in the tree by its name, keeping the counts in step with the warehouses' answers, sharing a district's shipment, which needs can be ordered, urgency between items and warehouses, that every need is met and every team hears in the end, and all saving and I/O. The queue is compared with a plain model, and the whole program is run through simulated kills, power cuts, disk faults and unreliable warehouses.
+Only tested: the code that joins those parts, converting kits, finding a place in the tree by its name, keeping the counts in step with the warehouses' answers, sharing a district's shipment, which needs can be ordered, urgency between items and warehouses, that every need is met and every team hears in the end, and all saving and I/O. The queue is compared with a plain model, and the whole program is run through simulated kills, power cuts, disk faults and unreliable warehouses.

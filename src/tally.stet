@@ -54,6 +54,7 @@ pub fn Tally.add_place(edit self, parent: PlaceId?) -> PlaceId {
 }
 
 pub fn Tally.report(edit self, id: PlaceId, quantity: Int) {
+  claim @needs.places[id].reported == max(old @needs.places[id].reported, quantity)
   claim @supplies == old @supplies
 
   @needs.report(id, quantity)
