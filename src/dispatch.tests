@@ -106,6 +106,17 @@ test "an order in doubt is repeated until it's answered, and never goes to anoth
   expect desk.call("south") == "5 blanket to delta/brook"
 }
 
+test "an order that's taken over from an earlier run is in doubt" {
+  var desk = critical_and_routine()
+  _ = desk.call("north")
+  desk.dispatcher = Dispatcher.new(["north", "south"], 30s, "later")
+  desk.dispatcher.resume(desk.ledger.unanswered["run-1"])
+  expect desk.call("north") == "run-1 again"
+  desk.reply("north", :not_taken(0s))
+  expect desk.ledger.unanswered.has("run-1")
+  expect desk.call("south") == "20 blanket to delta/ashford"
+}
+
 test "nothing is ordered for a period that has ended" {
   var desk = blankets_and_water()
   desk.uptime = 1h

@@ -98,6 +98,40 @@ test "overlapping requests are held, merged and ordered once, and every team hea
   })
 }
 
+test "a steady stream of requests doesn't extend the hold, and the next one gets its own" {
+  with_plan(() => {
+    worker = start_command(run_worker)
+    for count in 1..=3 {
+      expect shipments().is_empty()
+      ask(worker, "team {count}", "delta", count * 10)
+      wait(2s)
+    }
+
+    expect shipments() == ["north: 30/30 blanket to delta"]
+    for count in 4..=6 {
+      expect Peers.shipments.size == 1
+      ask(worker, "team {count}", "delta", count * 11)
+      wait(2s)
+    }
+
+    expect shipments() == ["north: 30/30 blanket to delta", "north: 36/36 blanket to delta"]
+  })
+}
+
+test "the hold ends with the input, and a request that was being held survives a kill" {
+  with_plan(() => {
+    killed = start_command("{run_worker} --hold 10m")
+    ask(killed, "red", "delta", 10)
+    wait(1m)
+    killed.signal(:kill)
+    expect killed.wait_for_exit(1s) is not none and shipments().is_empty()
+
+    worker = start_command("{run_worker} --hold 10m")
+    worker.close_input()
+    expect worker.wait_for_exit(5s) == 0 and heard(worker.stdout(), "red") == ["covered 10"]
+  })
+}
+
 test "a later run subtracts what's already on the way" {
   with_plan(() => {
     expect run_command(run_worker, line("red", "delta", blankets(100))).exit_code == 0
@@ -158,6 +192,46 @@ test "an order with no answer counts as on the way, even after a power cut, unti
     expect restarted.wait_for_exit(1m) == 0 and Peers.shipments.size == 2
     expect heard(restarted.stdout(), "red") == ["partial 30", "covered 100"]
     expect heard(restarted.stdout(), "blue") == ["waiting 0", "partial 30", "covered 130"]
+  })
+}
+
+// North ships 100 blankets, but its answer comes too late.
+fn start_with_order_in_doubt() -> HostProcess {
+  set_peer("north", :slow(15s))
+  worker = start_command(run_worker)
+  ask(worker, "red", "delta", 100)
+  wait(30s)
+  expect shipments() == ["north: 100/100 blanket to delta"]
+  worker
+}
+
+test "after a restart, a call that has no effect doesn't free an order that may have shipped" {
+  with_plan(() => {
+    _ = start_with_order_in_doubt()
+    power_loss()
+    set_peer("north", each(:down, :status(429), :status(401)))
+    worker = start_command(run_worker)
+    worker.close_input()
+    wait(2m)
+    expect shipments() == ["north: 100/100 blanket to delta"] and worker.stdout() == ""
+
+    set_peer("north", :ok)
+    expect worker.wait_for_exit(1m) == 0 and heard(worker.stdout(), "red") == ["covered 100"]
+    expect Peers.shipments.size == 1
+  })
+}
+
+test "the worker stays for an order in doubt, even once every request has expired" {
+  with_plan(() => {
+    worker = start_with_order_in_doubt()
+    worker.close_input()
+    wait(25m)
+    expect heard(worker.stdout(), "red") == ["waiting 0", "expired 0"]
+    expect worker.exit_code() is none
+
+    set_peer("north", :ok)
+    expect worker.wait_for_exit(1m) == 0
+    expect heard(worker.stdout(), "red") == ["waiting 0", "expired 0", "covered 100"]
   })
 }
 
