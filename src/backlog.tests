@@ -1,3 +1,5 @@
+import ./samples { Spot, is_inside }
+
 fn backlog_of(reports: [(Str, Int, Urgency)]) -> Backlog {
   var backlog = Backlog.new()
   for arrival, (place, quantity, urgency) in reports {
@@ -89,15 +91,6 @@ test "a district keeps the part that only it reported" {
 
 // ## A plain model, written from the spec's words
 
-table Spot | path: Str | parent: Str {
-  province | "p"       | ""
-  district | "p/d"     | "p"
-  east     | "p/d/a"   | "p/d"
-  west     | "p/d/b"   | "p/d"
-  town     | "p/dd"    | "p"
-  island   | "q"       | ""
-}
-
 type Small = Int where 1 <= it <= 40
 type Step = report(Spot, Small, Urgency) | order | answer(which: u8, accepted: u8)
 
@@ -119,8 +112,6 @@ fn Model.need(self, spot: Spot) -> Int {
 
   max(own, villages)
 }
-
-fn is_inside(place: Str, spot: Spot) -> Bool { "{place}/".starts_with("{spot.path}/") }
 
 fn total_inside(orders: [Shortfall], spot: Spot) -> Int {
   orders.sum(order => if is_inside(order.place, spot) { order.quantity } else { 0 })

@@ -27,6 +27,10 @@ type Warehouse {
   declined_until: Duration = 0s,
 }
 
+fn Warehouse.forget_old_declines(edit self, now: Now) {
+  if now.uptime >= @declined_until { @declined.clear() }
+}
+
 pub type Dispatcher {
   warehouses: Map<Text, Warehouse>,
   retry: Duration,
@@ -63,7 +67,7 @@ pub fn Dispatcher.start_order(
 ) -> Order? {
   edit warehouse = @warehouses[name]
   if warehouse.open is not none or now.uptime < warehouse.rests_until { return none }
-  if now.uptime >= warehouse.declined_until { warehouse.declined.clear() }
+  warehouse.forget_old_declines(now)
 
   (subject, shortfall) = try @most_urgent(@warehouses[name], ledger, plan, now)
   @order_count += 1
@@ -144,6 +148,7 @@ pub fn Dispatcher.finish_call(edit self, name: Str, outcome: Outcome, now: Now) 
       warehouse.short_until[order.subject.item] = until
     }
     :declined => {
+      warehouse.forget_old_declines(now)
       warehouse.declined.get_or_insert(order.subject.item, Set()).add(order.place)
       warehouse.declined_until = now.uptime + declined_rest
     }

@@ -41,6 +41,24 @@ test "warehouses work side by side, each on one order, and the most urgent goes 
   expect desk.call("south") == "90 water to delta/ashford"
 }
 
+test "among different items of equal urgency, the oldest goes first" {
+  (first, second) = each(("water", "blanket"), ("blanket", "water"))
+  var desk = desk_with([
+    line("red", "delta/brook", "\"items\":\{\"{first}\":5\}"),
+    line("blue", "delta/ashford", "\"items\":\{\"{second}\":5\}"),
+  ])
+  expect desk.call("north") == "5 {first} to delta/brook"
+}
+
+test "a need that's raised before it's met keeps its turn against other items" {
+  var desk = desk_with([
+    line("red", "delta/brook", blankets(10)),
+    line("blue", "delta/ashford", `"items":{"water":90}`),
+    line("green", "delta/brook", blankets(30)),
+  ])
+  expect desk.call("north") == "30 blanket to delta/brook"
+}
+
 test "a warehouse that's short of an item is offered others, and that one again later" {
   var desk = blankets_and_water()
   _ = desk.call("north")
@@ -78,6 +96,19 @@ test "a place that a warehouse declines doesn't hold up the others" {
   desk.uptime = 9m
   expect desk.call("north") == ""
   desk.uptime = 10m
+  expect desk.call("north") == "50 blanket to delta/brook"
+}
+
+test "a decline that lapsed while an order was in doubt doesn't come back with the next one" {
+  var desk = critical_and_routine()
+  _ = desk.call("north")
+  desk.reply("north", :declined)
+  expect desk.call("north") == "20 blanket to delta/ashford"
+  desk.reply("north", :unknown)
+
+  desk.uptime = 10m
+  expect desk.call("north") == "run-2 again"
+  desk.reply("north", :declined)
   expect desk.call("north") == "50 blanket to delta/brook"
 }
 

@@ -54,3 +54,15 @@ pub fn ledger_after(events: [Event]) -> Ledger {
   for event in events { ledger.apply(event) }
   ledger
 }
+
+// A deeper tree, for drawn tests.
+pub table Spot | path: Str | parent: Str {
+  province     | "p"       | ""
+  district     | "p/d"     | "p"
+  east         | "p/d/a"   | "p/d"
+  west         | "p/d/b"   | "p/d"
+  town         | "p/dd"    | "p"
+  island       | "q"       | ""
+}
+
+pub fn is_inside(place: Str, spot: Spot) -> Bool { "{place}/".starts_with("{spot.path}/") }

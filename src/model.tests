@@ -1,0 +1,304 @@
+// Runs the ledger and the dispatcher together, with several items, periods and warehouses, beside a
+// plain model that's written from README.md and NOTES.md. The model takes just one thing from the
+// code, which is how a shipment was shared, and it checks that those figures add up.
+import random
+import ./backlog { Cover, Urgency }
+import ./dispatch { Dispatcher, Now, Outcome }
+import ./ledger { Ledger, Order, Subject }
+import ./plan { Plan, Quantities }
+import ./requests { Request }
+import ./samples { Spot, is_inside, start }
+
+const names: List<Text> = ["north", "south", "west"]
+const items: List<Text> = ["blanket", "water"]
+const periods: List<(Text, Duration)> = [("w1", 30m), ("w2", 1000h)]
+const retry = 30s
+
+// A need of one urgency that hasn't been met. `turn` is the request that first reported it.
+data Unmet { subject: Subject, spot: Spot, urgency: Urgency, quantity: Int, turn: Int }
+
+data Depot {
+  order: Order? = none,
+  is_in_doubt: Bool = false,
+  is_being_called: Bool = false,
+  rests_until: Duration = 0s,
+  short_until: Map<Text, Duration> = Map(),
+  declined: Set<(Text, Text)> = Set(),  // items and places
+  last_declined: Duration = 0s,
+}
+
+type World {
+  plan: Plan,
+  ledger: Ledger = Ledger.new(),
+  dispatcher: Dispatcher,
+  run_count: Int = 0,
+  time: Duration = 0s,
+  // The rest is the model.
+  held: List<Unmet> = [],
+  largest: Map<(Subject, Spot), Int> = Map(),
+  unmet: List<Unmet> = [],
+  shipped: Map<(Subject, Text), Int> = Map(),
+  depots: Map<Text, Depot> = Map.of(names, name => (name, Depot {})),
+}
+
+fn World.new() -> World {
+  ends = Map.of(periods, ((name, length)) => (name, start + length))
+  plan = Plan.new(Spot.all.map(spot => "{spot.path}"), items, Map(), ends)
+  World { plan, dispatcher: Dispatcher.new(names, retry, "0") }
+}
+
+fn subjects() -> List<Subject> {
+  items.flat_map(item => periods.map(((period, _)) => Subject { item, period }))
+}
+
+// ## What the model works out
+
+fn World.is_open(self, period: Str) -> Bool { periods.any(it => it.0 == period and @time < it.1) }
+
+fn World.cover(self, subject: Subject, spot: Spot) -> Cover { @ledger.cover(subject, spot.path) }
+
+fn sum_of_villages(spot: Spot, amount: fn(Spot) -> Int) -> Int {
+  Spot.all.sum(it => if it.parent == spot.path { amount(it) } else { 0 })
+}
+
+fn World.need(self, subject: Subject, spot: Spot) -> Int {
+  max(@largest.get((subject, spot)) else 0, sum_of_villages(spot, it => @need(subject, it)))
+}
+
+// What has been accepted for a place and those inside it, or is in an unanswered order for them.
+fn World.coming(self, subject: Subject, spot: Spot) -> Int {
+  var coming = @cover(subject, spot).accepted
+  for _, depot in @depots {
+    if depot.order is some(order) and order.subject == subject and is_inside(order.place, spot) {
+      coming += order.quantity
+    }
+  }
+
+  coming
+}
+
+fn World.uncovered(self, subject: Subject, spot: Spot) -> Int {
+  @need(subject, spot) - @coming(subject, spot)
+}
+
+// The most that could be sent to `target` toward a need of that place, or of one around it.
+fn World.room(self, need: Unmet, target: Spot) -> Int {
+  subject = need.subject
+  if not is_inside(target.path, need.spot) { return 0 }
+  own = @uncovered(subject, target) - sum_of_villages(target, it => @uncovered(subject, it))
+  var room = min(own, need.quantity - @coming(subject, need.spot))
+  for outer in Spot.all {
+    if is_inside(target.path, outer) { room = min(room, @uncovered(subject, outer)) }
+  }
+
+  room
+}
+
+fn World.could_take(self, depot: Depot, need: Unmet, target: Spot) -> Bool {
+  item = need.subject.item
+  is_outranked = @depots.any((_, other) => {
+    other.order is some(order)
+      and not other.is_in_doubt
+      and order.subject.item == item
+      and Int(order.urgency) < Int(need.urgency)
+  })
+
+  @is_open(need.subject.period)
+    and @time >= (depot.short_until.get(item) else 0s)
+    and not depot.declined.has((item, target.path))
+    and not is_outranked
+    and @room(need, target) > 0
+}
+
+fn World.expect_best(self, depot: Depot, chosen: Order?) {
+  choices = @unmet.filter(need => Spot.all.any(target => @could_take(depot, need, target)))
+  expect (chosen is none) == choices.is_empty()
+  order = chosen else return
+  first = choices.map(need => (Int(need.urgency), need.turn)).min()
+  target = Spot.all.first_where(it => it.path == order.place) else panic("it's in the plan")
+
+  // A request for both items ties with itself. A village may be sent less than there's room for,
+  // since it may have asked for that in parts of different urgency.
+  expect choices.any(need => {
+    first == (Int(need.urgency), need.turn)
+      and (need.subject, need.urgency) == (order.subject, order.urgency)
+      and @could_take(depot, need, target)
+      and order.quantity <= @room(need, target)
+      and (target != need.spot or order.quantity == @room(need, target))
+  })
+}
+
+fn World.expect_books_to_balance(self) {
+  expect @ledger.unanswered
+    == Map.of(@depots.filter_map((_, depot) => depot.order), order => (order.id, order))
+
+  for subject in subjects() {
+    for spot in Spot.all {
+      cover = @cover(subject, spot)
+      shipped = Spot.all.sum(it => {
+        if is_inside(it.path, spot) { @shipped.get((subject, it.path)) else 0 } else { 0 }
+      })
+
+      expect cover.accepted == shipped + cover.from_above and cover.from_above >= 0
+      expect spot.parent != "" or cover.from_above == 0
+      expect cover.accepted >= sum_of_villages(spot, it => @cover(subject, it).accepted)
+      expect @uncovered(subject, spot) >= 0
+    }
+  }
+}
+
+// ## Steps, each of which is taken in both
+
+fn World.now(self) -> Now { Now { calendar: start + @time, uptime: @time } }
+
+fn World.ask(edit self, spot: Spot, period: Str, urgency: Urgency, wanted: Quantities) {
+  if not @is_open(period) { return }
+  turn = @ledger.reports.size
+  request = Request { team: "red", id: "{turn}", place: spot.path, period, urgency, items: wanted }
+  @ledger.apply(:received(requests.check(request, @plan, start + @time)))
+  for item, quantity in wanted {
+    @held.push(Unmet { subject: Subject { item, period }, spot, urgency, quantity, turn })
+  }
+}
+
+fn World.forget_met_needs(edit self) {
+  @unmet = @unmet.filter(need => @cover(need.subject, need.spot).accepted < need.quantity)
+}
+
+fn World.merge(edit self) {
+  for report in replace(edit @held, []) {
+    Unmet { subject, spot, urgency, quantity, .. } = report
+    @largest[(subject, spot)] = max(@largest.get((subject, spot)) else 0, quantity)
+    if @cover(subject, spot).accepted >= quantity { continue }
+    same = @unmet.find_where(it => (it.subject, it.spot, it.urgency) == (subject, spot, urgency))
+    if same is some(at) {
+      @unmet[at].quantity = max(@unmet[at].quantity, quantity)
+    } else {
+      @unmet.push(report)
+    }
+  }
+
+  @ledger.apply(:merged)
+  @forget_met_needs()
+}
+
+fn World.wait(edit self, length: Duration) {
+  @time += length
+  for name in names {
+    if @time >= @depots[name].last_declined + 10m { @depots[name].declined.clear() }
+  }
+}
+
+fn World.call(edit self, name: Str) {
+  depot = @depots[name]
+  is_ready = not depot.is_being_called and @time >= depot.rests_until
+  repeat = @dispatcher.start_repeat(name, @now())
+  expect repeat == if is_ready { depot.order } else { none }
+
+  order = @dispatcher.start_order(name, @ledger, @plan, @now())
+  if is_ready and depot.order is none { @expect_best(depot, order) } else { expect order is none }
+  if order is some(placed) {
+    expect placed.warehouse == name
+    @ledger.apply(:ordered(placed))
+    @depots[name].order = placed
+  }
+
+  if (repeat else order) is not none { @depots[name].is_being_called = true }
+}
+
+// A warehouse accepts no more than was ordered.
+fn World.reply(edit self, name: Str, offer: Outcome) {
+  if not @depots[name].is_being_called { return }
+  order = copy (@depots[name].order else panic("a call has an order"))
+  outcome: Outcome = if offer is :accepted(most) {
+    :accepted(min(most, order.quantity))
+  } else {
+    offer
+  }
+
+  if @dispatcher.finish_call(name, outcome, @now()) is some(answer) { @ledger.apply(answer) }
+
+  edit depot = @depots[name]
+  depot.is_being_called = false
+  match outcome {
+    :accepted(quantity) => {
+      @shipped.get_or_insert((order.subject, order.place), 0) += quantity
+      if quantity < order.quantity { depot.short_until[order.subject.item] = @time + retry }
+      depot.is_in_doubt = false
+    }
+    :declined => {
+      depot.declined.add((order.subject.item, order.place))
+      depot.last_declined = @time
+      depot.is_in_doubt = false
+    }
+    :not_taken(pause) => depot.rests_until = @time + max(pause, retry)
+    :unknown => {
+      depot.rests_until = @time + retry
+      depot.is_in_doubt = true
+    }
+  }
+
+  if not depot.is_in_doubt { depot.order = none }
+  @forget_met_needs()
+}
+
+fn World.restart(edit self) {
+  @run_count += 1
+  @dispatcher = Dispatcher.new(names, retry, "{@run_count}")
+  for _, order in @ledger.unanswered { @dispatcher.resume(order) }
+  for name in names {
+    order = copy @depots[name].order
+    @depots[name] = Depot { order, is_in_doubt: order is not none }
+  }
+}
+
+fn pick<T: Copy>(edit rng: random.Rng, choices: [T]) -> T { choices[rng.below(choices.size)] }
+
+// The steps are drawn here, and not as a list, so that every run is long and has the same mix.
+fn World.take_any_step(edit self, edit rng: random.Rng) {
+  name = pick(edit rng, names)
+  match rng.below(20) {
+    0..=3 => {
+      var wanted = Quantities()
+      spot = pick(edit rng, Spot.all)
+      most = if Spot.all.any(it => it.parent == spot.path) { 40 } else { 15 }
+      for _ in 0..=rng.below(2) { wanted[pick(edit rng, items)] = 1 + rng.below(most) }
+      @ask(spot, pick(edit rng, periods).0, pick(edit rng, Urgency.all), wanted)
+    }
+    4..=5 => @merge()
+    6..=11 => @call(name)
+    12..=14 => @reply(name, :accepted(pick(edit rng, [0, 3, 10, 100, 100])))
+    15..=16 => {
+      @reply(name, pick(edit rng, [Outcome.declined, :unknown, :not_taken(0s), :not_taken(1m)]))
+    }
+    17..=18 => @wait(pick(edit rng, [10s, 30s, 30s, 1m, 9m]))
+    else => if rng.below(3) == 0 { @restart() }
+  }
+}
+
+test "each warehouse is offered the first need that it could take, and all are met in the end" (
+  seed: u64,
+) {
+  var world = World.new(), rng = random.new(seed)
+  for at in 0..200 {
+    world.take_any_step(edit rng)
+    if at % 5 == 4 { world.expect_books_to_balance() }
+  }
+
+  // The warehouses recover, and accept whatever they're asked for.
+  world.merge()
+  world.restart()
+  loop {
+    for name in names { world.call(name) }
+    if world.ledger.unanswered.is_empty() { break }
+    for name in names { world.reply(name, :accepted(plan.max_quantity)) }
+  }
+
+  world.expect_books_to_balance()
+  for subject in subjects() {
+    if not world.is_open(subject.period) { continue }
+    for spot in Spot.all {
+      expect world.cover(subject, spot).accepted == world.need(subject, spot)
+    }
+  }
+}
