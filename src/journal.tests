@@ -1,4 +1,6 @@
+import codec
 import system { FakeDisk, FakeLog }
+import ./ledger { Subject }
 import ./samples { blankets, ledger_after, line, ordered, received }
 
 with Fs, Disk, FileInfo, FileControl = FakeDisk.new(), Log = FakeLog.new()
@@ -21,4 +23,27 @@ test "a record that can't be read, or makes no sense, isn't replayed" {
   var ledger = Ledger.new()
   expect not replay(edit ledger, "nonsense")
   expect not replay(edit ledger, bytes.encode(Batch { events: [:answered("a", 1)] }))
+}
+
+// A record as the first version saved it. The province p was sent 100 blankets. Then p/d reported
+// 50 as critical, p/d/a 50 as routine and p/dd 100 as urgent, and the order "b" was made for p/d/a.
+const first_version: List<Text> = [
+  "815cf16ac11e3682f60918376247626c616e6b6574186487f701f609d85dcddef1dfd7ea2afa606247626c61",
+  "6e6b65741864413142773143726564c0355a4170c049a3c1df4e86d85d537755bcaac4d7ea2afa416182deac",
+  "cdde47626c616e6b6574427731456e6f7274681864c0355a4170c2dee841611864c2189e0082802aa4cd1864",
+  "c0b470c11e3682f60918376247626c616e6b6574183287f701f609d85dcddef1dfd7ea2afa606247626c616e",
+  "6b65741832413142773144626c7565c0dc5243702f64c11e3682f60918376247626c616e6b6574183287f701",
+  "f609d85dcddef1dfd7ea2afa606247626c616e6b65741832413142773145677265656ec0355a45702f642f61",
+  "c11e3682f60918376247626c616e6b6574186487f701f609d85dcddef1dfd7ea2afa606247626c616e6b6574",
+  "1864413142773144676f6c64c0432144702f6464c049a3c1df4e86d85d537755bcaac4d7ea2afa416282deac",
+  "cdde47626c616e6b6574427731456e6f7274681832c0dc5245702f642f61",
+]
+
+// How goods are shared isn't saved, so a change to it could take back what a team was promised.
+test "a journal from the first version still means what it did" {
+  var ledger = Ledger.new()
+  expect replay(edit ledger, codec.from_hex(first_version.join("")) else panic("it's hex"))
+  subject = Subject { item: "blanket", period: "w1" }
+  expect ["p", "p/d", "p/dd"].map(place => ledger.cover(subject, place).accepted) == [100, 0, 100]
+  expect ledger.unanswered.keys() == ["b"] and ledger.told[0]?.status == :covered
 }
