@@ -28,7 +28,7 @@ SPEC.md is a brief, so these were decided here. Each is the owner's to overrule.
 - The hold starts at the first request, and later ones don't extend it. It ends with the input.
 - Among needs of equal urgency, the oldest goes first. One that's raised before it's met keeps its turn.
 - An urgency applies only to the quantity that was reported with it. A district's also applies to
-  its villages' orders, up to the district's quantity.
+  its villages' orders, and to their share of a province's shipment, up to the district's quantity.
 - What a village has reported is ordered for the village, and the district gets only the remainder.
   If the district's goods were accepted first, they're set aside for its villages for good, most
   urgent first.

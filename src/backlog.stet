@@ -30,6 +30,10 @@ pub data Cover {
   direct: Int = 0,      // the part that's for this very place
 }
 
+// Whether a district's urgency counts for its villages when goods from above it are shared. Shares
+// aren't saved, so a journal's records have to be replayed by the rule that they were made under.
+pub type Sharing = by_own_urgency | by_district_urgency
+
 pub type Backlog {
   tally: Tally = Tally.new(),
   ids: Map<Text, PlaceId> = Map(),
@@ -84,12 +88,9 @@ pub fn Backlog.cover(self, place: Str) -> Cover {
 // How much of a demand isn't on the way.
 fn Backlog.lack(self, demand: Demand) -> Int { demand.quantity - @tally.totals[demand.place] }
 
-// The part of that which is for the demand's own place, and not for a place inside it.
-fn Backlog.wanted(self, demand: Demand) -> Int { min(@lack(demand), @tally.own_gap(demand.place)) }
-
-// How much could be ordered for the demand's own place right now.
+// How much could be ordered for the demand's own place right now, and not for a place inside it.
 fn Backlog.orderable(self, demand: Demand, excluded: Set<Text>) -> Int {
-  wanted = @wanted(demand)
+  wanted = min(@lack(demand), @tally.own_gap(demand.place))
   if wanted <= 0 or excluded.has(@names[demand.place]) { return 0 }
   @tally.fit(demand.place, wanted)
 }
@@ -148,7 +149,13 @@ pub fn Backlog.order(edit self, place: Str, quantity: Int) -> Bool {
 }
 
 // Records the answer to an order. What wasn't accepted is uncovered again, at its old rank.
-pub fn Backlog.settle(edit self, place: Str, ordered: Int, accepted: Int) {
+pub fn Backlog.settle(
+  edit self,
+  place: Str,
+  ordered: Int,
+  accepted: Int,
+  sharing: Sharing = :by_district_urgency,
+) {
   require 0 <= accepted <= ordered
 
   id = @ids[place]
@@ -159,7 +166,7 @@ pub fn Backlog.settle(edit self, place: Str, ordered: Int, accepted: Int) {
   // An answer only makes room along its own lineage, so spare goods elsewhere can't move. This
   // keeps a long shortage, with its many empty answers, quick to replay.
   if @tally.supplies[id].lineage.any(outer => @spare(outer) > 0) {
-    @share_out()
+    @share_out(sharing)
   } else if accepted > 0 {
     @drop_met_demands()
   }
@@ -175,12 +182,13 @@ fn Backlog.drop_met_demands(edit self) {
 // Goods that were accepted for a district may be what its villages have since reported. This sets
 // those aside for the villages, most urgent first, so that they aren't ordered again. It's never
 // undone, because the villages' teams are told.
-pub fn Backlog.share_out(edit self) {
+pub fn Backlog.share_out(edit self, sharing: Sharing = :by_district_urgency) {
   for at in 0..@demands.size {
     demand = @demands[at]
     var above = @tally.needs.places[demand.place].parent
     while above is some(source) {
-      @hand_down(source, demand)
+      @hand_down(source, demand.place, @lack(demand))
+      if sharing is :by_district_urgency { @hand_down_inside(source, demand) }
       above = @tally.needs.places[source].parent
     }
   }
@@ -188,19 +196,33 @@ pub fn Backlog.share_out(edit self) {
   @drop_met_demands()
 }
 
-fn Backlog.hand_down(edit self, source: PlaceId, demand: Demand) {
+// As in `next_inside`, the part of a district's demand that its villages have also reported goes to
+// them in the district's turn.
+fn Backlog.hand_down_inside(edit self, source: PlaceId, outer: Demand) {
+  if @tally.needs.places[outer.place].inner_need == 0 { return }
+  for at in 0..@demands.size {
+    if @spare(source) <= 0 or @lack(outer) <= 0 { return }
+    inner = @demands[at]
+    if @tally.is_within(inner.place, outer.place) {
+      @hand_down(source, inner.place, min(@lack(inner), @lack(outer)))
+    }
+  }
+}
+
+// Sets aside up to `most` of the spare goods of `source`, for a place inside it.
+fn Backlog.hand_down(edit self, source: PlaceId, id: PlaceId, most: Int) {
   spare = @spare(source)
   if spare <= 0 { return }
-  quantity = @tally.fit(demand.place, min(spare, @wanted(demand)), source)
+  quantity = @tally.fit(id, min(spare, min(most, @tally.own_gap(id))), source)
   if quantity <= 0 { return }
 
-  if not (@tally.adjust(source, -quantity) and @tally.adjust(demand.place, quantity)) {
+  if not (@tally.adjust(source, -quantity) and @tally.adjust(id, quantity)) {
     panic("`fit` leaves room for what's handed down")
   }
 
   @covers[source].direct -= quantity
-  @covers[demand.place].direct += quantity
-  for outer in @tally.supplies[demand.place].lineage {
+  @covers[id].direct += quantity
+  for outer in @tally.supplies[id].lineage {
     if outer <= source { continue }
     @covers[outer].accepted += quantity
     @covers[outer].from_above += quantity

@@ -81,6 +81,25 @@ test "a district's shipment is shared among its villages, and only the rest is o
   expect backlog.order_all() == "d/a 50 routine"
 }
 
+// Has goods accepted for a place, and then merges a batch of reports.
+fn shared_among(source: Str, stock: Int, reports: [(Str, Int, Urgency)]) -> Backlog {
+  var backlog = backlog_of([(source, stock, :routine)])
+  expect backlog.order(source, stock)
+  backlog.settle(source, stock, stock)
+  for at, (place, quantity, urgency) in reports {
+    backlog.report(place, quantity, Rank { urgency, arrival: at + 1 })
+  }
+
+  backlog.share_out()
+  backlog
+}
+
+test "a district's urgency passes to its villages when a province's shipment is shared" {
+  backlog =
+    shared_among("p", 100, [("p/d", 50, :critical), ("p/d/a", 70, :routine), ("p/e", 100, :urgent)])
+  expect ["p/d", "p/d/a", "p/e"].map(place => backlog.cover(place).accepted) == [50, 50, 50]
+}
+
 test "a district keeps the part that only it reported" {
   var backlog = backlog_of([("d/a", 30, :critical), ("d", 100, :routine)])
   expect backlog.order_all() == "d/a 30 critical, d 70 routine"
@@ -182,4 +201,27 @@ test "nothing is ordered twice or promised twice, and in the end every need is m
 
   for spot in Spot.all { expect backlog.cover(spot.path).accepted == model.need(spot) }
   expect backlog.demands.is_empty()
+}
+
+type Batch = List<(Spot, Small, Urgency)> where it.size <= 8
+
+test "a shipment is all shared out, and nothing goes to a less urgent need than one that's left" (
+  is_to_province: Bool,
+  stock: Small,
+  batch: Batch,
+) {
+  source: Spot = if is_to_province { :province } else { :district }
+  reports = batch.filter(it => it.0 != source and is_inside(it.0.path, source))
+  backlog = shared_among(source.path, stock, reports.map(it => (it.0.path, Int(it.1), it.2)))
+  villages = Spot.all.filter(it => it.parent == source.path)
+  model = Model { reports: reports.map(it => (it.0, Int(it.1), it.2)) }
+  expect villages.sum(it => backlog.cover(it.path).accepted) == min(stock, model.need(source))
+
+  for (spot, quantity, urgency) in reports {
+    if backlog.cover(spot.path).accepted >= quantity { continue }
+    for village in villages {
+      as_urgent = reports.filter(it => is_inside(it.0.path, village) and Int(it.2) <= Int(urgency))
+      expect backlog.cover(village.path).accepted <= as_urgent.sum(it => Int(it.1))
+    }
+  }
 }

@@ -1,16 +1,18 @@
 // Keeps the ledger on disk, as a log of its events.
 import bytes { Bytes }
 import server/wal
+import ./backlog { Sharing }
 import ./ledger { Event, Ledger }
 
-// Events that are saved together, so a crash keeps all of them or none.
-data Batch { events: List<Event> = [] }
+// Events that are saved together, so a crash keeps all of them or none. The first version didn't
+// save `sharing`, and the default is the rule that it used.
+data Batch { events: List<Event> = [], sharing: Sharing = :by_own_urgency }
 Batch is Bytes { is_saved = true }
 
 pub unique type Journal {
   pub readonly ledger: Ledger,
   log: wal.BlockingLog,
-  unsaved: Batch = Batch {},
+  unsaved: Batch = Batch { sharing: :by_district_urgency },
 }
 
 // The folder stays locked against other runs until the program ends.
@@ -23,7 +25,7 @@ pub fn Journal.open(folder: Path) -> Journal {
 fn replay(edit ledger: Ledger, record: [u8]) -> Bool {
   batch = bytes.try_decode<Batch>(record) else return false
   for event in batch.events {
-    ledger.apply(event) catch _ { return false }
+    ledger.apply(event, batch.sharing) catch _ { return false }
   }
 
   true
@@ -31,7 +33,7 @@ fn replay(edit ledger: Ledger, record: [u8]) -> Bool {
 
 // The ledger changes at once, but nobody may hear of the change until `save` has returned.
 pub fn Journal.record(edit self, take event: Event) {
-  @ledger.apply(event)
+  @ledger.apply(event, @unsaved.sharing)
   @unsaved.events.push(event)
 }
 

@@ -1,20 +1,26 @@
 import codec
 import system { FakeDisk, FakeLog }
 import ./ledger { Subject }
+import ./plan { Quantities, Quantity }
+import ./backlog { Urgency }
+import ./requests { Report, Request }
 import ./samples { blankets, ledger_after, line, ordered, received }
 
 with Fs, Disk, FileInfo, FileControl = FakeDisk.new(), Log = FakeLog.new()
 
-fn save_and_lose(saved: [Event], lost: Event) {
+// Returns the ledger as it was when it was saved.
+fn save_and_lose(saved: [Event], lost: Event) -> Ledger {
   var journal = Journal.open("data")
   for event in saved { journal.record(event) }
   journal.save()
+  ledger = copy journal.ledger
   journal.record(lost)
+  ledger
 }
 
 test "what was saved is there after a power cut" {
   events: List<Event> = [received(line("red", "delta", blankets(15))), :merged, ordered("a", 15)]
-  save_and_lose(events, :answered("a", 15))
+  _ = save_and_lose(events, :answered("a", 15))
   Disk.restart(0)
   expect Journal.open("data").ledger == ledger_after(events)
 }
@@ -46,4 +52,24 @@ test "a journal from the first version still means what it did" {
   subject = Subject { item: "blanket", period: "w1" }
   expect ["p", "p/d", "p/dd"].map(place => ledger.cover(subject, place).accepted) == [100, 0, 100]
   expect ledger.unanswered.keys() == ["b"] and ledger.told[0]?.status == :covered
+}
+
+fn reported(place: Str, count: Quantity, urgency: Urgency) -> Event {
+  items: Quantities = Map.of_pairs([("blanket", count)])
+  request = Request { team: "red", id: place, place, period: "w1", urgency, items }
+  :received(Report { request, items })
+}
+
+test "new records are shared out by the district's urgency, both now and when they're replayed" {
+  events: List<Event> = [
+    reported("delta", 100, :routine),
+    :merged,
+    ordered("a", 100),
+    reported("delta/d", 50, :critical),
+    reported("delta/d/a", 50, :routine),
+    reported("delta/e", 100, :urgent),
+  ] + each([Event.merged, :answered("a", 100)], [Event.answered("a", 100), :merged])
+  expect save_and_lose(events, :merged) == Journal.open("data").ledger
+  subject = Subject { item: "blanket", period: "w1" }
+  expect Journal.open("data").ledger.cover(subject, "delta/d/a").accepted == 50
 }

@@ -1,5 +1,5 @@
 // All that the worker has to remember. It only changes by events, so replaying them rebuilds it.
-import ./backlog { Backlog, Cover, Rank, Urgency }
+import ./backlog { Backlog, Cover, Rank, Sharing, Urgency }
 import ./requests { Report }
 
 // Needs for different items or periods have nothing to do with each other.
@@ -62,7 +62,7 @@ pub fn Ledger.cover(self, subject: Subject, place: Str) -> Cover {
   @backlogs.get(subject)?.cover(place) else Cover {}
 }
 
-pub fn Ledger.apply(edit self, event: Event) {
+pub fn Ledger.apply(edit self, event: Event, sharing: Sharing = :by_district_urgency) {
   // An order stays unanswered until an answer to that very order is applied.
   claim every id, order in old @unanswered {
     @unanswered.get(id) == order or (event is :answered(answered_id, _) and answered_id == id)
@@ -72,9 +72,9 @@ pub fn Ledger.apply(edit self, event: Event) {
 
   match event {
     :received(report) => @receive(report)
-    :merged => @merge()
+    :merged => @merge(sharing)
     :ordered(order) => @place(order)
-    :answered(order_id, accepted) => @settle(order_id, accepted)
+    :answered(order_id, accepted) => @settle(order_id, accepted, sharing)
     :told(arrival, progress) => {
       if arrival >= @told.size { fail Conflict.no_such_report }
       @told[arrival] = progress
@@ -89,7 +89,7 @@ fn Ledger.receive(edit self, report: Report) {
   @told.push(none)
 }
 
-fn Ledger.merge(edit self) {
+fn Ledger.merge(edit self, sharing: Sharing) {
   var changed = Set<Subject>()
   for arrival in @merged_count..@reports.size {
     Report { request, items } = @reports[arrival]
@@ -101,7 +101,7 @@ fn Ledger.merge(edit self) {
     }
   }
 
-  for subject in changed { @backlogs[subject].share_out() }
+  for subject in changed { @backlogs[subject].share_out(sharing) }
   @merged_count = @reports.size
 }
 
@@ -112,9 +112,9 @@ fn Ledger.place(edit self, order: Order) {
   @unanswered[order.id] = order
 }
 
-fn Ledger.settle(edit self, order_id: Str, accepted: Int) {
+fn Ledger.settle(edit self, order_id: Str, accepted: Int, sharing: Sharing) {
   order = @unanswered.get(order_id) else fail Conflict.no_such_order
   if not 0 <= accepted <= order.quantity { fail Conflict.wrong_quantity }
-  @backlogs[order.subject].settle(order.place, order.quantity, accepted)
+  @backlogs[order.subject].settle(order.place, order.quantity, accepted, sharing)
   @unanswered.swap_remove(order_id)
 }
