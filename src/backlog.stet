@@ -42,6 +42,18 @@ pub type Backlog {
   // The demands that accepted orders don't yet meet.
   demands: List<Demand> = [],
 }
+  claim @names.size == @tally.supplies.size and @covers.size == @names.size
+  claim every name, id in @ids { @names.get(id) == name }
+  claim every id, name in @names { @ids.get(name) == id }
+
+  // The tally's tree is the one that the places' names spell out.
+  claim every id, name in @names {
+    every outer: Text {
+      plan.is_within(name, outer) == (@ids.get(outer) is some(at) and @tally.is_within(id, at))
+    }
+  }
+
+  claim every demand in @demands { demand.place < @names.size }
   claim every later in 0..@demands.size {
     every earlier in 0..later {
       @demands[earlier].rank.urgency.level >= @demands[later].rank.urgency.level
@@ -52,18 +64,33 @@ pub fn Backlog.new() -> Backlog { Backlog {} }
 
 // Returns the place's id, after adding it and the places around it if they're new.
 fn Backlog.intern(edit self, place: Str) -> PlaceId {
+  claim @ids.get(place) == result
+
   var id: PlaceId? = none
-  for name in plan.lineage(place) {
-    if not @ids.has(name) {
-      @ids[name] = @tally.add_place(id)
-      @names.push(name)
-      @covers.push(Cover {})
+  lineage = plan.lineage(place)
+  for at, name in lineage {
+    invariant if id is some(outer) {
+      at > 0 and @ids.get(lineage[at - 1]) == outer
+    } else {
+      at == 0
     }
 
-    id = @ids[name]
+    id = @ids.get(name) else @add_place(name, id)
   }
 
   id else panic("a lineage is never empty")
+}
+
+fn Backlog.add_place(edit self, name: Str, parent: PlaceId?) -> PlaceId {
+  proved require not @ids.has(name) and (parent else -1) < @names.size
+  proved require plan.is_parent(if parent is some(outer) { @names[outer] } else { none }, name)
+  claim @ids.get(name) == result
+
+  id = @tally.add_place(parent)
+  @ids[name] = id
+  @names.push(name)
+  @covers.push(Cover {})
+  id
 }
 
 // Merges a report into the queue. Reports have to be added in the order that they arrived, and each

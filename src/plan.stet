@@ -52,13 +52,43 @@ pub fn Plan.new(
   Plan { places, items: Set.of(items), kits, period_ends }
 }
 
+// Whether a place is `outer` itself, or is somewhere inside it. "p/dd" isn't within "p/d".
+pub spec fn is_within(place: [u8], outer: [u8]) -> Bool {
+  opaque
+  outer.is_prefix_of(place) and (place.size == outer.size or place[outer.size] == '/')
+}
+
+// Whether `parent` is the place directly around this one, or is none for a place at the top.
+pub spec fn is_parent(parent: Str?, place: [u8]) -> Bool {
+  every outer: Text {
+    is_within(place, outer) == (place == outer or (parent is some(it) and is_within(it, outer)))
+  }
+}
+
+proof fn parent_ends_at_last_slash(parent: Str?, place: [u8]) {
+  require if parent is some(it) { it.size < place.size and is_within(place, it) }
+  require every at in (parent?.size else -1) + 1..place.size { place[at] != '/' }
+  claim is_parent(parent, place)
+}
+
 // Returns the places that contain this one, from the top, and then the place itself.
 pub fn lineage(path: Str) -> List<Str> {
+  claim result.last() == path
+  claim every at, place in result { is_parent(result.get(at - 1), place) }
+
   var places = List<Str>()
   for at, byte in path.bytes {
-    if byte == '/' { places.push(path[..at]) }
+    invariant every i, place in places { is_parent(places.get(i - 1), place) }
+    invariant if places.last() is some(last) { last.size < at and is_within(path, last) }
+    invariant every i in (places.last()?.size else -1) + 1..at { path[i] != '/' }
+
+    if byte == '/' {
+      proof parent_ends_at_last_slash(places.last(), path[..at])
+      places.push(path[..at])
+    }
   }
 
+  proof parent_ends_at_last_slash(places.last(), path)
   places.push(path)
   places
 }
