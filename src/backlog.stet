@@ -1,8 +1,10 @@
 // The queue of unmet needs for one item in one period. A place is named by its path from the top of
 // the tree, as in "delta/ashford".
+part proofs/backlog
+
 import ./needs { PlaceId }
 import ./plan
-import ./tally { Tally }
+import ./tally { Supply, Tally }
 
 pub table Urgency | level: Int {
   critical        | 3
@@ -60,11 +62,109 @@ pub type Backlog {
     }
   }
 
-pub fn Backlog.new() -> Backlog { Backlog {} }
+  // Each unit that's accepted is set aside for just one place. It counts there and in the places
+  // around it, and it's among what the tally has on the way.
+  claim every id, cover in @covers { 0 <= cover.direct <= @tally.supplies[id].direct }
+  claim every id, cover in @covers {
+    cover.accepted == set_aside_within(@tally.supplies, @covers, id)
+  }
+
+  // Only a place that's inside another can get goods from above.
+  claim every id, cover in @covers {
+    cover.from_above >= 0 and (cover.from_above == 0 or @tally.needs.places[id].parent is not none)
+  }
+
+spec fn set_aside_within(supplies: [Supply], covers: [Cover], outer: Int) -> Int {
+  range_list(0, covers.size).sum(id => {
+    if (supplies.get(id) is some(supply) and supply.lineage.has(outer))
+        and covers.get(id) is some(cover) {
+      cover.direct
+    } else {
+      0
+    }
+  })
+}
+
+pub spec fn Backlog.need(self, place: Str) -> Int {
+  if @ids.get(place) is some(id) { @tally.needs.places[id].need() } else { 0 }
+}
+
+// What a place's teams may be told has been accepted for it.
+pub spec fn Backlog.promised(self, place: Str) -> Int {
+  if @ids.get(place) is some(id) { @covers[id].accepted } else { 0 }
+}
+
+// What's in unanswered orders for a place and the places inside it.
+pub spec fn Backlog.awaited(self, place: Str) -> Int {
+  if @ids.get(place) is some(id) { @tally.totals[id] - @covers[id].accepted } else { 0 }
+}
+
+// What warehouses have accepted of the orders for a place and the places inside it.
+pub spec fn Backlog.shipped(self, place: Str) -> Int {
+  if @ids.get(place) is some(id) { @covers[id].accepted - @covers[id].from_above } else { 0 }
+}
+
+// Whether the second is the first with these changes to one place's orders, and no others.
+pub spec fn has_moved(
+  before: Backlog,
+  after: Backlog,
+  place: Str,
+  awaited: Int,
+  shipped: Int,
+) -> Bool {
+  every outer: Text {
+    after.awaited(outer)
+        == before.awaited(outer) + (if plan.is_within(place, outer) { awaited } else { 0 })
+      and after.shipped(outer)
+        == before.shipped(outer) + (if plan.is_within(place, outer) { shipped } else { 0 })
+  }
+}
+
+pub spec fn has_same_orders(before: Backlog, after: Backlog) -> Bool {
+  every place: Text {
+    after.awaited(place) == before.awaited(place) and after.shipped(place) == before.shipped(place)
+  }
+}
+
+// The teams of separate places are never promised, between them, more than warehouses accepted for
+// the tree that they're in.
+pub proof fn no_goods_are_promised_twice(backlog: Backlog, top: Text, places: [Text]) {
+  require not top.has('/') and every place in places { plan.is_within(place, top) }
+  require are_separate(places)
+  claim places.sum(place => backlog.promised(place)) <= backlog.shipped(top)
+
+  promised_adds_up(backlog, places)
+  if backlog.ids.get(top) is some(id) {
+    if backlog.tally.needs.places[id].parent is some(parent) {
+      prove plan.is_within(top, backlog.names[parent])
+    }
+
+    prove backlog.covers[id].from_above == 0
+  }
+
+  prove every name in backlog.names {
+    if places.any(place => plan.is_within(name, place)) { plan.is_within(name, top) }
+  }
+
+  promised_adds_up(backlog, [top])
+}
+
+pub spec fn are_separate(places: [Text]) -> Bool {
+  every i, place in places {
+    every j, other in places { i == j or not plan.is_within(place, other) }
+  }
+}
+
+pub fn Backlog.new() -> Backlog {
+  claim every place: Text { result.awaited(place) == 0 and result.shipped(place) == 0 }
+
+  Backlog {}
+}
 
 // Returns the place's id, after adding it and the places around it if they're new.
 fn Backlog.intern(edit self, place: Str) -> PlaceId {
   claim @ids.get(place) == result
+  claim has_same_orders(old self, self)
 
   var id: PlaceId? = none
   lineage = plan.lineage(place)
@@ -85,6 +185,7 @@ fn Backlog.add_place(edit self, name: Str, parent: PlaceId?) -> PlaceId {
   proved require not @ids.has(name) and (parent else -1) < @names.size
   proved require plan.is_parent(if parent is some(outer) { @names[outer] } else { none }, name)
   claim @ids.get(name) == result
+  claim has_same_orders(old self, self)
 
   id = @tally.add_place(parent)
   @ids[name] = id
@@ -96,6 +197,8 @@ fn Backlog.add_place(edit self, name: Str, parent: PlaceId?) -> PlaceId {
 // Merges a report into the queue. Reports have to be added in the order that they arrived, and each
 // batch of them followed by `share_out`.
 pub fn Backlog.report(edit self, place: Str, quantity: Int, rank: Rank) {
+  claim has_same_orders(old self, self)
+
   id = @intern(place)
   @tally.report(id, quantity)
   if @covers[id].accepted >= quantity { return }
@@ -109,6 +212,8 @@ pub fn Backlog.report(edit self, place: Str, quantity: Int, rank: Rank) {
 }
 
 pub fn Backlog.cover(self, place: Str) -> Cover {
+  claim result.accepted == @promised(place)
+
   if @ids.get(place) is some(id) { @covers[id] } else { Cover {} }
 }
 
@@ -170,6 +275,7 @@ fn Backlog.next_inside(self, outer: Demand, excluded: Set<Text>) -> Shortfall? {
 // Counts an order as on the way. Returns false, and changes nothing, if it isn't needed.
 pub fn Backlog.order(edit self, place: Str, quantity: Int) -> Bool {
   require quantity > 0
+  claim has_moved(old self, self, place, awaited: if result { quantity } else { 0 }, shipped: 0)
 
   id = @ids.get(place) else return false
   @tally.adjust(id, quantity)
@@ -184,11 +290,10 @@ pub fn Backlog.settle(
   sharing: Sharing = :by_district_urgency,
 ) {
   require 0 <= accepted <= ordered
+  claim has_moved(old self, self, place, awaited: -ordered, shipped: accepted)
 
   id = @ids[place]
-  if not @tally.adjust(id, accepted - ordered) { panic("sending less never oversupplies a place") }
-  for outer in @tally.supplies[id].lineage { @covers[outer].accepted += accepted }
-  @covers[id].direct += accepted
+  @count_answer(id, ordered, accepted)
 
   // An answer only makes room along its own lineage, so spare goods elsewhere can't move. This
   // keeps a long shortage, with its many empty answers, quick to replay.
@@ -197,6 +302,28 @@ pub fn Backlog.settle(
   } else if accepted > 0 {
     @drop_met_demands()
   }
+}
+
+fn Backlog.count_answer(edit self, id: PlaceId, ordered: Int, accepted: Int) {
+  require 0 <= accepted <= ordered <= @tally.supplies[id].direct - @covers[id].direct
+  claim has_moved(old self, self, (old @names)[id], awaited: -ordered, shipped: accepted)
+
+  if not @tally.adjust(id, accepted - ordered) { panic("sending less never oversupplies a place") }
+  lineage = @tally.supplies[id].lineage
+  for at, outer in lineage {
+    invariant every other, cover in @covers {
+      cover == Cover {
+        ..(old @covers)[other],
+        accepted: (old @covers)[other].accepted
+          + if lineage[..at].has(other) { accepted } else { 0 },
+      }
+    }
+
+    @covers[outer].accepted += accepted
+  }
+
+  @covers[id].direct += accepted
+  proof set_aside_changes(old @tally.supplies, old @covers, @tally.supplies, @covers, id)
 }
 
 // How much was accepted for this very place beyond the part of its need that's its own.
@@ -210,10 +337,17 @@ fn Backlog.drop_met_demands(edit self) {
 // those aside for the villages, most urgent first, so that they aren't ordered again. It's never
 // undone, because the villages' teams are told.
 pub fn Backlog.share_out(edit self, sharing: Sharing = :by_district_urgency) {
+  // Sharing neither makes nor loses goods.
+  claim has_same_orders(old self, self)
+
   for at in 0..@demands.size {
     demand = @demands[at]
     var above = @tally.needs.places[demand.place].parent
     while above is some(source) {
+      invariant if above is some(outer) {
+        outer < demand.place and @tally.is_within(demand.place, outer)
+      }
+
       @hand_down(source, demand.place, @lack(demand))
       if sharing is :by_district_urgency { @hand_down_inside(source, demand) }
       above = @tally.needs.places[source].parent
@@ -226,6 +360,9 @@ pub fn Backlog.share_out(edit self, sharing: Sharing = :by_district_urgency) {
 // As in `next_inside`, the part of a district's demand that its villages have also reported goes to
 // them in the district's turn.
 fn Backlog.hand_down_inside(edit self, source: PlaceId, outer: Demand) {
+  proved require source != outer.place and @tally.is_within(outer.place, source)
+  claim has_same_orders(old self, self)
+
   if @tally.needs.places[outer.place].inner_need == 0 { return }
   for at in 0..@demands.size {
     if @spare(source) <= 0 or @lack(outer) <= 0 { return }
@@ -238,6 +375,9 @@ fn Backlog.hand_down_inside(edit self, source: PlaceId, outer: Demand) {
 
 // Sets aside up to `most` of the spare goods of `source`, for a place inside it.
 fn Backlog.hand_down(edit self, source: PlaceId, id: PlaceId, most: Int) {
+  proved require source != id and @tally.is_within(id, source)
+  claim has_same_orders(old self, self)
+
   spare = @spare(source)
   if spare <= 0 { return }
   quantity = @tally.fit(id, min(spare, min(most, @tally.own_gap(id))), source)
@@ -249,9 +389,22 @@ fn Backlog.hand_down(edit self, source: PlaceId, id: PlaceId, most: Int) {
 
   @covers[source].direct -= quantity
   @covers[id].direct += quantity
-  for outer in @tally.supplies[id].lineage {
+  spec moved = @covers
+  lineage = @tally.supplies[id].lineage
+  for at, outer in lineage {
+    invariant every other, cover in @covers {
+      gain = if other > source and lineage[..at].has(other) { quantity } else { 0 }
+      cover.direct == moved[other].direct
+        and cover.accepted == moved[other].accepted + gain
+        and cover.from_above == moved[other].from_above + gain
+    }
+
     if outer <= source { continue }
     @covers[outer].accepted += quantity
     @covers[outer].from_above += quantity
   }
+
+  spec taken = (old @covers).with_item_at(source, moved[source])
+  proof set_aside_changes(old @tally.supplies, old @covers, @tally.supplies, taken, source)
+  proof set_aside_changes(@tally.supplies, taken, @tally.supplies, @covers, id)
 }

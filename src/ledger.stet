@@ -1,5 +1,6 @@
 // All that the worker has to remember. It only changes by events, so replaying them rebuilds it.
 import ./backlog { Backlog, Cover, Rank, Sharing, Urgency }
+import ./plan
 import ./requests { Report }
 
 // Needs for different items or periods have nothing to do with each other.
@@ -50,8 +51,39 @@ pub type Ledger {
   // What each report's team last heard.
   pub readonly told: List<Progress?> = [],
 }
+  // An unanswered order counts as on the way, to its place and to those around it.
+  claim every subject: Subject {
+    every place: Text {
+      (@backlogs.get(subject)?.awaited(place) else 0)
+        == @unanswered.values().sum(order => part_for(order, subject, place, order.quantity))
+    }
+  }
 
-pub fn Ledger.new() -> Ledger { Ledger {} }
+// The quantity if the order is for this item and period, and for this place or one inside it.
+pub spec fn part_for(order: Order, subject: Subject, place: Str, quantity: Int) -> Int {
+  if order.subject == subject and plan.is_within(order.place, place) { quantity } else { 0 }
+}
+
+// All else that counts as on the way. `new` and `apply` claim that it's what warehouses accepted.
+pub spec fn Ledger.shipped(self, subject: Subject, place: Str) -> Int {
+  @backlogs.get(subject)?.shipped(place) else 0
+}
+
+// What has been accepted for a place and those inside it, with all that may yet be, is never more
+// than it needs.
+pub proof fn no_place_is_oversupplied(ledger: Ledger, subject: Subject, place: Text) {
+  claim ledger.shipped(subject, place)
+      + ledger.unanswered.values().sum(order => part_for(order, subject, place, order.quantity))
+    <= (ledger.backlogs.get(subject)?.need(place) else 0)
+}
+
+pub fn Ledger.new() -> Ledger {
+  claim every subject: Subject {
+    every place: Text { result.shipped(subject, place) == 0 }
+  }
+
+  Ledger {}
+}
 
 // Returns the position in `reports` of a team's request.
 pub fn Ledger.find(self, team: Str, id: Str) -> Size? { @arrivals.get((team, id)) }
@@ -69,6 +101,26 @@ pub fn Ledger.apply(edit self, event: Event, sharing: Sharing = :by_district_urg
   }
 
   claim if succeeds and event is :ordered(order) { @unanswered.get(order.id) == order }
+
+  // An answer ends its order, and of that order just what was accepted still counts. No other
+  // event makes or loses goods.
+  claim if succeeds and event is :answered(id, _) { not @unanswered.has(id) }
+  claim every subject: Subject {
+    every place: Text {
+      @shipped(subject, place)
+        == (old self).shipped(subject, place)
+          + if succeeds and event is :answered(id, accepted) {
+            part_for((old @unanswered)[id], subject, place, accepted)
+          } else {
+            0
+          }
+    }
+  }
+
+  // An answer is only refused if there's no such order, or it doesn't fit the order.
+  claim if event is :answered(id, accepted) {
+    succeeds == ((old @unanswered).get(id) is some(order) and 0 <= accepted <= order.quantity)
+  }
 
   match event {
     :received(report) => @receive(report)
@@ -89,11 +141,27 @@ fn Ledger.receive(edit self, report: Report) {
   @told.push(none)
 }
 
+spec fn have_same_orders(before: Map<Subject, Backlog>, after: Map<Subject, Backlog>) -> Bool {
+  every subject: Subject {
+    every place: Text {
+      (after.get(subject)?.awaited(place) else 0) == (before.get(subject)?.awaited(place) else 0)
+        and (after.get(subject)?.shipped(place) else 0)
+          == (before.get(subject)?.shipped(place) else 0)
+    }
+  }
+}
+
 fn Ledger.merge(edit self, sharing: Sharing) {
+  claim have_same_orders(old @backlogs, @backlogs)
+
   var changed = Set<Subject>()
   for arrival in @merged_count..@reports.size {
+    invariant have_same_orders(old @backlogs, @backlogs)
+
     Report { request, items } = @reports[arrival]
     for item, quantity in items {
+      invariant have_same_orders(old @backlogs, @backlogs)
+
       subject = Subject { item, period: request.period }
       edit backlog = @backlogs.get_or_insert(subject, Backlog.new())
       backlog.report(request.place, quantity, Rank { urgency: request.urgency, arrival })
@@ -101,7 +169,12 @@ fn Ledger.merge(edit self, sharing: Sharing) {
     }
   }
 
-  for subject in changed { @backlogs[subject].share_out(sharing) }
+  for subject in changed {
+    invariant have_same_orders(old @backlogs, @backlogs)
+
+    @backlogs[subject].share_out(sharing)
+  }
+
   @merged_count = @reports.size
 }
 

@@ -31,6 +31,13 @@ pub type Tally {
       every i in 0..j { supply.lineage[i] < supply.lineage[j] }
     }
   }
+  claim every supply in @supplies {
+    every outer in supply.lineage {
+      every other in 0..@supplies.size {
+        @supplies[outer].lineage.has(other) == (other <= outer and supply.lineage.has(other))
+      }
+    }
+  }
   claim every supply in @supplies { supply.direct >= 0 }
   claim every id, total in @totals { total == supply_within(@supplies, id) }
 
