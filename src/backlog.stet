@@ -15,6 +15,13 @@ pub table Urgency | level: Int {
 // A request's position in the queue. `arrival` counts the requests that came before it.
 pub data Rank { urgency: Urgency, arrival: Int }
 
+claim Urgency.critical.level > Urgency.urgent.level > Urgency.routine.level
+
+// The more urgent goes first, and of two that are equally urgent, the older.
+pub spec fn Rank.is_no_later_than(self, other: Rank) -> Bool {
+  @urgency.level > other.urgency.level or (@urgency == other.urgency and @arrival <= other.arrival)
+}
+
 // Lower keys go first.
 pub fn Rank.key(self) -> (Int, Int) { (-@urgency.level, @arrival) }
 
@@ -58,8 +65,15 @@ pub type Backlog {
   claim every demand in @demands { demand.place < @names.size }
   claim every later in 0..@demands.size {
     every earlier in 0..later {
-      @demands[earlier].rank.urgency.level >= @demands[later].rank.urgency.level
+      @demands[earlier].rank.is_no_later_than(@demands[later].rank)
     }
+  }
+
+  // A place's largest report is in the queue until all of it has been accepted.
+  claim every id, cover in @covers {
+    reported = @tally.needs.places[id].reported
+    cover.accepted >= reported
+      or any demand in @demands { demand.place == id and demand.quantity >= reported }
   }
 
   // Each unit that's accepted is set aside for just one place. It counts there and in the places
@@ -83,6 +97,44 @@ spec fn set_aside_within(supplies: [Supply], covers: [Cover], outer: Int) -> Int
       0
     }
   })
+}
+
+pub spec fn Backlog.reported(self, place: Str) -> Int {
+  if @ids.get(place) is some(id) { @tally.needs.places[id].reported } else { 0 }
+}
+
+// Whether a report has been met, or else is in the queue with its urgency and hasn't lost its turn.
+pub spec fn Backlog.remembers(self, place: Str, quantity: Int, rank: Rank) -> Bool {
+  @ids.get(place) is some(id)
+    and (@covers[id].accepted >= quantity or any demand in @demands {
+      demand.place == id
+        and demand.quantity >= quantity
+        and demand.rank.urgency == rank.urgency
+        and demand.rank.arrival <= rank.arrival
+    })
+}
+
+pub spec fn Backlog.has_nothing_newer_than(self, arrival: Int) -> Bool {
+  every demand in @demands { demand.rank.arrival <= arrival }
+}
+
+// Whether the reports are as they were, none has been forgotten, and no promise is taken back.
+pub spec fn has_same_reports(before: Backlog, after: Backlog) -> Bool {
+  forgets_nothing(before, after)
+    and (every place: Text { after.reported(place) == before.reported(place) })
+    and every arrival: Int {
+      if before.has_nothing_newer_than(arrival) { after.has_nothing_newer_than(arrival) }
+    }
+}
+
+pub spec fn forgets_nothing(before: Backlog, after: Backlog) -> Bool {
+  (every place: Text { after.promised(place) >= before.promised(place) }) and every place: Text {
+    every quantity: Int {
+      every rank: Rank {
+        if before.remembers(place, quantity, rank) { after.remembers(place, quantity, rank) }
+      }
+    }
+  }
 }
 
 pub spec fn Backlog.need(self, place: Str) -> Int {
@@ -156,7 +208,11 @@ pub spec fn are_separate(places: [Text]) -> Bool {
 }
 
 pub fn Backlog.new() -> Backlog {
-  claim every place: Text { result.awaited(place) == 0 and result.shipped(place) == 0 }
+  claim every place: Text {
+    result.awaited(place) == 0 and result.shipped(place) == 0 and result.reported(place) == 0
+  }
+
+  claim every arrival: Int { result.has_nothing_newer_than(arrival) }
 
   Backlog {}
 }
@@ -164,7 +220,7 @@ pub fn Backlog.new() -> Backlog {
 // Returns the place's id, after adding it and the places around it if they're new.
 fn Backlog.intern(edit self, place: Str) -> PlaceId {
   claim @ids.get(place) == result
-  claim has_same_orders(old self, self)
+  claim has_same_orders(old self, self) and has_same_reports(old self, self)
 
   var id: PlaceId? = none
   lineage = plan.lineage(place)
@@ -185,18 +241,27 @@ fn Backlog.add_place(edit self, name: Str, parent: PlaceId?) -> PlaceId {
   proved require not @ids.has(name) and (parent else -1) < @names.size
   proved require plan.is_parent(if parent is some(outer) { @names[outer] } else { none }, name)
   claim @ids.get(name) == result
-  claim has_same_orders(old self, self)
+  claim has_same_orders(old self, self) and has_same_reports(old self, self)
 
   id = @tally.add_place(parent)
   @ids[name] = id
   @names.push(name)
   @covers.push(Cover {})
+  proof new_place_has_nothing(old @tally.supplies, old @covers, @tally.supplies, @covers)
   id
 }
 
 // Merges a report into the queue. Reports have to be added in the order that they arrived, and each
 // batch of them followed by `share_out`.
 pub fn Backlog.report(edit self, place: Str, quantity: Int, rank: Rank) {
+  proved require @has_nothing_newer_than(rank.arrival)
+  claim @has_nothing_newer_than(rank.arrival)
+  claim @remembers(place, quantity, rank) and forgets_nothing(old self, self)
+  claim every other: Text {
+    before = (old self).reported(other)
+    @reported(other) == if other == place { max(before, quantity) } else { before }
+  }
+
   claim has_same_orders(old self, self)
 
   id = @intern(place)
@@ -276,6 +341,7 @@ fn Backlog.next_inside(self, outer: Demand, excluded: Set<Text>) -> Shortfall? {
 pub fn Backlog.order(edit self, place: Str, quantity: Int) -> Bool {
   require quantity > 0
   claim has_moved(old self, self, place, awaited: if result { quantity } else { 0 }, shipped: 0)
+  claim has_same_reports(old self, self)
 
   id = @ids.get(place) else return false
   @tally.adjust(id, quantity)
@@ -291,6 +357,7 @@ pub fn Backlog.settle(
 ) {
   require 0 <= accepted <= ordered
   claim has_moved(old self, self, place, awaited: -ordered, shipped: accepted)
+  claim has_same_reports(old self, self)
 
   id = @ids[place]
   @count_answer(id, ordered, accepted)
@@ -307,6 +374,7 @@ pub fn Backlog.settle(
 fn Backlog.count_answer(edit self, id: PlaceId, ordered: Int, accepted: Int) {
   require 0 <= accepted <= ordered <= @tally.supplies[id].direct - @covers[id].direct
   claim has_moved(old self, self, (old @names)[id], awaited: -ordered, shipped: accepted)
+  claim has_same_reports(old self, self)
 
   if not @tally.adjust(id, accepted - ordered) { panic("sending less never oversupplies a place") }
   lineage = @tally.supplies[id].lineage
@@ -330,6 +398,8 @@ fn Backlog.count_answer(edit self, id: PlaceId, ordered: Int, accepted: Int) {
 fn Backlog.spare(self, id: PlaceId) -> Int { min(@covers[id].direct, -@tally.own_gap(id)) }
 
 fn Backlog.drop_met_demands(edit self) {
+  claim has_same_orders(old self, self) and has_same_reports(old self, self)
+
   @demands.retain(demand => @covers[demand.place].accepted < demand.quantity)
 }
 
@@ -338,7 +408,7 @@ fn Backlog.drop_met_demands(edit self) {
 // undone, because the villages' teams are told.
 pub fn Backlog.share_out(edit self, sharing: Sharing = :by_district_urgency) {
   // Sharing neither makes nor loses goods.
-  claim has_same_orders(old self, self)
+  claim has_same_orders(old self, self) and has_same_reports(old self, self)
 
   for at in 0..@demands.size {
     demand = @demands[at]
@@ -361,7 +431,7 @@ pub fn Backlog.share_out(edit self, sharing: Sharing = :by_district_urgency) {
 // them in the district's turn.
 fn Backlog.hand_down_inside(edit self, source: PlaceId, outer: Demand) {
   proved require source != outer.place and @tally.is_within(outer.place, source)
-  claim has_same_orders(old self, self)
+  claim has_same_orders(old self, self) and has_same_reports(old self, self)
 
   if @tally.needs.places[outer.place].inner_need == 0 { return }
   for at in 0..@demands.size {
@@ -376,7 +446,7 @@ fn Backlog.hand_down_inside(edit self, source: PlaceId, outer: Demand) {
 // Sets aside up to `most` of the spare goods of `source`, for a place inside it.
 fn Backlog.hand_down(edit self, source: PlaceId, id: PlaceId, most: Int) {
   proved require source != id and @tally.is_within(id, source)
-  claim has_same_orders(old self, self)
+  claim has_same_orders(old self, self) and has_same_reports(old self, self)
 
   spare = @spare(source)
   if spare <= 0 { return }

@@ -1,7 +1,7 @@
 // All that the worker has to remember. It only changes by events, so replaying them rebuilds it.
 import ./backlog { Backlog, Cover, Rank, Sharing, Urgency }
 import ./plan
-import ./requests { Report }
+import ./requests { Report, Request }
 
 // Needs for different items or periods have nothing to do with each other.
 pub data Subject { item: Text, period: Text }
@@ -51,6 +51,19 @@ pub type Ledger {
   // What each report's team last heard.
   pub readonly told: List<Progress?> = [],
 }
+  claim @merged_count <= @reports.size
+  claim every _, backlog in @backlogs { backlog.has_nothing_newer_than(@merged_count) }
+
+  // No merged report is forgotten. Each of its items has been met, or is in the queue.
+  claim every arrival in 0..@merged_count {
+    every item, _ in @reports[arrival].items {
+      is_merged(@backlogs, @reports[arrival], arrival, item)
+    }
+  }
+
+  // Reports are never added together. A place's own figure is one that some team reported.
+  claim comes_from(@backlogs, @reports, @merged_count)
+
   // An unanswered order counts as on the way, to its place and to those around it.
   claim every subject: Subject {
     every place: Text {
@@ -58,6 +71,33 @@ pub type Ledger {
         == @unanswered.values().sum(order => part_for(order, subject, place, order.quantity))
     }
   }
+
+pub spec fn is_merged(
+  backlogs: Map<Subject, Backlog>,
+  report: Report,
+  arrival: Size,
+  item: Text,
+) -> Bool {
+  Request { place, period, urgency, .. } = report.request
+  backlogs.get(Subject { item, period }) is some(backlog)
+    and report.items.get(item) is some(quantity)
+    and backlog.reported(place) >= quantity
+    and backlog.remembers(place, quantity, Rank { urgency, arrival })
+}
+
+spec fn comes_from(backlogs: Map<Subject, Backlog>, reports: [Report], count: Int) -> Bool {
+  every subject, backlog in backlogs {
+    every place: Text {
+      backlog.reported(place) == 0 or any at, report in reports {
+        at < count
+          and report.request.place == place
+          and report.request.period == subject.period
+          and report.items.get(subject.item) is some(quantity)
+          and quantity == backlog.reported(place)
+      }
+    }
+  }
+}
 
 // The quantity if the order is for this item and period, and for this place or one inside it.
 pub spec fn part_for(order: Order, subject: Subject, place: Str, quantity: Int) -> Int {
@@ -117,6 +157,14 @@ pub fn Ledger.apply(edit self, event: Event, sharing: Sharing = :by_district_urg
     }
   }
 
+  claim if succeeds and event is :received(report) {
+    @reports == old @reports + [report]
+  } else {
+    @reports == old @reports
+  }
+
+  claim @merged_count == if event is :merged { @reports.size } else { old @merged_count }
+
   // An answer is only refused if there's no such order, or it doesn't fit the order.
   claim if event is :answered(id, accepted) {
     succeeds == ((old @unanswered).get(id) is some(order) and 0 <= accepted <= order.quantity)
@@ -152,30 +200,54 @@ spec fn have_same_orders(before: Map<Subject, Backlog>, after: Map<Subject, Back
 }
 
 fn Ledger.merge(edit self, sharing: Sharing) {
-  claim have_same_orders(old @backlogs, @backlogs)
+  claim have_same_orders(old @backlogs, @backlogs) and @merged_count == @reports.size
 
   var changed = Set<Subject>()
-  for arrival in @merged_count..@reports.size {
+  while @merged_count < @reports.size {
     invariant have_same_orders(old @backlogs, @backlogs)
 
-    Report { request, items } = @reports[arrival]
-    for item, quantity in items {
-      invariant have_same_orders(old @backlogs, @backlogs)
-
-      subject = Subject { item, period: request.period }
-      edit backlog = @backlogs.get_or_insert(subject, Backlog.new())
-      backlog.report(request.place, quantity, Rank { urgency: request.urgency, arrival })
-      changed.add(subject)
-    }
+    @merge_next(edit changed)
   }
 
   for subject in changed {
     invariant have_same_orders(old @backlogs, @backlogs)
 
-    @backlogs[subject].share_out(sharing)
+    @share_out(subject, sharing)
+  }
+}
+
+fn Ledger.share_out(edit self, subject: Subject, sharing: Sharing) {
+  claim have_same_orders(old @backlogs, @backlogs)
+
+  @backlogs[subject].share_out(sharing)
+}
+
+fn Ledger.merge_next(edit self, edit changed: Set<Subject>) {
+  claim have_same_orders(old @backlogs, @backlogs)
+
+  arrival = @merged_count
+  Report { request, items } = @reports[arrival]
+  for item, quantity in items {
+    invariant have_same_orders(old @backlogs, @backlogs)
+    invariant every _, backlog in @backlogs { backlog.has_nothing_newer_than(arrival) }
+    invariant comes_from(@backlogs, @reports, arrival + 1)
+    invariant every earlier in 0..arrival {
+      every name, _ in @reports[earlier].items {
+        is_merged(@backlogs, @reports[earlier], earlier, name)
+      }
+    }
+
+    invariant every name, _ in items {
+      _rest.has(name) or is_merged(@backlogs, @reports[arrival], arrival, name)
+    }
+
+    subject = Subject { item, period: request.period }
+    edit backlog = @backlogs.get_or_insert(subject, Backlog.new())
+    backlog.report(request.place, quantity, Rank { urgency: request.urgency, arrival })
+    changed.add(subject)
   }
 
-  @merged_count = @reports.size
+  @merged_count += 1
 }
 
 fn Ledger.place(edit self, order: Order) {

@@ -1,5 +1,5 @@
 // What each place needs of one item in one period, set against what's on the way to it.
-import ./needs { Needs, PlaceId }
+import ./needs { Needs, Place, PlaceId }
 
 pub data Supply {
   lineage: List<PlaceId>,  // the places that contain this one, from the top, and then itself
@@ -47,6 +47,12 @@ pub type Tally {
 pub fn Tally.new() -> Tally { Tally {} }
 
 pub fn Tally.add_place(edit self, parent: PlaceId?) -> PlaceId {
+  claim result == old @supplies.size and @totals == old @totals + [0]
+  claim @needs.places == old @needs.places + [Place { parent }]
+  claim @supplies[..result] == old @supplies
+    and @supplies.size == result + 1
+    and @supplies[result].direct == 0
+
   id = @needs.add_place(parent)
   var lineage: List<PlaceId> = if parent is some(outer) {
     copy @supplies[outer].lineage

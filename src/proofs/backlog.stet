@@ -24,6 +24,22 @@ proof fn set_aside_changes(
   }
 }
 
+proof fn new_place_has_nothing(
+  supplies: [Supply],
+  covers: [Cover],
+  new_supplies: [Supply],
+  new_covers: [Cover],
+) {
+  require supplies.size == covers.size and new_supplies.size == covers.size + 1
+  require new_supplies[..covers.size] == supplies and new_covers == covers + [Cover {}]
+  require every supply in supplies { not supply.lineage.has(covers.size) }
+  claim every outer in 0..covers.size {
+    set_aside_within(new_supplies, new_covers, outer) == set_aside_within(supplies, covers, outer)
+  }
+
+  claim set_aside_within(new_supplies, new_covers, covers.size) == 0
+}
+
 // No place is inside two separate places, so their promises count each unit at most once.
 proof fn promised_adds_up(backlog: Backlog, places: [Text]) {
   require are_separate(places)
