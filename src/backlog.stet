@@ -156,6 +156,43 @@ pub spec fn Backlog.shipped(self, place: Str) -> Int {
   if @ids.get(place) is some(id) { @covers[id].accepted - @covers[id].from_above } else { 0 }
 }
 
+pub spec fn Backlog.on_the_way(self, place: Str) -> Int { @promised(place) + @awaited(place) }
+
+// Whether goods for `target` would go toward a report of `quantity` for `place`. The report isn't
+// all on the way, `target` needs more than the places inside it account for, and neither it nor any
+// place around it has all that it needs.
+pub spec fn Backlog.has_room(self, place: Str, quantity: Int, target: Str) -> Bool {
+  plan.is_within(target, place)
+    and @on_the_way(place) < quantity
+    and @ids.get(target) is some(id)
+    and @tally.needs.places[id].reported
+      > @tally.needs.places[id].inner_need + @tally.supplies[id].direct
+    and every outer: Text {
+      if plan.is_within(target, outer) { @on_the_way(outer) < @need(outer) }
+    }
+}
+
+// Whether this much more could go to a place without oversupplying it, or any place around it.
+pub spec fn Backlog.has_room_for(self, place: Str, quantity: Int) -> Bool {
+  @ids.get(place) is some(id) and every outer in @tally.supplies[id].lineage {
+    @tally.totals[outer] + quantity <= @tally.needs.places[outer].need()
+  }
+}
+
+// Whether a report with this rank is waiting for goods that could be sent to a place that isn't
+// excluded.
+pub spec fn Backlog.is_waiting(self, rank: Rank, excluded: Set<Text>) -> Bool {
+  any place: Text {
+    any quantity: Int {
+      any target: Text {
+        @remembers(place, quantity, rank)
+          and @has_room(place, quantity, target)
+          and not excluded.has(target)
+      }
+    }
+  }
+}
+
 // Whether the second is the first with these changes to one place's orders, and no others.
 pub spec fn has_moved(
   before: Backlog,
@@ -186,14 +223,7 @@ pub proof fn no_goods_are_promised_twice(backlog: Backlog, top: Text, places: [T
   claim places.sum(place => backlog.promised(place)) <= backlog.shipped(top)
 
   promised_adds_up(backlog, places)
-  if backlog.ids.get(top) is some(id) {
-    if backlog.tally.needs.places[id].parent is some(parent) {
-      prove plan.is_within(top, backlog.names[parent])
-    }
-
-    prove backlog.covers[id].from_above == 0
-  }
-
+  top_has_no_parent(backlog, top)
   prove every name in backlog.names {
     if places.any(place => plan.is_within(name, place)) { plan.is_within(name, top) }
   }
@@ -287,6 +317,9 @@ fn Backlog.lack(self, demand: Demand) -> Int { demand.quantity - @tally.totals[d
 
 // How much could be ordered for the demand's own place right now, and not for a place inside it.
 fn Backlog.orderable(self, demand: Demand, excluded: Set<Text>) -> Int {
+  claim if demand.place < @names.size { (result > 0) == @is_orderable(demand, excluded) }
+  claim if result > 0 { @has_room_for(@names[demand.place], result) }
+
   wanted = min(@lack(demand), @tally.own_gap(demand.place))
   if wanted <= 0 or excluded.has(@names[demand.place]) { return 0 }
   @tally.fit(demand.place, wanted)
@@ -294,6 +327,20 @@ fn Backlog.orderable(self, demand: Demand, excluded: Set<Text>) -> Int {
 
 // Returns the most urgent need that's still uncovered, apart from those of the excluded places.
 pub fn Backlog.next(self, excluded: Set<Text>) -> Shortfall? {
+  // No report that could be ordered for is passed over, except for one whose turn is no later.
+  claim every rank: Rank {
+    if @is_waiting(rank, excluded) {
+      result is some(chosen) and chosen.rank.is_no_later_than(rank)
+    }
+  }
+
+  // With no place excluded, it only runs out once each whole tree has all that it needs on the way.
+  claim if result is none and excluded.is_empty() {
+    every top: Text {
+      if not top.has('/') { @on_the_way(top) == @need(top) }
+    }
+  }
+
   // No need that could be ordered is passed over, except for one that's at least as urgent.
   claim every demand in @demands {
     if @orderable(demand, excluded) > 0 {
@@ -301,9 +348,24 @@ pub fn Backlog.next(self, excluded: Set<Text>) -> Shortfall? {
     }
   }
 
-  claim if result is some(chosen) { chosen.quantity > 0 and not excluded.has(chosen.place) }
+  claim if result is some(chosen) {
+    chosen.quantity > 0
+      and not excluded.has(chosen.place)
+      and @has_room_for(chosen.place, chosen.quantity)
+  }
 
-  for demand in @demands {
+  proof waiting_is_servable(self, excluded)
+  prove every top: Text {
+    if excluded.is_empty() and not top.has('/') and @on_the_way(top) != @need(top) {
+      any demand in @demands { @can_serve(demand, excluded) }
+    }
+  } by {
+    uncovered_is_servable(self, top, excluded)
+  }
+
+  for at, demand in @demands {
+    invariant every earlier in @demands[..at] { not @can_serve(earlier, excluded) }
+
     quantity = @orderable(demand, excluded)
     if quantity > 0 {
       return Shortfall { place: @names[demand.place], quantity, rank: demand.rank }
@@ -318,8 +380,16 @@ pub fn Backlog.next(self, excluded: Set<Text>) -> Shortfall? {
 // The part of a district's demand that its villages have also reported is ordered for those
 // villages, but with the district's rank.
 fn Backlog.next_inside(self, outer: Demand, excluded: Set<Text>) -> Shortfall? {
+  proved require outer.place < @names.size
   claim if result is some(chosen) {
-    chosen.rank == outer.rank and chosen.quantity > 0 and not excluded.has(chosen.place)
+    chosen.rank == outer.rank
+      and chosen.quantity > 0
+      and not excluded.has(chosen.place)
+      and @has_room_for(chosen.place, chosen.quantity)
+  }
+
+  claim if result is none and @tally.needs.places[outer.place].inner_need != 0 {
+    not @can_serve(outer, excluded)
   }
 
   if @tally.needs.places[outer.place].inner_need == 0 { return none }
@@ -340,6 +410,7 @@ fn Backlog.next_inside(self, outer: Demand, excluded: Set<Text>) -> Shortfall? {
 // Counts an order as on the way. Returns false, and changes nothing, if it isn't needed.
 pub fn Backlog.order(edit self, place: Str, quantity: Int) -> Bool {
   require quantity > 0
+  claim result == (old self).has_room_for(place, quantity)
   claim has_moved(old self, self, place, awaited: if result { quantity } else { 0 }, shipped: 0)
   claim has_same_reports(old self, self)
 

@@ -1,4 +1,6 @@
 // What each place needs of one item in one period, set against what's on the way to it.
+part proofs/tally
+
 import ./needs { Needs, Place, PlaceId }
 
 pub data Supply {

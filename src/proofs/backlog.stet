@@ -65,3 +65,117 @@ spec fn set_aside_if_in(backlog: Backlog, id: Int, places: [Text]) -> Int {
     0
   }
 }
+
+spec fn Backlog.is_orderable(self, demand: Demand, excluded: Set<Text>) -> Bool {
+  id = demand.place
+  id < @names.size
+    and not excluded.has(@names[id])
+    and @tally.totals[id] < demand.quantity
+    and @tally.needs.places[id].need()
+      > @tally.needs.places[id].inner_need + @tally.supplies[id].direct
+    and every outer in @tally.supplies[id].lineage {
+      @tally.totals[outer] < @tally.needs.places[outer].need()
+    }
+}
+
+// Whether goods could be ordered toward a demand, for its own place or for one inside it.
+spec fn Backlog.can_serve(self, outer: Demand, excluded: Set<Text>) -> Bool {
+  outer.place < @names.size
+    and @tally.totals[outer.place] < outer.quantity
+    and any inner in @demands {
+      @is_orderable(inner, excluded)
+        and @tally.supplies[inner.place].lineage.has(outer.place)
+        and (inner.place == outer.place or @tally.needs.places[outer.place].inner_need != 0)
+    }
+}
+
+proof fn waiting_is_servable(backlog: Backlog, excluded: Set<Text>) {
+  claim every rank: Rank {
+    if backlog.is_waiting(rank, excluded) {
+      any demand in backlog.demands {
+        backlog.can_serve(demand, excluded) and demand.rank.is_no_later_than(rank)
+      }
+    }
+  }
+
+  prove every rank: Rank {
+    every place: Text {
+      every quantity: Int {
+        every target: Text {
+          if backlog.remembers(place, quantity, rank)
+              and backlog.has_room(place, quantity, target)
+              and not excluded.has(target) {
+            any demand in backlog.demands {
+              backlog.can_serve(demand, excluded) and demand.rank.is_no_later_than(rank)
+            }
+          }
+        }
+      }
+    }
+  } by {
+    report_is_servable(backlog, place, quantity, rank, target, excluded)
+  }
+}
+
+proof fn report_is_servable(
+  backlog: Backlog,
+  place: Text,
+  quantity: Int,
+  rank: Rank,
+  target: Text,
+  excluded: Set<Text>,
+) {
+  require backlog.remembers(place, quantity, rank) and backlog.has_room(place, quantity, target)
+  require not excluded.has(target)
+  claim any demand in backlog.demands {
+    backlog.can_serve(demand, excluded) and demand.rank.is_no_later_than(rank)
+  }
+
+  (outer, inner) = (backlog.ids[place], backlog.ids[target])
+  accepted_is_on_the_way(backlog, outer)
+  accepted_is_on_the_way(backlog, inner)
+  prove every id in backlog.tally.supplies[inner].lineage {
+    backlog.tally.totals[id] < backlog.tally.needs.places[id].need()
+  } by {
+    prove plan.is_within(target, backlog.names[id])
+  }
+
+  prove any demand in backlog.demands {
+    demand.place == inner and backlog.is_orderable(demand, excluded)
+  }
+
+  if inner != outer { tally.need_reaches_up(backlog.tally, inner, outer) }
+}
+
+proof fn accepted_is_on_the_way(backlog: Backlog, id: PlaceId) {
+  require id < backlog.names.size
+  claim backlog.covers[id].accepted <= backlog.tally.totals[id]
+}
+
+proof fn uncovered_is_servable(backlog: Backlog, top: Text, excluded: Set<Text>) {
+  require excluded.is_empty() and not top.has('/') and backlog.on_the_way(top) != backlog.need(top)
+  claim any demand in backlog.demands { backlog.can_serve(demand, excluded) }
+
+  top_has_no_parent(backlog, top)
+  tally.some_place_can_order(backlog.tally, backlog.ids[top])
+  prove every id, place in backlog.tally.needs.places {
+    if tally.has_room_at(backlog.tally, id)
+        and place.reported > place.inner_need + backlog.tally.supplies[id].direct {
+      any demand in backlog.demands { backlog.can_serve(demand, excluded) }
+    }
+  } by {
+    accepted_is_on_the_way(backlog, id)
+    prove any demand in backlog.demands {
+      demand.place == id and backlog.is_orderable(demand, excluded)
+    }
+  }
+}
+
+proof fn top_has_no_parent(backlog: Backlog, top: Text) {
+  require not top.has('/')
+  claim if backlog.ids.get(top) is some(id) { backlog.tally.needs.places[id].parent is none }
+
+  if backlog.ids.get(top) is some(id) and backlog.tally.needs.places[id].parent is some(parent) {
+    prove plan.is_within(top, backlog.names[parent])
+  }
+}
