@@ -1,5 +1,5 @@
 // Decides which warehouse to call with which order, and when. Each has one order at a time.
-import ./backlog { Shortfall }
+import ./backlog { Rank, Shortfall }
 import ./ledger { Event, Ledger, Order, Subject }
 import ./plan { Plan }
 
@@ -45,16 +45,56 @@ pub fn Dispatcher.new(names: [Text], retry: Duration, id_prefix: Str) -> Dispatc
 
 // Takes over an order that an earlier run may have sent.
 pub fn Dispatcher.resume(edit self, order: Order) {
+  claim @warehouses[order.warehouse].open == Open { order, is_in_doubt: true, is_being_sent: false }
+
   @warehouses[order.warehouse].open = Open { order, is_in_doubt: true, is_being_sent: false }
 }
 
 // Returns the order in doubt that this warehouse should now be sent again.
 pub fn Dispatcher.start_repeat(edit self, name: Str, now: Now) -> Order? {
+  // It's the very same order, and it stays in doubt.
+  claim if result is some(order) {
+    (old @warehouses)[name].open is some(before)
+      and before.order == order
+      and @warehouses[name].open == Open { ..before, is_being_sent: true }
+  }
+
   edit warehouse = @warehouses[name]
   edit open = warehouse.open else return none
   if open.is_being_sent or now.uptime < warehouse.rests_until { return none }
   open.is_being_sent = true
   open.order
+}
+
+// Whether a report with this rank is waiting for goods that the warehouse may be asked for. Its
+// period is open, the warehouse hasn't just run short of the item or declined the place, and no
+// more urgent order for the item is awaiting its first response.
+spec fn Dispatcher.could_take(
+  self,
+  warehouse: Warehouse,
+  subject: Subject,
+  rank: Rank,
+  ledger: Ledger,
+  plan: Plan,
+  now: Now,
+) -> Bool {
+  declined = if now.uptime < warehouse.declined_until
+      and warehouse.declined.get(subject.item) is some(places) {
+    places
+  } else {
+    Set<Text>()
+  }
+
+  ledger.backlogs.get(subject) is some(backlog)
+    and backlog.is_waiting(rank, declined)
+    and plan.period_ends.get(subject.period) is some(end)
+    and now.calendar < end
+    and now.uptime >= (warehouse.short_until.get(subject.item) else now.uptime)
+    and every _, other in @warehouses {
+      if other.open is some(open) and open.order.subject.item == subject.item {
+        open.is_in_doubt or open.order.urgency.level <= rank.urgency.level
+      }
+    }
 }
 
 // Returns the new order that this warehouse should now be sent. It has to be recorded first.
@@ -65,6 +105,28 @@ pub fn Dispatcher.start_order(
   plan: Plan,
   now: Now,
 ) -> Order? {
+  spec before = (old @warehouses)[name]
+  spec is_free = before.open is none and now.uptime >= before.rests_until
+
+  // A free warehouse is offered a need that's at least as urgent as any that it could take.
+  claim every subject, _ in ledger.backlogs {
+    every rank: Rank {
+      if is_free and (old self).could_take(before, subject, rank, ledger, plan, now) {
+        result is some(order) and order.urgency.level >= rank.urgency.level
+      }
+    }
+  }
+
+  // An order never displaces an open one, is for a period that hasn't ended, and is needed.
+  claim if result is some(order) {
+    is_free
+      and @warehouses[name].open == Open { order, is_in_doubt: false, is_being_sent: true }
+      and order.warehouse == name
+      and plan.is_open(order.subject.period, now.calendar)
+      and order.quantity > 0
+      and ledger.backlogs[order.subject].has_room_for(order.place, order.quantity)
+  }
+
   edit warehouse = @warehouses[name]
   if warehouse.open is not none or now.uptime < warehouse.rests_until { return none }
   warehouse.forget_old_declines(now)
@@ -91,6 +153,23 @@ fn Dispatcher.most_urgent(
   plan: Plan,
   now: Now,
 ) -> (Subject, Shortfall)? {
+  proved require now.uptime < warehouse.declined_until or warehouse.declined.is_empty()
+
+  // Across all items and periods, the most urgent goes first, and then the oldest.
+  claim every subject, _ in ledger.backlogs {
+    every rank: Rank {
+      if @could_take(warehouse, subject, rank, ledger, plan, now) {
+        result is some((_, chosen)) and chosen.rank.is_no_later_than(rank)
+      }
+    }
+  }
+
+  claim if result is some((subject, chosen)) {
+    plan.is_open(subject.period, now.calendar)
+      and chosen.quantity > 0
+      and ledger.backlogs[subject].has_room_for(chosen.place, chosen.quantity)
+  }
+
   nowhere = Set<Text>()
   offers = ledger.backlogs.filter_map((subject, backlog) => {
     if not plan.is_open(subject.period, now.calendar) { return none }
@@ -138,6 +217,12 @@ pub fn Dispatcher.finish_call(edit self, name: Str, outcome: Outcome, now: Now) 
 
   claim if before is some(open) and outcome is :accepted(quantity) {
     result == Event.answered(open.order.id, quantity)
+  }
+
+  // An order that plainly wasn't taken goes back whole.
+  claim if before is some(open)
+      and (outcome is :declined or (not open.is_in_doubt and outcome is :not_taken(_))) {
+    result == Event.answered(open.order.id, 0)
   }
 
   until = now.uptime + @retry
