@@ -31,14 +31,22 @@ fn replay(edit ledger: Ledger, record: [u8]) -> Bool {
   true
 }
 
+pub spec fn Journal.is_saved(self) -> Bool { @unsaved.events.is_empty() }
+
 // The ledger changes at once, but nobody may hear of the change until `save` has returned.
 pub fn Journal.record(edit self, take event: Event) {
+  claim if succeeds { @unsaved.events == old @unsaved.events + [event] }
+
   @ledger.apply(event, @unsaved.sharing)
   @unsaved.events.push(event)
 }
 
 // If this fails, the ledger is ahead of the disk, so the program has to stop.
 pub fn Journal.save(edit self) {
+  claim if succeeds {
+    @is_saved() and ((old self).is_saved() or wal.BlockingLog.append returned _)
+  }
+
   if @unsaved.events.is_empty() { return }
   @log.append(bytes.encode(@unsaved))
   @unsaved.events.clear()

@@ -51,7 +51,7 @@ pub type Ledger {
   // What each report's team last heard.
   pub readonly told: List<Progress?> = [],
 }
-  claim @merged_count <= @reports.size
+  claim @merged_count <= @reports.size and @told.size == @reports.size
   claim every _, backlog in @backlogs { backlog.has_nothing_newer_than(@merged_count) }
 
   // No merged report is forgotten. Each of its items has been met, or is in the queue.
@@ -131,6 +131,8 @@ pub fn Ledger.find(self, team: Str, id: Str) -> Size? { @arrivals.get((team, id)
 pub fn Ledger.is_holding(self) -> Bool { @merged_count < @reports.size }
 
 pub fn Ledger.cover(self, subject: Subject, place: Str) -> Cover {
+  claim result.accepted == (@backlogs.get(subject)?.promised(place) else 0)
+
   @backlogs.get(subject)?.cover(place) else Cover {}
 }
 

@@ -35,6 +35,21 @@ fn status_of(items: Map<Text, Share>, is_open: Bool) -> Status {
 }
 
 fn notice_for(ledger: Ledger, arrival: Size, plan: Plan, now: Moment) -> Notice {
+  spec asked = ledger.reports[arrival]
+
+  // A notice is for the team that asked, and has the figures of its own place, items and period.
+  claim result.team == asked.request.team and result.id == asked.request.id
+  claim every item: Text { result.items.has(item) == asked.items.has(item) }
+  claim every item, share in result.items {
+    backlog = ledger.backlogs.get(Subject { item, period: asked.request.period })
+    share.requested == asked.items[item]
+      and share.accepted == min(share.requested, backlog?.promised(asked.request.place) else 0)
+  }
+
+  claim (result.status is :covered)
+    == every _, share in result.items { share.accepted >= share.requested }
+  claim if result.status is :expired { not plan.is_open(asked.request.period, now) }
+
   report = ledger.reports[arrival]
   request = report.request
   var items = Map<Text, Share>()

@@ -133,8 +133,20 @@ type Worker {
   is_done: Bool = false,
 }
 
+// The input has ended, no order is unanswered, and every team has heard a final status.
+spec fn Worker.has_finished(self) -> Bool {
+  @has_input_ended
+    and @journal.ledger.unanswered.size == 0
+    and every told in @journal.ledger.told { told?.status is some(:covered | :expired) }
+}
+
 fn Worker.work(edit self, setup: Setup) {
+  proved require not @is_done
+  claim if succeeds { @has_finished() }
+
   while not @is_done {
+    invariant not @is_done or @has_finished()
+
     next = tasks.limit_waits(tick, () => queue.pop_many(inbox, batch_size))
     if tasks.cancel_reason() is some(reason) { fail reason }
     now = Now { calendar: Clock.now(), uptime: Clock.monotonic() - @started }
@@ -145,18 +157,25 @@ fn Worker.work(edit self, setup: Setup) {
     @end_hold_if_due(setup.hold, now)
     orders = @choose_orders(setup, now)
     text = @gather_notices(setup.plan, now)
-
-    // Nothing is sent or printed that a crash could make the worker forget.
     @journal.save()
-    for order in orders {
-      if not queue.try_put(couriers, order) { panic("there's room for an order per warehouse") }
-    }
-
-    if text is some(lines) and not queue.try_put(printer, lines) { panic("the printer was idle") }
+    @send_out(orders, text)
   }
 }
 
+fn Worker.send_out(self, orders: [Order], text: Text?) {
+  // Nothing is sent or printed that a crash could make the worker forget.
+  proved require @journal.is_saved()
+
+  for order in orders {
+    if not queue.try_put(couriers, order) { panic("there's room for an order per warehouse") }
+  }
+
+  if text is some(lines) and not queue.try_put(printer, lines) { panic("the printer was idle") }
+}
+
 fn Worker.handle(edit self, message: Message, plan: Plan, now: Now) {
+  claim @hold_until == old @hold_until and @is_done == old @is_done
+
   match message {
     :line(line) => {
       @line_count += 1
@@ -204,6 +223,15 @@ fn Worker.receive(edit self, line: [u8], plan: Plan, now: Now) {
 
 // The first request starts the hold, and those that follow don't extend it.
 fn Worker.end_hold_if_due(edit self, hold: Duration, now: Now) {
+  claim if succeeds and (old @journal.ledger).is_holding() {
+    until = old @hold_until else (now.uptime + hold)
+    if now.uptime < until and not @has_input_ended {
+      @journal.ledger.is_holding() and @hold_until == until
+    } else {
+      not @journal.ledger.is_holding() and @hold_until is none
+    }
+  }
+
   if not @journal.ledger.is_holding() { return }
   until = @hold_until else (now.uptime + hold)
   @hold_until = until
