@@ -49,7 +49,27 @@ fn text_of(field: json.RawJson?) -> Text? {
   (try field).decode<Text?>() catch _ { none }
 }
 
+spec fn count_in(quantities: Quantities?, item: Str) -> Int { quantities?.get(item) else 0 }
+
+// How many of an item a request comes to, loose and in its kits.
+spec fn asked_for(request: Request, plan: Plan, item: Str) -> Int {
+  count_in(request.items, item) + in_kits(request.kits.entry_list(), plan, item)
+}
+
+spec fn in_kits(kits: [MapEntry<Text, Quantity>], plan: Plan, item: Str) -> Int {
+  kits.sum(kit => count_in(plan.kits.get(kit.key), item) * kit.value)
+}
+
 pub fn check(request: Request, plan: Plan, now: Moment) -> Report {
+  claim if succeeds {
+    result.request == request
+      and plan.places.has(request.place)
+      and plan.is_open(request.period, now)
+      and every item: Text {
+        count_in(result.items, item) == asked_for(request, plan, item)
+      }
+  }
+
   Request { place, period, .. } = request
   if not plan.places.has(place) { fail request.refusal("unknown place '{place}'") }
   if not plan.period_ends.has(period) { fail request.refusal("unknown period '{period}'") }
@@ -62,18 +82,52 @@ pub fn check(request: Request, plan: Plan, now: Moment) -> Report {
 
 // The parts of one request are added together, since they're one team's count of one need.
 fn unpack(request: Request, plan: Plan) -> Quantities {
+  claim if succeeds {
+    every item: Text { count_in(result, item) == asked_for(request, plan, item) }
+  }
+
   var totals = Quantities()
   for item, quantity in request.items {
+    invariant every other: Text {
+      count_in(totals, other) == if _rest.has(other) { 0 } else { count_in(request.items, other) }
+    }
+
     if not plan.items.has(item) { fail request.refusal("unknown item '{item}'") }
     add(edit totals, item, quantity, request)
   }
 
+  spec var done = 0
   for kit, count in request.kits {
+    invariant done + _rest.size() == request.kits.size
+    invariant every item: Text {
+      count_in(totals, item)
+        == count_in(request.items, item) + in_kits(request.kits.entry_list()[..done], plan, item)
+    }
+
     contents = plan.kits.get(kit) else fail request.refusal("unknown kit '{kit}'")
-    for item, per_kit in contents { add(edit totals, item, i128(per_kit) * count, request) }
+    add_kits(edit totals, contents, count, request)
+    spec done += 1
   }
 
   totals
+}
+
+fn add_kits(edit totals: Quantities, contents: Quantities, count: Quantity, request: Request) {
+  claim if succeeds {
+    every item: Text {
+      count_in(totals, item) == count_in(old totals, item) + count_in(contents, item) * count
+    }
+  }
+
+  for item, per_kit in contents {
+    invariant every other: Text {
+      count_in(totals, other)
+        == count_in(old totals, other)
+          + if _rest.has(other) { 0 } else { count_in(contents, other) * count }
+    }
+
+    add(edit totals, item, i128(per_kit) * count, request)
+  }
 }
 
 fn add(edit totals: Quantities, item: Str, quantity: i128, request: Request) {

@@ -47,3 +47,53 @@ test "a damaged request never crashes the reader" (position: u16, byte: u8) {
     return
   }
 }
+
+// Mostly small, so that requests are taken, but with some that are at the limit or would overflow.
+fn count_of(choice: u8) -> Quantity {
+  counts: List<Quantity> = [0, 0, 1, 2, 7, 30, 1000, 500_000_000_000, plan.max_quantity]
+  counts[Int(choice) % counts.size]
+}
+
+fn quantities_of(names: [Text; 2], choices: [u8; 2]) -> Quantities {
+  Map.of_pairs([(names[0], count_of(choices[0])), (names[1], count_of(choices[1]))])
+}
+
+test "a request comes to its loose items plus its kits, and is taken unless that's none or too many" (
+  loose: [u8; 2],
+  kit_counts: [u8; 2],
+  small: [u8; 2],
+  large: [u8; 2],
+) {
+  names: [Text; 2] = ["blanket", "water"]
+  contents: Map<Text, Quantities> =
+    Map.of_pairs([("small", quantities_of(names, small)), ("large", quantities_of(names, large))])
+  operation = Plan.new(["delta"], names, contents, Map.of_pairs([("w1", start + 1h)])) catch _ {
+    expect contents.any((_, kit) => kit.values() == [0, 0])
+    return
+  }
+
+  (items, kits) = (quantities_of(names, loose), quantities_of(["small", "large"], kit_counts))
+  request = Request {
+    team: "red",
+    id: "1",
+    place: "delta",
+    period: "w1",
+    urgency: :urgent,
+    items,
+    kits,
+  }
+
+  totals = names.map(name => {
+    i128(contents["small"][name]) * kits["small"]
+      + i128(contents["large"][name]) * kits["large"]
+      + items[name]
+  })
+
+  if totals.all(total => total == 0) or totals.any(total => total > 1_000_000_000_000) {
+    expect check(parse(json.encode(request)), operation, start) fails Refusal { .. }
+  } else {
+    report = check(parse(json.encode(request)), operation, start)
+    expect names.map(name => i128(report.items.get(name) else 0)) == totals
+    expect report.items.size == totals.count(total => total > 0)
+  }
+}
