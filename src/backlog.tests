@@ -100,6 +100,17 @@ test "a district's urgency passes to its villages when a province's shipment is 
   expect ["p/d", "p/d/a", "p/e"].map(place => backlog.cover(place).accepted) == [50, 50, 50]
 }
 
+test "a critical report only gets the share that it lacks ahead of the others" {
+  var backlog = backlog_of([("d", 100, :routine), ("d/a", 60, :routine)])
+  expect backlog.order_all() == "d 40 routine, d/a 60 routine"
+  backlog.settle("d", 40, 40)
+  backlog.settle("d/a", 60, 20)
+  backlog.report("d/a", 30, Rank { urgency: :critical, arrival: 2 })
+  backlog.report("d/b", 70, Rank { urgency: :urgent, arrival: 3 })
+  backlog.share_out()
+  expect backlog.cover("d/a").from_above == 10 and backlog.cover("d/b").from_above == 30
+}
+
 test "a district keeps the part that only it reported" {
   var backlog = backlog_of([("d/a", 30, :critical), ("d", 100, :routine)])
   expect backlog.order_all() == "d/a 30 critical, d 70 routine"

@@ -11,8 +11,11 @@ with Fs, Disk, FileInfo, FileControl = FakeDisk.new(), Log = FakeLog.new()
 // Returns the ledger as it was when it was saved.
 fn save_and_lose(saved: [Event], lost: Event) -> Ledger {
   var journal = Journal.open("data")
-  for event in saved { journal.record(event) }
-  journal.save()
+  for batch in saved.chunks(3) {
+    for event in batch { journal.record(event) }
+    journal.save()
+  }
+
   ledger = copy journal.ledger
   journal.record(lost)
   ledger

@@ -5,6 +5,7 @@ import tasks
 import server/scenarios {
   CommandResult, FakeResponse, HostProcess, PeerRequest, Peers, peer_address, run_command, set_peer,
   start_command, write_file, wait, power_loss, set_disk_fault, set_peer_behavior, Behavior,
+  move_clock,
 }
 import ./samples { blankets, line }
 
@@ -262,6 +263,33 @@ test "a busy warehouse is left alone for as long as it asks" {
   })
 }
 
+test "setting the clock back doesn't stretch the hold or a pause" {
+  with_plan(() => {
+    Peers.stock = Map.of_pairs([("north", 0), ("south", 0)])
+    worker = start_command(run_worker)
+    ask(worker, "red", "delta", 10)
+    wait(1s)
+    move_clock(0s - 1h)
+    wait(9s)
+    expect Peers.shipments.size == 2
+
+    Peers.stock["north"] = 10
+    move_clock(0s - 1h)
+    wait(30s)
+    expect heard(worker.stdout(), "red") == ["waiting 0", "covered 10"]
+  })
+}
+
+test "a slow warehouse's answer counts if it comes within --timeout" {
+  with_plan(() => {
+    set_peer("north", :slow(15s))
+    worker = start_command("{run_worker} --timeout 20s")
+    ask(worker, "red", "delta", 10)
+    wait(25s)
+    expect heard(worker.stdout(), "red") == ["waiting 0", "covered 10"]
+  })
+}
+
 test "a notice that couldn't be printed is printed by the next run" {
   with_plan(() => {
     worker = start_command(run_worker)
@@ -404,5 +432,13 @@ test "a bad plan is refused before anything is done" {
     result = run_command(run_worker, line("red", "delta", blankets(5)))
     expect result.exit_code == 2 and result.stderr.starts_with("relief: bad plan: ")
     expect result.stdout == "" and shipments().is_empty()
+  })
+}
+
+test "a plan with no warehouses is refused" {
+  with_plan(() => {
+    write_file("plan.json", plan_text().cut_text(`"north"`).0 + "}}")
+    expect run_command(run_worker)
+      == CommandResult { exit_code: 2, stderr: "relief: bad plan: it has no warehouses\n" }
   })
 }

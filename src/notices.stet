@@ -20,6 +20,9 @@ fn share_of(requested: Int, cover: Cover) -> Share {
   // A team is promised only what was accepted, and hears of all of it, up to what it asked for.
   claim result.accepted == min(requested, cover.accepted) and result.requested == requested
 
+  // It's only sent to a place above for what the shipments to its own place don't cover.
+  claim result.from_above == max(0, result.accepted - (cover.accepted - cover.from_above))
+
   accepted = min(requested, cover.accepted)
   shipped_there = min(accepted, cover.accepted - cover.from_above)
   Share { requested, accepted, from_above: accepted - shipped_there }

@@ -63,3 +63,18 @@ test "a request isn't covered until all of its items are" {
 
 expect refusal_line(Refusal { team: "red", id: none, reason: "id is needed" }, 3)
   == `{"team":"red","status":"refused","line":3,"reason":"id is needed"}` + "\n"
+
+test "a team hears when a smaller item is accepted after a larger one" {
+  var ledger = ledger_after([
+    received(line("red", "delta", `"items":{"blanket":30,"water":5}`)),
+    :merged,
+    ordered("a", 30),
+    :answered("a", 20),
+  ])
+  _ = tell(edit ledger)
+  ledger.apply(ordered("b", 5, "water"))
+  ledger.apply(:answered("b", 2))
+  expect tell(edit ledger).contains(`"water":{"requested":5,"accepted":2,`)
+}
+
+expect share_of(25, Cover { accepted: 50, from_above: 30 }).from_above == 5

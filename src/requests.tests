@@ -36,6 +36,7 @@ test "a malformed request is refused, to its team if that can be read" {
   expect asking(`"kit":{"family":1}`) == "red: kit isn't allowed here. Did you mean kits?"
   expect asking(`"items":{"water":1,"water":2}`) == "red: items.water appears twice"
   expect outcome(`{"team":"red","id":7}`).starts_with("red: id ")
+  expect outcome(line(" ", "delta", blankets(1))) == " : team can't be blank"
   expect outcome(each("blankets!", "[]", `{"team":7}`)).starts_with("nobody: ")
 }
 

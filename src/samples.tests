@@ -44,8 +44,8 @@ pub fn received(text: Str) -> Event {
   :received(requests.check(requests.parse(text), sample_plan(), start))
 }
 
-pub fn ordered(id: Str, quantity: Int) -> Event {
-  subject = Subject { item: "blanket", period: "w1" }
+pub fn ordered(id: Str, quantity: Int, item: Str = "blanket") -> Event {
+  subject = Subject { item, period: "w1" }
   :ordered(Order { id, warehouse: "north", subject, place: "delta", quantity, urgency: :routine })
 }
 

@@ -26,8 +26,8 @@ pub fn submit(api: web.Client, order: Order) -> Outcome {
 fn outcome_of(sent: web.SendResult, ordered: Int, now: Moment) -> Outcome {
   claim if result is :accepted(quantity) { 0 <= quantity <= ordered }
 
-  // A call that got no reply may have arrived.
-  claim if sent is :timed_out | :lost(_) | :canceled(_) { result is :unknown }
+  // A call that got no whole reply may have arrived.
+  claim if sent is not :response(_) | :not_sent(_) | :invalid(_) { result is :unknown }
 
   :response(response) = sent
     else return if sent is :not_sent(_) | :invalid(_) { :not_taken(0s) } else { :unknown }
