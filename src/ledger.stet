@@ -205,17 +205,9 @@ fn Ledger.merge(edit self, sharing: Sharing) {
   claim have_same_orders(old @backlogs, @backlogs) and @merged_count == @reports.size
 
   var changed = Set<Subject>()
-  while @merged_count < @reports.size {
-    invariant have_same_orders(old @backlogs, @backlogs)
+  while @merged_count < @reports.size { @merge_next(edit changed) }
 
-    @merge_next(edit changed)
-  }
-
-  for subject in changed {
-    invariant have_same_orders(old @backlogs, @backlogs)
-
-    @share_out(subject, sharing)
-  }
+  for subject in changed { @share_out(subject, sharing) }
 }
 
 fn Ledger.share_out(edit self, subject: Subject, sharing: Sharing) {

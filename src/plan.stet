@@ -65,12 +65,6 @@ pub spec fn is_parent(parent: Str?, place: [u8]) -> Bool {
   }
 }
 
-proof fn parent_ends_at_last_slash(parent: Str?, place: [u8]) {
-  require if parent is some(it) { it.size < place.size and is_within(place, it) }
-  require every at in (parent?.size else -1) + 1..place.size { place[at] != '/' }
-  claim is_parent(parent, place)
-}
-
 // Returns the places that contain this one, from the top, and then the place itself.
 pub fn lineage(path: Str) -> List<Str> {
   claim result.last() == path
@@ -80,15 +74,10 @@ pub fn lineage(path: Str) -> List<Str> {
   for at, byte in path.bytes {
     invariant every i, place in places { is_parent(places.get(i - 1), place) }
     invariant if places.last() is some(last) { last.size < at and is_within(path, last) }
-    invariant every i in (places.last()?.size else -1) + 1..at { path[i] != '/' }
 
-    if byte == '/' {
-      proof parent_ends_at_last_slash(places.last(), path[..at])
-      places.push(path[..at])
-    }
+    if byte == '/' { places.push(path[..at]) }
   }
 
-  proof parent_ends_at_last_slash(places.last(), path)
   places.push(path)
   places
 }

@@ -98,7 +98,6 @@ fn unpack(request: Request, plan: Plan) -> Quantities {
 
   spec var done = 0
   for kit, count in request.kits {
-    invariant done + _rest.size() == request.kits.size
     invariant every item: Text {
       count_in(totals, item)
         == count_in(request.items, item) + in_kits(request.kits.entry_list()[..done], plan, item)

@@ -37,15 +37,11 @@ pub proof fn some_place_can_order(tally: Tally, id: PlaceId) {
     some_place_can_order(tally, inner)
   } else {
     total_splits(tally, id, places.size)
-    prove places[id].inner_need
-      == ids.sum(at => if places[at].parent == id { places[at].need() } else { 0 })
     prove places[id].inner_need <= ids.sum(at => if places[at].parent == id {
       supply_within(tally.supplies[..places.size], at)
     } else {
       0
     })
-
-    prove places[id].inner_need + tally.supplies[id].direct <= tally.totals[id]
   }
 }
 
