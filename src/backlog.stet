@@ -179,6 +179,15 @@ pub spec fn Backlog.has_room_for(self, place: Str, quantity: Int) -> Bool {
   }
 }
 
+// Whether an order would all go toward one demand of this urgency.
+pub spec fn Backlog.is_toward_demand(self, place: Str, quantity: Int, urgency: Urgency) -> Bool {
+  any demand in @demands {
+    demand.rank.urgency == urgency
+      and plan.is_within(place, @names[demand.place])
+      and @tally.totals[demand.place] + quantity <= demand.quantity
+  }
+}
+
 // Whether a report with this rank is waiting for goods that could be sent to a place that isn't
 // excluded.
 pub spec fn Backlog.is_waiting(self, rank: Rank, excluded: Set<Text>) -> Bool {
@@ -352,6 +361,7 @@ pub fn Backlog.next(self, excluded: Set<Text>) -> Shortfall? {
     chosen.quantity > 0
       and not excluded.has(chosen.place)
       and @has_room_for(chosen.place, chosen.quantity)
+      and @is_toward_demand(chosen.place, chosen.quantity, chosen.rank.urgency)
   }
 
   proof waiting_is_servable(self, excluded)
@@ -386,6 +396,8 @@ fn Backlog.next_inside(self, outer: Demand, excluded: Set<Text>) -> Shortfall? {
       and chosen.quantity > 0
       and not excluded.has(chosen.place)
       and @has_room_for(chosen.place, chosen.quantity)
+      and plan.is_within(chosen.place, @names[outer.place])
+      and @tally.totals[outer.place] + chosen.quantity <= outer.quantity
   }
 
   claim if result is none and @tally.needs.places[outer.place].inner_need != 0 {

@@ -125,6 +125,9 @@ pub fn Dispatcher.start_order(
       and plan.is_open(order.subject.period, now.calendar)
       and order.quantity > 0
       and ledger.backlogs[order.subject].has_room_for(order.place, order.quantity)
+      and ledger.backlogs[order.subject].is_toward_demand(
+        order.place, order.quantity, order.urgency,
+      )
   }
 
   edit warehouse = @warehouses[name]
@@ -168,6 +171,9 @@ fn Dispatcher.most_urgent(
     plan.is_open(subject.period, now.calendar)
       and chosen.quantity > 0
       and ledger.backlogs[subject].has_room_for(chosen.place, chosen.quantity)
+      and ledger.backlogs[subject].is_toward_demand(
+        chosen.place, chosen.quantity, chosen.rank.urgency,
+      )
   }
 
   nowhere = Set<Text>()
