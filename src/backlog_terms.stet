@@ -1,0 +1,169 @@
+// The terms that the backlog's claims are stated in. None of this is built into the program.
+part of backlog
+
+// ## A place's figures
+
+// The largest report for this very place.
+pub spec fn Backlog.reported(self, place: Str) -> Int {
+  if @ids.get(place) is some(id) { @tally.needs.places[id].reported } else { 0 }
+}
+
+pub spec fn Backlog.need(self, place: Str) -> Int {
+  if @ids.get(place) is some(id) { @tally.needs.places[id].need() } else { 0 }
+}
+
+// What a place's teams may be told has been accepted for it.
+pub spec fn Backlog.promised(self, place: Str) -> Int {
+  if @ids.get(place) is some(id) { @covers[id].accepted } else { 0 }
+}
+
+// What's in unanswered orders for a place and the places inside it.
+pub spec fn Backlog.awaited(self, place: Str) -> Int {
+  if @ids.get(place) is some(id) { @tally.totals[id] - @covers[id].accepted } else { 0 }
+}
+
+// What warehouses have accepted of the orders for a place and the places inside it.
+pub spec fn Backlog.shipped(self, place: Str) -> Int {
+  if @ids.get(place) is some(id) { @covers[id].accepted - @covers[id].from_above } else { 0 }
+}
+
+pub spec fn Backlog.on_the_way(self, place: Str) -> Int { @promised(place) + @awaited(place) }
+
+spec fn set_aside_within(supplies: [Supply], covers: [Cover], outer: Int) -> Int {
+  range_list(0, covers.size).sum(id => {
+    if (supplies.get(id) is some(supply) and supply.lineage.has(outer))
+        and covers.get(id) is some(cover) {
+      cover.direct
+    } else {
+      0
+    }
+  })
+}
+
+// ## The queue
+
+// Whether a report has been met, or else is in the queue with its urgency and hasn't lost its turn.
+pub spec fn Backlog.remembers(self, place: Str, quantity: Int, rank: Rank) -> Bool {
+  @ids.get(place) is some(id)
+    and (@covers[id].accepted >= quantity or any demand in @demands {
+      demand.place == id
+        and demand.quantity >= quantity
+        and demand.rank.urgency == rank.urgency
+        and demand.rank.arrival <= rank.arrival
+    })
+}
+
+pub spec fn Backlog.has_nothing_newer_than(self, arrival: Int) -> Bool {
+  every demand in @demands { demand.rank.arrival <= arrival }
+}
+
+// Whether goods for `target` would go toward a report of `quantity` for `place`. The report isn't
+// all on the way, `target` needs more than the places inside it account for, and neither it nor any
+// place around it has all that it needs.
+pub spec fn Backlog.has_room(self, place: Str, quantity: Int, target: Str) -> Bool {
+  plan.is_within(target, place)
+    and @on_the_way(place) < quantity
+    and @ids.get(target) is some(id)
+    and @tally.needs.places[id].reported
+      > @tally.needs.places[id].inner_need + @tally.supplies[id].direct
+    and every outer: Text {
+      if plan.is_within(target, outer) { @on_the_way(outer) < @need(outer) }
+    }
+}
+
+// Whether a report with this rank is waiting for goods that could be sent to a place that isn't
+// excluded.
+pub spec fn Backlog.is_waiting(self, rank: Rank, excluded: Set<Text>) -> Bool {
+  any place: Text {
+    any quantity: Int {
+      any target: Text {
+        @remembers(place, quantity, rank)
+          and @has_room(place, quantity, target)
+          and not excluded.has(target)
+      }
+    }
+  }
+}
+
+// Whether this much more could go to a place without oversupplying it, or any place around it.
+pub spec fn Backlog.has_room_for(self, place: Str, quantity: Int) -> Bool {
+  @ids.get(place) is some(id) and every outer in @tally.supplies[id].lineage {
+    @tally.totals[outer] + quantity <= @tally.needs.places[outer].need()
+  }
+}
+
+// Whether an order would all go toward one demand of this urgency.
+pub spec fn Backlog.is_toward_demand(self, place: Str, quantity: Int, urgency: Urgency) -> Bool {
+  any demand in @demands {
+    demand.rank.urgency == urgency
+      and plan.is_within(place, @names[demand.place])
+      and @tally.totals[demand.place] + quantity <= demand.quantity
+  }
+}
+
+// ## What a change keeps
+
+pub spec fn forgets_nothing(before: Backlog, after: Backlog) -> Bool {
+  (every place: Text { after.promised(place) >= before.promised(place) }) and every place: Text {
+    every quantity: Int {
+      every rank: Rank {
+        if before.remembers(place, quantity, rank) { after.remembers(place, quantity, rank) }
+      }
+    }
+  }
+}
+
+// Whether the reports are as they were, none has been forgotten, and no promise is taken back.
+pub spec fn has_same_reports(before: Backlog, after: Backlog) -> Bool {
+  forgets_nothing(before, after)
+    and (every place: Text { after.reported(place) == before.reported(place) })
+    and every arrival: Int {
+      if before.has_nothing_newer_than(arrival) { after.has_nothing_newer_than(arrival) }
+    }
+}
+
+pub spec fn has_same_orders(before: Backlog, after: Backlog) -> Bool {
+  every place: Text {
+    after.awaited(place) == before.awaited(place) and after.shipped(place) == before.shipped(place)
+  }
+}
+
+// Whether the second is the first with these changes to one place's orders, and no others.
+pub spec fn has_moved(
+  before: Backlog,
+  after: Backlog,
+  place: Str,
+  awaited: Int,
+  shipped: Int,
+) -> Bool {
+  every outer: Text {
+    after.awaited(outer)
+        == before.awaited(outer) + (if plan.is_within(place, outer) { awaited } else { 0 })
+      and after.shipped(outer)
+        == before.shipped(outer) + (if plan.is_within(place, outer) { shipped } else { 0 })
+  }
+}
+
+// ## What can never happen
+
+pub spec fn are_separate(places: [Text]) -> Bool {
+  every i, place in places {
+    every j, other in places { i == j or not plan.is_within(place, other) }
+  }
+}
+
+// The teams of separate places are never promised, between them, more than warehouses accepted for
+// the tree that they're in.
+pub proof fn no_goods_are_promised_twice(backlog: Backlog, top: Text, places: [Text]) {
+  require not top.has('/') and every place in places { plan.is_within(place, top) }
+  require are_separate(places)
+  claim places.sum(place => backlog.promised(place)) <= backlog.shipped(top)
+
+  promised_adds_up(backlog, places)
+  top_has_no_parent(backlog, top)
+  prove every name in backlog.names {
+    if places.any(place => plan.is_within(name, place)) { plan.is_within(name, top) }
+  }
+
+  promised_adds_up(backlog, [top])
+}
