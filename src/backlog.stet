@@ -203,7 +203,7 @@ pub fn Backlog.next(self, excluded: Set<Text>) -> Shortfall? {
     chosen.quantity > 0
       and not excluded.has(chosen.place)
       and @has_room_for(chosen.place, chosen.quantity)
-      and @is_toward_demand(chosen.place, chosen.quantity, chosen.rank.urgency)
+      and @is_toward_demand(chosen.place, chosen.quantity, chosen.rank)
   }
 
   proof waiting_is_servable(self, excluded)

@@ -92,10 +92,10 @@ pub spec fn Backlog.has_room_for(self, place: Str, quantity: Int) -> Bool {
   }
 }
 
-// Whether an order would all go toward one demand of this urgency.
-pub spec fn Backlog.is_toward_demand(self, place: Str, quantity: Int, urgency: Urgency) -> Bool {
+// Whether an order would all go toward one demand with this rank.
+pub spec fn Backlog.is_toward_demand(self, place: Str, quantity: Int, rank: Rank) -> Bool {
   any demand in @demands {
-    demand.rank.urgency == urgency
+    demand.rank == rank
       and plan.is_within(place, @names[demand.place])
       and @tally.totals[demand.place] + quantity <= demand.quantity
   }

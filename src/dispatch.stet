@@ -125,9 +125,21 @@ pub fn Dispatcher.start_order(
       and plan.is_open(order.subject.period, now.calendar)
       and order.quantity > 0
       and ledger.backlogs[order.subject].has_room_for(order.place, order.quantity)
-      and ledger.backlogs[order.subject].is_toward_demand(
-        order.place, order.quantity, order.urgency,
-      )
+  }
+
+  // It carries the urgency of the need that it's for, and no need that it could take is ahead.
+  claim if result is some(order) {
+    any turn: Rank {
+      turn.urgency == order.urgency
+        and ledger.backlogs[order.subject].is_toward_demand(order.place, order.quantity, turn)
+        and every subject, _ in ledger.backlogs {
+          every rank: Rank {
+            if (old self).could_take(before, subject, rank, ledger, plan, now) {
+              turn.is_no_later_than(rank)
+            }
+          }
+        }
+    }
   }
 
   edit warehouse = @warehouses[name]
@@ -171,9 +183,7 @@ fn Dispatcher.most_urgent(
     plan.is_open(subject.period, now.calendar)
       and chosen.quantity > 0
       and ledger.backlogs[subject].has_room_for(chosen.place, chosen.quantity)
-      and ledger.backlogs[subject].is_toward_demand(
-        chosen.place, chosen.quantity, chosen.rank.urgency,
-      )
+      and ledger.backlogs[subject].is_toward_demand(chosen.place, chosen.quantity, chosen.rank)
   }
 
   nowhere = Set<Text>()
