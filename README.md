@@ -46,16 +46,23 @@ If a warehouse will never answer, find out what it shipped, stop the worker, and
 ## Stopping
 Everything is saved in the `--data` folder before anyone hears of it, so the worker can be killed at any time. Once its input ends, it exits with 0 when every request is covered or expired and every order is answered. It exits with 2 for a bad option or plan, and with 1 if its journal or a standard stream fails, or another worker has the folder.
 
-The journal is never trimmed, so use a new folder for each operation. 12,300 requests for 4,000 villages took 38,000 orders, 18 seconds and 8 MB of journal.
+The journal is never trimmed, so use a new folder for each operation. A newer worker can take over an older one's journal, but not the other way round. 12,300 requests for 4,000 villages took 38,000 orders, 18 seconds and 8 MB of journal.
 
 ## What's proved and what's tested
-Proved, for one item in one period:
-- A place's own figure is the largest of its reports, and its need is the larger of that and the total of the places directly inside it.
-- No place is ever counted as having more on the way than it needs, including what's going to the places inside it.
-- A need that could be ordered is never passed over for a less urgent one.
+The numbers are those of the rules in [NOTES.md](NOTES.md). The proofs are about calls that return, so they don't rule out a panic.
 
-Also proved:
-- A call that times out or is lost leaves its order in doubt, and a later call that has no effect doesn't end the doubt. The order stays on the books until an answer to it is recorded.
-- A notice's figure is what's counted as accepted for the place, up to what the team asked for, and it says `covered` just when those figures meet the whole request.
+| Rule | Proved | Only tested |
+|-|-|-|
+| Kits | A request that's taken comes to exactly its loose items plus its kits' contents | Reading JSON, and that a valid request is taken |
+| 1, 2 | A place's own figure is the largest of its merged reports. Its need is the larger of that and the total of the places directly inside it, in the tree that the names spell out | That the worker records each request that it reads, once |
+| 3 | What warehouses have accepted for a place and those inside it, plus the unanswered orders for them, is never more than it needs | That each order which is sent is the one that was recorded |
+| 4 | An order counts as on the way until an answer to it is recorded. A call that went out and got no whole reply leaves it in doubt, and so does taking it over from an earlier run. A later call that has no effect doesn't end the doubt | What each HTTP status means, and that a restart takes over every unanswered order |
+| 5 | Every merged report has been met or is in the queue, with its urgency and its turn. An answer takes back exactly what wasn't accepted. With no place declined, an item's queue only runs out once all that's needed is on the way | That the worker keeps asking until every need is met |
+| 6 | Of the reports that a free warehouse could be asked for, across all items and periods, none is passed over for a less urgent or a newer one. An order is never for more than the need whose urgency it carries | That a queued need is no more urgent or older than a team reported. Which pauses and declines are in force, which village is served first, and which warehouse is asked |
+| 7 | A notice has what's counted as accepted for its own place, up to what the team asked for, and says `covered` just when that's all of it. Sharing a shipment neither makes nor loses goods, and takes no promise back. Separate places are never promised more, between them, than warehouses accepted for their tree | That a shipment is shared out, and to which villages; that every team hears of each change; and the notice's text |
 
-Only tested: the code that joins those parts, converting kits, finding a place in the tree by its name, keeping the counts in step with the warehouses' answers, sharing a district's shipment, which needs can be ordered, urgency between items and warehouses, that every need is met and every team hears in the end, and all saving and I/O. The queue is compared with a plain model, and the whole program is run through simulated kills, power cuts, disk faults and unreliable warehouses.
+Also proved: handling a later request doesn't extend the hold; the loop only hands on orders and notices when all that it has recorded has been appended to the journal; and it only finishes once the input has ended, no order is unanswered, and each request's last notice is recorded as `covered` or `expired`. That the journal survives a crash, and reads back the same, is only tested.
+
+Checked at run time: an event that conflicts with the earlier ones is refused, and the worker panics if an answer would take back more than is awaited for its place.
+
+The tests compare the ledger and the dispatcher with a plain model, on long drawn runs with several items, periods and warehouses (src/model.tests). They also run the whole program through simulated kills, power cuts, disk faults and unreliable warehouses, and replay a journal record from the first version.
