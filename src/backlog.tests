@@ -45,6 +45,20 @@ test "a district's urgency passes to its villages, up to the amount that it repo
     == "d/a 50 critical, e 5 urgent, d/a 10 routine"
 }
 
+test "a district's critical report isn't added to its village's" {
+  expect orders_for([("d", 50, :critical), ("d", 200, :routine), ("d/a", 40, :critical)])
+    == "d/a 40 critical, d 10 critical, d 150 routine"
+}
+
+test "a province's turn goes to a critical district, even if its village's report is routine" {
+  expect orders_for([
+    ("p", 50, :critical),
+    ("p/e/x", 50, :routine),
+    ("p/d", 40, :critical),
+    ("p/d/a", 40, :routine),
+  ]) == "p/d/a 40 critical, p/e/x 10 critical, p/e/x 40 routine"
+}
+
 test "what isn't accepted returns to the queue, ahead of later requests" {
   var backlog = backlog_of([("d/a", 50, :urgent), ("d/b", 20, :urgent)])
   expect backlog.order("d/a", 50)
@@ -98,6 +112,16 @@ test "a district's urgency passes to its villages when a province's shipment is 
   backlog =
     shared_among("p", 100, [("p/d", 50, :critical), ("p/d/a", 70, :routine), ("p/e", 100, :urgent)])
   expect ["p/d", "p/d/a", "p/e"].map(place => backlog.cover(place).accepted) == [50, 50, 50]
+}
+
+test "a district's critical report isn't added to its village's when a shipment is shared" {
+  backlog = shared_among("p", 90, [
+    ("p/d", 50, :critical),
+    ("p/d", 200, :routine),
+    ("p/d/a", 40, :critical),
+    ("p/e", 40, :urgent),
+  ])
+  expect ["p/d", "p/d/a", "p/e"].map(place => backlog.cover(place).accepted) == [50, 40, 40]
 }
 
 test "a critical report only gets the share that it lacks ahead of the others" {
