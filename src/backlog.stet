@@ -206,6 +206,15 @@ pub fn Backlog.next(self, excluded: Set<Text>) -> Shortfall? {
       and @is_toward_demand(chosen.place, chosen.quantity, chosen.rank)
   }
 
+  // The queue's order also holds inside each place that the goods go to.
+  claim if result is some(chosen) {
+    every outer in 0..@names.size {
+      if plan.is_within(chosen.place, @names[outer]) {
+        @keeps_order_inside(outer, chosen.place, chosen.quantity, excluded)
+      }
+    }
+  }
+
   proof waiting_is_servable(self, excluded)
   prove every top: Text {
     if excluded.is_empty() and not top.has('/') and @on_the_way(top) != @need(top) {

@@ -1,3 +1,4 @@
+import random
 import ./samples { Spot, is_inside }
 
 fn backlog_of(reports: [(Str, Int, Urgency)]) -> Backlog {
@@ -258,5 +259,52 @@ test "a shipment is all shared out, and nothing goes to a less urgent need than 
       as_urgent = reports.filter(it => is_inside(it.0.path, village) and Int(it.2) <= Int(urgency))
       expect backlog.cover(village.path).accepted <= as_urgent.sum(it => Int(it.1))
     }
+  }
+}
+
+// ## The spec's rule for needs, applied to just the more urgent reports
+
+type Reported = (Text, Int, Urgency)
+
+// Reports for "land/p" and the places up to three levels inside it.
+fn draw_reports(seed: u64) -> List<Reported> {
+  var rng = random.new(seed)
+  List.filled_by(1 + rng.below(12), _ => {
+    var place = "land/p"
+    depth = rng.below(4)
+    for _ in 0..depth { place.add("/{rng.below(2)}") }
+    (place, 1 + rng.below(80 >> depth), Urgency.all[rng.below(3)])
+  })
+}
+
+fn need_of(reports: [Reported], place: Str) -> Int {
+  own = reports.filter(it => it.0 == place).map(it => it.1).max() else 0
+  if not reports.any(it => it.0.starts_with("{place}/")) { return own }
+  max(own, need_of(reports, "{place}/0") + need_of(reports, "{place}/1"))
+}
+
+test "stock that's enough for the more urgent reports meets them all, whatever else is reported" (
+  seed: u64,
+) {
+  drawn = draw_reports(seed)
+  reports = drawn.map(it => (it.0[..], it.1, it.2))
+  for least in Urgency.all {
+    pressing = drawn.filter(it => Int(it.2) <= Int(least))
+    stock = need_of(pressing, "land/p")
+    if stock == 0 { continue }
+
+    // The stock is in a warehouse, which runs out just as the orders get less urgent.
+    var ordering = backlog_of(reports), left = stock
+    while ordering.next(Set()) is some(next) and Int(next.rank.urgency) <= Int(least) {
+      expect ordering.order(next.place, next.quantity)
+      ordering.settle(next.place, next.quantity, next.quantity)
+      left -= next.quantity
+    }
+
+    expect left == 0 and pressing.all(it => ordering.cover(it.0).accepted >= it.1)
+
+    // The stock has already been shipped to a place above.
+    sharing = shared_among("land", stock, reports)
+    expect pressing.all(it => sharing.cover(it.0).accepted >= it.1)
   }
 }
