@@ -39,9 +39,14 @@ pub data Cover {
   direct: Int = 0,      // the part that's for this very place
 }
 
-// Whether a district's urgency counts for its villages when goods from above it are shared. Shares
-// aren't saved, so a journal's records have to be replayed by the rule that they were made under.
-pub type Sharing = by_own_urgency | by_district_urgency
+// Who gets goods from above a district, in that district's turn. Shares aren't saved, so a
+// journal's records have to be replayed by the rule that they were made under.
+pub type Sharing =
+  | by_own_urgency       // only the district itself
+  | by_district_urgency  // the district itself, and then any place inside it
+  | villages_first       // the places inside it, level by level, and then the district itself
+
+pub const current_sharing: Sharing = :villages_first
 
 pub type Backlog {
   tally: Tally = Tally.new(),
@@ -166,6 +171,9 @@ pub fn Backlog.cover(self, place: Str) -> Cover {
 // How much of a demand isn't on the way.
 fn Backlog.lack(self, demand: Demand) -> Int { demand.quantity - @tally.totals[demand.place] }
 
+// Most places are villages, and this saves searching the queue for demands inside them.
+fn Backlog.has_needs_inside(self, id: PlaceId) -> Bool { @tally.needs.places[id].inner_need != 0 }
+
 // How much could be ordered for the demand's own place right now, and not for a place inside it.
 fn Backlog.orderable(self, demand: Demand, excluded: Set<Text>) -> Int {
   claim if demand.place < @names.size { (result > 0) == @is_orderable(demand, excluded) }
@@ -227,47 +235,58 @@ pub fn Backlog.next(self, excluded: Set<Text>) -> Shortfall? {
   for at, demand in @demands {
     invariant every earlier in @demands[..at] { not @can_serve(earlier, excluded) }
 
-    quantity = @orderable(demand, excluded)
-    if quantity > 0 {
-      return Shortfall { place: @names[demand.place], quantity, rank: demand.rank }
-    }
-
-    if @next_inside(demand, excluded) is some(shortfall) { return shortfall }
+    if @is_servable(demand, excluded) { return @serve(demand, excluded) }
   }
 
   none
 }
 
-// The part of a district's demand that its villages have also reported is ordered for those
-// villages, but with the district's rank.
-fn Backlog.next_inside(self, outer: Demand, excluded: Set<Text>) -> Shortfall? {
-  proved require outer.place < @names.size
-  claim if result is some(chosen) {
-    chosen.rank == outer.rank
-      and chosen.quantity > 0
-      and not excluded.has(chosen.place)
-      and @has_room_for(chosen.place, chosen.quantity)
-      and plan.is_within(chosen.place, @names[outer.place])
-      and @tally.totals[outer.place] + chosen.quantity <= outer.quantity
-  }
+// Whether anything could be ordered toward a demand, for its own place or for one inside it.
+fn Backlog.is_servable(self, outer: Demand, excluded: Set<Text>) -> Bool {
+  proved require @demands.has(outer)
+  claim result == @can_serve(outer, excluded)
 
-  claim if result is none and @tally.needs.places[outer.place].inner_need != 0 {
-    not @can_serve(outer, excluded)
-  }
+  if @orderable(outer, excluded) > 0 { return true }
+  @has_needs_inside(outer.place)
+    and @tally.fit(outer.place, @lack(outer)) > 0
+    and @demands.any(inner => {
+      @tally.is_within(inner.place, outer.place) and @orderable(inner, excluded) > 0
+    })
+}
 
-  if @tally.needs.places[outer.place].inner_need == 0 { return none }
-  room = @tally.fit(outer.place, @lack(outer))
-  if room <= 0 { return none }
+// A district's report includes its villages', so its turn goes to their demands first, in their own
+// order and with the district's rank. Serving the district first would add the reports together.
+fn Backlog.serve(self, outer: Demand, excluded: Set<Text>) -> Shortfall {
+  proved require @demands.has(outer) and @can_serve(outer, excluded)
+  claim result.rank == outer.rank
+    and result.quantity > 0
+    and not excluded.has(result.place)
+    and @has_room_for(result.place, result.quantity)
+    and plan.is_within(result.place, @names[outer.place])
+    and @tally.totals[outer.place] + result.quantity <= outer.quantity
 
-  for inner in @demands {
-    if not @tally.is_within(inner.place, outer.place) { continue }
-    quantity = min(room, @orderable(inner, excluded))
-    if quantity > 0 {
-      return Shortfall { place: @names[inner.place], quantity, rank: outer.rank }
+  claim every id in 0..@names.size {
+    if plan.is_within(result.place, @names[id]) and @tally.is_within(id, outer.place) {
+      @keeps_order_inside(id, result.place, result.quantity, excluded)
     }
   }
 
-  none
+  proof servable_needs_reach_up(self, outer.place, excluded)
+  if @has_needs_inside(outer.place) {
+    for at, inner in @demands {
+      invariant every earlier in @demands[..at] {
+        not (@tally.is_below(earlier.place, outer.place) and @can_serve(earlier, excluded))
+      }
+
+      if @tally.is_below(inner.place, outer.place) and @is_servable(inner, excluded) {
+        Shortfall { place, quantity, .. } = @serve(inner, excluded)
+        proof order_holds_around(self, outer.place, at, place, quantity, excluded)
+        return Shortfall { place, quantity: min(quantity, @lack(outer)), rank: outer.rank }
+      }
+    }
+  }
+
+  Shortfall { place: @names[outer.place], quantity: @orderable(outer, excluded), rank: outer.rank }
 }
 
 // Counts an order as on the way. Returns false, and changes nothing, if it isn't needed.
@@ -287,7 +306,7 @@ pub fn Backlog.settle(
   place: Str,
   ordered: Int,
   accepted: Int,
-  sharing: Sharing = :by_district_urgency,
+  sharing: Sharing = current_sharing,
 ) {
   require 0 <= accepted <= ordered
   claim has_moved(old self, self, place, awaited: -ordered, shipped: accepted)
@@ -340,7 +359,7 @@ fn Backlog.drop_met_demands(edit self) {
 // Goods that were accepted for a district may be what its villages have since reported. This sets
 // those aside for the villages, most urgent first, so that they aren't ordered again. It's never
 // undone, because the villages' teams are told.
-pub fn Backlog.share_out(edit self, sharing: Sharing = :by_district_urgency) {
+pub fn Backlog.share_out(edit self, sharing: Sharing = current_sharing) {
   // Sharing neither makes nor loses goods.
   claim has_same_orders(old self, self) and has_same_reports(old self, self)
 
@@ -352,8 +371,15 @@ pub fn Backlog.share_out(edit self, sharing: Sharing = :by_district_urgency) {
         outer < demand.place and @tally.is_within(demand.place, outer)
       }
 
-      @hand_down(source, demand.place, @lack(demand))
-      if sharing is :by_district_urgency { @hand_down_inside(source, demand) }
+      match sharing {
+        :villages_first => @hand_down_toward(source, demand, @spare(source))
+        :by_own_urgency => @hand_down(source, demand.place, @lack(demand))
+        :by_district_urgency => {
+          @hand_down(source, demand.place, @lack(demand))
+          @hand_down_inside(source, demand)
+        }
+      }
+
       above = @tally.needs.places[source].parent
     }
   }
@@ -361,13 +387,32 @@ pub fn Backlog.share_out(edit self, sharing: Sharing = :by_district_urgency) {
   @drop_met_demands()
 }
 
-// As in `next_inside`, the part of a district's demand that its villages have also reported goes to
-// them in the district's turn.
+// Sets aside up to `most` toward a demand. As in `serve`, the demands inside its place come first.
+fn Backlog.hand_down_toward(edit self, source: PlaceId, outer: Demand, most: Int) {
+  proved require source != outer.place and @tally.is_within(outer.place, source)
+  claim has_same_orders(old self, self) and has_same_reports(old self, self)
+
+  room = @tally.fit(outer.place, min(most, @lack(outer)), source)
+  if room <= 0 { return }
+  goal = @tally.totals[outer.place] + room
+  if @has_needs_inside(outer.place) {
+    for at in 0..@demands.size {
+      inner = @demands[at]
+      if @tally.is_below(inner.place, outer.place) {
+        @hand_down_toward(source, inner, goal - @tally.totals[outer.place])
+      }
+    }
+  }
+
+  @hand_down(source, outer.place, goal - @tally.totals[outer.place])
+}
+
+// This is only for replaying records that were made under `by_district_urgency`.
 fn Backlog.hand_down_inside(edit self, source: PlaceId, outer: Demand) {
   proved require source != outer.place and @tally.is_within(outer.place, source)
   claim has_same_orders(old self, self) and has_same_reports(old self, self)
 
-  if @tally.needs.places[outer.place].inner_need == 0 { return }
+  if not @has_needs_inside(outer.place) { return }
   for at in 0..@demands.size {
     if @spare(source) <= 0 or @lack(outer) <= 0 { return }
     inner = @demands[at]

@@ -127,7 +127,7 @@ test "a district's critical report isn't added to its village's when a shipment 
 
 test "a critical report only gets the share that it lacks ahead of the others" {
   var backlog = backlog_of([("d", 100, :routine), ("d/a", 60, :routine)])
-  expect backlog.order_all() == "d 40 routine, d/a 60 routine"
+  expect backlog.order_all() == "d/a 60 routine, d 40 routine"
   backlog.settle("d", 40, 40)
   backlog.settle("d/a", 60, 20)
   backlog.report("d/a", 30, Rank { urgency: :critical, arrival: 2 })

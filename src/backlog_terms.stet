@@ -105,25 +105,24 @@ pub spec fn Backlog.is_toward_demand(self, place: Str, quantity: Int, rank: Rank
 // could be served, all of the order goes toward one of them whose turn is no later.
 spec fn Backlog.keeps_order_inside(
   self,
-  outer: Int,
+  outer: PlaceId,
   place: Str,
   quantity: Int,
   excluded: Set<Text>,
 ) -> Bool {
   every waiting in @demands {
-    if @is_below(waiting.place, outer) and @can_serve(waiting, excluded) {
+    if waiting.place != outer
+        and @tally.is_within(waiting.place, outer)
+        and @can_serve(waiting, excluded) {
       any served in @demands {
-        @is_below(served.place, outer)
+        served.place != outer
+          and @tally.is_within(served.place, outer)
           and served.rank.is_no_later_than(waiting.rank)
           and plan.is_within(place, @names[served.place])
           and @tally.totals[served.place] + quantity <= served.quantity
       }
     }
   }
-}
-
-spec fn Backlog.is_below(self, id: PlaceId, outer: Int) -> Bool {
-  id != outer and @tally.supplies[id].lineage.has(outer)
 }
 
 // ## What a change keeps

@@ -1,7 +1,7 @@
 // Keeps the ledger on disk, as a log of its events.
 import bytes { Bytes }
 import server/wal
-import ./backlog { Sharing }
+import ./backlog { Sharing, current_sharing }
 import ./ledger { Event, Ledger }
 
 // Events that are saved together, so a crash keeps all of them or none. The first version didn't
@@ -12,7 +12,7 @@ Batch is Bytes { is_saved = true }
 pub unique type Journal {
   pub readonly ledger: Ledger,
   log: wal.BlockingLog,
-  unsaved: Batch = Batch { sharing: :by_district_urgency },
+  unsaved: Batch = Batch { sharing: current_sharing },
 }
 
 // The folder stays locked against other runs until the program ends.

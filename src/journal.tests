@@ -59,7 +59,7 @@ test "a journal from the first version still means what it did" {
 
 fn reported(place: Str, count: Quantity, urgency: Urgency) -> Event {
   items: Quantities = Map.of_pairs([("blanket", count)])
-  request = Request { team: "red", id: place, place, period: "w1", urgency, items }
+  request = Request { team: "red", id: "{place} {count}", place, period: "w1", urgency, items }
   :received(Report { request, items })
 }
 
@@ -75,4 +75,25 @@ test "new records are shared out by the district's urgency, both now and when th
   expect save_and_lose(events, :merged) == Journal.open("data").ledger
   subject = Subject { item: "blanket", period: "w1" }
   expect Journal.open("data").ledger.cover(subject, "delta/d/a").accepted == 50
+}
+
+test "a record is replayed by the rule of sharing that it was made under" {
+  events: List<Event> = [
+    reported("delta", 90, :routine),
+    :merged,
+    ordered("a", 90),
+    :answered("a", 90),
+    reported("delta/d", 50, :critical),
+    reported("delta/d", 200, :routine),
+    reported("delta/d/a", 40, :critical),
+    reported("delta/e", 40, :urgent),
+    :merged,
+  ]
+  (sharing, shares) =
+    each((Sharing.by_district_urgency, [90, 0]), (Sharing.villages_first, [50, 40]))
+  var ledger = Ledger.new()
+  expect replay(edit ledger, bytes.encode(Batch { events, sharing }))
+  subject = Subject { item: "blanket", period: "w1" }
+  expect ["delta/d", "delta/e"].map(place => ledger.cover(subject, place).accepted) == shares
+  expect (ledger == ledger_after(events)) == (sharing == current_sharing)
 }

@@ -1,5 +1,5 @@
 // All that the worker has to remember. It only changes by events, so replaying them rebuilds it.
-import ./backlog { Backlog, Cover, Rank, Sharing, Urgency }
+import ./backlog { Backlog, Cover, Rank, Sharing, Urgency, current_sharing }
 import ./plan
 import ./requests { Report, Request }
 
@@ -136,7 +136,7 @@ pub fn Ledger.cover(self, subject: Subject, place: Str) -> Cover {
   @backlogs.get(subject)?.cover(place) else Cover {}
 }
 
-pub fn Ledger.apply(edit self, event: Event, sharing: Sharing = :by_district_urgency) {
+pub fn Ledger.apply(edit self, event: Event, sharing: Sharing = current_sharing) {
   // An order stays unanswered until an answer to that very order is applied.
   claim every id, order in old @unanswered {
     @unanswered.get(id) == order or (event is :answered(answered_id, _) and answered_id == id)

@@ -79,6 +79,10 @@ pub fn Tally.is_within(self, id: PlaceId, outer: PlaceId) -> Bool {
   @supplies[id].lineage.has(outer)
 }
 
+pub fn Tally.is_below(self, id: PlaceId, outer: PlaceId) -> Bool {
+  id != outer and @is_within(id, outer)
+}
+
 // How much the place needs that isn't on the way to it, or to a place inside it.
 pub fn Tally.uncovered(self, id: PlaceId) -> Int {
   claim result == @needs.of(id) - supply_within(@supplies, id)

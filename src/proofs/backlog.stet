@@ -147,6 +147,66 @@ proof fn report_is_servable(
   if inner != outer { tally.need_reaches_up(backlog.tally, inner, outer) }
 }
 
+// If no place inside this one needs anything, no demand inside it can be served.
+proof fn servable_needs_reach_up(backlog: Backlog, outer: PlaceId, excluded: Set<Text>) {
+  require outer < backlog.names.size
+  claim every demand in backlog.demands {
+    if backlog.tally.is_below(demand.place, outer) and backlog.can_serve(demand, excluded) {
+      backlog.tally.needs.places[outer].inner_need != 0
+    }
+  }
+
+  prove every inner in backlog.demands {
+    if backlog.tally.is_below(inner.place, outer) and backlog.is_orderable(inner, excluded) {
+      backlog.tally.needs.places[outer].inner_need != 0
+    }
+  } by {
+    accepted_is_on_the_way(backlog, inner.place)
+    tally.need_reaches_up(backlog.tally, inner.place, outer)
+  }
+}
+
+// An order toward the first demand inside `outer` that can be served, which keeps the queue's order
+// inside that demand's place, also keeps it in the places from there up to `outer`.
+proof fn order_holds_around(
+  backlog: Backlog,
+  outer: PlaceId,
+  first: Size,
+  place: Text,
+  quantity: Int,
+  excluded: Set<Text>,
+) {
+  spec served = backlog.demands[first]
+
+  require outer < backlog.names.size and first < backlog.demands.size
+  require backlog.tally.is_below(served.place, outer)
+  require backlog.ids.has(place) and plan.is_within(place, backlog.names[served.place])
+  require backlog.tally.totals[served.place] + quantity <= served.quantity
+  require every earlier in backlog.demands[..first] {
+    not (backlog.tally.is_below(earlier.place, outer) and backlog.can_serve(earlier, excluded))
+  }
+
+  claim plan.is_within(place, backlog.names[outer])
+  claim every id in 0..backlog.names.size {
+    if plan.is_within(place, backlog.names[id])
+        and backlog.tally.is_within(id, outer)
+        and not backlog.tally.is_within(id, served.place) {
+      backlog.keeps_order_inside(id, place, quantity, excluded)
+    }
+  }
+
+  target = backlog.ids[place]
+  prove backlog.tally.is_within(target, served.place)
+  prove backlog.tally.is_within(target, outer)
+  prove every id in 0..backlog.names.size {
+    if plan.is_within(place, backlog.names[id]) and not backlog.tally.is_within(id, served.place) {
+      backlog.tally.is_below(served.place, id)
+    }
+  } by {
+    prove backlog.tally.is_within(target, id)
+  }
+}
+
 proof fn accepted_is_on_the_way(backlog: Backlog, id: PlaceId) {
   require id < backlog.names.size
   claim backlog.covers[id].accepted <= backlog.tally.totals[id]
