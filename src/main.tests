@@ -17,16 +17,19 @@ data Shipment { warehouse: Text, place: Text, item: Text, ordered: Int, accepted
 shared type Warehouses {
   stock: Map<Text, Int> = Map.of_pairs([("north", 1000), ("south", 1000)]),
   shipments: Map<Text, Shipment> = Map(),  // by order id
+  // the status for an item and a place that's turned down
+  refusals: Map<(Text, Text), u16> = Map(),
 }
 
 Warehouses is Peers {
   fn respond(edit self, request: PeerRequest) -> FakeResponse {
     ["PUT", "orders", id] = request.route else return FakeResponse { status: 404 }
     ordered = request.int_at("quantity")
+    (place, item) = (request.text_at("place"), request.text_at("item"))
+    if @refusals.get((item, place)) is some(status) { return FakeResponse { status } }
     if not @shipments.has(id) {
       accepted = min(ordered, @stock[request.peer])
       @stock[request.peer] -= accepted
-      (place, item) = (request.text_at("place"), request.text_at("item"))
       @shipments[id] = Shipment { warehouse: request.peer, place, item, ordered, accepted }
     }
 
@@ -241,6 +244,17 @@ test "an order that a warehouse plainly didn't take goes to another" {
     set_peer("north", each(:down, :status(429), :status(422), :status(401)))
     expect run_command(run_worker, line("red", "delta", blankets(10))).exit_code == 0
     expect shipments() == ["south: 10/10 blanket to delta"]
+  })
+}
+
+test "an order that's rejected as a bad request doesn't hold up the others" {
+  with_plan(() => {
+    Peers.refusals[("blanket", "delta/ashford")] = 400
+    worker = start_command(run_worker)
+    ask(worker, "red", "delta/ashford", 5_000_000_000, "critical")
+    ask(worker, "blue", "delta/brook", 50, "urgent")
+    wait(5m)
+    expect heard(worker.stdout(), "blue") == ["waiting 0", "covered 50"]
   })
 }
 
