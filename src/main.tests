@@ -7,6 +7,7 @@ import server/scenarios {
   start_command, write_file, wait, power_loss, set_disk_fault, set_peer_behavior, Behavior,
   move_clock,
 }
+import ./backlog { Urgency }
 import ./samples { blankets, line }
 
 with scenarios
@@ -255,6 +256,36 @@ test "an order that's rejected as a bad request doesn't hold up the others" {
     ask(worker, "blue", "delta/brook", 50, "urgent")
     wait(5m)
     expect heard(worker.stdout(), "blue") == ["waiting 0", "covered 50"]
+  })
+}
+
+// The statuses that blame an order itself, and not the warehouse or its caller.
+table Objection | status: u16 {
+  bad_request   | 400
+  too_large     | 413
+  declined      | 422
+}
+
+test "whichever orders the warehouses object to, all the others are shipped" (
+  needs: [(Urgency, Objection?); 4],
+) {
+  with_plan(() => {
+    worker = start_command("{run_worker} --hold 1s --retry 1s")
+    var expected = List<(Text, Text, Int)>()
+    for at, (urgency, objection) in needs {
+      (item, place) = (["blanket", "water"][at % 2], ["delta/ashford", "delta/brook"][at / 2])
+      if objection is some(it) {
+        Peers.refusals[(item, place)] = it.status
+      } else {
+        expected.push((item, place, 5))
+      }
+
+      worker.type_text("{line("team {at}", place, "\"items\":\{\"{item}\":5\}", urgency.name)}\n")
+    }
+
+    wait(10s)
+    expect Peers.shipments.values().map(it => (it.item, it.place, it.accepted)).sorted()
+      == expected.sorted()
   })
 }
 
