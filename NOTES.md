@@ -37,8 +37,8 @@ SPEC.md is a brief, so these were decided here. Each is the owner's to overrule.
 - Each warehouse has one order at a time, so one with an order in doubt gets no others. Free
   warehouses are tried in the plan's order.
 - While an order awaits its first response, no less urgent order for that item goes to any warehouse.
-- A warehouse is offered the needs that it declined again once it has declined nothing for 10 minutes.
-  A restart forgets that, and every other pause.
+- A warehouse is offered the needs that it declined or rejected again once it has done neither for
+  10 minutes. A restart forgets that, and every other pause.
 - An order in doubt is repeated even after its period ends, so `expired` may be followed by better
   news. Extending a period in the plan takes up its expired requests again.
 - Notices come at most once a second, so steps may be skipped. After a crash, one may be repeated.

@@ -38,6 +38,7 @@ An order is `PUT URL/orders/ID`, with `place`, `item`, `period`, `quantity` and 
 |-|-|
 | 2xx with `{"accepted": N}` | Queues the rest. If there is any, it doesn't ask this warehouse for that item for `--retry` (30s) |
 | 422, for "not this item to this place" | Leaves that need to the other warehouses for at least 10 minutes |
+| 400 or 413, for an order that it can't handle | Leaves that need to the others, as for 422, and pauses as for another 4xx. Only a 422 declines an order that's in doubt |
 | Another 4xx except 408 and 499, 503 with Retry-After, or no connection | Queues the order, and leaves this warehouse for `--retry`, or for Retry-After if that's longer |
 | Anything else, or nothing within `--timeout` (10s) | Logs the order as in doubt, counts it as on the way, and repeats it every `--retry` until it's accepted or declined |
 

@@ -14,6 +14,7 @@ pub type Outcome =
   | accepted(Int)               // from 0 to the quantity that was ordered
   | declined                    // it won't supply that item to that place
   | not_taken(pause: Duration)  // this call had no effect, and the warehouse asked for this pause
+  | rejected(pause: Duration)   // the same, but it's the order itself that's at fault
   | unknown                     // this call may have had an effect, or may yet have one
 
 // An order that has no answer yet. It's in doubt once a call's outcome has been unknown.
@@ -29,6 +30,12 @@ type Warehouse {
 
 fn Warehouse.forget_old_declines(edit self, now: Now) {
   if now.uptime >= @declined_until { @declined.clear() }
+}
+
+fn Warehouse.decline(edit self, order: Order, now: Now) {
+  @forget_old_declines(now)
+  @declined.get_or_insert(order.subject.item, Set()).add(order.place)
+  @declined_until = now.uptime + declined_rest
 }
 
 pub type Dispatcher {
@@ -214,7 +221,7 @@ fn resolution(outcome: Outcome, is_in_doubt: Bool) -> Int? {
     :accepted(quantity) => quantity
     :declined => 0
     // That this call had no effect says nothing about an earlier one.
-    :not_taken(_) => if is_in_doubt { none } else { 0 }
+    :not_taken(_) | :rejected(_) => if is_in_doubt { none } else { 0 }
     :unknown => none
   }
 }
@@ -225,7 +232,7 @@ pub fn Dispatcher.finish_call(edit self, name: Str, outcome: Outcome, now: Now) 
 
   // An unknown outcome leaves the order in doubt, and only the warehouse's own answer ends that.
   claim if before is some(open)
-      and (outcome is :unknown or (open.is_in_doubt and outcome is :not_taken(_))) {
+      and (outcome is :unknown or (open.is_in_doubt and outcome is :not_taken(_) | :rejected(_))) {
     result is none
       and @warehouses[name].open
         == Open { order: open.order, is_in_doubt: true, is_being_sent: false }
@@ -237,7 +244,8 @@ pub fn Dispatcher.finish_call(edit self, name: Str, outcome: Outcome, now: Now) 
 
   // An order that plainly wasn't taken goes back whole.
   claim if before is some(open)
-      and (outcome is :declined or (not open.is_in_doubt and outcome is :not_taken(_))) {
+      and (outcome is :declined
+        or (not open.is_in_doubt and outcome is :not_taken(_) | :rejected(_))) {
     result == Event.answered(open.order.id, 0)
   }
 
@@ -248,12 +256,12 @@ pub fn Dispatcher.finish_call(edit self, name: Str, outcome: Outcome, now: Now) 
     :accepted(quantity) => if quantity < order.quantity {
       warehouse.short_until[order.subject.item] = until
     }
-    :declined => {
-      warehouse.forget_old_declines(now)
-      warehouse.declined.get_or_insert(order.subject.item, Set()).add(order.place)
-      warehouse.declined_until = now.uptime + declined_rest
-    }
+    :declined => warehouse.decline(order, now)
     :not_taken(pause) => warehouse.rests_until = max(until, now.uptime + pause)
+    :rejected(pause) => {
+      warehouse.rests_until = max(until, now.uptime + pause)
+      if not is_in_doubt { warehouse.decline(order, now) }
+    }
     :unknown => warehouse.rests_until = until
   }
 

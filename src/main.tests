@@ -214,7 +214,7 @@ test "after a restart, a call that has no effect doesn't free an order that may 
   with_plan(() => {
     _ = start_with_order_in_doubt()
     power_loss()
-    set_peer("north", each(:down, :status(429), :status(401)))
+    set_peer("north", each(:down, :status(429), :status(401), :status(400)))
     worker = start_command(run_worker)
     worker.close_input()
     wait(2m)

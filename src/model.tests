@@ -232,6 +232,13 @@ fn World.reply(edit self, name: Str, offer: Outcome) {
       depot.is_in_doubt = false
     }
     :not_taken(pause) => depot.rests_until = @time + max(pause, retry)
+    :rejected(pause) => {
+      depot.rests_until = @time + max(pause, retry)
+      if not depot.is_in_doubt {
+        depot.declined.add((order.subject.item, order.place))
+        depot.last_declined = @time
+      }
+    }
     :unknown => {
       depot.rests_until = @time + retry
       depot.is_in_doubt = true
@@ -269,7 +276,9 @@ fn World.take_any_step(edit self, edit rng: random.Rng) {
     6..=11 => @call(name)
     12..=14 => @reply(name, :accepted(pick(edit rng, [0, 3, 10, 100, 100])))
     15..=16 => {
-      @reply(name, pick(edit rng, [Outcome.declined, :unknown, :not_taken(0s), :not_taken(1m)]))
+      pause = pick(edit rng, [0s, 1m])
+      outcomes = [Outcome.declined, :unknown, :not_taken(pause), :rejected(pause)]
+      @reply(name, pick(edit rng, outcomes))
     }
     17..=18 => @wait(pick(edit rng, [10s, 30s, 30s, 1m, 9m]))
     else => if rng.below(3) == 0 { @restart() }

@@ -7,6 +7,9 @@ import ./ledger { Order }
 
 const declined_status = 422
 
+// These blame the order itself, so offering it again would only hold up the others.
+const rejected_statuses: List<u16> = [400, 413]
+
 data OrderBody is Json { place: Text, item: Text, period: Text, quantity: Int, urgency: Urgency }
 data Answer is Json { accepted: Int }
 
@@ -32,7 +35,11 @@ fn outcome_of(sent: web.SendResult, ordered: Int, now: Moment) -> Outcome {
   :response(response) = sent
     else return if sent is :not_sent(_) | :invalid(_) { :not_taken(0s) } else { :unknown }
   if response.status == declined_status { return :declined }
-  if response.shows_not_done() { return :not_taken(response.retry_after(now) else 0s) }
+  if response.shows_not_done() {
+    pause = response.retry_after(now) else 0s
+    return if rejected_statuses.has(response.status) { :rejected(pause) } else { :not_taken(pause) }
+  }
+
   if not response.ok() { return :unknown }
 
   answer = response.parse_json<Answer>() catch _ { return :unknown }

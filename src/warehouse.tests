@@ -47,6 +47,7 @@ test "every status has the outcome that README.md gives it" {
     expected: Outcome = match status {
       200..=203 | 205..=299 => :accepted(5)  // A 204 has no body.
       422 => :declined
+      400 | 413 => :rejected(0s)
       408 | 499 => :unknown  // The call was cut short, perhaps by a proxy that had passed it on.
       400..=499 => :not_taken(0s)
       else => :unknown
@@ -56,5 +57,6 @@ test "every status has the outcome that README.md gives it" {
   }
 
   expect outcome_after(web.reply(503, headers: [("retry-after", "7")])) == :not_taken(7s)
+  expect outcome_after(web.reply(413, headers: [("retry-after", "7")])) == :rejected(7s)
   expect outcome_after(web.reply(500, headers: [("retry-after", "7")])) == :unknown
 }
