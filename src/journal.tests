@@ -28,6 +28,46 @@ test "what was saved is there after a power cut" {
   expect Journal.open("data").ledger == ledger_after(events)
 }
 
+// Returns the disk of a worker that was killed this many changes into saving an order.
+fn disk_after_kill(changes: Int, failing_syncs: Int) -> FakeDisk {
+  var disk = FakeDisk.new()
+  with Fs, Disk, FileInfo, FileControl = edit disk {
+    var journal = Journal.open("data")
+    journal.record(received(line("red", "delta", blankets(15))))
+    journal.record(:merged)
+    journal.save()
+
+    // A failed sync loses whole blocks, so the record has to be long.
+    journal.record(ordered("a".repeat(9000), 15))
+    Fs.snapshot_at = changes
+    Fs.failing_syncs = failing_syncs
+    journal.save() catch _ {}
+  }
+
+  var left = disk.at_snapshot()
+  left.kill_process()
+  left.failing_syncs = 0
+  left
+}
+
+// A restarted worker repeats its unanswered orders at once, without saving anything first.
+test "a journal only opens with what a power cut can't take back, and opens if there's room" {
+  var disk = disk_after_kill(each(0..5), each(0, 1))
+  is_full = each(false, true)
+  room = disk.free_bytes
+  if is_full { disk.free_bytes = 0 }
+  with Fs, Disk, FileInfo, FileControl = edit disk {
+    opened = Journal.open("data") catch _ {
+      expect is_full
+      return
+    }
+
+    Disk.restart(0)
+    Fs.free_bytes = room
+    expect Journal.open("data").ledger.unanswered.size == opened.ledger.unanswered.size
+  }
+}
+
 test "a record that can't be read, or makes no sense, isn't replayed" {
   var ledger = Ledger.new()
   expect not replay(edit ledger, "nonsense")
