@@ -1,5 +1,6 @@
 // Keeps the ledger on disk, as a log of its events.
 import bytes { Bytes }
+import error
 import server/wal
 import ./backlog { Sharing, current_sharing }
 import ./ledger { Event, Ledger }
@@ -17,8 +18,15 @@ pub unique type Journal {
 
 // The folder stays locked against other runs until the program ends.
 pub fn Journal.open(folder: Path) -> Journal {
+  // Until the log is ok, a power cut could take back what was replayed.
+  claim if succeeds { wal.BlockingLog.is_ok returned true }
+
   var ledger = Ledger.new()
   log = wal.open_blocking(folder, "journal", record => replay(edit ledger, record))
+  if not log.is_ok() {
+    fail error.other("the journal can't be made safe, as the disk may be full")
+  }
+
   Journal { ledger, log }
 }
 
