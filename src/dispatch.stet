@@ -50,15 +50,30 @@ pub fn Dispatcher.new(names: [Text], retry: Duration, id_prefix: Str) -> Dispatc
   Dispatcher { warehouses: Map.of(names, name => (name, Warehouse {})), retry, id_prefix }
 }
 
+// Whether every order that was in doubt still is, except perhaps at one warehouse.
+spec fn keeps_doubts(before: Dispatcher, after: Dispatcher, apart_from: Str?) -> Bool {
+  every name, warehouse in before.warehouses {
+    if warehouse.open is some(open) and open.is_in_doubt and apart_from != name {
+      after.warehouses.get(name) is some(later)
+        and later.open is some(still)
+        and still.order == open.order
+        and still.is_in_doubt
+    }
+  }
+}
+
 // Takes over an order that an earlier run may have sent.
 pub fn Dispatcher.resume(edit self, order: Order) {
   claim @warehouses[order.warehouse].open == Open { order, is_in_doubt: true, is_being_sent: false }
+  claim keeps_doubts(old self, self, apart_from: order.warehouse)
 
   @warehouses[order.warehouse].open = Open { order, is_in_doubt: true, is_being_sent: false }
 }
 
 // Returns the order in doubt that this warehouse should now be sent again.
 pub fn Dispatcher.start_repeat(edit self, name: Str, now: Now) -> Order? {
+  claim keeps_doubts(old self, self, apart_from: none)
+
   // It's the very same order, and it stays in doubt.
   claim if result is some(order) {
     (old @warehouses)[name].open is some(before)
@@ -114,6 +129,8 @@ pub fn Dispatcher.start_order(
 ) -> Order? {
   spec before = (old @warehouses)[name]
   spec is_free = before.open is none and now.uptime >= before.rests_until
+
+  claim keeps_doubts(old self, self, apart_from: none)
 
   // A free warehouse is offered a need that's at least as urgent as any that it could take.
   claim every subject, _ in ledger.backlogs {
@@ -229,6 +246,8 @@ fn resolution(outcome: Outcome, is_in_doubt: Bool) -> Int? {
 // Takes the outcome of the call to this warehouse, and returns the answer to record, if it's one.
 pub fn Dispatcher.finish_call(edit self, name: Str, outcome: Outcome, now: Now) -> Event? {
   spec before = (old @warehouses)[name].open
+
+  claim keeps_doubts(old self, self, apart_from: name)
 
   // An unknown outcome leaves the order in doubt, and only the warehouse's own answer ends that.
   claim if before is some(open)

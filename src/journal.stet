@@ -55,6 +55,8 @@ pub fn Journal.save(edit self) {
     @is_saved() and ((old self).is_saved() or wal.BlockingLog.append returned _)
   }
 
+  claim before wal.BlockingLog.append(_, record) { record == bytes.encode(old @unsaved) }
+
   if @unsaved.events.is_empty() { return }
   @log.append(bytes.encode(@unsaved))
   @unsaved.events.clear()

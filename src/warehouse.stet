@@ -15,6 +15,11 @@ data Answer is Json { accepted: Int }
 
 // Makes one call. The order's id is in the path, so the warehouse can recognize a repeat.
 pub fn submit(api: web.Client, order: Order) -> Outcome {
+  // A call that got no whole reply may have arrived.
+  claim every web.Client.send returned sent {
+    if sent is not :response(_) | :not_sent(_) | :invalid(_) { result is :unknown }
+  }
+
   Order { id, subject, place, quantity, urgency, .. } = order
   body = OrderBody { place, item: subject.item, period: subject.period, quantity, urgency }
   sent = api.send("/orders/{id}", web.Request { method: "PUT", body: :json(json.encode(body)) })
@@ -28,9 +33,6 @@ pub fn submit(api: web.Client, order: Order) -> Outcome {
 
 fn outcome_of(sent: web.SendResult, ordered: Int, now: Moment) -> Outcome {
   claim if result is :accepted(quantity) { 0 <= quantity <= ordered }
-
-  // A call that got no whole reply may have arrived.
-  claim if sent is not :response(_) | :not_sent(_) | :invalid(_) { result is :unknown }
 
   :response(response) = sent
     else return if sent is :not_sent(_) | :invalid(_) { :not_taken(0s) } else { :unknown }

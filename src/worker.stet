@@ -141,17 +141,30 @@ spec fn Worker.has_finished(self) -> Bool {
 }
 
 fn Worker.work(edit self, setup: Setup) {
-  proved require not @is_done
-  claim if succeeds { @has_finished() }
+  proved require not @is_done and not @has_input_ended
+  claim if succeeds {
+    @has_finished() and Worker.handle(message: :input_ended) called
+  }
+
+  // Orders and notices have only one way out, which requires that everything is saved.
+  claim never uses Couriers except [Worker.send_out]
+  claim never uses Printer except [Worker.send_out]
+  claim never uses network
+  claim never uses Stdout
 
   while not @is_done {
     invariant not @is_done or @has_finished()
+    invariant if @has_input_ended { Worker.handle(message: :input_ended) called }
 
     next = tasks.limit_waits(tick, () => queue.pop_many(inbox, batch_size))
     if tasks.cancel_reason() is some(reason) { fail reason }
     now = Now { calendar: Clock.now(), uptime: Clock.monotonic() - @started }
     if next is :ok(messages) {
-      for message in messages { @handle(message, setup.plan, now) }
+      for message in messages {
+        invariant if @has_input_ended { Worker.handle(message: :input_ended) called }
+
+        @handle(message, setup.plan, now)
+      }
     }
 
     @end_hold_if_due(setup.hold, now)
@@ -175,6 +188,7 @@ fn Worker.send_out(self, orders: [Order], text: Text?) {
 
 fn Worker.handle(edit self, message: Message, plan: Plan, now: Now) {
   claim @hold_until == old @hold_until and @is_done == old @is_done
+  claim @has_input_ended == (old @has_input_ended or message is :input_ended)
 
   match message {
     :line(line) => {
