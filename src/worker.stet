@@ -100,6 +100,11 @@ fn read_requests() {
 }
 
 fn print_notices() {
+  // A pipe takes a write of up to 4 KB whole or not at all, so a kill can't leave half a notice.
+  claim before io.write_stdout(data) {
+    data.ends_with("\n") and not data[..data.size - 1].has('\n')
+  }
+
   while queue.pop(printer) is :ok(text) {
     io.write_stdout(text) catch e {
       _ = queue.put(inbox, :stream_failed(e))
