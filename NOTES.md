@@ -42,5 +42,6 @@ SPEC.md is a brief, so these were decided here. Each is the owner's to overrule.
 - An order in doubt is repeated even after its period ends, so `expired` may be followed by better
   news. Extending a period in the plan takes up its expired requests again.
 - Notices come at most once a second, so steps may be skipped. After a crash, one may be repeated.
+  A kill leaves no half line in a pipe, unless it's over 4 KB. A full disk can leave one in a file.
 - The worker won't start if the plan drops a place or an item that was requested for an open period,
   or a warehouse with an unanswered order. A period that's dropped counts as ended.

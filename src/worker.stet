@@ -106,9 +106,11 @@ fn print_notices() {
   }
 
   while queue.pop(printer) is :ok(text) {
-    io.write_stdout(text) catch e {
-      _ = queue.put(inbox, :stream_failed(e))
-      return
+    for line in text.lines() {
+      io.write_stdout("{line}\n") catch e {
+        _ = queue.put(inbox, :stream_failed(e))
+        return
+      }
     }
 
     _ = queue.put(inbox, :printed)
