@@ -161,7 +161,6 @@ proof fn servable_needs_reach_up(backlog: Backlog, outer: PlaceId, excluded: Set
       backlog.tally.needs.places[outer].inner_need != 0
     }
   } by {
-    accepted_is_on_the_way(backlog, inner.place)
     tally.need_reaches_up(backlog.tally, inner.place, outer)
   }
 }
@@ -197,7 +196,6 @@ proof fn order_holds_around(
 
   target = backlog.ids[place]
   prove backlog.tally.is_within(target, served.place)
-  prove backlog.tally.is_within(target, outer)
   prove every id in 0..backlog.names.size {
     if plan.is_within(place, backlog.names[id]) and not backlog.tally.is_within(id, served.place) {
       backlog.tally.is_below(served.place, id)
