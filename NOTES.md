@@ -44,7 +44,7 @@ SPEC.md is a brief, so these were decided here. Each is the owner's to overrule.
   its villages' orders, and to their share of a province's shipment, up to the district's quantity.
 - What a village has reported is ordered for the village, and the district gets only the remainder.
   In a district's turn, the needs inside it go first, most urgent first, and the remainder goes last.
-  So stock that's enough for the more urgent reports, merged by rules 1 and 2, meets them all.
+  So of reports that are merged together, the more urgent are all met by stock that's enough for them.
 - Goods that were accepted for a district beyond its remainder are set aside for its villages for
   good, in that same order. Shares that a journal already has are never changed by a new version.
 - Each warehouse has one order at a time, so one with an order in doubt gets no others. Free
