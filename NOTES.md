@@ -4,25 +4,12 @@
 SPEC.md is a brief, so these were decided here. Each is the owner's to overrule.
 - **Can a team lower or withdraw a report?** Not today. Of several reports for one place, item and
   period, the largest counts, so a number that's mistyped too high stands until its period ends.
-- **What is a period?** A name in the plan, with the time at which it ends. Needs in different
-  periods are separate, and what's uncovered at the end isn't carried over.
-- **Does a shipment to a district cover its villages?** Yes, since the district's report includes
-  them. A village's team is told how much of its supply it has to get from a place above it.
-- **How is an unknown outcome resolved?** The same order is sent again until the warehouse answers,
-  so a warehouse has to recognize an order's id. If it never answers, the operator resolves it.
+  The owner has left this for a later ticket.
 - **Should a village that no warehouse will serve be supplied through its district?** Not today. If
   it reports 50 and its district 120, the district gets 70, and both teams go on waiting.
-- **Who gets a district's shipment that falls short?** The district keeps its own remainder first.
-  If it reported 100 and got 50, a village that then reports a critical 30 gets none of those, and
-  waits for an order of its own. The alternative is to set aside the 30 at once.
-- **What if a warehouse keeps failing just one order?** Only 400, 413 and 422 make the worker move
-  on. Another 4xx, or accepting 0, is taken to be about the warehouse or its stock, so the same need
-  is offered again, ahead of the rest. Moving on would let routine needs go first after an outage.
 - **How soon is a declined need offered again?** A warehouse that declines something every few
   minutes isn't offered it again meanwhile, even if it's critical. A timer for each need would end
   that, but thousands of declined needs could then keep the warehouse from reaching the others.
-- **Has a team heard once its notice is printed?** Yes. If whatever reads the notices loses one, it's
-  only repeated when the team sends its request again.
 
 ## Rules that must always hold
 1. Two reports for the same place, item and period are never added together. The larger one counts.
@@ -34,6 +21,15 @@ SPEC.md is a brief, so these were decided here. Each is the owner's to overrule.
 7. Every team hears what became of its request, and is never promised more than was accepted.
 
 ## Other rules
+- Needs in different periods are separate, and what's uncovered when one ends isn't carried over.
+- A shipment to a district covers its villages, since the district's report includes them.
+- A district keeps its own remainder of a shipment that falls short. If it reported 100 and got 50,
+  a village that then reports a critical 30 gets none of those, and waits for an order of its own.
+- An unknown outcome is resolved by repeating the order. If it's never answered, the operator does it.
+- Only 400, 413 and 422 make the worker move on. Another 4xx, or accepting 0, is taken to be about
+  the warehouse or its stock, so the same need is offered again, ahead of the rest.
+- A team has heard once its notice is printed. If whatever reads the notices loses one, it's only
+  repeated when the team sends its request again.
 - Within one request, kits and loose items are added together. No item may come to more than 10^12.
 - A request is refused whole if any of it is wrong, including a field or a name that isn't known, or
   a period that has ended. Names have to match the plan exactly.
