@@ -1,6 +1,6 @@
 import codec
 import system { FakeDisk, FakeLog }
-import ./ledger { Subject }
+import ./ledger { Order, Subject }
 import ./plan { Quantities, Quantity }
 import ./backlog { Urgency }
 import ./requests { Report, Request }
@@ -136,4 +136,32 @@ test "a record is replayed by the rule of sharing that it was made under" {
   subject = Subject { item: "blanket", period: "w1" }
   expect ["delta/d", "delta/e"].map(place => ledger.cover(subject, place).accepted) == shares
   expect (ledger == ledger_after(events)) == (sharing == current_sharing)
+}
+
+test "a journal from the second version opens when a later order relies on its shares" {
+  subject = Subject { item: "blanket", period: "w1" }
+  order = Order {
+    id: "b",
+    warehouse: "north",
+    subject,
+    place: "p/e",
+    quantity: 50,
+    urgency: :urgent,
+  }
+
+  events: List<Event> = [
+    reported("p", 100, :routine),
+    :merged,
+    :ordered(Order { ..order, id: "a", place: "p", quantity: 100, urgency: :routine }),
+    :answered("a", 100),
+    reported("p/d", 50, :critical),
+    reported("p/d/a", 50, :routine),
+    reported("p/e", 100, :urgent),
+    :merged,
+    :ordered(order),
+    :answered("b", 0),
+  ]
+  var ledger = Ledger.new()
+  expect replay(edit ledger, bytes.encode(Batch { events, sharing: :by_district_urgency }))
+  expect ["p/d", "p/d/a", "p/e"].map(place => ledger.cover(subject, place).accepted) == [50, 50, 50]
 }
