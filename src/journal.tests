@@ -1,4 +1,5 @@
 import codec
+import random
 import system { FakeDisk, FakeLog }
 import ./ledger { Order, Subject }
 import ./plan { Quantities, Quantity }
@@ -164,4 +165,48 @@ test "a journal from the second version opens when a later order relies on its s
   var ledger = Ledger.new()
   expect replay(edit ledger, bytes.encode(Batch { events, sharing: :by_district_urgency }))
   expect ["p/d", "p/d/a", "p/e"].map(place => ledger.cover(subject, place).accepted) == [50, 50, 50]
+}
+
+// Applies a drawn history, whose orders don't depend on the queue, and mixes every place's shares
+// after each step into `digest`. The digests below are for just these draws.
+fn mix_in_drawn_shares(edit digest: Int, seed: u64, sharing: Sharing) {
+  places = ["p", "p/d", "p/d/a", "p/d/a/x", "p/d/b", "p/e", "p/e/a"]
+  subject = Subject { item: "blanket", period: "w1" }
+  var ledger = Ledger.new(), rng = random.new(seed)
+  for step in 0..60 {
+    // The goods go to the top at first, so that later reports have some to share.
+    place = places[rng.below(min(1 + step / 4, places.size))]
+    quantity = 1 + rng.below(160 >> place.count("/"))
+    urgency = Urgency.all[rng.below(3)]
+    id = "{step}"
+    event: Event = match rng.below(8) {
+      0..=2 => reported(place, quantity, urgency)
+      3 => :merged
+      4..=5 => :ordered(Order { id, warehouse: "north", subject, place, quantity, urgency })
+      else => {
+        order = copy (ledger.unanswered.values().first() else continue)
+        :answered(order.id, [0, order.quantity / 2, order.quantity, order.quantity][rng.below(4)])
+      }
+    }
+
+    ledger.apply(event, sharing) catch _ { continue }
+    for cover in places.map(it => ledger.cover(subject, it)) {
+      digest = ((digest * 1009 + cover.accepted) * 1009 + cover.from_above) % 1_000_000_007
+    }
+  }
+}
+
+// Each digest came from the last version that shared by that rule, so none may ever be updated. To
+// share in another way, add a case to Sharing, and a row here.
+table shares_digest(sharing: Sharing) -> Int {
+  :by_own_urgency      => 765053802
+  :by_district_urgency => 562946469
+  :villages_first      => 983187794
+}
+
+test "every rule of sharing gives exactly the shares that it gave when it was in use" {
+  sharing = each(Sharing.all)
+  var digest = 0
+  for seed in 0..1000 { mix_in_drawn_shares(edit digest, u64(seed), sharing) }
+  expect digest == shares_digest(sharing)
 }
