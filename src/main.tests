@@ -5,7 +5,7 @@ import tasks
 import server/scenarios {
   CommandResult, FakeResponse, HostProcess, PeerRequest, Peers, peer_address, run_command, set_peer,
   start_command, write_file, wait, power_loss, set_disk_fault, set_peer_behavior, Behavior,
-  move_clock,
+  move_clock, main_host,
 }
 import ./backlog { Urgency }
 import ./samples { blankets, line }
@@ -443,6 +443,22 @@ test "the operator resolves an order whose warehouse is gone, and the rest is or
 
     expect heard(run_command(run_worker).stdout, "red") == ["partial 60", "covered 100"]
     expect shipments() == ["south: 40/40 blanket to delta/brook"]
+  })
+}
+
+fn paths_on_disk() -> List<Text> {
+  main_host().edit_disk(disk => (disk.files.keys() + disk.folders.keys()).sorted())
+}
+
+test "resolving in a mistyped folder says that there's no journal, and creates nothing" {
+  with_plan(() => {
+    before = paths_on_disk()
+    for _ in 0..2 {
+      expect run_command("resolve x-1 5 --data dta")
+        == CommandResult { exit_code: 1, stderr: "relief: there's no journal in dta\n" }
+    }
+
+    expect paths_on_disk() == before
   })
 }
 
