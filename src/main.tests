@@ -462,6 +462,21 @@ test "resolving in a mistyped folder says that there's no journal, and creates n
   })
 }
 
+test "resolve only speaks for a journal that a worker made, and leaves any other path alone" {
+  with_plan(() => {
+    write_file("papers/roads.txt", "The bridge at Ashford is out.\n")
+    main_host().edit_disk(disk => { disk.folders["empty"] = true })
+    expect run_command("run --plan plan.json --data flood/data").exit_code == 0
+    expect run_command("resolve x-1 5 --data flood/data").stderr.contains("no order")
+
+    before = paths_on_disk()
+    path = each("papers", "empty", "flood", "flood/data/data", "new/data", "plan.json")
+    expect run_command("resolve x-1 5 --data {path}")
+      == CommandResult { exit_code: 1, stderr: "relief: there's no journal in {path}\n" }
+    expect paths_on_disk() == before
+  })
+}
+
 test "a place or an item can't be renamed until its period has ended" {
   with_plan(() => {
     expect run_command(run_worker, line("red", "delta/brook", blankets(5))).exit_code == 0
