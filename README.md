@@ -42,7 +42,7 @@ An order is `PUT URL/orders/ID`, with `place`, `item`, `period`, `quantity` and 
 | Another 4xx except 408 and 499, 503 with Retry-After, or no connection | Queues the order, and leaves this warehouse for `--retry`, or for Retry-After if that's longer |
 | Anything else, or nothing within `--timeout` (10s) | Logs the order as in doubt, counts it as on the way, and repeats it every `--retry` until it's accepted or declined |
 
-If a warehouse will never answer, find out what it shipped, stop the worker, and run `tmp/main resolve ORDER ACCEPTED --data data`.
+If a warehouse will never answer, find out what it shipped, stop the worker, and run `tmp/main resolve ORDER ACCEPTED --data data`. If that folder has no journal, it says so, creates nothing and exits with 1.
 
 ## Stopping
 Everything is saved in the `--data` folder before anyone hears of it, so the worker can be killed at any time. Once its input ends, it exits with 0 when every request is covered or expired and every order is answered. It exits with 2 for a bad option or plan, and with 1 if its journal or a standard stream fails, or another worker has the folder.

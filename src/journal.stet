@@ -1,6 +1,7 @@
 // Keeps the ledger on disk, as a log of its events.
 import bytes { Bytes }
 import error
+import system
 import server/wal
 import ./backlog { Sharing, current_sharing }
 import ./ledger { Event, Ledger }
@@ -16,18 +17,33 @@ pub unique type Journal {
   unsaved: Batch = Batch { sharing: current_sharing },
 }
 
-// The folder stays locked against other runs until the program ends.
+const log_name = "journal"
+
+// Creates the journal if it's missing. The folder stays locked against other runs until the program
+// ends.
 pub fn Journal.open(folder: Path) -> Journal {
   // Until the log is ok, a power cut could take back what was replayed.
   claim if succeeds { wal.BlockingLog.is_ok returned true }
 
   var ledger = Ledger.new()
-  log = wal.open_blocking(folder, "journal", record => replay(edit ledger, record))
+  log = wal.open_blocking(folder, log_name, record => replay(edit ledger, record))
   if not log.is_ok() {
     fail error.other("the journal can't be made safe, as the disk may be full")
   }
 
   Journal { ledger, log }
+}
+
+pub fn Journal.open_existing(folder: Path) -> Journal {
+  wal.read(folder, log_name, _ => true) catch e {
+    if system.fs_error_of(e) is some(:missing | :not_folder) {
+      fail error.other("there's no journal in {folder}")
+    }
+
+    fail e
+  }
+
+  Journal.open(folder)
 }
 
 fn replay(edit ledger: Ledger, record: [u8]) -> Bool {

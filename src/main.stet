@@ -84,7 +84,7 @@ fn run(options: Run) -> u8 {
 
 // The next run tells the teams, and orders what wasn't accepted.
 fn resolve(order_id: Str, accepted: Int, options: Resolve) {
-  var journal = Journal.open(options.data.path())
+  var journal = Journal.open_existing(options.data.path())
   journal.record(:answered(order_id, accepted))
   journal.save()
 }
