@@ -408,6 +408,42 @@ test "unreliable warehouses ship exactly what's needed" {
   })
 }
 
+// ## Places that a warehouse can't reach
+
+fn use_plan(warehouses: [Text], places: [Text]) {
+  addresses = Map.of(warehouses, name => (name, peer_address(name)))
+  write_file(
+    "plan.json",
+    `{"items":["blanket","water"],"periods":{"w1":"2027-03-01T09:20:00Z"},`
+      + "\"places\":{json.encode(copy places)},\"warehouses\":{json.encode(addresses)}\}",
+  )
+}
+
+test "a declined need is offered again after 10 minutes, whatever is declined meanwhile" {
+  with_plan(() => {
+    others: List<Text> = ["delta/brook", "delta/cove", "delta/dale"]
+    use_plan(["north"], others + ["delta/ashford"])
+    for place in others { Peers.refusals[("water", place)] = 422 }
+    Peers.refusals[("blanket", "delta/ashford")] = 422
+    worker = start_command("{run_worker} --hold 0s")
+    ask(worker, "red", "delta/ashford", 50, "critical")
+    for minute in 1..=12 {
+      wait(1m)
+      Peers.refusals.swap_remove(("blanket", "delta/ashford"))
+      if minute % 4 == 0 {
+        worker.type_text("{line("team {minute}", others[minute / 4 - 1], `"items":{"water":5}`)}\n")
+      }
+
+      if minute == 9 { expect shipments().is_empty() }
+      if minute == 11 {
+        expect shipments() == ["north: 50/50 blanket to delta/ashford"]
+      }
+    }
+
+    expect heard(worker.stdout(), "red") == ["waiting 0", "covered 50"]
+  })
+}
+
 // ## The operator
 
 // Leaves an order for 100 blankets in doubt at north, and returns its id as the log gives it.
