@@ -1,4 +1,4 @@
-import ./samples { blankets, ledger_after, line, received, sample_plan, start }
+import ./samples { blankets, ledger_after, line, received, reported, sample_plan, start }
 
 type Desk { ledger: Ledger, dispatcher: Dispatcher, uptime: Duration = 0s }
 
@@ -110,6 +110,47 @@ test "a decline that lapsed while an order was in doubt doesn't come back with t
   expect desk.call("north") == "run-2 again"
   desk.reply("north", :declined)
   expect desk.call("north") == "50 blanket to delta/brook"
+}
+
+test "a 422 doesn't extend the wait after a 400, nor a 400 the wait after a 422" {
+  (first, second) = each((Outcome.rejected(0s), Outcome.declined), (:declined, :rejected(0s)))
+  var desk = critical_and_routine()
+  _ = desk.call("north")
+  desk.reply("north", first)
+  desk.uptime = 9m
+  expect desk.call("north") == "20 blanket to delta/ashford"
+  desk.reply("north", second)
+  desk.uptime = 599s
+  expect desk.call("north") == ""
+  desk.uptime = 10m
+  expect desk.call("north") == "50 blanket to delta/brook"
+}
+
+// Each answer takes a minute, so there's always a critical village whose 422 has lapsed.
+test "more declined villages than can be asked about in 10 minutes don't hold up a routine need" {
+  var desk = desk_with([])
+  for count in 1..=30 { desk.ledger.apply(reported("hills/{count}", 50, :critical)) }
+  desk.ledger.apply(:merged)
+
+  names = ["north", "south"]
+  supplier = each(names)
+  for minute in 0..50 {
+    desk.uptime = 1m * minute
+    if minute == 45 {
+      for event in [reported("delta", 20, :routine), :merged] { desk.ledger.apply(event) }
+    }
+
+    for name in names {
+      if desk.dispatcher.warehouses[name].open is some(open) {
+        is_served = name == supplier and open.order.place == "delta"
+        desk.reply(name, if is_served { :accepted(20) } else { :declined })
+      }
+
+      for free in names { _ = desk.call(free) }
+    }
+  }
+
+  expect desk.ledger.cover(Subject { item: "blanket", period: "w1" }, "delta").accepted == 20
 }
 
 test "a routine order can't take the stock that a critical one may come back for" {

@@ -2,10 +2,8 @@ import codec
 import random
 import system { FakeDisk, FakeLog }
 import ./ledger { Order, Subject }
-import ./plan { Quantities, Quantity }
 import ./backlog { Urgency }
-import ./requests { Report, Request }
-import ./samples { blankets, ledger_after, line, ordered, received }
+import ./samples { blankets, ledger_after, line, ordered, received, reported }
 
 with Fs, Disk, FileInfo, FileControl = FakeDisk.new(), Log = FakeLog.new()
 
@@ -96,12 +94,6 @@ test "a journal from the first version still means what it did" {
   subject = Subject { item: "blanket", period: "w1" }
   expect ["p", "p/d", "p/dd"].map(place => ledger.cover(subject, place).accepted) == [100, 0, 100]
   expect ledger.unanswered.keys() == ["b"] and ledger.told[0]?.status == :covered
-}
-
-fn reported(place: Str, count: Quantity, urgency: Urgency) -> Event {
-  items: Quantities = Map.of_pairs([("blanket", count)])
-  request = Request { team: "red", id: "{place} {count}", place, period: "w1", urgency, items }
-  :received(Report { request, items })
 }
 
 test "new records are shared out by the district's urgency, both now and when they're replayed" {

@@ -23,8 +23,10 @@ data Depot {
   is_being_called: Bool = false,
   rests_until: Duration = 0s,
   short_until: Map<Text, Duration> = Map(),
-  declined: Set<(Text, Text)> = Set(),  // items and places
-  last_declined: Duration = 0s,
+  declined_at: Map<(Text, Text), Duration> = Map(),  // the last 422 for each item and place
+  has_just_declined_again: Bool = false,
+  rejected: Set<(Text, Text)> = Set(),
+  last_rejected: Duration = 0s,
 }
 
 type World {
@@ -94,24 +96,38 @@ fn World.room(self, need: Unmet, target: Spot) -> Int {
   room
 }
 
-fn World.could_take(self, depot: Depot, need: Unmet, target: Spot) -> Bool {
+fn World.has_422_standing(self, depot: Depot, item: Str, place: Str) -> Bool {
+  depot.declined_at.get((item, place)) is some(time) and @time < time + 10m
+}
+
+// With `is_untried_only`, a place that the warehouse has ever declined doesn't count.
+fn World.could_take(self, depot: Depot, need: Unmet, target: Spot, is_untried_only: Bool) -> Bool {
   item = need.subject.item
   is_outranked = @depots.any((_, other) => {
     other.order is some(order)
       and not other.is_in_doubt
       and order.subject.item == item
       and Int(order.urgency) < Int(need.urgency)
+      and not (is_untried_only
+        and [depot, other].all(it => it.declined_at.has((item, order.place))))
   })
 
   @is_open(need.subject.period)
     and @time >= (depot.short_until.get(item) else 0s)
-    and not depot.declined.has((item, target.path))
+    and not @has_422_standing(depot, item, target.path)
+    and not depot.rejected.has((item, target.path))
+    and not (is_untried_only and depot.declined_at.has((item, target.path)))
     and not is_outranked
     and @room(need, target) > 0
 }
 
+fn World.choices(self, depot: Depot, is_untried_only: Bool) -> List<Unmet> {
+  @unmet.filter(need => Spot.all.any(target => @could_take(depot, need, target, is_untried_only)))
+}
+
 fn World.expect_best(self, depot: Depot, chosen: Order?) {
-  choices = @unmet.filter(need => Spot.all.any(target => @could_take(depot, need, target)))
+  is_untried_only = depot.has_just_declined_again and not @choices(depot, true).is_empty()
+  choices = @choices(depot, is_untried_only)
   expect (chosen is none) == choices.is_empty()
   order = chosen else return
   first = choices.map(need => (Int(need.urgency), need.turn)).min()
@@ -122,7 +138,7 @@ fn World.expect_best(self, depot: Depot, chosen: Order?) {
   expect choices.any(need => {
     first == (Int(need.urgency), need.turn)
       and (need.subject, need.urgency) == (order.subject, order.urgency)
-      and @could_take(depot, need, target)
+      and @could_take(depot, need, target, is_untried_only)
       and order.quantity <= @room(need, target)
       and (target != need.spot or order.quantity == @room(need, target))
   })
@@ -185,7 +201,7 @@ fn World.merge(edit self) {
 fn World.wait(edit self, length: Duration) {
   @time += length
   for name in names {
-    if @time >= @depots[name].last_declined + 10m { @depots[name].declined.clear() }
+    if @time >= @depots[name].last_rejected + 10m { @depots[name].rejected.clear() }
   }
 }
 
@@ -201,6 +217,7 @@ fn World.call(edit self, name: Str) {
     expect placed.warehouse == name
     @ledger.apply(:ordered(placed))
     @depots[name].order = placed
+    @depots[name].has_just_declined_again = false
   }
 
   if (repeat else order) is not none { @depots[name].is_being_called = true }
@@ -227,16 +244,16 @@ fn World.reply(edit self, name: Str, offer: Outcome) {
       depot.is_in_doubt = false
     }
     :declined => {
-      depot.declined.add((order.subject.item, order.place))
-      depot.last_declined = @time
+      depot.has_just_declined_again = depot.declined_at.has((order.subject.item, order.place))
+      depot.declined_at[(order.subject.item, order.place)] = @time
       depot.is_in_doubt = false
     }
     :not_taken(pause) => depot.rests_until = @time + max(pause, retry)
     :rejected(pause) => {
       depot.rests_until = @time + max(pause, retry)
       if not depot.is_in_doubt {
-        depot.declined.add((order.subject.item, order.place))
-        depot.last_declined = @time
+        depot.rejected.add((order.subject.item, order.place))
+        depot.last_rejected = @time
       }
     }
     :unknown => {
@@ -285,6 +302,25 @@ fn World.take_any_step(edit self, edit rng: random.Rng) {
   }
 }
 
+// The warehouses recover, and accept whatever they're asked for.
+fn World.expect_recovery(edit self) {
+  @merge()
+  @restart()
+  loop {
+    for name in names { @call(name) }
+    if @ledger.unanswered.is_empty() { break }
+    for name in names { @reply(name, :accepted(plan.max_quantity)) }
+  }
+
+  @expect_books_to_balance()
+  for subject in subjects() {
+    if not @is_open(subject.period) { continue }
+    for spot in Spot.all {
+      expect @cover(subject, spot).accepted == @need(subject, spot)
+    }
+  }
+}
+
 test "each warehouse is offered the first need that it could take, and all are met in the end" (
   seed: u64,
 ) {
@@ -294,20 +330,22 @@ test "each warehouse is offered the first need that it could take, and all are m
     if at % 5 == 4 { world.expect_books_to_balance() }
   }
 
-  // The warehouses recover, and accept whatever they're asked for.
-  world.merge()
-  world.restart()
-  loop {
-    for name in names { world.call(name) }
-    if world.ledger.unanswered.is_empty() { break }
-    for name in names { world.reply(name, :accepted(plan.max_quantity)) }
+  world.expect_recovery()
+}
+
+test "that also holds in a flood, when the warehouses keep declining the same places" (seed: u64) {
+  var world = World.new(), rng = random.new(seed)
+  flooded = Spot.all.filter(_ => rng.below(3) > 0)
+  for at in 0..150 {
+    world.take_any_step(edit rng)
+    name = pick(edit rng, names)
+    if flooded.any(it => world.depots[name].order?.place == it.path) {
+      world.reply(name, :declined)
+    }
+
+    world.call(name)
+    if at % 5 == 4 { world.expect_books_to_balance() }
   }
 
-  world.expect_books_to_balance()
-  for subject in subjects() {
-    if not world.is_open(subject.period) { continue }
-    for spot in Spot.all {
-      expect world.cover(subject, spot).accepted == world.need(subject, spot)
-    }
-  }
+  world.expect_recovery()
 }

@@ -1,7 +1,8 @@
 // A small operation, for the tests of several modules.
+import ./backlog { Urgency }
 import ./ledger { Event, Ledger, Order, Subject }
-import ./plan { Plan, Quantities }
-import ./requests
+import ./plan { Plan, Quantities, Quantity }
+import ./requests { Report, Request }
 
 pub const start = Moment.epoch()
 
@@ -42,6 +43,13 @@ pub fn blankets(count: Int) -> Text { "\"items\":\{\"blanket\":{count}\}" }
 
 pub fn received(text: Str) -> Event {
   :received(requests.check(requests.parse(text), sample_plan(), start))
+}
+
+// A report of blankets, for a place that needn't be in the plan.
+pub fn reported(place: Str, count: Quantity, urgency: Urgency) -> Event {
+  items: Quantities = Map.of_pairs([("blanket", count)])
+  request = Request { team: "red", id: "{place} {count}", place, period: "w1", urgency, items }
+  :received(Report { request, items })
 }
 
 pub fn ordered(id: Str, quantity: Int, item: Str = "blanket") -> Event {
