@@ -7,9 +7,9 @@ SPEC.md is a brief, so these were decided here. Each is the owner's to overrule.
   The owner has left this for a later ticket.
 - **Should a village that no warehouse will serve be supplied through its district?** Not today. If
   it reports 50 and its district 120, the district gets 70, and both teams go on waiting.
-- **How soon is a declined need offered again?** A warehouse that declines something every few
-  minutes isn't offered it again meanwhile, even if it's critical. A timer for each need would end
-  that, but thousands of declined needs could then keep the warehouse from reaching the others.
+- **Should declined needs take turns among themselves?** They keep the queue's order. So if a
+  warehouse has more of them than it can answer in 10 minutes, the last aren't offered to it again.
+  A place stays among the declined until a restart, even once the warehouse has delivered there.
 
 ## Rules that must always hold
 1. Two reports for the same place, item and period are never added together. The larger one counts.
@@ -17,7 +17,8 @@ SPEC.md is a brief, so these were decided here. Each is the owner's to overrule.
 3. No place ever has more on the way than it needs, counting what's going to the places inside it.
 4. An order whose outcome is unknown counts as on the way until it's resolved, even after a crash.
 5. Nothing that's needed is forgotten. What a warehouse doesn't accept goes back in the queue.
-6. A warehouse is always offered the most urgent need that it could take.
+6. A warehouse is always offered the most urgent need that it could take. Right after a repeated
+   422, it can't take one for a place and item that it has declined, if it could take any other.
 7. Every team hears what became of its request, and is never promised more than was accepted.
 
 ## Other rules
@@ -46,8 +47,9 @@ SPEC.md is a brief, so these were decided here. Each is the owner's to overrule.
 - Each warehouse has one order at a time, so one with an order in doubt gets no others. Free
   warehouses are tried in the plan's order.
 - While an order awaits its first response, no less urgent order for that item goes to any warehouse.
-- A warehouse is offered the needs that it declined or rejected again once it has done neither for
-  10 minutes. A restart forgets that, and every other pause.
+  One that both have declined before doesn't hold up the order that follows a repeated 422.
+- A warehouse is offered the needs that it rejected with 400 or 413 again once it has rejected none
+  for 10 minutes. A restart forgets that, every 422, and every other pause.
 - An order in doubt is repeated even after its period ends, so `expired` may be followed by better
   news. Extending a period in the plan takes up its expired requests again.
 - Notices come at most once a second, so steps may be skipped. After a crash, one may be repeated.

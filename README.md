@@ -37,8 +37,8 @@ An order is `PUT URL/orders/ID`, with `place`, `item`, `period`, `quantity` and 
 | Response | What the worker does |
 |-|-|
 | 2xx with `{"accepted": N}` | Queues the rest. If there is any, it doesn't ask this warehouse for that item for `--retry` (30s) |
-| 422, for "not this item to this place" | Leaves that need to the other warehouses for at least 10 minutes |
-| 400 or 413, for an order that it can't handle | Leaves that need to the others, as for 422, and pauses as for another 4xx. Only a 422 declines an order that's in doubt |
+| 422, for "not this item to this place" | Leaves that place and item to the other warehouses for 10 minutes. If it had declined them before, its next order is for ones that it hasn't, if it could take any |
+| 400 or 413, for an order that it can't handle | Leaves that place and item to the others for at least 10 minutes, and pauses as for another 4xx. Only a 422 declines an order that's in doubt |
 | Another 4xx except 408 and 499, 503 with Retry-After, or no connection | Queues the order, and leaves this warehouse for `--retry`, or for Retry-After if that's longer |
 | Anything else, or nothing within `--timeout` (10s) | Logs the order as in doubt, counts it as on the way, and repeats it every `--retry` until it's accepted or declined |
 

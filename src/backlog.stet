@@ -2,6 +2,7 @@
 // the tree, as in "delta/ashford".
 part backlog_terms, proofs/backlog
 
+import ./access { Access }
 import ./needs { PlaceId }
 import ./plan
 import ./tally { Supply, Tally }
@@ -175,26 +176,27 @@ fn Backlog.lack(self, demand: Demand) -> Int { demand.quantity - @tally.totals[d
 fn Backlog.has_needs_inside(self, id: PlaceId) -> Bool { @tally.needs.places[id].inner_need != 0 }
 
 // How much could be ordered for the demand's own place right now, and not for a place inside it.
-fn Backlog.orderable(self, demand: Demand, excluded: Set<Text>) -> Int {
-  claim if demand.place < @names.size { (result > 0) == @is_orderable(demand, excluded) }
+fn Backlog.orderable(self, demand: Demand, access: Access) -> Int {
+  claim if demand.place < @names.size { (result > 0) == @is_orderable(demand, access) }
   claim if result > 0 { @has_room_for(@names[demand.place], result) }
 
   wanted = min(@lack(demand), @tally.own_gap(demand.place))
-  if wanted <= 0 or excluded.has(@names[demand.place]) { return 0 }
+  if wanted <= 0 or not access.allows(@names[demand.place]) { return 0 }
   @tally.fit(demand.place, wanted)
 }
 
-// Returns the most urgent need that's still uncovered, apart from those of the excluded places.
-pub fn Backlog.next(self, excluded: Set<Text>) -> Shortfall? {
+// Returns the most urgent need that's still uncovered, of those that `access` lets goods reach.
+pub fn Backlog.next(self, access: Access) -> Shortfall? {
   // No report that could be ordered for is passed over, except for one whose turn is no later.
   claim every rank: Rank {
-    if @is_waiting(rank, excluded) {
+    if @is_waiting(rank, access) {
       result is some(chosen) and chosen.rank.is_no_later_than(rank)
     }
   }
 
-  // With no place excluded, it only runs out once each whole tree has all that it needs on the way.
-  claim if result is none and excluded.is_empty() {
+  // With no place turned down, it only runs out once each whole tree has all that it needs on the
+  // way.
+  claim if result is none and access.is_unlimited() {
     every top: Text {
       if not top.has('/') { @on_the_way(top) == @need(top) }
     }
@@ -202,14 +204,14 @@ pub fn Backlog.next(self, excluded: Set<Text>) -> Shortfall? {
 
   // No need that could be ordered is passed over, except for one that's at least as urgent.
   claim every demand in @demands {
-    if @orderable(demand, excluded) > 0 {
+    if @orderable(demand, access) > 0 {
       result is some(chosen) and chosen.rank.urgency.level >= demand.rank.urgency.level
     }
   }
 
   claim if result is some(chosen) {
     chosen.quantity > 0
-      and not excluded.has(chosen.place)
+      and access.allows(chosen.place)
       and @has_room_for(chosen.place, chosen.quantity)
       and @is_toward_demand(chosen.place, chosen.quantity, chosen.rank)
   }
@@ -218,75 +220,75 @@ pub fn Backlog.next(self, excluded: Set<Text>) -> Shortfall? {
   claim if result is some(chosen) {
     every outer in 0..@names.size {
       if plan.is_within(chosen.place, @names[outer]) {
-        @keeps_order_inside(outer, chosen.place, chosen.quantity, excluded)
+        @keeps_order_inside(outer, chosen.place, chosen.quantity, access)
       }
     }
   }
 
-  proof waiting_is_servable(self, excluded)
+  proof waiting_is_servable(self, access)
   prove every top: Text {
-    if excluded.is_empty() and not top.has('/') and @on_the_way(top) != @need(top) {
-      any demand in @demands { @can_serve(demand, excluded) }
+    if access.is_unlimited() and not top.has('/') and @on_the_way(top) != @need(top) {
+      any demand in @demands { @can_serve(demand, access) }
     }
   } by {
-    uncovered_is_servable(self, top, excluded)
+    uncovered_is_servable(self, top, access)
   }
 
   for at, demand in @demands {
-    invariant every earlier in @demands[..at] { not @can_serve(earlier, excluded) }
+    invariant every earlier in @demands[..at] { not @can_serve(earlier, access) }
 
-    if @is_servable(demand, excluded) { return @serve(demand, excluded) }
+    if @is_servable(demand, access) { return @serve(demand, access) }
   }
 
   none
 }
 
 // Whether anything could be ordered toward a demand, for its own place or for one inside it.
-fn Backlog.is_servable(self, outer: Demand, excluded: Set<Text>) -> Bool {
+fn Backlog.is_servable(self, outer: Demand, access: Access) -> Bool {
   proved require @demands.has(outer)
-  claim result == @can_serve(outer, excluded)
+  claim result == @can_serve(outer, access)
 
-  if @orderable(outer, excluded) > 0 { return true }
+  if @orderable(outer, access) > 0 { return true }
   @has_needs_inside(outer.place)
     and @tally.fit(outer.place, @lack(outer)) > 0
     and @demands.any(inner => {
-      @tally.is_within(inner.place, outer.place) and @orderable(inner, excluded) > 0
+      @tally.is_within(inner.place, outer.place) and @orderable(inner, access) > 0
     })
 }
 
 // A district's report includes its villages', so its turn goes to their demands first, in their own
 // order and with the district's rank. Serving the district first would add the reports together.
-fn Backlog.serve(self, outer: Demand, excluded: Set<Text>) -> Shortfall {
-  proved require @demands.has(outer) and @can_serve(outer, excluded)
+fn Backlog.serve(self, outer: Demand, access: Access) -> Shortfall {
+  proved require @demands.has(outer) and @can_serve(outer, access)
   claim result.rank == outer.rank
     and result.quantity > 0
-    and not excluded.has(result.place)
+    and access.allows(result.place)
     and @has_room_for(result.place, result.quantity)
     and plan.is_within(result.place, @names[outer.place])
     and @tally.totals[outer.place] + result.quantity <= outer.quantity
 
   claim every id in 0..@names.size {
     if plan.is_within(result.place, @names[id]) and @tally.is_within(id, outer.place) {
-      @keeps_order_inside(id, result.place, result.quantity, excluded)
+      @keeps_order_inside(id, result.place, result.quantity, access)
     }
   }
 
-  proof servable_needs_reach_up(self, outer.place, excluded)
+  proof servable_needs_reach_up(self, outer.place, access)
   if @has_needs_inside(outer.place) {
     for at, inner in @demands {
       invariant every earlier in @demands[..at] {
-        not (@tally.is_below(earlier.place, outer.place) and @can_serve(earlier, excluded))
+        not (@tally.is_below(earlier.place, outer.place) and @can_serve(earlier, access))
       }
 
-      if @tally.is_below(inner.place, outer.place) and @is_servable(inner, excluded) {
-        Shortfall { place, quantity, .. } = @serve(inner, excluded)
-        proof order_holds_around(self, outer.place, at, place, quantity, excluded)
+      if @tally.is_below(inner.place, outer.place) and @is_servable(inner, access) {
+        Shortfall { place, quantity, .. } = @serve(inner, access)
+        proof order_holds_around(self, outer.place, at, place, quantity, access)
         return Shortfall { place, quantity: min(quantity, @lack(outer)), rank: outer.rank }
       }
     }
   }
 
-  Shortfall { place: @names[outer.place], quantity: @orderable(outer, excluded), rank: outer.rank }
+  Shortfall { place: @names[outer.place], quantity: @orderable(outer, access), rank: outer.rank }
 }
 
 // Counts an order as on the way. Returns false, and changes nothing, if it isn't needed.

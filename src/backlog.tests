@@ -1,5 +1,5 @@
 import random
-import ./samples { Spot, is_inside }
+import ./samples { Spot, anywhere, is_inside }
 
 fn backlog_of(reports: [(Str, Int, Urgency)]) -> Backlog {
   var backlog = Backlog.new()
@@ -13,7 +13,7 @@ fn backlog_of(reports: [(Str, Int, Urgency)]) -> Backlog {
 // Orders all that can be ordered, and leaves the orders unanswered.
 fn Backlog.order_all(edit self) -> Text {
   var orders = List<Text>()
-  while @next(Set()) is some(next) {
+  while @next(anywhere()) is some(next) {
     expect @order(next.place, next.quantity)
     orders.push("{next.place} {next.quantity} {next.rank.urgency.name}")
   }
@@ -80,7 +80,8 @@ test "a district's unanswered order holds back its villages until it's refused" 
 
 test "an excluded place is passed over" {
   backlog = backlog_of([("d/a", 50, :critical), ("d/b", 20, :routine)])
-  expect backlog.next(Set.of(["d/a"]))?.place == "d/b"
+  rejected = Set<Text>.of(["d/a"])
+  expect backlog.next(Access { ..anywhere(), rejected })?.place == "d/b"
 }
 
 test "a district's shipment is shared among its villages, and only the rest is ordered" {
@@ -190,7 +191,7 @@ fn Model.step(edit self, edit backlog: Backlog, step: Step) {
       @reports.push((spot, quantity, urgency))
     }
     :order => {
-      next = backlog.next(Set())
+      next = backlog.next(anywhere())
       @expect_none_passed_over(backlog, next)
       order = next else return
       expect backlog.order(order.place, order.quantity)
@@ -230,7 +231,7 @@ test "nothing is ordered twice or promised twice, and in the end every need is m
     }
   }
 
-  while backlog.next(Set()) is not none or not model.unanswered.is_empty() {
+  while backlog.next(anywhere()) is not none or not model.unanswered.is_empty() {
     model.step(edit backlog, :order)
     model.step(edit backlog, :answer(0, 255))
   }
@@ -295,7 +296,7 @@ test "stock that's enough for the more urgent reports meets them all, whatever e
 
     // The stock is in a warehouse, which runs out just as the orders get less urgent.
     var ordering = backlog_of(reports), left = stock
-    while ordering.next(Set()) is some(next) and Int(next.rank.urgency) <= Int(least) {
+    while ordering.next(anywhere()) is some(next) and Int(next.rank.urgency) <= Int(least) {
       expect ordering.order(next.place, next.quantity)
       ordering.settle(next.place, next.quantity, next.quantity)
       left -= next.quantity

@@ -71,15 +71,15 @@ pub spec fn Backlog.has_room(self, place: Str, quantity: Int, target: Str) -> Bo
     }
 }
 
-// Whether a report with this rank is waiting for goods that could be sent to a place that isn't
-// excluded.
-pub spec fn Backlog.is_waiting(self, rank: Rank, excluded: Set<Text>) -> Bool {
+// Whether a report with this rank is waiting for goods that could be sent to a place that
+// `access` allows.
+pub spec fn Backlog.is_waiting(self, rank: Rank, access: Access) -> Bool {
   any place: Text {
     any quantity: Int {
       any target: Text {
         @remembers(place, quantity, rank)
           and @has_room(place, quantity, target)
-          and not excluded.has(target)
+          and access.allows(target)
       }
     }
   }
@@ -108,12 +108,12 @@ spec fn Backlog.keeps_order_inside(
   outer: PlaceId,
   place: Str,
   quantity: Int,
-  excluded: Set<Text>,
+  access: Access,
 ) -> Bool {
   every waiting in @demands {
     if waiting.place != outer
         and @tally.is_within(waiting.place, outer)
-        and @can_serve(waiting, excluded) {
+        and @can_serve(waiting, access) {
       any served in @demands {
         served.place != outer
           and @tally.is_within(served.place, outer)

@@ -1,10 +1,12 @@
 // Decides which warehouse to call with which order, and when. Each has one order at a time.
+import ./access { Access, Declines, no_declines, no_places }
 import ./backlog { Rank, Shortfall }
 import ./ledger { Event, Ledger, Order, Subject }
 import ./plan { Plan }
 
-// How long after a warehouse last declined an order it's offered such orders again.
-const declined_rest = 10m
+// How long a 422 stands. A warehouse's 400s and 413s all stand for this long after the last of
+// them.
+const refusal_time = 10m
 
 // Periods end by the calendar. Pauses go by `uptime`, so that setting the clock can't stretch them.
 pub data Now { calendar: Moment, uptime: Duration }
@@ -24,18 +26,43 @@ type Warehouse {
   open: Open? = none,
   rests_until: Duration = 0s,
   short_until: Map<Text, Duration> = Map(),  // for each item that it last ran short of
-  declined: Map<Text, Set<Text>> = Map(),    // for each item, the places that it won't supply
-  declined_until: Duration = 0s,
+  declines: Map<Text, Declines> = Map(),     // for each item
+  // Whether it has answered its last order with a 422 for a place and item that it declined before.
+  has_declined_again: Bool = false,
+  rejected: Map<Text, Set<Text>> = Map(),  // for each item, the places that got a 400 or a 413
+  rejected_until: Duration = 0s,
 }
 
-fn Warehouse.forget_old_declines(edit self, now: Now) {
-  if now.uptime >= @declined_until { @declined.clear() }
+fn Warehouse.is_short(self, item: Str, now: Now) -> Bool {
+  @short_until.get(item) is some(until) and now.uptime < until
+}
+
+fn Warehouse.has_declined(self, order: Order) -> Bool {
+  @declines.get(order.subject.item) is some(places) and places.has(order.place)
 }
 
 fn Warehouse.decline(edit self, order: Order, now: Now) {
-  @forget_old_declines(now)
-  @declined.get_or_insert(order.subject.item, Set()).add(order.place)
-  @declined_until = now.uptime + declined_rest
+  @has_declined_again = @has_declined(order)
+  @declines.get_or_insert(order.subject.item, Map())[order.place] = now.uptime + refusal_time
+}
+
+fn Warehouse.reject(edit self, order: Order, now: Now) {
+  if now.uptime >= @rejected_until { @rejected.clear() }
+  @rejected.get_or_insert(order.subject.item, Set()).add(order.place)
+  @rejected_until = now.uptime + refusal_time
+}
+
+fn Warehouse.access(self, item: Str, now: Now, is_untried_only: Bool) -> Access {
+  Access {
+    uptime: now.uptime,
+    declines: @declines.get(item) else no_declines,
+    rejected: if now.uptime < @rejected_until {
+      @rejected.get(item) else no_places
+    } else {
+      no_places
+    },
+    is_untried_only,
+  }
 }
 
 pub type Dispatcher {
@@ -99,22 +126,20 @@ spec fn Dispatcher.could_take(
   ledger: Ledger,
   plan: Plan,
   now: Now,
+  is_untried_only: Bool,
 ) -> Bool {
-  declined = if now.uptime < warehouse.declined_until
-      and warehouse.declined.get(subject.item) is some(places) {
-    places
-  } else {
-    Set<Text>()
-  }
-
   ledger.backlogs.get(subject) is some(backlog)
-    and backlog.is_waiting(rank, declined)
+    and backlog.is_waiting(rank, warehouse.access(subject.item, now, is_untried_only))
     and plan.period_ends.get(subject.period) is some(end)
     and now.calendar < end
     and now.uptime >= (warehouse.short_until.get(subject.item) else now.uptime)
     and every _, other in @warehouses {
       if other.open is some(open) and open.order.subject.item == subject.item {
-        open.is_in_doubt or open.order.urgency.level <= rank.urgency.level
+        open.is_in_doubt
+          or open.order.urgency.level <= rank.urgency.level
+          or (is_untried_only
+            and warehouse.has_declined(open.order)
+            and other.has_declined(open.order))
       }
     }
 }
@@ -132,11 +157,24 @@ pub fn Dispatcher.start_order(
 
   claim keeps_doubts(old self, self, apart_from: none)
 
-  // A free warehouse is offered a need that's at least as urgent as any that it could take.
+  // A free warehouse is offered a need that's at least as urgent as any that it could take. If it
+  // has just declined a place again, that's among the places that it has never declined, unless it
+  // could take none of those.
+  spec is_untried = before.has_declined_again and result is some(it) and not before.has_declined(it)
   claim every subject, _ in ledger.backlogs {
     every rank: Rank {
-      if is_free and (old self).could_take(before, subject, rank, ledger, plan, now) {
+      if is_free and (old self).could_take(before, subject, rank, ledger, plan, now, is_untried) {
         result is some(order) and order.urgency.level >= rank.urgency.level
+      }
+    }
+  }
+
+  claim every subject, _ in ledger.backlogs {
+    every rank: Rank {
+      if is_free
+          and before.has_declined_again
+          and (old self).could_take(before, subject, rank, ledger, plan, now, true) {
+        is_untried
       }
     }
   }
@@ -158,7 +196,7 @@ pub fn Dispatcher.start_order(
         and ledger.backlogs[order.subject].is_toward_demand(order.place, order.quantity, turn)
         and every subject, _ in ledger.backlogs {
           every rank: Rank {
-            if (old self).could_take(before, subject, rank, ledger, plan, now) {
+            if (old self).could_take(before, subject, rank, ledger, plan, now, is_untried) {
               turn.is_no_later_than(rank)
             }
           }
@@ -166,11 +204,19 @@ pub fn Dispatcher.start_order(
     }
   }
 
-  edit warehouse = @warehouses[name]
+  warehouse = @warehouses[name]
   if warehouse.open is not none or now.uptime < warehouse.rests_until { return none }
-  warehouse.forget_old_declines(now)
 
-  (subject, shortfall) = try @most_urgent(@warehouses[name], ledger, plan, now)
+  // There may be so many declined places that some 422 has always lapsed, so they take turns with
+  // the others.
+  untried = if warehouse.has_declined_again {
+    @most_urgent(warehouse, ledger, plan, now, is_untried_only: true)
+  } else {
+    none
+  }
+
+  (subject, shortfall) =
+    try (untried else @most_urgent(warehouse, ledger, plan, now, is_untried_only: false))
   @order_count += 1
   order = Order {
     id: "{@id_prefix}-{@order_count}",
@@ -182,6 +228,7 @@ pub fn Dispatcher.start_order(
   }
 
   @warehouses[name].open = Open { order, is_in_doubt: false, is_being_sent: true }
+  @warehouses[name].has_declined_again = false
   order
 }
 
@@ -191,13 +238,12 @@ fn Dispatcher.most_urgent(
   ledger: Ledger,
   plan: Plan,
   now: Now,
+  is_untried_only: Bool,
 ) -> (Subject, Shortfall)? {
-  proved require now.uptime < warehouse.declined_until or warehouse.declined.is_empty()
-
   // Across all items and periods, the most urgent goes first, and then the oldest.
   claim every subject, _ in ledger.backlogs {
     every rank: Rank {
-      if @could_take(warehouse, subject, rank, ledger, plan, now) {
+      if @could_take(warehouse, subject, rank, ledger, plan, now, is_untried_only) {
         result is some((_, chosen)) and chosen.rank.is_no_later_than(rank)
       }
     }
@@ -206,16 +252,17 @@ fn Dispatcher.most_urgent(
   claim if result is some((subject, chosen)) {
     plan.is_open(subject.period, now.calendar)
       and chosen.quantity > 0
+      and warehouse.access(subject.item, now, is_untried_only).allows(chosen.place)
       and ledger.backlogs[subject].has_room_for(chosen.place, chosen.quantity)
       and ledger.backlogs[subject].is_toward_demand(chosen.place, chosen.quantity, chosen.rank)
   }
 
-  nowhere = Set<Text>()
   offers = ledger.backlogs.filter_map((subject, backlog) => {
     if not plan.is_open(subject.period, now.calendar) { return none }
-    if warehouse.short_until.get(subject.item) is some(until) and now.uptime < until { return none }
-    shortfall = try backlog.next(warehouse.declined.get(subject.item) else nowhere)
-    if @must_wait(subject.item, shortfall) { none } else { (subject, shortfall) }
+    if warehouse.is_short(subject.item, now) { return none }
+    shortfall = try backlog.next(warehouse.access(subject.item, now, is_untried_only))
+    if @must_wait(warehouse, subject.item, shortfall, is_untried_only) { return none }
+    (subject, shortfall)
   })
 
   offers.min_by(((_, shortfall)) => shortfall.rank.key())
@@ -223,12 +270,23 @@ fn Dispatcher.most_urgent(
 
 // A more urgent order for the same item may come back unfilled in a moment, and should then find
 // the other warehouses' stock still there. An order in doubt may take hours, so it holds up nobody.
-fn Dispatcher.must_wait(self, item: Str, shortfall: Shortfall) -> Bool {
-  @warehouses.any((_, warehouse) => {
-    warehouse.open is some(open)
+// Nor does one that both warehouses have declined before hold up a turn for the untried places,
+// since there may always be such an order out.
+fn Dispatcher.must_wait(
+  self,
+  warehouse: Warehouse,
+  item: Str,
+  shortfall: Shortfall,
+  is_untried_only: Bool,
+) -> Bool {
+  @warehouses.any((_, other) => {
+    other.open is some(open)
       and not open.is_in_doubt
       and open.order.subject.item == item
       and open.order.urgency.level > shortfall.rank.urgency.level
+      and not (is_untried_only
+        and warehouse.has_declined(open.order)
+        and other.has_declined(open.order))
   })
 }
 
@@ -279,7 +337,7 @@ pub fn Dispatcher.finish_call(edit self, name: Str, outcome: Outcome, now: Now) 
     :not_taken(pause) => warehouse.rests_until = max(until, now.uptime + pause)
     :rejected(pause) => {
       warehouse.rests_until = max(until, now.uptime + pause)
-      if not is_in_doubt { warehouse.decline(order, now) }
+      if not is_in_doubt { warehouse.reject(order, now) }
     }
     :unknown => warehouse.rests_until = until
   }

@@ -127,9 +127,10 @@ test "a 422 doesn't extend the wait after a 400, nor a 400 the wait after a 422"
 }
 
 // Each answer takes a minute, so there's always a critical village whose 422 has lapsed.
+// By minute 45, both warehouses have declined them all.
 test "more declined villages than can be asked about in 10 minutes don't hold up a routine need" {
   var desk = desk_with([])
-  for count in 1..=30 { desk.ledger.apply(reported("hills/{count}", 50, :critical)) }
+  for count in 1..=20 { desk.ledger.apply(reported("hills/{count}", 50, :critical)) }
   desk.ledger.apply(:merged)
 
   names = ["north", "south"]

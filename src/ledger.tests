@@ -1,8 +1,8 @@
-import ./samples { blankets, ledger_after, line, ordered, received }
+import ./samples { anywhere, blankets, ledger_after, line, ordered, received }
 
 fn Ledger.uncovered(self) -> List<Text> {
   @backlogs.filter_map((subject, backlog) => {
-    "{(try backlog.next(Set())).quantity} {subject.item} {subject.period}"
+    "{(try backlog.next(anywhere())).quantity} {subject.item} {subject.period}"
   })
 }
 

@@ -1,4 +1,5 @@
 // A small operation, for the tests of several modules.
+import ./access { Access, no_declines, no_places }
 import ./backlog { Urgency }
 import ./ledger { Event, Ledger, Order, Subject }
 import ./plan { Plan, Quantities, Quantity }
@@ -61,6 +62,11 @@ pub fn ledger_after(events: [Event]) -> Ledger {
   var ledger = Ledger.new()
   for event in events { ledger.apply(event) }
   ledger
+}
+
+// The access of a warehouse that has turned down nothing.
+pub fn anywhere() -> Access {
+  Access { uptime: 0s, declines: no_declines, rejected: no_places, is_untried_only: false }
 }
 
 // A deeper tree, for drawn tests.

@@ -66,10 +66,10 @@ spec fn set_aside_if_in(backlog: Backlog, id: Int, places: [Text]) -> Int {
   }
 }
 
-spec fn Backlog.is_orderable(self, demand: Demand, excluded: Set<Text>) -> Bool {
+spec fn Backlog.is_orderable(self, demand: Demand, access: Access) -> Bool {
   id = demand.place
   id < @names.size
-    and not excluded.has(@names[id])
+    and access.allows(@names[id])
     and @tally.totals[id] < demand.quantity
     and @tally.needs.places[id].need()
       > @tally.needs.places[id].inner_need + @tally.supplies[id].direct
@@ -79,21 +79,21 @@ spec fn Backlog.is_orderable(self, demand: Demand, excluded: Set<Text>) -> Bool 
 }
 
 // Whether goods could be ordered toward a demand, for its own place or for one inside it.
-spec fn Backlog.can_serve(self, outer: Demand, excluded: Set<Text>) -> Bool {
+spec fn Backlog.can_serve(self, outer: Demand, access: Access) -> Bool {
   outer.place < @names.size
     and @tally.totals[outer.place] < outer.quantity
     and any inner in @demands {
-      @is_orderable(inner, excluded)
+      @is_orderable(inner, access)
         and @tally.supplies[inner.place].lineage.has(outer.place)
         and (inner.place == outer.place or @tally.needs.places[outer.place].inner_need != 0)
     }
 }
 
-proof fn waiting_is_servable(backlog: Backlog, excluded: Set<Text>) {
+proof fn waiting_is_servable(backlog: Backlog, access: Access) {
   claim every rank: Rank {
-    if backlog.is_waiting(rank, excluded) {
+    if backlog.is_waiting(rank, access) {
       any demand in backlog.demands {
-        backlog.can_serve(demand, excluded) and demand.rank.is_no_later_than(rank)
+        backlog.can_serve(demand, access) and demand.rank.is_no_later_than(rank)
       }
     }
   }
@@ -104,16 +104,16 @@ proof fn waiting_is_servable(backlog: Backlog, excluded: Set<Text>) {
         every target: Text {
           if backlog.remembers(place, quantity, rank)
               and backlog.has_room(place, quantity, target)
-              and not excluded.has(target) {
+              and access.allows(target) {
             any demand in backlog.demands {
-              backlog.can_serve(demand, excluded) and demand.rank.is_no_later_than(rank)
+              backlog.can_serve(demand, access) and demand.rank.is_no_later_than(rank)
             }
           }
         }
       }
     }
   } by {
-    report_is_servable(backlog, place, quantity, rank, target, excluded)
+    report_is_servable(backlog, place, quantity, rank, target, access)
   }
 }
 
@@ -123,12 +123,12 @@ proof fn report_is_servable(
   quantity: Int,
   rank: Rank,
   target: Text,
-  excluded: Set<Text>,
+  access: Access,
 ) {
   require backlog.remembers(place, quantity, rank) and backlog.has_room(place, quantity, target)
-  require not excluded.has(target)
+  require access.allows(target)
   claim any demand in backlog.demands {
-    backlog.can_serve(demand, excluded) and demand.rank.is_no_later_than(rank)
+    backlog.can_serve(demand, access) and demand.rank.is_no_later_than(rank)
   }
 
   (outer, inner) = (backlog.ids[place], backlog.ids[target])
@@ -141,23 +141,23 @@ proof fn report_is_servable(
   }
 
   prove any demand in backlog.demands {
-    demand.place == inner and backlog.is_orderable(demand, excluded)
+    demand.place == inner and backlog.is_orderable(demand, access)
   }
 
   if inner != outer { tally.need_reaches_up(backlog.tally, inner, outer) }
 }
 
 // If no place inside this one needs anything, no demand inside it can be served.
-proof fn servable_needs_reach_up(backlog: Backlog, outer: PlaceId, excluded: Set<Text>) {
+proof fn servable_needs_reach_up(backlog: Backlog, outer: PlaceId, access: Access) {
   require outer < backlog.names.size
   claim every demand in backlog.demands {
-    if backlog.tally.is_below(demand.place, outer) and backlog.can_serve(demand, excluded) {
+    if backlog.tally.is_below(demand.place, outer) and backlog.can_serve(demand, access) {
       backlog.tally.needs.places[outer].inner_need != 0
     }
   }
 
   prove every inner in backlog.demands {
-    if backlog.tally.is_below(inner.place, outer) and backlog.is_orderable(inner, excluded) {
+    if backlog.tally.is_below(inner.place, outer) and backlog.is_orderable(inner, access) {
       backlog.tally.needs.places[outer].inner_need != 0
     }
   } by {
@@ -173,7 +173,7 @@ proof fn order_holds_around(
   first: Size,
   place: Text,
   quantity: Int,
-  excluded: Set<Text>,
+  access: Access,
 ) {
   spec served = backlog.demands[first]
 
@@ -182,7 +182,7 @@ proof fn order_holds_around(
   require backlog.ids.has(place) and plan.is_within(place, backlog.names[served.place])
   require backlog.tally.totals[served.place] + quantity <= served.quantity
   require every earlier in backlog.demands[..first] {
-    not (backlog.tally.is_below(earlier.place, outer) and backlog.can_serve(earlier, excluded))
+    not (backlog.tally.is_below(earlier.place, outer) and backlog.can_serve(earlier, access))
   }
 
   claim plan.is_within(place, backlog.names[outer])
@@ -190,7 +190,7 @@ proof fn order_holds_around(
     if plan.is_within(place, backlog.names[id])
         and backlog.tally.is_within(id, outer)
         and not backlog.tally.is_within(id, served.place) {
-      backlog.keeps_order_inside(id, place, quantity, excluded)
+      backlog.keeps_order_inside(id, place, quantity, access)
     }
   }
 
@@ -210,21 +210,23 @@ proof fn accepted_is_on_the_way(backlog: Backlog, id: PlaceId) {
   claim backlog.covers[id].accepted <= backlog.tally.totals[id]
 }
 
-proof fn uncovered_is_servable(backlog: Backlog, top: Text, excluded: Set<Text>) {
-  require excluded.is_empty() and not top.has('/') and backlog.on_the_way(top) != backlog.need(top)
-  claim any demand in backlog.demands { backlog.can_serve(demand, excluded) }
+proof fn uncovered_is_servable(backlog: Backlog, top: Text, access: Access) {
+  require access.is_unlimited()
+    and not top.has('/')
+    and backlog.on_the_way(top) != backlog.need(top)
+  claim any demand in backlog.demands { backlog.can_serve(demand, access) }
 
   top_has_no_parent(backlog, top)
   tally.some_place_can_order(backlog.tally, backlog.ids[top])
   prove every id, place in backlog.tally.needs.places {
     if tally.has_room_at(backlog.tally, id)
         and place.reported > place.inner_need + backlog.tally.supplies[id].direct {
-      any demand in backlog.demands { backlog.can_serve(demand, excluded) }
+      any demand in backlog.demands { backlog.can_serve(demand, access) }
     }
   } by {
     accepted_is_on_the_way(backlog, id)
     prove any demand in backlog.demands {
-      demand.place == id and backlog.is_orderable(demand, excluded)
+      demand.place == id and backlog.is_orderable(demand, access)
     }
   }
 }
