@@ -419,6 +419,20 @@ fn use_plan(warehouses: [Text], places: [Text]) {
   )
 }
 
+test "a village that every warehouse declines is supplied through its district" {
+  with_plan(() => {
+    Peers.refusals[("blanket", "delta/ashford")] = 422
+    worker = start_command(run_worker)
+    ask(worker, "red", "delta/ashford", 120, "critical")
+    ask(worker, "blue", "delta", 120)
+    wait(10s)
+    expect shipments() == ["north: 120/120 blanket to delta"]
+    for team in ["red", "blue"] {
+      expect heard(worker.stdout(), team) == ["waiting 0", "covered 120"]
+    }
+  })
+}
+
 test "a declined need is offered again after 10 minutes, whatever is declined meanwhile" {
   with_plan(() => {
     others: List<Text> = ["delta/brook", "delta/cove", "delta/dale"]
