@@ -8,7 +8,7 @@ import server/scenarios {
   move_clock, main_host,
 }
 import ./backlog { Urgency }
-import ./samples { blankets, line }
+import ./samples { Spot, blankets, is_inside, line }
 
 with scenarios
 
@@ -429,6 +429,45 @@ test "a village that every warehouse declines is supplied through its district" 
     expect shipments() == ["north: 120/120 blanket to delta"]
     for team in ["red", "blue"] {
       expect heard(worker.stdout(), team) == ["waiting 0", "covered 120"]
+    }
+  })
+}
+
+type Small = Int where 1 <= it <= 40
+
+// What one place of the deeper tree reports, and whether the warehouses decline it.
+data Situation { report: (Small, Urgency)?, is_flooded: Bool }
+
+fn need_of(spot: Spot, situations: [Situation]) -> Int {
+  inside = Spot.all.sum(it => if it.parent == spot.path { need_of(it, situations) } else { 0 })
+  max(inside, if situations[Int(spot)].report is some((count, _)) { count } else { 0 })
+}
+
+test "whichever places are flooded, a team is covered if goods can get to it or a team around it" (
+  situations: [Situation; 6],
+) {
+  with_plan(() => {
+    use_plan(["north", "south"], Spot.all.map(it => "{it.path}"))
+    worker = start_command("{run_worker} --hold 1s")
+    for spot in Spot.all {
+      Situation { report, is_flooded } = situations[Int(spot)]
+      if is_flooded { Peers.refusals[("blanket", spot.path)] = 422 }
+      if report is some((count, urgency)) { ask(worker, spot.name, spot.path, count, urgency.name) }
+    }
+
+    wait(5s)
+    dry = Spot.all.filter(
+      it => situations[Int(it)] is Situation { report: some(_), is_flooded: false }
+    )
+    for spot in Spot.all {
+      arrived =
+        Peers.shipments.values().sum(it => if is_inside(it.place, spot) { it.accepted } else { 0 })
+      expect arrived <= need_of(spot, situations)
+      if dry.has(spot) { expect arrived == need_of(spot, situations) }
+      if situations[Int(spot)].report is some((count, _))
+          and dry.any(it => is_inside(spot.path, it)) {
+        expect heard(worker.stdout(), spot.name).last() == "covered {count}"
+      }
     }
   })
 }
