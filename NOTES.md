@@ -5,8 +5,6 @@ SPEC.md is a brief, so these were decided here. Each is the owner's to overrule.
 - **Can a team lower or withdraw a report?** Not today. Of several reports for one place, item and
   period, the largest counts, so a number that's mistyped too high stands until its period ends.
   The owner has left this for a later ticket.
-- **Should a village that no warehouse will serve be supplied through its district?** Not today. If
-  it reports 50 and its district 120, the district gets 70, and both teams go on waiting.
 - **Should declined needs take turns among themselves?** They keep the queue's order. So if a
   warehouse has more of them than it can answer in 10 minutes, the last aren't offered to it again.
   A place stays among the declined until a restart, even once the warehouse has delivered there.
@@ -20,6 +18,9 @@ SPEC.md is a brief, so these were decided here. Each is the owner's to overrule.
 6. A warehouse is always offered the most urgent need that it could take. Right after a repeated
    422, it can't take one for a place and item that it has declined, if it could take any other.
 7. Every team hears what became of its request, and is never promised more than was accepted.
+8. Nothing goes to a village by way of its district while some warehouse could still be asked to
+   deliver it there. Rules 3, 4 and 7 hold whichever place an order is delivered to.
+9. Journals from every earlier version open, and mean what they did. Their shares never change.
 
 ## Other rules
 - Needs in different periods are separate, and what's uncovered when one ends isn't carried over.
@@ -43,7 +44,9 @@ SPEC.md is a brief, so these were decided here. Each is the owner's to overrule.
   In a district's turn, the needs inside it go first, most urgent first, and the remainder goes last.
   So of reports that are merged together, the more urgent are all met by stock that's enough for them.
 - Goods that were accepted for a district beyond its remainder are set aside for its villages for
-  good, in that same order. Shares that a journal already has are never changed by a new version.
+  good, in that same order.
+- An order that goes by way of a district is about the district, both for what a warehouse has
+  declined before and in the log. Once it's made, it stays so, even if the village's road reopens.
 - Each warehouse has one order at a time, so one with an order in doubt gets no others. Free
   warehouses are tried in the plan's order.
 - While an order awaits its first response, no less urgent order for that item goes to any warehouse.

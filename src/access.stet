@@ -11,11 +11,22 @@ pub data Access {
   declines: read Declines,
   rejected: read Set<Text>,  // the places for which a 400 or a 413 stands
   is_untried_only: Bool,     // whether to leave out every place that it has ever declined
+  // The declines of every warehouse that isn't being left alone as short of the item.
+  stocked: List<read Declines> = [],
+}
+
+fn Access.stands(self, declines: Declines, place: Str) -> Bool {
+  declines.get(place) is some(until) and @uptime < until
 }
 
 // Whether a 422, a 400 or a 413 stands for this place.
 pub fn Access.is_closed(self, place: Str) -> Bool {
-  (@declines.get(place) is some(until) and @uptime < until) or @rejected.has(place)
+  @stands(@declines, place) or @rejected.has(place)
+}
+
+// Whether this warehouse has declined the place, and no other could be asked to deliver there.
+pub fn Access.is_cut_off(self, place: Str) -> Bool {
+  @stands(@declines, place) and @stocked.all(declines => @stands(declines, place))
 }
 
 // Whether an order may name this place.

@@ -30,8 +30,8 @@ pub fn Rank.key(self) -> (Int, Int) { (-@urgency.level, @arrival) }
 // small critical report from carrying a large routine one to the front of the queue.
 data Demand { place: PlaceId, rank: Rank, quantity: Int }
 
-// What a warehouse should be asked for next.
-pub data Shortfall { place: Text, quantity: Int, rank: Rank }
+// What a warehouse should be asked for next. It's delivered to `place`, unless that's cut off.
+pub data Shortfall { place: Text, destination: Text, quantity: Int, rank: Rank }
 
 // What warehouses have accepted for a place. Unlike the Tally, this leaves out unanswered orders.
 pub data Cover {
@@ -175,13 +175,32 @@ fn Backlog.lack(self, demand: Demand) -> Int { demand.quantity - @tally.totals[d
 // Most places are villages, and this saves searching the queue for demands inside them.
 fn Backlog.has_needs_inside(self, id: PlaceId) -> Bool { @tally.needs.places[id].inner_need != 0 }
 
+// Returns the place that an order for this one would name. Goods for a place that's cut off go to
+// the nearest one around it that has a team to take them.
+fn Backlog.destination(self, id: PlaceId, access: Access) -> PlaceId? {
+  claim (result is not none) == @can_reach(@names[id], access)
+  claim if result is some(to) {
+    to < @names.size and @is_route(@names[id], @names[to], access)
+  }
+
+  to = if access.is_cut_off(@names[id]) {
+    try @tally.supplies[id].lineage.last_where(outer => {
+      @tally.needs.places[outer].reported > 0 and not access.is_closed(@names[outer])
+    })
+  } else {
+    id
+  }
+
+  if access.allows(@names[to]) { to } else { none }
+}
+
 // How much could be ordered for the demand's own place right now, and not for a place inside it.
 fn Backlog.orderable(self, demand: Demand, access: Access) -> Int {
   claim if demand.place < @names.size { (result > 0) == @is_orderable(demand, access) }
   claim if result > 0 { @has_room_for(@names[demand.place], result) }
 
   wanted = min(@lack(demand), @tally.own_gap(demand.place))
-  if wanted <= 0 or not access.allows(@names[demand.place]) { return 0 }
+  if wanted <= 0 or @destination(demand.place, access) is none { return 0 }
   @tally.fit(demand.place, wanted)
 }
 
@@ -211,7 +230,7 @@ pub fn Backlog.next(self, access: Access) -> Shortfall? {
 
   claim if result is some(chosen) {
     chosen.quantity > 0
-      and access.allows(chosen.place)
+      and @is_route(chosen.place, chosen.destination, access)
       and @has_room_for(chosen.place, chosen.quantity)
       and @is_toward_demand(chosen.place, chosen.quantity, chosen.rank)
   }
@@ -262,7 +281,7 @@ fn Backlog.serve(self, outer: Demand, access: Access) -> Shortfall {
   proved require @demands.has(outer) and @can_serve(outer, access)
   claim result.rank == outer.rank
     and result.quantity > 0
-    and access.allows(result.place)
+    and @is_route(result.place, result.destination, access)
     and @has_room_for(result.place, result.quantity)
     and plan.is_within(result.place, @names[outer.place])
     and @tally.totals[outer.place] + result.quantity <= outer.quantity
@@ -281,21 +300,45 @@ fn Backlog.serve(self, outer: Demand, access: Access) -> Shortfall {
       }
 
       if @tally.is_below(inner.place, outer.place) and @is_servable(inner, access) {
-        Shortfall { place, quantity, .. } = @serve(inner, access)
-        proof order_holds_around(self, outer.place, at, place, quantity, access)
-        return Shortfall { place, quantity: min(quantity, @lack(outer)), rank: outer.rank }
+        served = @serve(inner, access)
+        proof order_holds_around(self, outer.place, at, served.place, served.quantity, access)
+        return Shortfall {
+          ..served,
+          quantity: min(served.quantity, @lack(outer)),
+          rank: outer.rank,
+        }
       }
     }
   }
 
-  Shortfall { place: @names[outer.place], quantity: @orderable(outer, access), rank: outer.rank }
+  to = @destination(outer.place, access) else panic("a demand that can be served can be reached")
+  Shortfall {
+    place: @names[outer.place],
+    destination: @names[to],
+    quantity: @orderable(outer, access),
+    rank: outer.rank,
+  }
+}
+
+// Whether goods for a place could be delivered to `outer`, which is that place or one around it.
+pub fn Backlog.is_within(self, place: Str, outer: Str) -> Bool {
+  claim result == (@ids.has(place) and plan.is_within(place, outer))
+
+  @ids.get(place) is some(id) and @ids.get(outer) is some(to) and @tally.is_within(id, to)
 }
 
 // Counts an order as on the way. Returns false, and changes nothing, if it isn't needed.
 pub fn Backlog.order(edit self, place: Str, quantity: Int) -> Bool {
   require quantity > 0
   claim result == (old self).has_room_for(place, quantity)
-  claim has_moved(old self, self, place, awaited: if result { quantity } else { 0 }, shipped: 0)
+  claim has_moved(
+    old self,
+    self,
+    place,
+    place,
+    awaited: if result { quantity } else { 0 },
+    shipped: 0,
+  )
   claim has_same_reports(old self, self)
 
   id = @ids.get(place) else return false
@@ -306,16 +349,17 @@ pub fn Backlog.order(edit self, place: Str, quantity: Int) -> Bool {
 pub fn Backlog.settle(
   edit self,
   place: Str,
+  destination: Str,
   ordered: Int,
   accepted: Int,
   sharing: Sharing = current_sharing,
 ) {
-  require 0 <= accepted <= ordered
-  claim has_moved(old self, self, place, awaited: -ordered, shipped: accepted)
+  require 0 <= accepted <= ordered and @is_within(place, destination)
+  claim has_moved(old self, self, place, destination, awaited: -ordered, shipped: accepted)
   claim has_same_reports(old self, self)
 
   id = @ids[place]
-  @count_answer(id, ordered, accepted)
+  @count_answer(id, @ids[destination], ordered, accepted)
 
   // An answer only makes room along its own lineage, so spare goods elsewhere can't move. This
   // keeps a long shortage, with its many empty answers, quick to replay.
@@ -326,23 +370,32 @@ pub fn Backlog.settle(
   }
 }
 
-fn Backlog.count_answer(edit self, id: PlaceId, ordered: Int, accepted: Int) {
+fn Backlog.count_answer(edit self, id: PlaceId, to: PlaceId, ordered: Int, accepted: Int) {
+  proved require id < @names.size and @tally.is_within(id, to)
   require 0 <= accepted <= ordered <= @tally.supplies[id].direct - @covers[id].direct
-  claim has_moved(old self, self, (old @names)[id], awaited: -ordered, shipped: accepted)
+  claim has_moved(
+    old self,
+    self,
+    (old @names)[id],
+    (old @names)[to],
+    awaited: -ordered,
+    shipped: accepted,
+  )
   claim has_same_reports(old self, self)
 
   if not @tally.adjust(id, accepted - ordered) { panic("sending less never oversupplies a place") }
   lineage = @tally.supplies[id].lineage
   for at, outer in lineage {
     invariant every other, cover in @covers {
-      cover == Cover {
-        ..(old @covers)[other],
-        accepted: (old @covers)[other].accepted
-          + if lineage[..at].has(other) { accepted } else { 0 },
-      }
+      before = (old @covers)[other]
+      gain = if lineage[..at].has(other) { accepted } else { 0 }
+      cover.direct == before.direct
+        and cover.accepted == before.accepted + gain
+        and cover.from_above == before.from_above + if other > to { gain } else { 0 }
     }
 
     @covers[outer].accepted += accepted
+    if outer > to { @covers[outer].from_above += accepted }
   }
 
   @covers[id].direct += accepted

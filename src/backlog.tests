@@ -63,7 +63,7 @@ test "a province's turn goes to a critical district, even if its village's repor
 test "what isn't accepted returns to the queue, ahead of later requests" {
   var backlog = backlog_of([("d/a", 50, :urgent), ("d/b", 20, :urgent)])
   expect backlog.order("d/a", 50)
-  backlog.settle("d/a", 50, 15)
+  backlog.settle("d/a", "d/a", 50, 15)
   expect backlog.cover("d/a").accepted == 15 and backlog.cover("d").accepted == 15
   expect backlog.order_all() == "d/a 35 urgent, d/b 20 urgent"
 }
@@ -74,7 +74,7 @@ test "a district's unanswered order holds back its villages until it's refused" 
   backlog.report("d/a", 30, Rank { urgency: :critical, arrival: 1 })
   expect backlog.order_all() == "" and not backlog.order("d/a", 1)
 
-  backlog.settle("d", 100, 0)
+  backlog.settle("d", "d", 100, 0)
   expect backlog.order_all() == "d/a 30 critical, d 70 routine"
 }
 
@@ -87,7 +87,7 @@ test "an excluded place is passed over" {
 test "a district's shipment is shared among its villages, and only the rest is ordered" {
   var backlog = backlog_of([("d", 100, :routine)])
   expect backlog.order("d", 100)
-  backlog.settle("d", 100, 100)
+  backlog.settle("d", "d", 100, 100)
   backlog.report("d/a", 80, Rank { urgency: :routine, arrival: 1 })
   backlog.report("d/b", 70, Rank { urgency: :critical, arrival: 2 })
   backlog.share_out()
@@ -101,7 +101,7 @@ test "a district's shipment is shared among its villages, and only the rest is o
 fn shared_among(source: Str, stock: Int, reports: [(Str, Int, Urgency)]) -> Backlog {
   var backlog = backlog_of([(source, stock, :routine)])
   expect backlog.order(source, stock)
-  backlog.settle(source, stock, stock)
+  backlog.settle(source, source, stock, stock)
   for at, (place, quantity, urgency) in reports {
     backlog.report(place, quantity, Rank { urgency, arrival: at + 1 })
   }
@@ -129,8 +129,8 @@ test "a district's critical report isn't added to its village's when a shipment 
 test "a critical report only gets the share that it lacks ahead of the others" {
   var backlog = backlog_of([("d", 100, :routine), ("d/a", 60, :routine)])
   expect backlog.order_all() == "d/a 60 routine, d 40 routine"
-  backlog.settle("d", 40, 40)
-  backlog.settle("d/a", 60, 20)
+  backlog.settle("d", "d", 40, 40)
+  backlog.settle("d/a", "d/a", 60, 20)
   backlog.report("d/a", 30, Rank { urgency: :critical, arrival: 2 })
   backlog.report("d/b", 70, Rank { urgency: :urgent, arrival: 3 })
   backlog.share_out()
@@ -140,8 +140,8 @@ test "a critical report only gets the share that it lacks ahead of the others" {
 test "a district keeps the part that only it reported" {
   var backlog = backlog_of([("d/a", 30, :critical), ("d", 100, :routine)])
   expect backlog.order_all() == "d/a 30 critical, d 70 routine"
-  backlog.settle("d", 70, 70)
-  backlog.settle("d/a", 30, 0)
+  backlog.settle("d", "d", 70, 70)
+  backlog.settle("d/a", "d/a", 30, 0)
   expect backlog.order_all() == "d/a 30 critical"
 }
 
@@ -201,7 +201,7 @@ fn Model.step(edit self, edit backlog: Backlog, step: Step) {
       if @unanswered.is_empty() { return }
       order = @unanswered.remove(Int(which) % @unanswered.size)
       quantity = min(Int(offered), order.quantity)
-      backlog.settle(order.place, order.quantity, quantity)
+      backlog.settle(order.place, order.place, order.quantity, quantity)
       @accepted.push(Shortfall { ..order, quantity })
     }
   }
@@ -298,7 +298,7 @@ test "stock that's enough for the more urgent reports meets them all, whatever e
     var ordering = backlog_of(reports), left = stock
     while ordering.next(anywhere()) is some(next) and Int(next.rank.urgency) <= Int(least) {
       expect ordering.order(next.place, next.quantity)
-      ordering.settle(next.place, next.quantity, next.quantity)
+      ordering.settle(next.place, next.place, next.quantity, next.quantity)
       left -= next.quantity
     }
 

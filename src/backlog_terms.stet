@@ -22,7 +22,7 @@ pub spec fn Backlog.awaited(self, place: Str) -> Int {
   if @ids.get(place) is some(id) { @tally.totals[id] - @covers[id].accepted } else { 0 }
 }
 
-// What warehouses have accepted of the orders for a place and the places inside it.
+// What warehouses have accepted of the orders that name a place, or a place inside it.
 pub spec fn Backlog.shipped(self, place: Str) -> Int {
   if @ids.get(place) is some(id) { @covers[id].accepted - @covers[id].from_above } else { 0 }
 }
@@ -71,15 +71,33 @@ pub spec fn Backlog.has_room(self, place: Str, quantity: Int, target: Str) -> Bo
     }
 }
 
-// Whether a report with this rank is waiting for goods that could be sent to a place that
-// `access` allows.
+// Whether an order for `place` may name `to`. That's the place itself, or if it's cut off, the
+// nearest one around it that has a report of its own and hasn't been turned down.
+pub spec fn Backlog.is_route(self, place: Str, to: Str, access: Access) -> Bool {
+  access.allows(to)
+    and (to == place
+      or (access.is_cut_off(place)
+        and plan.is_within(place, to)
+        and @reported(to) > 0
+        and every other: Text {
+          if plan.is_within(place, other) and @reported(other) > 0 and not access.is_closed(other) {
+            plan.is_within(to, other)
+          }
+        }))
+}
+
+pub spec fn Backlog.can_reach(self, place: Str, access: Access) -> Bool {
+  any to: Text { @is_route(place, to, access) }
+}
+
+// Whether a report with this rank is waiting for goods that `access` lets reach it.
 pub spec fn Backlog.is_waiting(self, rank: Rank, access: Access) -> Bool {
   any place: Text {
     any quantity: Int {
       any target: Text {
         @remembers(place, quantity, rank)
           and @has_room(place, quantity, target)
-          and access.allows(target)
+          and @can_reach(target, access)
       }
     }
   }
@@ -153,10 +171,12 @@ pub spec fn has_same_orders(before: Backlog, after: Backlog) -> Bool {
 }
 
 // Whether the second is the first with these changes to one place's orders, and no others.
+// Goods are awaited for the place that needs them, and shipped to their destination.
 pub spec fn has_moved(
   before: Backlog,
   after: Backlog,
   place: Str,
+  destination: Str,
   awaited: Int,
   shipped: Int,
 ) -> Bool {
@@ -164,7 +184,7 @@ pub spec fn has_moved(
     after.awaited(outer)
         == before.awaited(outer) + (if plan.is_within(place, outer) { awaited } else { 0 })
       and after.shipped(outer)
-        == before.shipped(outer) + (if plan.is_within(place, outer) { shipped } else { 0 })
+        == before.shipped(outer) + (if plan.is_within(destination, outer) { shipped } else { 0 })
   }
 }
 

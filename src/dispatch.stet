@@ -38,31 +38,19 @@ fn Warehouse.is_short(self, item: Str, now: Now) -> Bool {
 }
 
 fn Warehouse.has_declined(self, order: Order) -> Bool {
-  @declines.get(order.subject.item) is some(places) and places.has(order.place)
+  @declines.get(order.subject.item) is some(places) and places.has(order.destination())
 }
 
 fn Warehouse.decline(edit self, order: Order, now: Now) {
   @has_declined_again = @has_declined(order)
-  @declines.get_or_insert(order.subject.item, Map())[order.place] = now.uptime + refusal_time
+  @declines.get_or_insert(order.subject.item, Map())[order.destination()] =
+    now.uptime + refusal_time
 }
 
 fn Warehouse.reject(edit self, order: Order, now: Now) {
   if now.uptime >= @rejected_until { @rejected.clear() }
-  @rejected.get_or_insert(order.subject.item, Set()).add(order.place)
+  @rejected.get_or_insert(order.subject.item, Set()).add(order.destination())
   @rejected_until = now.uptime + refusal_time
-}
-
-fn Warehouse.access(self, item: Str, now: Now, is_untried_only: Bool) -> Access {
-  Access {
-    uptime: now.uptime,
-    declines: @declines.get(item) else no_declines,
-    rejected: if now.uptime < @rejected_until {
-      @rejected.get(item) else no_places
-    } else {
-      no_places
-    },
-    is_untried_only,
-  }
 }
 
 pub type Dispatcher {
@@ -115,6 +103,31 @@ pub fn Dispatcher.start_repeat(edit self, name: Str, now: Now) -> Order? {
   open.order
 }
 
+fn Dispatcher.access(
+  self,
+  warehouse: Warehouse,
+  item: Str,
+  now: Now,
+  is_untried_only: Bool,
+) -> Access {
+  var stocked = List<read Declines>()
+  for _, other in @warehouses {
+    if not other.is_short(item, now) { stocked.push(other.declines.get(item) else no_declines) }
+  }
+
+  Access {
+    uptime: now.uptime,
+    declines: warehouse.declines.get(item) else no_declines,
+    rejected: if now.uptime < warehouse.rejected_until {
+      warehouse.rejected.get(item) else no_places
+    } else {
+      no_places
+    },
+    is_untried_only,
+    stocked,
+  }
+}
+
 // Whether a report with this rank is waiting for goods that the warehouse may be asked for. Its
 // period is open, the warehouse hasn't just run short of the item or declined the place, and no
 // more urgent order for the item is awaiting its first response.
@@ -129,7 +142,7 @@ spec fn Dispatcher.could_take(
   is_untried_only: Bool,
 ) -> Bool {
   ledger.backlogs.get(subject) is some(backlog)
-    and backlog.is_waiting(rank, warehouse.access(subject.item, now, is_untried_only))
+    and backlog.is_waiting(rank, @access(warehouse, subject.item, now, is_untried_only))
     and plan.period_ends.get(subject.period) is some(end)
     and now.calendar < end
     and now.uptime >= (warehouse.short_until.get(subject.item) else now.uptime)
@@ -225,6 +238,7 @@ pub fn Dispatcher.start_order(
     place: shortfall.place,
     quantity: shortfall.quantity,
     urgency: shortfall.rank.urgency,
+    by_way_of: if shortfall.destination == shortfall.place { none } else { shortfall.destination },
   }
 
   @warehouses[name].open = Open { order, is_in_doubt: false, is_being_sent: true }
@@ -252,7 +266,11 @@ fn Dispatcher.most_urgent(
   claim if result is some((subject, chosen)) {
     plan.is_open(subject.period, now.calendar)
       and chosen.quantity > 0
-      and warehouse.access(subject.item, now, is_untried_only).allows(chosen.place)
+      and ledger.backlogs[subject].is_route(
+        chosen.place,
+        chosen.destination,
+        @access(warehouse, subject.item, now, is_untried_only),
+      )
       and ledger.backlogs[subject].has_room_for(chosen.place, chosen.quantity)
       and ledger.backlogs[subject].is_toward_demand(chosen.place, chosen.quantity, chosen.rank)
   }
@@ -260,7 +278,7 @@ fn Dispatcher.most_urgent(
   offers = ledger.backlogs.filter_map((subject, backlog) => {
     if not plan.is_open(subject.period, now.calendar) { return none }
     if warehouse.is_short(subject.item, now) { return none }
-    shortfall = try backlog.next(warehouse.access(subject.item, now, is_untried_only))
+    shortfall = try backlog.next(@access(warehouse, subject.item, now, is_untried_only))
     if @must_wait(warehouse, subject.item, shortfall, is_untried_only) { return none }
     (subject, shortfall)
   })

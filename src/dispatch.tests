@@ -14,7 +14,7 @@ fn Desk.call(edit self, name: Str) -> Text {
   if @dispatcher.start_repeat(name, @now()) is some(order) { return "{order.id} again" }
   order = @dispatcher.start_order(name, @ledger, sample_plan(), @now()) else return ""
   @ledger.apply(:ordered(order))
-  "{order.quantity} {order.subject.item} to {order.place}"
+  "{order.quantity} {order.subject.item} to {order.destination()}"
 }
 
 fn Desk.reply(edit self, name: Str, outcome: Outcome) {
@@ -124,6 +124,51 @@ test "a 422 doesn't extend the wait after a 400, nor a 400 the wait after a 422"
   expect desk.call("north") == ""
   desk.uptime = 10m
   expect desk.call("north") == "50 blanket to delta/brook"
+}
+
+fn village_and_district() -> Desk {
+  desk_with([
+    line("red", "delta/ashford", blankets(50), "critical"),
+    line("blue", "delta", blankets(50)),
+  ])
+}
+
+test "a village isn't cut off by a warehouse that rejects it, is busy or is in doubt" {
+  var desk = village_and_district()
+  _ = desk.call("north")
+  desk.reply("north", :declined)
+  expect desk.call("north") == "" and desk.call("south") == "50 blanket to delta/ashford"
+  desk.reply("south", each(:rejected(0s), :not_taken(0s), :unknown))
+  expect desk.call("north") == ""
+}
+
+test "a warehouse that's short only cuts a village off until it can be asked again" {
+  var desk = village_and_district()
+  for (name, outcome) in [("north", Outcome.declined), ("south", Outcome.accepted(0))] {
+    expect desk.call(name) == "50 blanket to delta/ashford"
+    desk.reply(name, outcome)
+  }
+
+  (uptime, expected) = each((29s, "50 blanket to delta"), (30s, ""))
+  desk.uptime = uptime
+  expect desk.call("north") == expected
+}
+
+test "a refusal of an order that goes by way of a district is about the district" {
+  var desk = village_and_district()
+  for name in ["north", "south"] {
+    _ = desk.call(name)
+    desk.reply(name, :declined)
+  }
+
+  desk.uptime = 5m
+  expect desk.call("north") == "50 blanket to delta"
+  desk.reply("north", each(:declined, :rejected(0s)))
+  desk.uptime = 6m
+  expect desk.call("north") == "" and desk.call("south") == "50 blanket to delta"
+  desk.reply("south", :declined)
+  desk.uptime = 10m
+  expect desk.call("north") == "50 blanket to delta/ashford"
 }
 
 // Each answer takes a minute, so there's always a critical village whose 422 has lapsed.

@@ -10,10 +10,14 @@ pub data Order {
   id: Text,
   warehouse: Text,
   subject: Subject,
-  place: Text,
+  place: Text,  // whose need it counts toward
   quantity: Int,
   urgency: Urgency,
+  by_way_of: Text? = none,  // the place around that one which takes the goods, if it's cut off
 }
+
+// The place that the warehouse is told.
+pub fn Order.destination(self) -> Str { @by_way_of else @place }
 
 pub type Status = waiting | partial | covered | expired
 
@@ -32,6 +36,7 @@ pub table Conflict | message: LogLine {
   repeated_report  | "that request was already received"
   no_such_report   | "that request was never received"
   unneeded_order   | "that order isn't needed"
+  wrong_place      | "an order can only go by way of a place around its own"
   no_such_order    | "no order with that id is waiting for an answer"
   wrong_quantity   | "a warehouse can only accept from 0 to the quantity that was ordered"
 }
@@ -104,6 +109,12 @@ pub spec fn part_for(order: Order, subject: Subject, place: Str, quantity: Int) 
   if order.subject == subject and plan.is_within(order.place, place) { quantity } else { 0 }
 }
 
+// The quantity if the order is for this item and period, and is delivered to this place or one
+// inside it.
+spec fn part_to(order: Order, subject: Subject, place: Str, quantity: Int) -> Int {
+  if order.subject == subject and plan.is_within(order.destination(), place) { quantity } else { 0 }
+}
+
 // All else that counts as on the way. `new` and `apply` claim that it's what warehouses accepted.
 pub spec fn Ledger.shipped(self, subject: Subject, place: Str) -> Int {
   @backlogs.get(subject)?.shipped(place) else 0
@@ -152,7 +163,7 @@ pub fn Ledger.apply(edit self, event: Event, sharing: Sharing = current_sharing)
       @shipped(subject, place)
         == (old self).shipped(subject, place)
           + if succeeds and event is :answered(id, accepted) {
-            part_for((old @unanswered)[id], subject, place, accepted)
+            part_to((old @unanswered)[id], subject, place, accepted)
           } else {
             0
           }
@@ -247,6 +258,10 @@ fn Ledger.merge_next(edit self, edit changed: Set<Subject>) {
 fn Ledger.place(edit self, order: Order) {
   if order.quantity <= 0 or @unanswered.has(order.id) { fail Conflict.unneeded_order }
   edit backlog = @backlogs.get(order.subject) else fail Conflict.unneeded_order
+  if order.by_way_of is some(outer) and not backlog.is_within(order.place, outer) {
+    fail Conflict.wrong_place
+  }
+
   if not backlog.order(order.place, order.quantity) { fail Conflict.unneeded_order }
   @unanswered[order.id] = order
 }
@@ -254,6 +269,12 @@ fn Ledger.place(edit self, order: Order) {
 fn Ledger.settle(edit self, order_id: Str, accepted: Int, sharing: Sharing) {
   order = @unanswered.get(order_id) else fail Conflict.no_such_order
   if not 0 <= accepted <= order.quantity { fail Conflict.wrong_quantity }
-  @backlogs[order.subject].settle(order.place, order.quantity, accepted, sharing)
+  @backlogs[order.subject].settle(
+    order.place,
+    order.destination(),
+    order.quantity,
+    accepted,
+    sharing,
+  )
   @unanswered.swap_remove(order_id)
 }

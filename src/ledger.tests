@@ -35,6 +35,8 @@ test "an event that conflicts with the earlier ones changes nothing" {
   expect ledger.apply(
     each(ordered("b", 6), ordered("b", 0), ordered("a", 1))
   ) fails Conflict.unneeded_order
+  :ordered(order) = ordered("b", 1) else panic("it's an order")
+  expect ledger.apply(:ordered(Order { ..order, by_way_of: "hills" })) fails Conflict.wrong_place
   expect ledger.apply(:answered("b", 1)) fails Conflict.no_such_order
   expect ledger.apply(:answered("a", each(-1, 11))) fails Conflict.wrong_quantity
   expect ledger == before

@@ -12,7 +12,14 @@ import ./samples { Spot, blankets, is_inside, line }
 
 with scenarios
 
-data Shipment { warehouse: Text, place: Text, item: Text, ordered: Int, accepted: Int }
+data Shipment {
+  warehouse: Text,
+  place: Text,
+  item: Text,
+  ordered: Int,
+  accepted: Int,
+  urgency: Text,
+}
 
 // Each warehouse has one stock, from which it supplies any item.
 shared type Warehouses {
@@ -20,6 +27,7 @@ shared type Warehouses {
   shipments: Map<Text, Shipment> = Map(),  // by order id
   // the status for an item and a place that's turned down
   refusals: Map<(Text, Text), u16> = Map(),
+  has_boats: Set<Text> = Set(),  // the warehouses that turn nothing down
 }
 
 Warehouses is Peers {
@@ -27,15 +35,21 @@ Warehouses is Peers {
     ["PUT", "orders", id] = request.route else return FakeResponse { status: 404 }
     ordered = request.int_at("quantity")
     (place, item) = (request.text_at("place"), request.text_at("item"))
-    if @refusals.get((item, place)) is some(status) { return FakeResponse { status } }
+    if not @has_boats.has(request.peer) and @refusals.get((item, place)) is some(status) {
+      return FakeResponse { status }
+    }
+
     if not @shipments.has(id) {
       accepted = min(ordered, @stock[request.peer])
       @stock[request.peer] -= accepted
-      @shipments[id] = Shipment { warehouse: request.peer, place, item, ordered, accepted }
+      urgency = request.text_at("urgency")
+      @shipments[id] = Shipment { warehouse: request.peer, place, item, ordered, accepted, urgency }
     }
 
     shipment = @shipments[id]
-    expect shipment.warehouse == request.peer and shipment.ordered == ordered
+    expect shipment.warehouse == request.peer
+      and shipment.ordered == ordered
+      and shipment.place == place
     FakeResponse { body: "\{\"accepted\":{shipment.accepted}\}" }
   }
 }
@@ -430,6 +444,123 @@ test "a village that every warehouse declines is supplied through its district" 
     for team in ["red", "blue"] {
       expect heard(worker.stdout(), team) == ["waiting 0", "covered 120"]
     }
+  })
+}
+
+fn deliveries() -> List<Text> {
+  Peers.shipments.values()
+    .filter(it => it.accepted > 0)
+    .map(it => "{it.accepted} {it.urgency} to {it.place}")
+    .sorted()
+}
+
+// Returns the last status that a team heard, and the blankets that it was promised.
+fn outcome(output: Str, team: Str) -> Text {
+  notices = output.lines().map(text => json.parse(text) catch e { panic("a notice is JSON: {e}") })
+  last = notices.last_where(it => it.at("team").as_text() == team) else return "nothing"
+  share = last.at("items").at("blanket")
+  (accepted, from_above) = (share.at("accepted").as_int(), share.at("from_above").as_int())
+  "{last.at("status").as_text() else "?"} {accepted else -1}, {from_above else -1} from above"
+}
+
+// Ashford is flooded. Returns the requests of its team, red, and of its district's, blue.
+fn flood_ashford() -> Text {
+  Peers.refusals[("blanket", "delta/ashford")] = 422
+  [
+    line("red", "delta/ashford", blankets(50), "critical"),
+    line("blue", "delta", blankets(120)),
+  ].join("\n")
+}
+
+test "a cut-off village's goods keep their urgency, and its team hears that they're above it" {
+  with_plan(() => {
+    result = run_command(run_worker, flood_ashford())
+    expect result.exit_code == 0 and deliveries() == ["50 critical to delta", "70 routine to delta"]
+    expect outcome(result.stdout, "red") == "covered 50, 50 from above"
+    expect outcome(result.stdout, "blue") == "covered 120, 0 from above"
+  })
+}
+
+test "a cut-off village's goods are its own, even if its district lacks its remainder" {
+  with_plan(() => {
+    use_plan(["north"], ["delta/ashford"])
+    Peers.stock["north"] = 50
+    worker = start_command(run_worker)
+    worker.type_text("{flood_ashford()}\n")
+    wait(1m)
+    expect deliveries() == ["50 critical to delta"]
+    expect outcome(worker.stdout(), "red") == "covered 50, 50 from above"
+    expect outcome(worker.stdout(), "blue") == "partial 50, 0 from above"
+  })
+}
+
+test "a village's goods go straight to it if any warehouse that has some can get there" {
+  with_plan(() => {
+    Peers.has_boats.add("south")
+    (stock, expected, from_above) = each(
+      (1000, "north: 70/70 blanket to delta, south: 50/50 blanket to delta/ashford", 0),
+      (0, "north: 50/50 blanket to delta, north: 70/70 blanket to delta", 50),
+    )
+    Peers.stock["south"] = stock
+    result = run_command(run_worker, flood_ashford())
+    expect result.exit_code == 0
+    expect shipments().filter(it => not it.contains(" 0/")).join(", ") == expected
+    expect outcome(result.stdout, "red") == "covered 50, {from_above} from above"
+  })
+}
+
+test "a cut-off village waits until a place around it has a report, and passes over any without" {
+  with_plan(() => {
+    use_plan(["north"], ["p/d/a"])
+    Peers.refusals[("blanket", "p/d/a")] = 422
+    worker = start_command(run_worker)
+    ask(worker, "red", "p/d/a", 50)
+    if each(false, true) {
+      wait(11m)
+      expect shipments().is_empty() and heard(worker.stdout(), "red") == ["waiting 0"]
+    }
+
+    ask(worker, "blue", "p", 80)
+    wait(10s)
+    expect deliveries() == ["30 routine to p", "50 routine to p"]
+    expect outcome(worker.stdout(), "red") == "covered 50, 50 from above"
+
+    ask(worker, "green", "p/d", 50)
+    wait(10s)
+    expect outcome(worker.stdout(), "green") == "covered 50, 50 from above"
+  })
+}
+
+test "an order by way of a district still counts for its village after a power cut" {
+  with_plan(() => {
+    use_plan(["north"], ["delta/ashford"])
+    Peers.refusals[("blanket", "delta/ashford")] = 422
+    worker = start_command(run_worker)
+    ask(worker, "red", "delta/ashford", 50)
+    wait(10s)
+    set_peer("north", :slow(15s))
+    ask(worker, "blue", "delta", 50)
+    wait(30s)
+    expect worker.stderr().ends_with("to north, of 50 blanket for delta, is in doubt\n")
+    power_loss()
+
+    // The road has reopened, and south could deliver there.
+    Peers.refusals.clear()
+    use_plan(["south", "north"], ["delta/ashford"])
+    set_peer("north", :ok)
+    result = run_command(run_worker)
+    expect result.exit_code == 0 and shipments() == ["north: 50/50 blanket to delta"]
+    expect outcome(result.stdout, "red") == "covered 50, 50 from above"
+  })
+}
+
+test "whatever fails, a cut-off village's goods are shipped just once" {
+  with_plan(() => {
+    requests = flood_ashford()
+    _ = simulate(() => run_command(run_worker, requests))
+    result = run_command(run_worker, requests)
+    expect result.exit_code == 0 and deliveries() == ["50 critical to delta", "70 routine to delta"]
+    expect outcome(result.stdout, "red") == "covered 50, 50 from above"
   })
 }
 

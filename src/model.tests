@@ -39,7 +39,8 @@ type World {
   held: List<Unmet> = [],
   largest: Map<(Subject, Spot), Int> = Map(),
   unmet: List<Unmet> = [],
-  shipped: Map<(Subject, Text), Int> = Map(),
+  shipped: Map<(Subject, Text), Int> = Map(),   // by the place that the order named
+  accepted: Map<(Subject, Text), Int> = Map(),  // by the place that it was for
   depots: Map<Text, Depot> = Map.of(names, name => (name, Depot {})),
 }
 
@@ -100,6 +101,28 @@ fn World.has_422_standing(self, depot: Depot, item: Str, place: Str) -> Bool {
   depot.declined_at.get((item, place)) is some(time) and @time < time + 10m
 }
 
+fn World.is_turned_down(self, depot: Depot, item: Str, spot: Spot) -> Bool {
+  @has_422_standing(depot, item, spot.path) or depot.rejected.has((item, spot.path))
+}
+
+// Where this warehouse would be asked to take goods that are for `target`.
+fn World.destination(self, depot: Depot, subject: Subject, target: Spot) -> Spot? {
+  item = subject.item
+  if not @is_turned_down(depot, item, target) { return target }
+  is_cut_off = @depots.all((_, it) => {
+    @has_422_standing(it, item, target.path) or @time < (it.short_until.get(item) else 0s)
+  })
+
+  if not (is_cut_off and @has_422_standing(depot, item, target.path)) { return none }
+  around = Spot.all.filter(it => {
+    is_inside(target.path, it)
+      and @largest.has((subject, it))
+      and not @is_turned_down(depot, item, it)
+  })
+
+  around.max_by(it => it.path.size)
+}
+
 // With `is_untried_only`, a place that the warehouse has ever declined doesn't count.
 fn World.could_take(self, depot: Depot, need: Unmet, target: Spot, is_untried_only: Bool) -> Bool {
   item = need.subject.item
@@ -109,14 +132,13 @@ fn World.could_take(self, depot: Depot, need: Unmet, target: Spot, is_untried_on
       and order.subject.item == item
       and Int(order.urgency) < Int(need.urgency)
       and not (is_untried_only
-        and [depot, other].all(it => it.declined_at.has((item, order.place))))
+        and [depot, other].all(it => it.declined_at.has((item, order.destination()))))
   })
 
   @is_open(need.subject.period)
     and @time >= (depot.short_until.get(item) else 0s)
-    and not @has_422_standing(depot, item, target.path)
-    and not depot.rejected.has((item, target.path))
-    and not (is_untried_only and depot.declined_at.has((item, target.path)))
+    and @destination(depot, need.subject, target) is some(to)
+    and not (is_untried_only and depot.declined_at.has((item, to.path)))
     and not is_outranked
     and @room(need, target) > 0
 }
@@ -132,6 +154,7 @@ fn World.expect_best(self, depot: Depot, chosen: Order?) {
   order = chosen else return
   first = choices.map(need => (Int(need.urgency), need.turn)).min()
   target = Spot.all.first_where(it => it.path == order.place) else panic("it's in the plan")
+  expect @destination(depot, order.subject, target)?.path == order.destination()
 
   // A request for both items ties with itself. A village may be sent less than there's room for,
   // since it may have asked for that in parts of different urgency.
@@ -144,6 +167,14 @@ fn World.expect_best(self, depot: Depot, chosen: Order?) {
   })
 }
 
+fn total_inside(totals: Map<(Subject, Text), Int>, subject: Subject, spot: Spot) -> Int {
+  Spot.all.sum(it => if is_inside(it.path, spot) {
+    totals.get((subject, it.path)) else 0
+  } else {
+    0
+  })
+}
+
 fn World.expect_books_to_balance(self) {
   expect @ledger.unanswered
     == Map.of(@depots.filter_map((_, depot) => depot.order), order => (order.id, order))
@@ -151,11 +182,8 @@ fn World.expect_books_to_balance(self) {
   for subject in subjects() {
     for spot in Spot.all {
       cover = @cover(subject, spot)
-      shipped = Spot.all.sum(it => {
-        if is_inside(it.path, spot) { @shipped.get((subject, it.path)) else 0 } else { 0 }
-      })
-
-      expect cover.accepted == shipped + cover.from_above and cover.from_above >= 0
+      expect cover.accepted == total_inside(@shipped, subject, spot) + cover.from_above
+      expect cover.accepted >= total_inside(@accepted, subject, spot) and cover.from_above >= 0
       expect spot.parent != "" or cover.from_above == 0
       expect cover.accepted >= sum_of_villages(spot, it => @cover(subject, it).accepted)
       expect @uncovered(subject, spot) >= 0
@@ -235,24 +263,26 @@ fn World.reply(edit self, name: Str, offer: Outcome) {
 
   if @dispatcher.finish_call(name, outcome, @now()) is some(answer) { @ledger.apply(answer) }
 
+  named = (order.subject.item, order.destination())
   edit depot = @depots[name]
   depot.is_being_called = false
   match outcome {
     :accepted(quantity) => {
-      @shipped.get_or_insert((order.subject, order.place), 0) += quantity
+      @shipped.get_or_insert((order.subject, order.destination()), 0) += quantity
+      @accepted.get_or_insert((order.subject, order.place), 0) += quantity
       if quantity < order.quantity { depot.short_until[order.subject.item] = @time + retry }
       depot.is_in_doubt = false
     }
     :declined => {
-      depot.has_just_declined_again = depot.declined_at.has((order.subject.item, order.place))
-      depot.declined_at[(order.subject.item, order.place)] = @time
+      depot.has_just_declined_again = depot.declined_at.has(named)
+      depot.declined_at[named] = @time
       depot.is_in_doubt = false
     }
     :not_taken(pause) => depot.rests_until = @time + max(pause, retry)
     :rejected(pause) => {
       depot.rests_until = @time + max(pause, retry)
       if not depot.is_in_doubt {
-        depot.rejected.add((order.subject.item, order.place))
+        depot.rejected.add(named)
         depot.last_rejected = @time
       }
     }
@@ -339,7 +369,7 @@ test "that also holds in a flood, when the warehouses keep declining the same pl
   for at in 0..150 {
     world.take_any_step(edit rng)
     name = pick(edit rng, names)
-    if flooded.any(it => world.depots[name].order?.place == it.path) {
+    if flooded.any(it => world.depots[name].order?.destination() == it.path) {
       world.reply(name, :declined)
     }
 

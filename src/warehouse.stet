@@ -20,7 +20,8 @@ pub fn submit(api: web.Client, order: Order) -> Outcome {
     if sent is not :response(_) | :not_sent(_) | :invalid(_) { result is :unknown }
   }
 
-  Order { id, subject, place, quantity, urgency, .. } = order
+  Order { id, subject, quantity, urgency, .. } = order
+  place = order.destination()
   body = OrderBody { place, item: subject.item, period: subject.period, quantity, urgency }
   sent = api.send("/orders/{id}", web.Request { method: "PUT", body: :json(json.encode(body)) })
   outcome = outcome_of(sent, quantity, Clock.now())

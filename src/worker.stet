@@ -223,7 +223,8 @@ fn Worker.handle(edit self, message: Message, plan: Plan, now: Now) {
 fn Worker.log_unanswered(self, name: Str) {
   for id, order in @journal.ledger.unanswered {
     if order.warehouse != name { continue }
-    Order { quantity, subject, place, .. } = order
+    Order { quantity, subject, .. } = order
+    place = order.destination()
     Log.line("order {id} to {name}, of {quantity} {subject.item} for {place}, is in doubt")
   }
 }

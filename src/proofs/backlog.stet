@@ -69,7 +69,7 @@ spec fn set_aside_if_in(backlog: Backlog, id: Int, places: [Text]) -> Int {
 spec fn Backlog.is_orderable(self, demand: Demand, access: Access) -> Bool {
   id = demand.place
   id < @names.size
-    and access.allows(@names[id])
+    and @can_reach(@names[id], access)
     and @tally.totals[id] < demand.quantity
     and @tally.needs.places[id].need()
       > @tally.needs.places[id].inner_need + @tally.supplies[id].direct
@@ -104,7 +104,7 @@ proof fn waiting_is_servable(backlog: Backlog, access: Access) {
         every target: Text {
           if backlog.remembers(place, quantity, rank)
               and backlog.has_room(place, quantity, target)
-              and access.allows(target) {
+              and backlog.can_reach(target, access) {
             any demand in backlog.demands {
               backlog.can_serve(demand, access) and demand.rank.is_no_later_than(rank)
             }
@@ -126,7 +126,7 @@ proof fn report_is_servable(
   access: Access,
 ) {
   require backlog.remembers(place, quantity, rank) and backlog.has_room(place, quantity, target)
-  require access.allows(target)
+  require backlog.can_reach(target, access)
   claim any demand in backlog.demands {
     backlog.can_serve(demand, access) and demand.rank.is_no_later_than(rank)
   }
