@@ -183,15 +183,11 @@ fn Backlog.destination(self, id: PlaceId, access: Access) -> PlaceId? {
     to < @names.size and @is_route(@names[id], @names[to], access)
   }
 
-  to = if access.is_cut_off(@names[id]) {
-    try @tally.supplies[id].lineage.last_where(outer => {
-      @tally.needs.places[outer].reported > 0 and not access.is_closed(@names[outer])
-    })
-  } else {
-    id
-  }
+  to = try @tally.supplies[id].lineage.last_where(it => {
+    (it == id or @tally.needs.places[it].reported > 0) and not access.is_closed(@names[it])
+  })
 
-  if access.allows(@names[to]) { to } else { none }
+  if (to == id or access.is_cut_off(@names[id])) and access.allows(@names[to]) { to } else { none }
 }
 
 // How much could be ordered for the demand's own place right now, and not for a place inside it.
