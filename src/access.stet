@@ -34,4 +34,6 @@ pub fn Access.allows(self, place: Str) -> Bool {
   not @is_closed(place) and not (@is_untried_only and @declines.has(place))
 }
 
-pub spec fn Access.is_unlimited(self) -> Bool { @declines.is_empty() and @rejected.is_empty() }
+pub spec fn Access.is_unlimited(self) -> Bool {
+  every place: Text { @allows(place) }
+}

@@ -316,7 +316,7 @@ fn Backlog.serve(self, outer: Demand, access: Access) -> Shortfall {
   }
 }
 
-// Whether goods for a place could be delivered to `outer`, which is that place or one around it.
+// Whether `place` is known, and `outer` is that place or one around it.
 pub fn Backlog.is_within(self, place: Str, outer: Str) -> Bool {
   claim result == (@ids.has(place) and plan.is_within(place, outer))
 
@@ -353,9 +353,11 @@ pub fn Backlog.settle(
   require 0 <= accepted <= ordered and @is_within(place, destination)
   claim has_moved(old self, self, place, destination, awaited: -ordered, shipped: accepted)
   claim has_same_reports(old self, self)
+  claim @promised(place) >= (old self).promised(place) + accepted
 
   id = @ids[place]
   @count_answer(id, @ids[destination], ordered, accepted)
+  prove @promised(place) == (old self).promised(place) + accepted
 
   // An answer only makes room along its own lineage, so spare goods elsewhere can't move. This
   // keeps a long shortage, with its many empty answers, quick to replay.
@@ -378,6 +380,7 @@ fn Backlog.count_answer(edit self, id: PlaceId, to: PlaceId, ordered: Int, accep
     shipped: accepted,
   )
   claim has_same_reports(old self, self)
+  claim @covers[id].accepted == (old @covers)[id].accepted + accepted
 
   if not @tally.adjust(id, accepted - ordered) { panic("sending less never oversupplies a place") }
   lineage = @tally.supplies[id].lineage

@@ -2,7 +2,7 @@
 import ./access { Access, Declines, no_declines, no_places }
 import ./backlog { Rank, Shortfall }
 import ./ledger { Event, Ledger, Order, Subject }
-import ./plan { Plan }
+import ./plan { Plan, is_within }
 
 // How long a 422 stands. A warehouse's 400s and 413s all stand for this long after the last of
 // them.
@@ -38,7 +38,24 @@ fn Warehouse.is_short(self, item: Str, now: Now) -> Bool {
 }
 
 fn Warehouse.has_declined(self, order: Order) -> Bool {
+  claim result == (@declined_until(order.subject.item, order.destination()) is not none)
+
   @declines.get(order.subject.item) is some(places) and places.has(order.destination())
+}
+
+// When the last 422 for this item and place stops standing, if there has been one.
+spec fn Warehouse.declined_until(self, item: Str, place: Str) -> Duration? {
+  if @declines.get(item) is some(places) { places.get(place) } else { none }
+}
+
+spec fn Warehouse.has_422_standing(self, item: Str, place: Str, now: Now) -> Bool {
+  @declined_until(item, place) is some(until) and now.uptime < until
+}
+
+// Whether a 422, a 400 or a 413 stands.
+spec fn Warehouse.has_turned_down(self, item: Str, place: Str, now: Now) -> Bool {
+  @has_422_standing(item, place, now)
+    or (now.uptime < @rejected_until and @rejected.get(item) is some(places) and places.has(place))
 }
 
 fn Warehouse.decline(edit self, order: Order, now: Now) {
@@ -77,6 +94,14 @@ spec fn keeps_doubts(before: Dispatcher, after: Dispatcher, apart_from: Str?) ->
   }
 }
 
+// Whether every warehouse has a 422 standing for this place and item, or is short of the item.
+spec fn Dispatcher.is_cut_off(self, item: Str, place: Str, now: Now) -> Bool {
+  every _, warehouse in @warehouses {
+    warehouse.has_422_standing(item, place, now)
+      or (warehouse.short_until.get(item) is some(until) and now.uptime < until)
+  }
+}
+
 // Takes over an order that an earlier run may have sent.
 pub fn Dispatcher.resume(edit self, order: Order) {
   claim @warehouses[order.warehouse].open == Open { order, is_in_doubt: true, is_being_sent: false }
@@ -110,8 +135,25 @@ fn Dispatcher.access(
   now: Now,
   is_untried_only: Bool,
 ) -> Access {
+  claim every place: Text {
+    is_closed = warehouse.has_turned_down(item, place, now)
+    result.is_closed(place) == is_closed
+      and result.allows(place)
+        == not (is_closed
+          or (is_untried_only and warehouse.declined_until(item, place) is not none))
+      and result.is_cut_off(place)
+        == (warehouse.has_422_standing(item, place, now) and @is_cut_off(item, place, now))
+  }
+
   var stocked = List<read Declines>()
   for _, other in @warehouses {
+    invariant every place: Text {
+      (every declines in stocked { declines.get(place) is some(until) and now.uptime < until })
+        == every name, it in @warehouses {
+          _rest.has(name) or it.is_short(item, now) or it.has_422_standing(item, place, now)
+        }
+    }
+
     if not other.is_short(item, now) { stocked.push(other.declines.get(item) else no_declines) }
   }
 
@@ -200,6 +242,26 @@ pub fn Dispatcher.start_order(
       and plan.is_open(order.subject.period, now.calendar)
       and order.quantity > 0
       and ledger.backlogs[order.subject].has_room_for(order.place, order.quantity)
+  }
+
+  // It never names a place that this warehouse's answer still stands for.
+  claim if result is some(order) {
+    not before.has_turned_down(order.subject.item, order.destination(), now)
+  }
+
+  // Nothing goes by way of another place while any warehouse could be asked to deliver it directly.
+  // That place is the nearest around it which has a report, and which this one hasn't turned down.
+  claim if result is some(order) and order.by_way_of is some(outer) {
+    backlog = ledger.backlogs[order.subject]
+    (old self).is_cut_off(order.subject.item, order.place, now)
+      and before.has_422_standing(order.subject.item, order.place, now)
+      and is_within(order.place, outer)
+      and backlog.reported(outer) > 0
+      and every other: Text {
+        if is_within(order.place, other) and backlog.reported(other) > 0 {
+          is_within(outer, other) or before.has_turned_down(order.subject.item, other, now)
+        }
+      }
   }
 
   // It carries the urgency of the need that it's for, and no need that it could take is ahead.
@@ -342,6 +404,31 @@ pub fn Dispatcher.finish_call(edit self, name: Str, outcome: Outcome, now: Now) 
       and (outcome is :declined
         or (not open.is_in_doubt and outcome is :not_taken(_) | :rejected(_))) {
     result == Event.answered(open.order.id, 0)
+  }
+
+  // A 422 for a place and item that it had declined before gives the others the next turn.
+  claim if outcome is :declined and before is some(open) {
+    @warehouses[name].has_declined_again == (old @warehouses)[name].has_declined(open.order)
+  }
+
+  // A 422 stands for 10 minutes, for the item and the place that its order named. No other answer
+  // ends or extends it.
+  claim every other, warehouse in old @warehouses {
+    every item: Text {
+      every place: Text {
+        is_declined = outcome is :declined
+          and other == name
+          and before is some(open)
+          and open.order.subject.item == item
+          and open.order.destination() == place
+        ends = @warehouses[other].declined_until(item, place)
+        if is_declined {
+          ends == now.uptime + 10m
+        } else {
+          ends == warehouse.declined_until(item, place)
+        }
+      }
+    }
   }
 
   until = now.uptime + @retry

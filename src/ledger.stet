@@ -120,10 +120,21 @@ pub spec fn Ledger.shipped(self, subject: Subject, place: Str) -> Int {
   @backlogs.get(subject)?.shipped(place) else 0
 }
 
+pub spec fn Ledger.promised(self, subject: Subject, place: Str) -> Int {
+  @backlogs.get(subject)?.promised(place) else 0
+}
+
 // What has been accepted for a place and those inside it, with all that may yet be, is never more
 // than it needs.
 pub proof fn no_place_is_oversupplied(ledger: Ledger, subject: Subject, place: Text) {
   claim ledger.shipped(subject, place)
+      + ledger.unanswered.values().sum(order => part_for(order, subject, place, order.quantity))
+    <= (ledger.backlogs.get(subject)?.need(place) else 0)
+}
+
+// That also holds of all that's set aside for a place, wherever it's delivered.
+pub proof fn no_place_is_overpromised(ledger: Ledger, subject: Subject, place: Text) {
+  claim ledger.promised(subject, place)
       + ledger.unanswered.values().sum(order => part_for(order, subject, place, order.quantity))
     <= (ledger.backlogs.get(subject)?.need(place) else 0)
 }
@@ -168,6 +179,12 @@ pub fn Ledger.apply(edit self, event: Event, sharing: Sharing = current_sharing)
             0
           }
     }
+  }
+
+  // What's accepted counts for the place that the order was for, wherever it's delivered.
+  claim if succeeds and event is :answered(id, accepted) {
+    Order { subject, place, .. } = (old @unanswered)[id]
+    @promised(subject, place) >= (old self).promised(subject, place) + accepted
   }
 
   claim if succeeds and event is :received(report) {
