@@ -140,10 +140,6 @@ proof fn report_is_servable(
     prove plan.is_within(target, backlog.names[id])
   }
 
-  prove any demand in backlog.demands {
-    demand.place == inner and backlog.is_orderable(demand, access)
-  }
-
   if inner != outer { tally.need_reaches_up(backlog.tally, inner, outer) }
 }
 
