@@ -29,6 +29,12 @@ for request in requests:
     for item, quantity in request["items"].items():
         reported[request["place"], item] = max(reported[request["place"], item], quantity)
 
+
+def is_cut_off(place, item):
+    """No warehouse can reach every tenth village with the items that its district has reported."""
+    return place.endswith("7") and reported[place.rpartition("/")[0], item] > 0
+
+
 lock = threading.Lock()
 answers = {}
 shipped = collections.Counter()
@@ -42,6 +48,7 @@ class Warehouses(http.server.BaseHTTPRequestHandler):
         order = json.loads(self.rfile.read(int(self.headers["Content-Length"])))
         # The first warehouse only serves every other district.
         is_declined = self.path.startswith("/w0/") and order["place"].split("/")[1][-1] in "13579"
+        is_declined = is_declined or is_cut_off(order["place"], order["item"])
         with lock:
             if self.path not in answers:
                 answers[self.path] = 0 if is_declined else order["quantity"] // (2 if random.random() < 0.02 else 1)
