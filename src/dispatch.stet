@@ -4,8 +4,7 @@ import ./backlog { Rank, Shortfall }
 import ./ledger { Event, Ledger, Order, Subject }
 import ./plan { Plan, is_within }
 
-// How long a 422 stands. A warehouse's 400s and 413s all stand for this long after the last of
-// them.
+// How long a 422 stands. A warehouse's 400s and 413s all stand for this long after its last one.
 const refusal_time = 10m
 
 // Periods end by the calendar. Pauses go by `uptime`, so that setting the clock can't stretch them.
@@ -94,6 +93,16 @@ spec fn keeps_doubts(before: Dispatcher, after: Dispatcher, apart_from: Str?) ->
   }
 }
 
+// Whether every 422 is remembered, and no turn after a repeated one is over, except at one
+// warehouse.
+spec fn keeps_declines(before: Dispatcher, after: Dispatcher, ordered_from: Str?) -> Bool {
+  every name, warehouse in before.warehouses {
+    after.warehouses.get(name) is some(later)
+      and later.declines == warehouse.declines
+      and later.has_declined_again == (warehouse.has_declined_again and ordered_from != name)
+  }
+}
+
 // Whether every warehouse has a 422 standing for this place and item, or is short of the item.
 spec fn Dispatcher.is_cut_off(self, item: Str, place: Str, now: Now) -> Bool {
   every _, warehouse in @warehouses {
@@ -113,6 +122,7 @@ pub fn Dispatcher.resume(edit self, order: Order) {
 // Returns the order in doubt that this warehouse should now be sent again.
 pub fn Dispatcher.start_repeat(edit self, name: Str, now: Now) -> Order? {
   claim keeps_doubts(old self, self, apart_from: none)
+  claim keeps_declines(old self, self, ordered_from: none)
 
   // It's the very same order, and it stays in doubt.
   claim if result is some(order) {
@@ -171,8 +181,9 @@ fn Dispatcher.access(
 }
 
 // Whether a report with this rank is waiting for goods that the warehouse may be asked for. Its
-// period is open, the warehouse hasn't just run short of the item or declined the place, and no
-// more urgent order for the item is awaiting its first response.
+// period is open, the warehouse hasn't just run short of the item, the goods have a route, and no
+// more urgent order for the item is awaiting its first response, apart from those that a turn for
+// the untried places doesn't wait for.
 spec fn Dispatcher.could_take(
   self,
   warehouse: Warehouse,
@@ -211,6 +222,7 @@ pub fn Dispatcher.start_order(
   spec is_free = before.open is none and now.uptime >= before.rests_until
 
   claim keeps_doubts(old self, self, apart_from: none)
+  claim keeps_declines(old self, self, ordered_from: result?.warehouse)
 
   // A free warehouse is offered a need that's at least as urgent as any that it could take. If it
   // has just declined a place again, that's among the places that it has never declined, unless it
