@@ -350,11 +350,12 @@ pub fn Backlog.settle(
   accepted: Int,
   sharing: Sharing = current_sharing,
 ) {
-  require 0 <= accepted <= ordered and @is_within(place, destination)
+  require 0 <= accepted <= ordered
   claim has_moved(old self, self, place, destination, awaited: -ordered, shipped: accepted)
   claim has_same_reports(old self, self)
   claim @promised(place) >= (old self).promised(place) + accepted
 
+  if not @is_within(place, destination) { panic("the ledger checks an order's destination") }
   id = @ids[place]
   @count_answer(id, @ids[destination], ordered, accepted)
   prove @promised(place) == (old self).promised(place) + accepted
