@@ -5,9 +5,6 @@ SPEC.md is a brief, so these were decided here. Each is the owner's to overrule.
 - **Can a team lower or withdraw a report?** Not today. Of several reports for one place, item and
   period, the largest counts, so a number that's mistyped too high stands until its period ends.
   The owner has left this for a later ticket.
-- **Should declined needs take turns among themselves?** They keep the queue's order. So if a
-  warehouse has more of them than it can answer in 10 minutes, the last aren't offered to it again.
-  A place stays among the declined until a restart, even once the warehouse has delivered there.
 
 ## Rules that must always hold
 1. Two reports for the same place, item and period are never added together. The larger one counts.
@@ -21,6 +18,8 @@ SPEC.md is a brief, so these were decided here. Each is the owner's to overrule.
 8. Nothing goes to a village by way of its district while some warehouse could still be asked to
    deliver it there. Rules 3, 4 and 7 hold whichever place an order is delivered to.
 9. Journals from every earlier version open, and mean what they did. Their shares never change.
+10. Declined needs keep the queue's order among themselves. A place and item stay among those that a
+    warehouse has declined until a restart, even once it has delivered there.
 
 ## Other rules
 - Needs in different periods are separate, and what's uncovered when one ends isn't carried over.

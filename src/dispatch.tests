@@ -199,6 +199,22 @@ test "more declined villages than can be asked about in 10 minutes don't hold up
   expect desk.ledger.cover(Subject { item: "blanket", period: "w1" }, "delta").accepted == 20
 }
 
+test "declined needs keep the queue's order, even if the last are then never offered again" {
+  var desk = desk_with([])
+  for count in 1..=12 { desk.ledger.apply(reported("hills/{count}", 50, :critical)) }
+  desk.ledger.apply(:merged)
+
+  var offered = List<Text>()
+  for _ in 0..24 {
+    offered.push(desk.call("north").trim_prefix("50 blanket to hills/"))
+    desk.uptime += 1m
+    desk.reply("north", :declined)
+  }
+
+  // The twelfth only gets the turn after a repeated 422, while it's still untried.
+  expect offered.join(" ") == "1 2 3 4 5 6 7 8 9 10 11 1 12 2 3 4 5 6 7 8 9 10 1 11"
+}
+
 test "a routine order can't take the stock that a critical one may come back for" {
   var desk = critical_and_routine()
   expect desk.call("north") == "50 blanket to delta/brook" and desk.call("south") == ""
