@@ -21,13 +21,15 @@ data Shipment {
   urgency: Text,
 }
 
-// Each warehouse has one stock, from which it supplies any item.
+// Each warehouse has one stock, from which it supplies any item but tents. Those never run out.
 shared type Warehouses {
   stock: Map<Text, Int> = Map.of_pairs([("north", 1000), ("south", 1000)]),
   shipments: Map<Text, Shipment> = Map(),  // by order id
   // the status for an item and a place that's turned down
   refusals: Map<(Text, Text), u16> = Map(),
   has_boats: Set<Text> = Set(),  // the warehouses that turn nothing down
+  // For a warehouse and a place, a stock that it gets with each of its next refusals of that place.
+  restocks: Map<(Text, Text), Deque<Int>> = Map(),
 }
 
 Warehouses is Peers {
@@ -36,12 +38,16 @@ Warehouses is Peers {
     ordered = request.int_at("quantity")
     (place, item) = (request.text_at("place"), request.text_at("item"))
     if not @has_boats.has(request.peer) and @refusals.get((item, place)) is some(status) {
+      if edit @restocks.get((request.peer, place)) is some(coming) {
+        @stock[request.peer] += coming.pop_front() else 0
+      }
+
       return FakeResponse { status }
     }
 
     if not @shipments.has(id) {
-      accepted = min(ordered, @stock[request.peer])
-      @stock[request.peer] -= accepted
+      accepted = if item == "tent" { ordered } else { min(ordered, @stock[request.peer]) }
+      if item != "tent" { @stock[request.peer] -= accepted }
       urgency = request.text_at("urgency")
       @shipments[id] = Shipment { warehouse: request.peer, place, item, ordered, accepted, urgency }
     }
@@ -428,7 +434,7 @@ fn use_plan(warehouses: [Text], places: [Text]) {
   addresses = Map.of(warehouses, name => (name, peer_address(name)))
   write_file(
     "plan.json",
-    `{"items":["blanket","water"],"periods":{"w1":"2027-03-01T09:20:00Z"},`
+    `{"items":["blanket","water","tent"],"periods":{"w1":"2027-03-01T09:20:00Z"},`
       + "\"places\":{json.encode(copy places)},\"warehouses\":{json.encode(addresses)}\}",
   )
 }
@@ -625,6 +631,117 @@ test "a declined need is offered again after 10 minutes, whatever is declined me
     }
 
     expect heard(worker.stdout(), "red") == ["waiting 0", "covered 50"]
+  })
+}
+
+// ## Stock that's kept back for a village
+
+// Starts a worker on one batch of requests. The plan lists the warehouses in this order.
+fn start_with_stock(stock: [(Text, Int)], requests: [Text]) -> HostProcess {
+  use_plan(stock.map(it => it.0), ["delta/ashford", "delta/brook", "hill/crag"])
+  for (name, count) in stock { Peers.stock[name] = count }
+  worker = start_command("{run_worker} --hold 1s")
+  worker.type_text("{requests.join("\n")}\n")
+  worker
+}
+
+fn expect_ashford_covered_by_way_of_delta(worker: HostProcess) {
+  expect outcome(worker.stdout(), "red") == "covered 50, 50 from above"
+  expect outcome(worker.stdout(), "blue") == "partial 50, 0 from above"
+}
+
+test "a cut-off village gets the last blankets, however the plan lists the warehouses" {
+  with_plan(() => {
+    stock: List<(Text, Int)> = [("north", 50), ("south", 0)]
+    worker =
+      start_with_stock(if each(false, true) { stock.reversed() } else { stock }, [flood_ashford()])
+    wait(10s)
+    expect deliveries() == ["50 critical to delta"]
+    expect_ashford_covered_by_way_of_delta(worker)
+  })
+}
+
+test "each of several warehouses keeps its blankets for a cut-off village" {
+  with_plan(() => {
+    worker = start_with_stock([("north", 20), ("south", 20), ("east", 10)], [flood_ashford()])
+    wait(10s)
+    expect deliveries() == ["10 critical to delta", "20 critical to delta", "20 critical to delta"]
+    expect_ashford_covered_by_way_of_delta(worker)
+  })
+}
+
+test "blankets are kept for what's left once another warehouse has delivered to the village" {
+  with_plan(() => {
+    Peers.has_boats.add("south")
+    worker = start_with_stock([("north", 30), ("south", 20)], [flood_ashford()])
+    wait(10s)
+    expect deliveries() == ["20 critical to delta/ashford", "30 critical to delta"]
+    expect outcome(worker.stdout(), "red") == "covered 50, 30 from above"
+  })
+}
+
+test "blankets are kept back while another warehouse is slow to answer about something else" {
+  with_plan(() => {
+    set_peer("south", :slow(2s))
+    tents = line("green", "hill/crag", `"items":{"tent":5}`, "critical")
+    worker = start_with_stock([("north", 50), ("south", 0)], [flood_ashford(), tents])
+    wait(4500ms)
+    expect shipments() == ["south: 5/5 tent to hill/crag"]
+
+    wait(10s)
+    expect deliveries() == ["5 critical to hill/crag", "50 critical to delta"]
+    expect_ashford_covered_by_way_of_delta(worker)
+  })
+}
+
+test "nothing is kept back for a warehouse that's paused, down or in doubt, or rejects the order" {
+  with_plan(() => {
+    set_peer("south", each(:status(429), :status(500), :down, :status(400), :status(413)))
+    worker = start_with_stock([("north", 50), ("south", 0)], [flood_ashford()])
+    wait(5s)
+    expect deliveries() == ["50 routine to delta"]
+    expect outcome(worker.stdout(), "red") == "waiting 0, 0 from above"
+  })
+}
+
+test "nothing is kept back for a village that has no team around it" {
+  with_plan(() => {
+    Peers.refusals[("blanket", "delta/ashford")] = 422
+    worker = start_with_stock(
+      [("north", 50), ("south", 0)],
+      [
+        line("red", "delta/ashford", blankets(50), "critical"),
+        line("green", "hill/crag", blankets(50)),
+      ],
+    )
+    wait(5s)
+    expect deliveries() == ["50 routine to hill/crag"]
+    expect outcome(worker.stdout(), "red") == "waiting 0, 0 from above"
+  })
+}
+
+test "blankets that come in with a repeated 422 are kept for the village too" {
+  with_plan(() => {
+    Peers.restocks[("north", "delta/ashford")] = Deque.of([0, 50])
+    worker = start_with_stock([("north", 0), ("south", 0)], [flood_ashford()])
+    wait(10m)
+    expect deliveries().is_empty()
+
+    wait(1m)
+    expect deliveries() == ["50 critical to delta"]
+    expect_ashford_covered_by_way_of_delta(worker)
+  })
+}
+
+test "they're kept even if that 422 is for another place, and the village's own has lapsed" {
+  with_plan(() => {
+    Peers.refusals[("blanket", "hill/crag")] = 422
+    Peers.restocks[("north", "hill/crag")] = Deque.of([0, 50])
+    crag = line("green", "hill/crag", blankets(50), "critical")
+    worker = start_with_stock([("north", 0), ("south", 0)], [crag, flood_ashford()])
+    wait(11m)
+    expect deliveries() == ["50 critical to delta"]
+    expect_ashford_covered_by_way_of_delta(worker)
   })
 }
 
