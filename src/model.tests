@@ -54,6 +54,10 @@ fn subjects() -> List<Subject> {
   items.flat_map(item => periods.map(((period, _)) => Subject { item, period }))
 }
 
+fn spot_at(place: Str) -> Spot {
+  Spot.all.first_where(it => it.path == place) else panic("it's in the plan")
+}
+
 // ## What the model works out
 
 fn World.is_open(self, period: Str) -> Bool { periods.any(it => it.0 == period and @time < it.1) }
@@ -105,22 +109,71 @@ fn World.is_turned_down(self, depot: Depot, item: Str, spot: Spot) -> Bool {
   @has_422_standing(depot, item, spot.path) or depot.rejected.has((item, spot.path))
 }
 
+fn World.is_ruled_out(self, depot: Depot, item: Str, spot: Spot) -> Bool {
+  @has_422_standing(depot, item, spot.path) or @time < (depot.short_until.get(item) else 0s)
+}
+
+// The place that would take this warehouse's goods if `target` were cut off.
+fn World.way_round(self, depot: Depot, subject: Subject, target: Spot) -> Spot? {
+  around = Spot.all.filter(it => {
+    it != target
+      and is_inside(target.path, it)
+      and @largest.has((subject, it))
+      and not @is_turned_down(depot, subject.item, it)
+  })
+
+  around.max_by(it => it.path.size)
+}
+
 // Where this warehouse would be asked to take goods that are for `target`.
 fn World.destination(self, depot: Depot, subject: Subject, target: Spot) -> Spot? {
   item = subject.item
   if not @is_turned_down(depot, item, target) { return target }
-  is_cut_off = @depots.all((_, it) => {
-    @has_422_standing(it, item, target.path) or @time < (it.short_until.get(item) else 0s)
-  })
-
+  is_cut_off = @depots.all((_, it) => @is_ruled_out(it, item, target))
   if not (is_cut_off and @has_422_standing(depot, item, target.path)) { return none }
-  around = Spot.all.filter(it => {
-    is_inside(target.path, it)
-      and @largest.has((subject, it))
-      and not @is_turned_down(depot, item, it)
-  })
+  @way_round(depot, subject, target)
+}
 
-  around.max_by(it => it.path.size)
+// Whether this warehouse has declined `target`, and could supply it once the others have answered.
+fn World.is_kept_for(
+  self,
+  depot: Depot,
+  subject: Subject,
+  target: Spot,
+  is_untried_only: Bool,
+) -> Bool {
+  item = subject.item
+  depot.declined_at.has((item, target.path))
+    and @is_open(subject.period)
+    and @way_round(depot, subject, target) is some(to)
+    and not (is_untried_only and depot.declined_at.has((item, to.path)))
+    and @depots.all((_, it) => {
+      @is_ruled_out(it, item, target)
+        or not (@time < it.rests_until or it.is_in_doubt or it.rejected.has((item, target.path)))
+    })
+}
+
+// The more urgent need may be in the queue, or out with another warehouse.
+fn World.keeps_back(self, depot: Depot, need: Unmet, is_untried_only: Bool) -> Bool {
+  var ahead = List<(Subject, Spot)>()
+  for other in @unmet {
+    if Int(other.urgency) >= Int(need.urgency) { continue }
+    for target in Spot.all {
+      if @room(other, target) > 0 { ahead.push((other.subject, target)) }
+    }
+  }
+
+  for _, other in @depots {
+    if other.order is some(order)
+        and not other.is_in_doubt
+        and Int(order.urgency) < Int(need.urgency) {
+      ahead.push((order.subject, spot_at(order.place)))
+    }
+  }
+
+  ahead.any(((subject, target)) => {
+    subject.item == need.subject.item and @is_kept_for(depot, subject, target, is_untried_only)
+  })
 }
 
 // With `is_untried_only`, a place that the warehouse has ever declined doesn't count.
@@ -141,6 +194,7 @@ fn World.could_take(self, depot: Depot, need: Unmet, target: Spot, is_untried_on
     and not (is_untried_only and depot.declined_at.has((item, to.path)))
     and not is_outranked
     and @room(need, target) > 0
+    and not @keeps_back(depot, need, is_untried_only)
 }
 
 fn World.choices(self, depot: Depot, is_untried_only: Bool) -> List<Unmet> {
@@ -153,7 +207,7 @@ fn World.expect_best(self, depot: Depot, chosen: Order?) {
   expect (chosen is none) == choices.is_empty()
   order = chosen else return
   first = choices.map(need => (Int(need.urgency), need.turn)).min()
-  target = Spot.all.first_where(it => it.path == order.place) else panic("it's in the plan")
+  target = spot_at(order.place)
   expect @destination(depot, order.subject, target)?.path == order.destination()
 
   // A request for both items ties with itself. A village may be sent less than there's room for,
