@@ -14,12 +14,17 @@ SPEC.md is a brief, so these were decided here. Each is the owner's to overrule.
 5. Nothing that's needed is forgotten. What a warehouse doesn't accept goes back in the queue.
 6. A warehouse is always offered the most urgent need that it could take. Right after a repeated
    422, it can't take one for a place and item that it has declined, if it could take any other.
+   Nor can it take one that rule 11 keeps from it.
 7. Every team hears what became of its request, and is never promised more than was accepted.
 8. Nothing goes to a village by way of its district while some warehouse could still be asked to
    deliver it there. Rules 3, 4 and 7 hold whichever place an order is delivered to.
 9. Journals from every earlier version open, and mean what they did. Their shares never change.
 10. Declined needs keep the queue's order among themselves. A place and item stay among those that a
     warehouse has declined until a restart, even once it has delivered there.
+11. Within README.md's limits, no warehouse is offered a less urgent order for an item ahead of a
+    more urgent need that it has declined, and could supply by way of a district.
+12. Warehouses never wait for each other for ever, and thousands of declined needs don't hold up
+    the rest.
 
 ## Other rules
 - Needs in different periods are separate, and what's uncovered when one ends isn't carried over.
@@ -49,7 +54,9 @@ SPEC.md is a brief, so these were decided here. Each is the owner's to overrule.
 - Each warehouse has one order at a time, so one with an order in doubt gets no others. Free
   warehouses are tried in the plan's order.
 - While an order awaits its first response, no less urgent order for that item goes to any warehouse.
-  One that both have declined before doesn't hold up the order that follows a repeated 422.
+  One that both have declined before doesn't hold up the order that follows a repeated 422, unless
+  the item is being kept back for it.
+- An item is kept back from orders in every period, and even if the warehouse's own 422 has lapsed.
 - A warehouse is offered the needs that it rejected with 400 or 413 again once it has rejected none
   for 10 minutes. A restart forgets that, every 422, and every other pause.
 - An order in doubt is repeated even after its period ends, so `expired` may be followed by better

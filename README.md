@@ -46,6 +46,11 @@ Declined needs are offered again in the queue's order. **So if a warehouse has m
 
 A village is cut off for an item while every warehouse either has a 422 standing for it, or is being left alone as short of the item. A warehouse that declined it is then offered the same order, with `place` set to the nearest place around it that has a merged report for that item and period, and for which that warehouse has no 422, 400 or 413 standing. The goods count for the village, and show as its `from_above`. If there's no such place, the village waits. **It also waits for as long as any other warehouse is busy, down or in doubt, or answers 400 or 413,** unless that one has a 422 standing or is short too. So take a warehouse that's gone for good out of the plan.
 
+A warehouse that has declined a need, and could supply it by way of a place around it, keeps the item back. It gets no less urgent order for that item until the others have answered about the need, though it may get other items. One that's short of the item isn't waited for. Nothing is kept back, **so a routine order may take the stock**:
+- if there's no such place
+- while a warehouse with no 422 standing for the need is paused, down or in doubt, or has a 400 or 413 standing for it
+- from the order that follows a repeated 422, if this warehouse has also declined the place that would take the goods
+
 If a warehouse will never answer, find out what it shipped, stop the worker, and run `tmp/main resolve ORDER ACCEPTED --data data`. If that folder has no journal, it says so, creates nothing and exits with 1.
 
 ## Stopping

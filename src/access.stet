@@ -6,13 +6,22 @@ pub type Declines = Map<Text, Duration>
 pub const no_declines = Declines()
 pub const no_places = Set<Text>()
 
+// A warehouse that isn't being left alone as short of the item.
+pub data Stockist {
+  declines: read Declines,
+  rejected: read Set<Text>,
+  is_waited_for: Bool,  // whether to suppose that it will decline any place that it's asked about
+}
+
 pub data Access {
   uptime: Duration,
   declines: read Declines,
   rejected: read Set<Text>,  // the places for which a 400 or a 413 stands
   is_untried_only: Bool,     // whether to leave out every place that it has ever declined
-  // The declines of every warehouse that isn't being left alone as short of the item.
-  stocked: List<read Declines> = [],
+  // Whether this is about what the warehouse should keep the item for, and not what it can be asked
+  // now. That's only places that it has declined, supposing that the others will too.
+  is_looking_ahead: Bool = false,
+  stocked: List<Stockist> = [],
 }
 
 fn Access.stands(self, declines: Declines, place: Str) -> Bool {
@@ -26,7 +35,10 @@ pub fn Access.is_closed(self, place: Str) -> Bool {
 
 // Whether this warehouse has declined the place, and no other could be asked to deliver there.
 pub fn Access.is_cut_off(self, place: Str) -> Bool {
-  @stands(@declines, place) and @stocked.all(declines => @stands(declines, place))
+  has_declined = if @is_looking_ahead { @declines.has(place) } else { @stands(@declines, place) }
+  has_declined and @stocked.all(it => {
+    @stands(it.declines, place) or (it.is_waited_for and not it.rejected.has(place))
+  })
 }
 
 // Whether an order may name this place.
@@ -35,5 +47,5 @@ pub fn Access.allows(self, place: Str) -> Bool {
 }
 
 pub spec fn Access.is_unlimited(self) -> Bool {
-  every place: Text { @allows(place) }
+  not @is_looking_ahead and every place: Text { @allows(place) }
 }

@@ -184,7 +184,13 @@ fn Backlog.destination(self, id: PlaceId, access: Access) -> PlaceId? {
   }
 
   to = try @tally.supplies[id].lineage.last_where(it => {
-    (it == id or @tally.needs.places[it].reported > 0) and not access.is_closed(@names[it])
+    is_taker = if it == id {
+      not access.is_looking_ahead
+    } else {
+      @tally.needs.places[it].reported > 0
+    }
+
+    is_taker and not access.is_closed(@names[it])
   })
 
   if (to == id or access.is_cut_off(@names[id])) and access.allows(@names[to]) { to } else { none }
@@ -256,6 +262,20 @@ pub fn Backlog.next(self, access: Access) -> Shortfall? {
   }
 
   none
+}
+
+// Whether `access` lets goods reach a need that's uncovered, and more urgent than this.
+pub fn Backlog.has_waiting_above(self, urgency: Urgency, access: Access) -> Bool {
+  for demand in @demands {
+    if demand.rank.urgency.level <= urgency.level { break }
+    if @is_servable(demand, access) { return true }
+  }
+
+  false
+}
+
+pub fn Backlog.reaches(self, place: Str, access: Access) -> Bool {
+  @ids.get(place) is some(id) and @destination(id, access) is not none
 }
 
 // Whether anything could be ordered toward a demand, for its own place or for one inside it.

@@ -75,15 +75,18 @@ pub spec fn Backlog.has_room(self, place: Str, quantity: Int, target: Str) -> Bo
 // nearest one around it that has a report of its own and hasn't been turned down.
 pub spec fn Backlog.is_route(self, place: Str, to: Str, access: Access) -> Bool {
   access.allows(to)
-    and (to == place
-      or (access.is_cut_off(place)
+    and if to == place {
+      not access.is_looking_ahead
+    } else {
+      access.is_cut_off(place)
         and plan.is_within(place, to)
         and @reported(to) > 0
         and every other: Text {
           if plan.is_within(place, other) and @reported(other) > 0 and not access.is_closed(other) {
-            plan.is_within(to, other)
+            other == place or plan.is_within(to, other)
           }
-        }))
+        }
+    }
 }
 
 pub spec fn Backlog.can_reach(self, place: Str, access: Access) -> Bool {

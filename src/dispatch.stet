@@ -1,6 +1,6 @@
 // Decides which warehouse to call with which order, and when. Each has one order at a time.
-import ./access { Access, Declines, no_declines, no_places }
-import ./backlog { Rank, Shortfall }
+import ./access { Access, Declines, Stockist, no_declines, no_places }
+import ./backlog { Rank, Shortfall, Urgency }
 import ./ledger { Event, Ledger, Order, Subject }
 import ./plan { Plan, is_within }
 
@@ -34,6 +34,16 @@ type Warehouse {
 
 fn Warehouse.is_short(self, item: Str, now: Now) -> Bool {
   @short_until.get(item) is some(until) and now.uptime < until
+}
+
+// Whether it's neither paused, down nor in doubt.
+fn Warehouse.is_answering(self, now: Now) -> Bool {
+  now.uptime >= @rests_until and not (@open is some(open) and open.is_in_doubt)
+}
+
+// The places for which a 400 or a 413 stands.
+fn Warehouse.rejections(self, item: Str, now: Now) -> read Set<Text> {
+  if now.uptime < @rejected_until { @rejected.get(item) else no_places } else { no_places }
 }
 
 fn Warehouse.has_declined(self, order: Order) -> Bool {
@@ -144,6 +154,7 @@ fn Dispatcher.access(
   item: Str,
   now: Now,
   is_untried_only: Bool,
+  is_looking_ahead: Bool = false,
 ) -> Access {
   claim every place: Text {
     is_closed = warehouse.has_turned_down(item, place, now)
@@ -155,27 +166,29 @@ fn Dispatcher.access(
         == (warehouse.has_422_standing(item, place, now) and @is_cut_off(item, place, now))
   }
 
-  var stocked = List<read Declines>()
+  var stocked = List<Stockist>()
   for _, other in @warehouses {
     invariant every place: Text {
-      (every declines in stocked { declines.get(place) is some(until) and now.uptime < until })
+      (every it in stocked { it.declines.get(place) is some(until) and now.uptime < until })
         == every name, it in @warehouses {
           _rest.has(name) or it.is_short(item, now) or it.has_422_standing(item, place, now)
         }
     }
 
-    if not other.is_short(item, now) { stocked.push(other.declines.get(item) else no_declines) }
+    if other.is_short(item, now) { continue }
+    stocked.push(Stockist {
+      declines: other.declines.get(item) else no_declines,
+      rejected: other.rejections(item, now),
+      is_waited_for: is_looking_ahead and other.is_answering(now),
+    })
   }
 
   Access {
     uptime: now.uptime,
     declines: warehouse.declines.get(item) else no_declines,
-    rejected: if now.uptime < warehouse.rejected_until {
-      warehouse.rejected.get(item) else no_places
-    } else {
-      no_places
-    },
+    rejected: warehouse.rejections(item, now),
     is_untried_only,
+    is_looking_ahead,
     stocked,
   }
 }
@@ -354,6 +367,8 @@ fn Dispatcher.most_urgent(
     if warehouse.is_short(subject.item, now) { return none }
     shortfall = try backlog.next(@access(warehouse, subject.item, now, is_untried_only))
     if @must_wait(warehouse, subject.item, shortfall, is_untried_only) { return none }
+    ahead = @access(warehouse, subject.item, now, is_untried_only, is_looking_ahead: true)
+    if @keeps_back(subject.item, shortfall.rank.urgency, ahead, ledger, plan, now) { return none }
     (subject, shortfall)
   })
 
@@ -379,6 +394,31 @@ fn Dispatcher.must_wait(
       and not (is_untried_only
         and warehouse.has_declined(open.order)
         and other.has_declined(open.order))
+  })
+}
+
+// Whether a warehouse's stock is wanted for a more urgent need, which it has declined and could
+// supply by way of another place. That need may be in the queue, or out with another warehouse.
+fn Dispatcher.keeps_back(
+  self,
+  item: Str,
+  urgency: Urgency,
+  ahead: Access,
+  ledger: Ledger,
+  plan: Plan,
+  now: Now,
+) -> Bool {
+  if ahead.declines.is_empty() { return false }
+  ledger.backlogs.any((subject, backlog) => {
+    subject.item == item
+      and plan.is_open(subject.period, now.calendar)
+      and (backlog.has_waiting_above(urgency, ahead) or @warehouses.any((_, other) => {
+        other.open is some(open)
+          and not open.is_in_doubt
+          and open.order.subject == subject
+          and open.order.urgency.level > urgency.level
+          and backlog.reaches(open.order.place, ahead)
+      }))
   })
 }
 

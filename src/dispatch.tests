@@ -215,6 +215,66 @@ test "declined needs keep the queue's order, even if the last are then never off
   expect offered.join(" ") == "1 2 3 4 5 6 7 8 9 10 11 1 12 2 3 4 5 6 7 8 9 10 1 11"
 }
 
+// Ashford is critical, and north has just declined it.
+fn after_north_declines(others: [Event]) -> Desk {
+  var desk = village_and_district()
+  for event in copy others + [Event.merged] { desk.ledger.apply(event) }
+  expect desk.call("north") == "50 blanket to delta/ashford"
+  desk.reply("north", :declined)
+  desk
+}
+
+test "a warehouse that keeps blankets back gets other items, and blankets that are as urgent" {
+  var desk = after_north_declines([
+    reported("hill", 5, :urgent),
+    reported("moor", 7, :critical),
+    received(line("green", "delta/brook", `"items":{"water":90}`)),
+  ])
+  for (expected, quantity) in [("7 blanket to moor", 7), ("90 water to delta/brook", 90)] {
+    expect desk.call("north") == expected
+    desk.reply("north", :accepted(quantity))
+  }
+
+  expect desk.call("north") == ""
+}
+
+test "blankets are kept back from a less urgent need in another period" {
+  var desk = after_north_declines([received(line("green", "delta", blankets(5), "urgent", "w2"))])
+  expect desk.call("north") == ""
+  desk.uptime = 1h
+  expect desk.call("north") == "5 blanket to delta"
+}
+
+test "after a repeated 422, blankets are kept back unless the district has been declined too" {
+  var desk = after_north_declines([reported("hill", 5, :routine)])
+  expect desk.call("south") == "50 blanket to delta/ashford"
+  desk.reply("south", :declined)
+  expect desk.call("north") == "50 blanket to delta"
+  (outcome, expected) = each((Outcome.accepted(0), ""), (:declined, "5 blanket to hill"))
+  desk.reply("north", outcome)
+
+  desk.uptime = 10m
+  expect desk.call("north") == "50 blanket to delta/ashford"
+  desk.reply("north", :declined)
+  if each(false, true) { expect desk.call("south") == "50 blanket to delta/ashford" }
+  expect desk.call("north") == expected
+}
+
+test "two warehouses that keep blankets for different villages are each asked about the other's" {
+  var desk = desk_with([
+    line("red", "delta/ashford", blankets(50), "critical"),
+    line("green", "delta/brook", blankets(30), "critical"),
+    line("blue", "delta", blankets(120)),
+  ])
+  names = ["north", "south"]
+  for villages in [["ashford", "brook"], ["brook", "ashford"]] {
+    for at, name in names { expect desk.call(name).ends_with(villages[at]) }
+    for name in names { desk.reply(name, :declined) }
+  }
+
+  expect desk.call("north") == "50 blanket to delta" and desk.call("south") == "30 blanket to delta"
+}
+
 test "a routine order can't take the stock that a critical one may come back for" {
   var desk = critical_and_routine()
   expect desk.call("north") == "50 blanket to delta/brook" and desk.call("south") == ""
