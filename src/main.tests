@@ -745,6 +745,23 @@ test "they're kept even if that 422 is for another place, and the village's own 
   })
 }
 
+test "a routine village can't take those blankets in the turn of a critical district" {
+  with_plan(() => {
+    Peers.refusals[("blanket", "delta/ashford")] = 422
+    worker = start_with_stock(
+      [("north", 50), ("south", 0)],
+      [
+        line("red", "delta/ashford", blankets(50), "critical"),
+        line("blue", "delta", blankets(50), "critical"),
+        line("green", "delta/brook", blankets(50)),
+      ],
+    )
+    wait(10s)
+    expect deliveries() == ["50 critical to delta"]
+    expect outcome(worker.stdout(), "red") == "covered 50, 50 from above"
+  })
+}
+
 // ## The operator
 
 // Leaves an order for 100 blankets in doubt at north, and returns its id as the log gives it.
