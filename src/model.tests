@@ -433,3 +433,74 @@ test "that also holds in a flood, when the warehouses keep declining the same pl
 
   world.expect_recovery()
 }
+
+// ## A shortage in a flood
+
+fn need_from(reports: [Unmet], spot: Spot) -> Int {
+  own = reports.map(it => if it.spot == spot { it.quantity } else { 0 }).max() else 0
+  max(own, sum_of_villages(spot, it => need_from(reports, it)))
+}
+
+// The warehouses are called, and answer, in any order, until there's nothing more to ask them.
+fn World.hand_out(edit self, edit stock: Map<Text, Int>, flooded: [Spot], edit rng: random.Rng) {
+  loop {
+    name = pick(edit rng, names)
+    if @depots[name].order is some(order) {
+      if flooded.has(spot_at(order.destination())) {
+        @reply(name, :declined)
+      } else {
+        accepted = min(stock[name], order.quantity)
+        stock[name] -= accepted
+        @reply(name, :accepted(accepted))
+      }
+    }
+
+    first = rng.below(names.size)
+    for at in 0..names.size { @call(names[(first + at) % names.size]) }
+    if @ledger.unanswered.is_empty() { return }
+  }
+}
+
+fn expect_urgent_reports_met(edit rng: random.Rng) {
+  var world = World.new()
+  for _ in 0..6 {
+    wanted: Quantities = Map.of_pairs([("blanket", 1 + rng.below(30))])
+    world.ask(pick(edit rng, Spot.all), "w2", pick(edit rng, Urgency.all), wanted)
+  }
+
+  reports = copy world.held
+  world.merge()
+
+  // Stock may come in only after every 422 has lapsed. Then it isn't promised to go round a
+  // district that has been declined, so only villages are flooded.
+  is_late = rng.below(3) == 0
+  flooded = Spot.all.filter(spot => {
+    rng.below(2) == 0 and not (is_late and Spot.all.any(it => it.parent == spot.path))
+  })
+
+  var stock = Map.of(names, name => (name, 0))
+  if is_late {
+    world.hand_out(edit stock, flooded, edit rng)
+    world.wait(10m)
+  }
+
+  least = pick(edit rng, [Urgency.critical, :urgent])
+  urgent = reports.filter(it => Int(it.urgency) <= Int(least))
+  for _ in 0..need_from(urgent, :province) + need_from(urgent, :island) {
+    stock[names[rng.below(2)]] += 1
+  }
+
+  world.hand_out(edit stock, flooded, edit rng)
+  for report in urgent {
+    if reports.any(it => is_inside(report.spot.path, it.spot) and not flooded.has(it.spot)) {
+      expect world.cover(report.subject, report.spot).accepted >= report.quantity
+    }
+  }
+}
+
+test "stock that's just enough for the more urgent reports meets each that has a dry team near" (
+  seed: u64,
+) {
+  var rng = random.new(seed)
+  for _ in 0..10 { expect_urgent_reports_met(edit rng) }
+}
