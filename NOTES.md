@@ -57,6 +57,9 @@ SPEC.md is a brief, so these were decided here. Each is the owner's to overrule.
   One that both have declined before doesn't hold up the order that follows a repeated 422, unless
   the item is being kept back for it.
 - An item is kept back from orders in every period, and even if the warehouse's own 422 has lapsed.
+- If a district's urgent report is for less than it needs, an order that only has that urgency from
+  the district counts as less urgent than a village in it that reported more urgently. While such an
+  order is next in the queue, a warehouse that's keeping the item for that village gets none of it.
 - A warehouse is offered the needs that it rejected with 400 or 413 again once it has rejected none
   for 10 minutes. A restart forgets that, every 422, and every other pause.
 - An order in doubt is repeated even after its period ends, so `expired` may be followed by better

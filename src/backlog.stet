@@ -265,13 +265,35 @@ pub fn Backlog.next(self, access: Access) -> Shortfall? {
 }
 
 // Whether `access` lets goods reach a need that's uncovered, and more urgent than this.
-pub fn Backlog.has_waiting_above(self, urgency: Urgency, access: Access) -> Bool {
+pub fn Backlog.has_waiting_above(
+  self,
+  urgency: Urgency,
+  access: Access,
+  inside: PlaceId? = none,
+) -> Bool {
   for demand in @demands {
     if demand.rank.urgency.level <= urgency.level { break }
+    if inside is some(outer) and not @tally.is_below(demand.place, outer) { continue }
     if @is_servable(demand, access) { return true }
   }
 
   false
+}
+
+// A district's urgency only stretches to the quantity that it reported. Returns whether an order
+// for `place` could use that up, ahead of a more urgent need in the district that `access` reaches.
+pub fn Backlog.crowds_out(self, place: Str, access: Access) -> Bool {
+  id = @ids.get(place) else return false
+  around = @demands.filter(it => @tally.is_within(id, it.place) and @lack(it) > 0)
+  around.any(outer => {
+    // The district's remainder has no urgency of its own.
+    own = around.first_where(it => @tally.is_below(it.place, outer.place))?.rank.urgency
+      else :routine
+    outer.rank.urgency.level > own.level
+      and outer.quantity < @tally.needs.of(outer.place)
+      and @has_needs_inside(outer.place)
+      and @has_waiting_above(own, access, inside: outer.place)
+  })
 }
 
 pub fn Backlog.reaches(self, place: Str, access: Access) -> Bool {

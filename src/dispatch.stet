@@ -367,8 +367,14 @@ fn Dispatcher.most_urgent(
     if warehouse.is_short(subject.item, now) { return none }
     shortfall = try backlog.next(@access(warehouse, subject.item, now, is_untried_only))
     if @must_wait(warehouse, subject.item, shortfall, is_untried_only) { return none }
-    ahead = @access(warehouse, subject.item, now, is_untried_only, is_looking_ahead: true)
-    if @keeps_back(subject.item, shortfall.rank.urgency, ahead, ledger, plan, now) { return none }
+    if warehouse.declines.has(subject.item) {
+      ahead = @access(warehouse, subject.item, now, is_untried_only, is_looking_ahead: true)
+      if @keeps_back(subject.item, shortfall.rank.urgency, ahead, ledger, plan, now)
+          or backlog.crowds_out(shortfall.place, ahead) {
+        return none
+      }
+    }
+
     (subject, shortfall)
   })
 
@@ -408,7 +414,6 @@ fn Dispatcher.keeps_back(
   plan: Plan,
   now: Now,
 ) -> Bool {
-  if ahead.declines.is_empty() { return false }
   ledger.backlogs.any((subject, backlog) => {
     subject.item == item
       and plan.is_open(subject.period, now.calendar)

@@ -238,6 +238,13 @@ test "a warehouse that keeps blankets back gets other items, and blankets that a
   expect desk.call("north") == ""
 }
 
+test "a critical district's remainder only waits if it could use up the village's part" {
+  var desk = after_north_declines([reported("delta", 120, :critical)])
+  (routine, expected) = each((100, "70 blanket to delta"), (200, ""))
+  for event in [reported("delta", routine, :routine), :merged] { desk.ledger.apply(event) }
+  expect desk.call("north") == expected
+}
+
 test "blankets are kept back from a less urgent need in another period" {
   var desk = after_north_declines([received(line("green", "delta", blankets(5), "urgent", "w2"))])
   expect desk.call("north") == ""

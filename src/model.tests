@@ -177,6 +177,56 @@ fn World.keeps_back(self, depot: Depot, need: Unmet, is_untried_only: Bool) -> B
 }
 
 // With `is_untried_only`, a place that the warehouse has ever declined doesn't count.
+fn World.could_supply(
+  self,
+  depot: Depot,
+  need: Unmet,
+  target: Spot,
+  is_untried_only: Bool,
+) -> Bool {
+  item = need.subject.item
+  @room(need, target) > 0
+    and @is_open(need.subject.period)
+    and @time >= (depot.short_until.get(item) else 0s)
+    and @destination(depot, need.subject, target) is some(to)
+    and not (is_untried_only and depot.declined_at.has((item, to.path)))
+}
+
+fn is_below(spot: Spot, outer: Spot) -> Bool { spot != outer and is_inside(spot.path, outer) }
+
+// The first of these needs that the warehouse could supply, and the place that its turn goes to.
+fn World.first_of(self, needs: [Unmet], depot: Depot, is_untried_only: Bool) -> (Unmet, Spot)? {
+  ready = needs.filter(need => Spot.all.any(it => @could_supply(depot, need, it, is_untried_only)))
+  first = try ready.min_by(need => (Int(need.urgency), need.turn))
+  inside = needs.filter(it => is_below(it.spot, first.spot))
+  (first, @first_of(inside, depot, is_untried_only)?.1 else first.spot)
+}
+
+// Whether an order for `target` would take its urgency from a report that's for less than that
+// place needs, while the item is kept for a need in that place which is more urgent than its own.
+fn World.crowds_out(
+  self,
+  depot: Depot,
+  subject: Subject,
+  target: Spot,
+  is_untried_only: Bool,
+) -> Bool {
+  needs = @unmet.filter(it => it.subject == subject and it.quantity > @coming(subject, it.spot))
+  needs.any(outer => {
+    inside = needs.filter(it => is_below(it.spot, outer.spot))
+    own = inside.filter(it => is_inside(target.path, it.spot)).map(it => Int(it.urgency)).min()
+      else Int(Urgency.routine)
+    is_inside(target.path, outer.spot)
+      and Int(outer.urgency) < own
+      and outer.quantity < @need(subject, outer.spot)
+      and inside.any(
+        need => Int(need.urgency) < own and Spot.all.any(it => {
+          @room(need, it) > 0 and @is_kept_for(depot, subject, it, is_untried_only)
+        })
+      )
+  })
+}
+
 fn World.could_take(self, depot: Depot, need: Unmet, target: Spot, is_untried_only: Bool) -> Bool {
   item = need.subject.item
   is_outranked = @depots.any((_, other) => {
@@ -188,13 +238,12 @@ fn World.could_take(self, depot: Depot, need: Unmet, target: Spot, is_untried_on
         and [depot, other].all(it => it.declined_at.has((item, order.destination()))))
   })
 
-  @is_open(need.subject.period)
-    and @time >= (depot.short_until.get(item) else 0s)
-    and @destination(depot, need.subject, target) is some(to)
-    and not (is_untried_only and depot.declined_at.has((item, to.path)))
+  @could_supply(depot, need, target, is_untried_only)
     and not is_outranked
-    and @room(need, target) > 0
     and not @keeps_back(depot, need, is_untried_only)
+    and @first_of(@unmet.filter(it => it.subject == need.subject), depot, is_untried_only)
+      is some((_, first))
+    and not @crowds_out(depot, need.subject, first, is_untried_only)
 }
 
 fn World.choices(self, depot: Depot, is_untried_only: Bool) -> List<Unmet> {
