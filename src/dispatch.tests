@@ -323,3 +323,88 @@ test "nothing is ordered for a period that has ended" {
   desk.uptime = 1h
   expect desk.call("north") == ""
 }
+
+// ## Waiting for a warehouse that's far behind
+
+// Only north has blankets, and only south has tents. Neither can reach ashford or the hills.
+fn answer_of(order: Order, has_blankets: Bool) -> Outcome {
+  place = order.destination()
+  if place == "delta/ashford" or place.starts_with("hills/") { return :declined }
+  has_some = if order.warehouse == "north" {
+    has_blankets and order.subject.item == "blanket"
+  } else {
+    order.subject.item == "tent"
+  }
+
+  :accepted(if has_some { order.quantity } else { 0 })
+}
+
+// Each warehouse takes this many seconds to answer. Returns the blankets that were shipped.
+fn Desk.run_until(
+  edit self,
+  end: Duration,
+  seconds: [(Str, Int)],
+  has_blankets: Bool,
+) -> List<Text> {
+  var shipped = List<Text>()
+  while @uptime < end {
+    for (name, length) in seconds {
+      if @uptime.seconds() % length == 0 and @dispatcher.warehouses[name].open is some(open) {
+        Order { subject, quantity, urgency, .. } = open.order
+        outcome = answer_of(open.order, has_blankets)
+        if subject.item == "blanket" and outcome == :accepted(quantity) {
+          shipped.push("{quantity} {urgency.name}")
+        }
+
+        @reply(name, outcome)
+      }
+
+      for (free, _) in seconds { _ = @call(free) }
+    }
+
+    @uptime += 2s
+  }
+
+  shipped
+}
+
+fn Desk.merge(edit self, reports: [Event]) {
+  for event in reports { @ledger.apply(event) }
+  @ledger.apply(:merged)
+}
+
+fn urgent_ashford() -> List<Event> {
+  [reported("delta/ashford", 50, :urgent), reported("delta", 120, :routine)]
+}
+
+test "blankets aren't kept for ever for a village that's behind too many declined needs" {
+  seconds = [("north", each(2, 30)), ("south", 30)]
+  var desk = desk_with([])
+  desk.merge(urgent_ashford())
+  _ = desk.run_until(3m, seconds, has_blankets: false)
+  desk.merge(List.filled_by(25, at => reported("hills/{at}", 5, :critical)))
+  _ = desk.run_until(30m, seconds, has_blankets: false)
+  expect desk.run_until(43m, seconds, has_blankets: true) == ["70 routine"]
+}
+
+test "blankets aren't kept for ever for a warehouse that's taken up with items that it lacks" {
+  seconds = [("north", 2), ("south", 20)]
+  var desk = desk_with([])
+  desk.merge(
+    ["rice", "salt", "soap", "fuel", "rope", "milk"].map(
+      item => reported("moor", 5, :critical, item)
+    )
+  )
+  desk.merge(urgent_ashford() + List.filled_by(9, at => reported("fen/{at}", 1, :routine)))
+  expect desk.run_until(10m, seconds, has_blankets: true).is_empty()
+  expect desk.run_until(11m, seconds, has_blankets: true)
+    == ["70 routine"] + List<Text>.filled(9, "1 routine")
+}
+
+test "blankets are kept for as long as the other warehouse is getting through more urgent work" {
+  var desk = desk_with([])
+  desk.merge(List.filled_by(50, at => reported("moor/{at}", 5, :critical, "tent")))
+  desk.merge(urgent_ashford())
+  expect desk.run_until(30m, [("north", 2), ("south", 30)], has_blankets: true)
+    == ["50 urgent", "70 routine"]
+}

@@ -46,10 +46,18 @@ pub fn received(text: Str) -> Event {
   :received(requests.check(requests.parse(text), sample_plan(), start))
 }
 
-// A report of blankets, for a place that needn't be in the plan.
-pub fn reported(place: Str, count: Quantity, urgency: Urgency) -> Event {
-  items: Quantities = Map.of_pairs([("blanket", count)])
-  request = Request { team: "red", id: "{place} {count}", place, period: "w1", urgency, items }
+// A report for a place and an item that needn't be in the plan.
+pub fn reported(place: Str, count: Quantity, urgency: Urgency, item: Str = "blanket") -> Event {
+  items: Quantities = Map.of_pairs([(item, count)])
+  request = Request {
+    team: "red",
+    id: "{place} {count} {item}",
+    place,
+    period: "w1",
+    urgency,
+    items,
+  }
+
   :received(Report { request, items })
 }
 
