@@ -5,6 +5,9 @@ SPEC.md is a brief, so these were decided here. Each is the owner's to overrule.
 - **Can a team lower or withdraw a report?** Not today. Of several reports for one place, item and
   period, the largest counts, so a number that's mistyped too high stands until its period ends.
   The owner has left this for a later ticket.
+- **How long should an item be kept back for a warehouse that never gets to the need?** Rules 11 and
+  12 clash if that one always has something ahead of it that it declines or lacks. Here rule 12
+  wins after 10 minutes, as README.md says, and a routine order may then take the stock.
 
 ## Rules that must always hold
 1. Two reports for the same place, item and period are never added together. The larger one counts.
@@ -60,6 +63,8 @@ SPEC.md is a brief, so these were decided here. Each is the owner's to overrule.
 - If a district's urgent report is for less than it needs, an order that only has that urgency from
   the district counts as less urgent than a village in it that reported more urgently. While such an
   order is next in the queue, a warehouse that's keeping the item for that village gets none of it.
+- The 10 minutes of keeping an item back start again once the warehouse has no order for it to hold
+  up, or accepts some of it or gives a first 422 for it, unless it gave up waiting for that order.
 - A warehouse is offered the needs that it rejected with 400 or 413 again once it has rejected none
   for 10 minutes. A restart forgets that, every 422, and every other pause.
 - An order in doubt is repeated even after its period ends, so `expired` may be followed by better

@@ -1,11 +1,15 @@
 // Decides which warehouse to call with which order, and when. Each has one order at a time.
 import ./access { Access, Declines, Stockist, no_declines, no_places }
-import ./backlog { Rank, Shortfall, Urgency }
+import ./backlog { Rank, Shortfall }
 import ./ledger { Event, Ledger, Order, Subject }
 import ./plan { Plan, is_within }
 
 // How long a 422 stands. A warehouse's 400s and 413s all stand for this long after its last one.
 const refusal_time = 10m
+
+// How long an item is kept back for a warehouse that's getting nowhere. One that can get through
+// its declined needs before their 422s lapse again has done so by then.
+const patience = refusal_time
 
 // Periods end by the calendar. Pauses go by `uptime`, so that setting the clock can't stretch them.
 pub data Now { calendar: Moment, uptime: Duration }
@@ -21,6 +25,25 @@ pub type Outcome =
 // An order that has no answer yet. It's in doubt once a call's outcome has been unknown.
 data Open { order: Order, is_in_doubt: Bool, is_being_sent: Bool }
 
+// Whether to go by the 422s that stand, or to suppose that those still to be asked will decline
+// too.
+type Outlook =
+  | present
+  | ahead
+  | ahead_impatiently  // not counting on a warehouse that's getting nowhere
+
+// What holds up an order.
+type Hold =
+  | clear
+  | behind_order  // a more urgent one is awaiting its first response
+  | kept_back     // the item is wanted for a need that's about to be cut off
+  | given_up      // the same, but the wait has been too long, so the order can go
+
+// The first order for one item and period that a warehouse could deliver.
+data Offer { subject: Subject, shortfall: Shortfall, hold: Hold }
+
+fn Offer.can_go(self) -> Bool { @hold is :clear | :given_up }
+
 type Warehouse {
   open: Open? = none,
   rests_until: Duration = 0s,
@@ -30,15 +53,43 @@ type Warehouse {
   has_declined_again: Bool = false,
   rejected: Map<Text, Set<Text>> = Map(),  // for each item, the places that got a 400 or a 413
   rejected_until: Duration = 0s,
+  keeping_since: Map<Text, Duration> = Map(),  // for each item that it's keeping back
+  has_given_up: Bool = false,  // whether its last order only went because it had waited too long
+  is_getting_nowhere: Bool = false,  // whether its last answer repeated a 422, or accepted nothing
+}
+
+fn Warehouse.note_progress(edit self, order: Order, outcome: Outcome) {
+  @is_getting_nowhere = outcome is :accepted(0) or (outcome is :declined and @has_declined(order))
+
+  // If an order that it gave up for ended the wait, the next would have to wait all over again.
+  if outcome is :accepted(_) | :declined and not @is_getting_nowhere and not @has_given_up {
+    @keeping_since.swap_remove(order.subject.item)
+  }
 }
 
 fn Warehouse.is_short(self, item: Str, now: Now) -> Bool {
   @short_until.get(item) is some(until) and now.uptime < until
 }
 
-// Whether it's neither paused, down nor in doubt.
-fn Warehouse.is_answering(self, now: Now) -> Bool {
-  now.uptime >= @rests_until and not (@open is some(open) and open.is_in_doubt)
+// Nobody waits for a warehouse that's paused, down or in doubt.
+fn Warehouse.is_waited_for(self, outlook: Outlook, now: Now) -> Bool {
+  (outlook is :ahead or (outlook is :ahead_impatiently and not @is_getting_nowhere))
+    and now.uptime >= @rests_until
+    and not (@open is some(open) and open.is_in_doubt)
+}
+
+fn Warehouse.is_out_of_patience(self, item: Str, now: Now) -> Bool {
+  @keeping_since.get(item) is some(since) and now.uptime >= since + patience
+}
+
+// An item's wait starts when an order for it is first kept back, and lasts while there's any order.
+fn Warehouse.time_waits(edit self, offers: [Offer], now: Now) {
+  @keeping_since.retain((item, _) => offers.any(offer => offer.subject.item == item))
+  for offer in offers {
+    if offer.hold is :kept_back and not @keeping_since.has(offer.subject.item) {
+      @keeping_since[offer.subject.item] = now.uptime
+    }
+  }
 }
 
 // The places for which a 400 or a 413 stands.
@@ -154,7 +205,7 @@ fn Dispatcher.access(
   item: Str,
   now: Now,
   is_untried_only: Bool,
-  is_looking_ahead: Bool = false,
+  outlook: Outlook = :present,
 ) -> Access {
   claim every place: Text {
     is_closed = warehouse.has_turned_down(item, place, now)
@@ -179,7 +230,7 @@ fn Dispatcher.access(
     stocked.push(Stockist {
       declines: other.declines.get(item) else no_declines,
       rejected: other.rejections(item, now),
-      is_waited_for: is_looking_ahead and other.is_answering(now),
+      is_waited_for: other.is_waited_for(outlook, now),
     })
   }
 
@@ -188,7 +239,7 @@ fn Dispatcher.access(
     declines: warehouse.declines.get(item) else no_declines,
     rejected: warehouse.rejections(item, now),
     is_untried_only,
-    is_looking_ahead,
+    is_looking_ahead: outlook is not :present,
     stocked,
   }
 }
@@ -309,14 +360,15 @@ pub fn Dispatcher.start_order(
 
   // There may be so many declined places that some 422 has always lapsed, so they take turns with
   // the others.
-  untried = if warehouse.has_declined_again {
-    @most_urgent(warehouse, ledger, plan, now, is_untried_only: true)
+  untried: List<Offer> = if warehouse.has_declined_again {
+    @offers(warehouse, ledger, plan, now, is_untried_only: true)
   } else {
-    none
+    []
   }
 
-  (subject, shortfall) =
-    try (untried else @most_urgent(warehouse, ledger, plan, now, is_untried_only: false))
+  offers = @offers(warehouse, ledger, plan, now, is_untried_only: false)
+  @warehouses[name].time_waits(untried + offers, now)
+  Offer { subject, shortfall, hold } = try (most_urgent(untried) else most_urgent(offers))
   @order_count += 1
   order = Order {
     id: "{@id_prefix}-{@order_count}",
@@ -330,55 +382,76 @@ pub fn Dispatcher.start_order(
 
   @warehouses[name].open = Open { order, is_in_doubt: false, is_being_sent: true }
   @warehouses[name].has_declined_again = false
+  @warehouses[name].has_given_up = hold is :given_up
   order
 }
 
-fn Dispatcher.most_urgent(
+// Across all items and periods, the most urgent goes first, and then the oldest.
+fn most_urgent(offers: [Offer]) -> Offer? {
+  offers.filter(offer => offer.can_go()).min_by(offer => offer.shortfall.rank.key())
+}
+
+fn Dispatcher.offers(
   self,
   warehouse: Warehouse,
   ledger: Ledger,
   plan: Plan,
   now: Now,
   is_untried_only: Bool,
-) -> (Subject, Shortfall)? {
-  // Across all items and periods, the most urgent goes first, and then the oldest.
+) -> List<Offer> {
   claim every subject, _ in ledger.backlogs {
     every rank: Rank {
       if @could_take(warehouse, subject, rank, ledger, plan, now, is_untried_only) {
-        result is some((_, chosen)) and chosen.rank.is_no_later_than(rank)
+        any offer in result {
+          offer.can_go() and offer.shortfall.rank.is_no_later_than(rank)
+        }
       }
     }
   }
 
-  claim if result is some((subject, chosen)) {
+  claim every offer in result {
+    Offer { subject, shortfall, .. } = offer
     plan.is_open(subject.period, now.calendar)
-      and chosen.quantity > 0
+      and shortfall.quantity > 0
       and ledger.backlogs[subject].is_route(
-        chosen.place,
-        chosen.destination,
+        shortfall.place,
+        shortfall.destination,
         @access(warehouse, subject.item, now, is_untried_only),
       )
-      and ledger.backlogs[subject].has_room_for(chosen.place, chosen.quantity)
-      and ledger.backlogs[subject].is_toward_demand(chosen.place, chosen.quantity, chosen.rank)
+      and ledger.backlogs[subject].has_room_for(shortfall.place, shortfall.quantity)
+      and ledger.backlogs[subject].is_toward_demand(
+        shortfall.place, shortfall.quantity, shortfall.rank,
+      )
   }
 
-  offers = ledger.backlogs.filter_map((subject, backlog) => {
+  ledger.backlogs.filter_map((subject, backlog) => {
     if not plan.is_open(subject.period, now.calendar) { return none }
     if warehouse.is_short(subject.item, now) { return none }
     shortfall = try backlog.next(@access(warehouse, subject.item, now, is_untried_only))
-    if @must_wait(warehouse, subject.item, shortfall, is_untried_only) { return none }
-    if warehouse.declines.has(subject.item) {
-      ahead = @access(warehouse, subject.item, now, is_untried_only, is_looking_ahead: true)
-      if @keeps_back(subject.item, shortfall.rank.urgency, ahead, ledger, plan, now)
-          or backlog.crowds_out(shortfall.place, ahead) {
-        return none
-      }
-    }
-
-    (subject, shortfall)
+    hold = @hold_on(warehouse, subject, shortfall, ledger, plan, now, is_untried_only)
+    Offer { subject, shortfall, hold }
   })
+}
 
-  offers.min_by(((_, shortfall)) => shortfall.rank.key())
+fn Dispatcher.hold_on(
+  self,
+  warehouse: Warehouse,
+  subject: Subject,
+  shortfall: Shortfall,
+  ledger: Ledger,
+  plan: Plan,
+  now: Now,
+  is_untried_only: Bool,
+) -> Hold {
+  if @must_wait(warehouse, subject.item, shortfall, is_untried_only) { return :behind_order }
+  if not warehouse.declines.has(subject.item) { return :clear }
+
+  ahead = @access(warehouse, subject.item, now, is_untried_only, :ahead)
+  if not @keeps_back(subject, shortfall, ahead, ledger, plan, now) { return :clear }
+  if not warehouse.is_out_of_patience(subject.item, now) { return :kept_back }
+
+  impatient = @access(warehouse, subject.item, now, is_untried_only, :ahead_impatiently)
+  if @keeps_back(subject, shortfall, impatient, ledger, plan, now) { :kept_back } else { :given_up }
 }
 
 // A more urgent order for the same item may come back unfilled in a moment, and should then find
@@ -407,24 +480,27 @@ fn Dispatcher.must_wait(
 // supply by way of another place. That need may be in the queue, or out with another warehouse.
 fn Dispatcher.keeps_back(
   self,
-  item: Str,
-  urgency: Urgency,
+  subject: Subject,
+  shortfall: Shortfall,
   ahead: Access,
   ledger: Ledger,
   plan: Plan,
   now: Now,
 ) -> Bool {
-  ledger.backlogs.any((subject, backlog) => {
-    subject.item == item
-      and plan.is_open(subject.period, now.calendar)
+  urgency = shortfall.rank.urgency
+  is_outranked = ledger.backlogs.any((rival, backlog) => {
+    rival.item == subject.item
+      and plan.is_open(rival.period, now.calendar)
       and (backlog.has_waiting_above(urgency, ahead) or @warehouses.any((_, other) => {
         other.open is some(open)
           and not open.is_in_doubt
-          and open.order.subject == subject
+          and open.order.subject == rival
           and open.order.urgency.level > urgency.level
           and backlog.reaches(open.order.place, ahead)
       }))
   })
+
+  is_outranked or ledger.backlogs[subject].crowds_out(shortfall.place, ahead)
 }
 
 // Returns how much of an order the warehouse has accepted, or none if that isn't known.
@@ -491,6 +567,7 @@ pub fn Dispatcher.finish_call(edit self, name: Str, outcome: Outcome, now: Now) 
   until = now.uptime + @retry
   edit warehouse = @warehouses[name]
   Open { order, is_in_doubt, .. } = warehouse.open.take() else panic("only an open order is sent")
+  warehouse.note_progress(order, outcome)
   match outcome {
     :accepted(quantity) => if quantity < order.quantity {
       warehouse.short_until[order.subject.item] = until

@@ -326,17 +326,18 @@ test "nothing is ordered for a period that has ended" {
 
 // ## Waiting for a warehouse that's far behind
 
-// Only north has blankets, and only south has tents. Neither can reach ashford or the hills.
+// Only south has tents. Only north carries blankets, and it can't reach ashford or the hills,
+// or handle an order for tor.
 fn answer_of(order: Order, has_blankets: Bool) -> Outcome {
-  place = order.destination()
-  if place == "delta/ashford" or place.starts_with("hills/") { return :declined }
-  has_some = if order.warehouse == "north" {
-    has_blankets and order.subject.item == "blanket"
-  } else {
-    order.subject.item == "tent"
+  (item, place) = (order.subject.item, order.destination())
+  is_south = order.warehouse == "south"
+  if item != "blanket" {
+    return :accepted(if is_south and item == "tent" { order.quantity } else { 0 })
   }
 
-  :accepted(if has_some { order.quantity } else { 0 })
+  if not is_south and place == "tor" { return :rejected(0s) }
+  if is_south or place == "delta/ashford" or place.starts_with("hills/") { return :declined }
+  :accepted(if has_blankets { order.quantity } else { 0 })
 }
 
 // Each warehouse takes this many seconds to answer. Returns the blankets that were shipped.
@@ -399,6 +400,31 @@ test "blankets aren't kept for ever for a warehouse that's taken up with items t
   expect desk.run_until(10m, seconds, has_blankets: true).is_empty()
   expect desk.run_until(11m, seconds, has_blankets: true)
     == ["70 routine"] + List<Text>.filled(9, "1 routine")
+}
+
+type Pace = Int where 1 <= it <= 20
+type Few = Int where 0 <= it <= 30
+
+// How fast south answers, and what it has to get through before it comes to the village.
+data Pile { pace: Pace, declined: Few, lacking: Few, is_one_rejected: Bool }
+
+test "whatever the other warehouse is going round, the routine needs are met within the hour" (
+  pile: Pile,
+) {
+  seconds = [("north", 2), ("south", 2 * pile.pace)]
+  var desk = desk_with([])
+  desk.merge([reported("delta/ashford", 50, :urgent)])
+  _ = desk.run_until(2m, seconds, has_blankets: true)
+  desk.merge(List.filled_by(pile.declined, at => reported("hills/{at}", 5, :critical)))
+  desk.merge(List.filled_by(pile.lacking / 4, at => reported("moor", 5, :critical, "{at}")))
+  if pile.is_one_rejected { desk.merge([reported("tor", 5, :critical)]) }
+  _ = desk.run_until(25m, seconds, has_blankets: true)
+
+  desk.merge([reported("delta", 120, :routine), reported("fen", 1, :routine)])
+  shipped = desk.run_until(1h, seconds, has_blankets: true)
+
+  // Either may ship first, since south may have the other out.
+  expect shipped.filter(it => it != "50 urgent").sorted() == ["1 routine", "70 routine"]
 }
 
 test "blankets are kept for as long as the other warehouse is getting through more urgent work" {

@@ -27,6 +27,9 @@ data Depot {
   has_just_declined_again: Bool = false,
   rejected: Set<(Text, Text)> = Set(),
   last_rejected: Duration = 0s,
+  keeping_since: Map<Text, Duration> = Map(),
+  has_given_up: Bool = false,  // for its last order
+  got_nowhere: Bool = false,   // with its last answer
 }
 
 type World {
@@ -143,18 +146,22 @@ fn World.is_kept_for(
   is_untried_only: Bool,
 ) -> Bool {
   item = subject.item
+  is_impatient = depot.keeping_since.get(item) is some(since) and @time >= since + 10m
   depot.declined_at.has((item, target.path))
     and @is_open(subject.period)
     and @way_round(depot, subject, target) is some(to)
     and not (is_untried_only and depot.declined_at.has((item, to.path)))
     and @depots.all((_, it) => {
       @is_ruled_out(it, item, target)
-        or not (@time < it.rests_until or it.is_in_doubt or it.rejected.has((item, target.path)))
+        or not (@time < it.rests_until
+          or it.is_in_doubt
+          or it.rejected.has((item, target.path))
+          or (is_impatient and it.got_nowhere))
     })
 }
 
 // The more urgent need may be in the queue, or out with another warehouse.
-fn World.keeps_back(self, depot: Depot, need: Unmet, is_untried_only: Bool) -> Bool {
+fn World.is_kept_for_more_urgent(self, depot: Depot, need: Unmet, is_untried_only: Bool) -> Bool {
   var ahead = List<(Subject, Spot)>()
   for other in @unmet {
     if Int(other.urgency) >= Int(need.urgency) { continue }
@@ -227,9 +234,19 @@ fn World.crowds_out(
   })
 }
 
-fn World.could_take(self, depot: Depot, need: Unmet, target: Spot, is_untried_only: Bool) -> Bool {
+fn World.first_for(self, subject: Subject, depot: Depot, is_untried_only: Bool) -> (Unmet, Spot)? {
+  @first_of(@unmet.filter(it => it.subject == subject), depot, is_untried_only)
+}
+
+fn World.keeps_back(self, depot: Depot, need: Unmet, is_untried_only: Bool) -> Bool {
+  @is_kept_for_more_urgent(depot, need, is_untried_only)
+    or (@first_for(need.subject, depot, is_untried_only) is some((_, first))
+      and @crowds_out(depot, need.subject, first, is_untried_only))
+}
+
+fn World.is_outranked(self, depot: Depot, need: Unmet, is_untried_only: Bool) -> Bool {
   item = need.subject.item
-  is_outranked = @depots.any((_, other) => {
+  @depots.any((_, other) => {
     other.order is some(order)
       and not other.is_in_doubt
       and order.subject.item == item
@@ -237,26 +254,55 @@ fn World.could_take(self, depot: Depot, need: Unmet, target: Spot, is_untried_on
       and not (is_untried_only
         and [depot, other].all(it => it.declined_at.has((item, order.destination()))))
   })
+}
 
+fn World.could_take(self, depot: Depot, need: Unmet, target: Spot, is_untried_only: Bool) -> Bool {
   @could_supply(depot, need, target, is_untried_only)
-    and not is_outranked
+    and not @is_outranked(depot, need, is_untried_only)
     and not @keeps_back(depot, need, is_untried_only)
-    and @first_of(@unmet.filter(it => it.subject == need.subject), depot, is_untried_only)
-      is some((_, first))
-    and not @crowds_out(depot, need.subject, first, is_untried_only)
 }
 
 fn World.choices(self, depot: Depot, is_untried_only: Bool) -> List<Unmet> {
   @unmet.filter(need => Spot.all.any(target => @could_take(depot, need, target, is_untried_only)))
 }
 
+fn World.is_turn_for_untried(self, depot: Depot) -> Bool {
+  depot.has_just_declined_again and not @choices(depot, true).is_empty()
+}
+
+// Since when a free warehouse has been keeping each item back.
+fn World.waits(self, depot: Depot) -> Map<Text, Duration> {
+  var waits = Map<Text, Duration>()
+  for subject in subjects() {
+    for is_untried_only in [false, depot.has_just_declined_again] {
+      (need, _) = @first_for(subject, depot, is_untried_only) else continue
+      if depot.keeping_since.get(subject.item) is some(since) {
+        waits[subject.item] = since
+      } else if @keeps_back(depot, need, is_untried_only)
+          and not @is_outranked(depot, need, is_untried_only) {
+        waits[subject.item] = @time
+      }
+    }
+  }
+
+  waits
+}
+
+// Whether this order would have been kept back, had the warehouse only just begun to wait.
+fn World.gives_up_for(self, depot: Depot, order: Order) -> Bool {
+  is_untried_only = @is_turn_for_untried(depot)
+  (need, _) = @first_for(order.subject, depot, is_untried_only) else panic("it was offered")
+  @keeps_back(Depot { ..depot, keeping_since: Map() }, need, is_untried_only)
+}
+
 fn World.expect_best(self, depot: Depot, chosen: Order?) {
-  is_untried_only = depot.has_just_declined_again and not @choices(depot, true).is_empty()
+  is_untried_only = @is_turn_for_untried(depot)
   choices = @choices(depot, is_untried_only)
   expect (chosen is none) == choices.is_empty()
   order = chosen else return
   first = choices.map(need => (Int(need.urgency), need.turn)).min()
   target = spot_at(order.place)
+  expect @first_for(order.subject, depot, is_untried_only)?.1 == target
   expect @destination(depot, order.subject, target)?.path == order.destination()
 
   // A request for both items ties with itself. A village may be sent less than there's room for,
@@ -343,7 +389,14 @@ fn World.call(edit self, name: Str) {
   expect repeat == if is_ready { depot.order } else { none }
 
   order = @dispatcher.start_order(name, @ledger, @plan, @now())
-  if is_ready and depot.order is none { @expect_best(depot, order) } else { expect order is none }
+  if is_ready and depot.order is none {
+    @expect_best(depot, order)
+    @depots[name].keeping_since = @waits(depot)
+    if order is some(placed) { @depots[name].has_given_up = @gives_up_for(depot, placed) }
+  } else {
+    expect order is none
+  }
+
   if order is some(placed) {
     expect placed.warehouse == name
     @ledger.apply(:ordered(placed))
@@ -369,6 +422,12 @@ fn World.reply(edit self, name: Str, offer: Outcome) {
   named = (order.subject.item, order.destination())
   edit depot = @depots[name]
   depot.is_being_called = false
+  depot.got_nowhere =
+    outcome == :accepted(0) or (outcome is :declined and depot.declined_at.has(named))
+  if outcome is :accepted(_) | :declined and not (depot.got_nowhere or depot.has_given_up) {
+    depot.keeping_since.swap_remove(order.subject.item)
+  }
+
   match outcome {
     :accepted(quantity) => {
       @shipped.get_or_insert((order.subject, order.destination()), 0) += quantity
