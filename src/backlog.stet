@@ -284,7 +284,18 @@ pub fn Backlog.has_waiting_above(
 // for `place` could use that up, ahead of a more urgent need in the district that `access` reaches.
 pub fn Backlog.crowds_out(self, place: Str, access: Access) -> Bool {
   id = @ids.get(place) else return false
-  around = @demands.filter(it => @tally.is_within(id, it.place) and @lack(it) > 0)
+  if not @tally.supplies[id].lineage.any(
+    it => @has_needs_inside(it) and @tally.needs.places[it].reported > 0
+  ) {
+    return false
+  }
+
+  var around = List<Demand>()
+  for demand in @demands {
+    if demand.rank.urgency is :routine { break }
+    if @tally.is_within(id, demand.place) and @lack(demand) > 0 { around.push(demand) }
+  }
+
   around.any(outer => {
     // The district's remainder has no urgency of its own.
     own = around.first_where(it => @tally.is_below(it.place, outer.place))?.rank.urgency
