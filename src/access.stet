@@ -24,21 +24,29 @@ pub data Access {
   stocked: List<Stockist> = [],
 }
 
-fn Access.stands(self, declines: Declines, place: Str) -> Bool {
-  declines.get(place) is some(until) and @uptime < until
+fn stands(declines: Declines, place: Str, uptime: Duration) -> Bool {
+  declines.get(place) is some(until) and uptime < until
+}
+
+// Whether it has declined the place, or is supposed to be about to.
+pub fn Stockist.rules_out(self, place: Str, uptime: Duration) -> Bool {
+  stands(@declines, place, uptime) or (@is_waited_for and not @rejected.has(place))
 }
 
 // Whether a 422, a 400 or a 413 stands for this place.
 pub fn Access.is_closed(self, place: Str) -> Bool {
-  @stands(@declines, place) or @rejected.has(place)
+  stands(@declines, place, @uptime) or @rejected.has(place)
 }
 
 // Whether this warehouse has declined the place, and no other could be asked to deliver there.
 pub fn Access.is_cut_off(self, place: Str) -> Bool {
-  has_declined = if @is_looking_ahead { @declines.has(place) } else { @stands(@declines, place) }
-  has_declined and @stocked.all(it => {
-    @stands(it.declines, place) or (it.is_waited_for and not it.rejected.has(place))
-  })
+  has_declined = if @is_looking_ahead {
+    @declines.has(place)
+  } else {
+    stands(@declines, place, @uptime)
+  }
+
+  has_declined and @stocked.all(it => it.rules_out(place, @uptime))
 }
 
 // Whether an order may name this place.

@@ -271,6 +271,16 @@ pub fn Backlog.has_waiting_above(
   access: Access,
   inside: PlaceId? = none,
 ) -> Bool {
+  claim result == any demand in @demands {
+    demand.rank.urgency.level > urgency.level
+      and (if inside is some(outer) { @tally.is_below(demand.place, outer) })
+      and @can_serve(demand, access)
+  }
+
+  claim if inside is none { result == @is_waiting_above(urgency, access) }
+
+  proof waiting_is_servable(self, access)
+  proof servable_is_waiting(self, access)
   for demand in @demands {
     if demand.rank.urgency.level <= urgency.level { break }
     if inside is some(outer) and not @tally.is_below(demand.place, outer) { continue }
@@ -283,6 +293,8 @@ pub fn Backlog.has_waiting_above(
 // A district's urgency only stretches to the quantity that it reported. Returns whether an order
 // for `place` could use that up, ahead of a more urgent need in the district that `access` reaches.
 pub fn Backlog.crowds_out(self, place: Str, access: Access) -> Bool {
+  claim if result { @could_be_crowded_out(access) }
+
   id = @ids.get(place) else return false
   if not @tally.supplies[id].lineage.any(
     it => @has_needs_inside(it) and @tally.needs.places[it].reported > 0
@@ -292,6 +304,8 @@ pub fn Backlog.crowds_out(self, place: Str, access: Access) -> Bool {
 
   var around = List<Demand>()
   for demand in @demands {
+    invariant every it in around { @demands.has(it) }
+
     if demand.rank.urgency is :routine { break }
     if @tally.is_within(id, demand.place) and @lack(demand) > 0 { around.push(demand) }
   }
@@ -308,6 +322,8 @@ pub fn Backlog.crowds_out(self, place: Str, access: Access) -> Bool {
 }
 
 pub fn Backlog.reaches(self, place: Str, access: Access) -> Bool {
+  claim result == (@ids.has(place) and @can_reach(place, access))
+
   @ids.get(place) is some(id) and @destination(id, access) is not none
 }
 

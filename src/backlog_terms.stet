@@ -106,6 +106,26 @@ pub spec fn Backlog.is_waiting(self, rank: Rank, access: Access) -> Bool {
   }
 }
 
+pub spec fn Backlog.is_waiting_above(self, urgency: Urgency, access: Access) -> Bool {
+  any rank: Rank {
+    rank.urgency.level > urgency.level and @is_waiting(rank, access)
+  }
+}
+
+// Whether `access` reaches a need inside a district whose report is for less than it needs, with
+// neither of them routine.
+pub spec fn Backlog.could_be_crowded_out(self, access: Access) -> Bool {
+  any outer in @demands {
+    outer.rank.urgency is not :routine
+      and outer.quantity < @tally.needs.places[outer.place].need()
+      and any inner in @demands {
+        inner.rank.urgency is not :routine
+          and @tally.is_below(inner.place, outer.place)
+          and @can_serve(inner, access)
+      }
+  }
+}
+
 // Whether this much more could go to a place without oversupplying it, or any place around it.
 pub spec fn Backlog.has_room_for(self, place: Str, quantity: Int) -> Bool {
   @ids.get(place) is some(id) and every outer in @tally.supplies[id].lineage {

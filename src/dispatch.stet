@@ -1,6 +1,6 @@
 // Decides which warehouse to call with which order, and when. Each has one order at a time.
 import ./access { Access, Declines, Stockist, no_declines, no_places }
-import ./backlog { Rank, Shortfall }
+import ./backlog { Rank, Shortfall, Urgency }
 import ./ledger { Event, Ledger, Order, Subject }
 import ./plan { Plan, is_within }
 
@@ -78,8 +78,16 @@ fn Warehouse.is_waited_for(self, outlook: Outlook, now: Now) -> Bool {
     and not (@open is some(open) and open.is_in_doubt)
 }
 
-fn Warehouse.is_out_of_patience(self, item: Str, now: Now) -> Bool {
-  @keeping_since.get(item) is some(since) and now.uptime >= since + patience
+fn Warehouse.outlook(self, item: Str, now: Now) -> Outlook {
+  claim result
+    == if @keeping_since.get(item) is some(since) and now.uptime >= since + 10m {
+      Outlook.ahead_impatiently
+    } else {
+      Outlook.ahead
+    }
+
+  since = @keeping_since.get(item) else return :ahead
+  if now.uptime < since + patience { :ahead } else { :ahead_impatiently }
 }
 
 // An item's wait starts when an order for it is first kept back, and lasts while there's any order.
@@ -112,10 +120,24 @@ spec fn Warehouse.has_422_standing(self, item: Str, place: Str, now: Now) -> Boo
   @declined_until(item, place) is some(until) and now.uptime < until
 }
 
+spec fn Warehouse.has_400_standing(self, item: Str, place: Str, now: Now) -> Bool {
+  now.uptime < @rejected_until and @rejected.get(item) is some(places) and places.has(place)
+}
+
 // Whether a 422, a 400 or a 413 stands.
 spec fn Warehouse.has_turned_down(self, item: Str, place: Str, now: Now) -> Bool {
+  @has_422_standing(item, place, now) or @has_400_standing(item, place, now)
+}
+
+// Whether it has a 422 standing or is short of the item, or else its answer is worth waiting for.
+spec fn Warehouse.rules_out(self, item: Str, place: Str, outlook: Outlook, now: Now) -> Bool {
   @has_422_standing(item, place, now)
-    or (now.uptime < @rejected_until and @rejected.get(item) is some(places) and places.has(place))
+    or (@short_until.get(item) is some(until) and now.uptime < until)
+    or not (outlook is :present
+      or now.uptime < @rests_until
+      or (@open is some(open) and open.is_in_doubt)
+      or @has_400_standing(item, place, now)
+      or (outlook is :ahead_impatiently and @is_getting_nowhere))
 }
 
 fn Warehouse.decline(edit self, order: Order, now: Now) {
@@ -214,16 +236,22 @@ fn Dispatcher.access(
         == not (is_closed
           or (is_untried_only and warehouse.declined_until(item, place) is not none))
       and result.is_cut_off(place)
-        == (warehouse.has_422_standing(item, place, now) and @is_cut_off(item, place, now))
+        == if outlook is :present {
+          warehouse.has_422_standing(item, place, now) and @is_cut_off(item, place, now)
+        } else {
+          warehouse.declined_until(item, place) is not none
+            and every _, other in @warehouses { other.rules_out(item, place, outlook, now) }
+        }
   }
+
+  claim result.is_looking_ahead == (outlook is not :present)
 
   var stocked = List<Stockist>()
   for _, other in @warehouses {
     invariant every place: Text {
-      (every it in stocked { it.declines.get(place) is some(until) and now.uptime < until })
-        == every name, it in @warehouses {
-          _rest.has(name) or it.is_short(item, now) or it.has_422_standing(item, place, now)
-        }
+      (every it in stocked { it.rules_out(place, now.uptime) }) == every name, it in @warehouses {
+        _rest.has(name) or it.rules_out(item, place, outlook, now)
+      }
     }
 
     if other.is_short(item, now) { continue }
@@ -244,10 +272,45 @@ fn Dispatcher.access(
   }
 }
 
+// Whether `ahead` reaches a need for this item that's more urgent than this. It may be for any open
+// period, and be in the queue or in an order that's awaiting its first response.
+spec fn Dispatcher.is_wanted_above(
+  self,
+  item: Str,
+  urgency: Urgency,
+  ahead: Access,
+  ledger: Ledger,
+  plan: Plan,
+  now: Now,
+) -> Bool {
+  any subject, backlog in ledger.backlogs {
+    subject.item == item
+      and plan.is_open(subject.period, now.calendar)
+      and (backlog.is_waiting_above(urgency, ahead) or any _, other in @warehouses {
+        other.open is some(open)
+          and not open.is_in_doubt
+          and open.order.subject == subject
+          and open.order.urgency.level > urgency.level
+          and backlog.reaches(open.order.place, ahead)
+      })
+  }
+}
+
+// The places that a warehouse has declined, and should keep the item for.
+spec fn Dispatcher.kept_for(
+  self,
+  warehouse: Warehouse,
+  item: Str,
+  now: Now,
+  is_untried_only: Bool,
+) -> Access {
+  @access(warehouse, item, now, is_untried_only, warehouse.outlook(item, now))
+}
+
 // Whether a report with this rank is waiting for goods that the warehouse may be asked for. Its
-// period is open, the warehouse hasn't just run short of the item, the goods have a route, and no
-// more urgent order for the item is awaiting its first response, apart from those that a turn for
-// the untried places doesn't wait for.
+// period is open, the warehouse hasn't just run short of the item and isn't keeping it back, the
+// goods have a route, and no more urgent order for the item is awaiting its first response, apart
+// from those that a turn for the untried places doesn't wait for.
 spec fn Dispatcher.could_take(
   self,
   warehouse: Warehouse,
@@ -258,8 +321,11 @@ spec fn Dispatcher.could_take(
   now: Now,
   is_untried_only: Bool,
 ) -> Bool {
+  ahead = @kept_for(warehouse, subject.item, now, is_untried_only)
   ledger.backlogs.get(subject) is some(backlog)
     and backlog.is_waiting(rank, @access(warehouse, subject.item, now, is_untried_only))
+    and not @is_wanted_above(subject.item, rank.urgency, ahead, ledger, plan, now)
+    and not backlog.could_be_crowded_out(ahead)
     and plan.period_ends.get(subject.period) is some(end)
     and now.calendar < end
     and now.uptime >= (warehouse.short_until.get(subject.item) else now.uptime)
@@ -340,6 +406,18 @@ pub fn Dispatcher.start_order(
       }
   }
 
+  // It takes no stock from a more urgent need that this warehouse could supply by way of a
+  // district. After a repeated 422, that needn't count a district which it has declined too.
+  claim if result is some(order) {
+    any is_untried_only: Bool {
+      ahead = (old self).kept_for(before, order.subject.item, now, is_untried_only)
+      (before.has_declined_again or not is_untried_only)
+        and not (old self).is_wanted_above(
+          order.subject.item, order.urgency, ahead, ledger, plan, now,
+        )
+    }
+  }
+
   // It carries the urgency of the need that it's for, and no need that it could take is ahead.
   claim if result is some(order) {
     any turn: Rank {
@@ -369,6 +447,7 @@ pub fn Dispatcher.start_order(
   offers = @offers(warehouse, ledger, plan, now, is_untried_only: false)
   @warehouses[name].time_waits(untried + offers, now)
   Offer { subject, shortfall, hold } = try (most_urgent(untried) else most_urgent(offers))
+  spec turn = shortfall.rank
   @order_count += 1
   order = Order {
     id: "{@id_prefix}-{@order_count}",
@@ -380,6 +459,15 @@ pub fn Dispatcher.start_order(
     by_way_of: if shortfall.destination == shortfall.place { none } else { shortfall.destination },
   }
 
+  prove every rival, _ in ledger.backlogs {
+    every rank: Rank {
+      is_turn = before.has_declined_again and not before.has_declined(order)
+      if (old self).could_take(before, rival, rank, ledger, plan, now, is_turn) {
+        turn.is_no_later_than(rank)
+      }
+    }
+  }
+
   @warehouses[name].open = Open { order, is_in_doubt: false, is_being_sent: true }
   @warehouses[name].has_declined_again = false
   @warehouses[name].has_given_up = hold is :given_up
@@ -388,6 +476,13 @@ pub fn Dispatcher.start_order(
 
 // Across all items and periods, the most urgent goes first, and then the oldest.
 fn most_urgent(offers: [Offer]) -> Offer? {
+  claim if result is some(chosen) { chosen.can_go() and offers.has(chosen) }
+  claim every offer in offers {
+    if offer.can_go() {
+      result is some(chosen) and chosen.shortfall.rank.is_no_later_than(offer.shortfall.rank)
+    }
+  }
+
   offers.filter(offer => offer.can_go()).min_by(offer => offer.shortfall.rank.key())
 }
 
@@ -424,6 +519,13 @@ fn Dispatcher.offers(
       )
   }
 
+  claim every offer in result {
+    item = offer.subject.item
+    ahead = @kept_for(warehouse, item, now, is_untried_only)
+    not (offer.can_go()
+      and @is_wanted_above(item, offer.shortfall.rank.urgency, ahead, ledger, plan, now))
+  }
+
   ledger.backlogs.filter_map((subject, backlog) => {
     if not plan.is_open(subject.period, now.calendar) { return none }
     if warehouse.is_short(subject.item, now) { return none }
@@ -446,12 +548,13 @@ fn Dispatcher.hold_on(
   if @must_wait(warehouse, subject.item, shortfall, is_untried_only) { return :behind_order }
   if not warehouse.declines.has(subject.item) { return :clear }
 
-  ahead = @access(warehouse, subject.item, now, is_untried_only, :ahead)
-  if not @keeps_back(subject, shortfall, ahead, ledger, plan, now) { return :clear }
-  if not warehouse.is_out_of_patience(subject.item, now) { return :kept_back }
+  outlook = warehouse.outlook(subject.item, now)
+  ahead = @access(warehouse, subject.item, now, is_untried_only, outlook)
+  if @keeps_back(subject, shortfall, ahead, ledger, plan, now) { return :kept_back }
+  if outlook is :ahead { return :clear }
 
-  impatient = @access(warehouse, subject.item, now, is_untried_only, :ahead_impatiently)
-  if @keeps_back(subject, shortfall, impatient, ledger, plan, now) { :kept_back } else { :given_up }
+  patient = @access(warehouse, subject.item, now, is_untried_only, :ahead)
+  if @keeps_back(subject, shortfall, patient, ledger, plan, now) { :given_up } else { :clear }
 }
 
 // A more urgent order for the same item may come back unfilled in a moment, and should then find
@@ -487,6 +590,13 @@ fn Dispatcher.keeps_back(
   plan: Plan,
   now: Now,
 ) -> Bool {
+  spec is_wanted = @is_wanted_above(subject.item, shortfall.rank.urgency, ahead, ledger, plan, now)
+
+  claim if is_wanted { result }
+  claim if result {
+    is_wanted or ledger.backlogs[subject].could_be_crowded_out(ahead)
+  }
+
   urgency = shortfall.rank.urgency
   is_outranked = ledger.backlogs.any((rival, backlog) => {
     rival.item == subject.item

@@ -117,6 +117,34 @@ proof fn waiting_is_servable(backlog: Backlog, access: Access) {
   }
 }
 
+proof fn servable_is_waiting(backlog: Backlog, access: Access) {
+  claim every demand in backlog.demands {
+    if backlog.can_serve(demand, access) { backlog.is_waiting(demand.rank, access) }
+  }
+
+  prove every outer in backlog.demands {
+    every inner in backlog.demands {
+      if backlog.tally.totals[outer.place] < outer.quantity
+          and backlog.is_orderable(inner, access)
+          and backlog.tally.is_within(inner.place, outer.place) {
+        backlog.is_waiting(outer.rank, access)
+      }
+    }
+  } by {
+    demand_is_waiting(backlog, outer, inner, access)
+  }
+}
+
+proof fn demand_is_waiting(backlog: Backlog, outer: Demand, inner: Demand, access: Access) {
+  require backlog.demands.has(outer) and backlog.tally.totals[outer.place] < outer.quantity
+  require backlog.is_orderable(inner, access) and backlog.tally.is_within(inner.place, outer.place)
+  claim backlog.is_waiting(outer.rank, access)
+
+  (place, target) = (backlog.names[outer.place], backlog.names[inner.place])
+  prove backlog.remembers(place, outer.quantity, outer.rank)
+  prove backlog.has_room(place, outer.quantity, target)
+}
+
 proof fn report_is_servable(
   backlog: Backlog,
   place: Text,
