@@ -550,11 +550,16 @@ fn need_from(reports: [Unmet], spot: Spot) -> Int {
 }
 
 // The warehouses are called, and answer, in any order, until there's nothing more to ask them.
-fn World.hand_out(edit self, edit stock: Map<Text, Int>, flooded: [Spot], edit rng: random.Rng) {
+fn World.hand_out(
+  edit self,
+  edit stock: Map<Text, Int>,
+  is_declined: fn(Str, Spot) -> Bool,
+  edit rng: random.Rng,
+) {
   loop {
     name = pick(edit rng, names)
     if @depots[name].order is some(order) {
-      if flooded.has(spot_at(order.destination())) {
+      if is_declined(name, spot_at(order.destination())) {
         @reply(name, :declined)
       } else {
         accepted = min(stock[name], order.quantity)
@@ -569,15 +574,20 @@ fn World.hand_out(edit self, edit stock: Map<Text, Int>, flooded: [Spot], edit r
   }
 }
 
-fn expect_urgent_reports_met(edit rng: random.Rng) {
-  var world = World.new()
+fn World.merge_any_batch(edit self, edit rng: random.Rng) -> List<Unmet> {
   for _ in 0..6 {
     wanted: Quantities = Map.of_pairs([("blanket", 1 + rng.below(30))])
-    world.ask(pick(edit rng, Spot.all), "w2", pick(edit rng, Urgency.all), wanted)
+    @ask(pick(edit rng, Spot.all), "w2", pick(edit rng, Urgency.all), wanted)
   }
 
-  reports = copy world.held
-  world.merge()
+  reports = copy @held
+  @merge()
+  reports
+}
+
+fn expect_urgent_reports_met(edit rng: random.Rng) {
+  var world = World.new()
+  reports = world.merge_any_batch(edit rng)
 
   // Stock may come in only after every 422 has lapsed. Then it isn't promised to go round a
   // district that has been declined, so only villages are flooded.
@@ -588,7 +598,7 @@ fn expect_urgent_reports_met(edit rng: random.Rng) {
 
   var stock = Map.of(names, name => (name, 0))
   if is_late {
-    world.hand_out(edit stock, flooded, edit rng)
+    world.hand_out(edit stock, (_, spot) => flooded.has(spot), edit rng)
     world.wait(10m)
   }
 
@@ -598,7 +608,7 @@ fn expect_urgent_reports_met(edit rng: random.Rng) {
     stock[names[rng.below(2)]] += 1
   }
 
-  world.hand_out(edit stock, flooded, edit rng)
+  world.hand_out(edit stock, (_, spot) => flooded.has(spot), edit rng)
   for report in urgent {
     if reports.any(it => is_inside(report.spot.path, it.spot) and not flooded.has(it.spot)) {
       expect world.cover(report.subject, report.spot).accepted >= report.quantity
@@ -611,4 +621,22 @@ test "stock that's just enough for the more urgent reports meets each that has a
 ) {
   var rng = random.new(seed)
   for _ in 0..10 { expect_urgent_reports_met(edit rng) }
+}
+
+// No time passes, so it's not a lapsed 422 or the end of anyone's patience that frees them.
+test "warehouses that each reach different places never all wait for each other" (seed: u64) {
+  var rng = random.new(seed)
+  for _ in 0..10 {
+    var world = World.new(), stock = Map.of(names, name => (name, 1000))
+    reports = world.merge_any_batch(edit rng)
+    reach = Map.of(names, name => (name, Spot.all.filter(_ => rng.below(3) == 0)))
+    world.hand_out(edit stock, (name, spot) => not reach[name].has(spot), edit rng)
+
+    dry = reports.filter(report => reach.any((_, spots) => spots.has(report.spot)))
+    for report in reports {
+      if dry.any(it => is_inside(report.spot.path, it.spot)) {
+        expect world.cover(report.subject, report.spot).accepted >= report.quantity
+      }
+    }
+  }
 }
