@@ -296,11 +296,11 @@ pub fn Backlog.crowds_out(self, place: Str, access: Access) -> Bool {
   claim if result { @could_be_crowded_out(access) }
 
   id = @ids.get(place) else return false
-  if not @tally.supplies[id].lineage.any(
-    it => @has_needs_inside(it) and @tally.needs.places[it].reported > 0
-  ) {
-    return false
-  }
+  has_district = @tally.supplies[id].lineage.any(it => {
+    @has_needs_inside(it) and @tally.needs.places[it].reported > 0
+  })
+
+  if not has_district { return false }  // This only saves searching the queue.
 
   var around = List<Demand>()
   for demand in @demands {

@@ -25,8 +25,7 @@ pub type Outcome =
 // An order that has no answer yet. It's in doubt once a call's outcome has been unknown.
 data Open { order: Order, is_in_doubt: Bool, is_being_sent: Bool }
 
-// Whether to go by the 422s that stand, or to suppose that those still to be asked will decline
-// too.
+// Whether to go by the 422s that stand, or suppose that the warehouses yet to answer will decline.
 type Outlook =
   | present
   | ahead
@@ -58,46 +57,8 @@ type Warehouse {
   is_getting_nowhere: Bool = false,  // whether its last answer repeated a 422, or accepted nothing
 }
 
-fn Warehouse.note_progress(edit self, order: Order, outcome: Outcome) {
-  @is_getting_nowhere = outcome is :accepted(0) or (outcome is :declined and @has_declined(order))
-
-  // If an order that it gave up for ended the wait, the next would have to wait all over again.
-  if outcome is :accepted(_) | :declined and not @is_getting_nowhere and not @has_given_up {
-    @keeping_since.swap_remove(order.subject.item)
-  }
-}
-
 fn Warehouse.is_short(self, item: Str, now: Now) -> Bool {
   @short_until.get(item) is some(until) and now.uptime < until
-}
-
-// Nobody waits for a warehouse that's paused, down or in doubt.
-fn Warehouse.is_waited_for(self, outlook: Outlook, now: Now) -> Bool {
-  (outlook is :ahead or (outlook is :ahead_impatiently and not @is_getting_nowhere))
-    and now.uptime >= @rests_until
-    and not (@open is some(open) and open.is_in_doubt)
-}
-
-fn Warehouse.outlook(self, item: Str, now: Now) -> Outlook {
-  claim result
-    == if @keeping_since.get(item) is some(since) and now.uptime >= since + 10m {
-      Outlook.ahead_impatiently
-    } else {
-      Outlook.ahead
-    }
-
-  since = @keeping_since.get(item) else return :ahead
-  if now.uptime < since + patience { :ahead } else { :ahead_impatiently }
-}
-
-// An item's wait starts when an order for it is first kept back, and lasts while there's any order.
-fn Warehouse.time_waits(edit self, offers: [Offer], now: Now) {
-  @keeping_since.retain((item, _) => offers.any(offer => offer.subject.item == item))
-  for offer in offers {
-    if offer.hold is :kept_back and not @keeping_since.has(offer.subject.item) {
-      @keeping_since[offer.subject.item] = now.uptime
-    }
-  }
 }
 
 // The places for which a 400 or a 413 stands.
@@ -150,6 +111,44 @@ fn Warehouse.reject(edit self, order: Order, now: Now) {
   if now.uptime >= @rejected_until { @rejected.clear() }
   @rejected.get_or_insert(order.subject.item, Set()).add(order.destination())
   @rejected_until = now.uptime + refusal_time
+}
+
+// Nobody waits for a warehouse that's paused, down or in doubt.
+fn Warehouse.is_waited_for(self, outlook: Outlook, now: Now) -> Bool {
+  (outlook is :ahead or (outlook is :ahead_impatiently and not @is_getting_nowhere))
+    and now.uptime >= @rests_until
+    and not (@open is some(open) and open.is_in_doubt)
+}
+
+fn Warehouse.outlook(self, item: Str, now: Now) -> Outlook {
+  claim result
+    == if @keeping_since.get(item) is some(since) and now.uptime >= since + 10m {
+      Outlook.ahead_impatiently
+    } else {
+      Outlook.ahead
+    }
+
+  since = @keeping_since.get(item) else return :ahead
+  if now.uptime < since + patience { :ahead } else { :ahead_impatiently }
+}
+
+// An item's wait starts when it's first kept back, and ends if there's no order for it to hold up.
+fn Warehouse.time_waits(edit self, offers: [Offer], now: Now) {
+  @keeping_since.retain((item, _) => offers.any(offer => offer.subject.item == item))
+  for offer in offers {
+    if offer.hold is :kept_back and not @keeping_since.has(offer.subject.item) {
+      @keeping_since[offer.subject.item] = now.uptime
+    }
+  }
+}
+
+fn Warehouse.note_progress(edit self, order: Order, outcome: Outcome) {
+  @is_getting_nowhere = outcome is :accepted(0) or (outcome is :declined and @has_declined(order))
+
+  // If an order that it gave up for ended the wait, the next would have to wait all over again.
+  if outcome is :accepted(_) | :declined and not @is_getting_nowhere and not @has_given_up {
+    @keeping_since.swap_remove(order.subject.item)
+  }
 }
 
 pub type Dispatcher {
@@ -459,6 +458,7 @@ pub fn Dispatcher.start_order(
     by_way_of: if shortfall.destination == shortfall.place { none } else { shortfall.destination },
   }
 
+  // This names the turn that the last claim is about.
   prove every rival, _ in ledger.backlogs {
     every rank: Rank {
       is_turn = before.has_declined_again and not before.has_declined(order)
