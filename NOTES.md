@@ -50,6 +50,7 @@ SPEC.md is a brief, so these were decided here. Each is the owner's to overrule.
 - What a village has reported is ordered for the village, and the district gets only the remainder.
   In a district's turn, the needs inside it go first, most urgent first, and the remainder goes last.
   So of reports that are merged together, the more urgent are all met by stock that's enough for them.
+  For a cut-off village, that's within the limits of rule 11.
 - Goods that were accepted for a district beyond its remainder are set aside for its villages for
   good, in that same order.
 - An order that goes by way of a district is about the district, both for what a warehouse has
@@ -60,11 +61,11 @@ SPEC.md is a brief, so these were decided here. Each is the owner's to overrule.
   One that both have declined before doesn't hold up the order that follows a repeated 422, unless
   the item is being kept back for it.
 - An item is kept back from orders in every period, and even if the warehouse's own 422 has lapsed.
-- If a district's urgent report is for less than it needs, an order that only has that urgency from
-  the district counts as less urgent than a village in it that reported more urgently. While such an
-  order is next in the queue, a warehouse that's keeping the item for that village gets none of it.
+- If a district's critical or urgent report is for less than it needs, an order that only has its
+  urgency from that report waits for a village in it that reported more urgently, as in rule 11. The
+  district's remainder counts as routine for this. That item and period's later orders wait behind it.
 - The 10 minutes of keeping an item back start again once the warehouse has no order for it to hold
-  up, or accepts some of it or gives a first 422 for it, unless it gave up waiting for that order.
+  up. They also do if it accepts some, or gives a first 422, for an order that it didn't give up for.
 - A warehouse is offered the needs that it rejected with 400 or 413 again once it has rejected none
   for 10 minutes. A restart forgets that, every 422, and every other pause.
 - An order in doubt is repeated even after its period ends, so `expired` may be followed by better
