@@ -2,17 +2,20 @@
 
 ## Open questions about the spec
 SPEC.md is a brief, so these were decided here. Each is the owner's to overrule.
-- **Can a team lower or withdraw a report?** Not today. Of several reports for one place, item and
-  period, the largest counts, so a number that's mistyped too high stands until its period ends.
-  The owner has left this for a later ticket.
-- **How long should an item be kept back for a warehouse that never gets to the need?** Rules 11 and
-  12 clash if that one always has something ahead of it that it declines or lacks. Here rule 12
-  wins after 10 minutes, as README.md says, and a routine order may then take the stock.
+- **Does a covered request still give its place a turn?** Here it does if the need was raised before
+  that request was met, as it always has. After a correction or a withdrawal, a place has the turn
+  that it would have had if only its standing requests had been sent.
+- **Can a surplus stand in for goods from above?** Say a village was promised the province's goods,
+  and its district then has a surplus of its own. Here they aren't swapped, since the surplus would
+  then lessen another district's orders.
 
 ## Rules that must always hold
 1. Two reports for the same place, item and period are never added together. The larger one counts.
+   Only standing requests count: those for which no correction or withdrawal has been merged.
 2. A district needs the larger of its own report and its villages' total.
-3. No place ever has more on the way than it needs, counting what's going to the places inside it.
+3. No new order gives a place more on the way than it needs, counting what's going to the places
+   inside it. For this, a village with a surplus counts in its district's total for all that it has.
+   So a surplus lessens the remainders of the places around it, and no other place's orders.
 4. An order whose outcome is unknown counts as on the way until it's resolved, even after a crash.
 5. Nothing that's needed is forgotten. What a warehouse doesn't accept goes back in the queue.
 6. A warehouse is always offered the most urgent need that it could take. Right after a repeated
@@ -28,6 +31,14 @@ SPEC.md is a brief, so these were decided here. Each is the owner's to overrule.
     more urgent need that it has declined, and could supply by way of a district.
 12. Warehouses never wait for each other for ever, and thousands of declined needs don't hold up
     the rest.
+13. After 10 minutes of keeping an item back, a warehouse stops waiting for one that's getting
+   nowhere, as README.md says. This outranks rule 11.
+14. No new order is larger or more urgent than the standing requests call for, counting what's
+   already on the way.
+15. No correction or withdrawal lowers what another standing request has accepted, or drops the rest
+   of it from the queue.
+16. Even after a kill, exactly one of a request and its correction counts, until that one is
+   corrected or withdrawn. What's withdrawn never comes back.
 
 ## Other rules
 - Needs in different periods are separate, and what's uncovered when one ends isn't carried over.
@@ -42,7 +53,11 @@ SPEC.md is a brief, so these were decided here. Each is the owner's to overrule.
 - Within one request, kits and loose items are added together. No item may come to more than 10^12.
 - A request is refused whole if any of it is wrong, including a field or a name that isn't known, or
   a period that has ended. Names have to match the plan exactly.
-- A different request with an id that its team has already used is refused, and the first stands.
+- A different request with an id that its team has already used is refused, even if the first no
+  longer stands. The first is left as it was.
+- Until a correction or a withdrawal is merged, the old request keeps its status, and is still
+  ordered for if it was merged earlier. A withdrawal gets no notice until then.
+- A correction for the same place and period has the old request's turn even for an item that it adds.
 - The hold starts at the first request, and later ones don't extend it. It ends with the input.
 - Among needs of equal urgency, the oldest goes first. One that's raised before it's met keeps its turn.
 - An urgency applies only to the quantity that was reported with it. A district's also applies to
@@ -51,15 +66,20 @@ SPEC.md is a brief, so these were decided here. Each is the owner's to overrule.
   In a district's turn, the needs inside it go first, most urgent first, and the remainder goes last.
   So of reports that are merged together, the more urgent are all met by stock that's enough for them.
   For a cut-off village, that's within the limits of rule 11.
-- Goods that were accepted for a district beyond its remainder are set aside for its villages for
-  good, in that same order.
+- Goods that were accepted for a district beyond its remainder are set aside for its villages, in
+  that same order, for as long as their requests stand.
+- A place keeps goods from above up to its largest standing request, counting those in the batch
+  that's being merged. It keeps those that were delivered nearest. The rest go back to where they
+  were delivered, and that place's remainder comes first, as with any shipment to it.
+- An order by way of a district counts for its village until it's answered, even if the need has
+  gone. What's accepted is then freed.
 - An order that goes by way of a district is about the district, both for what a warehouse has
   declined before and in the log. Once it's made, it stays so, even if the village's road reopens.
 - Each warehouse has one order at a time, so one with an order in doubt gets no others. Free
   warehouses are tried in the plan's order.
 - While an order awaits its first response, no less urgent order for that item goes to any warehouse.
   One that both have declined before doesn't hold up the order that follows a repeated 422, unless
-  the item is being kept back for it.
+  the item is being kept back for it. It makes no difference if its request no longer stands.
 - An item is kept back from orders in every period, and even if the warehouse's own 422 has lapsed.
 - If a district's critical or urgent report is for less than it needs, an order that only has its
   urgency from that report waits for a village in it that reported more urgently, as in rule 11. The
@@ -73,4 +93,5 @@ SPEC.md is a brief, so these were decided here. Each is the owner's to overrule.
 - Notices come at most once a second, so steps may be skipped. After a crash, one may be repeated.
   A kill leaves no half line in a pipe, unless it's over 4 KB. A full disk can leave one in a file.
 - The worker won't start if the plan drops a place or an item that was requested for an open period,
-  or a warehouse with an unanswered order. A period that's dropped counts as ended.
+  even by a request that no longer stands, or a warehouse with an unanswered order. A period that's
+  dropped counts as ended.
