@@ -69,13 +69,14 @@ The numbers are those of the rules in [NOTES.md](NOTES.md). The proofs are about
 | 3 | What warehouses have accepted for a place and those inside it, plus the unanswered orders for them, is never more than it needs. That counts goods which go by way of a place above | That each order which is sent is the one that was recorded, and names the right place |
 | 4 | An order counts as on the way until an answer to it is recorded. A call that went out and got no whole reply leaves it in doubt, and so does taking it over from an earlier run. Neither a later call that has no effect, nor a pause, nor another warehouse's order ends the doubt | What each HTTP status means, and that a restart takes over every unanswered order |
 | 5 | Every merged report has been met or is in the queue, with its urgency and its turn. An answer takes back exactly what wasn't accepted. With no place declined, an item's queue only runs out once all that's needed is on the way | That the worker keeps asking until every need is met |
-| 6 | Of the reports that a free warehouse could be asked for, across all items and periods, none is passed over for a less urgent or a newer one. That leaves out those that rule 11 keeps from it. It also leaves out an item and period while they're kept for a village in a district that reported less than it needs, if neither report is routine. Right after a repeated 422, that's among the places and items that it has never declined, if it could take any. A 422 stands for exactly 10 minutes, whatever other answers come, and no new order names that place and item meanwhile. An order is never for more than the need whose urgency it carries. An item's queue keeps that same order among the needs inside each place that it picks goods for | That a queued need is no more urgent or older than a team reported. Which other pauses are in force, that the village which the queue picks is the one that's ordered for, and which warehouse is asked. That stock which is enough for a batch's more urgent reports meets them all, even in a flood |
+| 6 | Of the reports that a free warehouse could be asked for, across all items and periods, none is passed over for a less urgent or a newer one. That leaves out those that rule 11 keeps from it. It also leaves out an item and period while their first order is held up because it would use up a district's urgency. Right after a repeated 422, that's among the places and items that it has never declined, if it could take any. A 422 stands for exactly 10 minutes, whatever other answers come, and no new order names that place and item meanwhile. An order is never for more than the need whose urgency it carries. An item's queue keeps that same order among the needs inside each place that it picks goods for | That a queued need is no more urgent or older than a team reported. Which other pauses are in force, that the village which the queue picks is the one that's ordered for, and which warehouse is asked. That stock which is enough for a batch's more urgent reports meets them all, even in a flood |
 | 7 | A notice has what's counted as accepted for its own place, up to what the team asked for, and says `covered` just when that's all of it. Sharing a shipment neither makes nor loses goods, and takes no promise back. Separate places are never promised more, between them, than warehouses accepted for their tree | That a shipment is shared out, and to which villages; that every team hears of each change; and the notice's text |
 | 8 | A new order only goes by way of another place if every warehouse has a 422 standing for its own place and item, or is short of the item. It names the nearest place around that has a report, and that this warehouse hasn't turned down. Such a need isn't passed over, as in rule 6, and what's accepted counts for its own place | When a warehouse counts as short |
 | 9 | Nothing | That a record from the first version replays, and that each version's rule of sharing gives the shares that it gave then, on 1,000 drawn histories |
 | 10 | Rule 6's order holds among declined needs too. No answer and no new order makes a warehouse's 422 be forgotten | That the last aren't offered again if there are too many |
-| 11 | No new order is less urgent than a need for that item which its warehouse has declined, and could supply by way of a place around it, within the four limits above. That need may be in the queue, or out with another warehouse | When the 10 minutes start, and when a warehouse is paused or getting nowhere. That an order which only has its urgency from a district is held up too |
+| 11 | No new order is less urgent than a need for that item which its warehouse has declined, and could supply by way of a place around it, within the four limits above. That need may be in the queue, or out with another warehouse | When a warehouse is paused. That an order which only has its urgency from a district is held up too |
 | 12 | Nothing | That warehouses which reach different places don't all wait, and that routine needs are met while another goes round up to 30 declined needs |
+| 13 | After exactly 10 minutes of keeping an item back, a warehouse that's getting nowhere isn't waited for, in rules 6 and 11 | When the 10 minutes start, and when a warehouse is getting nowhere |
 
 Also proved: handling a later request doesn't extend the hold; the loop only hands on orders and notices when all that it has recorded has been appended to the journal; notices are written one whole line at a time; and it only finishes once the input has ended, no order is unanswered, and each request's last notice is recorded as `covered` or `expired`. That the journal survives a crash, and reads back the same, is only tested.
 

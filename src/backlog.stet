@@ -68,7 +68,9 @@ pub type Backlog {
     }
   }
 
-  claim every demand in @demands { demand.place < @names.size }
+  claim every demand in @demands {
+    demand.place < @names.size and demand.quantity <= @tally.needs.places[demand.place].reported
+  }
   claim every later in 0..@demands.size {
     every earlier in 0..later {
       @demands[earlier].rank.is_no_later_than(@demands[later].rank)
@@ -293,32 +295,72 @@ pub fn Backlog.has_waiting_above(
 // A district's urgency only stretches to the quantity that it reported. Returns whether an order
 // for `place` could use that up, ahead of a more urgent need in the district that `access` reaches.
 pub fn Backlog.crowds_out(self, place: Str, access: Access) -> Bool {
-  claim if result { @could_be_crowded_out(access) }
+  claim result == @would_crowd_out(place, access)
 
   id = @ids.get(place) else return false
   has_district = @tally.supplies[id].lineage.any(it => {
     @has_needs_inside(it) and @tally.needs.places[it].reported > 0
   })
 
+  prove every outer in @demands {
+    if @would_use_up(outer, id, access) { has_district }
+  } by {
+    servable_needs_reach_up(self, outer.place, access)
+    prove @tally.totals[outer.place] >= 0
+  }
+
   if not has_district { return false }  // This only saves searching the queue.
 
+  around = @pressing_demands_around(id)
+  around.any(outer => @is_crowded(outer, id, around, access))
+}
+
+// Whether these are the demands that goods for a place count toward, apart from routine ones.
+spec fn Backlog.are_pressing_around(self, id: PlaceId, around: [Demand]) -> Bool {
+  every demand: Demand {
+    around.has(demand)
+      == (@demands.has(demand)
+        and demand.rank.urgency is not :routine
+        and @counts_toward(id, demand))
+  }
+}
+
+fn Backlog.pressing_demands_around(self, id: PlaceId) -> List<Demand> {
+  proved require id < @names.size
+  claim @are_pressing_around(id, result)
+
   var around = List<Demand>()
-  for demand in @demands {
-    invariant every it in around { @demands.has(it) }
+  for at, demand in @demands {
+    invariant every it: Demand {
+      around.has(it)
+        == (@demands[..at].has(it) and it.rank.urgency is not :routine and @counts_toward(id, it))
+    }
 
     if demand.rank.urgency is :routine { break }
     if @tally.is_within(id, demand.place) and @lack(demand) > 0 { around.push(demand) }
   }
 
-  around.any(outer => {
-    // The district's remainder has no urgency of its own.
-    own = around.first_where(it => @tally.is_below(it.place, outer.place))?.rank.urgency
-      else :routine
-    outer.rank.urgency.level > own.level
-      and outer.quantity < @tally.needs.of(outer.place)
-      and @has_needs_inside(outer.place)
-      and @has_waiting_above(own, access, inside: outer.place)
-  })
+  around
+}
+
+fn Backlog.is_crowded(self, outer: Demand, id: PlaceId, around: [Demand], access: Access) -> Bool {
+  proved require id < @names.size and @are_pressing_around(id, around) and around.has(outer)
+  claim result == @would_use_up(outer, id, access)
+
+  // The district's remainder has no urgency of its own.
+  own = around
+      .filter(it => @tally.is_below(it.place, outer.place))
+      .max_by(it => it.rank.urgency.level)?.rank.urgency
+    else :routine
+  prove every urgency: Urgency {
+    @is_less_urgent_inside(id, outer.place, urgency) == (urgency.level > own.level)
+  }
+
+  proof servable_needs_reach_up(self, outer.place, access)
+  outer.rank.urgency.level > own.level
+    and outer.quantity < @tally.needs.of(outer.place)
+    and @has_needs_inside(outer.place)
+    and @has_waiting_above(own, access, inside: outer.place)
 }
 
 pub fn Backlog.reaches(self, place: Str, access: Access) -> Bool {

@@ -112,18 +112,36 @@ pub spec fn Backlog.is_waiting_above(self, urgency: Urgency, access: Access) -> 
   }
 }
 
-// Whether `access` reaches a need inside a district whose report is for less than it needs, with
-// neither of them routine.
-pub spec fn Backlog.could_be_crowded_out(self, access: Access) -> Bool {
-  any outer in @demands {
-    outer.rank.urgency is not :routine
-      and outer.quantity < @tally.needs.places[outer.place].need()
-      and any inner in @demands {
-        inner.rank.urgency is not :routine
-          and @tally.is_below(inner.place, outer.place)
-          and @can_serve(inner, access)
-      }
+// Whether goods for a place would count toward a demand that isn't all on the way.
+spec fn Backlog.counts_toward(self, id: PlaceId, demand: Demand) -> Bool {
+  @tally.is_within(id, demand.place) and @tally.totals[demand.place] < demand.quantity
+}
+
+// Whether an order for a place would be less urgent than this, going by just the reports from
+// inside `outer`. With none of those, it's routine.
+spec fn Backlog.is_less_urgent_inside(self, id: PlaceId, outer: PlaceId, urgency: Urgency) -> Bool {
+  urgency is not :routine and every own in @demands {
+    if @counts_toward(id, own) and @tally.is_below(own.place, outer) {
+      own.rank.urgency.level < urgency.level
+    }
   }
+}
+
+// Whether an order for a place would only have its urgency from `outer`, which is for less than its
+// district needs, while `ahead` reaches a more urgent need in that district.
+spec fn Backlog.would_use_up(self, outer: Demand, id: PlaceId, ahead: Access) -> Bool {
+  @counts_toward(id, outer)
+    and outer.quantity < @tally.needs.places[outer.place].need()
+    and @is_less_urgent_inside(id, outer.place, outer.rank.urgency)
+    and any inner in @demands {
+      @tally.is_below(inner.place, outer.place)
+        and @is_less_urgent_inside(id, outer.place, inner.rank.urgency)
+        and @can_serve(inner, ahead)
+    }
+}
+
+pub spec fn Backlog.would_crowd_out(self, place: Str, ahead: Access) -> Bool {
+  @ids.get(place) is some(id) and any outer in @demands { @would_use_up(outer, id, ahead) }
 }
 
 // Whether this much more could go to a place without oversupplying it, or any place around it.

@@ -321,10 +321,11 @@ spec fn Dispatcher.could_take(
   is_untried_only: Bool,
 ) -> Bool {
   ahead = @kept_for(warehouse, subject.item, now, is_untried_only)
+  access = @access(warehouse, subject.item, now, is_untried_only)
   ledger.backlogs.get(subject) is some(backlog)
-    and backlog.is_waiting(rank, @access(warehouse, subject.item, now, is_untried_only))
+    and backlog.is_waiting(rank, access)
     and not @is_wanted_above(subject.item, rank.urgency, ahead, ledger, plan, now)
-    and not backlog.could_be_crowded_out(ahead)
+    and not (backlog.next(access) is some(first) and backlog.would_crowd_out(first.place, ahead))
     and plan.period_ends.get(subject.period) is some(end)
     and now.calendar < end
     and now.uptime >= (warehouse.short_until.get(subject.item) else now.uptime)
@@ -592,10 +593,7 @@ fn Dispatcher.keeps_back(
 ) -> Bool {
   spec is_wanted = @is_wanted_above(subject.item, shortfall.rank.urgency, ahead, ledger, plan, now)
 
-  claim if is_wanted { result }
-  claim if result {
-    is_wanted or ledger.backlogs[subject].could_be_crowded_out(ahead)
-  }
+  claim result == (is_wanted or ledger.backlogs[subject].would_crowd_out(shortfall.place, ahead))
 
   urgency = shortfall.rank.urgency
   is_outranked = ledger.backlogs.any((rival, backlog) => {
