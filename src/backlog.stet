@@ -172,7 +172,7 @@ pub fn Backlog.cover(self, place: Str) -> Cover {
 }
 
 // How much of a demand isn't on the way.
-fn Backlog.lack(self, demand: Demand) -> Int { demand.quantity - @tally.totals[demand.place] }
+fn Backlog.lack(self, demand: Demand) -> Int { demand.quantity - @tally.total(demand.place) }
 
 // Most places are villages, and this saves searching the queue for demands inside them.
 fn Backlog.has_needs_inside(self, id: PlaceId) -> Bool { @tally.needs.places[id].inner_need != 0 }
@@ -306,7 +306,7 @@ pub fn Backlog.crowds_out(self, place: Str, access: Access) -> Bool {
     if @would_use_up(outer, id, access) { has_district }
   } by {
     servable_needs_reach_up(self, outer.place, access)
-    prove @tally.totals[outer.place] >= 0
+    prove @tally.total(outer.place) >= 0
   }
 
   if not has_district { return false }  // This only saves searching the queue.
@@ -391,7 +391,7 @@ fn Backlog.serve(self, outer: Demand, access: Access) -> Shortfall {
     and @is_route(result.place, result.destination, access)
     and @has_room_for(result.place, result.quantity)
     and plan.is_within(result.place, @names[outer.place])
-    and @tally.totals[outer.place] + result.quantity <= outer.quantity
+    and @tally.total(outer.place) + result.quantity <= outer.quantity
 
   claim every id in 0..@names.size {
     if plan.is_within(result.place, @names[id]) and @tally.is_within(id, outer.place) {
@@ -449,7 +449,7 @@ pub fn Backlog.order(edit self, place: Str, quantity: Int) -> Bool {
   claim has_same_reports(old self, self)
 
   id = @ids.get(place) else return false
-  @tally.adjust(id, quantity)
+  @tally.order(id, quantity)
 }
 
 // Records the answer to an order. What wasn't accepted is uncovered again, at its old rank.
@@ -494,7 +494,7 @@ fn Backlog.count_answer(edit self, id: PlaceId, to: PlaceId, ordered: Int, accep
   claim has_same_reports(old self, self)
   claim @covers[id].accepted == (old @covers)[id].accepted + accepted
 
-  if not @tally.adjust(id, accepted - ordered) { panic("sending less never oversupplies a place") }
+  @tally.adjust(id, accepted - ordered)
   lineage = @tally.supplies[id].lineage
   for at, outer in lineage {
     invariant every other, cover in @covers {
@@ -560,17 +560,17 @@ fn Backlog.hand_down_toward(edit self, source: PlaceId, outer: Demand, most: Int
 
   room = @tally.fit(outer.place, min(most, @lack(outer)), source)
   if room <= 0 { return }
-  goal = @tally.totals[outer.place] + room
+  goal = @tally.total(outer.place) + room
   if @has_needs_inside(outer.place) {
     for at in 0..@demands.size {
       inner = @demands[at]
       if @tally.is_below(inner.place, outer.place) {
-        @hand_down_toward(source, inner, goal - @tally.totals[outer.place])
+        @hand_down_toward(source, inner, goal - @tally.total(outer.place))
       }
     }
   }
 
-  @hand_down(source, outer.place, goal - @tally.totals[outer.place])
+  @hand_down(source, outer.place, goal - @tally.total(outer.place))
 }
 
 // This is only for replaying records that were made under `by_district_urgency`.
@@ -598,10 +598,8 @@ fn Backlog.hand_down(edit self, source: PlaceId, id: PlaceId, most: Int) {
   quantity = @tally.fit(id, min(spare, min(most, @tally.own_gap(id))), source)
   if quantity <= 0 { return }
 
-  if not (@tally.adjust(source, -quantity) and @tally.adjust(id, quantity)) {
-    panic("`fit` leaves room for what's handed down")
-  }
-
+  @tally.adjust(source, -quantity)
+  @tally.adjust(id, quantity)
   @covers[source].direct -= quantity
   @covers[id].direct += quantity
   spec moved = @covers

@@ -19,7 +19,7 @@ pub spec fn Backlog.promised(self, place: Str) -> Int {
 
 // What's in unanswered orders for a place and the places inside it.
 pub spec fn Backlog.awaited(self, place: Str) -> Int {
-  if @ids.get(place) is some(id) { @tally.totals[id] - @covers[id].accepted } else { 0 }
+  if @ids.get(place) is some(id) { @tally.total(id) - @covers[id].accepted } else { 0 }
 }
 
 // What warehouses have accepted of the orders that name a place, or a place inside it.
@@ -114,7 +114,7 @@ pub spec fn Backlog.is_waiting_above(self, urgency: Urgency, access: Access) -> 
 
 // Whether goods for a place would count toward a demand that isn't all on the way.
 spec fn Backlog.counts_toward(self, id: PlaceId, demand: Demand) -> Bool {
-  @tally.is_within(id, demand.place) and @tally.totals[demand.place] < demand.quantity
+  @tally.is_within(id, demand.place) and @tally.total(demand.place) < demand.quantity
 }
 
 // Whether an order for a place would be less urgent than this, going by just the reports from
@@ -147,7 +147,7 @@ pub spec fn Backlog.would_crowd_out(self, place: Str, ahead: Access) -> Bool {
 // Whether this much more could go to a place without oversupplying it, or any place around it.
 pub spec fn Backlog.has_room_for(self, place: Str, quantity: Int) -> Bool {
   @ids.get(place) is some(id) and every outer in @tally.supplies[id].lineage {
-    @tally.totals[outer] + quantity <= @tally.needs.places[outer].need()
+    @tally.total(outer) + quantity <= @tally.needs.places[outer].need()
   }
 }
 
@@ -156,7 +156,7 @@ pub spec fn Backlog.is_toward_demand(self, place: Str, quantity: Int, rank: Rank
   any demand in @demands {
     demand.rank == rank
       and plan.is_within(place, @names[demand.place])
-      and @tally.totals[demand.place] + quantity <= demand.quantity
+      and @tally.total(demand.place) + quantity <= demand.quantity
   }
 }
 
@@ -178,7 +178,7 @@ spec fn Backlog.keeps_order_inside(
           and @tally.is_within(served.place, outer)
           and served.rank.is_no_later_than(waiting.rank)
           and plan.is_within(place, @names[served.place])
-          and @tally.totals[served.place] + quantity <= served.quantity
+          and @tally.total(served.place) + quantity <= served.quantity
       }
     }
   }

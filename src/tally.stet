@@ -12,13 +12,8 @@ spec fn supply_within(supplies: [Supply], outer: Int) -> Int {
   supplies.sum(supply => if supply.lineage.has(outer) { supply.direct } else { 0 })
 }
 
-pub type Tally {
-  pub readonly needs: Needs = Needs.new(),
-  pub readonly supplies: List<Supply> = [],
-  // What's on the way for each place and all the places inside it.
-  pub readonly totals: List<Int> = [],
-}
-  claim @supplies.size == @needs.places.size and @totals.size == @needs.places.size
+pub type Tally { pub readonly needs: Needs = Needs.new(), pub readonly supplies: List<Supply> = [] }
+  claim @supplies.size == @needs.places.size
   claim every id, supply in @supplies {
     match @needs.places[id].parent {
       some(parent) => supply.lineage == @supplies[parent].lineage + [id]
@@ -41,15 +36,12 @@ pub type Tally {
     }
   }
   claim every supply in @supplies { supply.direct >= 0 }
-  claim every id, total in @totals { total == supply_within(@supplies, id) }
-
-  // No place ever has more on the way than it needs.
-  claim every id, total in @totals { total <= @needs.places[id].need() }
+  claim every id, place in @needs.places { place.on_the_way == supply_within(@supplies, id) }
 
 pub fn Tally.new() -> Tally { Tally {} }
 
 pub fn Tally.add_place(edit self, parent: PlaceId?) -> PlaceId {
-  claim result == old @supplies.size and @totals == old @totals + [0]
+  claim result == old @supplies.size
   claim @needs.places == old @needs.places + [Place { parent }]
   claim @supplies[..result] == old @supplies
     and @supplies.size == result + 1
@@ -64,7 +56,6 @@ pub fn Tally.add_place(edit self, parent: PlaceId?) -> PlaceId {
 
   lineage.push(id)
   @supplies.push(Supply { lineage })
-  @totals.push(0)
   id
 }
 
@@ -75,6 +66,17 @@ pub fn Tally.report(edit self, id: PlaceId, quantity: Int) {
   @needs.report(id, quantity)
 }
 
+// Replaces a place's largest report. What's on the way stays, so it may then have a surplus.
+pub fn Tally.restate(edit self, id: PlaceId, quantity: Int) {
+  claim needs.only_sets(old @needs.places, @needs.places, id, quantity, (old self).total(id))
+  claim @supplies == old @supplies
+
+  @needs.set(id, quantity, @total(id))
+}
+
+// What's on the way for a place and all the places inside it.
+pub fn Tally.total(self, id: PlaceId) -> Int { @needs.places[id].on_the_way }
+
 pub fn Tally.is_within(self, id: PlaceId, outer: PlaceId) -> Bool {
   @supplies[id].lineage.has(outer)
 }
@@ -83,11 +85,12 @@ pub fn Tally.is_below(self, id: PlaceId, outer: PlaceId) -> Bool {
   id != outer and @is_within(id, outer)
 }
 
-// How much the place needs that isn't on the way to it, or to a place inside it.
+// How much the place needs that isn't on the way to it, or to a place inside it. It's negative if
+// the place has a surplus.
 pub fn Tally.uncovered(self, id: PlaceId) -> Int {
   claim result == @needs.of(id) - supply_within(@supplies, id)
 
-  @needs.of(id) - @totals[id]
+  @needs.of(id) - @total(id)
 }
 
 // The part of what's uncovered that no place inside this one has asked for. It's negative if the
@@ -117,33 +120,50 @@ pub fn Tally.fit(self, id: PlaceId, quantity: Int, source: PlaceId? = none) -> I
   fitting
 }
 
-// Counts more as on the way for a place, or less if `change` is negative. Returns false, and
-// changes nothing, if that would oversupply a place.
-pub fn Tally.adjust(edit self, id: PlaceId, change: Int) -> Bool {
-  require @supplies[id].direct + change >= 0
+// Counts more as on the way for a place. Returns false, and changes nothing, if that would
+// oversupply a place.
+pub fn Tally.order(edit self, id: PlaceId, quantity: Int) -> Bool {
+  require quantity > 0
   claim result
-    == every outer in (old @supplies)[id].lineage { change <= (old self).uncovered(outer) }
-  claim @needs == old @needs
-  claim @supplies
-    == if result {
-      (old @supplies).with_item_at(id, Supply {
-        ..(old @supplies)[id],
-        direct: (old @supplies)[id].direct + change,
-      })
-    } else {
-      old @supplies
-    }
+    == every outer in (old @supplies)[id].lineage { quantity <= (old self).uncovered(outer) }
+  claim if result { is_adjusted(old self, self, id, quantity) } else { self == old self }
 
-  if @fit(id, change) < change { return false }
+  if @fit(id, quantity) < quantity { return false }
+  @adjust(id, quantity)
+  true
+}
+
+// Whether the only change is to what's on the way for one place.
+spec fn is_adjusted(before: Tally, after: Tally, id: PlaceId, change: Int) -> Bool {
+  after.supplies.size == before.supplies.size and every other in 0..before.supplies.size {
+    (place, supply) = (after.needs.places[other], after.supplies[other])
+    supply.lineage == before.supplies[other].lineage
+      and supply.direct == before.supplies[other].direct + (if other == id { change } else { 0 })
+      and place.parent == before.needs.places[other].parent
+      and place.reported == before.needs.places[other].reported
+      and place.on_the_way
+        == before.total(other) + (if before.is_within(id, other) { change } else { 0 })
+  }
+}
+
+// Counts more as on the way for a place, or less if `change` is negative.
+pub fn Tally.adjust(edit self, id: PlaceId, change: Int) {
+  require @supplies[id].direct + change >= 0
+  claim is_adjusted(old self, self, id, change)
+
   lineage = @supplies[id].lineage
   for at, outer in lineage {
-    invariant every other, total in @totals {
-      total == (old @totals)[other] + if lineage[..at].has(other) { change } else { 0 }
+    invariant @needs.places.size == @supplies.size
+    invariant every other, place in @needs.places {
+      before = (old @needs.places)[other]
+      place.parent == before.parent
+        and place.reported == before.reported
+        and place.on_the_way
+          == before.on_the_way + if lineage[..at].has(other) { change } else { 0 }
     }
 
-    @totals[outer] += change
+    @needs.set(outer, @needs.places[outer].reported, @total(outer) + change)
   }
 
   @supplies[id].direct += change
-  true
 }

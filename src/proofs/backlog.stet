@@ -70,18 +70,18 @@ spec fn Backlog.is_orderable(self, demand: Demand, access: Access) -> Bool {
   id = demand.place
   id < @names.size
     and @can_reach(@names[id], access)
-    and @tally.totals[id] < demand.quantity
+    and @tally.total(id) < demand.quantity
     and @tally.needs.places[id].need()
       > @tally.needs.places[id].inner_need + @tally.supplies[id].direct
     and every outer in @tally.supplies[id].lineage {
-      @tally.totals[outer] < @tally.needs.places[outer].need()
+      @tally.total(outer) < @tally.needs.places[outer].need()
     }
 }
 
 // Whether goods could be ordered toward a demand, for its own place or for one inside it.
 spec fn Backlog.can_serve(self, outer: Demand, access: Access) -> Bool {
   outer.place < @names.size
-    and @tally.totals[outer.place] < outer.quantity
+    and @tally.total(outer.place) < outer.quantity
     and any inner in @demands {
       @is_orderable(inner, access)
         and @tally.supplies[inner.place].lineage.has(outer.place)
@@ -124,7 +124,7 @@ proof fn servable_is_waiting(backlog: Backlog, access: Access) {
 
   prove every outer in backlog.demands {
     every inner in backlog.demands {
-      if backlog.tally.totals[outer.place] < outer.quantity
+      if backlog.tally.total(outer.place) < outer.quantity
           and backlog.is_orderable(inner, access)
           and backlog.tally.is_within(inner.place, outer.place) {
         backlog.is_waiting(outer.rank, access)
@@ -136,7 +136,7 @@ proof fn servable_is_waiting(backlog: Backlog, access: Access) {
 }
 
 proof fn demand_is_waiting(backlog: Backlog, outer: Demand, inner: Demand, access: Access) {
-  require backlog.demands.has(outer) and backlog.tally.totals[outer.place] < outer.quantity
+  require backlog.demands.has(outer) and backlog.tally.total(outer.place) < outer.quantity
   require backlog.is_orderable(inner, access) and backlog.tally.is_within(inner.place, outer.place)
   claim backlog.is_waiting(outer.rank, access)
 
@@ -163,7 +163,7 @@ proof fn report_is_servable(
   accepted_is_on_the_way(backlog, outer)
   accepted_is_on_the_way(backlog, inner)
   prove every id in backlog.tally.supplies[inner].lineage {
-    backlog.tally.totals[id] < backlog.tally.needs.places[id].need()
+    backlog.tally.total(id) < backlog.tally.needs.places[id].need()
   } by {
     prove plan.is_within(target, backlog.names[id])
   }
@@ -204,7 +204,7 @@ proof fn order_holds_around(
   require outer < backlog.names.size and first < backlog.demands.size
   require backlog.tally.is_below(served.place, outer)
   require backlog.ids.has(place) and plan.is_within(place, backlog.names[served.place])
-  require backlog.tally.totals[served.place] + quantity <= served.quantity
+  require backlog.tally.total(served.place) + quantity <= served.quantity
   require every earlier in backlog.demands[..first] {
     not (backlog.tally.is_below(earlier.place, outer) and backlog.can_serve(earlier, access))
   }
@@ -231,7 +231,7 @@ proof fn order_holds_around(
 
 proof fn accepted_is_on_the_way(backlog: Backlog, id: PlaceId) {
   require id < backlog.names.size
-  claim backlog.covers[id].accepted <= backlog.tally.totals[id]
+  claim backlog.covers[id].accepted <= backlog.tally.total(id)
 }
 
 proof fn uncovered_is_servable(backlog: Backlog, top: Text, access: Access) {

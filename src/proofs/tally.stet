@@ -7,7 +7,7 @@ pub proof fn need_reaches_up(tally: Tally, id: PlaceId, outer: PlaceId) {
   claim tally.needs.places[outer].inner_need >= tally.needs.places[id].need()
   decreases id
 
-  prove every at, place in tally.needs.places { place.need() >= tally.totals[at] >= 0 }
+  prove every at, place in tally.needs.places { place.need() >= tally.total(at) >= 0 }
 
   if tally.needs.places[id].parent is some(parent) and parent != outer {
     need_reaches_up(tally, parent, outer)
@@ -17,7 +17,7 @@ pub proof fn need_reaches_up(tally: Tally, id: PlaceId, outer: PlaceId) {
 // Whether neither this place nor any around it has all that it needs.
 pub spec fn has_room_at(tally: Tally, id: Int) -> Bool {
   0 <= id < tally.supplies.size and every outer in tally.supplies[id].lineage {
-    tally.totals[outer] < tally.needs.places[outer].need()
+    tally.total(outer) < tally.needs.places[outer].need()
   }
 }
 
@@ -32,7 +32,7 @@ pub proof fn some_place_can_order(tally: Tally, id: PlaceId) {
 
   places = tally.needs.places
   ids = range_list(0, places.size)
-  if ids.first_where(at => places[at].parent == id and tally.totals[at] < places[at].need())
+  if ids.first_where(at => places[at].parent == id and tally.total(at) < places[at].need())
       is some(inner) {
     some_place_can_order(tally, inner)
   } else {
