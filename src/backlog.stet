@@ -1,6 +1,6 @@
 // The queue of unmet needs for one item in one period. A place is named by its path from the top of
 // the tree, as in "delta/ashford".
-part backlog_terms, proofs/backlog
+part backlog_revisions, backlog_terms, proofs/backlog
 
 import ./access { Access }
 import ./needs { PlaceId }
@@ -13,7 +13,8 @@ pub table Urgency | level: Int {
   routine         | 1
 }
 
-// A request's position in the queue. `arrival` counts the requests that came before it.
+// A request's position in the queue. `arrival` is its turn, which counts the requests that came
+// before it, or before the one whose turn it took over.
 pub data Rank { urgency: Urgency, arrival: Int }
 
 claim Urgency.critical.level > Urgency.urgent.level > Urgency.routine.level
@@ -26,8 +27,8 @@ pub spec fn Rank.is_no_later_than(self, other: Rank) -> Bool {
 // Lower keys go first.
 pub fn Rank.key(self) -> (Int, Int) { (-@urgency.level, @arrival) }
 
-// All of a place's reports that have the same urgency, merged. Keeping urgencies apart stops a
-// small critical report from carrying a large routine one to the front of the queue.
+// One report, or all of a place's that have the same urgency, merged. Keeping urgencies apart stops
+// a small critical report from carrying a large routine one to the front of the queue.
 data Demand { place: PlaceId, rank: Rank, quantity: Int }
 
 // What a warehouse should be asked for next. It's delivered to `place`, unless that's cut off.
@@ -54,6 +55,10 @@ pub type Backlog {
   ids: Map<Text, PlaceId> = Map(),
   names: List<Text> = [],
   covers: List<Cover> = [],
+  // Each place's reports that haven't been corrected or withdrawn, in order of turn.
+  standing: List<List<Demand>> = [],
+  // For each turn, what its place had accepted when that turn's first report was merged.
+  accepted_before: Map<Int, Int> = Map(),
   // The demands that accepted orders don't yet meet.
   demands: List<Demand> = [],
 }
@@ -136,6 +141,7 @@ fn Backlog.add_place(edit self, name: Str, parent: PlaceId?) -> PlaceId {
   @ids[name] = id
   @names.push(name)
   @covers.push(Cover {})
+  @standing.push([])
   proof new_place_has_nothing(old @tally.supplies, old @covers, @tally.supplies, @covers)
   id
 }
@@ -154,6 +160,8 @@ pub fn Backlog.report(edit self, place: Str, quantity: Int, rank: Rank) {
   claim has_same_orders(old self, self)
 
   id = @intern(place)
+  @note_turn(id, rank)
+  @standing[id].push(Demand { place: id, rank, quantity })
   @tally.report(id, quantity)
   if @covers[id].accepted >= quantity { return }
 
@@ -162,6 +170,12 @@ pub fn Backlog.report(edit self, place: Str, quantity: Int, rank: Rank) {
   } else {
     at = @demands.find_where(it => it.rank.urgency.level < rank.urgency.level) else @demands.size
     @demands.insert(at, Demand { place: id, rank, quantity })
+  }
+}
+
+fn Backlog.note_turn(edit self, id: PlaceId, rank: Rank) {
+  if not @accepted_before.has(rank.arrival) {
+    @accepted_before[rank.arrival] = @covers[id].accepted
   }
 }
 

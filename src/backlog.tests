@@ -145,6 +145,65 @@ test "a district keeps the part that only it reported" {
   expect backlog.order_all() == "d/a 30 critical"
 }
 
+// ## Corrections and withdrawals
+
+fn Backlog.ship(edit self, place: Str, quantity: Int, by_way_of: Str? = none) {
+  expect @order(place, quantity)
+  @settle(place, by_way_of else place, quantity, quantity)
+}
+
+// Merges a batch that changes one report.
+fn Backlog.change(edit self, arrival: Int, place: Str, quantity: Int, urgency: Urgency = :routine) {
+  @revise(place, quantity, Rank { urgency, arrival })
+  @share_out()
+}
+
+test "a withdrawn report takes its quantity, its urgency and its turn with it" {
+  var backlog =
+    backlog_of([("d/a", 400, each(Urgency.all)), ("d/b", 50, :routine), ("d/a", 100, :routine)])
+  backlog.change(0, "d/a", 0)
+  expect backlog.order_all() == "d/b 50 routine, d/a 100 routine"
+}
+
+test "a corrected report keeps its turn, at its own urgency" {
+  var backlog = backlog_of([("a", 1, :urgent), ("b", 400, each(Urgency.all)), ("c", 3, :urgent)])
+  backlog.change(1, "b", 2, :urgent)
+  expect backlog.order_all() == "a 1 urgent, b 2 urgent, c 3 urgent"
+}
+
+test "a report that was met has its old turn if it's corrected upward" {
+  var backlog = backlog_of([("a", 10, :routine), ("b", 5, :routine)])
+  backlog.ship("a", 10)
+  backlog.change(0, "a", 30)
+  expect backlog.order_all() == "a 20 routine, b 5 routine"
+}
+
+test "a need that was raised before it was met keeps its turn, whichever other report changes" {
+  var backlog =
+    backlog_of([("a", 10, :routine), ("b", 5, :routine), ("a", 30, :routine), ("a", 20, :routine)])
+  backlog.ship("a", 10)
+  (arrival, quantity) = each((3, 0), (2, 30), (0, 10))
+  backlog.change(arrival, "a", quantity)
+  expect backlog.order_all() == "a 20 routine, b 5 routine"
+}
+
+test "a turn that only a mistake kept open is lost with it" {
+  var backlog = backlog_of([("a", 10, :routine), ("a", 4000, :routine), ("b", 5, :routine)])
+  backlog.ship("a", 10)
+  backlog.report("a", 30, Rank { urgency: :routine, arrival: 3 })
+  backlog.change(1, "a", each(0, 4))
+  expect backlog.order_all() == "b 5 routine, a 20 routine"
+}
+
+test "a district's surplus meets later needs inside it, and none outside" {
+  var backlog = backlog_of([("p/d", 100, :routine)])
+  backlog.ship("p/d", 100)
+  backlog.change(0, "p/d", 0)
+  backlog.change(1, "p/e", 30)
+  backlog.change(2, "p/d/a", 60)
+  expect backlog.cover("p/d/a").from_above == 60 and backlog.order_all() == "p/e 30 routine"
+}
+
 // ## A plain model, written from the spec's words
 
 type Small = Int where 1 <= it <= 40
