@@ -4,6 +4,7 @@ part backlog_revisions, backlog_terms, proofs/backlog
 
 import ./access { Access }
 import ./needs { PlaceId }
+import ./origins { Origins }
 import ./plan
 import ./tally { Supply, Tally }
 
@@ -36,7 +37,7 @@ pub data Shortfall { place: Text, destination: Text, quantity: Int, rank: Rank }
 
 // What warehouses have accepted for a place. Unlike the Tally, this leaves out unanswered orders.
 pub data Cover {
-  accepted: Int = 0,    // for the place and all the places inside it, which never falls
+  accepted: Int = 0,    // for the place and all the places inside it
   from_above: Int = 0,  // the part of that which was shipped to a place around this one
   direct: Int = 0,      // the part that's for this very place
 }
@@ -55,6 +56,7 @@ pub type Backlog {
   ids: Map<Text, PlaceId> = Map(),
   names: List<Text> = [],
   covers: List<Cover> = [],
+  origins: Origins = Origins.new(),
   // Each place's reports that haven't been corrected or withdrawn, in order of turn.
   standing: List<List<Demand>> = [],
   // For each turn, what its place had accepted when that turn's first report was merged.
@@ -482,8 +484,10 @@ pub fn Backlog.settle(
 
   if not @is_within(place, destination) { panic("the ledger checks an order's destination") }
   id = @ids[place]
+  has_lost_need = @tally.supplies[id].lineage.any(outer => @has_lost_need(outer))
   @count_answer(id, @ids[destination], ordered, accepted)
   prove @promised(place) == (old self).promised(place) + accepted
+  if has_lost_need { @free_goods() }
 
   // An answer only makes room along its own lineage, so spare goods elsewhere can't move. This
   // keeps a long shortage, with its many empty answers, quick to replay.
@@ -524,6 +528,7 @@ fn Backlog.count_answer(edit self, id: PlaceId, to: PlaceId, ordered: Int, accep
   }
 
   @covers[id].direct += accepted
+  @origins.add(id, to, accepted)
   proof set_aside_changes(old @tally.supplies, old @covers, @tally.supplies, @covers, id)
 }
 
@@ -537,8 +542,8 @@ fn Backlog.drop_met_demands(edit self) {
 }
 
 // Goods that were accepted for a district may be what its villages have since reported. This sets
-// those aside for the villages, most urgent first, so that they aren't ordered again. It's never
-// undone, because the villages' teams are told.
+// those aside for the villages, most urgent first, so that they aren't ordered again. It's not
+// undone while their reports stand, because the villages' teams are told.
 pub fn Backlog.share_out(edit self, sharing: Sharing = current_sharing) {
   // Sharing neither makes nor loses goods.
   claim has_same_orders(old self, self) and has_same_reports(old self, self)
@@ -612,6 +617,7 @@ fn Backlog.hand_down(edit self, source: PlaceId, id: PlaceId, most: Int) {
   quantity = @tally.fit(id, min(spare, min(most, @tally.own_gap(id))), source)
   if quantity <= 0 { return }
 
+  @origins.pass(source, id, quantity, @tally.supplies[source].lineage.reversed())
   @tally.adjust(source, -quantity)
   @tally.adjust(id, quantity)
   @covers[source].direct -= quantity

@@ -155,6 +155,7 @@ fn Backlog.ship(edit self, place: Str, quantity: Int, by_way_of: Str? = none) {
 // Merges a batch that changes one report.
 fn Backlog.change(edit self, arrival: Int, place: Str, quantity: Int, urgency: Urgency = :routine) {
   @revise(place, quantity, Rank { urgency, arrival })
+  @free_goods()
   @share_out()
 }
 
@@ -202,6 +203,69 @@ test "a district's surplus meets later needs inside it, and none outside" {
   backlog.change(1, "p/e", 30)
   backlog.change(2, "p/d/a", 60)
   expect backlog.cover("p/d/a").from_above == 60 and backlog.order_all() == "p/e 30 routine"
+}
+
+fn Backlog.accepted(self, places: [Str]) -> List<Int> { places.map(it => @cover(it).accepted) }
+
+test "freed goods go to the most urgent, apart from what a district on the way was promised" {
+  var backlog = shared_among("p", 200, [
+    ("p/d/a", 200, :critical),
+    ("p/d", 80, :routine),
+    ("p/d/b", 100, :routine),
+    ("p/e", 150, :urgent),
+  ])
+  backlog.change(1, "p/d/a", 0)
+  expect backlog.accepted(["p", "p/d", "p/d/a", "p/d/b", "p/e"]) == [200, 80, 0, 80, 120]
+  expect backlog.order_all() == "p/e 30 urgent, p/d/b 20 routine"
+}
+
+test "a village keeps what was delivered to it, and frees what came from above" {
+  var backlog = backlog_of([("d/a", 1000, :routine), ("d/b", 1000, :routine)])
+  backlog.ship("d/a", 700, by_way_of: "d")
+  backlog.ship("d/a", 300)
+  (corrected, shares) = each((400, [400, 600]), (200, [300, 700]))
+  backlog.change(0, "d/a", corrected)
+  expect backlog.accepted(["d/a", "d/b"]) == shares
+}
+
+test "freed goods don't leave the place that they were delivered to" {
+  var backlog = backlog_of([("p/d/a", 50, :routine), ("p/d/b", 50, :routine), ("p/e", 50, :urgent)])
+  backlog.ship("p/d/a", 50, by_way_of: "p")
+  backlog.ship("p/d/b", 50, by_way_of: "p/d")
+  (arrival, place, shares) = each((0, "p/d/a", [50, 50]), (1, "p/d/b", [100, 0]))
+  backlog.change(arrival, place, 0)
+  expect backlog.accepted(["p/d", "p/e"]) == shares
+}
+
+test "goods by way of a district are freed when they're accepted, if their need has gone" {
+  var backlog = backlog_of([("d/a", 400, :critical), ("d/b", 300, :routine)])
+  expect backlog.order("d/a", 400)
+  backlog.change(0, "d/a", 150)
+  expect backlog.next(anywhere())?.quantity == 300
+  backlog.settle("d/a", "d", 400, 400)
+  expect backlog.accepted(["d/a", "d/b"]) == [150, 250] and backlog.order_all() == "d/b 50 routine"
+}
+
+test "promised goods aren't freed on the strength of an unanswered order" {
+  var backlog = backlog_of([("d/a", 400, :critical), ("d/a", 300, :routine), ("d/b", 90, :urgent)])
+  backlog.ship("d/a", 100, by_way_of: "d")
+  expect backlog.order("d/a", 300)
+  backlog.change(0, "d/a", 0)
+  expect backlog.accepted(["d/a", "d/b"]) == [100, 0]
+
+  (answer, shares) = each((0, [100, 0]), (250, [300, 50]))
+  backlog.settle("d/a", "d/a", 300, answer)
+  expect backlog.accepted(["d/a", "d/b"]) == shares
+}
+
+test "an answer frees nothing if no need has gone" {
+  var backlog = backlog_of([("p/d", 100, :routine)])
+  expect backlog.order("p/d", 100)
+  backlog.report("p/d/a", 150, Rank { urgency: :routine, arrival: 1 })
+  backlog.report("p/e", 50, Rank { urgency: :critical, arrival: 2 })
+  backlog.ship("p/d/a", 50)
+  backlog.settle("p/d", "p", 100, 100)
+  expect backlog.accepted(["p/d/a", "p/e"]) == [150, 0]
 }
 
 // ## A plain model, written from the spec's words

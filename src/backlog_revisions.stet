@@ -60,3 +60,42 @@ fn enqueue(edit demands: List<Demand>, demand: Demand) {
   at = demands.find_where(it => demand.rank.key() < it.rank.key()) else demands.size
   demands.insert(at, demand)
 }
+
+// ## Goods whose need has gone
+
+// Whether more is on the way for a place than it needs, or for this very place than it reported.
+fn Backlog.has_lost_need(self, id: PlaceId) -> Bool {
+  @tally.uncovered(id) < 0 or @tally.supplies[id].direct > @tally.needs.places[id].reported
+}
+
+// Returns goods from above toward where they were delivered, apart from what's been promised to a
+// report that stands. This has to come between a batch that has revisions and its `share_out`,
+// since the batch's own requests may already have been told of those goods.
+pub fn Backlog.free_goods(edit self) {
+  // A place's id is higher than those of the places around it, so goods can rise all the way.
+  for id in reverse 0..@names.size {
+    if @covers[id].from_above > 0 { @hand_up(id) }
+  }
+}
+
+fn Backlog.hand_up(edit self, id: PlaceId) {
+  parent = @tally.needs.places[id].parent else panic("only an inner place has goods from above")
+  Cover { accepted, from_above, direct } = @covers[id]
+
+  // Goods that were delivered furthest up go first, since more places can use them.
+  sources = @tally.supplies[parent].lineage
+  quantity = min(@origins.count(id, sources), accepted - @tally.needs.places[id].reported)
+  if quantity <= 0 { return }
+  if quantity > min(direct, from_above) { panic("the origins agree with the covers") }
+
+  @origins.pass(id, parent, quantity, sources)
+  @tally.adjust(id, -quantity)
+  @tally.adjust(parent, quantity)
+  @covers[id] = Cover {
+    accepted: accepted - quantity,
+    from_above: from_above - quantity,
+    direct: direct - quantity,
+  }
+
+  @covers[parent].direct += quantity
+}
