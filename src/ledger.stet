@@ -19,14 +19,18 @@ pub data Order {
 // The place that the warehouse is told.
 pub fn Order.destination(self) -> Str { @by_way_of else @place }
 
-pub type Status = waiting | partial | covered | expired
+pub type Status = waiting | partial | covered | expired | withdrawn | replaced
+
+// Why a request no longer stands.
+pub type Ending = withdrawn | replaced(by: Text)
 
 // Enough of a notice to tell whether a later one has news. `accepted` adds up all of its items.
 pub data Progress { status: Status, accepted: Int }
 
 pub type Event =
   | received(Report)
-  | merged  // all the reports that were being held
+  | withdrawn(arrival: Size)
+  | merged  // all the reports and withdrawals that were being held
   | ordered(Order)
   | answered(order_id: Text, accepted: Int)
   | told(arrival: Size, progress: Progress)
@@ -35,6 +39,7 @@ pub type Event =
 pub table Conflict | message: LogLine {
   repeated_report  | "that request was already received"
   no_such_report   | "that request was never received"
+  ended_report     | "that request no longer stands"
   unneeded_order   | "that order isn't needed"
   wrong_place      | "an order can only go by way of a place around its own"
   no_such_order    | "no order with that id is waiting for an answer"
@@ -50,6 +55,10 @@ pub type Ledger {
   pub readonly reports: List<Report> = [],
   pub readonly merged_count: Size = 0,
   arrivals: Map<(Text, Text), Size> = Map(),
+  // The corrections and withdrawals that are being held, and those that have been merged, by the
+  // position of the report that they end.
+  pub readonly held_endings: Map<Size, Ending> = Map(),
+  pub readonly endings: Map<Size, Ending> = Map(),
   pub readonly backlogs: Map<Subject, Backlog> = Map(),
   // The orders that haven't been answered, by id. They count as on the way.
   pub readonly unanswered: Map<Text, Order> = Map(),
@@ -150,7 +159,14 @@ pub fn Ledger.new() -> Ledger {
 // Returns the position in `reports` of a team's request.
 pub fn Ledger.find(self, team: Str, id: Str) -> Size? { @arrivals.get((team, id)) }
 
-pub fn Ledger.is_holding(self) -> Bool { @merged_count < @reports.size }
+pub fn Ledger.is_holding(self) -> Bool {
+  @merged_count < @reports.size or not @held_endings.is_empty()
+}
+
+// The correction or withdrawal that has been taken for a report, even if it's still being held.
+pub fn Ledger.taken_ending(self, arrival: Size) -> Ending? {
+  @endings.get(arrival) else @held_endings.get(arrival)
+}
 
 pub fn Ledger.cover(self, subject: Subject, place: Str) -> Cover {
   claim result.accepted == (@backlogs.get(subject)?.promised(place) else 0)
@@ -202,6 +218,7 @@ pub fn Ledger.apply(edit self, event: Event, sharing: Sharing = current_sharing)
 
   match event {
     :received(report) => @receive(report)
+    :withdrawn(arrival) => @hold_ending(arrival, :withdrawn)
     :merged => @merge(sharing)
     :ordered(order) => @place(order)
     :answered(order_id, accepted) => @settle(order_id, accepted, sharing)
@@ -219,6 +236,12 @@ fn Ledger.receive(edit self, report: Report) {
   @told.push(none)
 }
 
+fn Ledger.hold_ending(edit self, arrival: Size, take ending: Ending) {
+  if arrival >= @reports.size { fail Conflict.no_such_report }
+  if @taken_ending(arrival) is not none { fail Conflict.ended_report }
+  @held_endings[arrival] = ending
+}
+
 spec fn have_same_orders(before: Map<Subject, Backlog>, after: Map<Subject, Backlog>) -> Bool {
   every subject: Subject {
     every place: Text {
@@ -233,9 +256,31 @@ fn Ledger.merge(edit self, sharing: Sharing) {
   claim have_same_orders(old @backlogs, @backlogs) and @merged_count == @reports.size
 
   var changed = Set<Subject>()
+  for arrival, ending in copy @held_endings { @end(arrival, ending, edit changed) }
+  @held_endings.clear()
+  lowered = copy changed
   while @merged_count < @reports.size { @merge_next(edit changed) }
 
+  for subject in lowered { @free_goods(subject) }
   for subject in changed { @share_out(subject, sharing) }
+}
+
+fn Ledger.end(edit self, arrival: Size, ending: Ending, edit changed: Set<Subject>) {
+  @endings[arrival] = ending
+  if arrival >= @merged_count { return }
+
+  Report { request, items } = @reports[arrival]
+  for item, _ in items {
+    subject = Subject { item, period: request.period }
+    @backlogs[subject].revise(request.place, 0, Rank { urgency: request.urgency, arrival })
+    changed.add(subject)
+  }
+}
+
+fn Ledger.free_goods(edit self, subject: Subject) {
+  claim have_same_orders(old @backlogs, @backlogs)
+
+  @backlogs[subject].free_goods()
 }
 
 fn Ledger.share_out(edit self, subject: Subject, sharing: Sharing) {
@@ -248,6 +293,9 @@ fn Ledger.merge_next(edit self, edit changed: Set<Subject>) {
   claim have_same_orders(old @backlogs, @backlogs)
 
   arrival = @merged_count
+  @merged_count += 1
+  if @endings.has(arrival) { return }
+
   Report { request, items } = @reports[arrival]
   for item, quantity in items {
     invariant have_same_orders(old @backlogs, @backlogs)
@@ -268,8 +316,6 @@ fn Ledger.merge_next(edit self, edit changed: Set<Subject>) {
     backlog.report(request.place, quantity, Rank { urgency: request.urgency, arrival })
     changed.add(subject)
   }
-
-  @merged_count += 1
 }
 
 fn Ledger.place(edit self, order: Order) {

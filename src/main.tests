@@ -8,7 +8,7 @@ import server/scenarios {
   move_clock, main_host,
 }
 import ./backlog { Urgency }
-import ./samples { Spot, blankets, is_inside, line }
+import ./samples { Spot, blankets, is_inside, line, withdrawal }
 
 with scenarios
 
@@ -759,6 +759,123 @@ test "a routine village can't take those blankets in the turn of a critical dist
     wait(10s)
     expect deliveries() == ["50 critical to delta"]
     expect outcome(worker.stdout(), "red") == "covered 50, 50 from above"
+  })
+}
+
+// ## Withdrawals
+
+// Sends one batch of lines, and returns what's printed until it has had its full effect.
+fn send(worker: HostProcess, lines: [Text]) -> List<Text> {
+  printed = worker.stdout().size
+  worker.type_text("{lines.join("\n")}\n")
+  wait(4s)
+  worker.stdout()[printed..].lines().map(it => "{it}")
+}
+
+fn restock(count: Int) {
+  Peers.stock["north"] = count
+  wait(35s)
+}
+
+fn start_with_north(stock: Int, requests: [Text]) -> HostProcess {
+  worker = start_with_stock([("north", stock)], requests)
+  wait(4s)
+  worker
+}
+
+fn refusal(team: Str, id: Str, number: Int, reason: Str) -> Text {
+  "\{\"team\":\"{team}\",\"id\":\"{id}\",\"status\":\"refused\",\"line\":{number},"
+    + "\"reason\":\"{reason}\"\}"
+}
+
+const red_withdrawn = `{"team":"red","id":"1","status":"withdrawn"}`
+
+test "a withdrawal of a request that was never sent is refused" {
+  with_plan(() => {
+    result = run_command(run_worker, withdrawal("red"))
+    expect result.exit_code == 0
+    expect result.stdout == refusal("red", "1", 1, "there's no request '1'") + "\n"
+  })
+}
+
+test "a withdrawn request no longer gives its place a need, an urgency or a turn" {
+  with_plan(() => {
+    worker = start_with_north(0, [
+      line("red", "delta/ashford", blankets(400), "critical"),
+      line("blue", "delta/brook", blankets(50)),
+      line("green", "delta/ashford", blankets(100)),
+    ])
+    expect send(worker, [withdrawal("red")]) == [red_withdrawn]
+    restock(120)
+    expect deliveries() == ["50 routine to delta/brook", "70 routine to delta/ashford"]
+  })
+}
+
+test "a withdrawn request no longer lets its district take goods for a cut-off village" {
+  with_plan(() => {
+    Peers.refusals[("blanket", "delta/ashford")] = 422
+    worker = start_with_north(0, [
+      line("red", "delta/ashford", blankets(50)),
+      line("green", "delta", blankets(120)),
+    ])
+    _ = send(worker, [withdrawal("green")])
+    restock(1000)
+    expect deliveries().is_empty() and heard(worker.stdout(), "red") == ["waiting 0"]
+  })
+}
+
+test "a withdrawn request's order in doubt still counts for its place, even after a kill" {
+  with_plan(() => {
+    set_peer("north", :status(500))
+    killed = start_with_north(0, [line("red", "delta/ashford", blankets(400))])
+    expect send(killed, [withdrawal("red")]) == [red_withdrawn]
+    _ = send(killed, [line("blue", "delta/ashford", blankets(300))])
+    expect heard(killed.stdout(), "blue") == ["waiting 0"]
+    killed.signal(:kill)
+    expect killed.wait_for_exit(1s) is not none
+
+    write_file("plan.json", plan_text())
+    worker = start_command(run_worker)
+    worker.close_input()
+    wait(1m)
+    expect shipments().is_empty() and worker.stdout() == ""
+
+    Peers.stock["north"] = each(400, 100)
+    var expected: List<Text> = ["north: {Peers.stock["north"]}/400 blanket to delta/ashford"]
+    if Peers.stock["north"] == 100 { expected.push("south: 200/200 blanket to delta/ashford") }
+    set_peer("north", :ok)
+    expect worker.wait_for_exit(1m) == 0 and shipments() == expected
+    expect heard(worker.stdout(), "blue").last() == "covered 300"
+  })
+}
+
+test "a withdrawal is held like a request, and survives a kill" {
+  with_plan(() => {
+    expect run_command(run_worker, line("red", "delta", blankets(10))).exit_code == 0
+    killed = start_command("{run_worker} --hold 10m")
+    expect send(killed, [withdrawal("red")]).is_empty()
+    _ = send(killed, [withdrawal("red")])
+    expect heard(killed.stdout(), "red") == ["covered 10"]
+    power_loss()
+    expect run_command(run_worker) == CommandResult { stdout: "{red_withdrawn}\n" }
+  })
+}
+
+test "an expired request can be withdrawn, and nothing brings it back" {
+  with_plan(() => {
+    Peers.stock = Map.of_pairs([("north", 0), ("south", 0)])
+    request = line("red", "delta", blankets(5))
+    expect heard(run_command("{run_worker} --retry 10m", request).stdout, "red").last()
+      == "expired 0"
+    expect run_command(run_worker, withdrawal("red")).stdout == "{red_withdrawn}\n"
+
+    Peers.stock["north"] = 100
+    write_file("plan.json", plan_text().replace("09:20", "10:00"))
+    expect run_command(run_worker, request).stdout == "{red_withdrawn}\n"
+    reason = "an earlier request has this id, and that one no longer stands"
+    expect run_command(run_worker, line("red", "delta", blankets(6))).stdout
+      == "{refusal("red", "1", 1, reason)}\n{red_withdrawn}\n"
+    expect deliveries().is_empty()
   })
 }
 

@@ -1,15 +1,18 @@
 // What the teams are told about their requests.
 import json { Json }
 import ./backlog { Cover }
-import ./ledger { Event, Ledger, Progress, Status, Subject }
+import ./ledger { Ending, Event, Ledger, Progress, Status, Subject }
 import ./plan { Plan }
-import ./requests { Refusal }
+import ./requests { Refusal, Request }
 
 // `from_above` is the part of `accepted` that's in shipments to a place around the team's own.
 pub data Share { requested: Int, accepted: Int, from_above: Int }
 
 pub data Notice { team: Text, id: Text, status: Status, items: Map<Text, Share> }
 pub Notice is Json
+
+// The final notice of a request that no longer stands.
+data Ended is Json { team: Text, id: Text, status: Status, by: Text? = none }
 
 data Refused is Json { team: Text?, id: Text?, status: Text, line: Int, reason: Text }
 
@@ -65,26 +68,42 @@ fn notice_for(ledger: Ledger, arrival: Size, plan: Plan, now: Moment) -> Notice 
   Notice { team: request.team, id: request.id, status, items }
 }
 
+fn final_notice(request: Request, ending: Ending) -> Ended {
+  Request { team, id, .. } = request
+  match ending {
+    :withdrawn => Ended { team, id, status: :withdrawn }
+    :replaced(by) => Ended { team, id, status: :replaced, by }
+  }
+}
+
+fn Bulletin.add(edit self, arrival: Size, progress: Progress, notice: Str) {
+  @text.add("{notice}\n")
+  @events.push(:told(arrival, progress))
+}
+
 // Has a notice for each request with news that its team hasn't heard, and for those in `repeats`.
 pub fn news(ledger: Ledger, repeats: Set<Size>, plan: Plan, now: Moment) -> Bulletin {
   var bulletin = Bulletin {}
   for arrival, told in ledger.told {
-    if told?.status == :covered and not repeats.has(arrival) { continue }
-    notice = notice_for(ledger, arrival, plan, now)
-    accepted = notice.items.values().sum(share => share.accepted)
-    progress = Progress { status: notice.status, accepted }
-    if told == progress and not repeats.has(arrival) { continue }
-
-    bulletin.text.add("{json.encode(notice)}\n")
-    bulletin.events.push(:told(arrival, progress))
+    known = if repeats.has(arrival) { none } else { told }
+    if ledger.endings.get(arrival) is some(ending) {
+      if known?.status is some(:withdrawn | :replaced) { continue }
+      notice = final_notice(ledger.reports[arrival].request, ending)
+      bulletin.add(arrival, Progress { status: notice.status, accepted: 0 }, json.encode(notice))
+    } else if known?.status != :covered {
+      notice = notice_for(ledger, arrival, plan, now)
+      accepted = notice.items.values().sum(share => share.accepted)
+      progress = Progress { status: notice.status, accepted }
+      if known != progress { bulletin.add(arrival, progress, json.encode(notice)) }
+    }
   }
 
   bulletin
 }
 
-// Whether every team has heard that its request is covered or has expired.
+// Whether every team has heard that its request is covered, has expired or no longer stands.
 pub fn are_all_final(ledger: Ledger) -> Bool {
-  ledger.told.all(told => told?.status is some(:covered | :expired))
+  ledger.told.all(told => told?.status is some(:covered | :expired | :withdrawn | :replaced))
 }
 
 pub fn refusal_line(refusal: Refusal, line: Int) -> Text {

@@ -1,4 +1,4 @@
-// Reads a team's request, checks it against the plan, and converts its kits into items.
+// Reads a team's line. A request is checked against the plan, and its kits converted into items.
 import json { Json }
 import ./backlog { Urgency }
 import ./plan { Plan, Quantities, Quantity }
@@ -18,6 +18,13 @@ pub data Request {
 
 pub Request is Json
 
+// Takes back the team's request with this id.
+pub data Withdrawal { team: Name, id: Name, withdraw: True }
+pub type True = Bool where it, "must be true"
+pub Withdrawal is Json
+
+pub type Line = request(Request) | withdrawal(Withdrawal)
+
 // A request that has been checked. `items` includes the contents of its kits.
 pub data Report { request: Request, items: Quantities }
 
@@ -26,12 +33,18 @@ pub data Refusal { team: Text?, id: Text?, reason: Text }
 
 pub fn Request.refusal(self, reason: Str) -> Refusal { Refusal { team: @team, id: @id, reason } }
 
-// An unknown field is refused, since it may be a misspelling that would lose part of the need.
-pub fn parse(line: [u8]) -> Request {
-  json.decode_strict<Request>(line) catch problem {
+// A line with a `withdraw` field is a withdrawal. An unknown field is refused, since it may be a
+// misspelling that would lose part of the need.
+pub fn parse(line: [u8]) -> Line {
+  request = json.decode_strict<Request>(line) catch as_request {
     sender = json.try_decode<Sender>(line.utf8_lossy()) else Sender {}
-    fail Refusal { team: text_of(sender.team), id: text_of(sender.id), reason: describe(problem) }
+    if sender.withdraw is none { fail sender.refusal(as_request) }
+    return :withdrawal(json.decode_strict<Withdrawal>(line) catch problem {
+      fail sender.refusal(problem)
+    })
   }
+
+  :request(request)
 }
 
 fn describe(problem: json.Error) -> Text {
@@ -42,8 +55,16 @@ fn describe(problem: json.Error) -> Text {
   if problem.path.is_empty() { "the request {reason}" } else { "{problem.path} {reason}" }
 }
 
-// As much as can be read of who sent a malformed request, so that they hear of its refusal.
-data Sender is Json { team: json.RawJson? = none, id: json.RawJson? = none }
+// As much as can be read of a line that isn't a request, so that its team hears of any refusal.
+data Sender is Json {
+  team: json.RawJson? = none,
+  id: json.RawJson? = none,
+  withdraw: json.RawJson? = none,
+}
+
+fn Sender.refusal(self, problem: json.Error) -> Refusal {
+  Refusal { team: text_of(@team), id: text_of(@id), reason: describe(problem) }
+}
 
 fn text_of(field: json.RawJson?) -> Text? {
   (try field).decode<Text?>() catch _ { none }

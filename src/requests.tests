@@ -1,7 +1,7 @@
-import ./samples { blankets, line, sample_plan, start }
+import ./samples { blankets, line, request_in, sample_plan, start, withdrawal }
 
 fn outcome(text: Str) -> Text {
-  report = check(parse(text), sample_plan(), start) catch refusal {
+  report = check(request_in(text), sample_plan(), start) catch refusal {
     return "{refusal.team else "nobody"}: {refusal.reason}"
   }
 
@@ -40,10 +40,25 @@ test "a malformed request is refused, to its team if that can be read" {
   expect outcome(each("blankets!", "[]", `{"team":7}`)).starts_with("nobody: ")
 }
 
+test "a withdrawal has a team, an id and nothing else" {
+  expect parse(withdrawal("red")) is :withdrawal(Withdrawal { team: "red", id: "1", .. })
+  (right, wrong, reason) = each(
+    ("true", "false", "withdraw must be true"),
+    ("true", `true,"place":"delta"`, "the name at column 40 isn't allowed here"),
+    (`"id":"1",`, "", "id is"),
+  )
+  _ = parse(withdrawal("red").replace(right, wrong)) catch refusal {
+    expect refusal.team == "red" and refusal.reason.starts_with(reason)
+    return
+  }
+
+  panic("it should have been refused")
+}
+
 test "a damaged request never crashes the reader" (position: u16, byte: u8) {
   var bytes = copy line("red", "delta", `"kits":{"family":10}`).bytes
   bytes[Int(position) % bytes.size] = byte
-  _ = check(parse(bytes), sample_plan(), start) catch refusal {
+  _ = check(request_in(bytes), sample_plan(), start) catch refusal {
     expect not refusal.reason.is_empty()
     return
   }
@@ -91,9 +106,9 @@ test "a request comes to its loose items plus its kits, and is taken unless that
   })
 
   if totals.all(total => total == 0) or totals.any(total => total > 1_000_000_000_000) {
-    expect check(parse(json.encode(request)), operation, start) fails Refusal { .. }
+    expect check(request_in(json.encode(request)), operation, start) fails Refusal { .. }
   } else {
-    report = check(parse(json.encode(request)), operation, start)
+    report = check(request_in(json.encode(request)), operation, start)
     expect names.map(name => i128(report.items.get(name) else 0)) == totals
     expect report.items.size == totals.count(total => total > 0)
   }

@@ -42,8 +42,17 @@ pub fn line(
 
 pub fn blankets(count: Int) -> Text { "\"items\":\{\"blanket\":{count}\}" }
 
+pub fn withdrawal(team: Str, id: Str = "1") -> Text {
+  "\{\"team\":\"{team}\",\"id\":\"{id}\",\"withdraw\":true\}"
+}
+
+pub fn request_in(text: [u8]) -> Request {
+  :request(request) = requests.parse(text) else panic("it isn't a withdrawal")
+  request
+}
+
 pub fn received(text: Str) -> Event {
-  :received(requests.check(requests.parse(text), sample_plan(), start))
+  :received(requests.check(request_in(text), sample_plan(), start))
 }
 
 // A report for a place and an item that needn't be in the plan.

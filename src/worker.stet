@@ -10,7 +10,7 @@ import ./journal { Journal }
 import ./ledger { Ledger, Order }
 import ./notices { Bulletin }
 import ./plan { InvalidPlan, Plan }
-import ./requests
+import ./requests { Refusal, Request }
 import ./warehouse
 
 // How often the loop looks at the time when nothing happens.
@@ -142,9 +142,9 @@ type Worker {
 
 // The input has ended, no order is unanswered, and every team has heard a final status.
 spec fn Worker.has_finished(self) -> Bool {
-  @has_input_ended
-    and @journal.ledger.unanswered.size == 0
-    and every told in @journal.ledger.told { told?.status is some(:covered | :expired) }
+  @has_input_ended and @journal.ledger.unanswered.size == 0 and every told in @journal.ledger.told {
+    told?.status is some(:covered | :expired | :withdrawn | :replaced)
+  }
 }
 
 fn Worker.work(edit self, setup: Setup) {
@@ -201,7 +201,7 @@ fn Worker.handle(edit self, message: Message, plan: Plan, now: Now) {
     :line(line) => {
       @line_count += 1
       if line.trim().is_empty() { return }
-      @receive(line, plan, now) catch requests.Refusal(refusal) {
+      @receive(line, plan, now) catch Refusal(refusal) {
         @refusals.add(notices.refusal_line(refusal, @line_count))
       }
     }
@@ -230,17 +230,45 @@ fn Worker.log_unanswered(self, name: Str) {
 }
 
 fn Worker.receive(edit self, line: [u8], plan: Plan, now: Now) {
-  request = requests.parse(line)
+  match requests.parse(line) {
+    :request(request) => @take_request(request, plan, now)
+    :withdrawal(withdrawal) => @take_withdrawal(withdrawal.team, withdrawal.id)
+  }
+}
+
+fn Worker.take_request(edit self, request: Request, plan: Plan, now: Now) {
   if @journal.ledger.find(request.team, request.id) is some(arrival) {
     @repeats.add(arrival)
     if @journal.ledger.reports[arrival].request != request {
-      fail request.refusal("an earlier request has this id, and that one still stands")
+      still = if @journal.ledger.taken_ending(arrival) is none { "still" } else { "no longer" }
+      fail request.refusal("an earlier request has this id, and that one {still} stands")
     }
 
     return
   }
 
   @journal.record(:received(requests.check(request, plan, now.calendar)))
+}
+
+fn Worker.take_withdrawal(edit self, team: Str, id: Str) {
+  if @journal.ledger.find(team, id) is some(arrival)
+      and @journal.ledger.taken_ending(arrival) == :withdrawn {
+    @repeats.add(arrival)
+    return
+  }
+
+  @journal.record(:withdrawn(find_standing(@journal.ledger, team, id, id)))
+}
+
+// Returns the position of the request that a line would end, or else refuses that line.
+fn find_standing(ledger: Ledger, team: Str, id: Str, old_id: Str) -> Size {
+  arrival = ledger.find(team, old_id)
+    else fail Refusal { team, id, reason: "there's no request '{old_id}'" }
+  if ledger.taken_ending(arrival) is not none {
+    fail Refusal { team, id, reason: "request '{old_id}' no longer stands" }
+  }
+
+  arrival
 }
 
 // The first request starts the hold, and those that follow don't extend it.
