@@ -28,7 +28,7 @@ pub type Ending = withdrawn | replaced(by: Text)
 pub data Progress { status: Status, accepted: Int }
 
 pub type Event =
-  | received(Report)
+  | received(Report)  // If it's a correction, this also ends the old request.
   | withdrawn(arrival: Size)
   | merged  // all the reports and withdrawals that were being held
   | ordered(Order)
@@ -55,6 +55,8 @@ pub type Ledger {
   pub readonly reports: List<Report> = [],
   pub readonly merged_count: Size = 0,
   arrivals: Map<(Text, Text), Size> = Map(),
+  // Each report's turn in the queue. That's its own position, unless it took over an earlier one's.
+  turns: List<Size> = [],
   // The corrections and withdrawals that are being held, and those that have been merged, by the
   // position of the report that they end.
   pub readonly held_endings: Map<Size, Ending> = Map(),
@@ -168,6 +170,10 @@ pub fn Ledger.taken_ending(self, arrival: Size) -> Ending? {
   @endings.get(arrival) else @held_endings.get(arrival)
 }
 
+fn Ledger.rank(self, arrival: Size) -> Rank {
+  Rank { urgency: @reports[arrival].request.urgency, arrival: @turns[arrival] }
+}
+
 pub fn Ledger.cover(self, subject: Subject, place: Str) -> Cover {
   claim result.accepted == (@backlogs.get(subject)?.promised(place) else 0)
 
@@ -230,9 +236,20 @@ pub fn Ledger.apply(edit self, event: Event, sharing: Sharing = current_sharing)
 }
 
 fn Ledger.receive(edit self, report: Report) {
-  if @find(report.request.team, report.request.id) is not none { fail Conflict.repeated_report }
-  @arrivals[(report.request.team, report.request.id)] = @reports.size
+  Request { team, id, place, period, replaces, .. } = report.request
+  if @find(team, id) is not none { fail Conflict.repeated_report }
+
+  var turn = @reports.size
+  if replaces is some(old_id) {
+    arrival = @find(team, old_id) else fail Conflict.no_such_report
+    @hold_ending(arrival, :replaced(id))
+    earlier = @reports[arrival].request
+    if earlier.place == place and earlier.period == period { turn = @turns[arrival] }
+  }
+
+  @arrivals[(team, id)] = @reports.size
   @reports.push(report)
+  @turns.push(turn)
   @told.push(none)
 }
 
@@ -270,9 +287,10 @@ fn Ledger.end(edit self, arrival: Size, ending: Ending, edit changed: Set<Subjec
   if arrival >= @merged_count { return }
 
   Report { request, items } = @reports[arrival]
+  rank = @rank(arrival)
   for item, _ in items {
     subject = Subject { item, period: request.period }
-    @backlogs[subject].revise(request.place, 0, Rank { urgency: request.urgency, arrival })
+    @backlogs[subject].revise(request.place, 0, rank)
     changed.add(subject)
   }
 }
@@ -297,6 +315,7 @@ fn Ledger.merge_next(edit self, edit changed: Set<Subject>) {
   if @endings.has(arrival) { return }
 
   Report { request, items } = @reports[arrival]
+  rank = @rank(arrival)
   for item, quantity in items {
     invariant have_same_orders(old @backlogs, @backlogs)
     invariant every _, backlog in @backlogs { backlog.has_nothing_newer_than(arrival) }
@@ -313,7 +332,12 @@ fn Ledger.merge_next(edit self, edit changed: Set<Subject>) {
 
     subject = Subject { item, period: request.period }
     edit backlog = @backlogs.get_or_insert(subject, Backlog.new())
-    backlog.report(request.place, quantity, Rank { urgency: request.urgency, arrival })
+    if rank.arrival == arrival {
+      backlog.report(request.place, quantity, rank)
+    } else {
+      backlog.revise(request.place, quantity, rank)
+    }
+
     changed.add(subject)
   }
 }

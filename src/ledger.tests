@@ -1,4 +1,4 @@
-import ./samples { anywhere, blankets, ledger_after, line, ordered, received }
+import ./samples { anywhere, blankets, correction, ledger_after, line, ordered, received }
 
 fn Ledger.uncovered(self) -> List<Text> {
   @backlogs.filter_map((subject, backlog) => {
@@ -40,4 +40,27 @@ test "an event that conflicts with the earlier ones changes nothing" {
   expect ledger.apply(:answered("b", 1)) fails Conflict.no_such_order
   expect ledger.apply(:answered("a", each(-1, 11))) fails Conflict.wrong_quantity
   expect ledger == before
+}
+
+test "a report can only be ended once, whether or not that has been merged" {
+  request = line("red", "delta", blankets(15))
+  var ledger = ledger_after([received(request), each(received(correction(request)), :withdrawn(0))])
+  if each(false, true) { ledger.apply(:merged) }
+  before = copy ledger
+  expect ledger.apply(:withdrawn(0)) fails Conflict.ended_report
+  expect ledger.apply(received(correction(request, "3"))) fails Conflict.ended_report
+  expect ledger.apply(:withdrawn(2)) fails Conflict.no_such_report
+  expect ledger.apply(received(correction(request, "3", "3"))) fails Conflict.no_such_report
+  expect ledger == before
+}
+
+test "a correction takes over when it's merged, and may change the item and the period" {
+  var ledger = ledger_after([
+    received(line("red", "delta", `"kits":{"family":10}`)),
+    :merged,
+    received(correction(line("red", "delta", blankets(7), period: "w2"))),
+  ])
+  expect ledger.uncovered() == ["20 blanket w1", "200 water w1"]
+  ledger.apply(:merged)
+  expect ledger.uncovered() == ["7 blanket w2"]
 }

@@ -8,7 +8,7 @@ import server/scenarios {
   move_clock, main_host,
 }
 import ./backlog { Urgency }
-import ./samples { Spot, blankets, is_inside, line, withdrawal }
+import ./samples { Spot, blankets, correction, is_inside, line, withdrawal }
 
 with scenarios
 
@@ -876,6 +876,174 @@ test "an expired request can be withdrawn, and nothing brings it back" {
     expect run_command(run_worker, line("red", "delta", blankets(6))).stdout
       == "{refusal("red", "1", 1, reason)}\n{red_withdrawn}\n"
     expect deliveries().is_empty()
+  })
+}
+
+// ## Corrections
+
+fn from_red(count: Int, place: Str = "delta/ashford") -> Text {
+  line("red", place, blankets(count), "critical")
+}
+
+const red_replaced = `{"team":"red","id":"1","status":"replaced","by":"2"}`
+
+const red_covered = `{"team":"red","id":"2","status":"covered",`
+  + `"items":{"blanket":{"requested":400,"accepted":400,"from_above":0}}}`
+
+test "a line that names no request is refused after the usual checks, and isn't remembered" {
+  with_plan(() => {
+    cases: List<(Text, Text, Text)> = [
+      (withdrawal("red"), "1", "there's no request '1'"),
+      (correction(from_red(400)), "2", "there's no request '1'"),
+      (withdrawal("red", "2"), "2", "there's no request '2'"),
+      (correction(from_red(400), "1"), "1", "there's no request '1'"),
+      (from_red(400, "ashford"), "1", "unknown place 'ashford'"),
+      (correction(from_red(400)), "2", "there's no request '1'"),
+      (withdrawal("red"), "1", "there's no request '1'"),
+      (correction(from_red(400, "ashford")), "2", "unknown place 'ashford'"),
+      (correction(from_red(0)), "2", "it asks for nothing"),
+    ]
+    var stdout = ""
+    for at, (_, id, reason) in cases { stdout.add("{refusal("red", id, at + 1, reason)}\n") }
+    for _ in 0..2 {
+      result = run_command(run_worker, cases.map(it => it.0).join("\n"))
+      expect result.exit_code == 0 and result.stdout == stdout
+    }
+  })
+}
+
+fn catch_mistake_within_hold() {
+  blue = line("blue", "delta/brook", blankets(300), "critical")
+  worker = start_with_north(1000, [from_red(4000), correction(from_red(400)), blue])
+  worker.close_input()
+  expect worker.wait_for_exit(5s) == 0
+  expect worker.stdout().contains(red_replaced) and worker.stdout().contains(red_covered)
+  expect heard(worker.stdout(), "blue").last() == "covered 300"
+}
+
+test "a mistake that's caught within the hold is never ordered for" {
+  with_plan(() => {
+    catch_mistake_within_hold()
+    expect Peers.shipments.values().map(it => "{it.ordered} {it.place}")
+      == ["400 delta/ashford", "300 delta/brook"]
+  })
+}
+
+test "after a restart, repeats get their status, and only a standing request can be changed" {
+  with_plan(() => {
+    catch_mistake_within_hold()
+    worker = start_command("{run_worker} --hold 1s")
+    withdrawn = `{"team":"red","id":"2","status":"withdrawn"}`
+    exchanges: List<(Text, Text)> = [
+      (from_red(4000), red_replaced),
+      (correction(from_red(400)), red_covered),
+      (withdrawal("red"), refusal("red", "1", 3, "request '1' no longer stands")),
+      (correction(from_red(5), "3"), refusal("red", "3", 4, "request '1' no longer stands")),
+      (withdrawal("blue", "2"), refusal("blue", "2", 5, "there's no request '2'")),
+      (correction(from_red(5, "moor"), "3", "2"), refusal("red", "3", 6, "unknown place 'moor'")),
+      (withdrawal("red", "2"), withdrawn),
+      (withdrawal("red", "2"), withdrawn),
+      (correction(from_red(400)), withdrawn),
+      (from_red(4000), red_replaced),
+    ]
+    for (sent, expected) in exchanges { expect send(worker, [sent]) == [expected] }
+    expect Peers.shipments.size == 2
+  })
+}
+
+test "a village's surplus meets its later needs and its district's, but not its neighbor's" {
+  with_plan(() => {
+    district = each(1500, 900)
+    worker = start_with_north(1000, [
+      from_red(4000),
+      line("blue", "delta/brook", blankets(300)),
+      line("green", "delta", blankets(district)),
+    ])
+    expect send(worker, [correction(from_red(400))]).sorted() == [red_replaced, red_covered]
+    restock(10_000)
+    _ = send(worker, [line("gold", "delta/ashford", blankets(900))])
+
+    var expected: List<Text> = ["1000 critical to delta/ashford", "300 routine to delta/brook"]
+    if district == 1500 { expected.insert(1, "200 routine to delta") }
+    expect deliveries() == expected
+    expect heard(worker.stdout(), "blue").last() == "covered 300"
+    expect heard(worker.stdout(), "green").last() == "covered {district}"
+    expect district == 1500 or heard(worker.stdout(), "green") == ["waiting 0", "covered 900"]
+    expect heard(worker.stdout(), "gold") == ["covered 900"]
+  })
+}
+
+test "a correction keeps its turn, unless it's for another place" {
+  with_plan(() => {
+    (place, expected) = each(
+      ("delta/ashford", "350 critical to delta/ashford"),
+      ("hill/crag", "300 critical to delta/brook, 50 critical to hill/crag"),
+    )
+    worker =
+      start_with_north(0, [from_red(400), line("blue", "delta/brook", blankets(300), "critical")])
+    _ = send(worker, [correction(from_red(350, place))])
+    restock(350)
+    expect deliveries().join(", ") == expected
+  })
+}
+
+test "a cut-off village's mistaken goods are shared out again" {
+  with_plan(() => {
+    Peers.refusals[("blanket", "delta/ashford")] = 422
+    worker = start_with_north(1000, [
+      from_red(4000),
+      line("blue", "delta/brook", blankets(300)),
+      line("green", "delta", blankets(100)),
+    ])
+    _ = send(worker, [correction(from_red(400))])
+    restock(1000)
+    expect deliveries() == ["1000 critical to delta"]
+    expect worker.stdout().contains(red_covered.replace(`"from_above":0`, `"from_above":400`))
+    expect outcome(worker.stdout(), "blue") == "covered 300, 300 from above"
+    expect heard(worker.stdout(), "green") == ["waiting 0", "covered 100"]
+  })
+}
+
+test "a district keeps what it was promised of the goods that its village frees" {
+  with_plan(() => {
+    use_plan(["north"], ["p/d/a", "p/e"])
+    Peers.stock["north"] = 200
+    worker = start_command("{run_worker} --hold 1s")
+    _ = send(worker, [line("gold", "p", blankets(200))])
+    _ = send(worker, [line("red", "p/d/a", blankets(200)), line("green", "p/d", blankets(80))])
+    _ = send(worker, [line("blue", "p/e", blankets(150), "critical")])
+    _ = send(worker, [withdrawal("red")])
+    expect outcome(worker.stdout(), "blue") == "partial 120, 120 from above"
+
+    again = send(worker, [line("gold", "p", blankets(200)), line("green", "p/d", blankets(80))])
+      .join("\n")
+    expect outcome(again, "gold") == "covered 200, 0 from above"
+    expect outcome(again, "green") == "covered 80, 80 from above"
+    restock(1000)
+    expect Peers.shipments.values().last()?.ordered == 30
+    expect deliveries() == ["200 routine to p", "30 critical to p/e"]
+  })
+}
+
+test "whatever fails, just the last of a chain of corrections is shipped" {
+  with_plan(() => {
+    killed = start_with_north(0, [from_red(4000), line("blue", "hill/crag", blankets(9))])
+    killed.signal(:kill)
+    expect killed.wait_for_exit(1s) is not none
+
+    changes = [
+      correction(from_red(400)),
+      withdrawal("blue"),
+      correction(line("red", "delta/brook", `"items":{"tent":40}`), "3", "2"),
+    ].join("\n")
+    first = simulate(() => run_command(run_worker, changes))
+    second = run_command(run_worker, changes)
+    expect second.exit_code == 0 and (first.stdout + second.stdout).contains(red_replaced)
+    expect second.stdout.contains(`{"team":"red","id":"2","status":"replaced","by":"3"}`)
+    expect heard(second.stdout, "blue").last() == "withdrawn"
+
+    Peers.stock["north"] = 1000
+    expect run_command(run_worker).exit_code == 0 and deliveries() == ["40 routine to delta/brook"]
   })
 }
 

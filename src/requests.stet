@@ -14,6 +14,7 @@ pub data Request {
   urgency: Urgency,
   items: Quantities = Map(),
   kits: Quantities = Map(),
+  replaces: Name? = none,  // the id of the team's request that this one corrects
 }
 
 pub Request is Json

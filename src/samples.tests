@@ -42,6 +42,11 @@ pub fn line(
 
 pub fn blankets(count: Int) -> Text { "\"items\":\{\"blanket\":{count}\}" }
 
+// Turns a `line` into a correction.
+pub fn correction(request: Str, id: Str = "2", replaces: Str = "1") -> Text {
+  request.replace(`"id":"1"`, "\"id\":\"{id}\",\"replaces\":\"{replaces}\"")
+}
+
 pub fn withdrawal(team: Str, id: Str = "1") -> Text {
   "\{\"team\":\"{team}\",\"id\":\"{id}\",\"withdraw\":true\}"
 }

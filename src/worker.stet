@@ -247,7 +247,12 @@ fn Worker.take_request(edit self, request: Request, plan: Plan, now: Now) {
     return
   }
 
-  @journal.record(:received(requests.check(request, plan, now.calendar)))
+  report = requests.check(request, plan, now.calendar)
+  if request.replaces is some(old_id) {
+    _ = find_standing(@journal.ledger, request.team, request.id, old_id)
+  }
+
+  @journal.record(:received(report))
 }
 
 fn Worker.take_withdrawal(edit self, team: Str, id: Str) {
