@@ -432,3 +432,76 @@ test "stock that's enough for the more urgent reports meets them all, whatever e
     expect pressing.all(it => sharing.cover(it.0).accepted >= it.1)
   }
 }
+
+// ## Drawn histories with corrections, in a deeper tree
+
+const deep_places: List<Text> = ["p", "p/d", "p/d/a", "p/d/a/x", "p/d/a/y", "p/d/b", "p/e", "p/e/a"]
+
+type History {
+  backlog: Backlog = Backlog.new(),
+  reports: List<Reported> = [],  // by turn, with 0 for one that's withdrawn
+  unanswered: List<Shortfall> = [],
+  delivered: Map<Text, Int> = Map(),
+}
+
+fn History.take_any_step(edit self, edit rng: random.Rng) {
+  urgency = Urgency.all[rng.below(3)]
+  match rng.below(8) {
+    0 => {
+      (place, quantity) = (deep_places[rng.below(deep_places.size)], 1 + rng.below(40))
+      @backlog.report(place, quantity, Rank { urgency, arrival: @reports.size })
+      @backlog.share_out()
+      @reports.push((place, quantity, urgency))
+    }
+    1..=2 => if not @reports.is_empty() {
+      (turn, quantity) = (rng.below(@reports.size), rng.below(2) * rng.below(60))
+      @reports[turn].1 = quantity
+      @reports[turn].2 = urgency
+      @backlog.change(turn, @reports[turn].0, quantity, urgency)
+    }
+    3..=5 => if @backlog.next(anywhere()) is some(order) {
+      expect @backlog.order(order.place, order.quantity)
+      around = plan.lineage(order.place)
+      @unanswered.push(Shortfall { ..order, destination: around[rng.below(around.size)] })
+    }
+    else => if not @unanswered.is_empty() {
+      order = @unanswered.remove(rng.below(@unanswered.size))
+      accepted = min(order.quantity, [0, 5, 100, 100][rng.below(4)])
+      @backlog.settle(order.place, order.destination, order.quantity, accepted)
+      @delivered.get_or_insert(order.destination, 0) += accepted
+    }
+  }
+}
+
+// All that was delivered to a place is held there or inside it, and the covers say the same.
+fn History.expect_origins_to_agree(self) {
+  for id, name in @backlog.names {
+    inside = @backlog.ids.values().filter(it => @backlog.tally.is_within(it, id))
+    lineage = @backlog.tally.supplies[id].lineage
+    above = lineage[..lineage.size - 1]
+    origins = @backlog.origins
+    expect inside.sum(it => origins.count(it, [id])) == (@delivered.get(name) else 0)
+    expect inside.sum(it => origins.count(it, above)) == @backlog.covers[id].from_above
+    expect origins.count(id, lineage) == @backlog.covers[id].direct
+  }
+}
+
+test "whatever is corrected, goods stay where they can be, and none wait to be freed or shared" (
+  seed: u64,
+) {
+  var history = History {}, rng = random.new(seed)
+  for _ in 0..120 {
+    before = history.reports.map(it => min(it.1, history.backlog.cover(it.0).accepted))
+    history.take_any_step(edit rng)
+    history.expect_origins_to_agree()
+    for turn, promised in before {
+      (place, quantity, _) = history.reports[turn]
+      expect history.backlog.cover(place).accepted >= min(promised, quantity)
+    }
+
+    var again = copy history.backlog
+    again.free_goods()
+    again.share_out()
+    expect again.covers == history.backlog.covers
+  }
+}

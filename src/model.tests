@@ -17,6 +17,9 @@ const retry = 30s
 // A need of one urgency that hasn't been met. `turn` is the request that first reported it.
 data Unmet { subject: Subject, spot: Spot, urgency: Urgency, quantity: Int, turn: Int }
 
+// A request that was taken. Its id is its position among them.
+data Sent { needs: List<Unmet>, is_ended: Bool = false }
+
 data Depot {
   order: Order? = none,
   is_in_doubt: Bool = false,
@@ -39,7 +42,10 @@ type World {
   run_count: Int = 0,
   time: Duration = 0s,
   // The rest is the model.
+  sent: List<Sent> = [],
   held: List<Unmet> = [],
+  held_ends: List<Unmet> = [],  // what the held corrections and withdrawals take back
+  accepted_at: Map<(Subject, Int), Int> = Map(),  // for each turn's place, when it was first merged
   largest: Map<(Subject, Spot), Int> = Map(),
   unmet: List<Unmet> = [],
   shipped: Map<(Subject, Text), Int> = Map(),   // by the place that the order named
@@ -87,8 +93,13 @@ fn World.coming(self, subject: Subject, spot: Spot) -> Int {
   coming
 }
 
+// All that's coming counts toward a place's own report. But a village's lack is only lessened by
+// what's coming for the place itself, and never by a neighbor's surplus.
 fn World.uncovered(self, subject: Subject, spot: Spot) -> Int {
-  @need(subject, spot) - @coming(subject, spot)
+  coming = @coming(subject, spot)
+  for_itself = coming - sum_of_villages(spot, it => @coming(subject, it))
+  inside = sum_of_villages(spot, it => @uncovered(subject, it)) - for_itself
+  max(0, max((@largest.get((subject, spot)) else 0) - coming, inside))
 }
 
 // The most that could be sent to `target` toward a need of that place, or of one around it.
@@ -225,7 +236,7 @@ fn World.crowds_out(
       else Int(Urgency.routine)
     is_inside(target.path, outer.spot)
       and Int(outer.urgency) < own
-      and outer.quantity < @need(subject, outer.spot)
+      and outer.quantity - @coming(subject, outer.spot) < @uncovered(subject, outer.spot)
       and inside.any(
         need => Int(need.urgency) < own and Spot.all.any(it => {
           @room(need, it) > 0 and @is_kept_for(depot, subject, it, is_untried_only)
@@ -324,6 +335,21 @@ fn total_inside(totals: Map<(Subject, Text), Int>, subject: Subject, spot: Spot)
   })
 }
 
+fn World.has_ended_any(self, subject: Subject) -> Bool {
+  @sent.any(it => it.is_ended and it.needs.any(need => need.subject == subject))
+}
+
+fn World.expect_no_idle_goods(self, subject: Subject, spot: Spot) {
+  cover = @cover(subject, spot)
+  if cover.accepted <= (@largest.get((subject, spot)) else 0) { return }
+
+  // A place that has more than it reported keeps nothing that its villages lack, and has only taken
+  // goods from above to pass them on.
+  kept = cover.accepted - sum_of_villages(spot, it => @cover(subject, it).accepted)
+  expect kept == 0 or sum_of_villages(spot, it => @uncovered(subject, it)) == 0
+  expect cover.from_above <= sum_of_villages(spot, it => @cover(subject, it).from_above)
+}
+
 fn World.expect_books_to_balance(self) {
   expect @ledger.unanswered
     == Map.of(@depots.filter_map((_, depot) => depot.order), order => (order.id, order))
@@ -335,7 +361,8 @@ fn World.expect_books_to_balance(self) {
       expect cover.accepted >= total_inside(@accepted, subject, spot) and cover.from_above >= 0
       expect spot.parent != "" or cover.from_above == 0
       expect cover.accepted >= sum_of_villages(spot, it => @cover(subject, it).accepted)
-      expect @uncovered(subject, spot) >= 0
+      expect @coming(subject, spot) <= @need(subject, spot) or @has_ended_any(subject)
+      @expect_no_idle_goods(subject, spot)
     }
   }
 }
@@ -344,31 +371,86 @@ fn World.expect_books_to_balance(self) {
 
 fn World.now(self) -> Now { Now { calendar: start + @time, uptime: @time } }
 
-fn World.ask(edit self, spot: Spot, period: Str, urgency: Urgency, wanted: Quantities) {
+fn World.ask(
+  edit self,
+  spot: Spot,
+  period: Str,
+  urgency: Urgency,
+  wanted: Quantities,
+  replaces: Size? = none,
+) {
   if not @is_open(period) { return }
-  turn = @ledger.reports.size
-  request = Request { team: "red", id: "{turn}", place: spot.path, period, urgency, items: wanted }
-  @ledger.apply(:received(requests.check(request, @plan, start + @time)))
-  for item, quantity in wanted {
-    @held.push(Unmet { subject: Subject { item, period }, spot, urgency, quantity, turn })
+  var turn = @sent.size
+  var request = Request {
+    team: "red",
+    id: "{turn}",
+    place: spot.path,
+    period,
+    urgency,
+    items: wanted,
   }
+
+  if replaces is some(at) {
+    request.replaces = "{at}"
+    @end(at)
+    earlier = @sent[at].needs[0]
+    if earlier.spot == spot and earlier.subject.period == period { turn = earlier.turn }
+  }
+
+  @ledger.apply(:received(requests.check(request, @plan, start + @time)))
+  needs = wanted.map((item, quantity) => {
+    Unmet { subject: Subject { item, period }, spot, urgency, quantity, turn }
+  })
+
+  @held.extend(needs)
+  @sent.push(Sent { needs })
+}
+
+fn World.end(edit self, at: Size) {
+  @sent[at].is_ended = true
+  @held_ends.extend(@sent[at].needs)
 }
 
 fn World.forget_met_needs(edit self) {
   @unmet = @unmet.filter(need => @cover(need.subject, need.spot).accepted < need.quantity)
 }
 
+// Takes in a report, at a time when its place has this much accepted.
+fn World.hear(edit self, report: Unmet, accepted: Int) {
+  Unmet { subject, spot, urgency, quantity, .. } = report
+  @largest[(subject, spot)] = max(@largest.get((subject, spot)) else 0, quantity)
+  if accepted >= quantity { return }
+  same = @unmet.find_where(it => (it.subject, it.spot, it.urgency) == (subject, spot, urgency))
+  match same {
+    some(at) if @unmet[at].quantity <= accepted => @unmet[at] = report
+    some(at) => @unmet[at].quantity = max(@unmet[at].quantity, quantity)
+    none => @unmet.push(report)
+  }
+}
+
+// Goes through a place's history again, as if only the standing requests had been sent.
+fn World.hear_again(edit self, subject: Subject, spot: Spot) {
+  @largest.swap_remove((subject, spot))
+  @unmet.retain(it => (it.subject, it.spot) != (subject, spot))
+  standing = @sent
+    .filter(it => not it.is_ended)
+    .flat_map(it => it.needs.filter(need => (need.subject, need.spot) == (subject, spot)))
+  for report in standing.sorted_by(it => it.turn) {
+    @hear(report, min(@accepted_at[(subject, report.turn)], @cover(subject, spot).accepted))
+  }
+}
+
 fn World.merge(edit self) {
   for report in replace(edit @held, []) {
-    Unmet { subject, spot, urgency, quantity, .. } = report
-    @largest[(subject, spot)] = max(@largest.get((subject, spot)) else 0, quantity)
-    if @cover(subject, spot).accepted >= quantity { continue }
-    same = @unmet.find_where(it => (it.subject, it.spot, it.urgency) == (subject, spot, urgency))
-    if same is some(at) {
-      @unmet[at].quantity = max(@unmet[at].quantity, quantity)
-    } else {
-      @unmet.push(report)
-    }
+    if not @sent.any(it => not it.is_ended and it.needs.has(report)) { continue }
+    accepted = @cover(report.subject, report.spot).accepted
+    _ = @accepted_at.get_or_insert((report.subject, report.turn), accepted)
+    @hear(report, accepted)
+  }
+
+  // A correction may add an item at its old turn.
+  for ended in replace(edit @held_ends, []) {
+    for item in items { @hear_again(Subject { ..ended.subject, item }, ended.spot) }
   }
 
   @ledger.apply(:merged)
@@ -470,15 +552,20 @@ fn World.restart(edit self) {
 
 fn pick<T: Copy>(edit rng: random.Rng, choices: [T]) -> T { choices[rng.below(choices.size)] }
 
+fn draw_wanted(edit rng: random.Rng, spot: Spot) -> Quantities {
+  var wanted = Quantities()
+  most = if Spot.all.any(it => it.parent == spot.path) { 40 } else { 15 }
+  for _ in 0..=rng.below(2) { wanted[pick(edit rng, items)] = 1 + rng.below(most) }
+  wanted
+}
+
 // The steps are drawn here, and not as a list, so that every run is long and has the same mix.
 fn World.take_any_step(edit self, edit rng: random.Rng) {
   name = pick(edit rng, names)
   match rng.below(20) {
     0..=3 => {
-      var wanted = Quantities()
       spot = pick(edit rng, Spot.all)
-      most = if Spot.all.any(it => it.parent == spot.path) { 40 } else { 15 }
-      for _ in 0..=rng.below(2) { wanted[pick(edit rng, items)] = 1 + rng.below(most) }
+      wanted = draw_wanted(edit rng, spot)
       @ask(spot, pick(edit rng, periods).0, pick(edit rng, Urgency.all), wanted)
     }
     4..=5 => @merge()
@@ -508,7 +595,8 @@ fn World.expect_recovery(edit self) {
   for subject in subjects() {
     if not @is_open(subject.period) { continue }
     for spot in Spot.all {
-      expect @cover(subject, spot).accepted == @need(subject, spot)
+      surplus = @cover(subject, spot).accepted - @need(subject, spot)
+      expect surplus == 0 or (surplus > 0 and @has_ended_any(subject))
     }
   }
 }
@@ -536,6 +624,61 @@ test "that also holds in a flood, when the warehouses keep declining the same pl
     }
 
     world.call(name)
+    if at % 5 == 4 { world.expect_books_to_balance() }
+  }
+
+  world.expect_recovery()
+}
+
+// ## Corrections and withdrawals
+
+fn World.change_any_request(edit self, edit rng: random.Rng) {
+  standing = List.filled_by(@sent.size, at => at).filter(at => not @sent[at].is_ended)
+  if standing.is_empty() { return }
+  at = pick(edit rng, standing)
+  if rng.below(2) == 0 {
+    @ledger.apply(:withdrawn(at))
+    @end(at)
+    return
+  }
+
+  earlier = copy @sent[at].needs[0]
+  spot = if rng.below(4) == 0 { pick(edit rng, Spot.all) } else { earlier.spot }
+  period = if rng.below(4) == 0 { pick(edit rng, periods).0 } else { earlier.subject.period }
+  urgency = pick(edit rng, [earlier.urgency, Urgency.all[rng.below(3)]])
+  @ask(spot, period, urgency, draw_wanted(edit rng, spot), replaces: at)
+}
+
+// What each item of each request would be told it has. That includes those that are being held.
+fn World.promises(self) -> List<List<Int>> {
+  @sent.map(sent => sent.needs.map(it => min(it.quantity, @cover(it.subject, it.spot).accepted)))
+}
+
+fn World.expect_promises_kept(self, before: [List<Int>]) {
+  after = @promises()
+  for at, promised in before {
+    if @sent[at].is_ended { continue }
+    for item, quantity in promised { expect after[at][item] >= quantity }
+  }
+}
+
+test "that also holds as teams correct and withdraw, and no standing request loses a promise" (
+  seed: u64,
+) {
+  var world = World.new(), rng = random.new(seed)
+  flooded = Spot.all.filter(it => it.parent != "" and rng.below(2) == 0)
+  for at in 0..150 {
+    promises = world.promises()
+    world.take_any_step(edit rng)
+    if rng.below(5) == 0 { world.change_any_request(edit rng) }
+
+    name = pick(edit rng, names)
+    if flooded.any(it => world.depots[name].order?.destination() == it.path) {
+      world.reply(name, :declined)
+    }
+
+    world.call(name)
+    world.expect_promises_kept(promises)
     if at % 5 == 4 { world.expect_books_to_balance() }
   }
 
