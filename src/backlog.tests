@@ -196,6 +196,15 @@ test "a turn that only a mistake kept open is lost with it" {
   expect backlog.order_all() == "b 5 routine, a 20 routine"
 }
 
+test "a correction that adds an item which is already met lends its turn to nobody" {
+  var backlog = Backlog.new()
+  backlog.report("b", 5, Rank { urgency: :routine, arrival: 1 })
+  backlog.report("a", 33, Rank { urgency: :routine, arrival: 2 })
+  backlog.ship("a", 31)
+  backlog.change(0, "a", 21)
+  expect backlog.order_all() == "b 5 routine, a 2 routine"
+}
+
 test "a district's surplus meets later needs inside it, and none outside" {
   var backlog = backlog_of([("p/d", 100, :routine)])
   backlog.ship("p/d", 100)

@@ -43,13 +43,14 @@ fn unmet_demand(
   var merged: Demand? = none
   for report in reports {
     if report.rank.urgency != urgency { continue }
-    earlier = merged else report
-    merged = if report.quantity <= earlier.quantity {
-      earlier
-    } else if earlier.quantity <= min(accepted, accepted_before[report.rank.arrival]) {
-      report
-    } else {
-      Demand { ..earlier, quantity: report.quantity }
+    if merged is some(earlier) and report.quantity <= earlier.quantity { continue }
+
+    // Goods that have since been freed didn't meet anything.
+    met = min(accepted, accepted_before[report.rank.arrival])
+    if merged is some(earlier) and earlier.quantity > met {
+      merged = Demand { ..earlier, quantity: report.quantity }
+    } else if report.quantity > met {
+      merged = report
     }
   }
 

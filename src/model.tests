@@ -358,7 +358,10 @@ fn World.expect_books_to_balance(self) {
     for spot in Spot.all {
       cover = @cover(subject, spot)
       expect cover.accepted == total_inside(@shipped, subject, spot) + cover.from_above
-      expect cover.accepted >= total_inside(@accepted, subject, spot) and cover.from_above >= 0
+
+      // Goods that came by way of a place above are freed if their need goes.
+      expect cover.accepted >= total_inside(@accepted, subject, spot) or @has_ended_any(subject)
+      expect cover.from_above >= 0
       expect spot.parent != "" or cover.from_above == 0
       expect cover.accepted >= sum_of_villages(spot, it => @cover(subject, it).accepted)
       expect @coming(subject, spot) <= @need(subject, spot) or @has_ended_any(subject)
@@ -672,12 +675,15 @@ test "that also holds as teams correct and withdraw, and no standing request los
     world.take_any_step(edit rng)
     if rng.below(5) == 0 { world.change_any_request(edit rng) }
 
+    // Every warehouse declines the flooded places, so that there are goods from above to free.
     name = pick(edit rng, names)
+    world.call(name)
     if flooded.any(it => world.depots[name].order?.destination() == it.path) {
       world.reply(name, :declined)
+    } else if rng.below(2) == 0 {
+      world.reply(name, :accepted(100))
     }
 
-    world.call(name)
     world.expect_promises_kept(promises)
     if at % 5 == 4 { world.expect_books_to_balance() }
   }
