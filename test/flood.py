@@ -1,6 +1,7 @@
 #!/usr/bin/env python3
 # Runs the built program, $PROGRAM, on a whole flood's requests against four warehouses on real sockets. It's killed
-# partway through, and then left for a while with nobody reading its notices. DISTRICTS sets the size.
+# partway through, and then left for a while with nobody reading its notices. Last, every request is corrected or
+# withdrawn. DISTRICTS sets the size.
 import collections
 import http.server
 import json
@@ -24,10 +25,16 @@ for place in districts + [village for inside in villages.values() for village in
         requests.append({"team": team, "id": place, "place": place, "period": "w1", "urgency": urgency, "items": wanted})
 random.shuffle(requests)
 
-reported = collections.Counter()
-for request in requests:
-    for item, quantity in request["items"].items():
-        reported[request["place"], item] = max(reported[request["place"], item], quantity)
+
+def largest_reports(lines):
+    largest = collections.Counter()
+    for line in lines:
+        for item, quantity in line.get("items", {}).items():
+            largest[line["place"], item] = max(largest[line["place"], item], quantity)
+    return largest
+
+
+reported = largest_reports(requests)
 
 
 def is_cut_off(place, item):
@@ -91,16 +98,21 @@ def run_until_orders(count):
     return worker
 
 
+def finish(worker):
+    """Waits for the worker to exit, and returns the last status of each request that it spoke of."""
+    try:
+        output, _ = worker.communicate(timeout=300)
+    finally:
+        worker.kill()
+    assert worker.returncode == 0, worker.returncode
+    return {(notice["team"], notice["id"]): notice["status"] for notice in map(json.loads, output.splitlines())}
+
+
 first = run_until_orders(len(requests) // 2)
 first.kill()
 first.wait()
 
-second = run_until_orders(len(requests))
-try:
-    output, _ = second.communicate(timeout=300)
-finally:
-    second.kill()
-assert second.returncode == 0, second.returncode
+last_heard = finish(run_until_orders(len(requests)))
 
 for district, inside in villages.items():
     for item in items:
@@ -108,6 +120,30 @@ for district, inside in villages.items():
         assert sum(shipped[place, item] for place in [district] + inside) == need, (district, item)
         assert all(shipped[village, item] <= reported[village, item] for village in inside), (district, item)
 
-last_heard = {(notice["team"], notice["id"]): notice["status"] for notice in map(json.loads, output.splitlines())}
 assert last_heard == {(request["team"], request["id"]): "covered" for request in requests}
+
+# A district keeps its items, so that its cut-off villages can still be supplied.
+changes, expected = [], {}
+for request in requests:
+    team, old_id = request["team"], request["id"]
+    if request["place"] not in villages and random.random() < 0.3:
+        changes.append({"team": team, "id": old_id, "withdraw": True})
+        expected[team, old_id] = "withdrawn"
+    else:
+        wanted = {item: random.randint(1, 2 * quantity) for item, quantity in request["items"].items()}
+        changes.append({**request, "id": f"{old_id} again", "replaces": old_id, "items": wanted})
+        expected[team, old_id], expected[team, f"{old_id} again"] = "replaced", "covered"
+with open("requests.jsonl", "w") as file:
+    file.writelines(json.dumps(change) + "\n" for change in changes)
+
+before, corrected = shipped.copy(), largest_reports(changes)
+assert finish(run_until_orders(0)) == expected
+
+for district, inside in villages.items():
+    for item in items:
+        most = {village: max(corrected[village, item], before[village, item]) for village in inside}
+        had, has = (sum(counts[place, item] for place in [district] + inside) for counts in (before, shipped))
+        assert has == max(had, corrected[district, item], sum(most.values())), (district, item)
+        assert all(shipped[village, item] <= most[village] for village in inside), (district, item)
+
 print(f"{len(requests)} requests, {len(answers)} orders")
