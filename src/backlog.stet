@@ -84,6 +84,20 @@ pub type Backlog {
     }
   }
 
+  claim @standing.size == @names.size
+  claim every id, reports in @standing { are_in_turn(reports, id) }
+
+  // Only standing reports give a place its need, and its demands their quantity, urgency and turn.
+  claim every id, reports in @standing { is_largest(@tally.needs.places[id].reported, reports) }
+  claim every demand in @demands { demand.comes_from(@standing[demand.place]) }
+
+  // Each standing report has been met, or is in the queue.
+  claim every id, reports in @standing {
+    every report in reports {
+      @covers[id].accepted >= report.quantity or any demand in @demands { demand.includes(report) }
+    }
+  }
+
   // A place's largest report is in the queue until all of it has been accepted.
   claim every id, cover in @covers {
     reported = @tally.needs.places[id].reported
@@ -109,6 +123,11 @@ pub fn Backlog.new() -> Backlog {
   }
 
   claim every arrival: Int { result.has_nothing_newer_than(arrival) }
+  claim every place: Text {
+    every quantity: Int {
+      every rank: Rank { not result.stands(place, quantity, rank) }
+    }
+  }
 
   Backlog {}
 }
@@ -154,6 +173,7 @@ pub fn Backlog.report(edit self, place: Str, quantity: Int, rank: Rank) {
   proved require @has_nothing_newer_than(rank.arrival)
   claim @has_nothing_newer_than(rank.arrival)
   claim @remembers(place, quantity, rank) and forgets_nothing(old self, self)
+  claim has_added(old self, self, place, quantity, rank)
   claim every other: Text {
     before = (old self).reported(other)
     @reported(other) == if other == place { max(before, quantity) } else { before }
@@ -237,7 +257,7 @@ pub fn Backlog.next(self, access: Access) -> Shortfall? {
   // way.
   claim if result is none and access.is_unlimited() {
     every top: Text {
-      if not top.has('/') { @on_the_way(top) == @need(top) }
+      if not top.has('/') { @on_the_way(top) >= @need(top) }
     }
   }
 
@@ -266,7 +286,7 @@ pub fn Backlog.next(self, access: Access) -> Shortfall? {
 
   proof waiting_is_servable(self, access)
   prove every top: Text {
-    if access.is_unlimited() and not top.has('/') and @on_the_way(top) != @need(top) {
+    if access.is_unlimited() and not top.has('/') and @on_the_way(top) < @need(top) {
       any demand in @demands { @can_serve(demand, access) }
     }
   } by {
@@ -479,8 +499,11 @@ pub fn Backlog.settle(
 ) {
   require 0 <= accepted <= ordered
   claim has_moved(old self, self, place, destination, awaited: -ordered, shipped: accepted)
-  claim has_same_reports(old self, self)
-  claim @promised(place) >= (old self).promised(place) + accepted
+  claim has_same_standing(old self, self) and keeps_promises(old self, self)
+  claim @promised(place) >= min((old self).promised(place) + accepted, @reported(place))
+  claim if not (old self).has_lost_need_around(place) {
+    has_same_reports(old self, self) and @promised(place) >= (old self).promised(place) + accepted
+  }
 
   if not @is_within(place, destination) { panic("the ledger checks an order's destination") }
   id = @ids[place]

@@ -4,13 +4,38 @@ part of backlog
 // Changes the report that has this turn at this place, or adds it if there's none. A quantity of 0
 // withdraws it.
 pub fn Backlog.revise(edit self, place: Str, quantity: Int, rank: Rank) {
+  claim has_revised(old self, self, place, quantity, rank)
+  claim every arrival: Int {
+    if (old self).has_nothing_newer_than(arrival) and rank.arrival <= arrival {
+      @has_nothing_newer_than(arrival)
+    }
+  }
+
+  // Nothing is recalled.
+  claim has_same_orders(old self, self)
+  claim every other: Text { @promised(other) >= (old self).promised(other) }
+
   id = @intern(place)
   @note_turn(id, rank)
   reports = revised(@standing[id], Demand { place: id, rank, quantity })
   @restate(id, reports)
+  prove every demand in @demands {
+    any report in @standing[demand.place] { report.rank == demand.rank }
+  }
 }
 
 fn revised(reports: [Demand], report: Demand) -> List<Demand> {
+  proved require are_in_turn(reports, report.place)
+  claim are_in_turn(result, report.place)
+  claim every it: Demand {
+    result.has(it)
+      == if it.rank.arrival == report.rank.arrival {
+        it == report and report.quantity > 0
+      } else {
+        reports.has(it)
+      }
+  }
+
   var others = reports.filter(it => it.rank.arrival != report.rank.arrival)
   if report.quantity > 0 {
     at = others.find_where(it => it.rank.arrival > report.rank.arrival) else others.size
@@ -22,14 +47,43 @@ fn revised(reports: [Demand], report: Demand) -> List<Demand> {
 
 // Works out a place's need and its demands afresh, from the reports that now stand there.
 fn Backlog.restate(edit self, id: PlaceId, take reports: List<Demand>) {
+  proved require id < @names.size and are_in_turn(reports, id)
+  claim @standing == (old @standing).with_item_at(id, reports) and has_same_orders(old self, self)
+
   @tally.restate(id, reports.max_by(it => it.quantity)?.quantity else 0)
   @demands.retain(it => it.place != id)
-  for urgency in Urgency.all {
+  for at, urgency in Urgency.all {
+    invariant is_in_order(@demands)
+    invariant every it in old @demands { it.place == id or @demands.has(it) }
+    invariant every it in @demands {
+      if it.place == id { it.comes_from(reports) } else { (old @demands).has(it) }
+    }
+
+    invariant every report in reports {
+      if Urgency.all[..at].has(report.rank.urgency) and report.quantity > @covers[id].accepted {
+        any it in @demands { it.includes(report) }
+      }
+    }
+
     demand = unmet_demand(reports, urgency, @covers[id].accepted, @accepted_before) else continue
     enqueue(edit @demands, demand)
   }
 
   @standing[id] = reports
+}
+
+// Whether a demand comes from these reports, and includes each unmet one that has its urgency.
+spec fn sums_up(merged: Demand?, reports: [Demand], urgency: Urgency, accepted: Int) -> Bool {
+  (if merged is some(demand) {
+    demand.rank.urgency == urgency
+      and demand.comes_from(reports)
+      and demand.place == reports.first()?.place
+  })
+    and every report in reports {
+      if report.rank.urgency == urgency and report.quantity > accepted {
+        merged is some(demand) and demand.includes(report)
+      }
+    }
 }
 
 // Merges a place's reports of one urgency, as if no others had ever been sent. A need that was
@@ -40,8 +94,13 @@ fn unmet_demand(
   accepted: Int,
   accepted_before: Map<Int, Int>,
 ) -> Demand? {
+  proved require are_in_turn(reports, reports.first()?.place else 0)
+  claim sums_up(result, reports, urgency, accepted)
+
   var merged: Demand? = none
-  for report in reports {
+  for at, report in reports {
+    invariant sums_up(merged, reports[..at], urgency, accepted)
+
     if report.rank.urgency != urgency { continue }
     if merged is some(earlier) and report.quantity <= earlier.quantity { continue }
 
@@ -57,7 +116,17 @@ fn unmet_demand(
   if (try merged).quantity > accepted { merged } else { none }
 }
 
+spec fn is_in_order(demands: [Demand]) -> Bool {
+  every later in 0..demands.size {
+    every earlier in 0..later { demands[earlier].rank.is_no_later_than(demands[later].rank) }
+  }
+}
+
 fn enqueue(edit demands: List<Demand>, demand: Demand) {
+  proved require is_in_order(demands)
+  claim is_in_order(demands)
+  claim every it: Demand { demands.has(it) == ((old demands).has(it) or it == demand) }
+
   at = demands.find_where(it => demand.rank.key() < it.rank.key()) else demands.size
   demands.insert(at, demand)
 }
@@ -73,6 +142,9 @@ fn Backlog.has_lost_need(self, id: PlaceId) -> Bool {
 // report that stands. This has to come between a batch that has revisions and its `share_out`,
 // since the batch's own requests may already have been told of those goods.
 pub fn Backlog.free_goods(edit self) {
+  claim has_same_orders(old self, self) and has_same_standing(old self, self)
+  claim keeps_promises(old self, self)
+
   // A place's id is higher than those of the places around it, so goods can rise all the way.
   for id in reverse 0..@names.size {
     if @covers[id].from_above > 0 { @hand_up(id) }
@@ -80,6 +152,10 @@ pub fn Backlog.free_goods(edit self) {
 }
 
 fn Backlog.hand_up(edit self, id: PlaceId) {
+  proved require id < @names.size
+  claim has_same_orders(old self, self) and has_same_standing(old self, self)
+  claim keeps_promises(old self, self)
+
   parent = @tally.needs.places[id].parent else panic("only an inner place has goods from above")
   Cover { accepted, from_above, direct } = @covers[id]
 
@@ -98,5 +174,8 @@ fn Backlog.hand_up(edit self, id: PlaceId) {
     direct: direct - quantity,
   }
 
+  spec taken = @covers
   @covers[parent].direct += quantity
+  proof set_aside_changes(old @tally.supplies, old @covers, @tally.supplies, taken, id)
+  proof set_aside_changes(@tally.supplies, taken, @tally.supplies, @covers, parent)
 }

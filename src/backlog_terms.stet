@@ -40,6 +40,46 @@ spec fn set_aside_within(supplies: [Supply], covers: [Cover], outer: Int) -> Int
   })
 }
 
+// ## The reports that stand
+
+pub spec fn Backlog.stands(self, place: Str, quantity: Int, rank: Rank) -> Bool {
+  @ids.get(place) is some(id)
+    and any report in @standing[id] { report.quantity == quantity and report.rank == rank }
+}
+
+spec fn are_in_turn(reports: [Demand], id: Int) -> Bool {
+  every later, report in reports {
+    report.place == id
+      and every earlier in 0..later { reports[earlier].rank.arrival <= report.rank.arrival }
+  }
+}
+
+spec fn is_largest(quantity: Int, reports: [Demand]) -> Bool {
+  (every report in reports { report.quantity <= quantity })
+    and (quantity == 0 or any report in reports { report.quantity == quantity })
+}
+
+// Whether one of the reports has this demand's quantity and urgency, and one its urgency and turn.
+spec fn Demand.comes_from(self, reports: [Demand]) -> Bool {
+  (any report in reports {
+    report.quantity == @quantity and report.rank.urgency == @rank.urgency
+  }) and any report in reports { report.rank == @rank }
+}
+
+spec fn Demand.includes(self, report: Demand) -> Bool {
+  @place == report.place
+    and @quantity >= report.quantity
+    and @rank.urgency == report.rank.urgency
+    and @rank.arrival <= report.rank.arrival
+}
+
+pub spec fn Backlog.has_lost_need_around(self, place: Str) -> Bool {
+  @ids.get(place) is some(id) and any outer in @tally.supplies[id].lineage {
+    figures = @tally.needs.places[outer]
+    figures.on_the_way > figures.need() or @tally.supplies[outer].direct > figures.reported
+  }
+}
+
 // ## The queue
 
 // Whether a report has been met, or else is in the queue with its urgency and hasn't lost its turn.
@@ -54,7 +94,9 @@ pub spec fn Backlog.remembers(self, place: Str, quantity: Int, rank: Rank) -> Bo
 }
 
 pub spec fn Backlog.has_nothing_newer_than(self, arrival: Int) -> Bool {
-  every demand in @demands { demand.rank.arrival <= arrival }
+  every reports in @standing {
+    every report in reports { report.rank.arrival <= arrival }
+  }
 }
 
 // Whether goods for `target` would go toward a report of `quantity` for `place`. The report isn't
@@ -198,7 +240,65 @@ pub spec fn forgets_nothing(before: Backlog, after: Backlog) -> Bool {
 
 // Whether the reports are as they were, none has been forgotten, and no promise is taken back.
 pub spec fn has_same_reports(before: Backlog, after: Backlog) -> Bool {
-  forgets_nothing(before, after)
+  forgets_nothing(before, after) and has_same_standing(before, after)
+}
+
+// Whether each place still has what it was promised, up to its largest standing report.
+pub spec fn keeps_promises(before: Backlog, after: Backlog) -> Bool {
+  every place: Text {
+    after.promised(place) >= min(before.promised(place), after.reported(place))
+  }
+}
+
+// Whether one more report stands.
+pub spec fn has_added(
+  before: Backlog,
+  after: Backlog,
+  place: Str,
+  quantity: Int,
+  rank: Rank,
+) -> Bool {
+  every other: Text {
+    every count: Int {
+      every turn: Rank {
+        after.stands(other, count, turn)
+          == (before.stands(other, count, turn)
+            or (other == place and count == quantity and turn == rank))
+      }
+    }
+  }
+}
+
+// Whether this is now the only report with its place and turn, or there's none if it's for 0.
+pub spec fn has_revised(
+  before: Backlog,
+  after: Backlog,
+  place: Str,
+  quantity: Int,
+  rank: Rank,
+) -> Bool {
+  every other: Text {
+    every count: Int {
+      every turn: Rank {
+        after.stands(other, count, turn)
+          == if other == place and turn.arrival == rank.arrival {
+            quantity > 0 and count == quantity and turn == rank
+          } else {
+            before.stands(other, count, turn)
+          }
+      }
+    }
+  }
+}
+
+pub spec fn has_same_standing(before: Backlog, after: Backlog) -> Bool {
+  (every place: Text {
+    every quantity: Int {
+      every rank: Rank {
+        after.stands(place, quantity, rank) == before.stands(place, quantity, rank)
+      }
+    }
+  })
     and (every place: Text { after.reported(place) == before.reported(place) })
     and every arrival: Int {
       if before.has_nothing_newer_than(arrival) { after.has_nothing_newer_than(arrival) }

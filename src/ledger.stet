@@ -1,5 +1,10 @@
 // All that the worker has to remember. It only changes by events, so replaying them rebuilds it.
-import ./backlog { Backlog, Cover, Rank, Sharing, Urgency, current_sharing }
+part ledger_terms
+
+import ./backlog {
+  Backlog, Cover, Rank, Sharing, Urgency, current_sharing, demand_stands, has_revised,
+  has_same_standing, keeps_promises, largest_report_stands,
+}
 import ./plan
 import ./requests { Report, Request }
 
@@ -70,15 +75,26 @@ pub type Ledger {
   claim @merged_count <= @reports.size and @told.size == @reports.size
   claim every _, backlog in @backlogs { backlog.has_nothing_newer_than(@merged_count) }
 
-  // No merged report is forgotten. Each of its items has been met, or is in the queue.
-  claim every arrival in 0..@merged_count {
-    every item, _ in @reports[arrival].items {
-      is_merged(@backlogs, @reports[arrival], arrival, item)
+  claim @turns.size == @reports.size and every arrival, turn in @turns { turn <= arrival }
+  claim every arrival, _ in @endings { arrival < @reports.size }
+  claim every arrival, _ in @held_endings { arrival < @reports.size and not @endings.has(arrival) }
+
+  // A turn only passes to a later report once the earlier one has ended.
+  claim every later, turn in @turns {
+    every earlier in 0..later {
+      if @turns[earlier] == turn {
+        @endings.has(earlier) or (later >= @merged_count and @held_endings.has(earlier))
+      }
     }
   }
 
-  // Reports are never added together. A place's own figure is one that some team reported.
-  claim comes_from(@backlogs, @reports, @merged_count)
+  // The reports that stand in the backlogs are exactly those that are merged and haven't ended.
+  claim every arrival in 0..@merged_count {
+    @endings.has(arrival) or every item, _ in @reports[arrival].items {
+      is_merged(@backlogs, @reports[arrival], @turns[arrival], item)
+    }
+  }
+  claim comes_from(@backlogs, @reports, @turns, @merged_count, @endings)
 
   // An unanswered order counts as on the way, to its place and to those around it.
   claim every subject: Subject {
@@ -87,68 +103,6 @@ pub type Ledger {
         == @unanswered.values().sum(order => part_for(order, subject, place, order.quantity))
     }
   }
-
-pub spec fn is_merged(
-  backlogs: Map<Subject, Backlog>,
-  report: Report,
-  arrival: Size,
-  item: Text,
-) -> Bool {
-  Request { place, period, urgency, .. } = report.request
-  backlogs.get(Subject { item, period }) is some(backlog)
-    and report.items.get(item) is some(quantity)
-    and backlog.reported(place) >= quantity
-    and backlog.remembers(place, quantity, Rank { urgency, arrival })
-}
-
-spec fn comes_from(backlogs: Map<Subject, Backlog>, reports: [Report], count: Int) -> Bool {
-  every subject, backlog in backlogs {
-    every place: Text {
-      backlog.reported(place) == 0 or any at, report in reports {
-        at < count
-          and report.request.place == place
-          and report.request.period == subject.period
-          and report.items.get(subject.item) is some(quantity)
-          and quantity == backlog.reported(place)
-      }
-    }
-  }
-}
-
-// The quantity if the order is for this item and period, and for this place or one inside it.
-pub spec fn part_for(order: Order, subject: Subject, place: Str, quantity: Int) -> Int {
-  if order.subject == subject and plan.is_within(order.place, place) { quantity } else { 0 }
-}
-
-// The quantity if the order is for this item and period, and is delivered to this place or one
-// inside it.
-spec fn part_to(order: Order, subject: Subject, place: Str, quantity: Int) -> Int {
-  if order.subject == subject and plan.is_within(order.destination(), place) { quantity } else { 0 }
-}
-
-// All else that counts as on the way. `new` and `apply` claim that it's what warehouses accepted.
-pub spec fn Ledger.shipped(self, subject: Subject, place: Str) -> Int {
-  @backlogs.get(subject)?.shipped(place) else 0
-}
-
-pub spec fn Ledger.promised(self, subject: Subject, place: Str) -> Int {
-  @backlogs.get(subject)?.promised(place) else 0
-}
-
-// What has been accepted for a place and those inside it, with all that may yet be, is never more
-// than it needs.
-pub proof fn no_place_is_oversupplied(ledger: Ledger, subject: Subject, place: Text) {
-  claim ledger.shipped(subject, place)
-      + ledger.unanswered.values().sum(order => part_for(order, subject, place, order.quantity))
-    <= (ledger.backlogs.get(subject)?.need(place) else 0)
-}
-
-// That also holds of all that's set aside for a place, wherever it's delivered.
-pub proof fn no_place_is_overpromised(ledger: Ledger, subject: Subject, place: Text) {
-  claim ledger.promised(subject, place)
-      + ledger.unanswered.values().sum(order => part_for(order, subject, place, order.quantity))
-    <= (ledger.backlogs.get(subject)?.need(place) else 0)
-}
 
 pub fn Ledger.new() -> Ledger {
   claim every subject: Subject {
@@ -187,6 +141,7 @@ pub fn Ledger.apply(edit self, event: Event, sharing: Sharing = current_sharing)
   }
 
   claim if succeeds and event is :ordered(order) { @unanswered.get(order.id) == order }
+  claim if succeeds and event is :ordered(order) { (old self).has_room_for(order) }
 
   // An answer ends its order, and of that order just what was accepted still counts. No other
   // event makes or loses goods.
@@ -203,10 +158,54 @@ pub fn Ledger.apply(edit self, event: Event, sharing: Sharing = current_sharing)
     }
   }
 
-  // What's accepted counts for the place that the order was for, wherever it's delivered.
+  // What's accepted counts for the place that the order was for, wherever it's delivered. If a
+  // need has gone, that's up to what the place still reports.
   claim if succeeds and event is :answered(id, accepted) {
     Order { subject, place, .. } = (old @unanswered)[id]
-    @promised(subject, place) >= (old self).promised(subject, place) + accepted
+    owed = (old self).promised(subject, place) + accepted
+    backlog = (old @backlogs)[subject]
+    @promised(subject, place)
+      >= if backlog.has_lost_need_around(place) { min(owed, backlog.reported(place)) } else { owed }
+  }
+
+  // No event takes back what a place was promised, up to its largest report that counts.
+  claim keep_promises(old @backlogs, @backlogs)
+
+  // A report is only ended by its own correction or withdrawal, just once and for good.
+  claim every arrival: Size {
+    if succeeds and (old self).ending_by(event, arrival) is some(ending) {
+      (old self).taken_ending(arrival) is none and @taken_ending(arrival) == ending
+    } else {
+      @taken_ending(arrival) == (old self).taken_ending(arrival)
+    }
+  }
+
+  claim if succeeds and event is :received(report) and report.request.replaces is not none {
+    (old self).replaced_by(report.request) is not none
+  }
+
+  // It stops counting in the very merge in which its correction starts to.
+  claim every arrival: Size {
+    @counts(arrival)
+      == if event is :merged {
+        arrival < @reports.size and @taken_ending(arrival) is none
+      } else {
+        (old self).counts(arrival)
+      }
+  }
+
+  // A correction for the same place and period has the old report's turn, and any other is new.
+  claim if succeeds and event is :received(report) {
+    Request { place, period, .. } = report.request
+    turn = match (old self).replaced_by(report.request) {
+      some(at) if @reports[at].request.place == place and @reports[at].request.period == period =>
+        (old @turns)[at]
+      else => old @reports.size
+    }
+
+    @turns == old @turns + [turn]
+  } else {
+    @turns == old @turns
   }
 
   claim if succeeds and event is :received(report) {
@@ -259,75 +258,103 @@ fn Ledger.hold_ending(edit self, arrival: Size, take ending: Ending) {
   @held_endings[arrival] = ending
 }
 
-spec fn have_same_orders(before: Map<Subject, Backlog>, after: Map<Subject, Backlog>) -> Bool {
-  every subject: Subject {
-    every place: Text {
-      (after.get(subject)?.awaited(place) else 0) == (before.get(subject)?.awaited(place) else 0)
-        and (after.get(subject)?.shipped(place) else 0)
-          == (before.get(subject)?.shipped(place) else 0)
-    }
-  }
-}
-
 fn Ledger.merge(edit self, sharing: Sharing) {
   claim have_same_orders(old @backlogs, @backlogs) and @merged_count == @reports.size
+  claim keep_promises(old @backlogs, @backlogs)
+  claim every arrival: Size {
+    @endings.get(arrival) == (old self).taken_ending(arrival) and not @held_endings.has(arrival)
+  }
 
   var changed = Set<Subject>()
-  for arrival, ending in copy @held_endings { @end(arrival, ending, edit changed) }
-  @held_endings.clear()
+  held = @held_endings.keys()
+  for at, arrival in held {
+    invariant keep_all_goods(old @backlogs, @backlogs)
+    invariant every it: Size { @taken_ending(it) == (old self).taken_ending(it) }
+    invariant every it, _ in @held_endings { held[at..].has(it) }
+
+    @end(arrival, edit changed)
+  }
+
   lowered = copy changed
-  while @merged_count < @reports.size { @merge_next(edit changed) }
+  while @merged_count < @reports.size {
+    invariant keep_all_goods(old @backlogs, @backlogs)
 
-  for subject in lowered { @free_goods(subject) }
-  for subject in changed { @share_out(subject, sharing) }
-}
+    @merge_next(edit changed)
+  }
 
-fn Ledger.end(edit self, arrival: Size, ending: Ending, edit changed: Set<Subject>) {
-  @endings[arrival] = ending
-  if arrival >= @merged_count { return }
+  for subject in changed {
+    invariant have_same_orders(old @backlogs, @backlogs) and keep_promises(old @backlogs, @backlogs)
 
-  Report { request, items } = @reports[arrival]
-  rank = @rank(arrival)
-  for item, _ in items {
-    subject = Subject { item, period: request.period }
-    @backlogs[subject].revise(request.place, 0, rank)
-    changed.add(subject)
+    @share_out(subject, lowered.has(subject), sharing)
   }
 }
 
-fn Ledger.free_goods(edit self, subject: Subject) {
-  claim have_same_orders(old @backlogs, @backlogs)
+// Takes a report out of the backlogs. One that's still being held never gets there.
+fn Ledger.end(edit self, arrival: Size, edit changed: Set<Subject>) {
+  claim keep_all_goods(old @backlogs, @backlogs)
+  claim every it: Size {
+    @taken_ending(it) == (old self).taken_ending(it)
+      and @held_endings.has(it) == ((old @held_endings).has(it) and it != arrival)
+  }
 
-  @backlogs[subject].free_goods()
+  rank = @rank(arrival)
+  ending = @held_endings.swap_remove(arrival) else panic("only a held ending is merged")
+  if arrival < @merged_count {
+    Report { request, items } = @reports[arrival]
+    for item, _ in items {
+      invariant keep_all_goods(old @backlogs, @backlogs)
+      invariant every _, backlog in @backlogs { backlog.has_nothing_newer_than(@merged_count) }
+      invariant every subject, backlog in @backlogs {
+        is_done = subject.period == request.period
+          and items.has(subject.item)
+          and not _rest.has(subject.item)
+        (old @backlogs).get(subject) is some(before)
+          and if is_done {
+            has_revised(before, backlog, request.place, 0, rank)
+          } else {
+            identical(before, backlog)
+          }
+      }
+
+      subject = Subject { item, period: request.period }
+      @backlogs[subject].revise(request.place, 0, rank)
+      changed.add(subject)
+    }
+  }
+
+  @endings[arrival] = ending
 }
 
-fn Ledger.share_out(edit self, subject: Subject, sharing: Sharing) {
-  claim have_same_orders(old @backlogs, @backlogs)
+fn Ledger.share_out(edit self, subject: Subject, is_lowered: Bool, sharing: Sharing) {
+  claim have_same_orders(old @backlogs, @backlogs) and keep_promises(old @backlogs, @backlogs)
+  claim every it, before in old @backlogs { has_same_standing(before, @backlogs[it]) }
 
+  if is_lowered { @backlogs[subject].free_goods() }
   @backlogs[subject].share_out(sharing)
 }
 
 fn Ledger.merge_next(edit self, edit changed: Set<Subject>) {
-  claim have_same_orders(old @backlogs, @backlogs)
+  proved require @merged_count < @reports.size and every it: Size { not @held_endings.has(it) }
+  claim keep_all_goods(old @backlogs, @backlogs)
 
   arrival = @merged_count
+  rank = @rank(arrival)
   @merged_count += 1
   if @endings.has(arrival) { return }
 
   Report { request, items } = @reports[arrival]
-  rank = @rank(arrival)
   for item, quantity in items {
-    invariant have_same_orders(old @backlogs, @backlogs)
+    invariant keep_all_goods(old @backlogs, @backlogs)
     invariant every _, backlog in @backlogs { backlog.has_nothing_newer_than(arrival) }
-    invariant comes_from(@backlogs, @reports, arrival + 1)
+    invariant comes_from(@backlogs, @reports, @turns, arrival + 1, @endings)
     invariant every earlier in 0..arrival {
-      every name, _ in @reports[earlier].items {
-        is_merged(@backlogs, @reports[earlier], earlier, name)
+      @endings.has(earlier) or every name, _ in @reports[earlier].items {
+        is_merged(@backlogs, @reports[earlier], @turns[earlier], name)
       }
     }
 
     invariant every name, _ in items {
-      _rest.has(name) or is_merged(@backlogs, @reports[arrival], arrival, name)
+      _rest.has(name) or is_merged(@backlogs, @reports[arrival], @turns[arrival], name)
     }
 
     subject = Subject { item, period: request.period }

@@ -162,7 +162,8 @@ pub fn Tally.adjust(edit self, id: PlaceId, change: Int) {
           == before.on_the_way + if lineage[..at].has(other) { change } else { 0 }
     }
 
-    @needs.set(outer, @needs.places[outer].reported, @total(outer) + change)
+    Place { reported, on_the_way, .. } = @needs.places[outer]
+    @needs.set(outer, reported, on_the_way + change)
   }
 
   @supplies[id].direct += change

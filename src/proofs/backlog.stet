@@ -235,9 +235,7 @@ proof fn accepted_is_on_the_way(backlog: Backlog, id: PlaceId) {
 }
 
 proof fn uncovered_is_servable(backlog: Backlog, top: Text, access: Access) {
-  require access.is_unlimited()
-    and not top.has('/')
-    and backlog.on_the_way(top) != backlog.need(top)
+  require access.is_unlimited() and not top.has('/') and backlog.on_the_way(top) < backlog.need(top)
   claim any demand in backlog.demands { backlog.can_serve(demand, access) }
 
   top_has_no_parent(backlog, top)
@@ -261,5 +259,42 @@ proof fn top_has_no_parent(backlog: Backlog, top: Text) {
 
   if backlog.ids.get(top) is some(id) and backlog.tally.needs.places[id].parent is some(parent) {
     prove plan.is_within(top, backlog.names[parent])
+  }
+}
+
+pub proof fn largest_report_stands(backlog: Backlog, place: Text) {
+  claim backlog.reported(place) == 0
+    or any rank: Rank { backlog.stands(place, backlog.reported(place), rank) }
+
+  if backlog.ids.get(place) is some(id) {
+    prove every report in backlog.standing[id] {
+      backlog.stands(place, report.quantity, report.rank)
+    }
+  }
+}
+
+pub proof fn demand_stands(backlog: Backlog, place: Text, quantity: Int, rank: Rank) {
+  require backlog.is_toward_demand(place, quantity, rank)
+  claim any outer: Text {
+    any asked: Int {
+      any own: Rank {
+        plan.is_within(place, outer)
+          and backlog.stands(outer, asked, own)
+          and own.urgency == rank.urgency
+          and backlog.on_the_way(outer) + quantity <= asked
+      }
+    }
+  }
+
+  claim any outer: Text {
+    any asked: Int {
+      plan.is_within(place, outer) and backlog.stands(outer, asked, rank)
+    }
+  }
+
+  prove every demand in backlog.demands {
+    every report in backlog.standing[demand.place] {
+      backlog.stands(backlog.names[demand.place], report.quantity, report.rank)
+    }
   }
 }

@@ -7,7 +7,7 @@ pub proof fn need_reaches_up(tally: Tally, id: PlaceId, outer: PlaceId) {
   claim tally.needs.places[outer].inner_need >= tally.needs.places[id].need()
   decreases id
 
-  prove every at, place in tally.needs.places { place.need() >= tally.total(at) >= 0 }
+  prove every at, place in tally.needs.places { place.counts_for() >= tally.total(at) >= 0 }
 
   if tally.needs.places[id].parent is some(parent) and parent != outer {
     need_reaches_up(tally, parent, outer)
@@ -43,6 +43,25 @@ pub proof fn some_place_can_order(tally: Tally, id: PlaceId) {
       0
     })
   }
+}
+
+// Whatever surplus its neighbors have, a district has room for all that a village lacks, less
+// what's on the way for the district itself.
+pub proof fn no_surplus_blocks_a_neighbor(tally: Tally, id: PlaceId, outer: PlaceId) {
+  require id < tally.supplies.size and tally.needs.places[id].parent == outer
+  claim tally.needs.places[outer].need() - tally.total(outer)
+    >= tally.needs.places[id].need() - tally.total(id) - tally.supplies[outer].direct
+
+  places = tally.needs.places
+  ids = range_list(0, places.size)
+  total_splits(tally, outer, places.size)
+  prove places[outer].inner_need
+    >= ids.sum(at => if at == id { places[id].need() - tally.total(id) } else { 0 })
+      + ids.sum(at => if places[at].parent == outer {
+        supply_within(tally.supplies[..places.size], at)
+      } else {
+        0
+      })
 }
 
 // A place's total is its own supply plus the totals of the places directly inside it. This counts
