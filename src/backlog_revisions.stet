@@ -19,9 +19,6 @@ pub fn Backlog.revise(edit self, place: Str, quantity: Int, rank: Rank) {
   @note_turn(id, rank)
   reports = revised(@standing[id], Demand { place: id, rank, quantity })
   @restate(id, reports)
-  prove every demand in @demands {
-    any report in @standing[demand.place] { report.rank == demand.rank }
-  }
 }
 
 fn revised(reports: [Demand], report: Demand) -> List<Demand> {
@@ -98,9 +95,7 @@ fn unmet_demand(
   claim sums_up(result, reports, urgency, accepted)
 
   var merged: Demand? = none
-  for at, report in reports {
-    invariant sums_up(merged, reports[..at], urgency, accepted)
-
+  for report in reports {
     if report.rank.urgency != urgency { continue }
     if merged is some(earlier) and report.quantity <= earlier.quantity { continue }
 

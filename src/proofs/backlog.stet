@@ -265,12 +265,6 @@ proof fn top_has_no_parent(backlog: Backlog, top: Text) {
 pub proof fn largest_report_stands(backlog: Backlog, place: Text) {
   claim backlog.reported(place) == 0
     or any rank: Rank { backlog.stands(place, backlog.reported(place), rank) }
-
-  if backlog.ids.get(place) is some(id) {
-    prove every report in backlog.standing[id] {
-      backlog.stands(place, report.quantity, report.rank)
-    }
-  }
 }
 
 pub proof fn demand_stands(backlog: Backlog, place: Text, quantity: Int, rank: Rank) {

@@ -37,6 +37,8 @@ pub proof fn some_place_can_order(tally: Tally, id: PlaceId) {
     some_place_can_order(tally, inner)
   } else {
     total_splits(tally, id, places.size)
+
+    // No place directly inside lacks anything, so each counts for just what's on the way to it.
     prove places[id].inner_need <= ids.sum(at => if places[at].parent == id {
       supply_within(tally.supplies[..places.size], at)
     } else {
