@@ -2,12 +2,10 @@
 
 ## Open questions about the spec
 SPEC.md is a brief, so these were decided here. Each is the owner's to overrule.
-- **Does a covered request still give its place a turn?** Here it does if the need was raised before
-  that request was met, as it always has. After a correction or a withdrawal, a place has the turn
-  that it would have had if only its standing requests had been sent.
-- **Can a surplus stand in for goods from above?** Say a village was promised the province's goods,
-  and its district then has a surplus of its own. Here they aren't swapped, since the surplus would
-  then lessen another district's orders.
+- **Should the rest of a split need wait for the turn that follows a repeated 422?** The ticket says
+  that splitting lets nothing less urgent get ahead. Rules 6 and 10 give that turn to a place that the
+  warehouse has never declined. Here they win, so if it once declined the split need's place, one
+  less urgent order may go between two parts, after each repeated 422.
 
 ## Rules that must always hold
 1. Two reports for the same place, item and period are never added together. The larger one counts.
@@ -39,6 +37,15 @@ SPEC.md is a brief, so these were decided here. Each is the owner's to overrule.
    of it from the queue.
 16. Even after a kill, exactly one of a request and its correction counts, until that one is
    corrected or withdrawn. What's withdrawn never comes back.
+17. A place has the turn that its standing requests alone would have given it. A covered request
+   still lends its turn to a need that was raised before it was met.
+18. A surplus isn't swapped for goods from above. A village keeps the province's goods that it was
+   promised, even if its district then has a surplus of its own.
+19. No order is made for more than its warehouse's limit. One that would have been is for exactly the
+   limit. Repeating an order in doubt doesn't make a new one, so by rule 4 it keeps its quantity.
+20. A need that's larger than a limit is still met in full, and splitting it lets nothing less urgent
+   get ahead of it. The rest keeps its urgency and its turn, and rules 6, 8 and 11 apply to it as to
+   any need in the queue.
 
 ## Other rules
 - Needs in different periods are separate, and what's uncovered when one ends isn't carried over.
@@ -75,6 +82,9 @@ SPEC.md is a brief, so these were decided here. Each is the owner's to overrule.
   gone. What's accepted is then freed.
 - An order that goes by way of a district is about the district, both for what a warehouse has
   declined before and in the log. Once it's made, it stays so, even if the village's road reopens.
+- Each part of a split need is an order of its own, and is routed afresh. A more urgent need that's
+  merged meanwhile goes ahead of the rest, and a correction or a withdrawal applies to the rest.
+- A limit is written in plain digits, like a kit's quantities, so `100.0` and `1e2` are refused.
 - Each warehouse has one order at a time, so one with an order in doubt gets no others. Free
   warehouses are tried in the plan's order.
 - While an order awaits its first response, no less urgent order for that item goes to any warehouse.
