@@ -237,6 +237,15 @@ test "a village keeps what was delivered to it, and frees what came from above" 
   expect backlog.accepted(["d/a", "d/b"]) == shares
 }
 
+test "a district's surplus isn't swapped for the province's goods that its village was promised" {
+  var backlog = backlog_of([("p/d/a", 50, :routine), ("p/d", 100, :routine), ("p/e", 50, :urgent)])
+  backlog.ship("p/d/a", 50, by_way_of: "p")
+  backlog.ship("p/d", 50)
+  backlog.change(1, "p/d", 0)
+  expect backlog.accepted(["p/d", "p/d/a", "p/e"]) == [100, 50, 0]
+  expect backlog.order_all() == "p/e 50 urgent"
+}
+
 test "freed goods don't leave the place that they were delivered to" {
   var backlog = backlog_of([("p/d/a", 50, :routine), ("p/d/b", 50, :routine), ("p/e", 50, :urgent)])
   backlog.ship("p/d/a", 50, by_way_of: "p")
