@@ -454,7 +454,7 @@ pub fn Dispatcher.start_order(
     warehouse: name,
     subject,
     place: shortfall.place,
-    quantity: shortfall.quantity,
+    quantity: plan.load_for(name, shortfall.quantity),  // The rest stays in the queue.
     urgency: shortfall.rank.urgency,
     by_way_of: if shortfall.destination == shortfall.place { none } else { shortfall.destination },
   }

@@ -1,6 +1,12 @@
+import ./plan { OrderLimit }
 import ./samples { blankets, ledger_after, line, received, reported, sample_plan, start }
 
-type Desk { ledger: Ledger, dispatcher: Dispatcher, uptime: Duration = 0s }
+type Desk {
+  ledger: Ledger,
+  dispatcher: Dispatcher,
+  plan: Plan = sample_plan(),
+  uptime: Duration = 0s,
+}
 
 fn desk_with(lines: [Text]) -> Desk {
   ledger = ledger_after(lines.map(text => received(text)) + [Event.merged])
@@ -12,7 +18,7 @@ fn Desk.now(self) -> Now { Now { calendar: start + @uptime, uptime: @uptime } }
 // Returns what the warehouse is sent now, or "" for nothing.
 fn Desk.call(edit self, name: Str) -> Text {
   if @dispatcher.start_repeat(name, @now()) is some(order) { return "{order.id} again" }
-  order = @dispatcher.start_order(name, @ledger, sample_plan(), @now()) else return ""
+  order = @dispatcher.start_order(name, @ledger, @plan, @now()) else return ""
   @ledger.apply(:ordered(order))
   "{order.quantity} {order.subject.item} to {order.destination()}"
 }
@@ -322,6 +328,121 @@ test "nothing is ordered for a period that has ended" {
   var desk = blankets_and_water()
   desk.uptime = 1h
   expect desk.call("north") == ""
+}
+
+// ## Order limits
+
+fn Desk.limit_north(edit self, limit: OrderLimit) {
+  @plan = sample_plan(Map.of_pairs([("north", limit)]))
+}
+
+// Returns the orders that a warehouse gets at once, if it accepts all of each.
+fn Desk.fill_orders(edit self, name: Str) -> List<Text> {
+  var orders = List<Text>()
+  loop {
+    text = @call(name)
+    open = @dispatcher.warehouses[name].open else return orders
+    orders.push(text)
+    @reply(name, :accepted(open.order.quantity))
+  }
+}
+
+test "an order is cut to exactly its own warehouse's limit, and only if it's larger" {
+  (name, limit, expected) =
+    each(("north", 1, 1), ("north", 49, 49), ("north", 50, 50), ("north", 51, 50), ("south", 1, 50))
+  var desk = critical_and_routine()
+  desk.limit_north(limit)
+  expect desk.call(name) == "{expected} blanket to delta/brook"
+}
+
+test "the rest of a split need keeps its turn against other places and items" {
+  var desk = desk_with([
+    line("red", "delta/brook", blankets(50)),
+    line("blue", "delta/ashford", `"items":{"water":40}`),
+    line("green", "delta/ashford", blankets(5)),
+  ])
+  desk.limit_north(30)
+  expect desk.fill_orders("north") == [
+    "30 blanket to delta/brook",
+    "20 blanket to delta/brook",
+    "30 water to delta/ashford",
+    "10 water to delta/ashford",
+    "5 blanket to delta/ashford",
+  ]
+}
+
+test "a more urgent need goes ahead of the rest of a split one" {
+  var desk = desk_with([])
+  desk.limit_north(15)
+  desk.merge([reported("hill", 20, :urgent)])
+  expect desk.call("north") == "15 blanket to hill"
+  desk.merge([reported("moor", 7, :critical)])
+  desk.reply("north", :accepted(15))
+  expect desk.fill_orders("north") == ["7 blanket to moor", "5 blanket to hill"]
+}
+
+test "another warehouse takes the rest, even while the first part is in doubt" {
+  var desk = critical_and_routine()
+  desk.limit_north(30)
+  expect desk.call("north") == "30 blanket to delta/brook"
+  desk.reply("north", :unknown)
+  expect desk.fill_orders("south") == ["20 blanket to delta/brook", "20 blanket to delta/ashford"]
+}
+
+test "blankets are kept back between the parts that another warehouse takes to the village" {
+  var desk = village_and_district()
+  desk.merge([reported("hill", 5, :routine)])
+  desk.limit_north(20)
+  expect desk.call("south") == "50 blanket to delta/ashford"
+  desk.reply("south", :declined)
+  for _ in 0..2 {
+    expect desk.call("south") == "" and desk.call("north") == "20 blanket to delta/ashford"
+    desk.reply("north", :accepted(20))
+  }
+
+  expect desk.call("south") == "" and desk.call("north") == "10 blanket to delta/ashford"
+  desk.reply("north", :accepted(0))
+  expect desk.fill_orders("south") == ["10 blanket to delta", "5 blanket to hill"]
+}
+
+test "the rest of a cut-off village's need stays ahead when its 422 lapses and is repeated" {
+  var desk = after_north_declines([reported("hill", 5, :routine)])
+  desk.limit_north(30)
+  _ = desk.call("south")
+  desk.reply("south", :declined)
+  expect desk.call("north") == "30 blanket to delta"
+  desk.uptime = 10m
+  desk.reply("north", :accepted(30))
+  for name in ["north", "south"] {
+    expect desk.call(name) == "20 blanket to delta/ashford"
+    desk.reply(name, :declined)
+    if name == "north" { expect desk.call(name) == "" }
+  }
+
+  expect desk.fill_orders("north") == ["20 blanket to delta", "5 blanket to hill"]
+}
+
+// This is the open question in NOTES.md.
+test "the turn after a repeated 422 comes between the parts for a place that was once declined" {
+  var desk = desk_with([])
+  desk.limit_north(30)
+  desk.merge([reported("moor", 50, :urgent)])
+  expect desk.call("north") == "30 blanket to moor"
+  desk.reply("north", :declined)
+  desk.uptime = 1m
+  desk.merge([reported("crag", 7, :critical)])
+  expect desk.call("north") == "7 blanket to crag"
+  desk.reply("north", :declined)
+
+  desk.uptime = 10m
+  desk.merge([reported("fen", 40, :routine)])
+  expect desk.call("north") == "30 blanket to moor"
+  desk.uptime = 11m
+  desk.reply("north", :accepted(30))
+  expect desk.call("north") == "7 blanket to crag"
+  desk.reply("north", :declined)
+  expect desk.fill_orders("north")
+    == ["30 blanket to fen", "20 blanket to moor", "10 blanket to fen"]
 }
 
 // ## Waiting for a warehouse that's far behind

@@ -1,4 +1,4 @@
-// The names that a request may use: the operation's places, items, kits and periods.
+// The operation's places, items, kits and periods, which requests name, and its limits on orders.
 import system
 
 // This is far above any real need, and keeps the totals of millions of places within an Int.
@@ -9,11 +9,15 @@ pub type Quantity = Int where 0 <= it <= max_quantity
 // A quantity for each item, or for each kit.
 pub type Quantities = Map<Text, Quantity>
 
+// The most that a warehouse can carry in one order, of any item to any place.
+pub type OrderLimit = Int where 1 <= it <= max_quantity
+
 pub type Plan {
   pub readonly places: Set<Text>,
   pub readonly items: Set<Text>,
   pub readonly kits: Map<Text, Quantities>,
   pub readonly period_ends: Map<Text, Moment>,
+  pub readonly order_limits: Map<Text, OrderLimit>,  // for each warehouse that has one
 }
 
 pub data InvalidPlan { reason: Text }
@@ -28,6 +32,7 @@ pub fn Plan.new(
   items: [Text],
   kits: Map<Text, Quantities>,
   period_ends: Map<Text, Moment>,
+  order_limits: Map<Text, OrderLimit> = Map(),
 ) -> Plan {
   var places = Set<Text>()
   for path in paths {
@@ -49,7 +54,7 @@ pub fn Plan.new(
     }
   }
 
-  Plan { places, items: Set.of(items), kits, period_ends }
+  Plan { places, items: Set.of(items), kits, period_ends, order_limits }
 }
 
 // Whether a place is `outer` itself, or is somewhere inside it. "p/dd" isn't within "p/d".
@@ -85,4 +90,9 @@ pub fn lineage(path: Str) -> List<Str> {
 // A period that has been taken out of the plan has ended.
 pub fn Plan.is_open(self, period: Str, now: Moment) -> Bool {
   @period_ends.get(period) is some(end) and now < end
+}
+
+// How much of a quantity this warehouse may be asked for in one order.
+pub fn Plan.load_for(self, warehouse: Str, quantity: Int) -> Int {
+  if @order_limits.get(warehouse) is some(limit) { min(quantity, limit) } else { quantity }
 }

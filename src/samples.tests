@@ -2,18 +2,19 @@
 import ./access { Access, no_declines, no_places }
 import ./backlog { Urgency }
 import ./ledger { Event, Ledger, Order, Subject }
-import ./plan { Plan, Quantities, Quantity }
+import ./plan { OrderLimit, Plan, Quantities, Quantity }
 import ./requests { Report, Request }
 
 pub const start = Moment.epoch()
 
-pub fn sample_plan() -> Plan {
+pub fn sample_plan(order_limits: Map<Text, OrderLimit> = Map()) -> Plan {
   family: Quantities = Map.of_pairs([("blanket", 2), ("water", 20)])
   Plan.new(
     ["delta/ashford", "delta/brook"],
     ["blanket", "water"],
     Map.of_pairs([("family", family)]),
     Map.of_pairs([("w0", start), ("w1", start + 1h), ("w2", start + 2h)]),
+    order_limits,
   ) catch e {
     panic("the sample plan is valid: {e.reason}")
   }
