@@ -10,7 +10,7 @@ import settings
 import system
 import web
 import ./journal { Journal }
-import ./plan { InvalidPlan, Plan, Quantities }
+import ./plan { InvalidPlan, OrderLimit, Plan, Quantities }
 import ./worker
 
 // Merges relief teams' supply requests, and orders what's uncovered from warehouses.
@@ -50,6 +50,25 @@ data PlanFile is Json {
   kits: Map<Text, Quantities> = Map(),
   periods: Map<Text, Moment>,
   warehouses: Map<Text, system.Setting>,
+  // These are decoded one by one, since `read_json`'s message may leave out the warehouse's name.
+  order_limits: Map<Text, json.RawJson> = Map(),
+}
+
+fn PlanFile.checked_limits(self) -> Map<Text, OrderLimit> {
+  var limits = Map<Text, OrderLimit>()
+  for name, value in @order_limits {
+    if not @warehouses.has(name) {
+      fail InvalidPlan { reason: "there's an order limit for an unknown warehouse, '{name}'" }
+    }
+
+    limits[name] = json.decode_strict<OrderLimit>(value.text()) catch _ {
+      fail InvalidPlan {
+        reason: "the order limit for '{name}' has to be a whole number from 1 to 10^12",
+      }
+    }
+  }
+
+  limits
 }
 
 fn load_setup(options: Run) -> worker.Setup {
@@ -67,7 +86,7 @@ fn load_setup(options: Run) -> worker.Setup {
     warehouses[name] = web.Client { site: web.site(url), timeout: options.timeout }
   }
 
-  plan = Plan.new(file.places, file.items, file.kits, file.periods)
+  plan = Plan.new(file.places, file.items, file.kits, file.periods, file.checked_limits())
   worker.Setup { plan, warehouses, hold: options.hold, retry: options.retry }
 }
 

@@ -5,7 +5,7 @@ import tasks
 import server/scenarios {
   CommandResult, FakeResponse, HostProcess, PeerRequest, Peers, peer_address, run_command, set_peer,
   start_command, write_file, wait, power_loss, set_disk_fault, set_peer_behavior, Behavior,
-  move_clock, main_host,
+  move_clock, main_host, read_file,
 }
 import ./backlog { Urgency }
 import ./samples { Spot, blankets, correction, is_inside, line, withdrawal }
@@ -30,6 +30,7 @@ shared type Warehouses {
   has_boats: Set<Text> = Set(),  // the warehouses that turn nothing down
   // For a warehouse and a place, a stock that it gets with each of its next refusals of that place.
   restocks: Map<(Text, Text), Deque<Int>> = Map(),
+  capacity: Map<Text, Int> = Map(),  // A warehouse answers 413 to an order for more.
 }
 
 Warehouses is Peers {
@@ -37,6 +38,7 @@ Warehouses is Peers {
     ["PUT", "orders", id] = request.route else return FakeResponse { status: 404 }
     ordered = request.int_at("quantity")
     (place, item) = (request.text_at("place"), request.text_at("item"))
+    if ordered > (@capacity.get(request.peer) else ordered) { return FakeResponse { status: 413 } }
     if not @has_boats.has(request.peer) and @refusals.get((item, place)) is some(status) {
       if edit @restocks.get((request.peer, place)) is some(coming) {
         @stock[request.peer] += coming.pop_front() else 0
@@ -1044,6 +1046,145 @@ test "whatever fails, just the last of a chain of corrections is shipped" {
 
     Peers.stock["north"] = 1000
     expect run_command(run_worker).exit_code == 0 and deliveries() == ["40 routine to delta/brook"]
+  })
+}
+
+// ## Order limits
+
+// Gives plan.json these `order_limits`, in place of any that it had.
+fn set_limits(limits: Str) {
+  plan = read_file("plan.json") else panic("there's a plan")
+  others = plan[..plan.size - 1].cut_text(`,"order_limits"`).0
+  write_file("plan.json", "{others},\"order_limits\":{limits}\}")
+}
+
+fn limit_north_to_100(warehouses: [Text] = ["north"]) {
+  use_plan(warehouses, ["delta/ashford", "delta/brook"])
+  set_limits(`{"north":100}`)
+  Peers.capacity["north"] = 100
+}
+
+// The orders that weren't turned down, in the order that they came.
+fn orders() -> List<Text> {
+  Peers.shipments.values().map(it => "{it.warehouse}: {it.ordered} {it.urgency} to {it.place}")
+}
+
+test "limits may be empty, or anything from 1 to 10^12" {
+  with_plan(() => {
+    set_limits(each(`{}`, `{"north": 1, "south": 1000000000000}`))
+    result = run_command(run_worker, withdrawal("red"))
+    expect result.exit_code == 0
+    expect result.stdout == refusal("red", "1", 1, "there's no request '1'") + "\n"
+    expect run_command(run_worker) == CommandResult {}
+  })
+}
+
+fn expect_bad_plan(reason: Str) {
+  before = paths_on_disk()
+  expect run_command(run_worker, from_red(5))
+    == CommandResult { exit_code: 2, stderr: "relief: bad plan: {reason}\n" }
+  expect paths_on_disk() == before
+}
+
+test "any other limit is a bad plan, and the message names its warehouse" {
+  with_plan(() => {
+    name = each("south", "St. Anne's quay")
+    write_file("plan.json", plan_text().replace(`"south":`, "\"{name}\":"))
+    limit = each(
+      "0",
+      "-1",
+      "1000000000001",
+      "99999999999999999999",
+      "2.5",
+      "100.0",
+      "1e2",
+      `"100"`,
+      "null",
+      "true",
+      "[100]",
+      `{"blanket":100}`,
+    )
+    set_limits("\{\"north\":100,\"{name}\":{limit}\}")
+    expect_bad_plan("the order limit for '{name}' has to be a whole number from 1 to 10^12")
+  })
+}
+
+test "a limit for a warehouse that isn't in the plan is a bad plan" {
+  with_plan(() => {
+    set_limits(`{"north":100,"harbor":100}`)
+    expect_bad_plan("there's an order limit for an unknown warehouse, 'harbor'")
+  })
+}
+
+test "a critical need that's too large for the boat is split, and all of it goes first" {
+  with_plan(() => {
+    limit_north_to_100()
+    worker = start_command("{run_worker} --retry 10m")
+    ask(worker, "blue", "delta/brook", 80)
+    ask(worker, "red", "delta/ashford", 250, "critical")
+    worker.close_input()
+    expect worker.wait_for_exit(5s) == 0
+    expect orders() == [
+      "north: 100 critical to delta/ashford",
+      "north: 100 critical to delta/ashford",
+      "north: 50 critical to delta/ashford",
+      "north: 80 routine to delta/brook",
+    ]
+    expect heard(worker.stdout(), "red").last() == "covered 250"
+    expect heard(worker.stdout(), "blue").last() == "covered 80"
+  })
+}
+
+test "a district's remainder is split too" {
+  with_plan(() => {
+    limit_north_to_100()
+    requests = [line("red", "delta/ashford", blankets(50)), line("green", "delta", blankets(250))]
+    result = run_command(run_worker, requests.join("\n"))
+    expect orders() == [
+      "north: 50 routine to delta/ashford",
+      "north: 100 routine to delta",
+      "north: 100 routine to delta",
+    ]
+    expect heard(result.stdout, "red").last() == "covered 50"
+    expect heard(result.stdout, "green").last() == "covered 250"
+  })
+}
+
+test "a warehouse is only short once it accepts less than it was asked for" {
+  with_plan(() => {
+    limit_north_to_100()
+    Peers.stock["north"] = 130
+    worker = start_command("{run_worker} --hold 1s")
+    _ = send(worker, [line("red", "delta/ashford", blankets(250))])
+    expect heard(worker.stdout(), "red").last() == "partial 130"
+
+    Peers.stock["north"] = 1000
+    wait(25s)
+    expect Peers.shipments.size == 2
+    wait(5s)
+    expect Peers.shipments.values().map(it => (it.accepted, it.ordered))
+      == [(100, 100), (30, 100), (100, 100), (20, 20)]
+    expect heard(worker.stdout(), "red").last() == "covered 250"
+  })
+}
+
+test "a warehouse with no limit takes all of the rest" {
+  with_plan(() => {
+    limit_north_to_100(["north", "south"])
+    expect run_command(run_worker, line("red", "delta/ashford", blankets(250))).exit_code == 0
+    expect orders().sorted()
+      == ["north: 100 routine to delta/ashford", "south: 150 routine to delta/ashford"]
+  })
+}
+
+test "each part of a cut-off village's need keeps its urgency, and counts for the village" {
+  with_plan(() => {
+    limit_north_to_100()
+    Peers.refusals[("blanket", "delta/ashford")] = 422
+    result = run_command(run_worker, "{from_red(150)}\n{line("green", "delta", blankets(150))}")
+    expect orders() == ["north: 100 critical to delta", "north: 50 critical to delta"]
+    expect outcome(result.stdout, "red") == "covered 150, 150 from above"
+    expect outcome(result.stdout, "green") == "covered 150, 0 from above"
   })
 }
 
