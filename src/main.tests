@@ -1188,6 +1188,82 @@ test "each part of a cut-off village's need keeps its urgency, and counts for th
   })
 }
 
+fn kill(worker: HostProcess) {
+  worker.signal(:kill)
+  expect worker.wait_for_exit(1s) is not none
+}
+
+test "a limit can be added, raised, lowered and removed, by restarting on the same folder" {
+  with_plan(() => {
+    use_plan(["north"], ["delta/ashford"])
+    Peers.capacity["north"] = 100
+    first = start_command("{run_worker} --hold 1s")
+    _ = send(first, [from_red(1000)])
+    expect shipments().is_empty()
+    kill(first)
+
+    Peers.capacity.clear()
+    for (limits, stock) in [(`{"north":100}`, 150), (`{"north":300}`, 400), (`{"north":20}`, 30)] {
+      set_limits(limits)
+      Peers.stock["north"] = stock
+      worker = start_command(run_worker)
+      wait(4s)
+      kill(worker)
+    }
+
+    set_limits("\{\}")
+    Peers.stock["north"] = 1000
+    expect heard(run_command(run_worker).stdout, "red").last() == "covered 1000"
+    expect Peers.shipments.values().map(it => (it.accepted, it.ordered))
+      == [(100, 100), (50, 100), (300, 300), (100, 300), (20, 20), (10, 20), (420, 420)]
+  })
+}
+
+test "an order in doubt is repeated unchanged under a lower limit, and only the rest is split" {
+  with_plan(() => {
+    use_plan(["north"], ["delta"])
+    set_peer("north", :status(500))
+    killed = start_command("{run_worker} --hold 1s")
+    _ = send(killed, [from_red(250, "delta")])
+    kill(killed)
+
+    set_limits(`{"north":100}`)
+    set_peer("north", :ok)
+    Peers.stock["north"] = 30
+    worker = start_command(run_worker)
+    wait(4s)
+    restock(1000)
+    expect heard(worker.stdout(), "red") == ["partial 30", "covered 250"]
+    expect Peers.shipments.values().map(it => (it.accepted, it.ordered))
+      == [(30, 250), (100, 100), (100, 100), (20, 20)]
+  })
+}
+
+test "a correction applies to the rest of a split need" {
+  with_plan(() => {
+    limit_north_to_100()
+    set_peer("north", :slow(5s))
+    worker = start_command("{run_worker} --hold 1s")
+    _ = send(worker, [from_red(4000)])
+    worker.type_text("{correction(from_red(130))}\n")
+    worker.close_input()
+    expect worker.wait_for_exit(1m) == 0
+    expect Peers.shipments.values().map(it => it.ordered) == [100, 30]
+  })
+}
+
+test "whatever fails, and whatever the limit becomes, a split need is shipped just once" {
+  with_plan(() => {
+    limit_north_to_100()
+    requests = "{line("blue", "delta/brook", blankets(80))}\n{from_red(250)}"
+    _ = simulate(() => run_command(run_worker, requests))
+    set_limits(`{"north":60}`)
+    result = run_command(run_worker, requests)
+    expect result.exit_code == 0 and heard(result.stdout, "red").last() == "covered 250"
+    expect shipped("blanket", "delta/ashford") == 250 and shipped("blanket", "delta/brook") == 80
+  })
+}
+
 // ## The operator
 
 // Leaves an order for 100 blankets in doubt at north, and returns its id as the log gives it.
