@@ -5,7 +5,7 @@ import random
 import ./backlog { Cover, Urgency }
 import ./dispatch { Dispatcher, Now, Outcome }
 import ./ledger { Ledger, Order, Subject }
-import ./plan { Plan, Quantities }
+import ./plan { OrderLimit, Plan, Quantities }
 import ./requests { Request }
 import ./samples { Spot, is_inside, start }
 
@@ -42,6 +42,7 @@ type World {
   run_count: Int = 0,
   time: Duration = 0s,
   // The rest is the model.
+  limits: Map<Text, OrderLimit> = Map(),
   sent: List<Sent> = [],
   held: List<Unmet> = [],
   held_ends: List<Unmet> = [],  // what the held corrections and withdrawals take back
@@ -53,10 +54,13 @@ type World {
   depots: Map<Text, Depot> = Map.of(names, name => (name, Depot {})),
 }
 
-fn World.new() -> World {
+fn plan_with(limits: Map<Text, OrderLimit>) -> Plan {
   ends = Map.of(periods, ((name, length)) => (name, start + length))
-  plan = Plan.new(Spot.all.map(spot => "{spot.path}"), items, Map(), ends)
-  World { plan, dispatcher: Dispatcher.new(names, retry, "0") }
+  Plan.new(Spot.all.map(spot => "{spot.path}"), items, Map(), ends, limits)
+}
+
+fn World.new() -> World {
+  World { plan: plan_with(Map()), dispatcher: Dispatcher.new(names, retry, "0") }
 }
 
 fn subjects() -> List<Subject> {
@@ -316,14 +320,16 @@ fn World.expect_best(self, depot: Depot, chosen: Order?) {
   expect @first_for(order.subject, depot, is_untried_only)?.1 == target
   expect @destination(depot, order.subject, target)?.path == order.destination()
 
+  limit = @limits.get(order.warehouse) else Int.max_value()
+
   // A request for both items ties with itself. A village may be sent less than there's room for,
   // since it may have asked for that in parts of different urgency.
   expect choices.any(need => {
     first == (Int(need.urgency), need.turn)
       and (need.subject, need.urgency) == (order.subject, order.urgency)
       and @could_take(depot, need, target, is_untried_only)
-      and order.quantity <= @room(need, target)
-      and (target != need.spot or order.quantity == @room(need, target))
+      and order.quantity <= min(limit, @room(need, target))
+      and (target != need.spot or order.quantity == min(limit, @room(need, target)))
   })
 }
 
@@ -555,6 +561,17 @@ fn World.restart(edit self) {
 
 fn pick<T: Copy>(edit rng: random.Rng, choices: [T]) -> T { choices[rng.below(choices.size)] }
 
+// Restarts with a new plan, in which most warehouses have a limit.
+fn World.change_limits(edit self, edit rng: random.Rng) {
+  @limits.clear()
+  for name in names {
+    if rng.below(4) > 0 { @limits[name] = 1 + rng.below(15) }
+  }
+
+  @plan = plan_with(@limits)
+  @restart()
+}
+
 fn draw_wanted(edit rng: random.Rng, spot: Spot) -> Quantities {
   var wanted = Quantities()
   most = if Spot.all.any(it => it.parent == spot.path) { 40 } else { 15 }
@@ -665,6 +682,20 @@ fn World.expect_promises_kept(self, before: [List<Int>]) {
   }
 }
 
+fn World.take_step_in_flood(edit self, flooded: [Spot], edit rng: random.Rng) {
+  @take_any_step(edit rng)
+  if rng.below(5) == 0 { @change_any_request(edit rng) }
+
+  // Every warehouse declines the flooded places, so that there are goods from above to free.
+  name = pick(edit rng, names)
+  @call(name)
+  if flooded.any(it => @depots[name].order?.destination() == it.path) {
+    @reply(name, :declined)
+  } else if rng.below(2) == 0 {
+    @reply(name, :accepted(100))
+  }
+}
+
 test "that also holds as teams correct and withdraw, and no standing request loses a promise" (
   seed: u64,
 ) {
@@ -672,18 +703,7 @@ test "that also holds as teams correct and withdraw, and no standing request los
   flooded = Spot.all.filter(it => it.parent != "" and rng.below(2) == 0)
   for at in 0..150 {
     promises = world.promises()
-    world.take_any_step(edit rng)
-    if rng.below(5) == 0 { world.change_any_request(edit rng) }
-
-    // Every warehouse declines the flooded places, so that there are goods from above to free.
-    name = pick(edit rng, names)
-    world.call(name)
-    if flooded.any(it => world.depots[name].order?.destination() == it.path) {
-      world.reply(name, :declined)
-    } else if rng.below(2) == 0 {
-      world.reply(name, :accepted(100))
-    }
-
+    world.take_step_in_flood(flooded, edit rng)
     world.expect_promises_kept(promises)
     if at % 5 == 4 { world.expect_books_to_balance() }
   }
@@ -734,8 +754,9 @@ fn World.merge_any_batch(edit self, edit rng: random.Rng) -> List<Unmet> {
   reports
 }
 
-fn expect_urgent_reports_met(edit rng: random.Rng) {
+fn expect_urgent_reports_met(edit rng: random.Rng, has_limits: Bool) {
   var world = World.new()
+  if has_limits { world.change_limits(edit rng) }
   reports = world.merge_any_batch(edit rng)
 
   // Stock may come in only after every 422 has lapsed. Then it isn't promised to go round a
@@ -769,23 +790,84 @@ test "stock that's just enough for the more urgent reports meets each that has a
   seed: u64,
 ) {
   var rng = random.new(seed)
-  for _ in 0..10 { expect_urgent_reports_met(edit rng) }
+  for _ in 0..10 { expect_urgent_reports_met(edit rng, has_limits: false) }
 }
 
 // No time passes, so it's not a lapsed 422 or the end of anyone's patience that frees them.
-test "warehouses that each reach different places never all wait for each other" (seed: u64) {
-  var rng = random.new(seed)
-  for _ in 0..10 {
-    var world = World.new(), stock = Map.of(names, name => (name, 1000))
-    reports = world.merge_any_batch(edit rng)
-    reach = Map.of(names, name => (name, Spot.all.filter(_ => rng.below(3) == 0)))
-    world.hand_out(edit stock, (name, spot) => not reach[name].has(spot), edit rng)
+fn expect_reachable_reports_met(edit rng: random.Rng, has_limits: Bool) {
+  var world = World.new(), stock = Map.of(names, name => (name, 1000))
+  if has_limits { world.change_limits(edit rng) }
+  reports = world.merge_any_batch(edit rng)
+  reach = Map.of(names, name => (name, Spot.all.filter(_ => rng.below(3) == 0)))
+  world.hand_out(edit stock, (name, spot) => not reach[name].has(spot), edit rng)
 
-    dry = reports.filter(report => reach.any((_, spots) => spots.has(report.spot)))
-    for report in reports {
-      if dry.any(it => is_inside(report.spot.path, it.spot)) {
-        expect world.cover(report.subject, report.spot).accepted >= report.quantity
-      }
+  dry = reports.filter(report => reach.any((_, spots) => spots.has(report.spot)))
+  for report in reports {
+    if dry.any(it => is_inside(report.spot.path, it.spot)) {
+      expect world.cover(report.subject, report.spot).accepted >= report.quantity
     }
   }
+}
+
+test "warehouses that each reach different places never all wait for each other" (seed: u64) {
+  var rng = random.new(seed)
+  for _ in 0..10 { expect_reachable_reports_met(edit rng, has_limits: false) }
+}
+
+// ## Order limits
+
+test "each warehouse is offered the first need, up to its limit, as the limits change" (seed: u64) {
+  var world = World.new(), rng = random.new(seed)
+  flooded = Spot.all.filter(_ => rng.below(3) == 0)
+  for at in 0..120 {
+    if at % 40 == 0 { world.change_limits(edit rng) }
+    promises = world.promises()
+    world.take_step_in_flood(flooded, edit rng)
+    world.expect_promises_kept(promises)
+    if at % 5 == 4 { world.expect_books_to_balance() }
+  }
+
+  world.expect_recovery()
+}
+
+test "when needs are split, the more urgent still get the stock, and nobody waits for ever" (
+  seed: u64,
+) {
+  var rng = random.new(seed)
+  for _ in 0..5 {
+    expect_urgent_reports_met(edit rng, has_limits: true)
+    expect_reachable_reports_met(edit rng, has_limits: true)
+  }
+}
+
+// Returns whom each blanket of one warehouse's stock is for, where it's delivered, and how
+// urgently.
+fn World.units_from_north(edit self, stock: Int, flooded: [Spot]) -> List<(Text, Text, Urgency)> {
+  @dispatcher = Dispatcher.new(["north"], retry, "0")
+  @depots.retain((name, _) => name == "north")
+
+  var units = List<(Text, Text, Urgency)>()
+  loop {
+    @call("north")
+    order = copy (@depots["north"].order else return units)
+    if flooded.has(spot_at(order.destination())) {
+      @reply("north", :declined)
+    } else {
+      accepted = min(order.quantity, stock - units.size)
+      units.grow_by(accepted, (order.place, order.destination(), order.urgency))
+      @reply("north", :accepted(accepted))
+    }
+  }
+}
+
+test "a warehouse's stock goes to the same needs, in the same order, with or without a limit" (
+  seed: u64,
+) {
+  var rng = random.new(seed), whole = World.new()
+  _ = whole.merge_any_batch(edit rng)
+  var split = copy whole
+  split.change_limits(edit rng)
+
+  (stock, flooded) = (rng.below(100), Spot.all.filter(_ => rng.below(3) == 0))
+  expect split.units_from_north(stock, flooded) == whole.units_from_north(stock, flooded)
 }
