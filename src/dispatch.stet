@@ -386,6 +386,19 @@ pub fn Dispatcher.start_order(
       and ledger.backlogs[order.subject].has_room_for(order.place, order.quantity)
   }
 
+  // It's for no more than this warehouse's limit. It's for all of its queue's first shortfall, or
+  // else for exactly that limit.
+  claim if result is some(order) {
+    limit = plan.order_limits.get(name)
+    order.quantity <= (limit else order.quantity) and any is_untried_only: Bool {
+      access = (old self).access(before, order.subject.item, now, is_untried_only)
+      ledger.backlogs[order.subject].next(access) is some(first)
+        and first.place == order.place
+        and first.rank.urgency == order.urgency
+        and order.quantity == min(first.quantity, limit else first.quantity)
+    }
+  }
+
   // It never names a place that this warehouse's answer still stands for.
   claim if result is some(order) {
     not before.has_turned_down(order.subject.item, order.destination(), now)
@@ -518,6 +531,11 @@ fn Dispatcher.offers(
       and ledger.backlogs[subject].is_toward_demand(
         shortfall.place, shortfall.quantity, shortfall.rank,
       )
+  }
+
+  claim every offer in result {
+    access = @access(warehouse, offer.subject.item, now, is_untried_only)
+    ledger.backlogs[offer.subject].next(access) == offer.shortfall
   }
 
   claim every offer in result {

@@ -297,6 +297,12 @@ fn Worker.end_hold_if_due(edit self, hold: Duration, now: Now) {
 }
 
 fn Worker.choose_orders(edit self, setup: Setup, now: Now) -> List<Order> {
+  // No order is made for more than its warehouse's limit.
+  claim before Journal.record(_, event) {
+    event is :ordered(order)
+      and order.quantity <= (setup.plan.order_limits.get(order.warehouse) else order.quantity)
+  }
+
   var orders = List<Order>()
   for name, _ in setup.warehouses {
     if @dispatcher.start_repeat(name, now) is some(order) {
