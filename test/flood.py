@@ -1,7 +1,7 @@
 #!/usr/bin/env python3
 # Runs the built program, $PROGRAM, on a whole flood's requests against four warehouses on real sockets. It's killed
 # partway through, and then left for a while with nobody reading its notices. Last, every request is corrected or
-# withdrawn. DISTRICTS sets the size.
+# withdrawn. Two of the warehouses have an order limit. DISTRICTS sets the size.
 import collections
 import http.server
 import json
@@ -15,6 +15,7 @@ random.seed(1)
 districts = [f"province/d{n}" for n in range(int(os.environ.get("DISTRICTS", 10)))]
 villages = {district: [f"{district}/v{n}" for n in range(40)] for district in districts}
 items = [f"item{n}" for n in range(10)]
+limits = {"w1": 30, "w3": 200}
 
 requests = []
 for place in districts + [village for inside in villages.values() for village in inside]:
@@ -45,6 +46,7 @@ def is_cut_off(place, item):
 lock = threading.Lock()
 answers = {}
 shipped = collections.Counter()
+largest_order = collections.Counter()
 
 
 class Warehouses(http.server.BaseHTTPRequestHandler):
@@ -56,7 +58,9 @@ class Warehouses(http.server.BaseHTTPRequestHandler):
         # The first warehouse only serves every other district.
         is_declined = self.path.startswith("/w0/") and order["place"].split("/")[1][-1] in "13579"
         is_declined = is_declined or is_cut_off(order["place"], order["item"])
+        name = self.path.split("/")[1]
         with lock:
+            largest_order[name] = max(largest_order[name], order["quantity"])
             if self.path not in answers:
                 answers[self.path] = 0 if is_declined else order["quantity"] // (2 if random.random() < 0.02 else 1)
                 shipped[order["place"], order["item"]] += answers[self.path]
@@ -80,6 +84,7 @@ with open("plan.json", "w") as file:
         "items": items,
         "periods": {"w1": "2099-01-01T00:00:00Z"},
         "warehouses": {f"w{n}": f"http://127.0.0.1:{server.server_port}/w{n}" for n in range(4)},
+        "order_limits": limits,
     }, file)
 with open("requests.jsonl", "w") as file:
     file.writelines(json.dumps(request) + "\n" for request in requests)
@@ -145,5 +150,7 @@ for district, inside in villages.items():
         had, has = (sum(counts[place, item] for place in [district] + inside) for counts in (before, shipped))
         assert has == max(had, corrected[district, item], sum(most.values())), (district, item)
         assert all(shipped[village, item] <= most[village] for village in inside), (district, item)
+
+assert {name: largest_order[name] for name in limits} == limits, largest_order
 
 print(f"{len(requests)} requests, {len(answers)} orders")
