@@ -85,6 +85,7 @@ SPEC.md is a brief, so these were decided here. Each is the owner's to overrule.
 - Each part of a split need is an order of its own, and is routed afresh. A more urgent need that's
   merged meanwhile goes ahead of the rest, and a correction or a withdrawal applies to the rest.
 - A limit is written in plain digits, like a kit's quantities, so `100.0` and `1e2` are refused.
+  A name that's given twice is refused too, but that message only gives the plan's line.
 - Each warehouse has one order at a time, so one with an order in doubt gets no others. Free
   warehouses are tried in the plan's order.
 - While an order awaits its first response, no less urgent order for that item goes to any warehouse.

@@ -12,6 +12,14 @@ Three teams ask for 40, 50 and 120 blankets, the first two for a village and the
 ## The plan
 The plan, as in [example/plan.json](example/plan.json), lists the places, items, kits, periods and warehouses. A place is a path of any depth, so `delta/ashford` is inside `delta`. A period is a name and the time when it ends. Restart the worker to take up a change.
 
+If a warehouse can only carry so much at a time, give it a limit in the plan's optional `order_limits`:
+
+    "order_limits": {"north": 100}
+
+A limit is a whole number from 1 to 10^12, and applies to every item and place. Any other value, or a name that isn't one of the plan's warehouses, is a bad plan. Where the worker would have ordered more from that warehouse, it orders exactly the limit. The rest stays in the queue with its urgency and its turn, for any warehouse to take. So 250 blankets may go as 100, 100 and 50, each as soon as the one before is accepted in full.
+
+To add, change or remove a limit, edit the plan and restart on the same folder. **An order in doubt is still repeated unchanged, even if it's over the new limit,** since it may have shipped. That includes one that was out when the worker was stopped. If the warehouse only answers 413 to it, it gets no other order until you `resolve` that one, as described under [Warehouses](#warehouses).
+
 ## Requests and notices
 Each line of standard input is a request or a withdrawal. A request has `items`, `kits` or both. `urgency` is `critical`, `urgent` or `routine`.
 
@@ -83,7 +91,7 @@ The numbers are those of the rules in [NOTES.md](NOTES.md). The proofs are about
 | 3 | A new order, plus what's accepted or unanswered, is never more than its place needs, or any place around it. That counts goods which go by way of a place above. A neighbor's surplus takes none of a district's room for what a village lacks | That each order which is sent is the one that was recorded, and names the right place. That only a correction or a withdrawal leads to a surplus |
 | 4 | An order counts as on the way until an answer to it is recorded. A call that went out and got no whole reply leaves it in doubt, and so does taking it over from an earlier run. Neither a later call that has no effect, nor a pause, nor another warehouse's order ends the doubt | What each HTTP status means, and that a restart takes over every unanswered order |
 | 5 | Every merged report that stands has been met or is in the queue, with its urgency and its turn. An answer takes back exactly what wasn't accepted. With no place declined, an item's queue only runs out once all that's needed is on the way | That the worker keeps asking until every need is met |
-| 6 | Of the reports that a free warehouse could be asked for, across all items and periods, none is passed over for a less urgent or a newer one. That leaves out those that rule 11 keeps from it. It also leaves out an item and period while their first order is held up because it would use up a district's urgency. Right after a repeated 422, that's among the places and items that it has never declined, if it could take any. A 422 stands for exactly 10 minutes, whatever other answers come, and no new order names that place and item meanwhile. An order is never for more than the need whose urgency it carries. An item's queue keeps that same order among the needs inside each place that it picks goods for | Which turn a raised need has after a correction or a withdrawal. Which other pauses are in force, that the village which the queue picks is the one that's ordered for, and which warehouse is asked. That stock which is enough for a batch's more urgent reports meets them all, even in a flood |
+| 6 | Of the reports that a free warehouse could be asked for, across all items and periods, none is passed over for a less urgent or a newer one. That leaves out those that rule 11 keeps from it. It also leaves out an item and period while their first order is held up because it would use up a district's urgency. Right after a repeated 422, that's among the places and items that it has never declined, if it could take any. A 422 stands for exactly 10 minutes, whatever other answers come, and no new order names that place and item meanwhile. An order is never for more than the need whose urgency it carries. An item's queue keeps that same order among the needs inside each place that it picks goods for | Which other pauses are in force, that the village which the queue picks is the one that's ordered for, and which warehouse is asked. That stock which is enough for a batch's more urgent reports meets them all, even in a flood |
 | 7 | A notice has what's counted as accepted for its own place, up to what the team asked for, and says `covered` just when that's all of it. Sharing a shipment neither makes nor loses goods, and takes no promise back. Separate places are never promised more, between them, than warehouses accepted for their tree | That a shipment is shared out, and to which villages; which goods are freed, and that they stay within the place they were delivered to; that every team hears of each change; and the notice's text |
 | 8 | A new order only goes by way of another place if every warehouse has a 422 standing for its own place and item, or is short of the item. It names the nearest place around that has a report, and that this warehouse hasn't turned down. Such a need isn't passed over, as in rule 6, and what's accepted counts for its own place | When a warehouse counts as short |
 | 9 | Nothing | That a record from the first version replays, and that each version's rule of sharing gives the shares that it gave then, on 1,000 drawn histories |
@@ -94,6 +102,10 @@ The numbers are those of the rules in [NOTES.md](NOTES.md). The proofs are about
 | 14 | A new order has the urgency of a standing request for its place or one around it, and fits within that request beside what's on the way. Its turn is a standing request's too. A correction has the old request's turn just if it's for the same place and period | As for rule 3 |
 | 15 | Nothing lowers what a place has accepted, up to its largest merged request that stands. By rule 5, the rest stays in the queue | The same for a request that's still being held |
 | 16 | A request is only ended by a correction or a withdrawal, just once and for good. It stops counting in the same merge in which its correction starts to | Finding the request by its team and id, the refusals, and what survives a kill |
+| 17 | A need's turn is a standing request's, as in rule 14 | Which of them, after a correction or a withdrawal |
+| 18 | Nothing beyond rule 15 | That a district's surplus doesn't free its village's goods for another district |
+| 19 | No new order is for more than its warehouse's limit. It's for all that the queue would have asked of that warehouse, or else for exactly the limit. A repeat is the very same order | Reading the limits from the plan, and refusing bad ones |
+| 20 | Rules 5, 6 and 11 hold whatever the limits are. So the rest of a split need stays in the queue with its urgency and its turn, and is only passed over where those rules allow | That it's met in full, and that the next order goes at once. That a lone warehouse's stock goes to one batch's needs in the same order, with or without a limit |
 
 Also proved: handling a later request doesn't extend the hold; the loop only hands on orders and notices when all that it has recorded has been appended to the journal; notices are written one whole line at a time; and it only finishes once the input has ended, no order is unanswered, and each request's last notice is recorded as `covered`, `expired`, `withdrawn` or `replaced`. That the journal survives a crash, and reads back the same, is only tested.
 
