@@ -82,32 +82,44 @@ Everything is saved in the `--data` folder before anyone hears of it, so the wor
 The journal is never trimmed, so use a new folder for each operation. A newer worker can take over an older one's journal, but not the other way round. 12,300 requests for 4,000 villages took 38,000 orders, 18 seconds and 8 MB of journal.
 
 ## What's proved and what's tested
-The numbers are those of the rules in [NOTES.md](NOTES.md). The proofs are about calls that return, so they don't rule out a panic.
+The numbers are those of the rules in [NOTES.md](NOTES.md). [REVIEWS.md](REVIEWS.md) has the known bugs.
+
+The proofs are about what the worker decides and records, and they don't rule out a panic. **For every rule, the way in and out is only tested:** reading the plan, the requests and the warehouses' responses, recording each request and answer once, and that each order and notice goes out as it was decided.
 
 | Rule | Proved | Only tested |
 |-|-|-|
-| Kits | A request that's taken comes to exactly its loose items plus its kits' contents | Reading JSON, and that a valid request is taken |
-| 1, 2 | A place's own figure is the largest of its merged reports that stand. Its need is the larger of that and the total of the places directly inside it, in the tree that the names spell out. One with a surplus counts for all that it has | That the worker records each request that it reads, once |
-| 3 | A new order, plus what's accepted or unanswered, is never more than its place needs, or any place around it. That counts goods which go by way of a place above. A neighbor's surplus takes none of a district's room for what a village lacks | That each order which is sent is the one that was recorded, and names the right place. That only a correction or a withdrawal leads to a surplus |
-| 4 | An order counts as on the way until an answer to it is recorded. A call that went out and got no whole reply leaves it in doubt, and so does taking it over from an earlier run. Neither a later call that has no effect, nor a pause, nor another warehouse's order ends the doubt | What each HTTP status means, and that a restart takes over every unanswered order |
-| 5 | Every merged report that stands has been met or is in the queue, with its urgency and its turn. An answer takes back exactly what wasn't accepted. With no place declined, an item's queue only runs out once all that's needed is on the way | That the worker keeps asking until every need is met |
-| 6 | Of the reports that a free warehouse could be asked for, across all items and periods, none is passed over for a less urgent or a newer one. That leaves out those that rule 11 keeps from it. It also leaves out an item and period while their first order is held up because it would use up a district's urgency. Right after a repeated 422, that's among the places and items that it has never declined, if it could take any. A 422 stands for exactly 10 minutes, whatever other answers come, and no new order names that place and item meanwhile. An order is never for more than the need whose urgency it carries. An item's queue keeps that same order among the needs inside each place that it picks goods for | Which other pauses are in force, that the village which the queue picks is the one that's ordered for, and which warehouse is asked. That stock which is enough for a batch's more urgent reports meets them all, even in a flood |
-| 7 | A notice has what's counted as accepted for its own place, up to what the team asked for, and says `covered` just when that's all of it. Sharing a shipment neither makes nor loses goods, and takes no promise back. Separate places are never promised more, between them, than warehouses accepted for their tree | That a shipment is shared out, and to which villages; which goods are freed, and that they stay within the place they were delivered to; that every team hears of each change; and the notice's text |
-| 8 | A new order only goes by way of another place if every warehouse has a 422 standing for its own place and item, or is short of the item. It names the nearest place around that has a report, and that this warehouse hasn't turned down. Such a need isn't passed over, as in rule 6, and what's accepted counts for its own place | When a warehouse counts as short |
-| 9 | Nothing | That a record from the first version replays, and that each version's rule of sharing gives the shares that it gave then, on 1,000 drawn histories |
-| 10 | Rule 6's order holds among declined needs too. No answer and no new order makes a warehouse's 422 be forgotten | That the last aren't offered again if there are too many |
-| 11 | No new order is less urgent than a need for that item which its warehouse has declined, and could supply by way of a place around it, within the four limits above. That need may be in the queue, or out with another warehouse | When a warehouse is paused. That an order which only has its urgency from a district is held up too |
-| 12 | Nothing | That warehouses which reach different places don't all wait, and that routine needs are met while another goes round up to 30 declined needs |
-| 13 | After exactly 10 minutes of keeping an item back, a warehouse that's getting nowhere isn't waited for, in rules 6 and 11 | When the 10 minutes start, and when a warehouse is getting nowhere |
-| 14 | A new order has the urgency of a standing request for its place or one around it, and fits within that request beside what's on the way. Its turn is a standing request's too. A correction has the old request's turn just if it's for the same place and period | As for rule 3 |
-| 15 | Nothing lowers what a place has accepted, up to its largest merged request that stands. By rule 5, the rest stays in the queue | The same for a request that's still being held |
-| 16 | A request is only ended by a correction or a withdrawal, just once and for good. It stops counting in the same merge in which its correction starts to | Finding the request by its team and id, the refusals, and what survives a kill |
-| 17 | A need's turn is a standing request's, as in rule 14 | Which of them, after a correction or a withdrawal |
-| 18 | Nothing beyond rule 15 | That a district's surplus doesn't free its village's goods for another district |
-| 19 | No new order is for more than its warehouse's limit. It's for all that the queue would have asked of that warehouse, or else for exactly the limit. A repeat is the very same order | Reading the limits from the plan, and refusing bad ones |
-| 20 | Rules 5, 6 and 11 hold whatever the limits are. So the rest of a split need stays in the queue with its urgency and its turn, and is only passed over where those rules allow | That it's met in full, and that the next order goes at once. That a lone warehouse's stock goes to one batch's needs in the same order, with or without a limit |
+| Kits | A request that's taken comes to exactly its loose items plus its kits' contents | That a valid request is taken |
+| 1, 2. Merging reports | Of a place's merged reports that stand, only the largest counts. The place needs the larger of that and the total of the places directly inside it. In that total, one with a surplus counts for all that it has | |
+| 3. No oversupply | A new order, plus what's accepted or unanswered, is never more than its place or any place around it needs. That counts goods which go by way of a place above. A village's surplus doesn't use up what its district may order for a neighbor | That only a correction or a withdrawal leads to a surplus |
+| 4. Orders in doubt | An order counts as on the way until its answer is recorded. It's in doubt if a call went out and got no whole reply, or if it's taken over from an earlier run. The doubt isn't ended by a later call that has no effect, a pause, or another warehouse's order | What each HTTP status means, and that a restart takes over every unanswered order |
+| 5. Nothing is forgotten | Every merged report that stands has been met, or is in the queue with its urgency and its turn. Exactly what wasn't accepted goes back in the queue. If no place has been turned down, an item's queue only runs out once all that's needed is on the way | That the worker keeps asking until every need is met. **A need can wait for ever behind items that a slow warehouse lacks** |
+| 6. Most urgent first | A free warehouse is offered the most urgent need that it could take, and of those the oldest, across all items and periods. The exceptions are below the table. In a district's turn, the needs inside it go in that order too. Unless the worker is restarted, a 422 stands for exactly 10 minutes, in which that warehouse gets no new order that names that place and item | When a warehouse is paused or short, how long a 400 or 413 stands, and which warehouse is asked |
+| 7. What teams hear | A notice's `accepted` is what's counted as accepted for its place, up to what the team asked for. It says `covered` just when that's all of it. Sharing out a shipment neither makes nor loses goods, and lowers no place's `accepted`. Places that don't overlap are never promised more, between them, than was accepted for the whole top-level place that they're in | A notice's `from_above`. That a shipment is shared out, and to which villages. Which goods are freed, and that they stay within the place they were delivered to. That a team hears when its status or `accepted` changes. **It doesn't hear if only `from_above` does** |
+| 8. Cut-off villages | A new order only goes by way of another place if every warehouse has a 422 standing for its own place and item, or is short of the item. It names the nearest place around that has a report, and that this warehouse hasn't turned down. Rule 6 holds for such a need, and what's accepted counts for the village | When a warehouse counts as short |
+| 9. Older journals | Nothing | That a record from the first version replays, and that each version's rule of sharing gives the shares that it gave then, on 1,000 random histories |
+| 10. Declined needs | Rule 6's order holds among declined needs too. No answer and no new order makes the worker forget a 422 | That the last aren't offered again if there are too many |
+| 11. Keeping an item back | A warehouse gets no new order for an item ahead of a more urgent need that it has declined, and could supply by way of a place around it. That need may be in the queue, or out with another warehouse. The four exceptions are under [Warehouses](#warehouses) | When a warehouse is paused. That the third exception is only used for a never-declined place. That an order which only has its urgency from a district is held up too |
+| 12. No endless waits | Nothing | That warehouses which reach different places don't all wait, and that routine needs are met while another goes round up to 30 declined needs. **Thousands of them slow the rest down** |
+| 13. When keeping back ends | After exactly 10 minutes of keeping an item back, a warehouse that's getting nowhere isn't waited for | When the 10 minutes start, and when a warehouse is getting nowhere |
+| 14. Only standing requests are ordered for | A new order has the urgency of a standing request for its place or one around it, and fits within that request beside what's on the way | |
+| 15. Other requests lose nothing | Nothing lowers the total that a place has accepted, up to its largest merged request that stands. By rule 5, the rest stays in the queue | The same for a request that's still being held |
+| 16. A request or its correction counts | A request is only ended by a correction or a withdrawal, just once and for good. It stops counting in the same merge in which its correction starts to | Finding the request by its team and id, the refusals, and what survives a kill |
+| 17. Turns after a correction | A need's turn is a standing request's. A correction has the old request's turn just if it's for the same place and period | Which standing request gives the need its turn, after a correction or a withdrawal |
+| 18. A surplus isn't swapped for goods from above | Nothing. Rule 15 keeps a place's total, but not the same goods | That a district's surplus doesn't free its village's goods for another district. **A village's own surplus is swapped for them** |
+| 19. Order limits | No new order is for more than its warehouse's limit. One that would have been is for exactly the limit, and no other is cut. A repeat is the very same order, so it may be over a limit that was set since | That a bad limit is refused |
+| 20. Split needs | The rest of a split need stays in the queue with its urgency and its turn, and rules 6 and 11 hold for it. So do their exceptions, and **after a repeated 422, a less urgent order can take the stock between two parts** | That it's met in full, and that the next order goes at once. That a lone warehouse's stock goes to one batch's needs in the same order, with or without a limit |
 
-Also proved: handling a later request doesn't extend the hold; the loop only hands on orders and notices when all that it has recorded has been appended to the journal; notices are written one whole line at a time; and it only finishes once the input has ended, no order is unanswered, and each request's last notice is recorded as `covered`, `expired`, `withdrawn` or `replaced`. That the journal survives a crash, and reads back the same, is only tested.
+Rule 6's proof lets a warehouse pass over a need:
+- while it's short of the item, or has turned the place down and can't go by way of another
+- while a more urgent order for that item awaits its first response
+- while it keeps the item back by rule 11, or the first order for that item and period is held up because it only has its urgency from a district
+- right after a repeated 422, in favor of any place and item that it has never declined
+
+Also proved:
+- Handling a later request doesn't extend the hold.
+- Orders and notices only go out once all that the worker has recorded has been written to the journal. That the journal survives a crash, and reads back the same, is only tested.
+- Notices are written one whole line at a time.
+- The worker only finishes once the input has ended, no order is unanswered, and each request's last notice is recorded as `covered`, `expired`, `withdrawn` or `replaced`.
 
 Checked at run time: a journal isn't opened unless its log says that it's safe on disk, an event that conflicts with the earlier ones is refused, and the worker panics if an answer would take back more than is awaited for its place, or a place would pass on goods that it doesn't hold.
 
