@@ -1049,6 +1049,130 @@ test "whatever fails, just the last of a chain of corrections is shipped" {
   })
 }
 
+// ## Goods from above, once a need has gone
+
+// North is the only warehouse, and has plenty.
+fn start_with_places(places: [Text]) -> HostProcess {
+  use_plan(["north"], places)
+  start_command("{run_worker} --hold 1s --retry 1s")
+}
+
+// Sends routine reports, each once the one before has had its full effect.
+fn report_in_turn(worker: HostProcess, reports: [(Str, Str, Int)]) {
+  for (team, place, count) in reports { _ = send(worker, [line(team, place, blankets(count))]) }
+}
+
+fn red_corrects_to(count: Int) -> Text { correction(line("red", "delta/ashford", blankets(count))) }
+
+fn expect_brook_to_get_its_own(worker: HostProcess) {
+  report_in_turn(worker, [("blue", "delta/brook", 50)])
+  expect deliveries()
+    == ["50 routine to delta", "50 routine to delta/ashford", "50 routine to delta/brook"]
+  expect outcome(worker.stdout(), "blue") == "covered 50, 0 from above"
+  worker.close_input()
+  expect worker.wait_for_exit(5s) == 0
+}
+
+test "a village keeps the district's goods that it was told of, even once it has a surplus" {
+  with_plan(() => {
+    places: List<Text> = ["delta/ashford", "delta/brook"]
+    worker = start_with_places(places)
+    report_in_turn(worker, [
+      ("green", "delta", 50),
+      ("gold", "delta/ashford", 50),
+      ("red", "delta/ashford", 100),
+    ])
+    _ = send(worker, [each(withdrawal("red"), red_corrects_to(30))])
+    expect outcome(worker.stdout(), "gold") == "covered 50, 50 from above"
+    if each(false, true) {
+      kill(worker)
+      expect_brook_to_get_its_own(start_with_places(places))
+    } else {
+      expect_brook_to_get_its_own(worker)
+    }
+  })
+}
+
+test "it also keeps them if its surplus comes from an order that was in doubt" {
+  with_plan(() => {
+    worker = start_with_places(["delta/ashford", "delta/brook"])
+    report_in_turn(worker, [("green", "delta", 50)])
+    set_peer("north", :status(500))
+    report_in_turn(worker, [("red", "delta/ashford", 100)])
+    if each(false, true) {
+      report_in_turn(worker, [("gold", "delta/ashford", 50)])
+      _ = send(worker, [withdrawal("red")])
+    } else {
+      _ = send(worker, [red_corrects_to(50)])
+    }
+
+    set_peer("north", :ok)
+    wait(4s)
+    expect_brook_to_get_its_own(worker)
+  })
+}
+
+test "only the goods from above that are beyond its largest standing request are freed" {
+  with_plan(() => {
+    worker = start_with_places(["delta/ashford", "delta/brook"])
+    report_in_turn(worker, [
+      ("green", "delta", 80),
+      ("gold", "delta/ashford", 30),
+      ("red", "delta/ashford", 100),
+    ])
+    _ = send(worker, [withdrawal("red")])
+    report_in_turn(worker, [("blue", "delta/brook", 60)])
+    expect deliveries()
+      == ["10 routine to delta/brook", "20 routine to delta/ashford", "80 routine to delta"]
+    expect outcome(worker.stdout(), "blue") == "covered 60, 50 from above"
+
+    // A new notice counts what was delivered to the village first.
+    report_in_turn(worker, [("gold", "delta/ashford", 30)])
+    expect outcome(worker.stdout(), "gold") == "covered 30, 10 from above"
+  })
+}
+
+test "a district keeps the province's goods, however much was delivered inside it" {
+  with_plan(() => {
+    worker = start_with_places(["p/d/a", "p/e"])
+    report_in_turn(worker, [("green", "p", 50), ("gold", "p/d", 50), ("red", "p/d/a", 100)])
+    _ = send(worker, [withdrawal("red")])
+    report_in_turn(worker, [("blue", "p/e", 50)])
+    expect deliveries() == ["50 routine to p", "50 routine to p/d/a", "50 routine to p/e"]
+    expect outcome(worker.stdout(), "blue") == "covered 50, 0 from above"
+  })
+}
+
+test "a request that's still being held also keeps the goods from above that it was told of" {
+  with_plan(() => {
+    use_plan(["north"], ["p/d/a", "p/e"])
+    worker = start_command("{run_worker} --hold 3s --retry 1s")
+    report_in_turn(worker, [("green", "p", 50), ("gold", "p/d/a", 50)])
+
+    // Another 50 for the village go by way of p/d, and are in doubt when their need goes.
+    for place in ["p/d/a", "p"] { Peers.refusals[("blanket", place)] = 422 }
+    report_in_turn(worker, [("red", "p/d/a", 100)])
+    set_peer("north", :status(500))
+    report_in_turn(worker, [("teal", "p/d", 1)])
+    _ = send(worker, [withdrawal("red"), withdrawal("teal")])
+
+    ask(worker, "pink", "p/d", 50)
+    wait(1200ms)
+    expect outcome(worker.stdout(), "pink") == "covered 50, 50 from above"
+    is_withdrawn = each(false, true)
+    if is_withdrawn { worker.type_text("{withdrawal("pink")}\n") }
+    set_peer("north", :ok)
+    wait(1500ms)
+    expect deliveries() == ["50 routine to p", "50 routine to p/d"]
+
+    wait(2s)
+    report_in_turn(worker, [("blue", "p/e", 50)])
+    wait(2s)
+    expect outcome(worker.stdout(), "blue")
+      == "covered 50, {if is_withdrawn { 50 } else { 0 }} from above"
+  })
+}
+
 // ## Order limits
 
 // Gives plan.json these `order_limits`, in place of any that it had.
