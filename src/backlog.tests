@@ -509,12 +509,14 @@ test "whatever is corrected, goods stay where they can be, and none wait to be f
 ) {
   var history = History {}, rng = random.new(seed)
   for _ in 0..120 {
-    before = history.reports.map(it => min(it.1, history.backlog.cover(it.0).accepted))
+    before = history.reports.map(it => (it.1, history.backlog.cover(it.0)))
     history.take_any_step(edit rng)
     history.expect_origins_to_agree()
-    for turn, promised in before {
+    for turn, (asked, promised) in before {
       (place, quantity, _) = history.reports[turn]
-      expect history.backlog.cover(place).accepted >= min(promised, quantity)
+      (cover, kept) = (history.backlog.cover(place), min(asked, quantity))
+      expect cover.accepted >= min(promised.accepted, kept)
+      expect cover.from_above >= min(promised.from_above, kept)
     }
 
     var again = copy history.backlog

@@ -171,6 +171,9 @@ pub fn Ledger.apply(edit self, event: Event, sharing: Sharing = current_sharing)
   // No event takes back what a place was promised, up to its largest report that counts.
   claim keep_promises(old @backlogs, @backlogs)
 
+  // Nor does any take goods from above away from a request that stands, even one that's being held.
+  claim if sharing == current_sharing { keeps_goods_from_above(old self, self) }
+
   // A report is only ended by its own correction or withdrawal, just once and for good.
   claim every arrival: Size {
     if succeeds and (old self).ending_by(event, arrival) is some(ending) {

@@ -73,6 +73,11 @@ pub spec fn Ledger.promised(self, subject: Subject, place: Str) -> Int {
   @backlogs.get(subject)?.promised(place) else 0
 }
 
+// The part of what a place is promised that was delivered to a place around it.
+spec fn Ledger.from_above(self, subject: Subject, place: Str) -> Int {
+  @promised(subject, place) - @shipped(subject, place)
+}
+
 pub spec fn Ledger.has_room_for(self, order: Order) -> Bool {
   @backlogs.get(order.subject) is some(backlog)
     and backlog.has_room_for(order.place, order.quantity)
@@ -107,6 +112,16 @@ spec fn have_same_orders(before: Map<Subject, Backlog>, after: Map<Subject, Back
 spec fn keep_promises(before: Map<Subject, Backlog>, after: Map<Subject, Backlog>) -> Bool {
   every subject, backlog in before {
     after.get(subject) is some(later) and keeps_promises(backlog, later)
+  }
+}
+
+// Whether each request that still stands has kept its place's goods from above, up to its quantity.
+spec fn keeps_goods_from_above(before: Ledger, after: Ledger) -> Bool {
+  every arrival, report in after.reports {
+    after.endings.has(arrival) or every item, quantity in report.items {
+      (subject, place) = (Subject { item, period: report.request.period }, report.request.place)
+      after.from_above(subject, place) >= min(before.from_above(subject, place), quantity)
+    }
   }
 }
 

@@ -669,16 +669,22 @@ fn World.change_any_request(edit self, edit rng: random.Rng) {
   @ask(spot, period, urgency, draw_wanted(edit rng, spot), replaces: at)
 }
 
-// What each item of each request would be told it has. That includes those that are being held.
-fn World.promises(self) -> List<List<Int>> {
-  @sent.map(sent => sent.needs.map(it => min(it.quantity, @cover(it.subject, it.spot).accepted)))
+// How much of each item of each request its place has, and how much of that it has from above.
+// That includes the requests that are being held, since their teams hear too.
+fn World.promises(self) -> List<List<(Int, Int)>> {
+  @sent.map(sent => sent.needs.map(need => {
+    cover = @cover(need.subject, need.spot)
+    (min(need.quantity, cover.accepted), min(need.quantity, cover.from_above))
+  }))
 }
 
-fn World.expect_promises_kept(self, before: [List<Int>]) {
+fn World.expect_promises_kept(self, before: [List<(Int, Int)>]) {
   after = @promises()
   for at, promised in before {
     if @sent[at].is_ended { continue }
-    for item, quantity in promised { expect after[at][item] >= quantity }
+    for item, (accepted, from_above) in promised {
+      expect after[at][item].0 >= accepted and after[at][item].1 >= from_above
+    }
   }
 }
 
