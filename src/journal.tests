@@ -161,7 +161,12 @@ test "a journal from the second version opens when a later order relies on its s
 
 // Applies a drawn history, whose orders don't depend on the queue, and mixes every place's shares
 // after each step into `digest`. The digests below are for just these draws.
-fn mix_in_drawn_shares(edit digest: Int, seed: u64, sharing: Sharing) {
+fn mix_in_drawn_shares(
+  edit digest: Int,
+  seed: u64,
+  sharing: Sharing,
+  has_withdrawals: Bool = false,
+) {
   places = ["p", "p/d", "p/d/a", "p/d/a/x", "p/d/b", "p/e", "p/e/a"]
   subject = Subject { item: "blanket", period: "w1" }
   var ledger = Ledger.new(), rng = random.new(seed)
@@ -171,10 +176,11 @@ fn mix_in_drawn_shares(edit digest: Int, seed: u64, sharing: Sharing) {
     quantity = 1 + rng.below(160 >> place.count("/"))
     urgency = Urgency.all[rng.below(3)]
     id = "{step}"
-    event: Event = match rng.below(8) {
+    event: Event = match rng.below(if has_withdrawals { 9 } else { 8 }) {
       0..=2 => reported(place, quantity, urgency)
       3 => :merged
       4..=5 => :ordered(Order { id, warehouse: "north", subject, place, quantity, urgency })
+      8 => :withdrawn(rng.below(ledger.reports.size + 1))
       else => {
         order = copy (ledger.unanswered.values().first() else continue)
         :answered(order.id, [0, order.quantity / 2, order.quantity, order.quantity][rng.below(4)])
@@ -201,4 +207,14 @@ test "every rule of sharing gives exactly the shares that it gave when it was in
   var digest = 0
   for seed in 0..1000 { mix_in_drawn_shares(edit digest, u64(seed), sharing) }
   expect digest == shares_digest(sharing)
+}
+
+// This digest came from the last version that freed goods by that rule, so it may never be updated.
+test "what an older journal's withdrawals freed stays freed" {
+  var digest = 0
+  for seed in 0..3000 {
+    mix_in_drawn_shares(edit digest, u64(seed), :villages_first, has_withdrawals: true)
+  }
+
+  expect digest == 57062254
 }
