@@ -39,8 +39,8 @@ SPEC.md is a brief, so these were decided here. Each is the owner's to overrule.
    corrected or withdrawn. What's withdrawn never comes back.
 17. A place has the turn that its standing requests alone would have given it. A covered request
    still lends its turn to a need that was raised before it was met.
-18. A surplus isn't swapped for goods from above. A village keeps the province's goods that it was
-   promised, even if its district then has a surplus of its own.
+18. A surplus isn't swapped for goods from above. Any place keeps those up to its largest standing
+   request, however much was delivered to it or inside it, so no neighbor is promised them.
 19. No order is made for more than its warehouse's limit. One that would have been is for exactly the
    limit. Repeating an order in doubt doesn't make a new one, so by rule 4 it keeps its quantity.
 20. A need that's larger than a limit is still met in full, and splitting it lets nothing less urgent
@@ -75,11 +75,11 @@ SPEC.md is a brief, so these were decided here. Each is the owner's to overrule.
   For a cut-off village, that's within the limits of rule 11.
 - Goods that were accepted for a district beyond its remainder are set aside for its villages, in
   that same order, for as long as their requests stand.
-- A place keeps goods from above up to its largest standing request, counting those in the batch
-  that's being merged. It keeps those that were delivered nearest. The rest go back to where they
+- Rule 18 counts a request that's still being held, since its team may have had a notice. Of its
+  goods from above, a place keeps those that were delivered nearest. The rest go back to where they
   were delivered, and that place's remainder comes first, as with any shipment to it.
 - An order by way of a district counts for its village until it's answered, even if the need has
-  gone. What's accepted is then freed.
+  gone. What's accepted is then freed, as far as rule 18 allows.
 - An order that goes by way of a district is about the district, both for what a warehouse has
   declined before and in the log. Once it's made, it stays so, even if the village's road reopens.
 - Each part of a split need is an order of its own, and is routed afresh. A more urgent need that's

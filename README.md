@@ -51,7 +51,7 @@ A correction is a whole request with a new id, whose `replaces` names one of the
 
 Both are saved and held like requests, so a mistake that's caught within the hold is never ordered for. Once they're merged, the old request no longer stands, even if it was covered or had expired. A correction keeps the old request's turn if it's for the same place and period. Sending either again is harmless. Otherwise it's refused if the team has no such request, or has already corrected or withdrawn it.
 
-Nothing is recalled. **An order in doubt may still ship the mistaken quantity,** since it's repeated unchanged until it's resolved. So a place may end up with a surplus. That stays where it was delivered, and meets needs there and inside that place, including later ones. It counts toward the reports of the places around it, but never toward a neighbor's. Goods that were delivered to a place above, for a need that has gone, are shared out again. What a standing request has been promised stays with it.
+Nothing is recalled. **An order in doubt may still ship the mistaken quantity,** since it's repeated unchanged until it's resolved. So a place may end up with a surplus. That stays where it was delivered, and meets needs there and inside that place, including later ones. It counts toward the reports of the places around it, but never toward a neighbor's. Goods that were delivered to a place above, for a need that has gone, are shared out again. What a standing request has been promised stays with it: a place keeps goods from above up to its largest standing request, even if it also has a surplus. A new notice counts what was delivered to the place itself first, so its `from_above` may be lower.
 
 ## Warehouses
 An order is `PUT URL/orders/ID`, with `place`, `item`, `period`, `quantity` and `urgency` in JSON. **Once a warehouse has accepted or declined an ID, it has to give that answer to every repeat, and ship nothing more.**
@@ -96,7 +96,7 @@ The proofs are about what the worker decides and records, and they don't rule ou
 | 6. Most urgent first | A free warehouse is offered the most urgent need that it could take, and of those the oldest, across all items and periods. The exceptions are below the table. In a district's turn, the needs inside it go in that order too. Unless the worker is restarted, a 422 stands for exactly 10 minutes, in which that warehouse gets no new order that names that place and item | When a warehouse is paused or short, how long a 400 or 413 stands, and which warehouse is asked |
 | 7. What teams hear | A notice's `accepted` is what's counted as accepted for its place, up to what the team asked for. It says `covered` just when that's all of it. Sharing out a shipment neither makes nor loses goods, and lowers no place's `accepted`. Places that don't overlap are never promised more, between them, than was accepted for the whole top-level place that they're in | A notice's `from_above`. That a shipment is shared out, and to which villages. Which goods are freed, and that they stay within the place they were delivered to. That a team hears when its status or `accepted` changes. **It doesn't hear if only `from_above` does** |
 | 8. Cut-off villages | A new order only goes by way of another place if every warehouse has a 422 standing for its own place and item, or is short of the item. It names the nearest place around that has a report, and that this warehouse hasn't turned down. Rule 6 holds for such a need, and what's accepted counts for the village | When a warehouse counts as short |
-| 9. Older journals | Nothing | That a record from the first version replays, and that each version's rule of sharing gives the shares that it gave then, on 1,000 random histories |
+| 9. Older journals | Nothing | That a record from the first version replays, and that each version's rule of sharing gives the shares that it gave then, on 1,000 random histories, and on 3,000 with withdrawals |
 | 10. Declined needs | Rule 6's order holds among declined needs too. No answer and no new order makes the worker forget a 422 | That the last aren't offered again if there are too many |
 | 11. Keeping an item back | A warehouse gets no new order for an item ahead of a more urgent need that it has declined, and could supply by way of a place around it. That need may be in the queue, or out with another warehouse. The four exceptions are under [Warehouses](#warehouses) | When a warehouse is paused. That the third exception is only used for a never-declined place. That an order which only has its urgency from a district is held up too |
 | 12. No endless waits | Nothing | That warehouses which reach different places don't all wait, and that routine needs are met while another goes round up to 30 declined needs. **Thousands of them slow the rest down** |
@@ -105,7 +105,7 @@ The proofs are about what the worker decides and records, and they don't rule ou
 | 15. Other requests lose nothing | Nothing lowers the total that a place has accepted, up to its largest merged request that stands. By rule 5, the rest stays in the queue | The same for a request that's still being held |
 | 16. A request or its correction counts | A request is only ended by a correction or a withdrawal, just once and for good. It stops counting in the same merge in which its correction starts to | Finding the request by its team and id, the refusals, and what survives a kill |
 | 17. Turns after a correction | A need's turn is a standing request's. A correction has the old request's turn just if it's for the same place and period | Which standing request gives the need its turn, after a correction or a withdrawal |
-| 18. A surplus isn't swapped for goods from above | Nothing. Rule 15 keeps a place's total, but not the same goods | That a district's surplus doesn't free its village's goods for another district. **A village's own surplus is swapped for them** |
+| 18. A surplus isn't swapped for goods from above | Nothing lowers how much a place has from above, up to its largest standing request, even one that's being held. That leaves out what an older journal's records freed | That the rest is freed, and that the goods it keeps are those delivered nearest |
 | 19. Order limits | No new order is for more than its warehouse's limit. One that would have been is for exactly the limit, and no other is cut. A repeat is the very same order, so it may be over a limit that was set since | That a bad limit is refused |
 | 20. Split needs | The rest of a split need stays in the queue with its urgency and its turn, and rules 6 and 11 hold for it. So do their exceptions, and **after a repeated 422, a less urgent order can take the stock between two parts** | That it's met in full, and that the next order goes at once. That a lone warehouse's stock goes to one batch's needs in the same order, with or without a limit |
 

@@ -42,14 +42,16 @@ pub data Cover {
   direct: Int = 0,      // the part that's for this very place
 }
 
-// Who gets goods from above a district, in that district's turn. Shares aren't saved, so a
-// journal's records have to be replayed by the rule that they were made under.
+// Who gets goods from above a district in that district's turn, and which are freed once a need has
+// gone. Shares aren't saved, so a journal's records have to be replayed by the rule that they were
+// made under.
 pub type Sharing =
   | by_own_urgency       // only the district itself
   | by_district_urgency  // the district itself, and then any place inside it
   | villages_first       // the places inside it, level by level, and then the district itself
+  | keeping_from_above   // the same, and a surplus no longer takes the place of goods from above
 
-pub const current_sharing: Sharing = :villages_first
+pub const current_sharing: Sharing = :keeping_from_above
 
 pub type Backlog {
   tally: Tally = Tally.new(),
@@ -489,6 +491,7 @@ pub fn Backlog.order(edit self, place: Str, quantity: Int) -> Bool {
 }
 
 // Records the answer to an order. What wasn't accepted is uncovered again, at its old rank.
+// `held` is as for `free_goods`.
 pub fn Backlog.settle(
   edit self,
   place: Str,
@@ -496,10 +499,15 @@ pub fn Backlog.settle(
   ordered: Int,
   accepted: Int,
   sharing: Sharing = current_sharing,
+  held: fn(Str) -> Int = nothing_held,
 ) {
   require 0 <= accepted <= ordered
   claim has_moved(old self, self, place, destination, awaited: -ordered, shipped: accepted)
   claim has_same_standing(old self, self) and keeps_promises(old self, self)
+  claim if sharing is :keeping_from_above {
+    every it: Text { keeps_from_above(old self, self, it, held(it)) }
+  }
+
   claim @promised(place) >= min((old self).promised(place) + accepted, @reported(place))
   claim if not (old self).has_lost_need_around(place) {
     has_same_reports(old self, self) and @promised(place) >= (old self).promised(place) + accepted
@@ -510,7 +518,8 @@ pub fn Backlog.settle(
   has_lost_need = @tally.supplies[id].lineage.any(outer => @has_lost_need(outer))
   @count_answer(id, @ids[destination], ordered, accepted)
   prove @promised(place) == (old self).promised(place) + accepted
-  if has_lost_need { @free_goods() }
+  prove every it: Text { @from_above(it) >= (old self).from_above(it) }
+  if has_lost_need { @free_goods(sharing, held) }
 
   // An answer only makes room along its own lineage, so spare goods elsewhere can't move. This
   // keeps a long shortage, with its many empty answers, quick to replay.
@@ -534,6 +543,7 @@ fn Backlog.count_answer(edit self, id: PlaceId, to: PlaceId, ordered: Int, accep
   )
   claim has_same_reports(old self, self)
   claim @covers[id].accepted == (old @covers)[id].accepted + accepted
+  claim every it: Text { @from_above(it) >= (old self).from_above(it) }
 
   @tally.adjust(id, accepted - ordered)
   lineage = @tally.supplies[id].lineage
@@ -580,7 +590,7 @@ pub fn Backlog.share_out(edit self, sharing: Sharing = current_sharing) {
       }
 
       match sharing {
-        :villages_first => @hand_down_toward(source, demand, @spare(source))
+        :villages_first | :keeping_from_above => @hand_down_toward(source, demand, @spare(source))
         :by_own_urgency => @hand_down(source, demand.place, @lack(demand))
         :by_district_urgency => {
           @hand_down(source, demand.place, @lack(demand))

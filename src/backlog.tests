@@ -228,13 +228,20 @@ test "freed goods go to the most urgent, apart from what a district on the way w
   expect backlog.order_all() == "p/e 30 urgent, p/d/b 20 routine"
 }
 
-test "a village keeps what was delivered to it, and frees what came from above" {
+test "a village keeps what was delivered to it, and goods from above up to what it reports" {
   var backlog = backlog_of([("d/a", 1000, :routine), ("d/b", 1000, :routine)])
   backlog.ship("d/a", 700, by_way_of: "d")
   backlog.ship("d/a", 300)
-  (corrected, shares) = each((400, [400, 600]), (200, [300, 700]))
+  (corrected, shares) = each((400, [700, 300]), (200, [500, 500]), (0, [300, 700]))
   backlog.change(0, "d/a", corrected)
   expect backlog.accepted(["d/a", "d/b"]) == shares
+}
+
+test "of its goods from above, a village keeps those that were delivered nearest" {
+  var backlog = backlog_of([("p/d/a", 100, :routine), ("p/e", 50, :routine)])
+  for place in each(["p", "p/d"], ["p/d", "p"]) { backlog.ship("p/d/a", 50, by_way_of: place) }
+  backlog.change(0, "p/d/a", 50)
+  expect backlog.accepted(["p/d/a", "p/e"]) == [50, 50]
 }
 
 test "a district's surplus isn't swapped for the province's goods that its village was promised" {
@@ -271,7 +278,7 @@ test "promised goods aren't freed on the strength of an unanswered order" {
   backlog.change(0, "d/a", 0)
   expect backlog.accepted(["d/a", "d/b"]) == [100, 0]
 
-  (answer, shares) = each((0, [100, 0]), (250, [300, 50]))
+  (answer, shares) = each((0, [100, 0]), (250, [350, 0]))
   backlog.settle("d/a", "d/a", 300, answer)
   expect backlog.accepted(["d/a", "d/b"]) == shares
 }

@@ -133,30 +133,49 @@ fn Backlog.has_lost_need(self, id: PlaceId) -> Bool {
   @tally.uncovered(id) < 0 or @tally.supplies[id].direct > @tally.needs.places[id].reported
 }
 
-// Returns goods from above toward where they were delivered, apart from what's been promised to a
-// report that stands. This has to come between a batch that has revisions and its `share_out`,
-// since the batch's own requests may already have been told of those goods.
-pub fn Backlog.free_goods(edit self) {
+pub fn nothing_held(_place: Str) -> Int { 0 }
+
+// Returns each place's goods from above toward where they were delivered, beyond its largest
+// standing request. `held` gives a place's largest that's yet to be merged, since its team may
+// already have been told of those goods. For the same reason, this has to come between a batch
+// that has revisions and its `share_out`.
+pub fn Backlog.free_goods(
+  edit self,
+  sharing: Sharing = current_sharing,
+  held: fn(Str) -> Int = nothing_held,
+) {
   claim has_same_orders(old self, self) and has_same_standing(old self, self)
   claim keeps_promises(old self, self)
+  claim if sharing is :keeping_from_above {
+    every it: Text { keeps_from_above(old self, self, it, held(it)) }
+  }
 
   // A place's id is higher than those of the places around it, so goods can rise all the way.
   for id in reverse 0..@names.size {
-    if @covers[id].from_above > 0 { @hand_up(id) }
+    if @covers[id].from_above > 0 { @hand_up(id, sharing, held) }
   }
 }
 
-fn Backlog.hand_up(edit self, id: PlaceId) {
+fn Backlog.hand_up(edit self, id: PlaceId, sharing: Sharing, held: fn(Str) -> Int) {
   proved require id < @names.size
   claim has_same_orders(old self, self) and has_same_standing(old self, self)
   claim keeps_promises(old self, self)
+  claim if sharing is :keeping_from_above {
+    every it: Text { keeps_from_above(old self, self, it, held(it)) }
+  }
 
   parent = @tally.needs.places[id].parent else panic("only an inner place has goods from above")
   Cover { accepted, from_above, direct } = @covers[id]
 
   // Goods that were delivered furthest up go first, since more places can use them.
   sources = @tally.supplies[parent].lineage
-  quantity = min(@origins.count(id, sources), accepted - @tally.needs.places[id].reported)
+  reported = @tally.needs.places[id].reported
+  var quantity = min(@origins.count(id, sources), accepted - reported)
+  if sharing is :keeping_from_above {
+    quantity = min(quantity, from_above - reported)
+    if quantity > 0 { quantity = min(quantity, from_above - held(@names[id])) }  // That's a search.
+  }
+
   if quantity <= 0 { return }
   if quantity > min(direct, from_above) { panic("the origins agree with the covers") }
 

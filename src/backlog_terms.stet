@@ -27,6 +27,9 @@ pub spec fn Backlog.shipped(self, place: Str) -> Int {
   if @ids.get(place) is some(id) { @covers[id].accepted - @covers[id].from_above } else { 0 }
 }
 
+// The rest of what it's promised, which was delivered to a place around it.
+pub spec fn Backlog.from_above(self, place: Str) -> Int { @promised(place) - @shipped(place) }
+
 pub spec fn Backlog.on_the_way(self, place: Str) -> Int { @promised(place) + @awaited(place) }
 
 spec fn set_aside_within(supplies: [Supply], covers: [Cover], outer: Int) -> Int {
@@ -248,6 +251,11 @@ pub spec fn keeps_promises(before: Backlog, after: Backlog) -> Bool {
   every place: Text {
     after.promised(place) >= min(before.promised(place), after.reported(place))
   }
+}
+
+// Whether a place still has its goods from above, up to its largest report or else up to `held`.
+pub spec fn keeps_from_above(before: Backlog, after: Backlog, place: Str, held: Int) -> Bool {
+  after.from_above(place) >= min(before.from_above(place), max(after.reported(place), held))
 }
 
 // Whether one more report stands.

@@ -122,13 +122,16 @@ test "a record is replayed by the rule of sharing that it was made under" {
     reported("delta/e", 40, :urgent),
     :merged,
   ]
-  (sharing, shares) =
-    each((Sharing.by_district_urgency, [90, 0]), (Sharing.villages_first, [50, 40]))
+  (sharing, shares) = each(
+    (Sharing.by_district_urgency, [90, 0]),
+    (Sharing.villages_first, [50, 40]),
+    (current_sharing, [50, 40]),
+  )
   var ledger = Ledger.new()
   expect replay(edit ledger, bytes.encode(Batch { events, sharing }))
   subject = Subject { item: "blanket", period: "w1" }
   expect ["delta/d", "delta/e"].map(place => ledger.cover(subject, place).accepted) == shares
-  expect (ledger == ledger_after(events)) == (sharing == current_sharing)
+  expect (ledger == ledger_after(events)) == (sharing is not :by_district_urgency)
 }
 
 test "a journal from the second version opens when a later order relies on its shares" {
@@ -200,6 +203,7 @@ table shares_digest(sharing: Sharing) -> Int {
   :by_own_urgency      => 765053802
   :by_district_urgency => 562946469
   :villages_first      => 983187794
+  :keeping_from_above  => 983187794
 }
 
 test "every rule of sharing gives exactly the shares that it gave when it was in use" {

@@ -3,7 +3,7 @@ part ledger_terms
 
 import ./backlog {
   Backlog, Cover, Rank, Sharing, Urgency, current_sharing, demand_stands, has_revised,
-  has_same_standing, keeps_promises, largest_report_stands,
+  has_same_standing, keeps_from_above, keeps_promises, largest_report_stands,
 }
 import ./plan
 import ./requests { Report, Request }
@@ -264,6 +264,7 @@ fn Ledger.hold_ending(edit self, arrival: Size, take ending: Ending) {
 fn Ledger.merge(edit self, sharing: Sharing) {
   claim have_same_orders(old @backlogs, @backlogs) and @merged_count == @reports.size
   claim keep_promises(old @backlogs, @backlogs)
+  claim if sharing == current_sharing { keeps_goods_from_above(old self, self) }
   claim every arrival: Size {
     @endings.get(arrival) == (old self).taken_ending(arrival) and not @held_endings.has(arrival)
   }
@@ -276,6 +277,15 @@ fn Ledger.merge(edit self, sharing: Sharing) {
     invariant every it, _ in @held_endings { held[at..].has(it) }
 
     @end(arrival, edit changed)
+
+    // Goods may have been kept for a request while it was being held.
+    if arrival >= @merged_count and sharing is :keeping_from_above {
+      Report { request, items } = @reports[arrival]
+      for item, _ in items {
+        subject = Subject { item, period: request.period }
+        if @backlogs.has(subject) { changed.add(subject) }
+      }
+    }
   }
 
   lowered = copy changed
@@ -287,9 +297,12 @@ fn Ledger.merge(edit self, sharing: Sharing) {
 
   for subject in changed {
     invariant have_same_orders(old @backlogs, @backlogs) and keep_promises(old @backlogs, @backlogs)
+    invariant if sharing == current_sharing { keep_from_above(old @backlogs, @backlogs) }
 
     @share_out(subject, lowered.has(subject), sharing)
   }
+
+  proof counted_reports_are_within_largest(self)
 }
 
 // Takes a report out of the backlogs. One that's still being held never gets there.
@@ -331,8 +344,9 @@ fn Ledger.end(edit self, arrival: Size, edit changed: Set<Subject>) {
 fn Ledger.share_out(edit self, subject: Subject, is_lowered: Bool, sharing: Sharing) {
   claim have_same_orders(old @backlogs, @backlogs) and keep_promises(old @backlogs, @backlogs)
   claim every it, before in old @backlogs { has_same_standing(before, @backlogs[it]) }
+  claim if sharing == current_sharing { keep_from_above(old @backlogs, @backlogs) }
 
-  if is_lowered { @backlogs[subject].free_goods() }
+  if is_lowered { @backlogs[subject].free_goods(sharing) }
   @backlogs[subject].share_out(sharing)
 }
 
@@ -384,6 +398,8 @@ fn Ledger.place(edit self, order: Order) {
 }
 
 fn Ledger.settle(edit self, order_id: Str, accepted: Int, sharing: Sharing) {
+  claim if sharing == current_sharing { keeps_goods_from_above(old self, self) }
+
   order = @unanswered.get(order_id) else fail Conflict.no_such_order
   if not 0 <= accepted <= order.quantity { fail Conflict.wrong_quantity }
   @backlogs[order.subject].settle(
@@ -392,6 +408,25 @@ fn Ledger.settle(edit self, order_id: Str, accepted: Int, sharing: Sharing) {
     order.quantity,
     accepted,
     sharing,
+    place => largest_request(@reports[@merged_count..], order.subject, place),
   )
   @unanswered.swap_remove(order_id)
+  proof counted_reports_are_within_largest(self)
+}
+
+fn largest_request(reports: [Report], subject: Subject, place: Str) -> Int {
+  claim every report in reports {
+    if report.request.place == place and report.request.period == subject.period {
+      result >= (report.items.get(subject.item) else 0)
+    }
+  }
+
+  var largest = 0
+  for Report { request, items } in reports {
+    if request.place == place and request.period == subject.period {
+      largest = max(largest, items.get(subject.item) else 0)
+    }
+  }
+
+  largest
 }

@@ -125,6 +125,13 @@ spec fn keeps_goods_from_above(before: Ledger, after: Ledger) -> Bool {
   }
 }
 
+spec fn keep_from_above(before: Map<Subject, Backlog>, after: Map<Subject, Backlog>) -> Bool {
+  every subject, backlog in before {
+    after.get(subject) is some(later)
+      and every place: Text { keeps_from_above(backlog, later, place, 0) }
+  }
+}
+
 spec fn keep_all_goods(before: Map<Subject, Backlog>, after: Map<Subject, Backlog>) -> Bool {
   have_same_orders(before, after) and every subject, backlog in before {
     after.get(subject) is some(later)
@@ -142,6 +149,19 @@ pub proof fn no_report_is_forgotten(ledger: Ledger, arrival: Size, item: Text) {
     ledger.backlogs.get(Subject { item, period }) is some(backlog)
       and backlog.reported(place) >= quantity
       and backlog.remembers(place, quantity, ledger.rank(arrival))
+  }
+}
+
+proof fn counted_reports_are_within_largest(ledger: Ledger) {
+  claim every arrival, report in ledger.reports {
+    every item, quantity in report.items {
+      if ledger.counts(arrival) and quantity > 0 {
+        ledger.backlogs.get(Subject { item, period: report.request.period }) is some(backlog)
+          and backlog.reported(report.request.place) >= quantity
+      }
+    }
+  } by {
+    no_report_is_forgotten(ledger, arrival, item)
   }
 }
 

@@ -349,11 +349,13 @@ fn World.expect_no_idle_goods(self, subject: Subject, spot: Spot) {
   cover = @cover(subject, spot)
   if cover.accepted <= (@largest.get((subject, spot)) else 0) { return }
 
-  // A place that has more than it reported keeps nothing that its villages lack, and has only taken
-  // goods from above to pass them on.
+  // A place that has more than it reported keeps nothing that its villages lack. Beyond its largest
+  // standing request, it has only taken goods from above to pass them on.
   kept = cover.accepted - sum_of_villages(spot, it => @cover(subject, it).accepted)
   expect kept == 0 or sum_of_villages(spot, it => @uncovered(subject, it)) == 0
-  expect cover.from_above <= sum_of_villages(spot, it => @cover(subject, it).from_above)
+  held = @held.filter(it => (it.subject, it.spot) == (subject, spot)).map(it => it.quantity)
+  expect cover.from_above <= max(@largest.get((subject, spot)) else 0, held.max() else 0)
+    or cover.from_above <= sum_of_villages(spot, it => @cover(subject, it).from_above)
 }
 
 fn World.expect_books_to_balance(self) {
