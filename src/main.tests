@@ -31,6 +31,7 @@ shared type Warehouses {
   // For a warehouse and a place, a stock that it gets with each of its next refusals of that place.
   restocks: Map<(Text, Text), Deque<Int>> = Map(),
   capacity: Map<Text, Int> = Map(),  // A warehouse answers 413 to an order for more.
+  lacking: Map<Text, Int> = Map(),   // for each item, how many more orders will find none of it
 }
 
 Warehouses is Peers {
@@ -48,7 +49,12 @@ Warehouses is Peers {
     }
 
     if not @shipments.has(id) {
-      accepted = if item == "tent" { ordered } else { min(ordered, @stock[request.peer]) }
+      var accepted = if item == "tent" { ordered } else { min(ordered, @stock[request.peer]) }
+      if edit @lacking.get(item) is some(count) and count > 0 {
+        count -= 1
+        accepted = 0
+      }
+
       if item != "tent" { @stock[request.peer] -= accepted }
       urgency = request.text_at("urgency")
       @shipments[id] = Shipment { warehouse: request.peer, place, item, ordered, accepted, urgency }
@@ -1385,6 +1391,75 @@ test "whatever fails, and whatever the limit becomes, a split need is shipped ju
     result = run_command(run_worker, requests)
     expect result.exit_code == 0 and heard(result.stdout, "red").last() == "covered 250"
     expect shipped("blanket", "delta/ashford") == 250 and shipped("blanket", "delta/brook") == 80
+  })
+}
+
+// ## A slow warehouse that lacks many items
+
+// North takes 5 s over each answer, and has none of item1 to item8, which red needs critically.
+fn start_with_slow_north(others: [Text]) -> HostProcess {
+  items = List.filled_by(8, at => "item{at + 1}")
+  villages = List.filled_by(20, at => "fen/{at}")
+  use_plan(["north"], villages + ["delta/ashford", "delta/brook", "hill/crag"])
+  plan = read_file("plan.json") else panic("there's a plan")
+  write_file(
+    "plan.json",
+    plan.replace(`["blanket","water","tent"]`, json.encode(items + ["blanket"])),
+  )
+  for item in items { _ = Peers.lacking.get_or_insert(item, 1000) }
+  set_peer("north", :slow(5s))
+
+  worker = start_command(run_worker)
+  wanted = json.encode(Map.of(items, item => (item, 10)))
+  worker.type_text("{line("red", "delta/ashford", "\"items\":{wanted}", "critical")}\n")
+  worker.type_text("{others.join("\n")}\n")
+  worker
+}
+
+// The items of north's first orders, and how many of each it accepted.
+fn first_orders(count: Size) -> List<(Text, Int)> {
+  wait(5s * (count + 2))
+  expect Peers.shipments.size >= count
+  Peers.shipments.values()[..count].map(it => (it.item, it.accepted))
+}
+
+fn from_blue(urgency: Str = "critical") -> Text {
+  line("blue", "delta/brook", blankets(40), urgency)
+}
+
+test "a slow warehouse is asked for what it has, and for each item that it lacks" {
+  with_plan(() => {
+    worker = start_with_slow_north([from_blue(each("critical", "routine"))])
+    asked = first_orders(20)
+    expect asked.has(("blanket", 40)) and asked.has(("item8", 0))
+    expect heard(worker.stdout(), "blue").last() == "covered 40"
+  })
+}
+
+test "it's asked again for an item that it lacked and has since got" {
+  with_plan(() => {
+    Peers.lacking["item8"] = 1
+    _ = start_with_slow_north([from_blue()])
+    asked = first_orders(40)
+    first = asked.find(("item8", 0)) else panic("it's asked for item8")
+    expect asked[first + 1..].first_items(20).has(("item8", 10))
+  })
+}
+
+test "the items that it lacks don't all come between one routine need and the next" {
+  with_plan(() => {
+    worker = start_with_slow_north(List.filled_by(20, at => line("{at}", "fen/{at}", blankets(40))))
+    expect first_orders(100).count(it => it == ("blanket", 40)) == 20
+    for at in 0..20 { expect heard(worker.stdout(), "{at}").last() == "covered 40" }
+  })
+}
+
+test "its last blankets still go to the most urgent need" {
+  with_plan(() => {
+    Peers.stock["north"] = 40
+    _ = start_with_slow_north([line("gold", "hill/crag", blankets(40)), from_blue()])
+    wait(4m)
+    expect deliveries() == ["40 critical to delta/brook"]
   })
 }
 
