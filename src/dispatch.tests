@@ -555,3 +555,74 @@ test "blankets are kept for as long as the other warehouse is getting through mo
   expect desk.run_until(30m, [("north", 2), ("south", 30)], has_blankets: true)
     == ["50 urgent", "70 routine"]
 }
+
+// ## Items that a warehouse lacks
+
+type Stock = plenty | never_any | after_first_order
+type Seconds = Int where 1 <= it <= 90
+type Tries = Int where 1 <= it <= 4
+type Shelves = List<(Urgency, Stock)> where it.size <= 16
+
+// A lone warehouse, and a need for each of its items.
+data Shortage {
+  shelves: Shelves,
+  pace: Seconds,
+  tries: Tries,            // It's too busy for all but one in so many orders for each need.
+  declined: Few,           // critical villages that it can't reach
+  has_endless_need: Bool,  // a routine one, for an item that it has plenty of
+}
+
+// Returns how many orders for each item got an answer, within a number that's in proportion to the
+// needs.
+fn Desk.run_through(edit self, shortage: Shortage) -> Map<Text, Int> {
+  var calls = Map<(Text, Text), Int>(), answers = Map<Text, Int>()
+  for _ in 0..8 * shortage.tries.pow(2) * (shortage.shelves.size + shortage.declined + 1) {
+    if @call("north") == "" { @uptime += 10m }
+    _ = @call("north")
+    Open { order, .. } = @dispatcher.warehouses["north"].open else break
+    item = order.subject.item
+    @uptime += 1s * shortage.pace
+    calls.increment((item, order.place))
+    if calls[(item, order.place)] % shortage.tries != 0 {
+      @reply("north", :not_taken(0s))
+      @uptime += 30s
+      continue
+    }
+
+    answers.increment(item)
+    stock = if item.to_int() is some(at) { shortage.shelves[at].1 } else { :plenty }
+    has_none = stock is :never_any or (stock is :after_first_order and answers[item] == 1)
+    @reply(
+      "north",
+      if item == "tent" {
+        :declined
+      } else {
+        :accepted(if has_none { 0 } else { 10 })
+      },
+    )
+  }
+
+  answers
+}
+
+test "whatever a warehouse lacks, it ships what it has or gets, and is asked again for the rest" (
+  shortage: Shortage,
+) {
+  var desk = desk_with([])
+  desk.dispatcher = Dispatcher.new(["north"], 30s, "run")
+  desk.plan =
+    Plan.new([], [], Map(), Map.of_pairs([("w1", start + 1000h)]), Map.of_pairs([("north", 10)]))
+  desk.merge(List.filled_by(shortage.declined, at => reported("hills/{at}", 5, :critical, "tent")))
+  for at, (urgency, _) in shortage.shelves { desk.merge([reported("moor", 10, urgency, "{at}")]) }
+  if shortage.has_endless_need { desk.merge([reported("fen", 1_000_000, :routine)]) }
+
+  answers = desk.run_through(shortage)
+  expect answers.has("blanket") == shortage.has_endless_need
+  for at, (_, stock) in shortage.shelves {
+    if stock is :never_any {
+      expect (answers.get("{at}") else 0) >= 2
+    } else {
+      expect desk.ledger.cover(Subject { item: "{at}", period: "w1" }, "moor").accepted == 10
+    }
+  }
+}
