@@ -18,7 +18,8 @@ SPEC.md is a brief, so these were decided here. Each is the owner's to overrule.
 5. Nothing that's needed is forgotten. What a warehouse doesn't accept goes back in the queue.
 6. A warehouse is always offered the most urgent need that it could take. Right after a repeated
    422, it can't take one for a place and item that it has declined, if it could take any other.
-   Nor can it take one that rule 11 keeps from it.
+   Nor can it take one that rule 11 keeps from it. An item that goes last by rule 21 is passed over
+   for other items, but each item's stock still goes to its most urgent need first.
 7. Every team hears what became of its request, and is never promised more than was accepted.
 8. Nothing goes to a village by way of its district while some warehouse could still be asked to
    deliver it there. Rules 3, 4 and 7 hold whichever place an order is delivered to.
@@ -46,6 +47,8 @@ SPEC.md is a brief, so these were decided here. Each is the owner's to overrule.
 20. A need that's larger than a limit is still met in full, and splitting it lets nothing less urgent
    get ahead of it. The rest keeps its urgency and its turn, and rules 6, 8 and 11 apply to it as to
    any need in the queue.
+21. A need that a warehouse could supply is never left unordered because of other items that it lacks,
+   whatever its urgency, and however slow the warehouse is. An item that it lacks is asked for again.
 
 ## Other rules
 - Needs in different periods are separate, and what's uncovered when one ends isn't carried over.
@@ -53,8 +56,10 @@ SPEC.md is a brief, so these were decided here. Each is the owner's to overrule.
 - A district keeps its own remainder of a shipment that falls short. If it reported 100 and got 50,
   a village that then reports a critical 30 gets none of those, and waits for an order of its own.
 - An unknown outcome is resolved by repeating the order. If it's never answered, the operator does it.
-- Only 400, 413 and 422 make the worker move on. Another 4xx, or accepting 0, is taken to be about
-  the warehouse or its stock, so the same need is offered again, ahead of the rest.
+- Only 400, 413 and 422 make the worker move on. Another 4xx is taken to be about the warehouse, so
+  the same need is offered again, ahead of the rest. Accepting 0 is about its stock of that item.
+- A warehouse lacks an item until it accepts some or answers 422 for it, even if it's no longer
+  needed. It only counts as short of it for `--retry`, however long the item goes last.
 - A team has heard once its notice is printed. If whatever reads the notices loses one, it's only
   repeated when the team sends its request again.
 - Within one request, kits and loose items are added together. No item may come to more than 10^12.
@@ -98,7 +103,7 @@ SPEC.md is a brief, so these were decided here. Each is the owner's to overrule.
 - The 10 minutes of keeping an item back start again once the warehouse has no order for it to hold
   up. They also do if it accepts some, or gives a first 422, for an order that it didn't give up for.
 - A warehouse is offered the needs that it rejected with 400 or 413 again once it has rejected none
-  for 10 minutes. A restart forgets that, every 422, and every other pause.
+  for 10 minutes. A restart forgets that, every 422, what it lacks, and every other pause.
 - An order in doubt is repeated even after its period ends, so `expired` may be followed by better
   news. Extending a period in the plan takes up its expired requests again.
 - Notices come at most once a second, so steps may be skipped. After a crash, one may be repeated.

@@ -64,6 +64,8 @@ An order is `PUT URL/orders/ID`, with `place`, `item`, `period`, `quantity` and 
 | Another 4xx except 408 and 499, 503 with Retry-After, or no connection | Queues the order, and leaves this warehouse for `--retry`, or for Retry-After if that's longer |
 | Anything else, or nothing within `--timeout` (10s) | Logs the order as in doubt, counts it as on the way, and repeats it every `--retry` until it's accepted or declined |
 
+A warehouse lacks an item if its last answer about it accepted none. **That item goes last, behind other items of any urgency, until the warehouse has had as many orders for items that it doesn't lack as there are items that it lacks.** If it could take nothing else, it's asked for the one that has waited longest, once `--retry` has passed. So one that lacks 8 items gets 8 other orders between one round of those and the next. For the order that follows a repeated 422, only orders that it hadn't declined before are counted.
+
 Declined needs are offered again in the queue's order. **So if a warehouse has more of them than it can answer in 10 minutes, the last aren't offered to it again.** A place and item count as declined before until the worker is restarted, even once that warehouse has delivered there.
 
 A village is cut off for an item while every warehouse either has a 422 standing for it, or is being left alone as short of the item. A warehouse that declined it is then offered the same order, with `place` set to the nearest place around it that has a merged, standing report for that item and period, and for which that warehouse has no 422, 400 or 413 standing. The goods count for the village, and show as its `from_above`. If there's no such place, the village waits. **It also waits for as long as any other warehouse is busy, down or in doubt, or answers 400 or 413,** unless that one has a 422 standing or is short too. So take a warehouse that's gone for good out of the plan.
@@ -92,7 +94,7 @@ The proofs are about what the worker decides and records, and they don't rule ou
 | 1, 2. Merging reports | Of a place's merged reports that stand, only the largest counts. The place needs the larger of that and the total of the places directly inside it. In that total, one with a surplus counts for all that it has | |
 | 3. No oversupply | A new order, plus what's accepted or unanswered, is never more than its place or any place around it needs. That counts goods which go by way of a place above. A village's surplus doesn't use up what its district may order for a neighbor | That only a correction or a withdrawal leads to a surplus |
 | 4. Orders in doubt | An order counts as on the way until its answer is recorded. It's in doubt if a call went out and got no whole reply, or if it's taken over from an earlier run. The doubt isn't ended by a later call that has no effect, a pause, or another warehouse's order | What each HTTP status means, and that a restart takes over every unanswered order |
-| 5. Nothing is forgotten | Every merged report that stands has been met, or is in the queue with its urgency and its turn. Exactly what wasn't accepted goes back in the queue. If no place has been turned down, an item's queue only runs out once all that's needed is on the way | That the worker keeps asking until every need is met. **A need can wait for ever behind items that a slow warehouse lacks** |
+| 5. Nothing is forgotten | Every merged report that stands has been met, or is in the queue with its urgency and its turn. Exactly what wasn't accepted goes back in the queue. If no place has been turned down, an item's queue only runs out once all that's needed is on the way | That the worker keeps asking until every need is met |
 | 6. Most urgent first | A free warehouse is offered the most urgent need that it could take, and of those the oldest, across all items and periods. The exceptions are below the table. In a district's turn, the needs inside it go in that order too. Unless the worker is restarted, a 422 stands for exactly 10 minutes, in which that warehouse gets no new order that names that place and item | When a warehouse is paused or short, how long a 400 or 413 stands, and which warehouse is asked |
 | 7. What teams hear | A notice's `accepted` is what's counted as accepted for its place, up to what the team asked for. It says `covered` just when that's all of it. Sharing out a shipment neither makes nor loses goods, and lowers no place's `accepted`. Places that don't overlap are never promised more, between them, than was accepted for the whole top-level place that they're in | A notice's `from_above`. That a shipment is shared out, and to which villages. Which goods are freed, and that they stay within the place they were delivered to. That a team hears when its status or `accepted` changes. **It doesn't hear if only `from_above` does** |
 | 8. Cut-off villages | A new order only goes by way of another place if every warehouse has a 422 standing for its own place and item, or is short of the item. It names the nearest place around that has a report, and that this warehouse hasn't turned down. Rule 6 holds for such a need, and what's accepted counts for the village | When a warehouse counts as short |
@@ -108,11 +110,13 @@ The proofs are about what the worker decides and records, and they don't rule ou
 | 18. A surplus isn't swapped for goods from above | Nothing lowers how much a place has from above, up to its largest standing request, even one that's being held. That leaves out what an older journal's records freed | That the rest is freed, and that the goods it keeps are those delivered nearest |
 | 19. Order limits | No new order is for more than its warehouse's limit. One that would have been is for exactly the limit, and no other is cut. A repeat is the very same order, so it may be over a limit that was set since | That a bad limit is refused |
 | 20. Split needs | The rest of a split need stays in the queue with its urgency and its turn, and rules 6 and 11 hold for it. So do their exceptions, and **after a repeated 422, a less urgent order can take the stock between two parts** | That it's met in full, and that the next order goes at once. That a lone warehouse's stock goes to one batch's needs in the same order, with or without a limit |
+| 21. Items that a warehouse lacks | A warehouse is only offered an item that goes last if it could take no other, apart from those that go last too and have waited no longer. Among one item's needs, rule 6 holds as ever | Which items go last, and for how long. That a lone warehouse that's slow or busy then ships all that it has or gets, and is asked again for the rest |
 
 Rule 6's proof lets a warehouse pass over a need:
 - while it's short of the item, or has turned the place down and can't go by way of another
 - while a more urgent order for that item awaits its first response
 - while it keeps the item back by rule 11, or the first order for that item and period is held up because it only has its urgency from a district
+- while its item goes last by rule 21, in favor of one that doesn't, or that has waited longer
 - right after a repeated 422, in favor of any place and item that it has never declined
 
 Also proved:

@@ -38,8 +38,15 @@ type Hold =
   | kept_back     // the item is wanted for a need that's about to be cut off
   | given_up      // the same, but the wait has been too long, so the order can go
 
+// An item that a warehouse has accepted none of.
+data Lack {
+  since: Duration,
+  other_orders: Int = 0,    // those that it has had since, for items that it didn't lack
+  untried_orders: Int = 0,  // the ones among them that it hadn't declined before
+}
+
 // The first order for one item and period that a warehouse could deliver.
-data Offer { subject: Subject, shortfall: Shortfall, hold: Hold }
+data Offer { subject: Subject, shortfall: Shortfall, hold: Hold, last_since: Duration? }
 
 fn Offer.can_go(self) -> Bool { @hold is :clear | :given_up }
 
@@ -47,6 +54,7 @@ type Warehouse {
   open: Open? = none,
   rests_until: Duration = 0s,
   short_until: Map<Text, Duration> = Map(),  // for each item that it last ran short of
+  lacks: Map<Text, Lack> = Map(),            // for each item whose last answer was to accept none
   declines: Map<Text, Declines> = Map(),     // for each item
   // Whether it has answered its last order with a 422 for a place and item that it declined before.
   has_declined_again: Bool = false,
@@ -59,6 +67,26 @@ type Warehouse {
 
 fn Warehouse.is_short(self, item: Str, now: Now) -> Bool {
   @short_until.get(item) is some(until) and now.uptime < until
+}
+
+// When the warehouse accepted none of an item, if that still goes behind the other items. Going by
+// the clock alone, a slow warehouse could always be due to be asked for something that it lacks.
+// Declined needs don't count for a turn that they can't have, or such items could take all of
+// those.
+fn Warehouse.last_since(self, item: Str, is_untried_only: Bool) -> Duration? {
+  lack = try @lacks.get(item)
+  count = if is_untried_only { lack.untried_orders } else { lack.other_orders }
+  if count < @lacks.size { lack.since } else { none }
+}
+
+// Whether one item goes behind another, whatever their urgency. Of two that go last, the one that
+// has waited longer goes first.
+spec fn goes_behind(last_since: Duration?, other: Duration?) -> Bool {
+  last_since is some(time) and (if other is some(earlier) { earlier < time })
+}
+
+spec fn Warehouse.puts_behind(self, item: Str, other: Str, is_untried_only: Bool) -> Bool {
+  goes_behind(@last_since(item, is_untried_only), @last_since(other, is_untried_only))
 }
 
 // The places for which a 400 or a 413 stands.
@@ -148,6 +176,23 @@ fn Warehouse.note_progress(edit self, order: Order, outcome: Outcome) {
   // If an order that it gave up for ended the wait, the next would have to wait all over again.
   if outcome is :accepted(_) | :declined and not @is_getting_nowhere and not @has_given_up {
     @keeping_since.swap_remove(order.subject.item)
+  }
+}
+
+fn Warehouse.note_lack(edit self, item: Str, outcome: Outcome, now: Now) {
+  if outcome is :accepted(0) {
+    @lacks[item] = Lack { since: now.uptime }
+  } else if outcome is :accepted(_) | :declined {
+    @lacks.swap_remove(item)
+  }
+}
+
+fn Warehouse.count_order(edit self, order: Order) {
+  if @lacks.has(order.subject.item) { return }
+  is_untried = not @has_declined(order)
+  for _, edit lack in @lacks {
+    lack.other_orders += 1
+    if is_untried { lack.untried_orders += 1 }
   }
 }
 
@@ -356,12 +401,24 @@ pub fn Dispatcher.start_order(
 
   // A free warehouse is offered a need that's at least as urgent as any that it could take. If it
   // has just declined a place again, that's among the places that it has never declined, unless it
-  // could take none of those.
+  // could take none of those. It may only pass over an item that it lacks, and only for another.
   spec is_untried = before.has_declined_again and result is some(it) and not before.has_declined(it)
   claim every subject, _ in ledger.backlogs {
     every rank: Rank {
       if is_free and (old self).could_take(before, subject, rank, ledger, plan, now, is_untried) {
-        result is some(order) and order.urgency.level >= rank.urgency.level
+        result is some(order)
+          and (order.urgency.level >= rank.urgency.level
+            or before.puts_behind(subject.item, order.subject.item, is_untried))
+      }
+    }
+  }
+
+  // An item that goes last never keeps it from another that it could take.
+  claim every subject, _ in ledger.backlogs {
+    every rank: Rank {
+      if result is some(order)
+          and (old self).could_take(before, subject, rank, ledger, plan, now, is_untried) {
+        not before.puts_behind(order.subject.item, subject.item, is_untried)
       }
     }
   }
@@ -440,6 +497,7 @@ pub fn Dispatcher.start_order(
           every rank: Rank {
             if (old self).could_take(before, subject, rank, ledger, plan, now, is_untried) {
               turn.is_no_later_than(rank)
+                or before.puts_behind(subject.item, order.subject.item, is_untried)
             }
           }
         }
@@ -459,7 +517,7 @@ pub fn Dispatcher.start_order(
 
   offers = @offers(warehouse, ledger, plan, now, is_untried_only: false)
   @warehouses[name].time_waits(untried + offers, now)
-  Offer { subject, shortfall, hold } = try (most_urgent(untried) else most_urgent(offers))
+  Offer { subject, shortfall, hold, .. } = try (first_of(untried) else first_of(offers))
   spec turn = shortfall.rank
   @order_count += 1
   order = Order {
@@ -477,7 +535,7 @@ pub fn Dispatcher.start_order(
     every rank: Rank {
       is_turn = before.has_declined_again and not before.has_declined(order)
       if (old self).could_take(before, rival, rank, ledger, plan, now, is_turn) {
-        turn.is_no_later_than(rank)
+        turn.is_no_later_than(rank) or before.puts_behind(rival.item, order.subject.item, is_turn)
       }
     }
   }
@@ -485,19 +543,26 @@ pub fn Dispatcher.start_order(
   @warehouses[name].open = Open { order, is_in_doubt: false, is_being_sent: true }
   @warehouses[name].has_declined_again = false
   @warehouses[name].has_given_up = hold is :given_up
+  @warehouses[name].count_order(order)
   order
 }
 
-// Across all items and periods, the most urgent goes first, and then the oldest.
-fn most_urgent(offers: [Offer]) -> Offer? {
+// Across all items and periods, the most urgent goes first, and then the oldest, unless its item
+// goes last.
+fn first_of(offers: [Offer]) -> Offer? {
   claim if result is some(chosen) { chosen.can_go() and offers.has(chosen) }
   claim every offer in offers {
     if offer.can_go() {
-      result is some(chosen) and chosen.shortfall.rank.is_no_later_than(offer.shortfall.rank)
+      result is some(chosen)
+        and not goes_behind(chosen.last_since, offer.last_since)
+        and (chosen.shortfall.rank.is_no_later_than(offer.shortfall.rank)
+          or goes_behind(offer.last_since, chosen.last_since))
     }
   }
 
-  offers.filter(offer => offer.can_go()).min_by(offer => offer.shortfall.rank.key())
+  offers.filter(offer => offer.can_go()).min_by(offer => {
+    (offer.last_since is not none, offer.last_since else 0s, offer.shortfall.rank.key())
+  })
 }
 
 fn Dispatcher.offers(
@@ -512,7 +577,9 @@ fn Dispatcher.offers(
     every rank: Rank {
       if @could_take(warehouse, subject, rank, ledger, plan, now, is_untried_only) {
         any offer in result {
-          offer.can_go() and offer.shortfall.rank.is_no_later_than(rank)
+          offer.can_go()
+            and offer.subject == subject
+            and offer.shortfall.rank.is_no_later_than(rank)
         }
       }
     }
@@ -521,6 +588,7 @@ fn Dispatcher.offers(
   claim every offer in result {
     Offer { subject, shortfall, .. } = offer
     plan.is_open(subject.period, now.calendar)
+      and offer.last_since == warehouse.last_since(subject.item, is_untried_only)
       and shortfall.quantity > 0
       and ledger.backlogs[subject].is_route(
         shortfall.place,
@@ -550,7 +618,12 @@ fn Dispatcher.offers(
     if warehouse.is_short(subject.item, now) { return none }
     shortfall = try backlog.next(@access(warehouse, subject.item, now, is_untried_only))
     hold = @hold_on(warehouse, subject, shortfall, ledger, plan, now, is_untried_only)
-    Offer { subject, shortfall, hold }
+    Offer {
+      subject,
+      shortfall,
+      hold,
+      last_since: warehouse.last_since(subject.item, is_untried_only),
+    }
   })
 }
 
@@ -694,6 +767,7 @@ pub fn Dispatcher.finish_call(edit self, name: Str, outcome: Outcome, now: Now) 
   edit warehouse = @warehouses[name]
   Open { order, is_in_doubt, .. } = warehouse.open.take() else panic("only an open order is sent")
   warehouse.note_progress(order, outcome)
+  warehouse.note_lack(order.subject.item, outcome, now)
   match outcome {
     :accepted(quantity) => if quantity < order.quantity {
       warehouse.short_until[order.subject.item] = until

@@ -509,7 +509,7 @@ test "blankets aren't kept for ever for a village that's behind too many decline
   expect desk.run_until(43m, seconds, has_blankets: true) == ["70 routine"]
 }
 
-test "blankets aren't kept for ever for a warehouse that's taken up with items that it lacks" {
+test "blankets aren't kept waiting for a warehouse that lacks many other items" {
   seconds = [("north", 2), ("south", 20)]
   var desk = desk_with([])
   desk.merge(
@@ -518,8 +518,17 @@ test "blankets aren't kept for ever for a warehouse that's taken up with items t
     )
   )
   desk.merge(urgent_ashford() + List.filled_by(9, at => reported("fen/{at}", 1, :routine)))
+  expect desk.run_until(3m, seconds, has_blankets: true)
+    == ["50 urgent", "70 routine"] + List<Text>.filled(9, "1 routine")
+}
+
+test "blankets aren't kept for ever for one that's still finding out which items it lacks" {
+  seconds = [("north", 2), ("south", 20)]
+  var desk = desk_with([])
+  desk.merge(List.filled_by(45, at => reported("moor", 5, :critical, "{at}")))
+  desk.merge(urgent_ashford() + List.filled_by(9, at => reported("fen/{at}", 1, :routine)))
   expect desk.run_until(10m, seconds, has_blankets: true).is_empty()
-  expect desk.run_until(11m, seconds, has_blankets: true)
+  expect desk.run_until(14m, seconds, has_blankets: true)
     == ["70 routine"] + List<Text>.filled(9, "1 routine")
 }
 
@@ -558,6 +567,38 @@ test "blankets are kept for as long as the other warehouse is getting through mo
 
 // ## Items that a warehouse lacks
 
+// North's next orders. It takes 30 s over each, and accepts just the blankets.
+fn Desk.next_items(edit self, count: Int) -> Text {
+  var items = List<Text>()
+  for _ in 0..count {
+    _ = @call("north")
+    Open { order, .. } = @dispatcher.warehouses["north"].open else panic("it has an order")
+    items.push(order.subject.item)
+    @uptime += 30s
+    @reply("north", :accepted(if order.subject.item == "blanket" { order.quantity } else { 0 }))
+  }
+
+  items.join(" ")
+}
+
+test "items that a warehouse lacks go last for one order each, or else the longest waiting first" {
+  var desk = desk_with([])
+  desk.merge([reported("moor", 5, :urgent, "salt"), reported("moor", 5, :critical, "rice")])
+  desk.merge([reported("moor", 5, :critical, "soap")])
+  expect desk.next_items(9) == "rice soap salt rice soap salt rice soap salt"
+  desk.merge(List.filled_by(4, at => reported("fen/{at}", 1, :routine)))
+  expect desk.next_items(8) == "blanket blanket blanket rice soap salt blanket rice"
+}
+
+test "an item that it lacks is asked for again, even if it never takes the order that went ahead" {
+  var desk = desk_with([])
+  desk.merge([reported("moor", 5, :critical, "rice"), reported("fen", 1, :routine)])
+  expect desk.next_items(1) == "rice" and desk.call("north") == "1 blanket to fen"
+  desk.reply("north", :not_taken(0s))
+  desk.uptime += 30s
+  expect desk.call("north") == "5 rice to moor"
+}
+
 type Stock = plenty | never_any | after_first_order
 type Seconds = Int where 1 <= it <= 90
 type Tries = Int where 1 <= it <= 4
@@ -573,10 +614,10 @@ data Shortage {
 }
 
 // Returns how many orders for each item got an answer, within a number that's in proportion to the
-// needs.
+// needs, and 30 more to outlast --retry.
 fn Desk.run_through(edit self, shortage: Shortage) -> Map<Text, Int> {
   var calls = Map<(Text, Text), Int>(), answers = Map<Text, Int>()
-  for _ in 0..8 * shortage.tries.pow(2) * (shortage.shelves.size + shortage.declined + 1) {
+  for _ in 0..30 + 8 * shortage.tries.pow(2) * (shortage.shelves.size + shortage.declined + 1) {
     if @call("north") == "" { @uptime += 10m }
     _ = @call("north")
     Open { order, .. } = @dispatcher.warehouses["north"].open else break

@@ -26,6 +26,9 @@ data Depot {
   is_being_called: Bool = false,
   rests_until: Duration = 0s,
   short_until: Map<Text, Duration> = Map(),
+  // For each item that it lacks, when it said so. Then for each of its orders for other items since
+  // then, whether it had declined that place and item before.
+  lacking: Map<Text, (Duration, List<Bool>)> = Map(),
   declined_at: Map<(Text, Text), Duration> = Map(),  // the last 422 for each item and place
   has_just_declined_again: Bool = false,
   rejected: Set<(Text, Text)> = Set(),
@@ -310,9 +313,27 @@ fn World.gives_up_for(self, depot: Depot, order: Order) -> Bool {
   @keeps_back(Depot { ..depot, keeping_since: Map() }, need, is_untried_only)
 }
 
+// When the warehouse accepted none of this item, if it still goes last.
+fn Depot.put_last_at(self, item: Str, is_untried_only: Bool) -> Duration? {
+  (time, orders) = try @lacking.get(item)
+  if orders.count(was_declined => not (was_declined and is_untried_only)) < @lacking.size {
+    time
+  } else {
+    none
+  }
+}
+
+// Leaves out the items that go last, or if they all do, all but those that have waited longest.
+fn Depot.front_of(self, needs: [Unmet], is_untried_only: Bool) -> List<Unmet> {
+  usual = needs.filter(it => @put_last_at(it.subject.item, is_untried_only) is none)
+  if not usual.is_empty() { return usual }
+  longest = needs.filter_map(it => @put_last_at(it.subject.item, is_untried_only)).min()
+  needs.filter(it => @put_last_at(it.subject.item, is_untried_only) == longest)
+}
+
 fn World.expect_best(self, depot: Depot, chosen: Order?) {
   is_untried_only = @is_turn_for_untried(depot)
-  choices = @choices(depot, is_untried_only)
+  choices = depot.front_of(@choices(depot, is_untried_only), is_untried_only)
   expect (chosen is none) == choices.is_empty()
   order = chosen else return
   first = choices.map(need => (Int(need.urgency), need.turn)).min()
@@ -495,6 +516,11 @@ fn World.call(edit self, name: Str) {
     @ledger.apply(:ordered(placed))
     @depots[name].order = placed
     @depots[name].has_just_declined_again = false
+    was_declined = @depots[name].declined_at.has((placed.subject.item, placed.destination()))
+    edit lacking = @depots[name].lacking
+    if not lacking.has(placed.subject.item) {
+      for item in lacking.keys() { lacking[item].1.push(was_declined) }
+    }
   }
 
   if (repeat else order) is not none { @depots[name].is_being_called = true }
@@ -521,8 +547,10 @@ fn World.reply(edit self, name: Str, offer: Outcome) {
     depot.keeping_since.swap_remove(order.subject.item)
   }
 
+  if outcome is :accepted(_) | :declined { depot.lacking.swap_remove(order.subject.item) }
   match outcome {
     :accepted(quantity) => {
+      if quantity == 0 { depot.lacking[order.subject.item] = (@time, []) }
       @shipped.get_or_insert((order.subject, order.destination()), 0) += quantity
       @accepted.get_or_insert((order.subject, order.place), 0) += quantity
       if quantity < order.quantity { depot.short_until[order.subject.item] = @time + retry }
