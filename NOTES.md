@@ -1,11 +1,7 @@
 # Notes
 
 ## Open questions about the spec
-SPEC.md is a brief, so these were decided here. Each is the owner's to overrule.
-- **Should the rest of a split need wait for the turn that follows a repeated 422?** The ticket says
-  that splitting lets nothing less urgent get ahead. Rules 6 and 10 give that turn to a place that the
-  warehouse has never declined. Here they win, so if it once declined the split need's place, one
-  less urgent order may go between two parts, after each repeated 422.
+None.
 
 ## Rules that must always hold
 1. Two reports for the same place, item and period are never added together. The larger one counts.
@@ -46,7 +42,8 @@ SPEC.md is a brief, so these were decided here. Each is the owner's to overrule.
    limit. Repeating an order in doubt doesn't make a new one, so by rule 4 it keeps its quantity.
 20. A need that's larger than a limit is still met in full, and splitting it lets nothing less urgent
    get ahead of it. The rest keeps its urgency and its turn, and rules 6, 8 and 11 apply to it as to
-   any need in the queue.
+   any need in the queue. So after a repeated 422, one less urgent order may go between two parts,
+   if the warehouse has declined the split need's place before.
 21. A need that a warehouse could supply is never left unordered because of other items that it lacks,
    whatever its urgency, and however slow the warehouse is. An item that it lacks is asked for again.
 

@@ -422,7 +422,7 @@ test "the rest of a cut-off village's need stays ahead when its 422 lapses and i
   expect desk.fill_orders("north") == ["20 blanket to delta", "5 blanket to hill"]
 }
 
-// This is the open question in NOTES.md.
+// This is rule 20's exception, in NOTES.md.
 test "the turn after a repeated 422 comes between the parts for a place that was once declined" {
   var desk = desk_with([])
   desk.limit_north(30)
