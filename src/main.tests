@@ -204,6 +204,42 @@ test "a request that's sent again counts once, and a bad line doesn't stop the o
   })
 }
 
+test "a request with an unknown name, or for too much, is refused and isn't remembered" {
+  with_plan(() => {
+    (request, reason) = each(
+      (
+        line("red", "delta/ashford", `"items":{"blanket":40,"item8":10}`, "critical"),
+        "unknown item 'item8'",
+      ),
+      (line("red", "delta/ashford", `"kits":{"health":1}`, "critical"), "unknown kit 'health'"),
+      (
+        line("red", "delta/ashford", `"kits":{"family":1}`, "critical", "w9"),
+        "unknown period 'w9'",
+      ),
+      (
+        line(
+          "red",
+          "delta/ashford",
+          `"items":{"water":1},"kits":{"family":50000000000}`,
+          "critical",
+        ),
+        "it asks for more than 1000000000000 of 'water'",
+      ),
+    )
+    result = run_command(run_worker, "{request}\n{withdrawal("red")}")
+    expect result.exit_code == 0
+    expect result.stdout.lines()
+      == [refusal("red", "1", 1, reason), refusal("red", "1", 2, "there's no request '1'")]
+  })
+}
+
+test "a --retry of 0 is refused" {
+  with_plan(() => {
+    result = run_command("{run_worker} --retry 0s")
+    expect result.exit_code == 2 and result.stdout == "" and result.stderr.contains("retry")
+  })
+}
+
 // ## Failures
 
 test "an order with no answer counts as on the way, even after a power cut, until it's answered" {
