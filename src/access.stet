@@ -49,6 +49,11 @@ pub fn Access.is_cut_off(self, place: Str) -> Bool {
   has_declined and @stocked.all(it => it.rules_out(place, @uptime))
 }
 
+// Whether some warehouse that isn't waited for has declined nothing, so that no place is cut off.
+pub fn Access.has_holdout(self) -> Bool {
+  @stocked.any(it => not it.is_waited_for and it.declines.is_empty())
+}
+
 // Whether an order may name this place.
 pub fn Access.allows(self, place: Str) -> Bool {
   not @is_closed(place) and not (@is_untried_only and @declines.has(place))

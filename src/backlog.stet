@@ -1,8 +1,8 @@
 // The queue of unmet needs for one item in one period. A place is named by its path from the top of
 // the tree, as in "delta/ashford".
-part backlog_revisions, backlog_terms, proofs/backlog
+part backlog_chart, backlog_revisions, backlog_terms, proofs/backlog
 
-import ./access { Access }
+import ./access { Access, Declines }
 import ./needs { PlaceId }
 import ./origins { Origins }
 import ./plan
@@ -247,7 +247,7 @@ fn Backlog.orderable(self, demand: Demand, access: Access) -> Int {
 }
 
 // Returns the most urgent need that's still uncovered, of those that `access` lets goods reach.
-pub fn Backlog.next(self, access: Access) -> Shortfall? {
+pub fn Backlog.next(self, access: Access, chart: Chart = no_chart) -> Shortfall? {
   // No report that could be ordered for is passed over, except for one whose turn is no later.
   claim every rank: Rank {
     if @is_waiting(rank, access) {
@@ -295,10 +295,12 @@ pub fn Backlog.next(self, access: Access) -> Shortfall? {
     uncovered_is_servable(self, top, access)
   }
 
+  barriers = chart.barriers(access)
   for at, demand in @demands {
     invariant every earlier in @demands[..at] { not @can_serve(earlier, access) }
 
-    if @is_servable(demand, access) { return @serve(demand, access) }
+    if barriers.has(demand.place) { continue }
+    if @is_servable(demand, access, chart) { return @serve(demand, access, chart) }
   }
 
   none
@@ -309,6 +311,7 @@ pub fn Backlog.has_waiting_above(
   self,
   urgency: Urgency,
   access: Access,
+  chart: Chart,
   inside: PlaceId? = none,
 ) -> Bool {
   claim result == any demand in @demands {
@@ -321,10 +324,12 @@ pub fn Backlog.has_waiting_above(
 
   proof waiting_is_servable(self, access)
   proof servable_is_waiting(self, access)
+  barriers = chart.barriers(access)
   for demand in @demands {
     if demand.rank.urgency.level <= urgency.level { break }
+    if barriers.has(demand.place) { continue }
     if inside is some(outer) and not @tally.is_below(demand.place, outer) { continue }
-    if @is_servable(demand, access) { return true }
+    if @is_servable(demand, access, chart) { return true }
   }
 
   false
@@ -332,7 +337,7 @@ pub fn Backlog.has_waiting_above(
 
 // A district's urgency only stretches to the quantity that it reported. Returns whether an order
 // for `place` could use that up, ahead of a more urgent need in the district that `access` reaches.
-pub fn Backlog.crowds_out(self, place: Str, access: Access) -> Bool {
+pub fn Backlog.crowds_out(self, place: Str, access: Access, chart: Chart) -> Bool {
   claim result == @would_crowd_out(place, access)
 
   id = @ids.get(place) else return false
@@ -350,7 +355,7 @@ pub fn Backlog.crowds_out(self, place: Str, access: Access) -> Bool {
   if not has_district { return false }  // This only saves searching the queue.
 
   around = @pressing_demands_around(id)
-  around.any(outer => @is_crowded(outer, id, around, access))
+  around.any(outer => @is_crowded(outer, id, around, access, chart))
 }
 
 // Whether these are the demands that goods for a place count toward, apart from routine ones.
@@ -381,7 +386,14 @@ fn Backlog.pressing_demands_around(self, id: PlaceId) -> List<Demand> {
   around
 }
 
-fn Backlog.is_crowded(self, outer: Demand, id: PlaceId, around: [Demand], access: Access) -> Bool {
+fn Backlog.is_crowded(
+  self,
+  outer: Demand,
+  id: PlaceId,
+  around: [Demand],
+  access: Access,
+  chart: Chart,
+) -> Bool {
   proved require id < @names.size and @are_pressing_around(id, around) and around.has(outer)
   claim result == @would_use_up(outer, id, access)
 
@@ -398,7 +410,7 @@ fn Backlog.is_crowded(self, outer: Demand, id: PlaceId, around: [Demand], access
   outer.rank.urgency.level > own.level
     and outer.quantity < @tally.needs.of(outer.place)
     and @has_needs_inside(outer.place)
-    and @has_waiting_above(own, access, inside: outer.place)
+    and @has_waiting_above(own, access, chart, inside: outer.place)
 }
 
 pub fn Backlog.reaches(self, place: Str, access: Access) -> Bool {
@@ -408,21 +420,25 @@ pub fn Backlog.reaches(self, place: Str, access: Access) -> Bool {
 }
 
 // Whether anything could be ordered toward a demand, for its own place or for one inside it.
-fn Backlog.is_servable(self, outer: Demand, access: Access) -> Bool {
+fn Backlog.is_servable(self, outer: Demand, access: Access, chart: Chart) -> Bool {
   proved require @demands.has(outer)
   claim result == @can_serve(outer, access)
 
+  if @is_blocked(outer.place, access, chart) { return false }
   if @orderable(outer, access) > 0 { return true }
+  barriers = chart.barriers(access)
   @has_needs_inside(outer.place)
     and @tally.fit(outer.place, @lack(outer)) > 0
     and @demands.any(inner => {
-      @tally.is_within(inner.place, outer.place) and @orderable(inner, access) > 0
+      not barriers.has(inner.place)
+        and @tally.is_within(inner.place, outer.place)
+        and @orderable(inner, access) > 0
     })
 }
 
 // A district's report includes its villages', so its turn goes to their demands first, in their own
 // order and with the district's rank. Serving the district first would add the reports together.
-fn Backlog.serve(self, outer: Demand, access: Access) -> Shortfall {
+fn Backlog.serve(self, outer: Demand, access: Access, chart: Chart) -> Shortfall {
   proved require @demands.has(outer) and @can_serve(outer, access)
   claim result.rank == outer.rank
     and result.quantity > 0
@@ -439,13 +455,15 @@ fn Backlog.serve(self, outer: Demand, access: Access) -> Shortfall {
 
   proof servable_needs_reach_up(self, outer.place, access)
   if @has_needs_inside(outer.place) {
+    barriers = chart.barriers(access)
     for at, inner in @demands {
       invariant every earlier in @demands[..at] {
         not (@tally.is_below(earlier.place, outer.place) and @can_serve(earlier, access))
       }
 
-      if @tally.is_below(inner.place, outer.place) and @is_servable(inner, access) {
-        served = @serve(inner, access)
+      if barriers.has(inner.place) { continue }
+      if @tally.is_below(inner.place, outer.place) and @is_servable(inner, access, chart) {
+        served = @serve(inner, access, chart)
         proof order_holds_around(self, outer.place, at, served.place, served.quantity, access)
         return Shortfall {
           ..served,

@@ -1,6 +1,6 @@
 // Decides which warehouse to call with which order, and when. Each has one order at a time.
 import ./access { Access, Declines, Stockist, no_declines, no_places }
-import ./backlog { Rank, Shortfall, Urgency }
+import ./backlog { Chart, Rank, Shortfall, Urgency, no_chart }
 import ./ledger { Event, Ledger, Order, Subject }
 import ./plan { Plan, is_within }
 
@@ -56,6 +56,7 @@ type Warehouse {
   short_until: Map<Text, Duration> = Map(),  // for each item that it last ran short of
   lacks: Map<Text, Lack> = Map(),            // for each item whose last answer was to accept none
   declines: Map<Text, Declines> = Map(),     // for each item
+  charts: Map<Subject, Chart> = Map(),       // of its declines, for each backlog of those items
   // Whether it has answered its last order with a 422 for a place and item that it declined before.
   has_declined_again: Bool = false,
   rejected: Map<Text, Set<Text>> = Map(),  // for each item, the places that got a 400 or a 413
@@ -129,10 +130,27 @@ spec fn Warehouse.rules_out(self, item: Str, place: Str, outlook: Outlook, now: 
       or (outlook is :ahead_impatiently and @is_getting_nowhere))
 }
 
-fn Warehouse.decline(edit self, order: Order, now: Now) {
+fn Warehouse.chart(self, subject: Subject) -> read Chart { @charts.get(subject) else no_chart }
+
+fn Warehouse.decline(edit self, order: Order, ledger: Ledger, now: Now) {
+  (item, until) = (order.subject.item[..], now.uptime + refusal_time)
   @has_declined_again = @has_declined(order)
-  @declines.get_or_insert(order.subject.item, Map())[order.destination()] =
-    now.uptime + refusal_time
+  @declines.get_or_insert(item, Map())[order.destination()] = until
+  for subject, backlog in ledger.backlogs {
+    if subject.item != item { continue }
+    if edit @charts.get(subject) is some(chart) {
+      backlog.mark(edit chart, order.destination(), until)
+    } else {
+      @charts[subject] = backlog.chart(@declines[item])
+    }
+  }
+}
+
+fn Warehouse.make_charts(edit self, ledger: Ledger) {
+  @charts.clear()
+  for subject, backlog in ledger.backlogs {
+    if @declines.get(subject.item) is some(declines) { @charts[subject] = backlog.chart(declines) }
+  }
 }
 
 fn Warehouse.reject(edit self, order: Order, now: Now) {
@@ -244,6 +262,11 @@ pub fn Dispatcher.resume(edit self, order: Order) {
   claim keeps_doubts(old self, self, apart_from: order.warehouse)
 
   @warehouses[order.warehouse].open = Open { order, is_in_doubt: true, is_being_sent: false }
+}
+
+// This has to follow each merge.
+pub fn Dispatcher.make_charts(edit self, ledger: Ledger) {
+  for _, edit warehouse in @warehouses { warehouse.make_charts(ledger) }
 }
 
 // Returns the order in doubt that this warehouse should now be sent again.
@@ -613,11 +636,15 @@ fn Dispatcher.offers(
       and @is_wanted_above(item, offer.shortfall.rank.urgency, ahead, ledger, plan, now))
   }
 
+  contested = @contested_items(warehouse, ledger, now)
   ledger.backlogs.filter_map((subject, backlog) => {
     if not plan.is_open(subject.period, now.calendar) { return none }
     if warehouse.is_short(subject.item, now) { return none }
-    shortfall = try backlog.next(@access(warehouse, subject.item, now, is_untried_only))
-    hold = @hold_on(warehouse, subject, shortfall, ledger, plan, now, is_untried_only)
+    shortfall = try backlog.next(
+      @access(warehouse, subject.item, now, is_untried_only),
+      warehouse.chart(subject),
+    )
+    hold = @hold_on(warehouse, subject, shortfall, contested, ledger, plan, now, is_untried_only)
     Offer {
       subject,
       shortfall,
@@ -627,26 +654,49 @@ fn Dispatcher.offers(
   })
 }
 
+// The only items that a warehouse might have to keep back.
+fn Dispatcher.contested_items(self, warehouse: Warehouse, ledger: Ledger, now: Now) -> Set<Text> {
+  var items = Set<Text>()
+  for subject, chart in warehouse.charts {
+    if ledger.backlogs[subject].has_detour(chart, now.uptime) { items.add(subject.item) }
+  }
+
+  for _, other in @warehouses {
+    if other.open is some(open)
+        and warehouse.declines.get(open.order.subject.item) is some(places)
+        and places.has(open.order.place) {
+      items.add(open.order.subject.item)
+    }
+  }
+
+  items
+}
+
 fn Dispatcher.hold_on(
   self,
   warehouse: Warehouse,
   subject: Subject,
   shortfall: Shortfall,
+  contested: Set<Text>,
   ledger: Ledger,
   plan: Plan,
   now: Now,
   is_untried_only: Bool,
 ) -> Hold {
   if @must_wait(warehouse, subject.item, shortfall, is_untried_only) { return :behind_order }
-  if not warehouse.declines.has(subject.item) { return :clear }
+  if not contested.has(subject.item) { return :clear }
 
   outlook = warehouse.outlook(subject.item, now)
   ahead = @access(warehouse, subject.item, now, is_untried_only, outlook)
-  if @keeps_back(subject, shortfall, ahead, ledger, plan, now) { return :kept_back }
+  if @keeps_back(warehouse, subject, shortfall, ahead, ledger, plan, now) { return :kept_back }
   if outlook is :ahead { return :clear }
 
   patient = @access(warehouse, subject.item, now, is_untried_only, :ahead)
-  if @keeps_back(subject, shortfall, patient, ledger, plan, now) { :given_up } else { :clear }
+  if @keeps_back(warehouse, subject, shortfall, patient, ledger, plan, now) {
+    :given_up
+  } else {
+    :clear
+  }
 }
 
 // A more urgent order for the same item may come back unfilled in a moment, and should then find
@@ -675,6 +725,7 @@ fn Dispatcher.must_wait(
 // supply by way of another place. That need may be in the queue, or out with another warehouse.
 fn Dispatcher.keeps_back(
   self,
+  warehouse: Warehouse,
   subject: Subject,
   shortfall: Shortfall,
   ahead: Access,
@@ -686,20 +737,24 @@ fn Dispatcher.keeps_back(
 
   claim result == (is_wanted or ledger.backlogs[subject].would_crowd_out(shortfall.place, ahead))
 
+  if ahead.has_holdout() { return false }
   urgency = shortfall.rank.urgency
-  is_outranked = ledger.backlogs.any((rival, backlog) => {
-    rival.item == subject.item
-      and plan.is_open(rival.period, now.calendar)
-      and (backlog.has_waiting_above(urgency, ahead) or @warehouses.any((_, other) => {
-        other.open is some(open)
-          and not open.is_in_doubt
-          and open.order.subject == rival
-          and open.order.urgency.level > urgency.level
-          and backlog.reaches(open.order.place, ahead)
-      }))
+  is_outranked = plan.period_ends.any((period, end) => {
+    rival = Subject { item: subject.item, period }
+    now.calendar < end
+      and ledger.backlogs.get(rival) is some(backlog)
+      and (backlog.has_waiting_above(urgency, ahead, warehouse.chart(rival))
+        or @warehouses.any((_, other) => {
+          other.open is some(open)
+            and not open.is_in_doubt
+            and open.order.subject == rival
+            and open.order.urgency.level > urgency.level
+            and backlog.reaches(open.order.place, ahead)
+        }))
   })
 
-  is_outranked or ledger.backlogs[subject].crowds_out(shortfall.place, ahead)
+  is_outranked
+    or ledger.backlogs[subject].crowds_out(shortfall.place, ahead, warehouse.chart(subject))
 }
 
 // Returns how much of an order the warehouse has accepted, or none if that isn't known.
@@ -714,7 +769,13 @@ fn resolution(outcome: Outcome, is_in_doubt: Bool) -> Int? {
 }
 
 // Takes the outcome of the call to this warehouse, and returns the answer to record, if it's one.
-pub fn Dispatcher.finish_call(edit self, name: Str, outcome: Outcome, now: Now) -> Event? {
+pub fn Dispatcher.finish_call(
+  edit self,
+  name: Str,
+  outcome: Outcome,
+  ledger: Ledger,
+  now: Now,
+) -> Event? {
   spec before = (old @warehouses)[name].open
 
   claim keeps_doubts(old self, self, apart_from: name)
@@ -772,7 +833,7 @@ pub fn Dispatcher.finish_call(edit self, name: Str, outcome: Outcome, now: Now) 
     :accepted(quantity) => if quantity < order.quantity {
       warehouse.short_until[order.subject.item] = until
     }
-    :declined => warehouse.decline(order, now)
+    :declined => warehouse.decline(order, ledger, now)
     :not_taken(pause) => warehouse.rests_until = max(until, now.uptime + pause)
     :rejected(pause) => {
       warehouse.rests_until = max(until, now.uptime + pause)

@@ -24,7 +24,7 @@ fn Desk.call(edit self, name: Str) -> Text {
 }
 
 fn Desk.reply(edit self, name: Str, outcome: Outcome) {
-  if @dispatcher.finish_call(name, outcome, @now()) is some(event) { @ledger.apply(event) }
+  if @dispatcher.finish_call(name, outcome, @ledger, @now()) is some(event) { @ledger.apply(event) }
 }
 
 fn blankets_and_water() -> Desk {
@@ -181,16 +181,13 @@ test "a refusal of an order that goes by way of a district is about the district
 // By minute 45, both warehouses have declined them all.
 test "more declined villages than can be asked about in 10 minutes don't hold up a routine need" {
   var desk = desk_with([])
-  for count in 1..=20 { desk.ledger.apply(reported("hills/{count}", 50, :critical)) }
-  desk.ledger.apply(:merged)
+  desk.merge(List.filled_by(20, at => reported("hills/{at + 1}", 50, :critical)))
 
   names = ["north", "south"]
   supplier = each(names)
   for minute in 0..50 {
     desk.uptime = 1m * minute
-    if minute == 45 {
-      for event in [reported("delta", 20, :routine), :merged] { desk.ledger.apply(event) }
-    }
+    if minute == 45 { desk.merge([reported("delta", 20, :routine)]) }
 
     for name in names {
       if desk.dispatcher.warehouses[name].open is some(open) {
@@ -207,8 +204,7 @@ test "more declined villages than can be asked about in 10 minutes don't hold up
 
 test "declined needs keep the queue's order, even if the last are then never offered again" {
   var desk = desk_with([])
-  for count in 1..=12 { desk.ledger.apply(reported("hills/{count}", 50, :critical)) }
-  desk.ledger.apply(:merged)
+  desk.merge(List.filled_by(12, at => reported("hills/{at + 1}", 50, :critical)))
 
   var offered = List<Text>()
   for _ in 0..24 {
@@ -224,7 +220,7 @@ test "declined needs keep the queue's order, even if the last are then never off
 // Ashford is critical, and north has just declined it.
 fn after_north_declines(others: [Event]) -> Desk {
   var desk = village_and_district()
-  for event in copy others + [Event.merged] { desk.ledger.apply(event) }
+  desk.merge(others)
   expect desk.call("north") == "50 blanket to delta/ashford"
   desk.reply("north", :declined)
   desk
@@ -247,7 +243,7 @@ test "a warehouse that keeps blankets back gets other items, and blankets that a
 test "a critical district's remainder only waits if it could use up the village's part" {
   var desk = after_north_declines([reported("delta", 120, :critical)])
   (routine, expected) = each((100, "70 blanket to delta"), (200, ""))
-  for event in [reported("delta", routine, :routine), :merged] { desk.ledger.apply(event) }
+  desk.merge([reported("delta", routine, :routine)])
   expect desk.call("north") == expected
 }
 
@@ -493,6 +489,7 @@ fn Desk.run_until(
 fn Desk.merge(edit self, reports: [Event]) {
   for event in reports { @ledger.apply(event) }
   @ledger.apply(:merged)
+  @dispatcher.make_charts(@ledger)
 }
 
 fn urgent_ashford() -> List<Event> {

@@ -486,6 +486,7 @@ fn World.merge(edit self) {
   }
 
   @ledger.apply(:merged)
+  @dispatcher.make_charts(@ledger)
   @forget_met_needs()
 }
 
@@ -536,7 +537,9 @@ fn World.reply(edit self, name: Str, offer: Outcome) {
     offer
   }
 
-  if @dispatcher.finish_call(name, outcome, @now()) is some(answer) { @ledger.apply(answer) }
+  if @dispatcher.finish_call(name, outcome, @ledger, @now()) is some(answer) {
+    @ledger.apply(answer)
+  }
 
   named = (order.subject.item, order.destination())
   edit depot = @depots[name]

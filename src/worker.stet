@@ -206,7 +206,8 @@ fn Worker.handle(edit self, message: Message, plan: Plan, now: Now) {
       }
     }
     :input_ended => @has_input_ended = true
-    :called(name, outcome) => if @dispatcher.finish_call(name, outcome, now) is some(answer) {
+    :called(name, outcome) => if @dispatcher.finish_call(name, outcome, @journal.ledger, now)
+        is some(answer) {
       @journal.record(answer)
     } else {
       @log_unanswered(name)
@@ -293,6 +294,7 @@ fn Worker.end_hold_if_due(edit self, hold: Duration, now: Now) {
   if now.uptime < until and not @has_input_ended { return }
 
   @journal.record(:merged)
+  @dispatcher.make_charts(@journal.ledger)
   @hold_until = none
 }
 
