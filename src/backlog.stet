@@ -1,6 +1,6 @@
 // The queue of unmet needs for one item in one period. A place is named by its path from the top of
 // the tree, as in "delta/ashford".
-part backlog_chart, backlog_revisions, backlog_terms, proofs/backlog
+part backlog_chart, backlog_revisions, backlog_terms, proofs/backlog, proofs/chart
 
 import ./access { Access, Declines }
 import ./needs { PlaceId }
@@ -248,6 +248,8 @@ fn Backlog.orderable(self, demand: Demand, access: Access) -> Int {
 
 // Returns the most urgent need that's still uncovered, of those that `access` lets goods reach.
 pub fn Backlog.next(self, access: Access, chart: Chart = no_chart) -> Shortfall? {
+  proved require @can_go_by(chart, access)
+
   // No report that could be ordered for is passed over, except for one whose turn is no later.
   claim every rank: Rank {
     if @is_waiting(rank, access) {
@@ -295,7 +297,7 @@ pub fn Backlog.next(self, access: Access, chart: Chart = no_chart) -> Shortfall?
     uncovered_is_servable(self, top, access)
   }
 
-  barriers = chart.barriers(access)
+  barriers = @barriers(chart, access)
   for at, demand in @demands {
     invariant every earlier in @demands[..at] { not @can_serve(earlier, access) }
 
@@ -314,6 +316,7 @@ pub fn Backlog.has_waiting_above(
   chart: Chart,
   inside: PlaceId? = none,
 ) -> Bool {
+  proved require @can_go_by(chart, access)
   claim result == any demand in @demands {
     demand.rank.urgency.level > urgency.level
       and (if inside is some(outer) { @tally.is_below(demand.place, outer) })
@@ -324,7 +327,7 @@ pub fn Backlog.has_waiting_above(
 
   proof waiting_is_servable(self, access)
   proof servable_is_waiting(self, access)
-  barriers = chart.barriers(access)
+  barriers = @barriers(chart, access)
   for demand in @demands {
     if demand.rank.urgency.level <= urgency.level { break }
     if barriers.has(demand.place) { continue }
@@ -338,6 +341,7 @@ pub fn Backlog.has_waiting_above(
 // A district's urgency only stretches to the quantity that it reported. Returns whether an order
 // for `place` could use that up, ahead of a more urgent need in the district that `access` reaches.
 pub fn Backlog.crowds_out(self, place: Str, access: Access, chart: Chart) -> Bool {
+  proved require @can_go_by(chart, access)
   claim result == @would_crowd_out(place, access)
 
   id = @ids.get(place) else return false
@@ -395,6 +399,7 @@ fn Backlog.is_crowded(
   chart: Chart,
 ) -> Bool {
   proved require id < @names.size and @are_pressing_around(id, around) and around.has(outer)
+  proved require @can_go_by(chart, access)
   claim result == @would_use_up(outer, id, access)
 
   // The district's remainder has no urgency of its own.
@@ -421,12 +426,12 @@ pub fn Backlog.reaches(self, place: Str, access: Access) -> Bool {
 
 // Whether anything could be ordered toward a demand, for its own place or for one inside it.
 fn Backlog.is_servable(self, outer: Demand, access: Access, chart: Chart) -> Bool {
-  proved require @demands.has(outer)
+  proved require @demands.has(outer) and @can_go_by(chart, access)
   claim result == @can_serve(outer, access)
 
   if @is_blocked(outer.place, access, chart) { return false }
   if @orderable(outer, access) > 0 { return true }
-  barriers = chart.barriers(access)
+  barriers = @barriers(chart, access)
   @has_needs_inside(outer.place)
     and @tally.fit(outer.place, @lack(outer)) > 0
     and @demands.any(inner => {
@@ -439,7 +444,7 @@ fn Backlog.is_servable(self, outer: Demand, access: Access, chart: Chart) -> Boo
 // A district's report includes its villages', so its turn goes to their demands first, in their own
 // order and with the district's rank. Serving the district first would add the reports together.
 fn Backlog.serve(self, outer: Demand, access: Access, chart: Chart) -> Shortfall {
-  proved require @demands.has(outer) and @can_serve(outer, access)
+  proved require @demands.has(outer) and @can_serve(outer, access) and @can_go_by(chart, access)
   claim result.rank == outer.rank
     and result.quantity > 0
     and @is_route(result.place, result.destination, access)
@@ -455,7 +460,7 @@ fn Backlog.serve(self, outer: Demand, access: Access, chart: Chart) -> Shortfall
 
   proof servable_needs_reach_up(self, outer.place, access)
   if @has_needs_inside(outer.place) {
-    barriers = chart.barriers(access)
+    barriers = @barriers(chart, access)
     for at, inner in @demands {
       invariant every earlier in @demands[..at] {
         not (@tally.is_below(earlier.place, outer.place) and @can_serve(earlier, access))

@@ -16,43 +16,106 @@ pub type Chart {
 pub const no_chart = Chart {}
 
 pub fn Backlog.chart(self, declines: Declines) -> Chart {
-  size = @names.size
-  var within = List.filled(size, List<PlaceId>())
-  for id, supply in @tally.supplies {
-    for outer in supply.lineage { within[outer].push(id) }
-  }
+  claim @is_charted(result, declines)
 
+  size = @names.size
   var chart = Chart {
-    within,
+    within: @places_within(),
     declined_until: @names.map(name => declines.get(name)),
     shut_until: List.filled(size, 0s),
     sealed_until: List.filled(size, 0s),
   }
 
-  for id in 0..size { @survey(edit chart, id) }
+  for id in 0..size {
+    invariant @has_outline(chart)
+    invariant every other, name in @names { chart.declined_until[other] == declines.get(name) }
+    invariant every other in 0..id { @is_surveyed(chart, other) }
+
+    @survey(edit chart, id)
+  }
+
   chart
 }
 
+fn Backlog.places_within(self) -> List<List<PlaceId>> {
+  claim result.size == @names.size and every outer, ids in result {
+    every id: PlaceId {
+      ids.has(id) == (id < @names.size and @tally.is_within(id, outer))
+    }
+  }
+
+  var within = List.filled(@names.size, List<PlaceId>())
+  for id, supply in @tally.supplies {
+    invariant within.size == @names.size and every outer, ids in within {
+      every it: PlaceId { ids.has(it) == (it < id and @tally.is_within(it, outer)) }
+    }
+
+    for at, outer in supply.lineage {
+      invariant within.size == @names.size and every other, ids in within {
+        every it: PlaceId {
+          ids.has(it)
+            == if it == id {
+              supply.lineage[..at].has(other)
+            } else {
+              it < id and @tally.is_within(it, other)
+            }
+        }
+      }
+
+      within[outer].push(id)
+    }
+  }
+
+  within
+}
+
 // Brings a chart up to date with a new 422 for this place.
-pub fn Backlog.mark(self, edit chart: Chart, place: Str, until: Duration) {
+pub fn Backlog.mark(self, edit chart: Chart, declines: Declines, place: Str) {
+  proved require @is_charted_but_for(chart, declines, place)
+  claim @is_charted(chart, declines)
+
+  prove @has_outline(chart)
+  prove every other, name in @names {
+    @is_surveyed(chart, other)
+      and (name == place or chart.declined_until[other] == declines.get(name))
+  }
+
   id = @ids.get(place) else return
-  chart.declined_until[id] = until
-  for other in @tally.supplies[id].lineage + chart.within[id] { @survey(edit chart, other) }
+  chart.declined_until[id] = declines.get(place)
+  related = @tally.supplies[id].lineage + chart.within[id]
+  for at, other in related {
+    invariant @has_outline(chart)
+    invariant every it, name in @names { chart.declined_until[it] == declines.get(name) }
+    invariant every it in 0..@names.size { @is_surveyed(chart, it) or related[at..].has(it) }
+
+    @survey(edit chart, other)
+  }
 }
 
 fn Backlog.has_report(self, id: PlaceId) -> Bool { @tally.needs.places[id].reported > 0 }
 
 fn Backlog.survey(self, edit chart: Chart, id: PlaceId) {
-  until = chart.declined_until[id] else return
+  proved require id < @names.size and @has_outline(chart)
+  claim @has_outline(chart) and @is_surveyed(chart, id)
+  claim every other in 0..@names.size {
+    if @is_surveyed(old chart, other) { @is_surveyed(chart, other) }
+  }
+
   lineage = @tally.supplies[id].lineage
+  until = chart.declined_until[id] else 0s
   chart.shut_until[id] = @first_lapse(chart, chart.within[id], until)
   chart.sealed_until[id] = @first_lapse(chart, lineage, chart.shut_until[id])
+  if chart.declined_until[id] is none { return }
   for outer in lineage {
     if outer != id and @has_report(outer) { chart.takers.add(outer) }
   }
 }
 
 fn Backlog.first_lapse(self, chart: Chart, ids: [PlaceId], latest: Duration) -> Duration {
+  claim result <= max(latest, 0s) and every id in ids {
+    if @has_report(id) { chart.lasts(id, result) }
+  }
+
   var first = latest
   for id in ids {
     if @has_report(id) { first = min(first, chart.declined_until[id] else return 0s) }
@@ -64,9 +127,25 @@ fn Backlog.first_lapse(self, chart: Chart, ids: [PlaceId], latest: Duration) -> 
 // The places that goods can't reach, nor any inside them, in a form that's quick to test.
 data Barriers { until: [Duration], uptime: Duration }
 
-fn Chart.barriers(self, access: Access) -> Barriers {
-  until = if access.has_holdout() { @shut_until[..] } else { @sealed_until[..] }
-  Barriers { until, uptime: max(access.uptime, 0s) }
+fn Backlog.barriers(self, chart: Chart, access: Access) -> Barriers {
+  proved require @can_go_by(chart, access)
+  claim every demand in @demands {
+    if result.has(demand.place) { not @can_serve(demand, access) }
+  }
+
+  until = if access.has_holdout() { chart.shut_until[..] } else { chart.sealed_until[..] }
+  barriers = Barriers { until, uptime: max(access.uptime, 0s) }
+  prove every outer in @demands {
+    every inner in @demands {
+      if barriers.has(outer.place) and @tally.is_within(inner.place, outer.place) {
+        not @is_orderable(inner, access)
+      }
+    }
+  } by {
+    barrier_stops_all_inside(self, chart, access, outer.place, inner)
+  }
+
+  barriers
 }
 
 inline fn Barriers.has(self, id: PlaceId) -> Bool { id < @until.size and @uptime < @until[id] }
@@ -77,6 +156,12 @@ fn Chart.stands(self, id: PlaceId, uptime: Duration) -> Bool {
 
 // Whether the chart shows that nothing can be ordered for this very place.
 fn Backlog.is_dead_end(self, id: PlaceId, access: Access, chart: Chart) -> Bool {
+  proved require id < @names.size and @is_charted(chart, access.declines)
+  claim every demand in @demands {
+    if result and demand.place == id { not @is_orderable(demand, access) }
+  }
+
+  prove chart.declined_until[id] == access.declines.get(@names[id])
   is_declined = chart.declined_until[id] is not none
   if access.is_looking_ahead or chart.stands(id, access.uptime) {
     not is_declined or @tally.own_gap(id) <= 0 or @destination(id, access) is none
@@ -87,13 +172,31 @@ fn Backlog.is_dead_end(self, id: PlaceId, access: Access, chart: Chart) -> Bool 
 
 // Whether the chart shows that nothing can be ordered for a place, or for any inside it.
 fn Backlog.is_blocked(self, outer: PlaceId, access: Access, chart: Chart) -> Bool {
+  proved require outer < @names.size and @can_go_by(chart, access)
+  claim every demand in @demands {
+    if result and @tally.is_within(demand.place, outer) { not @is_orderable(demand, access) }
+  }
+
   ids = chart.within.get(outer) else return false
-  barriers = chart.barriers(access)
+  prove @has_outline(chart)
+  barriers = @barriers(chart, access)
   ids.all(id => barriers.has(id) or @is_dead_end(id, access, chart))
 }
 
 // Whether a declined place has a need that might be met by way of another.
 pub fn Backlog.has_detour(self, chart: Chart, uptime: Duration) -> Bool {
+  claim every declines: Declines {
+    if @is_charted(chart, declines) and @has_way_round(declines, uptime) { result }
+  }
+
+  prove every declines: Declines {
+    if @is_charted(chart, declines) and @has_way_round(declines, uptime) {
+      @has_open_taker(chart, uptime)
+    }
+  } by {
+    way_round_is_charted(self, chart, declines, uptime)
+  }
+
   chart.takers.any(outer => {
     not chart.stands(outer, uptime) and chart.within[outer].any(id => {
       id != outer and chart.declined_until[id] is not none and @tally.own_gap(id) > 0

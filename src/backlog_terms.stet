@@ -229,7 +229,90 @@ spec fn Backlog.keeps_order_inside(
   }
 }
 
+// ## Charts
+
+// Whether a chart's lists have an entry for each place, and it knows which are inside which.
+spec fn Backlog.has_outline(self, chart: Chart) -> Bool {
+  size = @names.size
+  chart.within.size == size
+    and chart.declined_until.size == size
+    and chart.shut_until.size == size
+    and chart.sealed_until.size == size
+    and every outer, ids in chart.within {
+      (every id in ids { id < size })
+        and every id in 0..size { ids.has(id) == @tally.is_within(id, outer) }
+    }
+}
+
+// Whether a 422 stands for a place until this time at least, or else the time is just 0.
+spec fn Chart.lasts(self, id: Int, time: Duration) -> Bool {
+  time <= 0s or (@declined_until.get(id) is some(entry) and entry is some(until) and time <= until)
+}
+
+// Whether what a chart says of one place follows from its 422s.
+spec fn Backlog.is_surveyed(self, chart: Chart, id: PlaceId) -> Bool {
+  chart.shut_until.get(id) is some(shut)
+    and chart.sealed_until.get(id) is some(sealed)
+    and id < @names.size
+    and chart.lasts(id, shut)
+    and sealed <= max(shut, 0s)
+    and every other in 0..@names.size {
+      if @has_report(other) {
+        (if @tally.is_within(other, id) { chart.lasts(other, shut) })
+          and (if @tally.is_within(id, other) { chart.lasts(other, sealed) })
+          and if @tally.is_below(id, other) and chart.declined_until.get(id) is some(some(_)) {
+            chart.takers.has(other)
+          }
+      }
+    }
+}
+
+// Whether a chart is up to date with this backlog and these 422s.
+pub spec fn Backlog.is_charted(self, chart: Chart, declines: Declines) -> Bool {
+  opaque
+  @has_outline(chart)
+    and (every id, name in @names { chart.declined_until[id] == declines.get(name) })
+    and every id in 0..@names.size { @is_surveyed(chart, id) }
+}
+
+// Whether it's up to date, except perhaps with the last 422 for one place.
+pub spec fn Backlog.is_charted_but_for(self, chart: Chart, declines: Declines, place: Str) -> Bool {
+  any before: Declines {
+    @is_charted(chart, before)
+      and every other: Text { other == place or before.get(other) == declines.get(other) }
+  }
+}
+
+pub spec fn Backlog.can_go_by(self, chart: Chart, access: Access) -> Bool {
+  @is_charted(chart, access.declines)
+    or (chart.within.is_empty() and chart.shut_until.is_empty() and chart.sealed_until.is_empty())
+}
+
+// Whether a declined place needs goods of its own, and one around it has a report and no 422
+// standing.
+pub spec fn Backlog.has_way_round(self, declines: Declines, uptime: Duration) -> Bool {
+  any id, place in @tally.needs.places {
+    declines.has(@names[id])
+      and place.need() > place.inner_need + @tally.supplies[id].direct
+      and any outer in @tally.supplies[id].lineage {
+        outer != id
+          and @has_report(outer)
+          and not (declines.get(@names[outer]) is some(until) and uptime < until)
+      }
+  }
+}
+
 // ## What a change keeps
+
+pub spec fn has_same_places(before: Backlog, after: Backlog) -> Bool { after.names == before.names }
+
+pub spec fn keeps_charts(before: Backlog, after: Backlog) -> Bool {
+  every chart: Chart {
+    every declines: Declines {
+      if before.is_charted(chart, declines) { after.is_charted(chart, declines) }
+    }
+  }
+}
 
 pub spec fn forgets_nothing(before: Backlog, after: Backlog) -> Bool {
   (every place: Text { after.promised(place) >= before.promised(place) }) and every place: Text {

@@ -1,6 +1,10 @@
 // Decides which warehouse to call with which order, and when. Each has one order at a time.
+part dispatch_charts
+
 import ./access { Access, Declines, Stockist, no_declines, no_places }
-import ./backlog { Chart, Rank, Shortfall, Urgency, no_chart }
+import ./backlog {
+  Backlog, Chart, Rank, Shortfall, Urgency, no_chart, nothing_waits_ahead, holdout_cuts_nothing_off,
+}
 import ./ledger { Event, Ledger, Order, Subject }
 import ./plan { Plan, is_within }
 
@@ -130,27 +134,10 @@ spec fn Warehouse.rules_out(self, item: Str, place: Str, outlook: Outlook, now: 
       or (outlook is :ahead_impatiently and @is_getting_nowhere))
 }
 
-fn Warehouse.chart(self, subject: Subject) -> read Chart { @charts.get(subject) else no_chart }
-
-fn Warehouse.decline(edit self, order: Order, ledger: Ledger, now: Now) {
-  (item, until) = (order.subject.item[..], now.uptime + refusal_time)
+fn Warehouse.decline(edit self, order: Order, now: Now) {
   @has_declined_again = @has_declined(order)
-  @declines.get_or_insert(item, Map())[order.destination()] = until
-  for subject, backlog in ledger.backlogs {
-    if subject.item != item { continue }
-    if edit @charts.get(subject) is some(chart) {
-      backlog.mark(edit chart, order.destination(), until)
-    } else {
-      @charts[subject] = backlog.chart(@declines[item])
-    }
-  }
-}
-
-fn Warehouse.make_charts(edit self, ledger: Ledger) {
-  @charts.clear()
-  for subject, backlog in ledger.backlogs {
-    if @declines.get(subject.item) is some(declines) { @charts[subject] = backlog.chart(declines) }
-  }
+  @declines.get_or_insert(order.subject.item, Map())[order.destination()] =
+    now.uptime + refusal_time
 }
 
 fn Warehouse.reject(edit self, order: Order, now: Now) {
@@ -223,6 +210,8 @@ pub type Dispatcher {
 
 // `id_prefix` has to be new in every run, so that no two orders share an id.
 pub fn Dispatcher.new(names: [Text], retry: Duration, id_prefix: Str) -> Dispatcher {
+  claim every ledger: Ledger { result.is_in_step(ledger) }
+
   Dispatcher { warehouses: Map.of(names, name => (name, Warehouse {})), retry, id_prefix }
 }
 
@@ -260,19 +249,20 @@ spec fn Dispatcher.is_cut_off(self, item: Str, place: Str, now: Now) -> Bool {
 pub fn Dispatcher.resume(edit self, order: Order) {
   claim @warehouses[order.warehouse].open == Open { order, is_in_doubt: true, is_being_sent: false }
   claim keeps_doubts(old self, self, apart_from: order.warehouse)
+  claim every ledger: Ledger {
+    if (old self).is_in_step(ledger) { @is_in_step(ledger) }
+  }
 
   @warehouses[order.warehouse].open = Open { order, is_in_doubt: true, is_being_sent: false }
-}
-
-// This has to follow each merge.
-pub fn Dispatcher.make_charts(edit self, ledger: Ledger) {
-  for _, edit warehouse in @warehouses { warehouse.make_charts(ledger) }
 }
 
 // Returns the order in doubt that this warehouse should now be sent again.
 pub fn Dispatcher.start_repeat(edit self, name: Str, now: Now) -> Order? {
   claim keeps_doubts(old self, self, apart_from: none)
   claim keeps_declines(old self, self, ordered_from: none)
+  claim every ledger: Ledger {
+    if (old self).is_in_step(ledger) { @is_in_step(ledger) }
+  }
 
   // It's the very same order, and it stays in doubt.
   claim if result is some(order) {
@@ -311,7 +301,8 @@ fn Dispatcher.access(
         }
   }
 
-  claim result.is_looking_ahead == (outlook is not :present)
+  claim result.is_looking_ahead == (outlook is not :present) and result.uptime == now.uptime
+  claim identical(result.declines, warehouse.declines.get(item) else no_declines)
 
   var stocked = List<Stockist>()
   for _, other in @warehouses {
@@ -393,7 +384,8 @@ spec fn Dispatcher.could_take(
   ledger.backlogs.get(subject) is some(backlog)
     and backlog.is_waiting(rank, access)
     and not @is_wanted_above(subject.item, rank.urgency, ahead, ledger, plan, now)
-    and not (backlog.next(access) is some(first) and backlog.would_crowd_out(first.place, ahead))
+    and not (backlog.next(access, warehouse.chart(subject)) is some(first)
+      and backlog.would_crowd_out(first.place, ahead))
     and plan.period_ends.get(subject.period) is some(end)
     and now.calendar < end
     and now.uptime >= (warehouse.short_until.get(subject.item) else now.uptime)
@@ -419,6 +411,8 @@ pub fn Dispatcher.start_order(
   spec before = (old @warehouses)[name]
   spec is_free = before.open is none and now.uptime >= before.rests_until
 
+  proved require @is_in_step(ledger)
+  claim @is_in_step(ledger)
   claim keeps_doubts(old self, self, apart_from: none)
   claim keeps_declines(old self, self, ordered_from: result?.warehouse)
 
@@ -472,7 +466,7 @@ pub fn Dispatcher.start_order(
     limit = plan.order_limits.get(name)
     order.quantity <= (limit else order.quantity) and any is_untried_only: Bool {
       access = (old self).access(before, order.subject.item, now, is_untried_only)
-      ledger.backlogs[order.subject].next(access) is some(first)
+      ledger.backlogs[order.subject].next(access, before.chart(order.subject)) is some(first)
         and first.place == order.place
         and first.rank.urgency == order.urgency
         and order.quantity == min(first.quantity, limit else first.quantity)
@@ -596,6 +590,7 @@ fn Dispatcher.offers(
   now: Now,
   is_untried_only: Bool,
 ) -> List<Offer> {
+  proved require warehouse.is_in_step(ledger)
   claim every subject, _ in ledger.backlogs {
     every rank: Rank {
       if @could_take(warehouse, subject, rank, ledger, plan, now, is_untried_only) {
@@ -609,67 +604,77 @@ fn Dispatcher.offers(
   }
 
   claim every offer in result {
-    Offer { subject, shortfall, .. } = offer
-    plan.is_open(subject.period, now.calendar)
-      and offer.last_since == warehouse.last_since(subject.item, is_untried_only)
-      and shortfall.quantity > 0
-      and ledger.backlogs[subject].is_route(
-        shortfall.place,
-        shortfall.destination,
-        @access(warehouse, subject.item, now, is_untried_only),
-      )
-      and ledger.backlogs[subject].has_room_for(shortfall.place, shortfall.quantity)
-      and ledger.backlogs[subject].is_toward_demand(
-        shortfall.place, shortfall.quantity, shortfall.rank,
-      )
-  }
-
-  claim every offer in result {
-    access = @access(warehouse, offer.subject.item, now, is_untried_only)
-    ledger.backlogs[offer.subject].next(access) == offer.shortfall
-  }
-
-  claim every offer in result {
-    item = offer.subject.item
-    ahead = @kept_for(warehouse, item, now, is_untried_only)
-    not (offer.can_go()
-      and @is_wanted_above(item, offer.shortfall.rank.urgency, ahead, ledger, plan, now))
+    @is_due(offer, warehouse, ledger, plan, now, is_untried_only)
   }
 
   contested = @contested_items(warehouse, ledger, now)
   ledger.backlogs.filter_map((subject, backlog) => {
-    if not plan.is_open(subject.period, now.calendar) { return none }
-    if warehouse.is_short(subject.item, now) { return none }
-    shortfall = try backlog.next(
-      @access(warehouse, subject.item, now, is_untried_only),
-      warehouse.chart(subject),
-    )
-    hold = @hold_on(warehouse, subject, shortfall, contested, ledger, plan, now, is_untried_only)
-    Offer {
-      subject,
-      shortfall,
-      hold,
-      last_since: warehouse.last_since(subject.item, is_untried_only),
-    }
+    @offer(warehouse, subject, backlog, contested, ledger, plan, now, is_untried_only)
   })
 }
 
-// The only items that a warehouse might have to keep back.
-fn Dispatcher.contested_items(self, warehouse: Warehouse, ledger: Ledger, now: Now) -> Set<Text> {
-  var items = Set<Text>()
-  for subject, chart in warehouse.charts {
-    if ledger.backlogs[subject].has_detour(chart, now.uptime) { items.add(subject.item) }
+// Whether an offer is for its queue's first shortfall, and only goes if nothing is kept back.
+spec fn Dispatcher.is_due(
+  self,
+  offer: Offer,
+  warehouse: Warehouse,
+  ledger: Ledger,
+  plan: Plan,
+  now: Now,
+  is_untried_only: Bool,
+) -> Bool {
+  Offer { subject, shortfall, last_since, .. } = offer
+  access = @access(warehouse, subject.item, now, is_untried_only)
+  ahead = @kept_for(warehouse, subject.item, now, is_untried_only)
+  plan.is_open(subject.period, now.calendar)
+    and last_since == warehouse.last_since(subject.item, is_untried_only)
+    and shortfall.quantity > 0
+    and ledger.backlogs.get(subject) is some(backlog)
+    and backlog.is_route(shortfall.place, shortfall.destination, access)
+    and backlog.has_room_for(shortfall.place, shortfall.quantity)
+    and backlog.is_toward_demand(shortfall.place, shortfall.quantity, shortfall.rank)
+    and backlog.next(access, warehouse.chart(subject)) == shortfall
+    and not (offer.can_go()
+      and @is_wanted_above(subject.item, shortfall.rank.urgency, ahead, ledger, plan, now))
+}
+
+fn Dispatcher.offer(
+  self,
+  warehouse: Warehouse,
+  subject: Subject,
+  backlog: Backlog,
+  contested: Set<Text>,
+  ledger: Ledger,
+  plan: Plan,
+  now: Now,
+  is_untried_only: Bool,
+) -> Offer? {
+  proved require warehouse.is_in_step(ledger)
+  proved require ledger.backlogs.get(subject) is some(it) and identical(it, backlog)
+  proved require if @is_contested(warehouse, subject.item, ledger, now) {
+    contested.has(subject.item)
   }
 
-  for _, other in @warehouses {
-    if other.open is some(open)
-        and warehouse.declines.get(open.order.subject.item) is some(places)
-        and places.has(open.order.place) {
-      items.add(open.order.subject.item)
+  claim every rank: Rank {
+    if @could_take(warehouse, subject, rank, ledger, plan, now, is_untried_only) {
+      result is some(offer)
+        and offer.can_go()
+        and offer.subject == subject
+        and offer.shortfall.rank.is_no_later_than(rank)
     }
   }
 
-  items
+  claim if result is some(offer) {
+    @is_due(offer, warehouse, ledger, plan, now, is_untried_only)
+  }
+
+  if not plan.is_open(subject.period, now.calendar) { return none }
+  if warehouse.is_short(subject.item, now) { return none }
+  access = @access(warehouse, subject.item, now, is_untried_only)
+  shortfall = try backlog.next(access, warehouse.chart(subject))
+  hold = @hold_on(warehouse, subject, shortfall, contested, ledger, plan, now, is_untried_only)
+  last_since = warehouse.last_since(subject.item, is_untried_only)
+  Offer { subject, shortfall, hold, last_since }
 }
 
 fn Dispatcher.hold_on(
@@ -683,8 +688,23 @@ fn Dispatcher.hold_on(
   now: Now,
   is_untried_only: Bool,
 ) -> Hold {
+  spec kept_for = @kept_for(warehouse, subject.item, now, is_untried_only)
+
+  proved require warehouse.is_in_step(ledger) and ledger.backlogs.has(subject)
+  proved require if @is_contested(warehouse, subject.item, ledger, now) {
+    contested.has(subject.item)
+  }
+
+  claim (result is :clear | :given_up)
+    == not (@must_wait(warehouse, subject.item, shortfall, is_untried_only)
+      or @is_wanted_above(subject.item, shortfall.rank.urgency, kept_for, ledger, plan, now)
+      or ledger.backlogs[subject].would_crowd_out(shortfall.place, kept_for))
+
   if @must_wait(warehouse, subject.item, shortfall, is_untried_only) { return :behind_order }
-  if not contested.has(subject.item) { return :clear }
+  if not contested.has(subject.item) {
+    proof nothing_is_kept_back(self, subject.item, kept_for, ledger, plan, now)
+    return :clear
+  }
 
   outlook = warehouse.outlook(subject.item, now)
   ahead = @access(warehouse, subject.item, now, is_untried_only, outlook)
@@ -735,9 +755,17 @@ fn Dispatcher.keeps_back(
 ) -> Bool {
   spec is_wanted = @is_wanted_above(subject.item, shortfall.rank.urgency, ahead, ledger, plan, now)
 
+  proved require warehouse.is_in_step(ledger)
+    and ledger.backlogs.has(subject)
+    and ahead.is_looking_ahead
+  proved require identical(ahead.declines, warehouse.declines.get(subject.item) else no_declines)
   claim result == (is_wanted or ledger.backlogs[subject].would_crowd_out(shortfall.place, ahead))
 
-  if ahead.has_holdout() { return false }
+  if ahead.has_holdout() {
+    proof nothing_is_kept_back(self, subject.item, ahead, ledger, plan, now)
+    return false
+  }
+
   urgency = shortfall.rank.urgency
   is_outranked = plan.period_ends.any((period, end) => {
     rival = Subject { item: subject.item, period }
@@ -778,6 +806,8 @@ pub fn Dispatcher.finish_call(
 ) -> Event? {
   spec before = (old @warehouses)[name].open
 
+  proved require @is_in_step(ledger)
+  claim @is_in_step(ledger)
   claim keeps_doubts(old self, self, apart_from: name)
 
   // An unknown outcome leaves the order in doubt, and only the warehouse's own answer ends that.
@@ -833,7 +863,16 @@ pub fn Dispatcher.finish_call(
     :accepted(quantity) => if quantity < order.quantity {
       warehouse.short_until[order.subject.item] = until
     }
-    :declined => warehouse.decline(order, ledger, now)
+    :declined => {
+      warehouse.decline(order, now)
+      mark_charts(
+        edit warehouse.charts,
+        warehouse.declines,
+        order.subject.item,
+        order.destination(),
+        ledger,
+      )
+    }
     :not_taken(pause) => warehouse.rests_until = max(until, now.uptime + pause)
     :rejected(pause) => {
       warehouse.rests_until = max(until, now.uptime + pause)

@@ -4,7 +4,7 @@ import error
 import system
 import server/wal
 import ./backlog { Sharing, current_sharing }
-import ./ledger { Event, Ledger }
+import ./ledger { Event, Ledger, keep_charts }
 
 // Events that are saved together, so a crash keeps all of them or none. The first version didn't
 // save `sharing`, and the default is the rule that it used.
@@ -60,6 +60,11 @@ pub spec fn Journal.is_saved(self) -> Bool { @unsaved.events.is_empty() }
 // The ledger changes at once, but nobody may hear of the change until `save` has returned.
 pub fn Journal.record(edit self, take event: Event) {
   claim if succeeds { @unsaved.events == old @unsaved.events + [event] }
+  claim if event is :merged {
+    succeeds
+  } else {
+    keep_charts(old @ledger.backlogs, @ledger.backlogs)
+  }
 
   @ledger.apply(event, @unsaved.sharing)
   @unsaved.events.push(event)

@@ -2,8 +2,9 @@
 part ledger_terms
 
 import ./backlog {
-  Backlog, Cover, Rank, Sharing, Urgency, current_sharing, demand_stands, has_revised,
-  has_same_standing, keeps_from_above, keeps_promises, largest_report_stands,
+  Backlog, Cover, Rank, Sharing, Urgency, charts_still_fit, current_sharing, demand_stands,
+  has_revised, has_same_standing, keeps_charts, keeps_from_above, keeps_promises,
+  largest_report_stands,
 }
 import ./plan
 import ./requests { Report, Request }
@@ -173,6 +174,8 @@ pub fn Ledger.apply(edit self, event: Event, sharing: Sharing = current_sharing)
 
   // Nor does any take goods from above away from a request that stands, even one that's being held.
   claim if sharing == current_sharing { keeps_goods_from_above(old self, self) }
+
+  claim if event is :merged { succeeds } else { keep_charts(old @backlogs, @backlogs) }
 
   // A report is only ended by its own correction or withdrawal, just once and for good.
   claim every arrival: Size {
@@ -387,18 +390,23 @@ fn Ledger.merge_next(edit self, edit changed: Set<Subject>) {
 }
 
 fn Ledger.place(edit self, order: Order) {
+  claim keep_charts(old @backlogs, @backlogs)
+
   if order.quantity <= 0 or @unanswered.has(order.id) { fail Conflict.unneeded_order }
   edit backlog = @backlogs.get(order.subject) else fail Conflict.unneeded_order
   if order.by_way_of is some(outer) and not backlog.is_within(order.place, outer) {
     fail Conflict.wrong_place
   }
 
-  if not backlog.order(order.place, order.quantity) { fail Conflict.unneeded_order }
+  is_needed = backlog.order(order.place, order.quantity)
+  proof charts_still_fit((old @backlogs)[order.subject], backlog)
+  if not is_needed { fail Conflict.unneeded_order }
   @unanswered[order.id] = order
 }
 
 fn Ledger.settle(edit self, order_id: Str, accepted: Int, sharing: Sharing) {
   claim if sharing == current_sharing { keeps_goods_from_above(old self, self) }
+  claim keep_charts(old @backlogs, @backlogs)
 
   order = @unanswered.get(order_id) else fail Conflict.no_such_order
   if not 0 <= accepted <= order.quantity { fail Conflict.wrong_quantity }
@@ -410,6 +418,7 @@ fn Ledger.settle(edit self, order_id: Str, accepted: Int, sharing: Sharing) {
     sharing,
     place => largest_request(@reports[@merged_count..], order.subject, place),
   )
+  proof charts_still_fit((old @backlogs)[order.subject], @backlogs[order.subject])
   @unanswered.swap_remove(order_id)
   proof counted_reports_are_within_largest(self)
 }

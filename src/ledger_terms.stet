@@ -132,6 +132,17 @@ spec fn keep_from_above(before: Map<Subject, Backlog>, after: Map<Subject, Backl
   }
 }
 
+// Whether every chart that fitted one ledger's backlogs also fits the other's.
+pub spec fn keep_charts(before: Map<Subject, Backlog>, after: Map<Subject, Backlog>) -> Bool {
+  every subject: Subject {
+    if before.get(subject) is some(backlog) {
+      after.get(subject) is some(later) and keeps_charts(backlog, later)
+    } else {
+      not after.has(subject)
+    }
+  }
+}
+
 spec fn keep_all_goods(before: Map<Subject, Backlog>, after: Map<Subject, Backlog>) -> Bool {
   have_same_orders(before, after) and every subject, backlog in before {
     after.get(subject) is some(later)

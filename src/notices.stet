@@ -1,7 +1,7 @@
 // What the teams are told about their requests.
 import json { Json }
 import ./backlog { Cover }
-import ./ledger { Ending, Event, Ledger, Progress, Status, Subject }
+import ./ledger { Ending, Ledger, Progress, Status, Subject }
 import ./plan { Plan }
 import ./requests { Refusal, Request }
 
@@ -16,8 +16,8 @@ data Ended is Json { team: Text, id: Text, status: Status, by: Text? = none }
 
 data Refused is Json { team: Text?, id: Text?, status: Text, line: Int, reason: Text }
 
-// Lines to print, and the events to record once they've been printed.
-pub data Bulletin { text: Text = "", events: List<Event> = [] }
+// Lines to print, and what each request's team will have heard once they've been printed.
+pub data Bulletin { text: Text = "", told: List<(Size, Progress)> = [] }
 
 fn share_of(requested: Int, cover: Cover) -> Share {
   // A team is promised only what was accepted, and hears of all of it, up to what it asked for.
@@ -78,7 +78,7 @@ fn final_notice(request: Request, ending: Ending) -> Ended {
 
 fn Bulletin.add(edit self, arrival: Size, progress: Progress, notice: Str) {
   @text.add("{notice}\n")
-  @events.push(:told(arrival, progress))
+  @told.push((arrival, progress))
 }
 
 // Has a notice for each request with news that its team hasn't heard, and for those in `repeats`.

@@ -3,7 +3,7 @@ import ./samples { blankets, ledger_after, line, ordered, received, sample_plan,
 // Returns the news, and records that it was heard.
 fn tell(edit ledger: Ledger, after: Duration = 0s, repeats: Set<Size> = Set()) -> Text {
   bulletin = news(ledger, repeats, sample_plan(), start + after)
-  for event in bulletin.events { ledger.apply(event) }
+  for (arrival, progress) in bulletin.told { ledger.apply(:told(arrival, progress)) }
   bulletin.text
 }
 

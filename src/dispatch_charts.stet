@@ -1,0 +1,197 @@
+// Keeps each warehouse's charts in step with its 422s and with the ledger. They only save time, and
+// make no difference to which order is chosen.
+part of dispatch
+
+fn Warehouse.chart(self, subject: Subject) -> read Chart { @charts.get(subject) else no_chart }
+
+// Whether there's an up-to-date chart for just the subjects whose item has been declined.
+spec fn is_up_to_date(
+  charts: Map<Subject, Chart>,
+  declines: Map<Text, Declines>,
+  ledger: Ledger,
+  subject: Subject,
+) -> Bool {
+  if ledger.backlogs.get(subject) is some(backlog) and declines.get(subject.item) is some(places) {
+    charts.get(subject) is some(chart) and backlog.is_charted(chart, places)
+  } else {
+    not charts.has(subject)
+  }
+}
+
+spec fn Warehouse.is_in_step(self, ledger: Ledger) -> Bool {
+  every subject: Subject { is_up_to_date(@charts, @declines, ledger, subject) }
+}
+
+// Whether every warehouse's charts agree with its 422s and with this ledger.
+pub spec fn Dispatcher.is_in_step(self, ledger: Ledger) -> Bool {
+  every _, warehouse in @warehouses { warehouse.is_in_step(ledger) }
+}
+
+// Whether a subject has no chart yet, or one that only lacks the last 422 for this place.
+spec fn is_one_behind(
+  charts: Map<Subject, Chart>,
+  places: Declines,
+  place: Str,
+  ledger: Ledger,
+  subject: Subject,
+) -> Bool {
+  ledger.backlogs.get(subject) is some(backlog)
+    and if charts.get(subject) is some(chart) { backlog.is_charted_but_for(chart, places, place) }
+}
+
+// This has to follow each merge.
+pub fn Dispatcher.make_charts(edit self, ledger: Ledger) {
+  claim @is_in_step(ledger)
+
+  for _, edit warehouse in @warehouses { warehouse.make_charts(ledger) }
+}
+
+fn Warehouse.make_charts(edit self, ledger: Ledger) {
+  claim @is_in_step(ledger)
+
+  @charts.clear()
+  for subject, backlog in ledger.backlogs {
+    invariant every it: Subject {
+      if _rest.has(it) {
+        not @charts.has(it)
+      } else {
+        is_up_to_date(@charts, @declines, ledger, it)
+      }
+    }
+
+    if @declines.get(subject.item) is some(declines) { @charts[subject] = backlog.chart(declines) }
+  }
+}
+
+// Brings the charts up to date with a new 422 for this item and place.
+fn mark_charts(
+  edit charts: Map<Subject, Chart>,
+  declines: Map<Text, Declines>,
+  item: Str,
+  place: Str,
+  ledger: Ledger,
+) {
+  proved require declines.has(item) and every subject: Subject {
+    is_up_to_date(charts, declines, ledger, subject)
+      or (subject.item == item and is_one_behind(charts, declines[item], place, ledger, subject))
+  }
+
+  claim every subject: Subject { is_up_to_date(charts, declines, ledger, subject) }
+
+  for subject, backlog in ledger.backlogs {
+    invariant every it: Subject {
+      is_up_to_date(charts, declines, ledger, it)
+        or (it.item == item
+          and _rest.has(it)
+          and is_one_behind(charts, declines[item], place, ledger, it))
+    }
+
+    if subject.item != item { continue }
+    if edit charts.get(subject) is some(chart) {
+      backlog.mark(edit chart, declines[item], place)
+    } else {
+      charts[subject] = backlog.chart(declines[item])
+    }
+  }
+}
+
+// ## Which items might be kept back
+
+// Whether a need for this item that the warehouse has declined is in the queue with a way round, or
+// is in an open order.
+spec fn Dispatcher.is_contested(
+  self,
+  warehouse: Warehouse,
+  item: Str,
+  ledger: Ledger,
+  now: Now,
+) -> Bool {
+  warehouse.declines.get(item) is some(places)
+    and ((any subject, backlog in ledger.backlogs {
+      subject.item == item and backlog.has_way_round(places, now.uptime)
+    })
+      or any _, other in @warehouses {
+        other.open is some(open)
+          and open.order.subject.item == item
+          and places.has(open.order.place)
+      })
+}
+
+// The only items that a warehouse might have to keep back.
+fn Dispatcher.contested_items(self, warehouse: Warehouse, ledger: Ledger, now: Now) -> Set<Text> {
+  proved require warehouse.is_in_step(ledger)
+  claim every item: Text {
+    if @is_contested(warehouse, item, ledger, now) { result.has(item) }
+  }
+
+  var items = Set<Text>()
+  for subject, chart in warehouse.charts {
+    invariant every it, backlog in ledger.backlogs {
+      if warehouse.declines.get(it.item) is some(places)
+          and backlog.has_way_round(places, now.uptime) {
+        _rest.has(it) or items.has(it.item)
+      }
+    }
+
+    if ledger.backlogs[subject].has_detour(chart, now.uptime) { items.add(subject.item) }
+  }
+
+  spec queued = items
+  for _, other in @warehouses {
+    invariant every it in queued { items.has(it) }
+    invariant every name, it in @warehouses {
+      if it.open is some(open)
+          and warehouse.declined_until(open.order.subject.item, open.order.place) is not none {
+        _rest.has(name) or items.has(open.order.subject.item)
+      }
+    }
+
+    if other.open is some(open)
+        and warehouse.declines.get(open.order.subject.item) is some(places)
+        and places.has(open.order.place) {
+      items.add(open.order.subject.item)
+    }
+  }
+
+  items
+}
+
+proof fn nothing_is_kept_back(
+  dispatcher: Dispatcher,
+  item: Str,
+  ahead: Access,
+  ledger: Ledger,
+  plan: Plan,
+  now: Now,
+) {
+  require ahead.is_looking_ahead
+  require ahead.has_holdout()
+    or ((every subject, backlog in ledger.backlogs {
+      subject.item != item or not backlog.has_way_round(ahead.declines, ahead.uptime)
+    })
+      and every _, other in dispatcher.warehouses {
+        if other.open is some(open) and open.order.subject.item == item {
+          not ahead.declines.has(open.order.place)
+        }
+      })
+
+  claim every urgency: Urgency {
+    not dispatcher.is_wanted_above(item, urgency, ahead, ledger, plan, now)
+  }
+
+  claim every subject, backlog in ledger.backlogs {
+    every place: Text {
+      subject.item != item or not backlog.would_crowd_out(place, ahead)
+    }
+  }
+
+  if ahead.has_holdout() { holdout_cuts_nothing_off(ahead) }
+  prove every subject, backlog in ledger.backlogs {
+    if subject.item == item {
+      (every urgency: Urgency { not backlog.is_waiting_above(urgency, ahead) })
+        and every place: Text { not backlog.would_crowd_out(place, ahead) }
+    }
+  } by {
+    nothing_waits_ahead(backlog, ahead)
+  }
+}
