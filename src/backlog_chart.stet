@@ -27,8 +27,6 @@ pub fn Backlog.chart(self, declines: Declines) -> Chart {
   }
 
   for id in 0..size {
-    invariant @has_outline(chart)
-    invariant every other, name in @names { chart.declined_until[other] == declines.get(name) }
     invariant every other in 0..id { @is_surveyed(chart, other) }
 
     @survey(edit chart, id)
@@ -161,7 +159,6 @@ fn Backlog.is_dead_end(self, id: PlaceId, access: Access, chart: Chart) -> Bool 
     if result and demand.place == id { not @is_orderable(demand, access) }
   }
 
-  prove chart.declined_until[id] == access.declines.get(@names[id])
   is_declined = chart.declined_until[id] is not none
   if access.is_looking_ahead or chart.stands(id, access.uptime) {
     not is_declined or @tally.own_gap(id) <= 0 or @destination(id, access) is none

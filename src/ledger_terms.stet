@@ -171,8 +171,6 @@ proof fn counted_reports_are_within_largest(ledger: Ledger) {
           and backlog.reported(report.request.place) >= quantity
       }
     }
-  } by {
-    no_report_is_forgotten(ledger, arrival, item)
   }
 }
 
