@@ -1,7 +1,10 @@
 # Notes
 
 ## Open questions about the spec
-None.
+- **May a flood take more than twice as long if several warehouses each decline half of it?** Each has
+  to be asked about every declined need that's ahead in the queue. With four of them, 12,300 requests
+  take 82,773 orders in place of 37,224, and three to four times as long. Only a change to which order
+  goes next would avoid those orders, so here that stays, and the time gives way.
 
 ## Rules that must always hold
 1. Two reports for the same place, item and period are never added together. The larger one counts.
@@ -25,7 +28,7 @@ None.
 11. Within README.md's limits, no warehouse is offered a less urgent order for an item ahead of a
     more urgent need that it has declined, and could supply by way of a district.
 12. Warehouses never wait for each other for ever, and thousands of declined needs don't hold up
-    the rest.
+    the rest. Those take at most twice as long as with nothing declined, apart from the open question.
 13. After 10 minutes of keeping an item back, a warehouse stops waiting for one that's getting
    nowhere, as README.md says. This outranks rule 11.
 14. No new order is larger or more urgent than the standing requests call for, counting what's

@@ -83,8 +83,10 @@ Everything is saved in the `--data` folder before anyone hears of it, so the wor
 
 The journal is never trimmed, so use a new folder for each operation. A newer worker can take over an older one's journal, but not the other way round. 12,300 requests for 4,000 villages took 38,000 orders, 18 seconds and 8 MB of journal.
 
+With half of those villages declined by a lone warehouse, the rest take about one and a half times as long. Each warehouse has to decline each of them for itself, and **each 422 costs a new connection,** since the HTTP client doesn't keep one after an error. So it can be more than twice as long if several warehouses decline them, or if connecting is slow.
+
 ## What's proved and what's tested
-The numbers are those of the rules in [NOTES.md](NOTES.md). [REVIEWS.md](REVIEWS.md) has the known bugs.
+The numbers are those of the rules in [NOTES.md](NOTES.md). [REVIEWS.md](REVIEWS.md) has the known gaps.
 
 The proofs are about what the worker decides and records, and they don't rule out a panic. **For every rule, the way in and out is only tested:** reading the plan, the requests and the warehouses' responses, recording each request and answer once, and that each order and notice goes out as it was decided.
 
@@ -101,7 +103,7 @@ The proofs are about what the worker decides and records, and they don't rule ou
 | 9. Older journals | Nothing | That a record from the first version replays, and that each version's rule of sharing gives the shares that it gave then, on 1,000 random histories, and on 3,000 with withdrawals |
 | 10. Declined needs | Rule 6's order holds among declined needs too. No answer and no new order makes the worker forget a 422 | That the last aren't offered again if there are too many |
 | 11. Keeping an item back | A warehouse gets no new order for an item ahead of a more urgent need that it has declined, and could supply by way of a place around it. That need may be in the queue, or out with another warehouse. The four exceptions are under [Warehouses](#warehouses) | When a warehouse is paused. That the third exception is only used for a never-declined place. That an order which only has its urgency from a district is held up too |
-| 12. No endless waits | Nothing | That warehouses which reach different places don't all wait, and that routine needs are met while another goes round up to 30 declined needs. **Thousands of them slow the rest down** |
+| 12. No endless waits | Nothing | That warehouses which reach different places don't all wait, and that routine needs are met while another goes round up to 30 declined needs. That thousands of them add little to the time for each order (test/declined.py), and that the rest take at most twice as long (slow/declined.py, which is run by hand) |
 | 13. When keeping back ends | After exactly 10 minutes of keeping an item back, a warehouse that's getting nowhere isn't waited for | When the 10 minutes start, and when a warehouse is getting nowhere |
 | 14. Only standing requests are ordered for | A new order has the urgency of a standing request for its place or one around it, and fits within that request beside what's on the way | |
 | 15. Other requests lose nothing | Nothing lowers the total that a place has accepted, up to its largest merged request that stands. By rule 5, the rest stays in the queue | The same for a request that's still being held |
@@ -120,6 +122,7 @@ Rule 6's proof lets a warehouse pass over a need:
 - right after a repeated 422, in favor of any place and item that it has never declined
 
 Also proved:
+- The charts by which the worker goes past declined needs are never out of date, and never hide a need that could be ordered.
 - Handling a later request doesn't extend the hold.
 - Orders and notices only go out once all that the worker has recorded has been written to the journal. That the journal survives a crash, and reads back the same, is only tested.
 - Notices are written one whole line at a time.

@@ -1,5 +1,7 @@
 # Reviews
 
+Bugs 1 to 5 below have been fixed, and the owner has confirmed the first gap, which rule 20 now gives. The other gaps are open.
+
 ## 2027-01-08, at f5753c3
 I ran the built worker against pretend warehouses on real sockets, and tried:
 - 900 random runs with four levels of places, changing limits, corrections, withdrawals, lost answers and kills, checked against what the warehouses shipped. No goods were lost or shipped twice, and no team's `accepted` fell.
