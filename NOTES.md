@@ -4,7 +4,8 @@
 - **May a flood take more than twice as long if several warehouses each decline half of it?** Each has
   to be asked about every declined need that's ahead in the queue. With four of them, 12,300 requests
   take 82,773 orders in place of 37,224, and three to four times as long. Only a change to which order
-  goes next would avoid those orders, so here that stays, and the time gives way.
+  goes next would avoid those orders, so here that stays, and the time gives way. Each 422 also costs
+  a new connection, so it can take more than twice as long with fewer warehouses if connecting is slow.
 
 ## Rules that must always hold
 1. Two reports for the same place, item and period are never added together. The larger one counts.
