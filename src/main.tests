@@ -21,6 +21,11 @@ data Shipment {
   urgency: Text,
 }
 
+type RateLimit =
+  | unlimited
+  | one_a_second
+  | one_in(Int)  // It takes the first call, and then one in so many.
+
 // Each warehouse has one stock, from which it supplies any item but tents. Those never run out.
 shared type Warehouses {
   stock: Map<Text, Int> = Map.of_pairs([("north", 1000), ("south", 1000)]),
@@ -32,11 +37,27 @@ shared type Warehouses {
   restocks: Map<(Text, Text), Deque<Int>> = Map(),
   capacity: Map<Text, Int> = Map(),  // A warehouse answers 413 to an order for more.
   lacking: Map<Text, Int> = Map(),   // for each item, how many more orders will find none of it
+  rate_limit: RateLimit = :unlimited,
+  when_busy: FakeResponse = FakeResponse { status: 429 },
+  last_taken: Moment = Moment.epoch(),
+  calls: List<Text> = [],  // the order id of each, whatever the response
+}
+
+fn Warehouses.is_too_busy(self, now: Moment) -> Bool {
+  match @rate_limit {
+    :unlimited => false
+    :one_a_second => now < @last_taken + 1s
+    :one_in(count) => (@calls.size - 1) % count != 0
+  }
 }
 
 Warehouses is Peers {
   fn respond(edit self, request: PeerRequest) -> FakeResponse {
     ["PUT", "orders", id] = request.route else return FakeResponse { status: 404 }
+    @calls.push(id)
+    if @is_too_busy(request.at) { return @when_busy }
+    @last_taken = request.at
+
     ordered = request.int_at("quantity")
     (place, item) = (request.text_at("place"), request.text_at("item"))
     if ordered > (@capacity.get(request.peer) else ordered) { return FakeResponse { status: 413 } }
@@ -1496,6 +1517,95 @@ test "its last blankets still go to the most urgent need" {
     _ = start_with_slow_north([line("gold", "hill/crag", blankets(40)), from_blue()])
     wait(4m)
     expect deliveries() == ["40 critical to delta/brook"]
+  })
+}
+
+// ## A busy warehouse
+
+fn hill_villages() -> List<Text> { List.filled_by(25, at => "hill/{at}") }
+
+// North is the only warehouse, and the options are the defaults.
+fn start_with_defaults(requests: [Text]) -> HostProcess {
+  use_plan(["north"], hill_villages() + ["delta/ashford", "delta/brook", "hill/crag"])
+  plan = read_file("plan.json") else panic("there's a plan")
+  write_file(
+    "plan.json",
+    plan.replace(`"water","tent"`, `"rice","soap","insulin"`).replace("09:20", "10:00"),
+  )
+
+  worker = start_command(run_worker)
+  worker.type_text("{requests.join("\n")}\n")
+  worker
+}
+
+fn critical_rice() -> Text {
+  line("red", "delta/ashford", `"items":{"rice":10}`, "critical")
+}
+
+// The item of each of north's first calls that it gave a quantity for, and that quantity.
+fn answers_within(calls: Size) -> List<(Text, Int)> {
+  wait(31s * calls)
+  Peers.calls.first_items(calls).filter_map(id => {
+    shipment = try Peers.shipments.get(id)
+    (copy shipment.item, shipment.accepted)
+  })
+}
+
+test "a warehouse that takes one call a second ships what it has, and is asked again for the rest" {
+  with_plan(() => {
+    Peers.rate_limit = :one_a_second
+    if each(false, true) {
+      Peers.when_busy = FakeResponse { status: 503, headers: [("retry-after", "1")] }
+    }
+
+    Peers.lacking["rice"] = 1000
+    worker = start_with_defaults([critical_rice(), from_blue("routine")])
+    expect answers_within(6).first_items(3) == [("rice", 0), ("blanket", 40), ("rice", 0)]
+    expect heard(worker.stdout(), "blue").last() == "covered 40"
+  })
+}
+
+test "a warehouse that's too busy for two calls in three ships what it has" {
+  with_plan(() => {
+    Peers.rate_limit = :one_in(3)
+    Peers.lacking["rice"] = 1000
+    _ = start_with_defaults([critical_rice(), from_blue("routine")])
+    expect answers_within(10).has(("blanket", 40))
+  })
+}
+
+test "a busy warehouse ships an item that it lacked and has since got" {
+  with_plan(() => {
+    Peers.rate_limit = :one_a_second
+    Peers.lacking = Map.of_pairs([("rice", 1000), ("soap", 1)])
+    soap = line("gold", "delta/brook", `"items":{"soap":10}`, "critical")
+    _ = start_with_defaults([critical_rice(), soap])
+    expect answers_within(12).has(("soap", 10))
+  })
+}
+
+test "a busy warehouse ships what it has, however many villages it declines" {
+  with_plan(() => {
+    Peers.rate_limit = :one_a_second
+    for village in hill_villages() { Peers.refusals[("blanket", village)] = 422 }
+    hill = hill_villages().map(village => line(village, village, blankets(5), "critical"))
+    worker = start_with_defaults(hill + [from_blue("routine")])
+    wait(20m)
+    expect heard(worker.stdout(), "blue").last() == "covered 40"
+  })
+}
+
+test "a more urgent need that's merged while a busy warehouse is left alone gets its stock" {
+  with_plan(() => {
+    Peers.rate_limit = :one_a_second
+    Peers.lacking["rice"] = 1000
+    Peers.stock["north"] = 40
+    worker = start_with_defaults([critical_rice(), from_blue("routine")])
+    wait(10s)
+    expect Peers.calls.size == 2
+    ask(worker, "gold", "hill/crag", 40, "critical")
+    wait(4m)
+    expect deliveries() == ["40 critical to hill/crag"]
   })
 }
 
