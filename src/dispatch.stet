@@ -22,7 +22,8 @@ pub data Now { calendar: Moment, uptime: Duration }
 pub type Outcome =
   | accepted(Int)               // from 0 to the quantity that was ordered
   | declined                    // it won't supply that item to that place
-  | not_taken(pause: Duration)  // this call had no effect, and the warehouse asked for this pause
+  | busy(pause: Duration)       // it's taking no calls just now, and asked for this pause
+  | not_taken(pause: Duration)  // this call had no effect either, but the order may be why
   | rejected(pause: Duration)   // the same, but it's the order itself that's at fault
   | unknown                     // this call may have had an effect, or may yet have one
 
@@ -791,7 +792,7 @@ fn resolution(outcome: Outcome, is_in_doubt: Bool) -> Int? {
     :accepted(quantity) => quantity
     :declined => 0
     // That this call had no effect says nothing about an earlier one.
-    :not_taken(_) | :rejected(_) => if is_in_doubt { none } else { 0 }
+    :busy(_) | :not_taken(_) | :rejected(_) => if is_in_doubt { none } else { 0 }
     :unknown => none
   }
 }
@@ -805,14 +806,14 @@ pub fn Dispatcher.finish_call(
   now: Now,
 ) -> Event? {
   spec before = (old @warehouses)[name].open
+  spec had_no_effect = outcome is :busy(_) | :not_taken(_) | :rejected(_)
 
   proved require @is_in_step(ledger)
   claim @is_in_step(ledger)
   claim keeps_doubts(old self, self, apart_from: name)
 
   // An unknown outcome leaves the order in doubt, and only the warehouse's own answer ends that.
-  claim if before is some(open)
-      and (outcome is :unknown or (open.is_in_doubt and outcome is :not_taken(_) | :rejected(_))) {
+  claim if before is some(open) and (outcome is :unknown or (open.is_in_doubt and had_no_effect)) {
     result is none
       and @warehouses[name].open
         == Open { order: open.order, is_in_doubt: true, is_being_sent: false }
@@ -824,8 +825,7 @@ pub fn Dispatcher.finish_call(
 
   // An order that plainly wasn't taken goes back whole.
   claim if before is some(open)
-      and (outcome is :declined
-        or (not open.is_in_doubt and outcome is :not_taken(_) | :rejected(_))) {
+      and (outcome is :declined or (not open.is_in_doubt and had_no_effect)) {
     result == Event.answered(open.order.id, 0)
   }
 
@@ -873,7 +873,7 @@ pub fn Dispatcher.finish_call(
         ledger,
       )
     }
-    :not_taken(pause) => warehouse.rests_until = max(until, now.uptime + pause)
+    :busy(pause) | :not_taken(pause) => warehouse.rests_until = max(until, now.uptime + pause)
     :rejected(pause) => {
       warehouse.rests_until = max(until, now.uptime + pause)
       if not is_in_doubt { warehouse.reject(order, now) }

@@ -79,14 +79,14 @@ test "a warehouse that's short of an item is offered others, and that one again 
 test "a busy warehouse is left alone, and its order goes to another" {
   var desk = blankets_and_water()
   _ = desk.call("north")
-  desk.reply("north", :not_taken(0s))
+  desk.reply("north", each(:busy(0s), :not_taken(0s)))
   expect desk.call("north") == "" and desk.call("south") == "50 blanket to delta/brook"
 }
 
 test "a warehouse gets the pause that it asks for" {
   var desk = blankets_and_water()
   _ = desk.call("north")
-  desk.reply("north", :not_taken(2m))
+  desk.reply("north", each(:busy(2m), :not_taken(2m)))
   desk.uptime = 119s
   expect desk.call("north") == ""
   desk.uptime = 2m
@@ -144,7 +144,7 @@ test "a village isn't cut off by a warehouse that rejects it, is busy or is in d
   _ = desk.call("north")
   desk.reply("north", :declined)
   expect desk.call("north") == "" and desk.call("south") == "50 blanket to delta/ashford"
-  desk.reply("south", each(:rejected(0s), :not_taken(0s), :unknown))
+  desk.reply("south", each(:rejected(0s), :busy(0s), :not_taken(0s), :unknown))
   expect desk.call("north") == ""
 }
 
@@ -300,7 +300,7 @@ test "an order in doubt is repeated until it's answered, and never goes to anoth
 
   desk.uptime = 30s
   expect desk.call("north") == "run-1 again" and desk.call("north") == ""
-  desk.reply("north", :not_taken(0s))
+  desk.reply("north", each(:busy(0s), :not_taken(0s)))
   expect desk.call("south") == ""
 
   desk.uptime = 60s
@@ -315,7 +315,7 @@ test "an order that's taken over from an earlier run is in doubt" {
   desk.dispatcher = Dispatcher.new(["north", "south"], 30s, "later")
   desk.dispatcher.resume(desk.ledger.unanswered["run-1"])
   expect desk.call("north") == "run-1 again"
-  desk.reply("north", :not_taken(0s))
+  desk.reply("north", each(:busy(0s), :not_taken(0s)))
   expect desk.ledger.unanswered.has("run-1")
   expect desk.call("south") == "20 blanket to delta/ashford"
 }

@@ -564,7 +564,7 @@ fn World.reply(edit self, name: Str, offer: Outcome) {
       depot.declined_at[named] = @time
       depot.is_in_doubt = false
     }
-    :not_taken(pause) => depot.rests_until = @time + max(pause, retry)
+    :busy(pause) | :not_taken(pause) => depot.rests_until = @time + max(pause, retry)
     :rejected(pause) => {
       depot.rests_until = @time + max(pause, retry)
       if not depot.is_in_doubt {
@@ -626,7 +626,7 @@ fn World.take_any_step(edit self, edit rng: random.Rng) {
     12..=14 => @reply(name, :accepted(pick(edit rng, [0, 3, 10, 100, 100])))
     15..=16 => {
       pause = pick(edit rng, [0s, 1m])
-      outcomes = [Outcome.declined, :unknown, :not_taken(pause), :rejected(pause)]
+      outcomes = [Outcome.declined, :unknown, :busy(pause), :not_taken(pause), :rejected(pause)]
       @reply(name, pick(edit rng, outcomes))
     }
     17..=18 => @wait(pick(edit rng, [10s, 30s, 30s, 1m, 9m]))

@@ -10,6 +10,9 @@ const declined_status = 422
 // These blame the order itself, so offering it again would only hold up the others.
 const rejected_statuses: List<u16> = [400, 413]
 
+// These are about the warehouse, and never the order. A 503 only counts with Retry-After.
+const busy_statuses: List<u16> = [429, 503]
+
 data OrderBody is Json { place: Text, item: Text, period: Text, quantity: Int, urgency: Urgency }
 data Answer is Json { accepted: Int }
 
@@ -35,11 +38,13 @@ pub fn submit(api: web.Client, order: Order) -> Outcome {
 fn outcome_of(sent: web.SendResult, ordered: Int, now: Moment) -> Outcome {
   claim if result is :accepted(quantity) { 0 <= quantity <= ordered }
 
-  :response(response) = sent
-    else return if sent is :not_sent(_) | :invalid(_) { :not_taken(0s) } else { :unknown }
+  if sent is :not_sent(_) { return :busy(0s) }
+  if sent is :invalid(_) { return :not_taken(0s) }
+  :response(response) = sent else return :unknown
   if response.status == declined_status { return :declined }
   if response.shows_not_done() {
     pause = response.retry_after(now) else 0s
+    if busy_statuses.has(response.status) { return :busy(pause) }
     return if rejected_statuses.has(response.status) { :rejected(pause) } else { :not_taken(pause) }
   }
 

@@ -37,7 +37,8 @@ test "only a quantity from 0 to the one that was ordered is an answer" {
 
 test "a refusal is told apart from a call that may have had an effect" {
   expect outcome_after(web.reply(422)) == :declined
-  expect outcome_after(web.reply(each(401, 404, 429))) == :not_taken(0s)
+  expect outcome_after(web.reply(each(401, 404))) == :not_taken(0s)
+  expect outcome_after(each(web.reply(429), :not_sent(:timed_out))) == :busy(0s)
   expect outcome_after(web.reply(each(500, 502, 503, 504), `{"accepted":5}`)) == :unknown
   expect outcome_after(:timed_out) == :unknown
 }
@@ -47,6 +48,7 @@ test "every status has the outcome that README.md gives it" {
     expected: Outcome = match status {
       200..=203 | 205..=299 => :accepted(5)  // A 204 has no body.
       422 => :declined
+      429 => :busy(0s)
       400 | 413 => :rejected(0s)
       408 | 499 => :unknown  // The call was cut short, perhaps by a proxy that had passed it on.
       400..=499 => :not_taken(0s)
@@ -56,7 +58,9 @@ test "every status has the outcome that README.md gives it" {
     expect (status, outcome_after(web.reply(u16(status), `{"accepted":5}`))) == (status, expected)
   }
 
-  expect outcome_after(web.reply(503, headers: [("retry-after", "7")])) == :not_taken(7s)
+  expect outcome_after(web.reply(503, headers: [("retry-after", "7")])) == :busy(7s)
+  expect outcome_after(web.reply(429, headers: [("retry-after", "7")])) == :busy(7s)
+  expect outcome_after(web.reply(404, headers: [("retry-after", "7")])) == :not_taken(7s)
   expect outcome_after(web.reply(413, headers: [("retry-after", "7")])) == :rejected(7s)
   expect outcome_after(web.reply(500, headers: [("retry-after", "7")])) == :unknown
 }
