@@ -228,13 +228,14 @@ spec fn keeps_doubts(before: Dispatcher, after: Dispatcher, apart_from: Str?) ->
   }
 }
 
-// Whether every 422 is remembered, and no turn after a repeated one is over, except at one
-// warehouse.
-spec fn keeps_declines(before: Dispatcher, after: Dispatcher, ordered_from: Str?) -> Bool {
+// Whether every 422 is remembered, no turn after a repeated one is over, and every item that's
+// lacked has just as long to wait.
+spec fn keeps_turns(before: Dispatcher, after: Dispatcher) -> Bool {
   every name, warehouse in before.warehouses {
     after.warehouses.get(name) is some(later)
       and later.declines == warehouse.declines
-      and later.has_declined_again == (warehouse.has_declined_again and ordered_from != name)
+      and later.has_declined_again == warehouse.has_declined_again
+      and later.lacks == warehouse.lacks
   }
 }
 
@@ -260,7 +261,7 @@ pub fn Dispatcher.resume(edit self, order: Order) {
 // Returns the order in doubt that this warehouse should now be sent again.
 pub fn Dispatcher.start_repeat(edit self, name: Str, now: Now) -> Order? {
   claim keeps_doubts(old self, self, apart_from: none)
-  claim keeps_declines(old self, self, ordered_from: none)
+  claim keeps_turns(old self, self)
   claim every ledger: Ledger {
     if (old self).is_in_step(ledger) { @is_in_step(ledger) }
   }
@@ -415,7 +416,7 @@ pub fn Dispatcher.start_order(
   proved require @is_in_step(ledger)
   claim @is_in_step(ledger)
   claim keeps_doubts(old self, self, apart_from: none)
-  claim keeps_declines(old self, self, ordered_from: result?.warehouse)
+  claim keeps_turns(old self, self)
 
   // A free warehouse is offered a need that's at least as urgent as any that it could take. If it
   // has just declined a place again, that's among the places that it has never declined, unless it
@@ -829,9 +830,14 @@ pub fn Dispatcher.finish_call(
     result == Event.answered(open.order.id, 0)
   }
 
-  // A 422 for a place and item that it had declined before gives the others the next turn.
-  claim if outcome is :declined and before is some(open) {
-    @warehouses[name].has_declined_again == (old @warehouses)[name].has_declined(open.order)
+  // An order that finds the warehouse busy uses up no turn.
+  claim if outcome is :busy(_) { keeps_turns(old self, self) }
+
+  // A 422 for a place and item that it had declined before gives the others the next turn. Any
+  // other outcome ends that turn.
+  claim if outcome is not :busy(_) and before is some(open) {
+    @warehouses[name].has_declined_again
+      == (outcome is :declined and (old @warehouses)[name].has_declined(open.order))
   }
 
   // A 422 stands for 10 minutes, for the item and the place that its order named. No other answer

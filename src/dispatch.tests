@@ -596,6 +596,16 @@ test "an item that it lacks is asked for again, even if it never takes the order
   expect desk.call("north") == "5 rice to moor"
 }
 
+// North is the only warehouse, and has a limit of 10. The period outlasts any test.
+fn lone_north() -> Desk {
+  ends: Map<Text, Moment> = Map.of_pairs([("w1", start + 1000h)])
+  Desk {
+    ledger: Ledger.new(),
+    dispatcher: Dispatcher.new(["north"], 30s, "run"),
+    plan: Plan.new([], [], Map(), ends, Map.of_pairs([("north", 10)])),
+  }
+}
+
 type Stock = plenty | never_any | after_first_order
 type Seconds = Int where 1 <= it <= 90
 type Tries = Int where 1 <= it <= 4
@@ -646,10 +656,7 @@ fn Desk.run_through(edit self, shortage: Shortage) -> Map<Text, Int> {
 test "whatever a warehouse lacks, it ships what it has or gets, and is asked again for the rest" (
   shortage: Shortage,
 ) {
-  var desk = desk_with([])
-  desk.dispatcher = Dispatcher.new(["north"], 30s, "run")
-  desk.plan =
-    Plan.new([], [], Map(), Map.of_pairs([("w1", start + 1000h)]), Map.of_pairs([("north", 10)]))
+  var desk = lone_north()
   desk.merge(List.filled_by(shortage.declined, at => reported("hills/{at}", 5, :critical, "tent")))
   for at, (urgency, _) in shortage.shelves { desk.merge([reported("moor", 10, urgency, "{at}")]) }
   if shortage.has_endless_need { desk.merge([reported("fen", 1_000_000, :routine)]) }
@@ -662,5 +669,63 @@ test "whatever a warehouse lacks, it ships what it has or gets, and is asked aga
     } else {
       expect desk.ledger.cover(Subject { item: "{at}", period: "w1" }, "moor").accepted == 10
     }
+  }
+}
+
+// ## Orders that a warehouse doesn't take
+
+// Waits until north gets an order, or for longer than any pause or refusal lasts.
+fn Desk.await_order(edit self) -> Order? {
+  for _ in 0..30 {
+    if @call("north") != "" { break }
+    @uptime += 30s
+  }
+
+  @dispatcher.warehouses["north"].open?.order
+}
+
+type Shelf = Int where 0 <= it < 4
+
+// A village's need for 10 of one item. Villages and items are named by their positions.
+data Want { shelf: Shelf, urgency: Urgency, is_flooded: Bool }
+
+type Wants = List<Want> where it.size <= 12
+
+// The longest is enough for every 422 to lapse.
+table Pause | length: Duration {
+  usual     | 0s
+  long      | 4m
+  longest   | 11m
+}
+
+fn Desk.merge_wants(edit self, wants: [Want]) {
+  for at, want in wants { @merge([reported("{at}", 10, want.urgency, "{want.shelf}")]) }
+}
+
+fn position(name: Str) -> Int { name.to_int() else panic("it's named by its position") }
+
+test "whichever calls a warehouse is too busy for, it ships all that it has or gets" (
+  wants: Wants,
+  shelves: [Stock; 4],
+  rhythm: [Tries; 3],  // how many calls each answer takes, over and over
+  pause: Pause,
+) {
+  var desk = lone_north(), stock = shelves
+  desk.merge_wants(wants)
+  for answer in 0..100 {
+    for _ in 1..rhythm[answer % 3] {
+      if desk.await_order() is not none { desk.reply("north", :busy(pause.length)) }
+    }
+
+    order = desk.await_order() else break
+    Want { shelf, is_flooded, .. } = wants[position(order.place)]
+    accepted = if stock[shelf] is :plenty { 10 } else { 0 }
+    desk.reply("north", if is_flooded { :declined } else { :accepted(accepted) })
+    if stock[shelf] is :after_first_order { stock[shelf] = :plenty }
+  }
+
+  for at, want in wants {
+    cover = desk.ledger.cover(Subject { item: "{want.shelf}", period: "w1" }, "{at}")
+    expect cover.accepted == 10 or want.is_flooded or shelves[want.shelf] is :never_any
   }
 }
