@@ -50,6 +50,9 @@
    if the warehouse has declined the split need's place before.
 21. A need that a warehouse could supply is never left unordered because of other items that it lacks,
    whatever its urgency, and however slow the warehouse is. An item that it lacks is asked for again.
+22. Whichever calls a warehouse is too busy for, items that it lacks and places that it declines never
+   keep it from shipping what it has, so long as it goes on answering some. An order that finds it
+   busy uses up no turn.
 
 ## Other rules
 - Needs in different periods are separate, and what's uncovered when one ends isn't carried over.

@@ -61,10 +61,13 @@ An order is `PUT URL/orders/ID`, with `place`, `item`, `period`, `quantity` and 
 | 2xx with `{"accepted": N}` | Queues the rest. If there is any, it doesn't ask this warehouse for that item for `--retry` (30s) |
 | 422, for "not this item to this place" | Leaves that place and item to the other warehouses for 10 minutes. If it had declined them before, its next order is for ones that it hasn't, if it could take any |
 | 400 or 413, for an order that it can't handle | Leaves that place and item to the others for at least 10 minutes, and pauses as for another 4xx. Only a 422 declines an order that's in doubt |
-| Another 4xx except 408 and 499, 503 with Retry-After, or no connection | Queues the order, and leaves this warehouse for `--retry`, or for Retry-After if that's longer |
+| 429, 503 with Retry-After, or no connection, for "busy" | Queues the order, and leaves this warehouse for `--retry`, or for Retry-After if that's longer |
+| Another 4xx except 408 and 499 | Queues the order and pauses in the same way, but doesn't take the warehouse to be busy |
 | Anything else, or nothing within `--timeout` (10s) | Logs the order as in doubt, counts it as on the way, and repeats it every `--retry` until it's accepted or declined |
 
 A warehouse lacks an item if its last answer about it accepted none. **That item goes last, behind other items of any urgency, until the warehouse has had as many orders for items that it doesn't lack as there are items that it lacks.** If it could take nothing else, it's asked for the one that has waited longest, once `--retry` has passed. So one that lacks 8 items gets 8 other orders between one round of those and the next. For the order that follows a repeated 422, only orders that it hadn't declined before are counted.
+
+An order that finds a warehouse busy uses up no turn. It isn't one of the other orders that a lacked item waits for, or that item's own turn, or the order that follows a repeated 422. After the pause, the next order is chosen afresh, so a more urgent need that's merged meanwhile can go first. **A warehouse that only ever answers 429 to one particular order may hold up its others, even more urgent ones.**
 
 Declined needs are offered again in the queue's order. **So if a warehouse has more of them than it can answer in 10 minutes, the last aren't offered to it again.** A place and item count as declined before until the worker is restarted, even once that warehouse has delivered there.
 

@@ -62,7 +62,7 @@ type Warehouse {
   lacks: Map<Text, Lack> = Map(),            // for each item whose last answer was to accept none
   declines: Map<Text, Declines> = Map(),     // for each item
   charts: Map<Subject, Chart> = Map(),       // of its declines, for each backlog of those items
-  // Whether it has answered its last order with a 422 for a place and item that it declined before.
+  // Whether it has repeated a 422 for a place and item, and been too busy for any order since.
   has_declined_again: Bool = false,
   rejected: Map<Text, Set<Text>> = Map(),  // for each item, the places that got a 400 or a 413
   rejected_until: Duration = 0s,
@@ -193,7 +193,8 @@ fn Warehouse.note_lack(edit self, item: Str, outcome: Outcome, now: Now) {
   }
 }
 
-fn Warehouse.count_order(edit self, order: Order) {
+fn Warehouse.use_turn(edit self, order: Order) {
+  @has_declined_again = false
   if @lacks.has(order.subject.item) { return }
   is_untried = not @has_declined(order)
   for _, edit lack in @lacks {
@@ -560,9 +561,7 @@ pub fn Dispatcher.start_order(
   }
 
   @warehouses[name].open = Open { order, is_in_doubt: false, is_being_sent: true }
-  @warehouses[name].has_declined_again = false
   @warehouses[name].has_given_up = hold is :given_up
-  @warehouses[name].count_order(order)
   order
 }
 
@@ -863,6 +862,9 @@ pub fn Dispatcher.finish_call(
   until = now.uptime + @retry
   edit warehouse = @warehouses[name]
   Open { order, is_in_doubt, .. } = warehouse.open.take() else panic("only an open order is sent")
+
+  // An order in doubt used its turn with its first call.
+  if outcome is not :busy(_) and not is_in_doubt { warehouse.use_turn(order) }
   warehouse.note_progress(order, outcome)
   warehouse.note_lack(order.subject.item, outcome, now)
   match outcome {

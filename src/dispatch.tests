@@ -615,14 +615,14 @@ type Shelves = List<(Urgency, Stock)> where it.size <= 16
 data Shortage {
   shelves: Shelves,
   pace: Seconds,
-  tries: Tries,            // It's too busy for all but one in so many orders for each need.
+  tries: Tries,            // It only takes one in so many orders for each need.
   declined: Few,           // critical villages that it can't reach
   has_endless_need: Bool,  // a routine one, for an item that it has plenty of
 }
 
 // Returns how many orders for each item got an answer, within a number that's in proportion to the
 // needs, and 30 more to outlast --retry.
-fn Desk.run_through(edit self, shortage: Shortage) -> Map<Text, Int> {
+fn Desk.run_through(edit self, shortage: Shortage, excuse: Outcome) -> Map<Text, Int> {
   var calls = Map<(Text, Text), Int>(), answers = Map<Text, Int>()
   for _ in 0..30 + 8 * shortage.tries.pow(2) * (shortage.shelves.size + shortage.declined + 1) {
     if @call("north") == "" { @uptime += 10m }
@@ -632,7 +632,7 @@ fn Desk.run_through(edit self, shortage: Shortage) -> Map<Text, Int> {
     @uptime += 1s * shortage.pace
     calls.increment((item, order.place))
     if calls[(item, order.place)] % shortage.tries != 0 {
-      @reply("north", :not_taken(0s))
+      @reply("north", excuse)
       @uptime += 30s
       continue
     }
@@ -655,13 +655,14 @@ fn Desk.run_through(edit self, shortage: Shortage) -> Map<Text, Int> {
 
 test "whatever a warehouse lacks, it ships what it has or gets, and is asked again for the rest" (
   shortage: Shortage,
+  is_busy: Bool,
 ) {
   var desk = lone_north()
   desk.merge(List.filled_by(shortage.declined, at => reported("hills/{at}", 5, :critical, "tent")))
   for at, (urgency, _) in shortage.shelves { desk.merge([reported("moor", 10, urgency, "{at}")]) }
   if shortage.has_endless_need { desk.merge([reported("fen", 1_000_000, :routine)]) }
 
-  answers = desk.run_through(shortage)
+  answers = desk.run_through(shortage, if is_busy { :busy(0s) } else { :not_taken(0s) })
   expect answers.has("blanket") == shortage.has_endless_need
   for at, (_, stock) in shortage.shelves {
     if stock is :never_any {
@@ -682,6 +683,20 @@ fn Desk.await_order(edit self) -> Order? {
   }
 
   @dispatcher.warehouses["north"].open?.order
+}
+
+test "an order in doubt uses up one turn, however often it's repeated" {
+  var desk = lone_north()
+  desk.merge([reported("moor", 5, :critical, "rice"), reported("moor", 5, :critical, "soap")])
+  desk.merge(List.filled_by(4, at => reported("fen/{at}", 1, :routine)))
+  expect desk.next_items(2) == "rice soap"
+  for outcome in [Outcome.unknown, :busy(0s), :not_taken(0s), :unknown, :accepted(1)] {
+    expect desk.await_order()?.place == "fen/0"
+    desk.reply("north", outcome)
+  }
+
+  // The first order for soap was one of the two that rice waits for.
+  expect desk.next_items(3) == "rice blanket soap"
 }
 
 type Shelf = Int where 0 <= it < 4

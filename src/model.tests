@@ -516,12 +516,6 @@ fn World.call(edit self, name: Str) {
     expect placed.warehouse == name
     @ledger.apply(:ordered(placed))
     @depots[name].order = placed
-    @depots[name].has_just_declined_again = false
-    was_declined = @depots[name].declined_at.has((placed.subject.item, placed.destination()))
-    edit lacking = @depots[name].lacking
-    if not lacking.has(placed.subject.item) {
-      for item in lacking.keys() { lacking[item].1.push(was_declined) }
-    }
   }
 
   if (repeat else order) is not none { @depots[name].is_being_called = true }
@@ -544,6 +538,14 @@ fn World.reply(edit self, name: Str, offer: Outcome) {
   named = (order.subject.item, order.destination())
   edit depot = @depots[name]
   depot.is_being_called = false
+  if not (depot.is_in_doubt or outcome is :busy(_)) {
+    depot.has_just_declined_again = false
+    was_declined = depot.declined_at.has(named)
+    if not depot.lacking.has(order.subject.item) {
+      for item in depot.lacking.keys() { depot.lacking[item].1.push(was_declined) }
+    }
+  }
+
   depot.got_nowhere =
     outcome == :accepted(0) or (outcome is :declined and depot.declined_at.has(named))
   if outcome is :accepted(_) | :declined and not (depot.got_nowhere or depot.has_given_up) {
