@@ -744,3 +744,21 @@ test "whichever calls a warehouse is too busy for, it ships all that it has or g
     expect cover.accepted == 10 or want.is_flooded or shelves[want.shelf] is :never_any
   }
 }
+
+test "a warehouse that's getting nowhere isn't waited for again because it was busy" {
+  var desk = desk_with([])
+  desk.merge([reported("moor", 5, :critical, "rice")] + urgent_ashford())
+  expect desk.call("south") == "5 rice to moor"
+  desk.reply("south", :accepted(0))
+  expect desk.call("north") == "5 rice to moor"
+  desk.reply("north", :accepted(5))
+  expect desk.call("north") == "50 blanket to delta/ashford"
+  desk.reply("north", :declined)
+  expect desk.call("north") == "" and desk.call("south") == "50 blanket to delta/ashford"
+  desk.reply("south", :busy(0s))
+
+  desk.uptime = 10m
+  expect desk.call("north") == "50 blanket to delta/ashford"
+  desk.reply("north", :declined)
+  expect desk.call("north") == "70 blanket to delta"
+}
