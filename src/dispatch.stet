@@ -829,8 +829,13 @@ pub fn Dispatcher.finish_call(
     result == Event.answered(open.order.id, 0)
   }
 
-  // An order that finds the warehouse busy uses up no turn.
-  claim if outcome is :busy(_) { keeps_turns(old self, self) }
+  // An order that finds the warehouse busy uses up no turn, and leaves no trace but the pause.
+  claim if outcome is :busy(pause) {
+    after = @warehouses[name]
+    rests_until = max(now.uptime + @retry, now.uptime + pause)
+    keeps_turns(old self, self)
+      and identical(after, Warehouse { ..(old @warehouses)[name], open: after.open, rests_until })
+  }
 
   // A 422 for a place and item that it had declined before gives the others the next turn. Any
   // other outcome ends that turn.
