@@ -77,7 +77,7 @@ A warehouse that has declined a need, and could supply it by way of a place arou
 - if there's no such place
 - while a warehouse is paused, down or in doubt, or has a 400 or 413 standing for the need, unless it has a 422 standing or is short too
 - from the order for a never-declined place that follows a repeated 422, if this warehouse has also declined the place that would take the goods
-- after 10 minutes of keeping it back, while a warehouse that has yet to answer about the need is getting nowhere, as its last answer repeated a 422 or accepted nothing. That one might never be asked about it
+- after 10 minutes of keeping it back, while a warehouse that has yet to answer about the need is getting nowhere, as its last answer repeated a 422 or accepted nothing, even if it has been busy since. That one might never be asked about it
 
 If a warehouse will never answer, find out what it shipped, stop the worker, and run `tmp/main resolve ORDER ACCEPTED --data data`. If that folder has no journal, it says so, creates nothing and exits with 1.
 

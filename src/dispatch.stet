@@ -193,8 +193,7 @@ fn Warehouse.note_lack(edit self, item: Str, outcome: Outcome, now: Now) {
   }
 }
 
-fn Warehouse.use_turn(edit self, order: Order) {
-  @has_declined_again = false
+fn Warehouse.count_order(edit self, order: Order) {
   if @lacks.has(order.subject.item) { return }
   is_untried = not @has_declined(order)
   for _, edit lack in @lacks {
@@ -867,11 +866,13 @@ pub fn Dispatcher.finish_call(
   until = now.uptime + @retry
   edit warehouse = @warehouses[name]
   Open { order, is_in_doubt, .. } = warehouse.open.take() else panic("only an open order is sent")
+  if outcome is not :busy(_) {
+    warehouse.has_declined_again = false
+    if not is_in_doubt { warehouse.count_order(order) }  // A repeat isn't another order.
+    warehouse.note_progress(order, outcome)
+    warehouse.note_lack(order.subject.item, outcome, now)
+  }
 
-  // An order in doubt used its turn with its first call.
-  if outcome is not :busy(_) and not is_in_doubt { warehouse.use_turn(order) }
-  warehouse.note_progress(order, outcome)
-  warehouse.note_lack(order.subject.item, outcome, now)
   match outcome {
     :accepted(quantity) => if quantity < order.quantity {
       warehouse.short_until[order.subject.item] = until

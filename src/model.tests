@@ -546,8 +546,12 @@ fn World.reply(edit self, name: Str, offer: Outcome) {
     }
   }
 
-  depot.got_nowhere =
-    outcome == :accepted(0) or (outcome is :declined and depot.declined_at.has(named))
+  depot.got_nowhere = match outcome {
+    :busy(_) => depot.got_nowhere
+    :declined => depot.declined_at.has(named)
+    else => outcome == :accepted(0)
+  }
+
   if outcome is :accepted(_) | :declined and not (depot.got_nowhere or depot.has_given_up) {
     depot.keeping_since.swap_remove(order.subject.item)
   }
