@@ -1609,6 +1609,48 @@ test "a more urgent need that's merged while a busy warehouse is left alone gets
   })
 }
 
+// ## An order that always gets a 404
+
+test "a routine item's 404 doesn't keep a critical one from shipping, if both were lacked" {
+  with_plan(() => {
+    Peers.stock["north"] = 0
+    worker = start_with_defaults([
+      line("red", "delta/ashford", `"items":{"rice":5}`),
+      line("blue", "delta/brook", `"items":{"insulin":5}`, "critical"),
+    ])
+    wait(10s)
+    expect shipments() == ["north: 0/5 insulin to delta/brook", "north: 0/5 rice to delta/ashford"]
+
+    Peers.refusals[("rice", "delta/ashford")] = 404
+    Peers.restocks[("north", "delta/ashford")] = Deque.of([1000])
+    expect answers_within(10).has(("insulin", 5))
+    expect heard(worker.stdout(), "blue").last() == "covered"
+  })
+}
+
+test "nor if just the critical one was lacked" {
+  with_plan(() => {
+    Peers.refusals[("blanket", "delta/brook")] = 404
+    Peers.lacking["rice"] = 1
+    _ = start_with_defaults([critical_rice(), from_blue("routine")])
+    expect answers_within(6) == [("rice", 0), ("rice", 10)]
+  })
+}
+
+test "nor if the critical one was declined twice" {
+  with_plan(() => {
+    Peers.refusals[("blanket", "delta/brook")] = 404
+    Peers.refusals[("rice", "delta/ashford")] = 422
+    worker = start_with_defaults([critical_rice(), from_blue("routine")])
+    wait(15m)
+    expect worker.stderr().count("answered 422") == 2
+
+    Peers.refusals.swap_remove(("rice", "delta/ashford"))
+    wait(10m)
+    expect shipments() == ["north: 10/10 rice to delta/ashford"]
+  })
+}
+
 // ## The operator
 
 // Leaves an order for 100 blankets in doubt at north, and returns its id as the log gives it.
