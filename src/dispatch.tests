@@ -1,3 +1,4 @@
+import random
 import ./plan { OrderLimit }
 import ./samples { blankets, ledger_after, line, received, reported, sample_plan, start }
 
@@ -761,4 +762,60 @@ test "a warehouse that's getting nowhere isn't waited for again because it was b
   expect desk.call("north") == "50 blanket to delta/ashford"
   desk.reply("north", :declined)
   expect desk.call("north") == "70 blanket to delta"
+}
+
+// Some needs, which north has declined or accepted none of so far.
+fn Desk.draw_setbacks(edit self, edit rng: random.Rng) -> List<Want> {
+  wants = List.filled_by(2 + rng.below(8), _ => {
+    Want { shelf: rng.below(4), urgency: Urgency.all[rng.below(3)], is_flooded: rng.below(4) == 0 }
+  })
+
+  @merge_wants(wants)
+  for _ in 0..rng.below(20) {
+    expect @await_order() is not none
+    @reply("north", if rng.below(4) == 0 { :declined } else { :accepted(0) })
+  }
+
+  wants
+}
+
+fn expect_more_urgent_needs_offered(refusal: Outcome, pause: Pause, edit rng: random.Rng) {
+  var desk = lone_north(), offered = Set<Int>()
+  wants = desk.draw_setbacks(edit rng)
+  refused = position(desk.await_order()?.place else panic("no need has been met"))
+  desk.reply("north", refusal)
+
+  stock = List.filled_by(4, _ => if rng.below(3) == 0 { 0 } else { 10 })
+  for _ in 0..80 {
+    order = desk.await_order() else panic("one need is never met")
+    at = position(order.place)
+    offered.add(at)
+    usual: Outcome = if wants[at].is_flooded {
+      :declined
+    } else {
+      :accepted(stock[wants[at].shelf])
+    }
+
+    desk.reply("north", if at == refused { refusal } else { usual })
+  }
+
+  declined = desk.dispatcher.warehouses["north"].declines.values().flat_map(it => it.keys())
+  for at, want in wants {
+    // By rules 6 and 10, declined needs that take over 10 minutes to go round keep out the last.
+    if pause is not :usual and declined.size > 1 and declined.has("{at}") { continue }
+    if stock[want.shelf] > 0 and want.urgency.level > wants[refused].urgency.level {
+      expect offered.has(at)
+    }
+  }
+}
+
+test "an order that always gets a 4xx never keeps a more urgent need from being offered again" (
+  seed: u64,
+) {
+  var rng = random.new(seed)
+  for pause in Pause.all {
+    for refusal in [Outcome.not_taken(pause.length), :rejected(pause.length), :declined] {
+      expect_more_urgent_needs_offered(refusal, pause, edit rng)
+    }
+  }
 }
