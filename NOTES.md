@@ -53,6 +53,8 @@
 22. Whichever calls a warehouse is too busy for, items that it lacks and places that it declines never
    keep it from shipping what it has, so long as it goes on answering some. An order that finds it
    busy uses up no turn.
+23. An order that always gets a 4xx other than 429, and isn't in doubt, never keeps a more urgent need
+   from being offered again. It may hold up the needs that are behind it in the queue.
 
 ## Other rules
 - Needs in different periods are separate, and what's uncovered when one ends isn't carried over.
@@ -60,8 +62,8 @@
 - A district keeps its own remainder of a shipment that falls short. If it reported 100 and got 50,
   a village that then reports a critical 30 gets none of those, and waits for an order of its own.
 - An unknown outcome is resolved by repeating the order. If it's never answered, the operator does it.
-- Only 400, 413 and 422 make the worker move on. Another 4xx is taken to be about the warehouse, so
-  the same need is offered again, ahead of the rest. Accepting 0 is about its stock of that item.
+- Only 400, 413 and 422 make the worker move on. After another 4xx, the same need is offered again,
+  ahead of those behind it in the queue. Accepting 0 is about the warehouse's stock of that item.
 - A warehouse lacks an item until it accepts some or answers 422 for it, even if it's no longer
   needed. It only counts as short of it for `--retry`, however long the item goes last.
 - A team has heard once its notice is printed. If whatever reads the notices loses one, it's only

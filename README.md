@@ -65,7 +65,7 @@ An order is `PUT URL/orders/ID`, with `place`, `item`, `period`, `quantity` and 
 | Another 4xx except 408 and 499 | Queues the order and pauses in the same way, but doesn't take the warehouse to be busy |
 | Anything else, or nothing within `--timeout` (10s) | Logs the order as in doubt, counts it as on the way, and repeats it every `--retry` until it's accepted or declined |
 
-A warehouse lacks an item if its last answer about it accepted none. **That item goes last, behind other items of any urgency, until the warehouse has had as many orders for items that it doesn't lack as there are items that it lacks.** If it could take nothing else, it's asked for the one that has waited longest, once `--retry` has passed. So one that lacks 8 items gets 8 other orders between one round of those and the next. For the order that follows a repeated 422, only orders that it hadn't declined before are counted.
+A warehouse lacks an item if its last answer about it accepted none. **That item goes last, behind other items of any urgency, until the warehouse has had as many orders for items that it doesn't lack as there are items that it lacks.** If it could take nothing else, it's asked for the one that has waited longest, once `--retry` has passed. So one that lacks 8 items gets 8 other orders between one round of those and the next. An order for one of them that gets a 4xx other than 422 or 429, and isn't in doubt, also counts for the rest, so it can't keep a more urgent one waiting for good. For the order that follows a repeated 422, only orders that it hadn't declined before are counted.
 
 An order that finds a warehouse busy uses up no turn. It isn't one of the other orders that a lacked item waits for, or that item's own turn, or the order that follows a repeated 422. After the pause, the next order is chosen afresh, so a more urgent need that's merged meanwhile can go first. **A warehouse that only ever answers 429 to one particular order may hold up its others, even more urgent ones.**
 

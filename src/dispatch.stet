@@ -46,7 +46,7 @@ type Hold =
 // An item that a warehouse has accepted none of.
 data Lack {
   since: Duration,
-  other_orders: Int = 0,    // those that it has had since, for items that it didn't lack
+  other_orders: Int = 0,    // those since then that count toward the item's next turn
   untried_orders: Int = 0,  // the ones among them that it hadn't declined before
 }
 
@@ -193,10 +193,14 @@ fn Warehouse.note_lack(edit self, item: Str, outcome: Outcome, now: Now) {
   }
 }
 
-fn Warehouse.count_order(edit self, order: Order) {
-  if @lacks.has(order.subject.item) { return }
+// An order for an item that it lacks only counts if it was refused. That item then keeps its place,
+// so the others that go last could never get past it by waiting longer.
+fn Warehouse.count_order(edit self, order: Order, outcome: Outcome) {
+  is_refused = outcome is :not_taken(_) | :rejected(_)
+  if @lacks.has(order.subject.item) and not is_refused { return }
   is_untried = not @has_declined(order)
-  for _, edit lack in @lacks {
+  for item, edit lack in @lacks {
+    if item == order.subject.item { continue }
     lack.other_orders += 1
     if is_untried { lack.untried_orders += 1 }
   }
@@ -836,6 +840,17 @@ pub fn Dispatcher.finish_call(
       and identical(after, Warehouse { ..(old @warehouses)[name], open: after.open, rests_until })
   }
 
+  // An order that's refused brings the turn of every other item that it lacks nearer.
+  claim if outcome is :not_taken(_) | :rejected(_)
+      and before is some(open)
+      and not open.is_in_doubt {
+    every item, lack in (old @warehouses)[name].lacks {
+      item == open.order.subject.item
+        or (@warehouses[name].lacks.get(item) is some(later)
+          and later.other_orders > lack.other_orders)
+    }
+  }
+
   // A 422 for a place and item that it had declined before gives the others the next turn. Any
   // other outcome ends that turn.
   claim if outcome is not :busy(_) and before is some(open) {
@@ -868,7 +883,7 @@ pub fn Dispatcher.finish_call(
   Open { order, is_in_doubt, .. } = warehouse.open.take() else panic("only an open order is sent")
   if outcome is not :busy(_) {
     warehouse.has_declined_again = false
-    if not is_in_doubt { warehouse.count_order(order) }  // A repeat isn't another order.
+    if not is_in_doubt { warehouse.count_order(order, outcome) }  // A repeat isn't another order.
     warehouse.note_progress(order, outcome)
     warehouse.note_lack(order.subject.item, outcome, now)
   }

@@ -541,8 +541,9 @@ fn World.reply(edit self, name: Str, offer: Outcome) {
   if not (depot.is_in_doubt or outcome is :busy(_)) {
     depot.has_just_declined_again = false
     was_declined = depot.declined_at.has(named)
-    if not depot.lacking.has(order.subject.item) {
-      for item in depot.lacking.keys() { depot.lacking[item].1.push(was_declined) }
+    if not depot.lacking.has(order.subject.item) or outcome is :not_taken(_) | :rejected(_) {
+      others = depot.lacking.keys().filter(item => item != order.subject.item)
+      for item in others { depot.lacking[item].1.push(was_declined) }
     }
   }
 
