@@ -1,11 +1,7 @@
 # Notes
 
 ## Open questions about the spec
-- **May a flood take more than twice as long if several warehouses each decline half of it?** Each has
-  to be asked about every declined need that's ahead in the queue. With four of them, 12,300 requests
-  take 82,773 orders in place of 37,224, and three to four times as long. Only a change to which order
-  goes next would avoid those orders, so here that stays, and the time gives way. Each 422 also costs
-  a new connection, so it can take more than twice as long with fewer warehouses if connecting is slow.
+None.
 
 ## Rules that must always hold
 1. Two reports for the same place, item and period are never added together. The larger one counts.
@@ -29,7 +25,8 @@
 11. Within README.md's limits, no warehouse is offered a less urgent order for an item ahead of a
     more urgent need that it has declined, and could supply by way of a district.
 12. Warehouses never wait for each other for ever, and thousands of declined needs don't hold up
-    the rest. Those take at most twice as long as with nothing declined, apart from the open question.
+    the rest. Those take at most twice as long as with nothing declined. But a flood may take longer
+   than that if several warehouses each decline much of it, or if connecting is slow.
 13. After 10 minutes of keeping an item back, a warehouse stops waiting for one that's getting
    nowhere, as README.md says. This outranks rule 11.
 14. No new order is larger or more urgent than the standing requests call for, counting what's
