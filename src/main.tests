@@ -37,6 +37,7 @@ shared type Warehouses {
   restocks: Map<(Text, Text), Deque<Int>> = Map(),
   capacity: Map<Text, Int> = Map(),  // A warehouse answers 413 to an order for more.
   lacking: Map<Text, Int> = Map(),   // for each item, how many more orders will find none of it
+  // The rest are just north's.
   rate_limit: RateLimit = :unlimited,
   when_busy: FakeResponse = FakeResponse { status: 429 },
   last_taken: Moment = Moment.epoch(),
@@ -54,9 +55,11 @@ fn Warehouses.is_too_busy(self, now: Moment) -> Bool {
 Warehouses is Peers {
   fn respond(edit self, request: PeerRequest) -> FakeResponse {
     ["PUT", "orders", id] = request.route else return FakeResponse { status: 404 }
-    @calls.push(id)
-    if @is_too_busy(request.at) { return @when_busy }
-    @last_taken = request.at
+    if request.peer == "north" {
+      @calls.push(id)
+      if @is_too_busy(request.at) { return @when_busy }
+      @last_taken = request.at
+    }
 
     ordered = request.int_at("quantity")
     (place, item) = (request.text_at("place"), request.text_at("item"))
@@ -1524,9 +1527,8 @@ test "its last blankets still go to the most urgent need" {
 
 fn hill_villages() -> List<Text> { List.filled_by(25, at => "hill/{at}") }
 
-// North is the only warehouse, and the options are the defaults.
-fn start_with_defaults(requests: [Text]) -> HostProcess {
-  use_plan(["north"], hill_villages() + ["delta/ashford", "delta/brook", "hill/crag"])
+fn start_with_defaults(requests: [Text], warehouses: [Text] = ["north"]) -> HostProcess {
+  use_plan(warehouses, hill_villages() + ["delta/ashford", "delta/brook", "hill/crag"])
   plan = read_file("plan.json") else panic("there's a plan")
   write_file(
     "plan.json",
@@ -1648,6 +1650,20 @@ test "nor if the critical one was declined twice" {
     Peers.refusals.swap_remove(("rice", "delta/ashford"))
     wait(10m)
     expect shipments() == ["north: 10/10 rice to delta/ashford"]
+  })
+}
+
+// ## Warehouses whose pauses end together
+
+test "a busy warehouse ships what it has, even if the one before it in the plan is down" {
+  with_plan(() => {
+    set_peer("south", :down)
+    Peers.rate_limit = :one_a_second
+    Peers.lacking["rice"] = 1000
+    rice = line("red", "delta/ashford", `"items":{"rice":10}`)
+    _ = start_with_defaults([rice, from_blue()], ["south", "north"])
+    wait(4m)
+    expect deliveries() == ["40 critical to delta/brook"]
   })
 }
 
