@@ -1667,6 +1667,36 @@ test "a busy warehouse ships what it has, even if the one before it in the plan 
   })
 }
 
+type Trouble = down | busy | not_found | empty
+
+fn make_useless(name: Str, trouble: Trouble) {
+  match trouble {
+    :down => set_peer(name, :down)
+    :busy => set_peer(name, :status(429))
+    :not_found => set_peer(name, :status(404))
+    :empty => Peers.stock[name] = 0
+  }
+}
+
+test "whatever pauses it, and whatever ails the others, a warehouse gets to ship a critical need" {
+  with_plan(() => {
+    Peers.lacking["rice"] = 1000
+    if each(false, true) {
+      Peers.rate_limit = :one_a_second
+    } else {
+      Peers.refusals[("rice", "delta/ashford")] = 404
+    }
+
+    var names: List<Text> = ["south", "east"]
+    names.insert(each(0..3), "north")
+    rice = line("red", "delta/ashford", `"items":{"rice":10}`)
+    _ = start_with_defaults([rice, from_blue()], names)
+    for name in ["south", "east"] { make_useless(name, each(Trouble.all)) }
+    wait(2m)
+    expect deliveries() == ["40 critical to delta/brook"]
+  })
+}
+
 // ## The operator
 
 // Leaves an order for 100 blankets in doubt at north, and returns its id as the log gives it.
