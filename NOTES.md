@@ -95,7 +95,8 @@ None.
 - A limit is written in plain digits, like a kit's quantities, so `100.0` and `1e2` are refused.
   A name that's given twice is refused too, but that message only gives the plan's line.
 - Each warehouse has one order at a time, so one with an order in doubt gets no others. Free
-  warehouses are tried in the plan's order.
+  warehouses are tried in the plan's order, except that one whose pause has just ended goes first. If
+  several pauses end at once, those warehouses take turns at that.
 - While an order awaits its first response, no less urgent order for that item goes to any warehouse.
   One that both have declined before doesn't hold up the order that follows a repeated 422, unless
   the item is being kept back for it. It makes no difference if its request no longer stands.

@@ -220,6 +220,8 @@ pub fn Dispatcher.new(names: [Text], retry: Duration, id_prefix: Str) -> Dispatc
   Dispatcher { warehouses: Map.of(names, name => (name, Warehouse {})), retry, id_prefix }
 }
 
+pub fn Dispatcher.pause_end(self, name: Str) -> Duration { @warehouses[name].rests_until }
+
 // Whether every order that was in doubt still is, except perhaps at one warehouse.
 spec fn keeps_doubts(before: Dispatcher, after: Dispatcher, apart_from: Str?) -> Bool {
   every name, warehouse in before.warehouses {

@@ -8,6 +8,7 @@ import web
 import ./dispatch { Dispatcher, Now, Outcome }
 import ./journal { Journal }
 import ./ledger { Ledger, Order }
+import ./lineup { Lineup }
 import ./notices { Bulletin }
 import ./plan { InvalidPlan, Plan }
 import ./requests { Refusal, Request }
@@ -68,7 +69,8 @@ pub fn run(setup: Setup, take journal: Journal) {
     Dispatcher.new(setup.warehouses.keys(), setup.retry, "{uuid.v4(Random.bytes(16))}")
   for _, order in journal.ledger.unanswered { dispatcher.resume(order) }
 
-  var worker = Worker { journal, dispatcher, started: Clock.monotonic() }
+  lineup = Lineup.new(setup.warehouses.keys())
+  var worker = Worker { journal, dispatcher, lineup, started: Clock.monotonic() }
   with Inbox = queue.Queue<Message>.new(batch_size),
       Couriers = queue.Queue<Order>.new(setup.warehouses.size),
       Printer = queue.Queue<Text>.new(1) {
@@ -129,6 +131,7 @@ fn carry_orders(warehouses: Map<Text, web.Client>) {
 type Worker {
   journal: Journal,
   dispatcher: Dispatcher,
+  lineup: Lineup,
   started: MonotonicTime,
   line_count: Int = 0,
   has_input_ended: Bool = false,
@@ -311,7 +314,7 @@ fn Worker.choose_orders(edit self, setup: Setup, now: Now) -> List<Order> {
   }
 
   var orders = List<Order>()
-  for name, _ in setup.warehouses {
+  for name in @lineup.next(now.uptime, it => @dispatcher.pause_end(it)) {
     if @dispatcher.start_repeat(name, now) is some(order) {
       orders.push(order)
     } else if @dispatcher.start_order(name, @journal.ledger, setup.plan, now) is some(order) {
