@@ -1,7 +1,16 @@
 # Notes
 
 ## Open questions about the spec
-None.
+Should older rules give way to rules 22 and 23 in these three cases? Here the older rules are kept.
+- **May an order that keeps getting a 404 lose the turn after a repeated 422?** By rule 6 it gets each
+  of those turns, and each costs a pause. With the default `--retry`, only 20 declined needs are then
+  offered in 10 minutes, and by rule 10 the rest never are again, even if they're more urgent than it.
+- **Should a 422 stand for longer while its warehouse is busy?** A cut-off village's can lapse before
+  the order by way of its district gets through, and by rule 8 the village has to be declined afresh.
+  Busy pauses also leave time for fewer declined needs, so by rule 10 the last may never be offered.
+- **May a warehouse wait for a need that's out with another?** By rule 6 it's offered the next one at
+  once. So if a slower warehouse has the need out whenever this one's pause ends, this one may always
+  spend its call on an item that it lacks, or on an order that gets a 404.
 
 ## Rules that must always hold
 1. Two reports for the same place, item and period are never added together. The larger one counts.
@@ -49,7 +58,7 @@ None.
    whatever its urgency, and however slow the warehouse is. An item that it lacks is asked for again.
 22. Whichever calls a warehouse is too busy for, items that it lacks and places that it declines never
    keep it from shipping what it has, so long as it goes on answering some. An order that finds it
-   busy uses up no turn.
+   busy uses up no turn. The open questions give the exceptions to this rule and the next.
 23. An order that always gets a 4xx other than 429, and isn't in doubt, never keeps a more urgent need
    from being offered again. It may hold up the needs that are behind it in the queue.
 

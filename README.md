@@ -69,9 +69,11 @@ A warehouse lacks an item if its last answer about it accepted none. **That item
 
 An order that finds a warehouse busy uses up no turn. It isn't one of the other orders that a lacked item waits for, or that item's own turn, or the order that follows a repeated 422. After the pause, the next order is chosen afresh, so a more urgent need that's merged meanwhile can go first. **A warehouse that only ever answers 429 to one particular order may hold up its others, even more urgent ones.**
 
-Declined needs are offered again in the queue's order. **So if a warehouse has more of them than it can answer in 10 minutes, the last aren't offered to it again.** A place and item count as declined before until the worker is restarted, even once that warehouse has delivered there.
+A warehouse whose pause has just ended is offered an order before the others are. **It doesn't wait for a need that's already out with another,** so it can keep missing that need, if the order that it gets instead always leads to another pause.
 
-A village is cut off for an item while every warehouse either has a 422 standing for it, or is being left alone as short of the item. A warehouse that declined it is then offered the same order, with `place` set to the nearest place around it that has a merged, standing report for that item and period, and for which that warehouse has no 422, 400 or 413 standing. The goods count for the village, and show as its `from_above`. If there's no such place, the village waits. **It also waits for as long as any other warehouse is busy, down or in doubt, or answers 400 or 413,** unless that one has a 422 standing or is short too. So take a warehouse that's gone for good out of the plan.
+Declined needs are offered again in the queue's order. **So if a warehouse has more of them than it can answer in 10 minutes, the last aren't offered to it again.** Pauses count toward that time, so with the default `--retry`, only 20 are offered again if each is followed by a 429 or a 404. A place and item count as declined before until the worker is restarted, even once that warehouse has delivered there.
+
+A village is cut off for an item while every warehouse either has a 422 standing for it, or is being left alone as short of the item. A warehouse that declined it is then offered the same order, with `place` set to the nearest place around it that has a merged, standing report for that item and period, and for which that warehouse has no 422, 400 or 413 standing. The goods count for the village, and show as its `from_above`. If there's no such place, the village waits. **It also waits for as long as any other warehouse is busy, down or in doubt, or answers 400 or 413,** unless that one has a 422 standing or is short too. So take a warehouse that's gone for good out of the plan. If a village's 422 lapses during a pause, it has to be declined afresh.
 
 A warehouse that has declined a need, and could supply it by way of a place around it, keeps the item back. It gets no less urgent order for that item until the others have answered about the need, though it may get other items. One that's short of the item isn't waited for. Nothing is kept back, **so a routine order may take the stock**:
 - if there's no such place

@@ -819,3 +819,41 @@ test "an order that always gets a 4xx never keeps a more urgent need from being 
     }
   }
 }
+
+// ## Where older rules outrank rules 22 and 23, as NOTES.md's open questions say
+
+test "a 404's pauses can make the declined needs too many to answer in 10 minutes" {
+  var desk = lone_north(), offers = Map<Text, Int>()
+  desk.merge(List.filled_by(25, at => reported("hills/{at}", 5, :critical)))
+  desk.merge([reported("fen", 5, :routine, "rice")])
+  while desk.uptime < 1h and desk.await_order() is some(order) {
+    offers.increment(order.place)
+    desk.reply("north", if order.place == "fen" { :not_taken(0s) } else { :declined })
+  }
+
+  for at in 0..25 { expect (offers["hills/{at}"] > 1) == (at < 20) }
+}
+
+test "a village is no longer cut off if its 422 lapses while the warehouse is busy" {
+  var desk = lone_north()
+  desk.merge(urgent_ashford())
+  expect desk.call("north") == "10 blanket to delta/ashford"
+  desk.reply("north", :declined)
+  expect desk.call("north") == "10 blanket to delta"
+  (pause, place) = each((9m, "delta"), (10m, "delta/ashford"))
+  desk.reply("north", :busy(pause))
+  expect desk.await_order()?.destination() == place
+}
+
+test "a busy warehouse is asked for what it lacks while its other need is out with another" {
+  var desk = blankets_and_water()
+  for _ in 0..3 {
+    expect desk.call("north") == "50 blanket to delta/brook"
+    expect desk.call("south") == "90 water to delta/ashford"
+    desk.reply("north", :busy(0s))
+    desk.reply("south", :accepted(0))
+    expect desk.call("south") == "50 blanket to delta/brook"
+    desk.reply("south", :busy(0s))
+    desk.uptime += 30s
+  }
+}
