@@ -235,6 +235,10 @@ test "a request with an unknown name, or for too much, is refused and isn't reme
         line("red", "delta/ashford", `"items":{"blanket":40,"item8":10}`, "critical"),
         "unknown item 'item8'",
       ),
+      (
+        line("red", "delta/ashford", `"items":{"water":-10}`, "critical"),
+        "items.water must be 0 to 1000000000000",
+      ),
       (line("red", "delta/ashford", `"kits":{"health":1}`, "critical"), "unknown kit 'health'"),
       (
         line("red", "delta/ashford", `"kits":{"family":1}`, "critical", "w9"),
@@ -257,10 +261,20 @@ test "a request with an unknown name, or for too much, is refused and isn't reme
   })
 }
 
-test "a --retry of 0 is refused" {
+test "blank lines count in a refusal's line number" {
   with_plan(() => {
-    result = run_command("{run_worker} --retry 0s")
-    expect result.exit_code == 2 and result.stdout == "" and result.stderr.contains("retry")
+    request = line("red", "delta/ashford", `"items":{"water":10,"insulin":5}`, "critical")
+    result = run_command(run_worker, "\n\n{request}\n")
+    expect result.exit_code == 0
+    expect result.stdout == refusal("red", "1", 3, "unknown item 'insulin'") + "\n"
+  })
+}
+
+test "a --retry or a --timeout of 0 is refused" {
+  with_plan(() => {
+    option = each("retry", "timeout")
+    result = run_command("{run_worker} --{option} 0s")
+    expect result.exit_code == 2 and result.stdout == "" and result.stderr.contains(option)
   })
 }
 
@@ -1797,6 +1811,14 @@ test "a bad plan is refused before anything is done" {
     result = run_command(run_worker, line("red", "delta", blankets(5)))
     expect result.exit_code == 2 and result.stderr.starts_with("relief: bad plan: ")
     expect result.stdout == "" and shipments().is_empty()
+  })
+}
+
+test "a plan whose kit has an unknown item is refused" {
+  with_plan(() => {
+    write_file("plan.json", plan_text().replace(`"water":20`, `"soap":1`))
+    result = run_command(run_worker)
+    expect result.exit_code == 2 and result.stdout == "" and result.stderr.contains("soap")
   })
 }
 
