@@ -118,6 +118,8 @@ The proofs are about what the worker decides and records, and they don't rule ou
 | 19. Order limits | No new order is for more than its warehouse's limit. One that would have been is for exactly the limit, and no other is cut. A repeat is the very same order, so it may be over a limit that was set since | That a bad limit is refused |
 | 20. Split needs | The rest of a split need stays in the queue with its urgency and its turn, and rules 6 and 11 hold for it. So do their exceptions, and **after a repeated 422, a less urgent order can take the stock between two parts** | That it's met in full, and that the next order goes at once. That a lone warehouse's stock goes to one batch's needs in the same order, with or without a limit |
 | 21. Items that a warehouse lacks | A warehouse is only offered an item that goes last if it could take no other, apart from those that go last too and have waited no longer. Among one item's needs, rule 6 holds as ever | Which items go last, and for how long. That a lone warehouse that's slow or busy then ships all that it has or gets, and is asked again for the rest |
+| 22. Busy warehouses | Making an order and finding the warehouse busy doesn't change which items go last or for how long, and doesn't end the turn after a repeated 422. Any other outcome ends that turn | Which responses mean busy. That a lone warehouse then ships all that it has or gets, for places that it hasn't declined. That it gets to ship a critical need beside others that answer at once and ship nothing |
+| 23. Orders that always get a 4xx | An order that's refused as by a 404 or a 400, and isn't in doubt, counts toward the ordinary turn of every other item that the warehouse lacks | That it also counts for the turn after a repeated 422, and that each more urgent need is then offered again |
 
 Rule 6's proof lets a warehouse pass over a need:
 - while it's short of the item, or has turned the place down and can't go by way of another
