@@ -654,16 +654,13 @@ fn Desk.run_through(edit self, shortage: Shortage, excuse: Outcome) -> Map<Text,
   answers
 }
 
-test "whatever a warehouse lacks, it ships what it has or gets, and is asked again for the rest" (
-  shortage: Shortage,
-  is_busy: Bool,
-) {
+fn expect_every_item_ordered(shortage: Shortage, excuse: Outcome) {
   var desk = lone_north()
   desk.merge(List.filled_by(shortage.declined, at => reported("hills/{at}", 5, :critical, "tent")))
   for at, (urgency, _) in shortage.shelves { desk.merge([reported("moor", 10, urgency, "{at}")]) }
   if shortage.has_endless_need { desk.merge([reported("fen", 1_000_000, :routine)]) }
 
-  answers = desk.run_through(shortage, if is_busy { :busy(0s) } else { :not_taken(0s) })
+  answers = desk.run_through(shortage, excuse)
   expect answers.has("blanket") == shortage.has_endless_need
   for at, (_, stock) in shortage.shelves {
     if stock is :never_any {
@@ -672,6 +669,29 @@ test "whatever a warehouse lacks, it ships what it has or gets, and is asked aga
       expect desk.ledger.cover(Subject { item: "{at}", period: "w1" }, "moor").accepted == 10
     }
   }
+}
+
+test "whatever a warehouse lacks, it ships what it has or gets, and is asked again for the rest" (
+  shortage: Shortage,
+  is_busy: Bool,
+) {
+  expect_every_item_ordered(shortage, if is_busy { :busy(0s) } else { :not_taken(0s) })
+}
+
+test "occasional 404s for the items that it lacks don't keep it from a less urgent one" {
+  shelves: Shelves = [
+    (:urgent, :never_any),
+    (:urgent, :after_first_order),
+    (:urgent, :plenty),
+    (:routine, :plenty),
+    (:urgent, :plenty),
+    (:urgent, :never_any),
+    (:urgent, :after_first_order),
+    (:routine, :never_any),
+    (:critical, :never_any),
+  ]
+  shortage = Shortage { shelves, pace: 20, tries: 3, declined: 5, has_endless_need: false }
+  expect_every_item_ordered(shortage, :not_taken(0s))
 }
 
 // ## Orders that a warehouse doesn't take
