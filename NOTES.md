@@ -69,7 +69,10 @@ Should older rules give way to rules 22 and 23 in these three cases? Here the ol
   a village that then reports a critical 30 gets none of those, and waits for an order of its own.
 - An unknown outcome is resolved by repeating the order. If it's never answered, the operator does it.
 - Only 400, 413 and 422 make the worker move on. After another 4xx, the same need is offered again,
-  ahead of those behind it in the queue. Accepting 0 is about the warehouse's stock of that item.
+  ahead of those behind it in the queue, unless its item goes last by rule 21. Accepting 0 is about
+  the warehouse's stock of that item.
+- A 400 or 413 only uses up a lacked item's turn if its pause is 10 minutes or more. A 4xx that follows
+  a repeated 422 only uses up the item's claim to that kind of turn, and not to an ordinary one.
 - A warehouse lacks an item until it accepts some or answers 422 for it, even if it's no longer
   needed. It only counts as short of it for `--retry`, however long the item goes last.
 - A team has heard once its notice is printed. If whatever reads the notices loses one, it's only

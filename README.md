@@ -65,7 +65,7 @@ An order is `PUT URL/orders/ID`, with `place`, `item`, `period`, `quantity` and 
 | Another 4xx except 408 and 499 | Queues the order and pauses in the same way, but doesn't take the warehouse to be busy |
 | Anything else, or nothing within `--timeout` (10s) | Logs the order as in doubt, counts it as on the way, and repeats it every `--retry` until it's accepted or declined |
 
-A warehouse lacks an item if its last answer about it accepted none. **That item goes last, behind other items of any urgency, until the warehouse has had as many orders for items that it doesn't lack as there are items that it lacks.** If it could take nothing else, it's asked for the one that has waited longest, once `--retry` has passed. So one that lacks 8 items gets 8 other orders between one round of those and the next. An order for one of them that gets a 4xx other than 422 or 429, and isn't in doubt, also counts for the rest, so it can't keep a more urgent one waiting for good. For the order that follows a repeated 422, only orders that it hadn't declined before are counted.
+A warehouse lacks an item if its last answer about it accepted none. **That item goes last, behind other items of any urgency, until the warehouse has had as many orders for items that it doesn't lack as there are items that it lacks.** If it could take nothing else, it's asked for the one that has waited longest, once `--retry` has passed. So one that lacks 8 items gets 8 other orders between one round of those and the next. A 404 or the like for one of them uses up its turn, so it can't keep the rest waiting for good. For the order that follows a repeated 422, only orders that it hadn't declined before are counted.
 
 An order that finds a warehouse busy uses up no turn. It isn't one of the other orders that a lacked item waits for, or that item's own turn, or the order that follows a repeated 422. After the pause, the next order is chosen afresh, so a more urgent need that's merged meanwhile can go first. **A warehouse that only ever answers 429 to one particular order may hold up its others, even more urgent ones.**
 
@@ -119,7 +119,7 @@ The proofs are about what the worker decides and records, and they don't rule ou
 | 20. Split needs | The rest of a split need stays in the queue with its urgency and its turn, and rules 6 and 11 hold for it. So do their exceptions, and **after a repeated 422, a less urgent order can take the stock between two parts** | That it's met in full, and that the next order goes at once. That a lone warehouse's stock goes to one batch's needs in the same order, with or without a limit |
 | 21. Items that a warehouse lacks | A warehouse is only offered an item that goes last if it could take no other, apart from those that go last too and have waited no longer. Among one item's needs, rule 6 holds as ever | Which items go last, and for how long. That a lone warehouse that's slow or busy then ships all that it has or gets, and is asked again for the rest |
 | 22. Busy warehouses | Making an order and finding the warehouse busy doesn't change which items go last or for how long, and doesn't end the turn after a repeated 422. Any other outcome ends that turn | Which responses mean busy. That a lone warehouse then ships all that it has or gets, for places that it hasn't declined. That it gets to ship a critical need beside others that answer at once and ship nothing |
-| 23. Orders that always get a 4xx | An order that's refused as by a 404 or a 400, and isn't in doubt, counts toward the ordinary turn of every other item that the warehouse lacks | That it also counts for the turn after a repeated 422, and that each more urgent need is then offered again |
+| 23. Orders that always get a 4xx | If an order that isn't in doubt gets a 404 or the like, and the warehouse lacks its item, that item goes last again for that kind of turn. If it doesn't lack the item, the order counts toward the ordinary turn of each one that it does | That a lone warehouse is then offered each more urgent need again, and also after a 400, 413 or 422 |
 
 Rule 6's proof lets a warehouse pass over a need:
 - while it's short of the item, or has turned the place down and can't go by way of another

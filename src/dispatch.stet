@@ -46,7 +46,7 @@ type Hold =
 // An item that a warehouse has accepted none of.
 data Lack {
   since: Duration,
-  other_orders: Int = 0,    // those since then that count toward the item's next turn
+  other_orders: Int = 0,    // those that it has had since, for items that it didn't lack
   untried_orders: Int = 0,  // the ones among them that it hadn't declined before
 }
 
@@ -193,14 +193,24 @@ fn Warehouse.note_lack(edit self, item: Str, outcome: Outcome, now: Now) {
   }
 }
 
-// An order for an item that it lacks only counts if it was refused. That item then keeps its place,
-// so the others that go last could never get past it by waiting longer.
-fn Warehouse.count_order(edit self, order: Order, outcome: Outcome) {
-  is_refused = outcome is :not_taken(_) | :rejected(_)
-  if @lacks.has(order.subject.item) and not is_refused { return }
+// Whether an order was refused, and could be offered again as soon as the pause is over.
+fn comes_straight_back(outcome: Outcome, retry: Duration) -> Bool {
+  outcome is :not_taken(_) or (outcome is :rejected(pause) and max(pause, retry) >= refusal_time)
+}
+
+// Uses up the turn of an item, if it's one that the warehouse lacks.
+fn Warehouse.put_last_again(edit self, item: Str, now: Now) {
+  edit lack = @lacks.get(item) else return
+
+  // The turn after a repeated 422 passes over the item's declined needs, so they keep theirs.
+  other_orders = if @has_declined_again { lack.other_orders } else { 0 }
+  lack = Lack { since: now.uptime, other_orders }
+}
+
+fn Warehouse.count_order(edit self, order: Order) {
+  if @lacks.has(order.subject.item) { return }
   is_untried = not @has_declined(order)
-  for item, edit lack in @lacks {
-    if item == order.subject.item { continue }
+  for _, edit lack in @lacks {
     lack.other_orders += 1
     if is_untried { lack.untried_orders += 1 }
   }
@@ -842,14 +852,17 @@ pub fn Dispatcher.finish_call(
       and identical(after, Warehouse { ..(old @warehouses)[name], open: after.open, rests_until })
   }
 
-  // An order that's refused brings the turn of every other item that it lacks nearer.
-  claim if outcome is :not_taken(_) | :rejected(_)
-      and before is some(open)
-      and not open.is_in_doubt {
-    every item, lack in (old @warehouses)[name].lacks {
-      item == open.order.subject.item
-        or (@warehouses[name].lacks.get(item) is some(later)
-          and later.other_orders > lack.other_orders)
+  // A 404 or the like loses ground to the items that it lacks. If it's for one of them, that one
+  // goes last again. Otherwise it counts for each of them.
+  claim if outcome is :not_taken(_) and before is some(open) and not open.is_in_doubt {
+    earlier = (old @warehouses)[name]
+    if earlier.lacks.has(open.order.subject.item) {
+      @warehouses[name].last_since(open.order.subject.item, earlier.has_declined_again)
+        == now.uptime
+    } else {
+      every item, lack in earlier.lacks {
+        @warehouses[name].lacks.get(item) is some(later) and later.other_orders > lack.other_orders
+      }
     }
   }
 
@@ -884,8 +897,9 @@ pub fn Dispatcher.finish_call(
   edit warehouse = @warehouses[name]
   Open { order, is_in_doubt, .. } = warehouse.open.take() else panic("only an open order is sent")
   if outcome is not :busy(_) {
+    if not is_in_doubt { warehouse.count_order(order) }  // A repeat isn't another order.
+    if comes_straight_back(outcome, @retry) { warehouse.put_last_again(order.subject.item, now) }
     warehouse.has_declined_again = false
-    if not is_in_doubt { warehouse.count_order(order, outcome) }  // A repeat isn't another order.
     warehouse.note_progress(order, outcome)
     warehouse.note_lack(order.subject.item, outcome, now)
   }

@@ -840,6 +840,33 @@ test "an order that always gets a 4xx never keeps a more urgent need from being 
   }
 }
 
+// North gets an order for each of these places in turn.
+fn Desk.expect_calls(edit self, calls: [(Str, Outcome)]) {
+  for (place, outcome) in calls {
+    expect @await_order()?.place == place
+    @reply("north", outcome)
+  }
+}
+
+test "a 404 after a repeated 422 doesn't use up the turn of its item's declined needs" {
+  var desk = lone_north()
+  desk.merge([reported("crag", 5, :urgent), reported("tor", 5, :urgent)])
+  desk.merge([reported("moor", 5, :critical, "rice"), reported("fen", 5, :routine, "rice")])
+  desk.expect_calls([("moor", :declined), ("crag", :declined), ("tor", :declined)])
+  desk.expect_calls([("fen", :accepted(0))])
+  desk.uptime = 10m
+  desk.expect_calls([("crag", :declined), ("fen", :not_taken(0s)), ("moor", :accepted(5))])
+}
+
+test "after a 400, an item that it lacks keeps its turn for the next place" {
+  var desk = lone_north()
+  desk.merge([reported("moor", 5, :critical, "rice"), reported("crag", 5, :urgent, "rice")])
+  desk.merge([reported("fen", 20, :routine)])
+  desk.expect_calls([("moor", :accepted(0)), ("fen", :accepted(10))])
+  desk.uptime = 30s
+  desk.expect_calls([("moor", :rejected(0s)), ("crag", :accepted(5))])
+}
+
 // ## Where older rules outrank rules 22 and 23, as NOTES.md's open questions say
 
 test "a 404's pauses can make the declined needs too many to answer in 10 minutes" {

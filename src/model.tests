@@ -521,6 +521,18 @@ fn World.call(edit self, name: Str) {
   if (repeat else order) is not none { @depots[name].is_being_called = true }
 }
 
+fn Depot.use_turn(edit self, order: Order, outcome: Outcome, time: Duration) {
+  item = order.subject.item
+  follows_422 = replace(edit @has_just_declined_again, false)
+  if not @lacking.has(item) {
+    was_declined = @declined_at.has((item, order.destination()))
+    for other in @lacking.keys() { @lacking[other].1.push(was_declined) }
+  } else if outcome is :not_taken(_) or (outcome is :rejected(pause) and pause >= 10m) {
+    // After a repeated 422, the orders so far only stop counting for such turns.
+    @lacking[item] = (time, if follows_422 { @lacking[item].1.map(_ => true) } else { [] })
+  }
+}
+
 // A warehouse accepts no more than was ordered.
 fn World.reply(edit self, name: Str, offer: Outcome) {
   if not @depots[name].is_being_called { return }
@@ -538,14 +550,7 @@ fn World.reply(edit self, name: Str, offer: Outcome) {
   named = (order.subject.item, order.destination())
   edit depot = @depots[name]
   depot.is_being_called = false
-  if not (depot.is_in_doubt or outcome is :busy(_)) {
-    depot.has_just_declined_again = false
-    was_declined = depot.declined_at.has(named)
-    if not depot.lacking.has(order.subject.item) or outcome is :not_taken(_) | :rejected(_) {
-      others = depot.lacking.keys().filter(item => item != order.subject.item)
-      for item in others { depot.lacking[item].1.push(was_declined) }
-    }
-  }
+  if not (depot.is_in_doubt or outcome is :busy(_)) { depot.use_turn(order, outcome, @time) }
 
   depot.got_nowhere = match outcome {
     :busy(_) => depot.got_nowhere
