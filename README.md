@@ -91,50 +91,96 @@ The journal is never trimmed, so use a new folder for each operation. A newer wo
 With half of those villages declined by a lone warehouse, the rest take about one and a half times as long. Each warehouse has to decline each of them for itself, and **each 422 costs a new connection,** since the HTTP client doesn't keep one after an error. So it can be more than twice as long if several warehouses decline them, or if connecting is slow.
 
 ## What's proved and what's tested
-The numbers are those of the rules in [NOTES.md](NOTES.md). [REVIEWS.md](REVIEWS.md) has the known gaps.
+The proofs cover what the worker decides and records, for every input. They don't rule out a panic. **The way in and out is only tested.** That means reading the plan, the requests and the warehouses' responses, recording each request and answer once, and sending out each order and notice as it was decided.
 
-The proofs are about what the worker decides and records, and they don't rule out a panic. **For every rule, the way in and out is only tested:** reading the plan, the requests and the warehouses' responses, recording each request and answer once, and that each order and notice goes out as it was decided.
-
-| Rule | Proved | Only tested |
-|-|-|-|
-| Kits | A request that's taken comes to exactly its loose items plus its kits' contents | That a valid request is taken |
-| 1, 2. Merging reports | Of a place's merged reports that stand, only the largest counts. The place needs the larger of that and the total of the places directly inside it. In that total, one with a surplus counts for all that it has | |
-| 3. No oversupply | A new order, plus what's accepted or unanswered, is never more than its place or any place around it needs. That counts goods which go by way of a place above. A village's surplus doesn't use up what its district may order for a neighbor | That only a correction or a withdrawal leads to a surplus |
-| 4. Orders in doubt | An order counts as on the way until its answer is recorded. It's in doubt if a call went out and got no whole reply, or if it's taken over from an earlier run. The doubt isn't ended by a later call that has no effect, a pause, or another warehouse's order | What each HTTP status means, and that a restart takes over every unanswered order |
-| 5. Nothing is forgotten | Every merged report that stands has been met, or is in the queue with its urgency and its turn. Exactly what wasn't accepted goes back in the queue. If no place has been turned down, an item's queue only runs out once all that's needed is on the way | That the worker keeps asking until every need is met |
-| 6. Most urgent first | A free warehouse is offered the most urgent need that it could take, and of those the oldest, across all items and periods. The exceptions are below the table. In a district's turn, the needs inside it go in that order too. Unless the worker is restarted, a 422 stands for exactly 10 minutes, in which that warehouse gets no new order that names that place and item | When a warehouse is paused or short, how long a 400 or 413 stands, and which warehouse is asked |
-| 7. What teams hear | A notice's `accepted` is what's counted as accepted for its place, up to what the team asked for. It says `covered` just when that's all of it. Sharing out a shipment neither makes nor loses goods, and lowers no place's `accepted`. Places that don't overlap are never promised more, between them, than was accepted for the whole top-level place that they're in | A notice's `from_above`. That a shipment is shared out, and to which villages. Which goods are freed, and that they stay within the place they were delivered to. That a team hears when its status or `accepted` changes. **It doesn't hear if only `from_above` does** |
-| 8. Cut-off villages | A new order only goes by way of another place if every warehouse has a 422 standing for its own place and item, or is short of the item. It names the nearest place around that has a report, and that this warehouse hasn't turned down. Rule 6 holds for such a need, and what's accepted counts for the village | When a warehouse counts as short |
-| 9. Older journals | Nothing | That a record from the first version replays, and that each version's rule of sharing gives the shares that it gave then, on 1,000 random histories, and on 3,000 with withdrawals |
-| 10. Declined needs | Rule 6's order holds among declined needs too. No answer and no new order makes the worker forget a 422 | That the last aren't offered again if there are too many |
-| 11. Keeping an item back | A warehouse gets no new order for an item ahead of a more urgent need that it has declined, and could supply by way of a place around it. That need may be in the queue, or out with another warehouse. The four exceptions are under [Warehouses](#warehouses) | When a warehouse is paused. That the third exception is only used for a never-declined place. That an order which only has its urgency from a district is held up too |
-| 12. No endless waits | Nothing | That warehouses which reach different places don't all wait, and that routine needs are met while another goes round up to 30 declined needs. That thousands of them add little to the time for each order (test/declined.py), and that the rest take at most twice as long (slow/declined.py, which is run by hand) |
-| 13. When keeping back ends | After exactly 10 minutes of keeping an item back, a warehouse that's getting nowhere isn't waited for | When the 10 minutes start, and when a warehouse is getting nowhere |
-| 14. Only standing requests are ordered for | A new order has the urgency of a standing request for its place or one around it, and fits within that request beside what's on the way | |
-| 15. Other requests lose nothing | Nothing lowers the total that a place has accepted, up to its largest merged request that stands. By rule 5, the rest stays in the queue | The same for a request that's still being held |
-| 16. A request or its correction counts | A request is only ended by a correction or a withdrawal, just once and for good. It stops counting in the same merge in which its correction starts to | Finding the request by its team and id, the refusals, and what survives a kill |
-| 17. Turns after a correction | A need's turn is a standing request's. A correction has the old request's turn just if it's for the same place and period | Which standing request gives the need its turn, after a correction or a withdrawal |
-| 18. A surplus isn't swapped for goods from above | Nothing lowers how much a place has from above, up to its largest standing request, even one that's being held. That leaves out what an older journal's records freed | That the rest is freed, and that the goods it keeps are those delivered nearest |
-| 19. Order limits | No new order is for more than its warehouse's limit. One that would have been is for exactly the limit, and no other is cut. A repeat is the very same order, so it may be over a limit that was set since | That a bad limit is refused |
-| 20. Split needs | The rest of a split need stays in the queue with its urgency and its turn, and rules 6 and 11 hold for it. So do their exceptions, and **after a repeated 422, a less urgent order can take the stock between two parts** | That it's met in full, and that the next order goes at once. That a lone warehouse's stock goes to one batch's needs in the same order, with or without a limit |
-| 21. Items that a warehouse lacks | A warehouse is only offered an item that goes last if it could take no other, apart from those that go last too and have waited no longer. Among one item's needs, rule 6 holds as ever | Which items go last, and for how long. That a lone warehouse that's slow or busy then ships all that it has or gets, and is asked again for the rest |
-| 22. Busy warehouses | Making an order and finding the warehouse busy doesn't change which items go last or for how long, and doesn't end the turn after a repeated 422. Any other outcome ends that turn | Which responses mean busy. That a lone warehouse then ships all that it has or gets, for places that it hasn't declined. That it gets to ship a critical need beside others that answer at once and ship nothing |
-| 23. Orders that always get a 4xx | If an order that isn't in doubt gets a 404 or the like, and the warehouse lacks its item, that item goes last again for that kind of turn. If it doesn't lack the item, the order counts toward the ordinary turn of each one that it does | That a lone warehouse is then offered each more urgent need again, and also after a 400, 413 or 422 |
-
-Rule 6's proof lets a warehouse pass over a need:
-- while it's short of the item, or has turned the place down and can't go by way of another
-- while a more urgent order for that item awaits its first response
-- while it keeps the item back by rule 11, or the first order for that item and period is held up because it only has its urgency from a district
-- while its item goes last by rule 21, in favor of one that doesn't, or that has waited longer
-- right after a repeated 422, in favor of any place and item that it has never declined
-
-Also proved:
-- The charts by which the worker goes past declined needs are never out of date, and never hide a need that could be ordered.
+### Needs
+It's proved that:
+- A request that's taken comes to exactly its loose items plus the contents of its kits.
+- Of a place's merged reports that stand, only the largest counts. The place needs the larger of that and the total of the places directly inside it. In that total, a place with a surplus counts for all that it has.
+- Every merged report that stands has been met, or is in the queue with its urgency and its turn. Exactly what a warehouse didn't accept goes back in the queue. If no place has been turned down, an item's queue only runs out once all that's needed is on the way.
 - Handling a later request doesn't extend the hold.
-- Orders and notices only go out once all that the worker has recorded has been written to the journal. That the journal survives a crash, and reads back the same, is only tested.
+
+It's only tested that a valid request is taken, and that the worker keeps asking until every need is met.
+
+### Orders
+It's proved that:
+- A new order, plus what's accepted or unanswered, is never more than its place or any place around it needs. That counts goods which go by way of a place above. A village's surplus doesn't use up what its district may order for a neighbor.
+- A new order has the urgency of a standing request for its place or one around it, and fits within that request beside what's on the way.
+- No new order is for more than its warehouse's limit. One that would have been is for exactly the limit, and no other is cut. The rest stays in the queue with its urgency and its turn.
+- An order counts as on the way until its answer is recorded. It's in doubt if a call went out and got no whole reply, or if it's taken over from an earlier run. A later call that has no effect doesn't end the doubt, and nor does a pause or another warehouse's order. A repeat is the very same order.
+
+These are only tested:
+- What each HTTP status means, and that a restart takes over every unanswered order.
+- That only a correction or a withdrawal leads to a surplus.
+- That a bad limit is refused, that a split need is met in full, and that each part goes as soon as the one before is accepted. A lone warehouse's stock goes to one batch's needs in the same order, with or without a limit.
+
+### What teams hear
+It's proved that:
+- A notice's `accepted` is what's counted as accepted for its place, up to what the team asked for. It says `covered` just when that's all of it.
+- Sharing out a shipment neither makes nor loses goods, and lowers no place's `accepted`. Places that don't overlap are never promised more, between them, than was accepted for the whole top-level place that they're in.
 - Notices are written one whole line at a time.
+
+These are only tested:
+- That a team hears when its status or `accepted` changes, and what a notice gives as `from_above`.
+- That a shipment is shared out, and to which villages.
+
+### Corrections and withdrawals
+It's proved that:
+- A request is only ended by a correction or a withdrawal, just once and for good. It stops counting in the same merge in which its correction starts to.
+- A need's turn is a standing request's. A correction has the old request's turn just if it's for the same place and period.
+- Nothing lowers the total that a place has accepted, up to its largest merged request that stands.
+- Nothing lowers how much a place has from above, up to its largest standing request, even one that's being held. That leaves out what an older journal's records freed.
+
+These are only tested:
+- Finding a request by its team and id, the refusals, and what survives a kill.
+- Which standing request gives a need its turn, after a correction or a withdrawal.
+- That a place's accepted total is also kept for a request that's still being held.
+- Which goods are freed, that they stay within the place they were delivered to, and that a place keeps those that were delivered nearest.
+
+### Which order goes next
+It's proved that a free warehouse is offered the most urgent need that it could take, and of those the oldest, across all items and periods. In a district's turn, the needs inside it go in that order too. The proof lets a warehouse pass over a need only in these cases:
+- It's short of the item, or it has turned the place down and can't go by way of another.
+- A more urgent order for that item awaits its first response.
+- It's keeping the item back, or the first order for that item and period has to wait because it only has its urgency from a district.
+- The item goes last because the warehouse lacks it, and the other item doesn't, or has waited longer.
+- It has just repeated a 422, and the other need is for a place and item that it has never declined.
+
+It's also proved that:
+- A warehouse is only offered an item that goes last if it could take no other, apart from those that go last too and have waited no longer.
+- Unless the worker is restarted, no 422 is forgotten, and each stands for exactly 10 minutes. In that time, the warehouse gets no new order that names that place and item.
+- Making an order and finding the warehouse busy doesn't change which items go last or for how long, and doesn't end the turn after a repeated 422. Any other outcome ends that turn.
+- If an order that isn't in doubt gets a 404 or the like, and the warehouse lacks its item, that item goes last again for that kind of turn. If it doesn't lack the item, the order counts toward the ordinary turn of each item that it does lack.
+- The charts by which the worker skips declined needs are never out of date, and never hide a need that could be ordered.
+
+These are only tested:
+- Which warehouse is asked, when one is paused or short, and how long a 400 or 413 stands.
+- Which items go last, and for how long.
+- That a lone warehouse that's slow or busy ships all that it has or gets, for places that it hasn't declined, and is asked again for the rest. It also gets to ship a critical need beside others that answer at once and ship nothing.
+- That a lone warehouse is offered each more urgent need again while one order always gets a 400, 404, 413 or 422.
+- That the last declined needs aren't offered again if there are too many.
+
+### Cut-off villages
+It's proved that:
+- A new order only goes by way of another place if every warehouse has a 422 standing for its own place and item, or is short of the item. It names the nearest place around that has a report, and that this warehouse hasn't turned down. What's accepted counts for the village.
+- A warehouse gets no new order for an item ahead of a more urgent need that it has declined, and could supply by way of a place around it. That need may be in the queue, or out with another warehouse. The proof allows the four exceptions that this page lists for keeping an item back.
+- After exactly 10 minutes of keeping an item back, a warehouse doesn't wait for another that's getting nowhere.
+
+These are only tested:
+- When those 10 minutes start, and when a warehouse is getting nowhere.
+- That the exception after a repeated 422 is only used for a place that was never declined.
+- That an order which only has its urgency from a district waits too.
+- That warehouses which reach different places don't all wait for each other, and that routine needs are met while another warehouse goes round up to 30 declined needs.
+- That thousands of declined needs add little to the time for each order (test/declined.py), and that the rest take at most twice as long (slow/declined.py, which is run by hand).
+
+### Saving and stopping
+It's proved that:
+- Orders and notices only go out once all that the worker has recorded has been written to the journal.
 - The worker only finishes once the input has ended, no order is unanswered, and each request's last notice is recorded as `covered`, `expired`, `withdrawn` or `replaced`.
 
-Checked at run time: a journal isn't opened unless its log says that it's safe on disk, an event that conflicts with the earlier ones is refused, and the worker panics if an answer would take back more than is awaited for its place, or a place would pass on goods that it doesn't hold.
+These are only tested:
+- That the journal survives a crash, and reads back the same.
+- That a record from the first version replays, and that each version's rule of sharing gives the shares that it gave then, on 1,000 random histories, and on 3,000 with withdrawals.
+
+Some things are checked as the worker runs. A journal isn't opened unless its log says that it's safe on disk, and an event that conflicts with the earlier ones is refused. The worker panics if an answer would take back more than is awaited for its place, or if a place would pass on goods that it doesn't have.
 
 The tests compare the ledger and the dispatcher with a plain model, on long drawn runs with several items, periods and warehouses (src/model.tests). They also run the whole program through simulated kills, power cuts, disk faults and unreliable warehouses.

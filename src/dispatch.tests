@@ -419,7 +419,7 @@ test "the rest of a cut-off village's need stays ahead when its 422 lapses and i
   expect desk.fill_orders("north") == ["20 blanket to delta", "5 blanket to hill"]
 }
 
-// This is rule 20's exception, in NOTES.md.
+// This is the first exception to NOTES.md's rule 5.
 test "the turn after a repeated 422 comes between the parts for a place that was once declined" {
   var desk = desk_with([])
   desk.limit_north(30)
@@ -821,7 +821,7 @@ fn expect_more_urgent_needs_offered(refusal: Outcome, pause: Pause, edit rng: ra
 
   declined = desk.dispatcher.warehouses["north"].declines.values().flat_map(it => it.keys())
   for at, want in wants {
-    // By rules 6 and 10, declined needs that take over 10 minutes to go round keep out the last.
+    // By rule 5, declined needs that take over 10 minutes to go round keep out the last.
     if pause is not :usual and declined.size > 1 and declined.has("{at}") { continue }
     if stock[want.shelf] > 0 and want.urgency.level > wants[refused].urgency.level {
       expect offered.has(at)
@@ -867,7 +867,7 @@ test "after a 400, an item that it lacks keeps its turn for the next place" {
   desk.expect_calls([("moor", :rejected(0s)), ("crag", :accepted(5))])
 }
 
-// ## Where older rules outrank rules 22 and 23, as NOTES.md's open questions say
+// ## The three exceptions to NOTES.md's rule 9, that a warehouse gets to ship what it has
 
 test "a 404's pauses can make the declined needs too many to answer in 10 minutes" {
   var desk = lone_north(), offers = Map<Text, Int>()
