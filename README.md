@@ -1,31 +1,66 @@
 # Relief request merger
-A worker that merges field teams' overlapping supply requests into one need per place, and asks warehouses only for what's still uncovered. It reads requests, calls all the warehouses and tells the teams at the same time.
+After a flood, several relief teams may report the same village's need for blankets, while another reports for the whole district. Adding those reports up would send too much to some places, and leave too little for others.
 
-To build it and try it against two pretend warehouses:
+This worker merges the reports into one need for each place. It subtracts what's already on the way, orders the rest from warehouses with the most urgent first, and tells every team what became of its request.
+
+## Try it
+From the top of the project, build the worker, start two pretend warehouses, and give it three requests:
 
     stet build
-    python3 example/warehouses.py & sleep 1
+    python3 example/warehouses.py > tmp/shipped.txt & sleep 1
     tmp/main run --plan example/plan.json --data data < example/requests.jsonl
+    sort tmp/shipped.txt
 
-Three teams ask for 40, 50 and 120 blankets, the first two for a village and the third for its district. 120 are shipped: 50 to the village, and 70 to the district.
+Red asks for 40 blankets for the village of Ashford. Blue asks for 25 family kits for the same village, which come to 50 blankets and 500 water. Green asks for 120 blankets for all of Delta, the district that Ashford is in.
 
-## The plan
-The plan, as in [example/plan.json](example/plan.json), lists the places, items, kits, periods and warehouses. A place is a path of any depth, so `delta/ashford` is inside `delta`. A period is a name and the time when it ends. Restart the worker to take up a change.
+The worker logs that it has created a journal in `data`. It then tells each team that its request is waiting, and a second later that it's covered:
+
+    {"team":"red","id":"1","status":"waiting","items":{"blanket":{"requested":40,"accepted":0,"from_above":0}}}
+    {"team":"blue","id":"1","status":"waiting","items":{"blanket":{"requested":50,"accepted":0,"from_above":0},"water":{"requested":500,"accepted":0,"from_above":0}}}
+    {"team":"green","id":"1","status":"waiting","items":{"blanket":{"requested":120,"accepted":0,"from_above":0}}}
+    {"team":"red","id":"1","status":"covered","items":{"blanket":{"requested":40,"accepted":40,"from_above":0}}}
+    {"team":"blue","id":"1","status":"covered","items":{"blanket":{"requested":50,"accepted":50,"from_above":0},"water":{"requested":500,"accepted":500,"from_above":0}}}
+    {"team":"green","id":"1","status":"covered","items":{"blanket":{"requested":120,"accepted":120,"from_above":0}}}
+
+The last command shows what the warehouses shipped:
+
+    north ships 30 of 50 blanket to delta/ashford
+    south ships 20 of 20 blanket to delta/ashford
+    south ships 500 of 500 water to delta/ashford
+    south ships 70 of 70 blanket to delta
+
+The teams asked for 210 blankets between them, and 120 were shipped. Ashford gets 50, which is the larger of its two reports, and the district gets the other 70. North only had 30, so south sent the rest, along with the 500 water.
+
+The pretend warehouses stop after a minute. The worker remembers what it has shipped, so delete `data` before you try the example again.
+
+## Running an operation
+Write a plan, choose a new folder for the worker's journal, and start the worker:
+
+    tmp/main run --plan plan.json --data data
+
+It reads requests from standard input for as long as that stays open, and prints notices for the teams on standard output. It calls all the warehouses at the same time, and logs their problems on standard error.
+
+| Option | Default | What it sets |
+|-|-|-|
+| `--hold` | 5s | How long requests are gathered before they're merged |
+| `--retry` | 30s | How long a warehouse is left alone when it's busy, or short of an item |
+| `--timeout` | 10s | How long a warehouse has to answer |
+
+### The plan
+The plan, as in [example/plan.json](example/plan.json), lists the places, items, kits, periods and warehouses. A place is a path of any depth, so `delta/ashford` is inside `delta`. A period is a name and the time when it ends. To change the plan, edit it and restart the worker on the same folder, but read [Changing the plan](#changing-the-plan) first.
 
 If a warehouse can only carry so much at a time, give it a limit in the plan's optional `order_limits`:
 
     "order_limits": {"north": 100}
 
-A limit is a whole number from 1 to 10^12, and applies to every item and place. Any other value, or a name that isn't one of the plan's warehouses, is a bad plan. Where the worker would have ordered more from that warehouse, it orders exactly the limit. The rest stays in the queue with its urgency and its turn, for any warehouse to take. So 250 blankets may go as 100, 100 and 50, each as soon as the one before is accepted in full.
+A limit is a whole number from 1 to 10^12, and applies to every item and place. Any other value, or a name that isn't one of the plan's warehouses, is a bad plan. Where the worker would have ordered more from that warehouse, it orders exactly the limit. The rest stays in the queue, for any warehouse to take. So 250 blankets may go as 100, 100 and 50, each as soon as the one before is accepted in full.
 
-To add, change or remove a limit, edit the plan and restart on the same folder. **An order in doubt is still repeated unchanged, even if it's over the new limit,** since it may have shipped. That includes one that was out when the worker was stopped. If the warehouse only answers 413 to it, it gets no other order until you `resolve` that one, as described under [Warehouses](#warehouses).
-
-## Requests and notices
-Each line of standard input is a request or a withdrawal. A request has `items`, `kits` or both. `urgency` is `critical`, `urgent` or `routine`.
+### Requests and notices
+Each line of input is a request or a withdrawal. A request has `items`, `kits` or both, and its `urgency` is `critical`, `urgent` or `routine`.
 
     {"team":"red","id":"1","place":"delta/ashford","period":"first-response","urgency":"urgent","items":{"blanket":40}}
 
-Requests are gathered for `--hold` (5s) and then merged. Each line of standard output is a notice, printed whenever a request's position changes.
+Each line of output is a notice, which is printed when a request's status changes, or more of it is accepted.
 
     {"team":"red","id":"1","status":"covered","items":{"blanket":{"requested":40,"accepted":40,"from_above":0}}}
 
@@ -39,9 +74,11 @@ Requests are gathered for `--hold` (5s) and then merged. Each line of standard o
 | `replaced` | Its team has corrected it, and `by` is the correction's id |
 | `refused` | It wasn't taken. `reason` says why, and `line` which line it was |
 
-`accepted` is for the place, so teams that reported the same need hear of the same goods. `from_above` is the part that's in a shipment to the district, or another place above. A team that has heard nothing should send its request again with the same `id`, which is harmless and gets the current status.
+`accepted` is for the place, so teams that reported the same need hear of the same goods. A district's report includes its villages, so a shipment to the district can cover them. `from_above` is the part that's in such a shipment, to the district or another place above.
 
-## Corrections and withdrawals
+A team that has heard nothing should send its request again with the same `id`, which is harmless and gets the current status.
+
+### Corrections and withdrawals
 A correction is a whole request with a new id, whose `replaces` names one of the same team's. Anything else may differ. A withdrawal has just the three fields below.
 
     {"team":"red","id":"2","replaces":"1","place":"delta/ashford","period":"first-response","urgency":"urgent","items":{"blanket":4}}
@@ -49,46 +86,92 @@ A correction is a whole request with a new id, whose `replaces` names one of the
 
 **A correction gives the period's whole need, not what's still missing.** A team that needs 400 and has had 100 should say 400.
 
-Both are saved and held like requests, so a mistake that's caught within the hold is never ordered for. Once they're merged, the old request no longer stands, even if it was covered or had expired. A correction keeps the old request's turn if it's for the same place and period. Sending either again is harmless. Otherwise it's refused if the team has no such request, or has already corrected or withdrawn it.
+Both are saved and held like requests, so a mistake that's caught within the hold is never ordered for. Once they're merged, the old request no longer stands, even if it was covered or had expired. A correction keeps the old request's turn in the queue if it's for the same place and period. Sending either again is harmless. Otherwise it's refused if the team has no such request, or has already corrected or withdrawn it.
 
-Nothing is recalled. **An order in doubt may still ship the mistaken quantity,** since it's repeated unchanged until it's resolved. So a place may end up with a surplus. That stays where it was delivered, and meets needs there and inside that place, including later ones. It counts toward the reports of the places around it, but never toward a neighbor's. Goods that were delivered to a place above, for a need that has gone, are shared out again. What a standing request has been promised stays with it: a place keeps goods from above up to its largest standing request, even if it also has a surplus. A new notice counts what was delivered to the place itself first, so its `from_above` may be lower.
+Nothing is recalled, so a place may end up with a surplus. That stays where it was delivered, and meets needs there and inside that place, including later ones. It counts toward the reports of the places around it, but never toward a neighbor's. Goods that were delivered to a place above, for a need that has gone, are shared out again.
 
-## Warehouses
+What a standing request has been promised stays with it. A place keeps goods from above up to its largest standing request, even if it also has a surplus. A new notice counts what was delivered to the place itself first, so its `from_above` may be lower.
+
+### Stopping and restarting
+Everything is saved in the `--data` folder before anyone hears of it, so the worker can be killed at any time, and carries on when it's started again.
+
+Once its input ends, it exits with 0 when every request is covered, expired, withdrawn or replaced, and every order is answered. It exits with 2 for a bad option or plan. It exits with 1 if its journal or a standard stream fails, or another worker has the folder.
+
+### An order that's never answered
+An order is *in doubt* if the worker can't tell whether it shipped. The worker logs its id, counts it as on the way, and repeats it unchanged until the warehouse answers. If that warehouse never will, find out how much it shipped, stop the worker, and record the answer yourself:
+
+    tmp/main resolve ORDER ACCEPTED --data data
+
+The next run tells the teams, and orders the rest. If the folder has no journal, `resolve` says so, creates nothing and exits with 1.
+
+## Limits that a coordinator should know
+### Requests
+- **A correction or a withdrawal that overtakes its request is refused,** and has to be sent again. Otherwise the mistake ships.
+- **An order in doubt may still ship a mistaken quantity,** even after a correction, since it's repeated unchanged.
+- **Under a small order limit, one huge request takes up the warehouse until it's corrected.** Needs that are behind it in the queue wait for all of its parts.
+- **A district's routine request can keep a critical village waiting.** A district keeps its own remainder of a shipment that falls short. If it reported 100 and got 50, a village that then reports a critical 30 gets none of those, and waits for an order of its own. If the district's order is in doubt, the village waits for that answer.
+- **A team gets no new notice if only its `from_above` changes.**
+
+### Changing the plan
+- **A kit that's changed in the plan doesn't reach requests already taken.** The team has to send a correction.
+- **A warehouse's name takes its order in doubt along to a new address,** where it may ship a second time. So give another depot another name.
+- **An order in doubt is repeated even if it's over a new limit.** That includes one that was out when the worker was stopped. If the warehouse only answers 413 to it, `resolve` it.
+- **A period that's dropped from the plan counts as ended.** So mistyping its name expires its requests, with no warning. Putting the name right takes them up again.
+
+### Warehouses
+- **A warehouse has one order at a time,** so one with an order in doubt gets no others.
+- **One order can block a warehouse.** If it always gets a 404 or the like, the needs behind it in the queue may never be offered there. If it always gets a 429, even more urgent ones may not.
+- **Each 400 or 413 pauses the whole warehouse.** An item that it rejects for 12 villages costs 12 pauses, which is 6 minutes by default.
+- **A warehouse that's down keeps a village waiting if the others can't reach it,** and a routine order may take the stock meanwhile. So take a warehouse that's gone for good out of the plan. [Cut-off villages](#cut-off-villages) has the other cases.
+- **If a warehouse has declined more needs than it can answer in 10 minutes, the last aren't offered to it again,** even if their roads reopen. Pauses count toward that time. So with the default `--retry`, only 20 are offered again if each is followed by a 429 or a 404.
+- **A warehouse doesn't wait for a need that's already out with another.** It can keep missing that need, if the order that it gets instead always leads to another pause.
+
+### The journal
+- **A journal that's cut short, as by a failed copy, is taken for one that a crash tore.** The worker carries on from what's left, and what was lost may ship again.
+- **The journal is never trimmed,** so use a new folder for each operation.
+- **A newer worker can take over an older one's journal,** but not the other way round.
+
+### Speed
+In one trial, 12,300 requests for 4,000 villages took 38,000 orders, 18 seconds and 8 MB of journal. With half of those villages declined by a lone warehouse, the rest take about one and a half times as long.
+
+Each warehouse has to decline each village for itself, and each 422 costs a new connection, since the HTTP client doesn't keep one after an error. So the rest can take more than twice as long if several warehouses decline them, or if connecting is slow.
+
+## What a warehouse has to do
 An order is `PUT URL/orders/ID`, with `place`, `item`, `period`, `quantity` and `urgency` in JSON. **Once a warehouse has accepted or declined an ID, it has to give that answer to every repeat, and ship nothing more.**
 
 | Response | What the worker does |
 |-|-|
-| 2xx with `{"accepted": N}` | Queues the rest. If there is any, it doesn't ask this warehouse for that item for `--retry` (30s) |
-| 422, for "not this item to this place" | Leaves that place and item to the other warehouses for 10 minutes. If it had declined them before, its next order is for ones that it hasn't, if it could take any |
-| 400 or 413, for an order that it can't handle | Leaves that place and item to the others for at least 10 minutes, and pauses as for another 4xx. Only a 422 declines an order that's in doubt |
-| 429, 503 with Retry-After, or no connection, for "busy" | Queues the order, and leaves this warehouse for `--retry`, or for Retry-After if that's longer |
-| Another 4xx except 408 and 499 | Queues the order and pauses in the same way, but doesn't take the warehouse to be busy |
-| Anything else, or nothing within `--timeout` (10s) | Logs the order as in doubt, counts it as on the way, and repeats it every `--retry` until it's accepted or declined |
+| 2xx with `{"accepted": N}` | It queues the rest. If there is any, the warehouse is *short* of that item, and isn't asked for it for `--retry`, whatever the place |
+| 422, which *declines* this item to this place | It leaves that place and item to the other warehouses. The 422 *stands* for 10 minutes |
+| 400 or 413, for an order that it can't handle | It leaves that place and item to the others for at least 10 minutes, and pauses as for another 4xx |
+| 429, 503 with Retry-After, or no connection, which all mean *busy* | It queues the order, and leaves this warehouse for `--retry`, or for Retry-After if that's longer |
+| Another 4xx except 408 and 499 | It queues the order and pauses in the same way, but doesn't take the warehouse to be busy. The need keeps its place in the queue |
+| Anything else, or nothing within `--timeout` | It takes the order to be in doubt, and repeats it every `--retry`. Only a quantity or a 422 ends the doubt |
 
-A warehouse lacks an item if its last answer about it accepted none. **That item goes last, behind other items of any urgency, until the warehouse has had as many orders for items that it doesn't lack as there are items that it lacks.** If it could take nothing else, it's asked for the one that has waited longest, once `--retry` has passed. So one that lacks 8 items gets 8 other orders between one round of those and the next. A 404 or the like for one of them uses up its turn, so it can't keep the rest waiting for good. For the order that follows a repeated 422, only orders that it hadn't declined before are counted.
+## The fine points of choosing orders
+A free warehouse is offered the most urgent need that it could take, and of those the oldest. The rest of this section only matters when warehouses run out, are busy or can't reach a place.
 
-An order that finds a warehouse busy uses up no turn. It isn't one of the other orders that a lacked item waits for, or that item's own turn, or the order that follows a repeated 422. After the pause, the next order is chosen afresh, so a more urgent need that's merged meanwhile can go first. **A warehouse that only ever answers 429 to one particular order may hold up its others, even more urgent ones.**
+### Places that a warehouse declines
+Once its 422 has lapsed, a declined need is offered again in the queue's order. If the warehouse declines it again, its next order is for a place and item that it has never declined, if it could take any. A place and item count as declined before until the worker is restarted, even once that warehouse has delivered there.
 
-A warehouse whose pause has just ended is offered an order before the others are. **It doesn't wait for a need that's already out with another,** so it can keep missing that need, if the order that it gets instead always leads to another pause.
+### Items that a warehouse lacks
+A warehouse *lacks* an item if its last answer about it accepted none. That item goes last, behind other items of any urgency, until the warehouse has had as many orders for items that it doesn't lack as there are items that it lacks. So one that lacks 8 items gets 8 other orders between one round of those and the next. If it could take nothing else, it's asked for the one that has waited longest, once `--retry` has passed.
 
-Declined needs are offered again in the queue's order. **So if a warehouse has more of them than it can answer in 10 minutes, the last aren't offered to it again.** Pauses count toward that time, so with the default `--retry`, only 20 are offered again if each is followed by a 429 or a 404. A place and item count as declined before until the worker is restarted, even once that warehouse has delivered there.
+A 404 or the like for a lacked item uses up its turn, so it can't keep the rest waiting for good. For the order that follows a repeated 422, only orders that the warehouse hadn't declined before are counted.
 
-A village is cut off for an item while every warehouse either has a 422 standing for it, or is being left alone as short of the item. A warehouse that declined it is then offered the same order, with `place` set to the nearest place around it that has a merged, standing report for that item and period, and for which that warehouse has no 422, 400 or 413 standing. The goods count for the village, and show as its `from_above`. If there's no such place, the village waits. **It also waits for as long as any other warehouse is busy, down or in doubt, or answers 400 or 413,** unless that one has a 422 standing or is short too. So take a warehouse that's gone for good out of the plan. If a village's 422 lapses during a pause, it has to be declined afresh.
+### Busy warehouses
+An order that finds a warehouse busy uses up no turn. It isn't one of the other orders that a lacked item waits for, or that item's own turn, or the order that follows a repeated 422. After the pause, the next order is chosen afresh, so a more urgent need that's merged meanwhile can go first. A warehouse whose pause has just ended is offered an order before the others are.
 
-A warehouse that has declined a need, and could supply it by way of a place around it, keeps the item back. It gets no less urgent order for that item until the others have answered about the need, though it may get other items. One that's short of the item isn't waited for. Nothing is kept back, **so a routine order may take the stock**:
-- if there's no such place
-- while a warehouse is paused, down or in doubt, or has a 400 or 413 standing for the need, unless it has a 422 standing or is short too
-- from the order for a never-declined place that follows a repeated 422, if this warehouse has also declined the place that would take the goods
-- after 10 minutes of keeping it back, while a warehouse that has yet to answer about the need is getting nowhere, as its last answer repeated a 422 or accepted nothing, even if it has been busy since. That one might never be asked about it
+### Cut-off villages
+A village is *cut off* for an item while every warehouse either has a 422 standing for it, or is short of the item. A warehouse that declined it is then offered the same order for the nearest place around it that can take the goods. That place has to have a merged, standing report for the same item and period, and no 422, 400 or 413 standing from that warehouse. The goods count for the village, and show as its `from_above`.
 
-If a warehouse will never answer, find out what it shipped, stop the worker, and run `tmp/main resolve ORDER ACCEPTED --data data`. If that folder has no journal, it says so, creates nothing and exits with 1.
+If there's no such place, the village waits. It also waits for as long as any other warehouse is busy, down or in doubt, or answers 400 or 413, unless that one has a 422 standing or is short too. If a village's 422 lapses during a pause, it has to be declined afresh.
 
-## Stopping
-Everything is saved in the `--data` folder before anyone hears of it, so the worker can be killed at any time. Once its input ends, it exits with 0 when every request is covered, expired, withdrawn or replaced, and every order is answered. It exits with 2 for a bad option or plan, and with 1 if its journal or a standard stream fails, or another worker has the folder.
-
-The journal is never trimmed, so use a new folder for each operation. A newer worker can take over an older one's journal, but not the other way round. 12,300 requests for 4,000 villages took 38,000 orders, 18 seconds and 8 MB of journal.
-
-With half of those villages declined by a lone warehouse, the rest take about one and a half times as long. Each warehouse has to decline each of them for itself, and **each 422 costs a new connection,** since the HTTP client doesn't keep one after an error. So it can be more than twice as long if several warehouses decline them, or if connecting is slow.
+A warehouse that has declined a need, and could supply it by way of a place around it, *keeps the item back*. It gets no less urgent order for that item until the others have answered about the need, though it may get other items. One that's short of the item isn't waited for. There are four exceptions, in which a routine order may take the stock:
+- No place around the village can take the goods.
+- A warehouse is paused, down or in doubt, or has a 400 or 413 standing for the need, and it neither has a 422 standing nor is short.
+- The order is the one for a never-declined place that follows a repeated 422, and this warehouse has also declined the place that would take the goods.
+- The item has been kept back for 10 minutes, and a warehouse that has yet to answer about the need is *getting nowhere*, so it might never be asked. That means that its last answer repeated a 422 or accepted nothing, even if it has been busy since.
 
 ## What's proved and what's tested
 The proofs cover what the worker decides and records, for every input. They don't rule out a panic. **The way in and out is only tested.** That means reading the plan, the requests and the warehouses' responses, recording each request and answer once, and sending out each order and notice as it was decided.
@@ -124,7 +207,7 @@ These are only tested:
 - That a team hears when its status or `accepted` changes, and what a notice gives as `from_above`.
 - That a shipment is shared out, and to which villages.
 
-### Corrections and withdrawals
+### Requests that are corrected or withdrawn
 It's proved that:
 - A request is only ended by a correction or a withdrawal, just once and for good. It stops counting in the same merge in which its correction starts to.
 - A need's turn is a standing request's. A correction has the old request's turn just if it's for the same place and period.
@@ -159,10 +242,10 @@ These are only tested:
 - That a lone warehouse is offered each more urgent need again while one order always gets a 400, 404, 413 or 422.
 - That the last declined needs aren't offered again if there are too many.
 
-### Cut-off villages
+### Villages that can't be reached
 It's proved that:
 - A new order only goes by way of another place if every warehouse has a 422 standing for its own place and item, or is short of the item. It names the nearest place around that has a report, and that this warehouse hasn't turned down. What's accepted counts for the village.
-- A warehouse gets no new order for an item ahead of a more urgent need that it has declined, and could supply by way of a place around it. That need may be in the queue, or out with another warehouse. The proof allows the four exceptions that this page lists for keeping an item back.
+- A warehouse gets no new order for an item ahead of a more urgent need that it has declined, and could supply by way of a place around it. That need may be in the queue, or out with another warehouse. The proof allows the four exceptions under [Cut-off villages](#cut-off-villages).
 - After exactly 10 minutes of keeping an item back, a warehouse doesn't wait for another that's getting nowhere.
 
 These are only tested:
