@@ -3,6 +3,7 @@ import random
 import system { FakeDisk, FakeLog }
 import ./ledger { Order, Subject }
 import ./backlog { Urgency }
+import ./plan
 import ./samples { blankets, ledger_after, line, ordered, received, reported }
 
 with Fs, Disk, FileInfo, FileControl = FakeDisk.new(), Log = FakeLog.new()
@@ -162,14 +163,16 @@ test "a journal from the second version opens when a later order relies on its s
   expect ["p/d", "p/d/a", "p/e"].map(place => ledger.cover(subject, place).accepted) == [50, 50, 50]
 }
 
+// What a drawn history has, beside reports, merges, orders and answers.
+table Extras  | choices: Int {
+  nothing     | 8
+  withdrawals | 9
+  detours_too | 11  // Orders go by way of a place around their own, and withdrawals are commoner.
+}
+
 // Applies a drawn history, whose orders don't depend on the queue, and mixes every place's shares
 // after each step into `digest`. The digests below are for just these draws.
-fn mix_in_drawn_shares(
-  edit digest: Int,
-  seed: u64,
-  sharing: Sharing,
-  has_withdrawals: Bool = false,
-) {
+fn mix_in_drawn_shares(edit digest: Int, seed: u64, sharing: Sharing, extras: Extras) {
   places = ["p", "p/d", "p/d/a", "p/d/a/x", "p/d/b", "p/e", "p/e/a"]
   subject = Subject { item: "blanket", period: "w1" }
   var ledger = Ledger.new(), rng = random.new(seed)
@@ -179,11 +182,19 @@ fn mix_in_drawn_shares(
     quantity = 1 + rng.below(160 >> place.count("/"))
     urgency = Urgency.all[rng.below(3)]
     id = "{step}"
-    event: Event = match rng.below(if has_withdrawals { 9 } else { 8 }) {
+    around = plan.lineage(place)
+    by_way_of: Text? = if extras is :detours_too and around.size > 1 {
+      around[rng.below(around.size - 1)]
+    } else {
+      none
+    }
+
+    event: Event = match rng.below(extras.choices) {
       0..=2 => reported(place, quantity, urgency)
       3 => :merged
-      4..=5 => :ordered(Order { id, warehouse: "north", subject, place, quantity, urgency })
-      8 => :withdrawn(rng.below(ledger.reports.size + 1))
+      4..=5 =>
+        :ordered(Order { id, warehouse: "north", subject, place, quantity, urgency, by_way_of })
+      8..=10 => :withdrawn(rng.below(ledger.reports.size + 1))
       else => {
         order = copy (ledger.unanswered.values().first() else continue)
         :answered(order.id, [0, order.quantity / 2, order.quantity, order.quantity][rng.below(4)])
@@ -209,16 +220,23 @@ table shares_digest(sharing: Sharing) -> Int {
 test "every rule of sharing gives exactly the shares that it gave when it was in use" {
   sharing = each(Sharing.all)
   var digest = 0
-  for seed in 0..1000 { mix_in_drawn_shares(edit digest, u64(seed), sharing) }
+  for seed in 0..1000 {
+    mix_in_drawn_shares(edit digest, u64(seed), sharing, :nothing)
+  }
+
   expect digest == shares_digest(sharing)
 }
 
-// This digest came from the last version that freed goods by that rule, so it may never be updated.
-test "what an older journal's withdrawals freed stays freed" {
+// None of these may ever be updated either. The rules before these two had no withdrawals. Only
+// the histories with detours free goods while a request for them is being held.
+test "every rule since withdrawals began frees exactly the goods that it did when it was in use" {
+  (sharing, extras, expected) = each(
+    (Sharing.villages_first, Extras.withdrawals, 57062254),
+    (:villages_first, :detours_too, 971971823),
+    (:keeping_from_above, :withdrawals, 858331132),
+    (:keeping_from_above, :detours_too, 198335678),
+  )
   var digest = 0
-  for seed in 0..3000 {
-    mix_in_drawn_shares(edit digest, u64(seed), :villages_first, has_withdrawals: true)
-  }
-
-  expect digest == 57062254
+  for seed in 0..3000 { mix_in_drawn_shares(edit digest, u64(seed), sharing, extras) }
+  expect digest == expected
 }
