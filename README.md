@@ -262,7 +262,7 @@ It's proved that:
 
 These are only tested:
 - That the journal survives a crash, and reads back the same.
-- That a record from the first version replays, and that each version's rule of sharing gives the shares that it gave then, on 1,000 random histories, and on 6,000 more for each rule since withdrawals began.
+- That a record from the first version replays, and that each version's rules give the shares that they gave then. That's on 1,000 random histories, and on 6,000 more for the versions that have withdrawals.
 
 Some things are checked as the worker runs. A journal isn't opened unless its log says that it's safe on disk, and an event that conflicts with the earlier ones is refused. The worker panics if an answer would take back more than is awaited for its place, or if a place would pass on goods that it doesn't have.
 

@@ -1,8 +1,9 @@
 // The queue of unmet needs for one item in one period. A place is named by its path from the top of
 // the tree, as in "delta/ashford".
-part backlog_chart, backlog_revisions, backlog_terms, proofs/backlog, proofs/chart
+part backlog_chart, backlog_replay, backlog_revisions, backlog_terms, proofs/backlog, proofs/chart
 
 import ./access { Access, Declines }
+import ./editions { Edition, Freeing, Sharing, current_edition }
 import ./needs { PlaceId }
 import ./origins { Origins }
 import ./plan
@@ -41,17 +42,6 @@ pub data Cover {
   from_above: Int = 0,  // the part of that which was shipped to a place around this one
   direct: Int = 0,      // the part that's for this very place
 }
-
-// Who gets goods from above a district in that district's turn, and which are freed once a need has
-// gone. Shares aren't saved, so a journal's records have to be replayed by the rule that they were
-// made under.
-pub type Sharing =
-  | by_own_urgency       // only the district itself
-  | by_district_urgency  // the district itself, and then any place inside it
-  | villages_first       // the places inside it, level by level, and then the district itself
-  | keeping_from_above   // the same, and a surplus no longer takes the place of goods from above
-
-pub const current_sharing: Sharing = :keeping_from_above
 
 pub type Backlog {
   tally: Tally = Tally.new(),
@@ -521,13 +511,13 @@ pub fn Backlog.settle(
   destination: Str,
   ordered: Int,
   accepted: Int,
-  sharing: Sharing = current_sharing,
+  edition: Edition = current_edition,
   held: fn(Str) -> Int = nothing_held,
 ) {
   require 0 <= accepted <= ordered
   claim has_moved(old self, self, place, destination, awaited: -ordered, shipped: accepted)
   claim has_same_standing(old self, self) and keeps_promises(old self, self)
-  claim if sharing is :keeping_from_above {
+  claim if edition.freeing is :beyond_requests {
     every it: Text { keeps_from_above(old self, self, it, held(it)) }
   }
 
@@ -542,12 +532,12 @@ pub fn Backlog.settle(
   @count_answer(id, @ids[destination], ordered, accepted)
   prove @promised(place) == (old self).promised(place) + accepted
   prove every it: Text { @from_above(it) >= (old self).from_above(it) }
-  if has_lost_need { @free_goods(sharing, held) }
+  if has_lost_need { @free_goods(edition.freeing, held) }
 
   // An answer only makes room along its own lineage, so spare goods elsewhere can't move. This
   // keeps a long shortage, with its many empty answers, quick to replay.
   if @tally.supplies[id].lineage.any(outer => @spare(outer) > 0) {
-    @share_out(sharing)
+    @share_out(edition.sharing)
   } else if accepted > 0 {
     @drop_met_demands()
   }
@@ -600,7 +590,7 @@ fn Backlog.drop_met_demands(edit self) {
 // Goods that were accepted for a district may be what its villages have since reported. This sets
 // those aside for the villages, most urgent first, so that they aren't ordered again. It's not
 // undone while their reports stand, because the villages' teams are told.
-pub fn Backlog.share_out(edit self, sharing: Sharing = current_sharing) {
+pub fn Backlog.share_out(edit self, sharing: Sharing = current_edition.sharing) {
   // Sharing neither makes nor loses goods.
   claim has_same_orders(old self, self) and has_same_reports(old self, self)
 
@@ -613,12 +603,9 @@ pub fn Backlog.share_out(edit self, sharing: Sharing = current_sharing) {
       }
 
       match sharing {
-        :villages_first | :keeping_from_above => @hand_down_toward(source, demand, @spare(source))
-        :by_own_urgency => @hand_down(source, demand.place, @lack(demand))
-        :by_district_urgency => {
-          @hand_down(source, demand.place, @lack(demand))
-          @hand_down_inside(source, demand)
-        }
+        :villages_first => @hand_down_toward(source, demand, @spare(source))
+        :district_first => @hand_down_district_first(source, demand)
+        :district_only => @hand_down_district_only(source, demand)
       }
 
       above = @tally.needs.places[source].parent
@@ -646,21 +633,6 @@ fn Backlog.hand_down_toward(edit self, source: PlaceId, outer: Demand, most: Int
   }
 
   @hand_down(source, outer.place, goal - @tally.total(outer.place))
-}
-
-// This is only for replaying records that were made under `by_district_urgency`.
-fn Backlog.hand_down_inside(edit self, source: PlaceId, outer: Demand) {
-  proved require source != outer.place and @tally.is_within(outer.place, source)
-  claim has_same_orders(old self, self) and has_same_reports(old self, self)
-
-  if not @has_needs_inside(outer.place) { return }
-  for at in 0..@demands.size {
-    if @spare(source) <= 0 or @lack(outer) <= 0 { return }
-    inner = @demands[at]
-    if @tally.is_within(inner.place, outer.place) {
-      @hand_down(source, inner.place, min(@lack(inner), @lack(outer)))
-    }
-  }
 }
 
 // Sets aside up to `most` of the spare goods of `source`, for a place inside it.

@@ -141,26 +141,34 @@ pub fn nothing_held(_place: Str) -> Int { 0 }
 // that has revisions and its `share_out`.
 pub fn Backlog.free_goods(
   edit self,
-  sharing: Sharing = current_sharing,
+  freeing: Freeing = current_edition.freeing,
   held: fn(Str) -> Int = nothing_held,
 ) {
   claim has_same_orders(old self, self) and has_same_standing(old self, self)
   claim keeps_promises(old self, self)
-  claim if sharing is :keeping_from_above {
+  claim if freeing is :beyond_requests {
     every it: Text { keeps_from_above(old self, self, it, held(it)) }
   }
 
   // A place's id is higher than those of the places around it, so goods can rise all the way.
   for id in reverse 0..@names.size {
-    if @covers[id].from_above > 0 { @hand_up(id, sharing, held) }
+    if @covers[id].from_above > 0 { @hand_up(id, freeing, held) }
   }
 }
 
-fn Backlog.hand_up(edit self, id: PlaceId, sharing: Sharing, held: fn(Str) -> Int) {
+// How much of `most` a place has from above beyond its largest standing request.
+fn Backlog.beyond_requests(self, id: PlaceId, most: Int, held: fn(Str) -> Int) -> Int {
+  Cover { accepted, from_above, .. } = @covers[id]
+  quantity = min(most, min(accepted, from_above) - @tally.needs.places[id].reported)
+  if quantity <= 0 { return 0 }  // This only saves searching the requests that are being held.
+  min(quantity, from_above - held(@names[id]))
+}
+
+fn Backlog.hand_up(edit self, id: PlaceId, freeing: Freeing, held: fn(Str) -> Int) {
   proved require id < @names.size
   claim has_same_orders(old self, self) and has_same_standing(old self, self)
   claim keeps_promises(old self, self)
-  claim if sharing is :keeping_from_above {
+  claim if freeing is :beyond_requests {
     every it: Text { keeps_from_above(old self, self, it, held(it)) }
   }
 
@@ -169,11 +177,10 @@ fn Backlog.hand_up(edit self, id: PlaceId, sharing: Sharing, held: fn(Str) -> In
 
   // Goods that were delivered furthest up go first, since more places can use them.
   sources = @tally.supplies[parent].lineage
-  reported = @tally.needs.places[id].reported
-  var quantity = min(@origins.count(id, sources), accepted - reported)
-  if sharing is :keeping_from_above {
-    quantity = min(quantity, from_above - reported)
-    if quantity > 0 { quantity = min(quantity, from_above - held(@names[id])) }  // That's a search.
+  movable = @origins.count(id, sources)
+  quantity = match freeing {
+    :beyond_requests => @beyond_requests(id, movable, held)
+    :any_surplus => @any_surplus(id, movable)
   }
 
   if quantity <= 0 { return }

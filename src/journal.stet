@@ -3,18 +3,22 @@ import bytes { Bytes }
 import error
 import system
 import server/wal
-import ./backlog { Sharing, current_sharing }
+import ./editions { Edition, current_edition }
 import ./ledger { Event, Ledger, keep_charts }
 
 // Events that are saved together, so a crash keeps all of them or none. The first version didn't
-// save `sharing`, and the default is the rule that it used.
-data Batch { events: List<Event> = [], sharing: Sharing = :by_own_urgency }
-Batch is Bytes { is_saved = true }
+// save its edition, so that's the default.
+data Batch { events: List<Event> = [], edition: Edition = :by_own_urgency }
+
+Batch is Bytes {
+  is_saved = true
+  edition as "sharing"
+}
 
 pub unique type Journal {
   pub readonly ledger: Ledger,
   log: wal.BlockingLog,
-  unsaved: Batch = Batch { sharing: current_sharing },
+  unsaved: Batch = Batch { edition: current_edition },
 }
 
 const log_name = "journal"
@@ -49,7 +53,7 @@ pub fn Journal.open_existing(folder: Path) -> Journal {
 fn replay(edit ledger: Ledger, record: [u8]) -> Bool {
   batch = bytes.try_decode<Batch>(record) else return false
   for event in batch.events {
-    ledger.apply(event, batch.sharing) catch _ { return false }
+    ledger.apply(event, batch.edition) catch _ { return false }
   }
 
   true
@@ -66,7 +70,7 @@ pub fn Journal.record(edit self, take event: Event) {
     keep_charts(old @ledger.backlogs, @ledger.backlogs)
   }
 
-  @ledger.apply(event, @unsaved.sharing)
+  @ledger.apply(event, @unsaved.edition)
   @unsaved.events.push(event)
 }
 

@@ -123,16 +123,16 @@ test "a record is replayed by the rule of sharing that it was made under" {
     reported("delta/e", 40, :urgent),
     :merged,
   ]
-  (sharing, shares) = each(
-    (Sharing.by_district_urgency, [90, 0]),
-    (Sharing.villages_first, [50, 40]),
-    (current_sharing, [50, 40]),
+  (edition, shares) = each(
+    (Edition.by_district_urgency, [90, 0]),
+    (Edition.villages_first, [50, 40]),
+    (current_edition, [50, 40]),
   )
   var ledger = Ledger.new()
-  expect replay(edit ledger, bytes.encode(Batch { events, sharing }))
+  expect replay(edit ledger, bytes.encode(Batch { events, edition }))
   subject = Subject { item: "blanket", period: "w1" }
   expect ["delta/d", "delta/e"].map(place => ledger.cover(subject, place).accepted) == shares
-  expect (ledger == ledger_after(events)) == (sharing is not :by_district_urgency)
+  expect (ledger == ledger_after(events)) == (edition is not :by_district_urgency)
 }
 
 test "a journal from the second version opens when a later order relies on its shares" {
@@ -159,7 +159,7 @@ test "a journal from the second version opens when a later order relies on its s
     :answered("b", 0),
   ]
   var ledger = Ledger.new()
-  expect replay(edit ledger, bytes.encode(Batch { events, sharing: :by_district_urgency }))
+  expect replay(edit ledger, bytes.encode(Batch { events, edition: :by_district_urgency }))
   expect ["p/d", "p/d/a", "p/e"].map(place => ledger.cover(subject, place).accepted) == [50, 50, 50]
 }
 
@@ -172,7 +172,7 @@ table Extras  | choices: Int {
 
 // Applies a drawn history, whose orders don't depend on the queue, and mixes every place's shares
 // after each step into `digest`. The digests below are for just these draws.
-fn mix_in_drawn_shares(edit digest: Int, seed: u64, sharing: Sharing, extras: Extras) {
+fn mix_in_drawn_shares(edit digest: Int, seed: u64, edition: Edition, extras: Extras) {
   places = ["p", "p/d", "p/d/a", "p/d/a/x", "p/d/b", "p/e", "p/e/a"]
   subject = Subject { item: "blanket", period: "w1" }
   var ledger = Ledger.new(), rng = random.new(seed)
@@ -201,7 +201,7 @@ fn mix_in_drawn_shares(edit digest: Int, seed: u64, sharing: Sharing, extras: Ex
       }
     }
 
-    ledger.apply(event, sharing) catch _ { continue }
+    ledger.apply(event, edition) catch _ { continue }
     for cover in places.map(it => ledger.cover(subject, it)) {
       digest = ((digest * 1009 + cover.accepted) * 1009 + cover.from_above) % 1_000_000_007
     }
@@ -209,8 +209,8 @@ fn mix_in_drawn_shares(edit digest: Int, seed: u64, sharing: Sharing, extras: Ex
 }
 
 // Each digest came from the last version that shared by that rule, so none may ever be updated. To
-// share in another way, add a case to Sharing, and a row here.
-table shares_digest(sharing: Sharing) -> Int {
+// share in another way, add a case to Edition, and a row here.
+table shares_digest(edition: Edition) -> Int {
   :by_own_urgency      => 765053802
   :by_district_urgency => 562946469
   :villages_first      => 983187794
@@ -218,25 +218,25 @@ table shares_digest(sharing: Sharing) -> Int {
 }
 
 test "every rule of sharing gives exactly the shares that it gave when it was in use" {
-  sharing = each(Sharing.all)
+  edition = each(Edition.all)
   var digest = 0
   for seed in 0..1000 {
-    mix_in_drawn_shares(edit digest, u64(seed), sharing, :nothing)
+    mix_in_drawn_shares(edit digest, u64(seed), edition, :nothing)
   }
 
-  expect digest == shares_digest(sharing)
+  expect digest == shares_digest(edition)
 }
 
 // None of these may ever be updated either. The rules before these two had no withdrawals. Only
 // the histories with detours free goods while a request for them is being held.
 test "every rule since withdrawals began frees exactly the goods that it did when it was in use" {
-  (sharing, extras, expected) = each(
-    (Sharing.villages_first, Extras.withdrawals, 57062254),
+  (edition, extras, expected) = each(
+    (Edition.villages_first, Extras.withdrawals, 57062254),
     (:villages_first, :detours_too, 971971823),
     (:keeping_from_above, :withdrawals, 858331132),
     (:keeping_from_above, :detours_too, 198335678),
   )
   var digest = 0
-  for seed in 0..3000 { mix_in_drawn_shares(edit digest, u64(seed), sharing, extras) }
+  for seed in 0..3000 { mix_in_drawn_shares(edit digest, u64(seed), edition, extras) }
   expect digest == expected
 }

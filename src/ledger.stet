@@ -2,10 +2,10 @@
 part ledger_terms
 
 import ./backlog {
-  Backlog, Cover, Rank, Sharing, Urgency, charts_still_fit, current_sharing, demand_stands,
-  has_revised, has_same_standing, keeps_charts, keeps_from_above, keeps_promises,
-  largest_report_stands,
+  Backlog, Cover, Rank, Urgency, charts_still_fit, demand_stands, has_revised, has_same_standing,
+  keeps_charts, keeps_from_above, keeps_promises, largest_report_stands,
 }
+import ./editions { Edition, Freeing, current_edition }
 import ./plan
 import ./requests { Report, Request }
 
@@ -135,7 +135,7 @@ pub fn Ledger.cover(self, subject: Subject, place: Str) -> Cover {
   @backlogs.get(subject)?.cover(place) else Cover {}
 }
 
-pub fn Ledger.apply(edit self, event: Event, sharing: Sharing = current_sharing) {
+pub fn Ledger.apply(edit self, event: Event, edition: Edition = current_edition) {
   // An order stays unanswered until an answer to that very order is applied.
   claim every id, order in old @unanswered {
     @unanswered.get(id) == order or (event is :answered(answered_id, _) and answered_id == id)
@@ -173,7 +173,7 @@ pub fn Ledger.apply(edit self, event: Event, sharing: Sharing = current_sharing)
   claim keep_promises(old @backlogs, @backlogs)
 
   // Nor does any take goods from above away from a request that stands, even one that's being held.
-  claim if sharing == current_sharing { keeps_goods_from_above(old self, self) }
+  claim if edition.freeing is :beyond_requests { keeps_goods_from_above(old self, self) }
 
   claim if event is :merged { succeeds } else { keep_charts(old @backlogs, @backlogs) }
 
@@ -230,9 +230,9 @@ pub fn Ledger.apply(edit self, event: Event, sharing: Sharing = current_sharing)
   match event {
     :received(report) => @receive(report)
     :withdrawn(arrival) => @hold_ending(arrival, :withdrawn)
-    :merged => @merge(sharing)
+    :merged => @merge(edition)
     :ordered(order) => @place(order)
-    :answered(order_id, accepted) => @settle(order_id, accepted, sharing)
+    :answered(order_id, accepted) => @settle(order_id, accepted, edition)
     :told(arrival, progress) => {
       if arrival >= @told.size { fail Conflict.no_such_report }
       @told[arrival] = progress
@@ -264,10 +264,10 @@ fn Ledger.hold_ending(edit self, arrival: Size, take ending: Ending) {
   @held_endings[arrival] = ending
 }
 
-fn Ledger.merge(edit self, sharing: Sharing) {
+fn Ledger.merge(edit self, edition: Edition) {
   claim have_same_orders(old @backlogs, @backlogs) and @merged_count == @reports.size
   claim keep_promises(old @backlogs, @backlogs)
-  claim if sharing == current_sharing { keeps_goods_from_above(old self, self) }
+  claim if edition.freeing is :beyond_requests { keeps_goods_from_above(old self, self) }
   claim every arrival: Size {
     @endings.get(arrival) == (old self).taken_ending(arrival) and not @held_endings.has(arrival)
   }
@@ -280,15 +280,7 @@ fn Ledger.merge(edit self, sharing: Sharing) {
     invariant every it, _ in @held_endings { held[at..].has(it) }
 
     @end(arrival, edit changed)
-
-    // Goods may have been kept for a request while it was being held.
-    if arrival >= @merged_count and sharing is :keeping_from_above {
-      Report { request, items } = @reports[arrival]
-      for item, _ in items {
-        subject = Subject { item, period: request.period }
-        if @backlogs.has(subject) { changed.add(subject) }
-      }
-    }
+    if arrival >= @merged_count { @note_kept_goods(arrival, edition.freeing, edit changed) }
   }
 
   lowered = copy changed
@@ -300,12 +292,22 @@ fn Ledger.merge(edit self, sharing: Sharing) {
 
   for subject in changed {
     invariant have_same_orders(old @backlogs, @backlogs) and keep_promises(old @backlogs, @backlogs)
-    invariant if sharing == current_sharing { keep_from_above(old @backlogs, @backlogs) }
+    invariant if edition.freeing is :beyond_requests { keep_from_above(old @backlogs, @backlogs) }
 
-    @share_out(subject, lowered.has(subject), sharing)
+    @share_out(subject, lowered.has(subject), edition)
   }
 
   proof counted_reports_are_within_largest(self)
+}
+
+// Adds the subjects whose goods may have been kept for a request while it was being held.
+fn Ledger.note_kept_goods(self, arrival: Size, freeing: Freeing, edit changed: Set<Subject>) {
+  if freeing is not :beyond_requests { return }
+  Report { request, items } = @reports[arrival]
+  for item, _ in items {
+    subject = Subject { item, period: request.period }
+    if @backlogs.has(subject) { changed.add(subject) }
+  }
 }
 
 // Takes a report out of the backlogs. One that's still being held never gets there.
@@ -344,13 +346,13 @@ fn Ledger.end(edit self, arrival: Size, edit changed: Set<Subject>) {
   @endings[arrival] = ending
 }
 
-fn Ledger.share_out(edit self, subject: Subject, is_lowered: Bool, sharing: Sharing) {
+fn Ledger.share_out(edit self, subject: Subject, is_lowered: Bool, edition: Edition) {
   claim have_same_orders(old @backlogs, @backlogs) and keep_promises(old @backlogs, @backlogs)
   claim every it, before in old @backlogs { has_same_standing(before, @backlogs[it]) }
-  claim if sharing == current_sharing { keep_from_above(old @backlogs, @backlogs) }
+  claim if edition.freeing is :beyond_requests { keep_from_above(old @backlogs, @backlogs) }
 
-  if is_lowered { @backlogs[subject].free_goods(sharing) }
-  @backlogs[subject].share_out(sharing)
+  if is_lowered { @backlogs[subject].free_goods(edition.freeing) }
+  @backlogs[subject].share_out(edition.sharing)
 }
 
 fn Ledger.merge_next(edit self, edit changed: Set<Subject>) {
@@ -404,8 +406,8 @@ fn Ledger.place(edit self, order: Order) {
   @unanswered[order.id] = order
 }
 
-fn Ledger.settle(edit self, order_id: Str, accepted: Int, sharing: Sharing) {
-  claim if sharing == current_sharing { keeps_goods_from_above(old self, self) }
+fn Ledger.settle(edit self, order_id: Str, accepted: Int, edition: Edition) {
+  claim if edition.freeing is :beyond_requests { keeps_goods_from_above(old self, self) }
   claim keep_charts(old @backlogs, @backlogs)
 
   order = @unanswered.get(order_id) else fail Conflict.no_such_order
@@ -415,7 +417,7 @@ fn Ledger.settle(edit self, order_id: Str, accepted: Int, sharing: Sharing) {
     order.destination(),
     order.quantity,
     accepted,
-    sharing,
+    edition,
     place => largest_request(@reports[@merged_count..], order.subject, place),
   )
   proof charts_still_fit((old @backlogs)[order.subject], @backlogs[order.subject])
