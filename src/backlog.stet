@@ -15,19 +15,19 @@ pub table Urgency | level: Int {
   routine         | 1
 }
 
-// A request's position in the queue. `arrival` is its turn, which counts the requests that came
-// before it, or before the one whose turn it took over.
-pub data Rank { urgency: Urgency, arrival: Int }
+// What decides a request's place in the queue. Its turn counts the requests that arrived before it,
+// or before the one whose turn it took over.
+pub data Rank { urgency: Urgency, turn: Int }
 
 claim Urgency.critical.level > Urgency.urgent.level > Urgency.routine.level
 
 // The more urgent goes first, and of two that are equally urgent, the older.
 pub spec fn Rank.is_no_later_than(self, other: Rank) -> Bool {
-  @urgency.level > other.urgency.level or (@urgency == other.urgency and @arrival <= other.arrival)
+  @urgency.level > other.urgency.level or (@urgency == other.urgency and @turn <= other.turn)
 }
 
 // Lower keys go first.
-pub fn Rank.key(self) -> (Int, Int) { (-@urgency.level, @arrival) }
+pub fn Rank.key(self) -> (Int, Int) { (-@urgency.level, @turn) }
 
 // One report, or all of a place's that have the same urgency, merged. Keeping urgencies apart stops
 // a small critical report from carrying a large routine one to the front of the queue.
@@ -114,7 +114,7 @@ pub fn Backlog.new() -> Backlog {
     result.awaited(place) == 0 and result.shipped(place) == 0 and result.reported(place) == 0
   }
 
-  claim every arrival: Int { result.has_nothing_newer_than(arrival) }
+  claim every turn: Int { result.has_nothing_newer_than(turn) }
   claim every place: Text {
     every quantity: Int {
       every rank: Rank { not result.stands(place, quantity, rank) }
@@ -162,8 +162,8 @@ fn Backlog.add_place(edit self, name: Str, parent: PlaceId?) -> PlaceId {
 // Merges a report into the queue. Reports have to be added in the order that they arrived, and each
 // batch of them followed by `share_out`.
 pub fn Backlog.report(edit self, place: Str, quantity: Int, rank: Rank) {
-  proved require @has_nothing_newer_than(rank.arrival)
-  claim @has_nothing_newer_than(rank.arrival)
+  proved require @has_nothing_newer_than(rank.turn)
+  claim @has_nothing_newer_than(rank.turn)
   claim @remembers(place, quantity, rank) and forgets_nothing(old self, self)
   claim has_added(old self, self, place, quantity, rank)
   claim every other: Text {
@@ -188,9 +188,7 @@ pub fn Backlog.report(edit self, place: Str, quantity: Int, rank: Rank) {
 }
 
 fn Backlog.note_turn(edit self, id: PlaceId, rank: Rank) {
-  if not @accepted_before.has(rank.arrival) {
-    @accepted_before[rank.arrival] = @covers[id].accepted
-  }
+  if not @accepted_before.has(rank.turn) { @accepted_before[rank.turn] = @covers[id].accepted }
 }
 
 pub fn Backlog.cover(self, place: Str) -> Cover {
@@ -200,7 +198,9 @@ pub fn Backlog.cover(self, place: Str) -> Cover {
 }
 
 // How much of a demand isn't on the way.
-fn Backlog.lack(self, demand: Demand) -> Int { demand.quantity - @tally.total(demand.place) }
+fn Backlog.left_to_order(self, demand: Demand) -> Int {
+  demand.quantity - @tally.total(demand.place)
+}
 
 // Most places are villages, and this saves searching the queue for demands inside them.
 fn Backlog.has_needs_inside(self, id: PlaceId) -> Bool { @tally.needs.places[id].inner_need != 0 }
@@ -231,7 +231,7 @@ fn Backlog.orderable(self, demand: Demand, access: Access) -> Int {
   claim if demand.place < @names.size { (result > 0) == @is_orderable(demand, access) }
   claim if result > 0 { @has_room_for(@names[demand.place], result) }
 
-  wanted = min(@lack(demand), @tally.own_gap(demand.place))
+  wanted = min(@left_to_order(demand), @tally.own_gap(demand.place))
   if wanted <= 0 or @destination(demand.place, access) is none { return 0 }
   @tally.fit(demand.place, wanted)
 }
@@ -269,7 +269,7 @@ pub fn Backlog.next(self, access: Access, chart: Chart = no_chart) -> Shortfall?
       and @is_toward_demand(chosen.place, chosen.quantity, chosen.rank)
   }
 
-  // The queue's order also holds inside each place that the goods go to.
+  // The queue's order also applies inside each place that the goods go to.
   claim if result is some(chosen) {
     every outer in 0..@names.size {
       if plan.is_within(chosen.place, @names[outer]) {
@@ -374,7 +374,7 @@ fn Backlog.pressing_demands_around(self, id: PlaceId) -> List<Demand> {
     }
 
     if demand.rank.urgency is :routine { break }
-    if @tally.is_within(id, demand.place) and @lack(demand) > 0 { around.push(demand) }
+    if @tally.is_within(id, demand.place) and @left_to_order(demand) > 0 { around.push(demand) }
   }
 
   around
@@ -423,7 +423,7 @@ fn Backlog.is_servable(self, outer: Demand, access: Access, chart: Chart) -> Boo
   if @orderable(outer, access) > 0 { return true }
   barriers = @barriers(chart, access)
   @has_needs_inside(outer.place)
-    and @tally.fit(outer.place, @lack(outer)) > 0
+    and @tally.fit(outer.place, @left_to_order(outer)) > 0
     and @demands.any(inner => {
       not barriers.has(inner.place)
         and @tally.is_within(inner.place, outer.place)
@@ -459,10 +459,10 @@ fn Backlog.serve(self, outer: Demand, access: Access, chart: Chart) -> Shortfall
       if barriers.has(inner.place) { continue }
       if @tally.is_below(inner.place, outer.place) and @is_servable(inner, access, chart) {
         served = @serve(inner, access, chart)
-        proof order_holds_around(self, outer.place, at, served.place, served.quantity, access)
+        proof order_is_kept_around(self, outer.place, at, served.place, served.quantity, access)
         return Shortfall {
           ..served,
-          quantity: min(served.quantity, @lack(outer)),
+          quantity: min(served.quantity, @left_to_order(outer)),
           rank: outer.rank,
         }
       }
@@ -620,7 +620,7 @@ fn Backlog.hand_down_toward(edit self, source: PlaceId, outer: Demand, most: Int
   proved require source != outer.place and @tally.is_within(outer.place, source)
   claim has_same_orders(old self, self) and has_same_reports(old self, self)
 
-  room = @tally.fit(outer.place, min(most, @lack(outer)), source)
+  room = @tally.fit(outer.place, min(most, @left_to_order(outer)), source)
   if room <= 0 { return }
   goal = @tally.total(outer.place) + room
   if @has_needs_inside(outer.place) {

@@ -3,8 +3,8 @@ import ./samples { Spot, anywhere, is_inside }
 
 fn backlog_of(reports: [(Str, Int, Urgency)]) -> Backlog {
   var backlog = Backlog.new()
-  for arrival, (place, quantity, urgency) in reports {
-    backlog.report(place, quantity, Rank { urgency, arrival })
+  for turn, (place, quantity, urgency) in reports {
+    backlog.report(place, quantity, Rank { urgency, turn })
   }
 
   backlog
@@ -68,10 +68,10 @@ test "what isn't accepted returns to the queue, ahead of later requests" {
   expect backlog.order_all() == "d/a 35 urgent, d/b 20 urgent"
 }
 
-test "a district's unanswered order holds back its villages until it's refused" {
+test "a district's unanswered order delays its villages until it's refused" {
   var backlog = backlog_of([("d", 100, :routine)])
   expect backlog.order_all() == "d 100 routine"
-  backlog.report("d/a", 30, Rank { urgency: :critical, arrival: 1 })
+  backlog.report("d/a", 30, Rank { urgency: :critical, turn: 1 })
   expect backlog.order_all() == "" and not backlog.order("d/a", 1)
 
   backlog.settle("d", "d", 100, 0)
@@ -88,8 +88,8 @@ test "a district's shipment is shared among its villages, and only the rest is o
   var backlog = backlog_of([("d", 100, :routine)])
   expect backlog.order("d", 100)
   backlog.settle("d", "d", 100, 100)
-  backlog.report("d/a", 80, Rank { urgency: :routine, arrival: 1 })
-  backlog.report("d/b", 70, Rank { urgency: :critical, arrival: 2 })
+  backlog.report("d/a", 80, Rank { urgency: :routine, turn: 1 })
+  backlog.report("d/b", 70, Rank { urgency: :critical, turn: 2 })
   backlog.share_out()
   expect backlog.cover("d/b") == Cover { accepted: 70, from_above: 70, direct: 70 }
   expect backlog.cover("d/a") == Cover { accepted: 30, from_above: 30, direct: 30 }
@@ -103,7 +103,7 @@ fn shared_among(source: Str, stock: Int, reports: [(Str, Int, Urgency)]) -> Back
   expect backlog.order(source, stock)
   backlog.settle(source, source, stock, stock)
   for at, (place, quantity, urgency) in reports {
-    backlog.report(place, quantity, Rank { urgency, arrival: at + 1 })
+    backlog.report(place, quantity, Rank { urgency, turn: at + 1 })
   }
 
   backlog.share_out()
@@ -126,13 +126,13 @@ test "a district's critical report isn't added to its village's when a shipment 
   expect ["p/d", "p/d/a", "p/e"].map(place => backlog.cover(place).accepted) == [50, 40, 40]
 }
 
-test "a critical report only gets the share that it lacks ahead of the others" {
+test "a critical report only gets the share that it still needs ahead of the others" {
   var backlog = backlog_of([("d", 100, :routine), ("d/a", 60, :routine)])
   expect backlog.order_all() == "d/a 60 routine, d 40 routine"
   backlog.settle("d", "d", 40, 40)
   backlog.settle("d/a", "d/a", 60, 20)
-  backlog.report("d/a", 30, Rank { urgency: :critical, arrival: 2 })
-  backlog.report("d/b", 70, Rank { urgency: :urgent, arrival: 3 })
+  backlog.report("d/a", 30, Rank { urgency: :critical, turn: 2 })
+  backlog.report("d/b", 70, Rank { urgency: :urgent, turn: 3 })
   backlog.share_out()
   expect backlog.cover("d/a").from_above == 10 and backlog.cover("d/b").from_above == 30
 }
@@ -153,8 +153,8 @@ fn Backlog.ship(edit self, place: Str, quantity: Int, by_way_of: Str? = none) {
 }
 
 // Merges a batch that changes one report.
-fn Backlog.change(edit self, arrival: Int, place: Str, quantity: Int, urgency: Urgency = :routine) {
-  @revise(place, quantity, Rank { urgency, arrival })
+fn Backlog.change(edit self, turn: Int, place: Str, quantity: Int, urgency: Urgency = :routine) {
+  @revise(place, quantity, Rank { urgency, turn })
   @free_goods()
   @share_out()
 }
@@ -183,23 +183,23 @@ test "a need that was raised before it was met keeps its turn, whichever other r
   var backlog =
     backlog_of([("a", 10, :routine), ("b", 5, :routine), ("a", 30, :routine), ("a", 20, :routine)])
   backlog.ship("a", 10)
-  (arrival, quantity) = each((3, 0), (2, 30), (0, 10))
-  backlog.change(arrival, "a", quantity)
+  (turn, quantity) = each((3, 0), (2, 30), (0, 10))
+  backlog.change(turn, "a", quantity)
   expect backlog.order_all() == "a 20 routine, b 5 routine"
 }
 
 test "a turn that only a mistake kept open is lost with it" {
   var backlog = backlog_of([("a", 10, :routine), ("a", 4000, :routine), ("b", 5, :routine)])
   backlog.ship("a", 10)
-  backlog.report("a", 30, Rank { urgency: :routine, arrival: 3 })
+  backlog.report("a", 30, Rank { urgency: :routine, turn: 3 })
   backlog.change(1, "a", each(0, 4))
   expect backlog.order_all() == "b 5 routine, a 20 routine"
 }
 
 test "a correction that adds an item which is already met lends its turn to nobody" {
   var backlog = Backlog.new()
-  backlog.report("b", 5, Rank { urgency: :routine, arrival: 1 })
-  backlog.report("a", 33, Rank { urgency: :routine, arrival: 2 })
+  backlog.report("b", 5, Rank { urgency: :routine, turn: 1 })
+  backlog.report("a", 33, Rank { urgency: :routine, turn: 2 })
   backlog.ship("a", 31)
   backlog.change(0, "a", 21)
   expect backlog.order_all() == "b 5 routine, a 2 routine"
@@ -257,8 +257,8 @@ test "freed goods don't leave the place that they were delivered to" {
   var backlog = backlog_of([("p/d/a", 50, :routine), ("p/d/b", 50, :routine), ("p/e", 50, :urgent)])
   backlog.ship("p/d/a", 50, by_way_of: "p")
   backlog.ship("p/d/b", 50, by_way_of: "p/d")
-  (arrival, place, shares) = each((0, "p/d/a", [50, 50]), (1, "p/d/b", [100, 0]))
-  backlog.change(arrival, place, 0)
+  (turn, place, shares) = each((0, "p/d/a", [50, 50]), (1, "p/d/b", [100, 0]))
+  backlog.change(turn, place, 0)
   expect backlog.accepted(["p/d", "p/e"]) == shares
 }
 
@@ -286,8 +286,8 @@ test "promised goods aren't freed on the strength of an unanswered order" {
 test "an answer frees nothing if no need has gone" {
   var backlog = backlog_of([("p/d", 100, :routine)])
   expect backlog.order("p/d", 100)
-  backlog.report("p/d/a", 150, Rank { urgency: :routine, arrival: 1 })
-  backlog.report("p/e", 50, Rank { urgency: :critical, arrival: 2 })
+  backlog.report("p/d/a", 150, Rank { urgency: :routine, turn: 1 })
+  backlog.report("p/e", 50, Rank { urgency: :critical, turn: 2 })
   backlog.ship("p/d/a", 50)
   backlog.settle("p/d", "p", 100, 100)
   expect backlog.accepted(["p/d/a", "p/e"]) == [150, 0]
@@ -334,7 +334,7 @@ fn Model.expect_none_passed_over(self, backlog: Backlog, chosen: Shortfall?) {
 fn Model.step(edit self, edit backlog: Backlog, step: Step) {
   match step {
     :report(spot, quantity, urgency) => {
-      backlog.report(spot.path, quantity, Rank { urgency, arrival: @reports.size })
+      backlog.report(spot.path, quantity, Rank { urgency, turn: @reports.size })
       backlog.share_out()
       @reports.push((spot, quantity, urgency))
     }
@@ -474,7 +474,7 @@ fn History.take_any_step(edit self, edit rng: random.Rng) {
   match rng.below(8) {
     0 => {
       (place, quantity) = (deep_places[rng.below(deep_places.size)], 1 + rng.below(40))
-      @backlog.report(place, quantity, Rank { urgency, arrival: @reports.size })
+      @backlog.report(place, quantity, Rank { urgency, turn: @reports.size })
       @backlog.share_out()
       @reports.push((place, quantity, urgency))
     }
@@ -498,7 +498,7 @@ fn History.take_any_step(edit self, edit rng: random.Rng) {
   }
 }
 
-// All that was delivered to a place is held there or inside it, and the covers say the same.
+// All that was delivered to a place is set aside there or inside it, and the covers say the same.
 fn History.expect_origins_to_agree(self) {
   for id, name in @backlog.names {
     inside = @backlog.ids.values().filter(it => @backlog.tally.is_within(it, id))

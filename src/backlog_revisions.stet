@@ -5,9 +5,9 @@ part of backlog
 // withdraws it.
 pub fn Backlog.revise(edit self, place: Str, quantity: Int, rank: Rank) {
   claim has_revised(old self, self, place, quantity, rank)
-  claim every arrival: Int {
-    if (old self).has_nothing_newer_than(arrival) and rank.arrival <= arrival {
-      @has_nothing_newer_than(arrival)
+  claim every turn: Int {
+    if (old self).has_nothing_newer_than(turn) and rank.turn <= turn {
+      @has_nothing_newer_than(turn)
     }
   }
 
@@ -26,16 +26,16 @@ fn revised(reports: [Demand], report: Demand) -> List<Demand> {
   claim are_in_turn(result, report.place)
   claim every it: Demand {
     result.has(it)
-      == if it.rank.arrival == report.rank.arrival {
+      == if it.rank.turn == report.rank.turn {
         it == report and report.quantity > 0
       } else {
         reports.has(it)
       }
   }
 
-  var others = reports.filter(it => it.rank.arrival != report.rank.arrival)
+  var others = reports.filter(it => it.rank.turn != report.rank.turn)
   if report.quantity > 0 {
-    at = others.find_where(it => it.rank.arrival > report.rank.arrival) else others.size
+    at = others.find_where(it => it.rank.turn > report.rank.turn) else others.size
     others.insert(at, report)
   }
 
@@ -100,7 +100,7 @@ fn unmet_demand(
     if merged is some(earlier) and report.quantity <= earlier.quantity { continue }
 
     // Goods that have since been freed didn't meet anything.
-    met = min(accepted, accepted_before[report.rank.arrival])
+    met = min(accepted, accepted_before[report.rank.turn])
     if merged is some(earlier) and earlier.quantity > met {
       merged = Demand { ..earlier, quantity: report.quantity }
     } else if report.quantity > met {

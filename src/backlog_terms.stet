@@ -53,7 +53,7 @@ pub spec fn Backlog.stands(self, place: Str, quantity: Int, rank: Rank) -> Bool 
 spec fn are_in_turn(reports: [Demand], id: Int) -> Bool {
   every later, report in reports {
     report.place == id
-      and every earlier in 0..later { reports[earlier].rank.arrival <= report.rank.arrival }
+      and every earlier in 0..later { reports[earlier].rank.turn <= report.rank.turn }
   }
 }
 
@@ -73,7 +73,7 @@ spec fn Demand.includes(self, report: Demand) -> Bool {
   @place == report.place
     and @quantity >= report.quantity
     and @rank.urgency == report.rank.urgency
-    and @rank.arrival <= report.rank.arrival
+    and @rank.turn <= report.rank.turn
 }
 
 pub spec fn Backlog.has_lost_need_around(self, place: Str) -> Bool {
@@ -92,13 +92,13 @@ pub spec fn Backlog.remembers(self, place: Str, quantity: Int, rank: Rank) -> Bo
       demand.place == id
         and demand.quantity >= quantity
         and demand.rank.urgency == rank.urgency
-        and demand.rank.arrival <= rank.arrival
+        and demand.rank.turn <= rank.turn
     })
 }
 
-pub spec fn Backlog.has_nothing_newer_than(self, arrival: Int) -> Bool {
+pub spec fn Backlog.has_nothing_newer_than(self, turn: Int) -> Bool {
   every reports in @standing {
-    every report in reports { report.rank.arrival <= arrival }
+    every report in reports { report.rank.turn <= turn }
   }
 }
 
@@ -351,10 +351,10 @@ pub spec fn has_added(
 ) -> Bool {
   every other: Text {
     every count: Int {
-      every turn: Rank {
-        after.stands(other, count, turn)
-          == (before.stands(other, count, turn)
-            or (other == place and count == quantity and turn == rank))
+      every it: Rank {
+        after.stands(other, count, it)
+          == (before.stands(other, count, it)
+            or (other == place and count == quantity and it == rank))
       }
     }
   }
@@ -370,12 +370,12 @@ pub spec fn has_revised(
 ) -> Bool {
   every other: Text {
     every count: Int {
-      every turn: Rank {
-        after.stands(other, count, turn)
-          == if other == place and turn.arrival == rank.arrival {
-            quantity > 0 and count == quantity and turn == rank
+      every it: Rank {
+        after.stands(other, count, it)
+          == if other == place and it.turn == rank.turn {
+            quantity > 0 and count == quantity and it == rank
           } else {
-            before.stands(other, count, turn)
+            before.stands(other, count, it)
           }
       }
     }
@@ -391,8 +391,8 @@ pub spec fn has_same_standing(before: Backlog, after: Backlog) -> Bool {
     }
   })
     and (every place: Text { after.reported(place) == before.reported(place) })
-    and every arrival: Int {
-      if before.has_nothing_newer_than(arrival) { after.has_nothing_newer_than(arrival) }
+    and every turn: Int {
+      if before.has_nothing_newer_than(turn) { after.has_nothing_newer_than(turn) }
     }
 }
 

@@ -36,8 +36,8 @@ type Outlook =
   | ahead
   | ahead_impatiently  // not counting on a warehouse that's getting nowhere
 
-// What holds up an order.
-type Hold =
+// What delays an order.
+type Delay =
   | clear
   | behind_order  // a more urgent one is awaiting its first response
   | kept_back     // the item is wanted for a need that's about to be cut off
@@ -51,9 +51,9 @@ data Lack {
 }
 
 // The first order for one item and period that a warehouse could deliver.
-data Offer { subject: Subject, shortfall: Shortfall, hold: Hold, last_since: Duration? }
+data Offer { subject: Subject, shortfall: Shortfall, delay: Delay, last_since: Duration? }
 
-fn Offer.can_go(self) -> Bool { @hold is :clear | :given_up }
+fn Offer.can_go(self) -> Bool { @delay is :clear | :given_up }
 
 type Warehouse {
   open: Open? = none,
@@ -166,11 +166,11 @@ fn Warehouse.outlook(self, item: Str, now: Now) -> Outlook {
   if now.uptime < since + patience { :ahead } else { :ahead_impatiently }
 }
 
-// An item's wait starts when it's first kept back, and ends if there's no order for it to hold up.
+// An item's wait starts when it's first kept back, and ends if there's no order for it to delay.
 fn Warehouse.time_waits(edit self, offers: [Offer], now: Now) {
   @keeping_since.retain((item, _) => offers.any(offer => offer.subject.item == item))
   for offer in offers {
-    if offer.hold is :kept_back and not @keeping_since.has(offer.subject.item) {
+    if offer.delay is :kept_back and not @keeping_since.has(offer.subject.item) {
       @keeping_since[offer.subject.item] = now.uptime
     }
   }
@@ -525,13 +525,13 @@ pub fn Dispatcher.start_order(
 
   // It carries the urgency of the need that it's for, and no need that it could take is ahead.
   claim if result is some(order) {
-    any turn: Rank {
-      turn.urgency == order.urgency
-        and ledger.backlogs[order.subject].is_toward_demand(order.place, order.quantity, turn)
+    any served: Rank {
+      served.urgency == order.urgency
+        and ledger.backlogs[order.subject].is_toward_demand(order.place, order.quantity, served)
         and every subject, _ in ledger.backlogs {
           every rank: Rank {
             if (old self).could_take(before, subject, rank, ledger, plan, now, is_untried) {
-              turn.is_no_later_than(rank)
+              served.is_no_later_than(rank)
                 or before.puts_behind(subject.item, order.subject.item, is_untried)
             }
           }
@@ -552,8 +552,8 @@ pub fn Dispatcher.start_order(
 
   offers = @offers(warehouse, ledger, plan, now, is_untried_only: false)
   @warehouses[name].time_waits(untried + offers, now)
-  Offer { subject, shortfall, hold, .. } = try (first_of(untried) else first_of(offers))
-  spec turn = shortfall.rank
+  Offer { subject, shortfall, delay, .. } = try (first_of(untried) else first_of(offers))
+  spec served = shortfall.rank
   @order_count += 1
   order = Order {
     id: "{@id_prefix}-{@order_count}",
@@ -565,18 +565,18 @@ pub fn Dispatcher.start_order(
     by_way_of: if shortfall.destination == shortfall.place { none } else { shortfall.destination },
   }
 
-  // This names the turn that the last claim is about.
+  // This names the rank that the last claim is about.
   prove every rival, _ in ledger.backlogs {
     every rank: Rank {
       is_turn = before.has_declined_again and not before.has_declined(order)
       if (old self).could_take(before, rival, rank, ledger, plan, now, is_turn) {
-        turn.is_no_later_than(rank) or before.puts_behind(rival.item, order.subject.item, is_turn)
+        served.is_no_later_than(rank) or before.puts_behind(rival.item, order.subject.item, is_turn)
       }
     }
   }
 
   @warehouses[name].open = Open { order, is_in_doubt: false, is_being_sent: true }
-  @warehouses[name].has_given_up = hold is :given_up
+  @warehouses[name].has_given_up = delay is :given_up
   order
 }
 
@@ -688,12 +688,12 @@ fn Dispatcher.offer(
   if warehouse.is_short(subject.item, now) { return none }
   access = @access(warehouse, subject.item, now, is_untried_only)
   shortfall = try backlog.next(access, warehouse.chart(subject))
-  hold = @hold_on(warehouse, subject, shortfall, contested, ledger, plan, now, is_untried_only)
+  delay = @delay_for(warehouse, subject, shortfall, contested, ledger, plan, now, is_untried_only)
   last_since = warehouse.last_since(subject.item, is_untried_only)
-  Offer { subject, shortfall, hold, last_since }
+  Offer { subject, shortfall, delay, last_since }
 }
 
-fn Dispatcher.hold_on(
+fn Dispatcher.delay_for(
   self,
   warehouse: Warehouse,
   subject: Subject,
@@ -703,7 +703,7 @@ fn Dispatcher.hold_on(
   plan: Plan,
   now: Now,
   is_untried_only: Bool,
-) -> Hold {
+) -> Delay {
   spec kept_for = @kept_for(warehouse, subject.item, now, is_untried_only)
 
   proved require warehouse.is_in_step(ledger) and ledger.backlogs.has(subject)
@@ -736,8 +736,8 @@ fn Dispatcher.hold_on(
 }
 
 // A more urgent order for the same item may come back unfilled in a moment, and should then find
-// the other warehouses' stock still there. An order in doubt may take hours, so it holds up nobody.
-// Nor does one that both warehouses have declined before hold up a turn for the untried places,
+// the other warehouses' stock still there. An order in doubt may take hours, so it delays nobody.
+// Nor does one that both warehouses have declined before delay a turn for the untried places,
 // since there may always be such an order out.
 fn Dispatcher.must_wait(
   self,

@@ -77,7 +77,7 @@ test "a warehouse that's short of an item is offered others, and that one again 
   expect desk.call("north") == "30 blanket to delta/brook"
 }
 
-test "a busy warehouse is left alone, and its order goes to another" {
+test "a warehouse that's busy or answers 404 is left alone, and its order goes to another" {
   var desk = blankets_and_water()
   _ = desk.call("north")
   desk.reply("north", each(:busy(0s), :not_taken(0s)))
@@ -94,7 +94,7 @@ test "a warehouse gets the pause that it asks for" {
   expect desk.call("north") == "50 blanket to delta/brook"
 }
 
-test "a place that a warehouse declines doesn't hold up the others" {
+test "a place that a warehouse declines doesn't delay the others" {
   var desk = critical_and_routine()
   _ = desk.call("north")
   desk.reply("north", :declined)
@@ -140,7 +140,7 @@ fn village_and_district() -> Desk {
   ])
 }
 
-test "a village isn't cut off by a warehouse that rejects it, is busy or is in doubt" {
+test "a village isn't cut off by a warehouse that answers 400 or 404, is busy or is in doubt" {
   var desk = village_and_district()
   _ = desk.call("north")
   desk.reply("north", :declined)
@@ -180,7 +180,7 @@ test "a refusal of an order that goes by way of a district is about the district
 
 // Each answer takes a minute, so there's always a critical village whose 422 has lapsed.
 // By minute 45, both warehouses have declined them all.
-test "more declined villages than can be asked about in 10 minutes don't hold up a routine need" {
+test "more declined villages than can be asked about in 10 minutes don't delay a routine need" {
   var desk = desk_with([])
   desk.merge(List.filled_by(20, at => reported("hills/{at + 1}", 50, :critical)))
 

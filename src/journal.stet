@@ -4,7 +4,7 @@ import error
 import system
 import server/wal
 import ./editions { Edition, current_edition }
-import ./ledger { Event, Ledger, keep_charts }
+import ./ledger { Event, Ledger, every_backlog_keeps_charts }
 
 // Events that are saved together, so a crash keeps all of them or none. The first version didn't
 // save its edition, so that's the default.
@@ -67,7 +67,7 @@ pub fn Journal.record(edit self, take event: Event) {
   claim if event is :merged {
     succeeds
   } else {
-    keep_charts(old @ledger.backlogs, @ledger.backlogs)
+    every_backlog_keeps_charts(old @ledger.backlogs, @ledger.backlogs)
   }
 
   @ledger.apply(event, @unsaved.edition)

@@ -57,7 +57,8 @@ pub Conflict is Shown {
 }
 
 pub type Ledger {
-  // In order of arrival. Those from `merged_count` on are still being held.
+  // In order of arrival, so an `arrival` is a position here. Those from `merged_count` on are still
+  // being held.
   pub readonly reports: List<Report> = [],
   pub readonly merged_count: Size = 0,
   arrivals: Map<(Text, Text), Size> = Map(),
@@ -126,7 +127,7 @@ pub fn Ledger.taken_ending(self, arrival: Size) -> Ending? {
 }
 
 fn Ledger.rank(self, arrival: Size) -> Rank {
-  Rank { urgency: @reports[arrival].request.urgency, arrival: @turns[arrival] }
+  Rank { urgency: @reports[arrival].request.urgency, turn: @turns[arrival] }
 }
 
 pub fn Ledger.cover(self, subject: Subject, place: Str) -> Cover {
@@ -170,12 +171,16 @@ pub fn Ledger.apply(edit self, event: Event, edition: Edition = current_edition)
   }
 
   // No event takes back what a place was promised, up to its largest report that counts.
-  claim keep_promises(old @backlogs, @backlogs)
+  claim every_backlog_keeps_promises(old @backlogs, @backlogs)
 
   // Nor does any take goods from above away from a request that stands, even one that's being held.
-  claim if edition.freeing is :beyond_requests { keeps_goods_from_above(old self, self) }
+  claim if edition.freeing is :beyond_requests { every_request_keeps_from_above(old self, self) }
 
-  claim if event is :merged { succeeds } else { keep_charts(old @backlogs, @backlogs) }
+  claim if event is :merged {
+    succeeds
+  } else {
+    every_backlog_keeps_charts(old @backlogs, @backlogs)
+  }
 
   // A report is only ended by its own correction or withdrawal, just once and for good.
   claim every arrival: Size {
@@ -265,9 +270,9 @@ fn Ledger.hold_ending(edit self, arrival: Size, take ending: Ending) {
 }
 
 fn Ledger.merge(edit self, edition: Edition) {
-  claim have_same_orders(old @backlogs, @backlogs) and @merged_count == @reports.size
-  claim keep_promises(old @backlogs, @backlogs)
-  claim if edition.freeing is :beyond_requests { keeps_goods_from_above(old self, self) }
+  claim every_backlog_has_same_orders(old @backlogs, @backlogs) and @merged_count == @reports.size
+  claim every_backlog_keeps_promises(old @backlogs, @backlogs)
+  claim if edition.freeing is :beyond_requests { every_request_keeps_from_above(old self, self) }
   claim every arrival: Size {
     @endings.get(arrival) == (old self).taken_ending(arrival) and not @held_endings.has(arrival)
   }
@@ -275,7 +280,7 @@ fn Ledger.merge(edit self, edition: Edition) {
   var changed = Set<Subject>()
   held = @held_endings.keys()
   for at, arrival in held {
-    invariant keep_all_goods(old @backlogs, @backlogs)
+    invariant every_backlog_keeps_all_goods(old @backlogs, @backlogs)
     invariant every it: Size { @taken_ending(it) == (old self).taken_ending(it) }
     invariant every it, _ in @held_endings { held[at..].has(it) }
 
@@ -285,14 +290,17 @@ fn Ledger.merge(edit self, edition: Edition) {
 
   lowered = copy changed
   while @merged_count < @reports.size {
-    invariant keep_all_goods(old @backlogs, @backlogs)
+    invariant every_backlog_keeps_all_goods(old @backlogs, @backlogs)
 
     @merge_next(edit changed)
   }
 
   for subject in changed {
-    invariant have_same_orders(old @backlogs, @backlogs) and keep_promises(old @backlogs, @backlogs)
-    invariant if edition.freeing is :beyond_requests { keep_from_above(old @backlogs, @backlogs) }
+    invariant every_backlog_has_same_orders(old @backlogs, @backlogs)
+      and every_backlog_keeps_promises(old @backlogs, @backlogs)
+    invariant if edition.freeing is :beyond_requests {
+      every_backlog_keeps_from_above(old @backlogs, @backlogs)
+    }
 
     @share_out(subject, lowered.has(subject), edition)
   }
@@ -312,7 +320,7 @@ fn Ledger.note_kept_goods(self, arrival: Size, freeing: Freeing, edit changed: S
 
 // Takes a report out of the backlogs. One that's still being held never gets there.
 fn Ledger.end(edit self, arrival: Size, edit changed: Set<Subject>) {
-  claim keep_all_goods(old @backlogs, @backlogs)
+  claim every_backlog_keeps_all_goods(old @backlogs, @backlogs)
   claim every it: Size {
     @taken_ending(it) == (old self).taken_ending(it)
       and @held_endings.has(it) == ((old @held_endings).has(it) and it != arrival)
@@ -323,7 +331,7 @@ fn Ledger.end(edit self, arrival: Size, edit changed: Set<Subject>) {
   if arrival < @merged_count {
     Report { request, items } = @reports[arrival]
     for item, _ in items {
-      invariant keep_all_goods(old @backlogs, @backlogs)
+      invariant every_backlog_keeps_all_goods(old @backlogs, @backlogs)
       invariant every _, backlog in @backlogs { backlog.has_nothing_newer_than(@merged_count) }
       invariant every subject, backlog in @backlogs {
         is_done = subject.period == request.period
@@ -347,9 +355,12 @@ fn Ledger.end(edit self, arrival: Size, edit changed: Set<Subject>) {
 }
 
 fn Ledger.share_out(edit self, subject: Subject, is_lowered: Bool, edition: Edition) {
-  claim have_same_orders(old @backlogs, @backlogs) and keep_promises(old @backlogs, @backlogs)
+  claim every_backlog_has_same_orders(old @backlogs, @backlogs)
+    and every_backlog_keeps_promises(old @backlogs, @backlogs)
   claim every it, before in old @backlogs { has_same_standing(before, @backlogs[it]) }
-  claim if edition.freeing is :beyond_requests { keep_from_above(old @backlogs, @backlogs) }
+  claim if edition.freeing is :beyond_requests {
+    every_backlog_keeps_from_above(old @backlogs, @backlogs)
+  }
 
   if is_lowered { @backlogs[subject].free_goods(edition.freeing) }
   @backlogs[subject].share_out(edition.sharing)
@@ -357,7 +368,7 @@ fn Ledger.share_out(edit self, subject: Subject, is_lowered: Bool, edition: Edit
 
 fn Ledger.merge_next(edit self, edit changed: Set<Subject>) {
   proved require @merged_count < @reports.size and every it: Size { not @held_endings.has(it) }
-  claim keep_all_goods(old @backlogs, @backlogs)
+  claim every_backlog_keeps_all_goods(old @backlogs, @backlogs)
 
   arrival = @merged_count
   rank = @rank(arrival)
@@ -366,7 +377,7 @@ fn Ledger.merge_next(edit self, edit changed: Set<Subject>) {
 
   Report { request, items } = @reports[arrival]
   for item, quantity in items {
-    invariant keep_all_goods(old @backlogs, @backlogs)
+    invariant every_backlog_keeps_all_goods(old @backlogs, @backlogs)
     invariant every _, backlog in @backlogs { backlog.has_nothing_newer_than(arrival) }
     invariant comes_from(@backlogs, @reports, @turns, arrival + 1, @endings)
     invariant every earlier in 0..arrival {
@@ -381,7 +392,7 @@ fn Ledger.merge_next(edit self, edit changed: Set<Subject>) {
 
     subject = Subject { item, period: request.period }
     edit backlog = @backlogs.get_or_insert(subject, Backlog.new())
-    if rank.arrival == arrival {
+    if rank.turn == arrival {
       backlog.report(request.place, quantity, rank)
     } else {
       backlog.revise(request.place, quantity, rank)
@@ -392,7 +403,7 @@ fn Ledger.merge_next(edit self, edit changed: Set<Subject>) {
 }
 
 fn Ledger.place(edit self, order: Order) {
-  claim keep_charts(old @backlogs, @backlogs)
+  claim every_backlog_keeps_charts(old @backlogs, @backlogs)
 
   if order.quantity <= 0 or @unanswered.has(order.id) { fail Conflict.unneeded_order }
   edit backlog = @backlogs.get(order.subject) else fail Conflict.unneeded_order
@@ -407,8 +418,8 @@ fn Ledger.place(edit self, order: Order) {
 }
 
 fn Ledger.settle(edit self, order_id: Str, accepted: Int, edition: Edition) {
-  claim if edition.freeing is :beyond_requests { keeps_goods_from_above(old self, self) }
-  claim keep_charts(old @backlogs, @backlogs)
+  claim if edition.freeing is :beyond_requests { every_request_keeps_from_above(old self, self) }
+  claim every_backlog_keeps_charts(old @backlogs, @backlogs)
 
   order = @unanswered.get(order_id) else fail Conflict.no_such_order
   if not 0 <= accepted <= order.quantity { fail Conflict.wrong_quantity }

@@ -5,7 +5,7 @@ spec fn is_merged(backlogs: Map<Subject, Backlog>, report: Report, turn: Size, i
   Request { place, period, urgency, .. } = report.request
   backlogs.get(Subject { item, period }) is some(backlog)
     and report.items.get(item) is some(quantity)
-    and (quantity == 0 or backlog.stands(place, quantity, Rank { urgency, arrival: turn }))
+    and (quantity == 0 or backlog.stands(place, quantity, Rank { urgency, turn: turn }))
 }
 
 spec fn asks_for(
@@ -38,7 +38,7 @@ spec fn comes_from(
               at < count
                 and not endings.has(at)
                 and turns.get(at) is some(turn)
-                and turn == rank.arrival
+                and turn == rank.turn
                 and asks_for(report, subject, place, quantity, rank.urgency)
             }
           }
@@ -99,7 +99,10 @@ spec fn Ledger.replaced_by(self, request: Request) -> Size? {
 
 // ## What a change keeps
 
-spec fn have_same_orders(before: Map<Subject, Backlog>, after: Map<Subject, Backlog>) -> Bool {
+spec fn every_backlog_has_same_orders(
+  before: Map<Subject, Backlog>,
+  after: Map<Subject, Backlog>,
+) -> Bool {
   every subject: Subject {
     every place: Text {
       (after.get(subject)?.awaited(place) else 0) == (before.get(subject)?.awaited(place) else 0)
@@ -109,14 +112,17 @@ spec fn have_same_orders(before: Map<Subject, Backlog>, after: Map<Subject, Back
   }
 }
 
-spec fn keep_promises(before: Map<Subject, Backlog>, after: Map<Subject, Backlog>) -> Bool {
+spec fn every_backlog_keeps_promises(
+  before: Map<Subject, Backlog>,
+  after: Map<Subject, Backlog>,
+) -> Bool {
   every subject, backlog in before {
     after.get(subject) is some(later) and keeps_promises(backlog, later)
   }
 }
 
 // Whether each request that still stands has kept its place's goods from above, up to its quantity.
-spec fn keeps_goods_from_above(before: Ledger, after: Ledger) -> Bool {
+spec fn every_request_keeps_from_above(before: Ledger, after: Ledger) -> Bool {
   every arrival, report in after.reports {
     after.endings.has(arrival) or every item, quantity in report.items {
       (subject, place) = (Subject { item, period: report.request.period }, report.request.place)
@@ -125,7 +131,10 @@ spec fn keeps_goods_from_above(before: Ledger, after: Ledger) -> Bool {
   }
 }
 
-spec fn keep_from_above(before: Map<Subject, Backlog>, after: Map<Subject, Backlog>) -> Bool {
+spec fn every_backlog_keeps_from_above(
+  before: Map<Subject, Backlog>,
+  after: Map<Subject, Backlog>,
+) -> Bool {
   every subject, backlog in before {
     after.get(subject) is some(later)
       and every place: Text { keeps_from_above(backlog, later, place, 0) }
@@ -133,7 +142,10 @@ spec fn keep_from_above(before: Map<Subject, Backlog>, after: Map<Subject, Backl
 }
 
 // Whether every chart that fitted one ledger's backlogs also fits the other's.
-pub spec fn keep_charts(before: Map<Subject, Backlog>, after: Map<Subject, Backlog>) -> Bool {
+pub spec fn every_backlog_keeps_charts(
+  before: Map<Subject, Backlog>,
+  after: Map<Subject, Backlog>,
+) -> Bool {
   every subject: Subject {
     if before.get(subject) is some(backlog) {
       after.get(subject) is some(later) and keeps_charts(backlog, later)
@@ -143,8 +155,11 @@ pub spec fn keep_charts(before: Map<Subject, Backlog>, after: Map<Subject, Backl
   }
 }
 
-spec fn keep_all_goods(before: Map<Subject, Backlog>, after: Map<Subject, Backlog>) -> Bool {
-  have_same_orders(before, after) and every subject, backlog in before {
+spec fn every_backlog_keeps_all_goods(
+  before: Map<Subject, Backlog>,
+  after: Map<Subject, Backlog>,
+) -> Bool {
+  every_backlog_has_same_orders(before, after) and every subject, backlog in before {
     after.get(subject) is some(later)
       and every place: Text { later.promised(place) >= backlog.promised(place) }
   }

@@ -350,7 +350,7 @@ test "an order that a warehouse plainly didn't take goes to another" {
   })
 }
 
-test "an order that's rejected as a bad request doesn't hold up the others" {
+test "an order that's rejected as a bad request doesn't delay the others" {
   with_plan(() => {
     Peers.refusals[("blanket", "delta/ashford")] = 400
     worker = start_command(run_worker)
@@ -569,7 +569,7 @@ test "a cut-off village's goods keep their urgency, and its team hears that they
   })
 }
 
-test "a cut-off village's goods are its own, even if its district lacks its remainder" {
+test "a cut-off village's goods are its own, even if its district doesn't get its remainder" {
   with_plan(() => {
     use_plan(["north"], ["delta/ashford"])
     Peers.stock["north"] = 50

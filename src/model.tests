@@ -100,7 +100,7 @@ fn World.coming(self, subject: Subject, spot: Spot) -> Int {
   coming
 }
 
-// All that's coming counts toward a place's own report. But a village's lack is only lessened by
+// All that's coming counts toward a place's own report. But a village's gap is only lessened by
 // what's coming for the place itself, and never by a neighbor's surplus.
 fn World.uncovered(self, subject: Subject, spot: Spot) -> Int {
   coming = @coming(subject, spot)
@@ -370,7 +370,7 @@ fn World.expect_no_idle_goods(self, subject: Subject, spot: Spot) {
   cover = @cover(subject, spot)
   if cover.accepted <= (@largest.get((subject, spot)) else 0) { return }
 
-  // A place that has more than it reported keeps nothing that its villages lack. Beyond its largest
+  // A place that has more than it reported keeps nothing that its villages need. Beyond its largest
   // standing request, it has only taken goods from above to pass them on.
   kept = cover.accepted - sum_of_villages(spot, it => @cover(subject, it).accepted)
   expect kept == 0 or sum_of_villages(spot, it => @uncovered(subject, it)) == 0

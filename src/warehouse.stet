@@ -7,7 +7,7 @@ import ./ledger { Order }
 
 const declined_status = 422
 
-// These blame the order itself, so offering it again would only hold up the others.
+// These blame the order itself, so offering it again would only delay the others.
 const rejected_statuses: List<u16> = [400, 413]
 
 // These are about the warehouse, and never the order. A 503 only counts with Retry-After.

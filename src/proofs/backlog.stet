@@ -191,7 +191,7 @@ proof fn servable_needs_reach_up(backlog: Backlog, outer: PlaceId, access: Acces
 
 // An order toward the first demand inside `outer` that can be served, which keeps the queue's order
 // inside that demand's place, also keeps it in the places from there up to `outer`.
-proof fn order_holds_around(
+proof fn order_is_kept_around(
   backlog: Backlog,
   outer: PlaceId,
   first: Size,

@@ -21,7 +21,7 @@ pub spec fn has_room_at(tally: Tally, id: Int) -> Bool {
   }
 }
 
-// What a place lacks is its own, or is lacked by a place directly inside it, and so on down.
+// What's uncovered at a place is its own, or that of a place directly inside it, and so on down.
 pub proof fn some_place_can_order(tally: Tally, id: PlaceId) {
   require has_room_at(tally, id)
   claim any at, place in tally.needs.places {
@@ -38,7 +38,7 @@ pub proof fn some_place_can_order(tally: Tally, id: PlaceId) {
   } else {
     total_splits(tally, id, places.size)
 
-    // No place directly inside lacks anything, so each counts for just what's on the way to it.
+    // Every place directly inside is covered, so each counts for just what's on the way to it.
     prove places[id].inner_need <= ids.sum(at => if places[at].parent == id {
       supply_within(tally.supplies[..places.size], at)
     } else {
@@ -47,7 +47,7 @@ pub proof fn some_place_can_order(tally: Tally, id: PlaceId) {
   }
 }
 
-// Whatever surplus its neighbors have, a district has room for all that a village lacks, less
+// Whatever surplus its neighbors have, a district has room for all that a village still needs, less
 // what's on the way for the district itself.
 pub proof fn no_surplus_blocks_a_neighbor(tally: Tally, id: PlaceId, outer: PlaceId) {
   require id < tally.supplies.size and tally.needs.places[id].parent == outer
