@@ -49,8 +49,9 @@ pub fn Access.is_cut_off(self, place: Str) -> Bool {
   has_declined and @stocked.all(it => it.rules_out(place, @uptime))
 }
 
-// Whether some warehouse that isn't waited for has declined nothing, so that no place is cut off.
-pub fn Access.has_holdout(self) -> Bool {
+// A detour is only for a place that's cut off. None is while a warehouse that isn't waited for has
+// declined nothing, since that one could be asked to deliver anywhere.
+pub fn Access.rules_out_detours(self) -> Bool {
   @stocked.any(it => not it.is_waited_for and it.declines.is_empty())
 }
 

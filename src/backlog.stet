@@ -238,7 +238,7 @@ fn Backlog.orderable(self, demand: Demand, access: Access) -> Int {
 
 // Returns the most urgent need that's still uncovered, of those that `access` lets goods reach.
 pub fn Backlog.next(self, access: Access, chart: Chart = no_chart) -> Shortfall? {
-  proved require @can_go_by(chart, access)
+  proved require @matches_chart_if_any(chart, access)
 
   // No report that could be ordered for is passed over, except for one whose turn is no later.
   claim every rank: Rank {
@@ -287,11 +287,11 @@ pub fn Backlog.next(self, access: Access, chart: Chart = no_chart) -> Shortfall?
     uncovered_is_servable(self, top, access)
   }
 
-  barriers = @barriers(chart, access)
+  out_of_reach = @out_of_reach(chart, access)
   for at, demand in @demands {
     invariant every earlier in @demands[..at] { not @can_serve(earlier, access) }
 
-    if barriers.has(demand.place) { continue }
+    if out_of_reach.has(demand.place) { continue }
     if @is_servable(demand, access, chart) { return @serve(demand, access, chart) }
   }
 
@@ -306,7 +306,7 @@ pub fn Backlog.has_waiting_above(
   chart: Chart,
   inside: PlaceId? = none,
 ) -> Bool {
-  proved require @can_go_by(chart, access)
+  proved require @matches_chart_if_any(chart, access)
   claim result == any demand in @demands {
     demand.rank.urgency.level > urgency.level
       and (if inside is some(outer) { @tally.is_below(demand.place, outer) })
@@ -317,10 +317,10 @@ pub fn Backlog.has_waiting_above(
 
   proof waiting_is_servable(self, access)
   proof servable_is_waiting(self, access)
-  barriers = @barriers(chart, access)
+  out_of_reach = @out_of_reach(chart, access)
   for demand in @demands {
     if demand.rank.urgency.level <= urgency.level { break }
-    if barriers.has(demand.place) { continue }
+    if out_of_reach.has(demand.place) { continue }
     if inside is some(outer) and not @tally.is_below(demand.place, outer) { continue }
     if @is_servable(demand, access, chart) { return true }
   }
@@ -331,7 +331,7 @@ pub fn Backlog.has_waiting_above(
 // A district's urgency only stretches to the quantity that it reported. Returns whether an order
 // for `place` could use that up, ahead of a more urgent need in the district that `access` reaches.
 pub fn Backlog.crowds_out(self, place: Str, access: Access, chart: Chart) -> Bool {
-  proved require @can_go_by(chart, access)
+  proved require @matches_chart_if_any(chart, access)
   claim result == @would_crowd_out(place, access)
 
   id = @ids.get(place) else return false
@@ -389,7 +389,7 @@ fn Backlog.is_crowded(
   chart: Chart,
 ) -> Bool {
   proved require id < @names.size and @are_pressing_around(id, around) and around.has(outer)
-  proved require @can_go_by(chart, access)
+  proved require @matches_chart_if_any(chart, access)
   claim result == @would_use_up(outer, id, access)
 
   // The district's remainder has no urgency of its own.
@@ -416,16 +416,16 @@ pub fn Backlog.reaches(self, place: Str, access: Access) -> Bool {
 
 // Whether anything could be ordered toward a demand, for its own place or for one inside it.
 fn Backlog.is_servable(self, outer: Demand, access: Access, chart: Chart) -> Bool {
-  proved require @demands.has(outer) and @can_go_by(chart, access)
+  proved require @demands.has(outer) and @matches_chart_if_any(chart, access)
   claim result == @can_serve(outer, access)
 
-  if @is_blocked(outer.place, access, chart) { return false }
+  if @has_nothing_to_order_in_area(outer.place, access, chart) { return false }
   if @orderable(outer, access) > 0 { return true }
-  barriers = @barriers(chart, access)
+  out_of_reach = @out_of_reach(chart, access)
   @has_needs_inside(outer.place)
     and @tally.fit(outer.place, @left_to_order(outer)) > 0
     and @demands.any(inner => {
-      not barriers.has(inner.place)
+      not out_of_reach.has(inner.place)
         and @tally.is_within(inner.place, outer.place)
         and @orderable(inner, access) > 0
     })
@@ -434,7 +434,9 @@ fn Backlog.is_servable(self, outer: Demand, access: Access, chart: Chart) -> Boo
 // A district's report includes its villages', so its turn goes to their demands first, in their own
 // order and with the district's rank. Serving the district first would add the reports together.
 fn Backlog.serve(self, outer: Demand, access: Access, chart: Chart) -> Shortfall {
-  proved require @demands.has(outer) and @can_serve(outer, access) and @can_go_by(chart, access)
+  proved require @demands.has(outer)
+    and @can_serve(outer, access)
+    and @matches_chart_if_any(chart, access)
   claim result.rank == outer.rank
     and result.quantity > 0
     and @is_route(result.place, result.destination, access)
@@ -450,13 +452,13 @@ fn Backlog.serve(self, outer: Demand, access: Access, chart: Chart) -> Shortfall
 
   proof servable_needs_reach_up(self, outer.place, access)
   if @has_needs_inside(outer.place) {
-    barriers = @barriers(chart, access)
+    out_of_reach = @out_of_reach(chart, access)
     for at, inner in @demands {
       invariant every earlier in @demands[..at] {
         not (@tally.is_below(earlier.place, outer.place) and @can_serve(earlier, access))
       }
 
-      if barriers.has(inner.place) { continue }
+      if out_of_reach.has(inner.place) { continue }
       if @tally.is_below(inner.place, outer.place) and @is_servable(inner, access, chart) {
         served = @serve(inner, access, chart)
         proof order_is_kept_around(self, outer.place, at, served.place, served.quantity, access)

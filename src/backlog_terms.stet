@@ -236,8 +236,8 @@ spec fn Backlog.has_outline(self, chart: Chart) -> Bool {
   size = @names.size
   chart.within.size == size
     and chart.declined_until.size == size
-    and chart.shut_until.size == size
-    and chart.sealed_until.size == size
+    and chart.no_direct_route_until.size == size
+    and chart.no_route_until.size == size
     and every outer, ids in chart.within {
       (every id in ids { id < size })
         and every id in 0..size { ids.has(id) == @tally.is_within(id, outer) }
@@ -251,15 +251,15 @@ spec fn Chart.lasts(self, id: Int, time: Duration) -> Bool {
 
 // Whether what a chart says of one place follows from its 422s.
 spec fn Backlog.is_surveyed(self, chart: Chart, id: PlaceId) -> Bool {
-  chart.shut_until.get(id) is some(shut)
-    and chart.sealed_until.get(id) is some(sealed)
+  chart.no_direct_route_until.get(id) is some(no_direct_route)
+    and chart.no_route_until.get(id) is some(no_route)
     and id < @names.size
-    and chart.lasts(id, shut)
-    and sealed <= max(shut, 0s)
+    and chart.lasts(id, no_direct_route)
+    and no_route <= max(no_direct_route, 0s)
     and every other in 0..@names.size {
       if @has_report(other) {
-        (if @tally.is_within(other, id) { chart.lasts(other, shut) })
-          and (if @tally.is_within(id, other) { chart.lasts(other, sealed) })
+        (if @tally.is_within(other, id) { chart.lasts(other, no_direct_route) })
+          and (if @tally.is_within(id, other) { chart.lasts(other, no_route) })
           and if @tally.is_below(id, other) and chart.declined_until.get(id) is some(some(_)) {
             chart.takers.has(other)
           }
@@ -268,7 +268,7 @@ spec fn Backlog.is_surveyed(self, chart: Chart, id: PlaceId) -> Bool {
 }
 
 // Whether a chart is up to date with this backlog and these 422s.
-pub spec fn Backlog.is_charted(self, chart: Chart, declines: Declines) -> Bool {
+pub spec fn Backlog.matches_chart(self, chart: Chart, declines: Declines) -> Bool {
   opaque
   @has_outline(chart)
     and (every id, name in @names { chart.declined_until[id] == declines.get(name) })
@@ -276,21 +276,29 @@ pub spec fn Backlog.is_charted(self, chart: Chart, declines: Declines) -> Bool {
 }
 
 // Whether it's up to date, except perhaps with the last 422 for one place.
-pub spec fn Backlog.is_charted_but_for(self, chart: Chart, declines: Declines, place: Str) -> Bool {
+pub spec fn Backlog.matches_chart_but_for(
+  self,
+  chart: Chart,
+  declines: Declines,
+  place: Str,
+) -> Bool {
   any before: Declines {
-    @is_charted(chart, before)
+    @matches_chart(chart, before)
       and every other: Text { other == place or before.get(other) == declines.get(other) }
   }
 }
 
-pub spec fn Backlog.can_go_by(self, chart: Chart, access: Access) -> Bool {
-  @is_charted(chart, access.declines)
-    or (chart.within.is_empty() and chart.shut_until.is_empty() and chart.sealed_until.is_empty())
+// Whether it's up to date, or is `no_chart`. That's all that a search needs.
+pub spec fn Backlog.matches_chart_if_any(self, chart: Chart, access: Access) -> Bool {
+  @matches_chart(chart, access.declines)
+    or (chart.within.is_empty()
+      and chart.no_direct_route_until.is_empty()
+      and chart.no_route_until.is_empty())
 }
 
 // Whether a declined place needs goods of its own, and one around it has a report and no 422
 // standing.
-pub spec fn Backlog.has_way_round(self, declines: Declines, uptime: Duration) -> Bool {
+pub spec fn Backlog.has_detour(self, declines: Declines, uptime: Duration) -> Bool {
   any id, place in @tally.needs.places {
     declines.has(@names[id])
       and place.need() > place.inner_need + @tally.supplies[id].direct
@@ -309,7 +317,7 @@ pub spec fn has_same_places(before: Backlog, after: Backlog) -> Bool { after.nam
 pub spec fn keeps_charts(before: Backlog, after: Backlog) -> Bool {
   every chart: Chart {
     every declines: Declines {
-      if before.is_charted(chart, declines) { after.is_charted(chart, declines) }
+      if before.matches_chart(chart, declines) { after.matches_chart(chart, declines) }
     }
   }
 }

@@ -3,7 +3,7 @@ part dispatch_charts
 
 import ./access { Access, Declines, Stockist, no_declines, no_places }
 import ./backlog {
-  Backlog, Chart, Rank, Shortfall, Urgency, no_chart, nothing_waits_ahead, holdout_cuts_nothing_off,
+  Backlog, Chart, Rank, Shortfall, Urgency, no_chart, nothing_waits_ahead, no_place_is_cut_off,
 }
 import ./ledger { Event, Ledger, Order, Subject }
 import ./plan { Plan, is_within }
@@ -225,7 +225,7 @@ pub type Dispatcher {
 
 // `id_prefix` has to be new in every run, so that no two orders share an id.
 pub fn Dispatcher.new(names: [Text], retry: Duration, id_prefix: Str) -> Dispatcher {
-  claim every ledger: Ledger { result.is_in_step(ledger) }
+  claim every ledger: Ledger { result.has_charted(ledger) }
 
   Dispatcher { warehouses: Map.of(names, name => (name, Warehouse {})), retry, id_prefix }
 }
@@ -268,7 +268,7 @@ pub fn Dispatcher.resume(edit self, order: Order) {
   claim @warehouses[order.warehouse].open == Open { order, is_in_doubt: true, is_being_sent: false }
   claim keeps_doubts(old self, self, apart_from: order.warehouse)
   claim every ledger: Ledger {
-    if (old self).is_in_step(ledger) { @is_in_step(ledger) }
+    if (old self).has_charted(ledger) { @has_charted(ledger) }
   }
 
   @warehouses[order.warehouse].open = Open { order, is_in_doubt: true, is_being_sent: false }
@@ -279,7 +279,7 @@ pub fn Dispatcher.start_repeat(edit self, name: Str, now: Now) -> Order? {
   claim keeps_doubts(old self, self, apart_from: none)
   claim keeps_turns(old self, self)
   claim every ledger: Ledger {
-    if (old self).is_in_step(ledger) { @is_in_step(ledger) }
+    if (old self).has_charted(ledger) { @has_charted(ledger) }
   }
 
   // It's the very same order, and it stays in doubt.
@@ -429,8 +429,8 @@ pub fn Dispatcher.start_order(
   spec before = (old @warehouses)[name]
   spec is_free = before.open is none and now.uptime >= before.rests_until
 
-  proved require @is_in_step(ledger)
-  claim @is_in_step(ledger)
+  proved require @has_charted(ledger)
+  claim @has_charted(ledger)
   claim keeps_doubts(old self, self, apart_from: none)
   claim keeps_turns(old self, self)
 
@@ -606,7 +606,7 @@ fn Dispatcher.offers(
   now: Now,
   is_untried_only: Bool,
 ) -> List<Offer> {
-  proved require warehouse.is_in_step(ledger)
+  proved require warehouse.has_charted(ledger)
   claim every subject, _ in ledger.backlogs {
     every rank: Rank {
       if @could_take(warehouse, subject, rank, ledger, plan, now, is_untried_only) {
@@ -665,7 +665,7 @@ fn Dispatcher.offer(
   now: Now,
   is_untried_only: Bool,
 ) -> Offer? {
-  proved require warehouse.is_in_step(ledger)
+  proved require warehouse.has_charted(ledger)
   proved require ledger.backlogs.get(subject) is some(it) and identical(it, backlog)
   proved require if @is_contested(warehouse, subject.item, ledger, now) {
     contested.has(subject.item)
@@ -706,7 +706,7 @@ fn Dispatcher.delay_for(
 ) -> Delay {
   spec kept_for = @kept_for(warehouse, subject.item, now, is_untried_only)
 
-  proved require warehouse.is_in_step(ledger) and ledger.backlogs.has(subject)
+  proved require warehouse.has_charted(ledger) and ledger.backlogs.has(subject)
   proved require if @is_contested(warehouse, subject.item, ledger, now) {
     contested.has(subject.item)
   }
@@ -771,13 +771,13 @@ fn Dispatcher.keeps_back(
 ) -> Bool {
   spec is_wanted = @is_wanted_above(subject.item, shortfall.rank.urgency, ahead, ledger, plan, now)
 
-  proved require warehouse.is_in_step(ledger)
+  proved require warehouse.has_charted(ledger)
     and ledger.backlogs.has(subject)
     and ahead.is_looking_ahead
   proved require identical(ahead.declines, warehouse.declines.get(subject.item) else no_declines)
   claim result == (is_wanted or ledger.backlogs[subject].would_crowd_out(shortfall.place, ahead))
 
-  if ahead.has_holdout() {
+  if ahead.rules_out_detours() {
     proof nothing_is_kept_back(self, subject.item, ahead, ledger, plan, now)
     return false
   }
@@ -823,8 +823,8 @@ pub fn Dispatcher.finish_call(
   spec before = (old @warehouses)[name].open
   spec had_no_effect = outcome is :busy(_) | :not_taken(_) | :rejected(_)
 
-  proved require @is_in_step(ledger)
-  claim @is_in_step(ledger)
+  proved require @has_charted(ledger)
+  claim @has_charted(ledger)
   claim keeps_doubts(old self, self, apart_from: name)
 
   // An unknown outcome leaves the order in doubt, and only the warehouse's own answer ends that.

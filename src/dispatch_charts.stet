@@ -1,30 +1,31 @@
-// Keeps each warehouse's charts in step with its 422s and with the ledger. They only save time, and
-// make no difference to which order is chosen.
+// Keeps each warehouse's charts up to date with its 422s and with the ledger. They only save time,
+// and make no difference to which order is chosen.
 part of dispatch
 
 fn Warehouse.chart(self, subject: Subject) -> read Chart { @charts.get(subject) else no_chart }
 
-// Whether there's an up-to-date chart for just the subjects whose item has been declined.
-spec fn is_up_to_date(
+// Whether a subject has a chart that matches its backlog if its item has been declined, and
+// otherwise has none.
+spec fn has_right_chart(
   charts: Map<Subject, Chart>,
   declines: Map<Text, Declines>,
   ledger: Ledger,
   subject: Subject,
 ) -> Bool {
   if ledger.backlogs.get(subject) is some(backlog) and declines.get(subject.item) is some(places) {
-    charts.get(subject) is some(chart) and backlog.is_charted(chart, places)
+    charts.get(subject) is some(chart) and backlog.matches_chart(chart, places)
   } else {
     not charts.has(subject)
   }
 }
 
-spec fn Warehouse.is_in_step(self, ledger: Ledger) -> Bool {
-  every subject: Subject { is_up_to_date(@charts, @declines, ledger, subject) }
+spec fn Warehouse.has_charted(self, ledger: Ledger) -> Bool {
+  every subject: Subject { has_right_chart(@charts, @declines, ledger, subject) }
 }
 
-// Whether every warehouse's charts agree with its 422s and with this ledger.
-pub spec fn Dispatcher.is_in_step(self, ledger: Ledger) -> Bool {
-  every _, warehouse in @warehouses { warehouse.is_in_step(ledger) }
+// Whether every warehouse has the right chart for every subject in this ledger.
+pub spec fn Dispatcher.has_charted(self, ledger: Ledger) -> Bool {
+  every _, warehouse in @warehouses { warehouse.has_charted(ledger) }
 }
 
 // Whether a subject has no chart yet, or one that only lacks the last 422 for this place.
@@ -36,18 +37,20 @@ spec fn is_one_behind(
   subject: Subject,
 ) -> Bool {
   ledger.backlogs.get(subject) is some(backlog)
-    and if charts.get(subject) is some(chart) { backlog.is_charted_but_for(chart, places, place) }
+    and if charts.get(subject) is some(chart) {
+      backlog.matches_chart_but_for(chart, places, place)
+    }
 }
 
 // This has to follow each merge.
 pub fn Dispatcher.make_charts(edit self, ledger: Ledger) {
-  claim @is_in_step(ledger)
+  claim @has_charted(ledger)
 
   for _, edit warehouse in @warehouses { warehouse.make_charts(ledger) }
 }
 
 fn Warehouse.make_charts(edit self, ledger: Ledger) {
-  claim @is_in_step(ledger)
+  claim @has_charted(ledger)
 
   @charts.clear()
   for subject, backlog in ledger.backlogs {
@@ -55,7 +58,7 @@ fn Warehouse.make_charts(edit self, ledger: Ledger) {
       if _rest.has(it) {
         not @charts.has(it)
       } else {
-        is_up_to_date(@charts, @declines, ledger, it)
+        has_right_chart(@charts, @declines, ledger, it)
       }
     }
 
@@ -72,15 +75,15 @@ fn mark_charts(
   ledger: Ledger,
 ) {
   proved require declines.has(item) and every subject: Subject {
-    is_up_to_date(charts, declines, ledger, subject)
+    has_right_chart(charts, declines, ledger, subject)
       or (subject.item == item and is_one_behind(charts, declines[item], place, ledger, subject))
   }
 
-  claim every subject: Subject { is_up_to_date(charts, declines, ledger, subject) }
+  claim every subject: Subject { has_right_chart(charts, declines, ledger, subject) }
 
   for subject, backlog in ledger.backlogs {
     invariant every it: Subject {
-      is_up_to_date(charts, declines, ledger, it)
+      has_right_chart(charts, declines, ledger, it)
         or (it.item == item
           and _rest.has(it)
           and is_one_behind(charts, declines[item], place, ledger, it))
@@ -97,7 +100,7 @@ fn mark_charts(
 
 // ## Which items might be kept back
 
-// Whether a need for this item that the warehouse has declined is in the queue with a way round, or
+// Whether a need for this item that the warehouse has declined is in the queue with a detour, or
 // is in an open order.
 spec fn Dispatcher.is_contested(
   self,
@@ -108,7 +111,7 @@ spec fn Dispatcher.is_contested(
 ) -> Bool {
   warehouse.declines.get(item) is some(places)
     and ((any subject, backlog in ledger.backlogs {
-      subject.item == item and backlog.has_way_round(places, now.uptime)
+      subject.item == item and backlog.has_detour(places, now.uptime)
     })
       or any _, other in @warehouses {
         other.open is some(open)
@@ -119,7 +122,7 @@ spec fn Dispatcher.is_contested(
 
 // The only items that a warehouse might have to keep back.
 fn Dispatcher.contested_items(self, warehouse: Warehouse, ledger: Ledger, now: Now) -> Set<Text> {
-  proved require warehouse.is_in_step(ledger)
+  proved require warehouse.has_charted(ledger)
   claim every item: Text {
     if @is_contested(warehouse, item, ledger, now) { result.has(item) }
   }
@@ -128,12 +131,12 @@ fn Dispatcher.contested_items(self, warehouse: Warehouse, ledger: Ledger, now: N
   for subject, chart in warehouse.charts {
     invariant every it, backlog in ledger.backlogs {
       if warehouse.declines.get(it.item) is some(places)
-          and backlog.has_way_round(places, now.uptime) {
+          and backlog.has_detour(places, now.uptime) {
         _rest.has(it) or items.has(it.item)
       }
     }
 
-    if ledger.backlogs[subject].has_detour(chart, now.uptime) { items.add(subject.item) }
+    if ledger.backlogs[subject].may_have_detour(chart, now.uptime) { items.add(subject.item) }
   }
 
   spec queued = items
@@ -165,9 +168,9 @@ proof fn nothing_is_kept_back(
   now: Now,
 ) {
   require ahead.is_looking_ahead
-  require ahead.has_holdout()
+  require ahead.rules_out_detours()
     or ((every subject, backlog in ledger.backlogs {
-      subject.item != item or not backlog.has_way_round(ahead.declines, ahead.uptime)
+      subject.item != item or not backlog.has_detour(ahead.declines, ahead.uptime)
     })
       and every _, other in dispatcher.warehouses {
         if other.open is some(open) and open.order.subject.item == item {
@@ -185,7 +188,7 @@ proof fn nothing_is_kept_back(
     }
   }
 
-  if ahead.has_holdout() { holdout_cuts_nothing_off(ahead) }
+  if ahead.rules_out_detours() { no_place_is_cut_off(ahead) }
   prove every subject, backlog in ledger.backlogs {
     if subject.item == item {
       (every urgency: Urgency { not backlog.is_waiting_above(urgency, ahead) })

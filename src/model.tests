@@ -135,7 +135,7 @@ fn World.is_ruled_out(self, depot: Depot, item: Str, spot: Spot) -> Bool {
 }
 
 // The place that would take this warehouse's goods if `target` were cut off.
-fn World.way_round(self, depot: Depot, subject: Subject, target: Spot) -> Spot? {
+fn World.detour(self, depot: Depot, subject: Subject, target: Spot) -> Spot? {
   around = Spot.all.filter(it => {
     it != target
       and is_inside(target.path, it)
@@ -152,7 +152,7 @@ fn World.destination(self, depot: Depot, subject: Subject, target: Spot) -> Spot
   if not @is_turned_down(depot, item, target) { return target }
   is_cut_off = @depots.all((_, it) => @is_ruled_out(it, item, target))
   if not (is_cut_off and @has_422_standing(depot, item, target.path)) { return none }
-  @way_round(depot, subject, target)
+  @detour(depot, subject, target)
 }
 
 // Whether this warehouse has declined `target`, and could supply it once the others have answered.
@@ -167,7 +167,7 @@ fn World.is_kept_for(
   is_impatient = depot.keeping_since.get(item) is some(since) and @time >= since + 10m
   depot.declined_at.has((item, target.path))
     and @is_open(subject.period)
-    and @way_round(depot, subject, target) is some(to)
+    and @detour(depot, subject, target) is some(to)
     and not (is_untried_only and depot.declined_at.has((item, to.path)))
     and @depots.all((_, it) => {
       @is_ruled_out(it, item, target)

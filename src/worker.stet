@@ -142,7 +142,7 @@ type Worker {
   next_notices: Duration = 0s,
   is_done: Bool = false,
 }
-  claim @dispatcher.is_in_step(@journal.ledger)
+  claim @dispatcher.has_charted(@journal.ledger)
 
 // The input has ended, no order is unanswered, and every team has heard a final status.
 spec fn Worker.has_finished(self) -> Bool {
@@ -219,7 +219,7 @@ fn Worker.handle(edit self, message: Message, plan: Plan, now: Now) {
     :printed => {
       bulletin = @printing.take() else panic("only a bulletin is printed")
       for (arrival, progress) in bulletin.told {
-        invariant @dispatcher.is_in_step(@journal.ledger)
+        invariant @dispatcher.has_charted(@journal.ledger)
 
         @journal.record(:told(arrival, progress))
       }

@@ -10,24 +10,24 @@ proof fn route_needs_open_place(backlog: Backlog, id: PlaceId, access: Access) {
     })
 }
 
-pub proof fn holdout_cuts_nothing_off(access: Access) {
-  require access.has_holdout()
+pub proof fn no_place_is_cut_off(access: Access) {
+  require access.rules_out_detours()
   claim every place: Text { not access.is_cut_off(place) }
 }
 
-proof fn barrier_stops_all_inside(
+proof fn nothing_goes_out_of_reach(
   backlog: Backlog,
   chart: Chart,
   access: Access,
   outer: PlaceId,
   inner: Demand,
 ) {
-  require backlog.is_charted(chart, access.declines) and outer < backlog.names.size
+  require backlog.matches_chart(chart, access.declines) and outer < backlog.names.size
   require max(access.uptime, 0s)
-    < if access.has_holdout() {
-      chart.shut_until.get(outer) else 0s
+    < if access.rules_out_detours() {
+      chart.no_direct_route_until.get(outer) else 0s
     } else {
-      chart.sealed_until.get(outer) else 0s
+      chart.no_route_until.get(outer) else 0s
     }
 
   require backlog.demands.has(inner) and backlog.tally.is_within(inner.place, outer)
@@ -41,8 +41,8 @@ proof fn barrier_stops_all_inside(
     prove every at, name in backlog.names { chart.declined_until[at] == access.declines.get(name) }
     prove access.is_closed(backlog.names[id])
     route_needs_open_place(backlog, id, access)
-    if access.has_holdout() {
-      holdout_cuts_nothing_off(access)
+    if access.rules_out_detours() {
+      no_place_is_cut_off(access)
     } else {
       prove every other in backlog.tally.supplies[id].lineage {
         backlog.tally.is_within(other, outer) or backlog.tally.is_within(outer, other)
@@ -55,7 +55,7 @@ proof fn barrier_stops_all_inside(
   }
 }
 
-spec fn Backlog.has_open_taker(self, chart: Chart, uptime: Duration) -> Bool {
+spec fn Backlog.chart_shows_detour(self, chart: Chart, uptime: Duration) -> Bool {
   any outer, ids in chart.within {
     chart.takers.has(outer)
       and chart.declined_until.get(outer) is some(entry)
@@ -69,14 +69,9 @@ spec fn Backlog.has_open_taker(self, chart: Chart, uptime: Duration) -> Bool {
   }
 }
 
-proof fn way_round_is_charted(
-  backlog: Backlog,
-  chart: Chart,
-  declines: Declines,
-  uptime: Duration,
-) {
-  require backlog.is_charted(chart, declines) and backlog.has_way_round(declines, uptime)
-  claim backlog.has_open_taker(chart, uptime)
+proof fn detour_is_charted(backlog: Backlog, chart: Chart, declines: Declines, uptime: Duration) {
+  require backlog.matches_chart(chart, declines) and backlog.has_detour(declines, uptime)
+  claim backlog.chart_shows_detour(chart, uptime)
 
   prove backlog.has_outline(chart)
   prove every id, name in backlog.names {
@@ -93,14 +88,14 @@ proof fn way_round_is_charted(
   }
 }
 
-// An item is only kept back for a declined place that has a way round.
+// An item is only kept back for a declined place that has a detour.
 pub proof fn nothing_waits_ahead(backlog: Backlog, ahead: Access) {
   require ahead.is_looking_ahead
-  require ahead.has_holdout() or not backlog.has_way_round(ahead.declines, ahead.uptime)
+  require ahead.rules_out_detours() or not backlog.has_detour(ahead.declines, ahead.uptime)
   claim every urgency: Urgency { not backlog.is_waiting_above(urgency, ahead) }
   claim every place: Text { not backlog.would_crowd_out(place, ahead) }
 
-  if ahead.has_holdout() { holdout_cuts_nothing_off(ahead) }
+  if ahead.rules_out_detours() { no_place_is_cut_off(ahead) }
   prove every demand in backlog.demands {
     if backlog.is_orderable(demand, ahead) { false }
   } by {
