@@ -1,0 +1,167 @@
+// The terms that the dispatcher's claims are stated in. None of this is built into the program.
+part of dispatch
+
+// Whether one item goes behind another, whatever their urgency. Of two that go last, the one that
+// has waited longer goes first.
+spec fn goes_behind(last_since: Duration?, other: Duration?) -> Bool {
+  last_since is some(time) and (if other is some(earlier) { earlier < time })
+}
+
+spec fn Warehouse.puts_behind(self, item: Str, other: Str, is_untried_only: Bool) -> Bool {
+  goes_behind(@last_since(item, is_untried_only), @last_since(other, is_untried_only))
+}
+
+// When the last 422 for this item and place stops standing, if there has been one.
+spec fn Warehouse.declined_until(self, item: Str, place: Str) -> Duration? {
+  if @declines.get(item) is some(places) { places.get(place) } else { none }
+}
+
+spec fn Warehouse.has_422_standing(self, item: Str, place: Str, now: Now) -> Bool {
+  @declined_until(item, place) is some(until) and now.uptime < until
+}
+
+spec fn Warehouse.has_400_standing(self, item: Str, place: Str, now: Now) -> Bool {
+  now.uptime < @rejected_until and @rejected.get(item) is some(places) and places.has(place)
+}
+
+// Whether a 422, a 400 or a 413 stands.
+spec fn Warehouse.has_turned_down(self, item: Str, place: Str, now: Now) -> Bool {
+  @has_422_standing(item, place, now) or @has_400_standing(item, place, now)
+}
+
+// Whether it has a 422 standing or is short of the item, or else its answer is worth waiting for.
+spec fn Warehouse.rules_out(self, item: Str, place: Str, outlook: Outlook, now: Now) -> Bool {
+  @has_422_standing(item, place, now)
+    or (@short_until.get(item) is some(until) and now.uptime < until)
+    or not (outlook is :present
+      or now.uptime < @rests_until
+      or (@open is some(open) and open.is_in_doubt)
+      or @has_400_standing(item, place, now)
+      or (outlook is :ahead_impatiently and @is_getting_nowhere))
+}
+
+// Whether every order that was in doubt still is, except perhaps at one warehouse.
+spec fn keeps_doubts(before: Dispatcher, after: Dispatcher, apart_from: Str?) -> Bool {
+  every name, warehouse in before.warehouses {
+    if warehouse.open is some(open) and open.is_in_doubt and apart_from != name {
+      after.warehouses.get(name) is some(later)
+        and later.open is some(still)
+        and still.order == open.order
+        and still.is_in_doubt
+    }
+  }
+}
+
+// Whether every 422 is remembered, no turn after a repeated one is over, and every item that's
+// lacked has just as long to wait.
+spec fn keeps_turns(before: Dispatcher, after: Dispatcher) -> Bool {
+  every name, warehouse in before.warehouses {
+    after.warehouses.get(name) is some(later)
+      and later.declines == warehouse.declines
+      and later.has_declined_again == warehouse.has_declined_again
+      and later.lacks == warehouse.lacks
+  }
+}
+
+// Whether every warehouse has a 422 standing for this place and item, or is short of the item.
+spec fn Dispatcher.is_cut_off(self, item: Str, place: Str, now: Now) -> Bool {
+  every _, warehouse in @warehouses {
+    warehouse.has_422_standing(item, place, now)
+      or (warehouse.short_until.get(item) is some(until) and now.uptime < until)
+  }
+}
+
+// Whether `ahead` reaches a need for this item that's more urgent than this. It may be for any open
+// period, and be in the queue or in an order that's awaiting its first response.
+spec fn Dispatcher.is_wanted_above(
+  self,
+  item: Str,
+  urgency: Urgency,
+  ahead: Access,
+  ledger: Ledger,
+  plan: Plan,
+  now: Now,
+) -> Bool {
+  any subject, backlog in ledger.backlogs {
+    subject.item == item
+      and plan.is_open(subject.period, now.calendar)
+      and (backlog.is_waiting_above(urgency, ahead) or any _, other in @warehouses {
+        other.open is some(open)
+          and not open.is_in_doubt
+          and open.order.subject == subject
+          and open.order.urgency.level > urgency.level
+          and backlog.reaches(open.order.place, ahead)
+      })
+  }
+}
+
+// The places that a warehouse has declined, and should keep the item for.
+spec fn Dispatcher.kept_for(
+  self,
+  warehouse: Warehouse,
+  item: Str,
+  now: Now,
+  is_untried_only: Bool,
+) -> Access {
+  @access(warehouse, item, now, is_untried_only, warehouse.outlook(item, now))
+}
+
+// Whether a report with this rank is waiting for goods that the warehouse may be asked for. Its
+// period is open, the warehouse hasn't just run short of the item and isn't keeping it back, the
+// goods have a route, and no more urgent order for the item is awaiting its first response, apart
+// from those that a turn for the untried places doesn't wait for.
+spec fn Dispatcher.could_take(
+  self,
+  warehouse: Warehouse,
+  subject: Subject,
+  rank: Rank,
+  ledger: Ledger,
+  plan: Plan,
+  now: Now,
+  is_untried_only: Bool,
+) -> Bool {
+  ahead = @kept_for(warehouse, subject.item, now, is_untried_only)
+  access = @access(warehouse, subject.item, now, is_untried_only)
+  ledger.backlogs.get(subject) is some(backlog)
+    and backlog.is_waiting(rank, access)
+    and not @is_wanted_above(subject.item, rank.urgency, ahead, ledger, plan, now)
+    and not (backlog.next(access, warehouse.chart(subject)) is some(first)
+      and backlog.would_crowd_out(first.place, ahead))
+    and plan.period_ends.get(subject.period) is some(end)
+    and now.calendar < end
+    and now.uptime >= (warehouse.short_until.get(subject.item) else now.uptime)
+    and every _, other in @warehouses {
+      if other.open is some(open) and open.order.subject.item == subject.item {
+        open.is_in_doubt
+          or open.order.urgency.level <= rank.urgency.level
+          or (is_untried_only
+            and warehouse.has_declined(open.order)
+            and other.has_declined(open.order))
+      }
+    }
+}
+
+// Whether an offer is for its queue's first shortfall, and only goes if nothing is kept back.
+spec fn Dispatcher.is_due(
+  self,
+  offer: Offer,
+  warehouse: Warehouse,
+  ledger: Ledger,
+  plan: Plan,
+  now: Now,
+  is_untried_only: Bool,
+) -> Bool {
+  Offer { subject, shortfall, last_since, .. } = offer
+  access = @access(warehouse, subject.item, now, is_untried_only)
+  ahead = @kept_for(warehouse, subject.item, now, is_untried_only)
+  plan.is_open(subject.period, now.calendar)
+    and last_since == warehouse.last_since(subject.item, is_untried_only)
+    and shortfall.quantity > 0
+    and ledger.backlogs.get(subject) is some(backlog)
+    and backlog.is_route(shortfall.place, shortfall.destination, access)
+    and backlog.has_room_for(shortfall.place, shortfall.quantity)
+    and backlog.is_toward_demand(shortfall.place, shortfall.quantity, shortfall.rank)
+    and backlog.next(access, warehouse.chart(subject)) == shortfall
+    and not (offer.can_go()
+      and @is_wanted_above(subject.item, shortfall.rank.urgency, ahead, ledger, plan, now))
+}
