@@ -88,7 +88,8 @@ pub fn Dispatcher.start_order(
   // A free warehouse is offered a need that's at least as urgent as any that it could take. If it
   // has just declined a place again, that's among the places that it has never declined, unless it
   // could take none of those. It may only pass over an item that it lacks, and only for another.
-  spec is_untried = before.has_declined_again and result is some(it) and not before.has_declined(it)
+  spec is_untried =
+    before.last_reply is :repeated_422 and result is some(it) and not before.has_declined(it)
   claim every subject, _ in ledger.backlogs {
     every rank: Rank {
       if is_free and (old self).could_take(before, subject, rank, ledger, plan, now, is_untried) {
@@ -112,7 +113,7 @@ pub fn Dispatcher.start_order(
   claim every subject, _ in ledger.backlogs {
     every rank: Rank {
       if is_free
-          and before.has_declined_again
+          and before.last_reply is :repeated_422
           and (old self).could_take(before, subject, rank, ledger, plan, now, true) {
         is_untried
       }
@@ -167,7 +168,7 @@ pub fn Dispatcher.start_order(
   claim if result is some(order) {
     any is_untried_only: Bool {
       ahead = (old self).kept_for(before, order.subject.item, now, is_untried_only)
-      (before.has_declined_again or not is_untried_only)
+      (before.last_reply is :repeated_422 or not is_untried_only)
         and not (old self).is_wanted_above(
           order.subject.item, order.urgency, ahead, ledger, plan, now,
         )
@@ -195,14 +196,14 @@ pub fn Dispatcher.start_order(
 
   // There may be so many declined places that some 422 has always lapsed, so they take turns with
   // the others.
-  untried: List<Offer> = if warehouse.has_declined_again {
+  untried: List<Offer> = if warehouse.last_reply is :repeated_422 {
     @offers(warehouse, ledger, plan, now, is_untried_only: true)
   } else {
     []
   }
 
   offers = @offers(warehouse, ledger, plan, now, is_untried_only: false)
-  @warehouses[name].time_waits(untried + offers, now)
+  @warehouses[name].keeping.time_waits(untried + offers, now)
   Offer { subject, shortfall, delay, .. } = try (first_of(untried) else first_of(offers))
   spec served = shortfall.rank
   @order_count += 1
@@ -219,7 +220,7 @@ pub fn Dispatcher.start_order(
   // This names the rank that the last claim is about.
   prove every rival, _ in ledger.backlogs {
     every rank: Rank {
-      is_turn = before.has_declined_again and not before.has_declined(order)
+      is_turn = before.last_reply is :repeated_422 and not before.has_declined(order)
       if (old self).could_take(before, rival, rank, ledger, plan, now, is_turn) {
         served.is_no_later_than(rank) or before.puts_behind(rival.item, order.subject.item, is_turn)
       }
@@ -227,7 +228,7 @@ pub fn Dispatcher.start_order(
   }
 
   @warehouses[name].open = Open { order, is_in_doubt: false, is_being_sent: true }
-  @warehouses[name].has_given_up = delay is :given_up
+  @warehouses[name].keeping.has_given_up = delay is :given_up
   order
 }
 
@@ -286,12 +287,15 @@ pub fn Dispatcher.finish_call(
   // goes last again. Otherwise it counts for each of them.
   claim if outcome is :not_taken(_) and before is some(open) and not open.is_in_doubt {
     earlier = (old @warehouses)[name]
-    if earlier.lacks.has(open.order.subject.item) {
-      @warehouses[name].last_since(open.order.subject.item, earlier.has_declined_again)
-        == now.uptime
+    if earlier.shortages.lacks.has(open.order.subject.item) {
+      @warehouses[name].shortages.last_since(
+        open.order.subject.item,
+        earlier.last_reply is :repeated_422,
+      ) == now.uptime
     } else {
-      every item, lack in earlier.lacks {
-        @warehouses[name].lacks.get(item) is some(later) and later.other_orders > lack.other_orders
+      every item, lack in earlier.shortages.lacks {
+        @warehouses[name].shortages.lacks.get(item) is some(later)
+          and later.other_orders > lack.other_orders
       }
     }
   }
@@ -299,7 +303,7 @@ pub fn Dispatcher.finish_call(
   // A 422 for a place and item that it had declined before gives the others the next turn. Any
   // other outcome ends that turn.
   claim if outcome is not :busy(_) and before is some(open) {
-    @warehouses[name].has_declined_again
+    (@warehouses[name].last_reply is :repeated_422)
       == (outcome is :declined and (old @warehouses)[name].has_declined(open.order))
   }
 
@@ -323,37 +327,13 @@ pub fn Dispatcher.finish_call(
     }
   }
 
-  until = now.uptime + @retry
   edit warehouse = @warehouses[name]
-  Open { order, is_in_doubt, .. } = warehouse.open.take() else panic("only an open order is sent")
-  if outcome is not :busy(_) {
-    if not is_in_doubt { warehouse.count_order(order) }  // A repeat isn't another order.
-    if comes_straight_back(outcome, @retry) { warehouse.put_last_again(order.subject.item, now) }
-    warehouse.has_declined_again = false
-    warehouse.note_progress(order, outcome)
-    warehouse.note_lack(order.subject.item, outcome, now)
-  }
-
-  match outcome {
-    :accepted(quantity) => if quantity < order.quantity {
-      warehouse.short_until[order.subject.item] = until
-    }
-    :declined => {
-      warehouse.decline(order, now)
-      mark_charts(
-        edit warehouse.charts,
-        warehouse.declines,
-        order.subject.item,
-        order.destination(),
-        ledger,
-      )
-    }
-    :busy(pause) | :not_taken(pause) => warehouse.rests_until = max(until, now.uptime + pause)
-    :rejected(pause) => {
-      warehouse.rests_until = max(until, now.uptime + pause)
-      if not is_in_doubt { warehouse.reject(order, now) }
-    }
-    :unknown => warehouse.rests_until = until
+  open = warehouse.open.take() else panic("only an open order is sent")
+  warehouse.learn(open, outcome, @retry, now)
+  Open { order, is_in_doubt, .. } = take open
+  if outcome is :declined {
+    declines = warehouse.refusals.declines
+    mark_charts(edit warehouse.charts, declines, order.subject.item, order.destination(), ledger)
   }
 
   if resolution(outcome, is_in_doubt) is some(accepted) { return :answered(order.id, accepted) }

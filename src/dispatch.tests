@@ -819,7 +819,8 @@ fn expect_more_urgent_needs_offered(refusal: Outcome, pause: Pause, edit rng: ra
     desk.reply("north", if at == refused { refusal } else { usual })
   }
 
-  declined = desk.dispatcher.warehouses["north"].declines.values().flat_map(it => it.keys())
+  declined =
+    desk.dispatcher.warehouses["north"].refusals.declines.values().flat_map(it => it.keys())
   for at, want in wants {
     // By rule 5, declined needs that take over 10 minutes to go round keep out the last.
     if pause is not :usual and declined.size > 1 and declined.has("{at}") { continue }

@@ -20,7 +20,9 @@ spec fn has_right_chart(
 }
 
 spec fn Warehouse.has_charted(self, ledger: Ledger) -> Bool {
-  every subject: Subject { has_right_chart(@charts, @declines, ledger, subject) }
+  every subject: Subject {
+    has_right_chart(@charts, @refusals.declines, ledger, subject)
+  }
 }
 
 // Whether every warehouse has the right chart for every subject in this ledger.
@@ -58,11 +60,13 @@ fn Warehouse.make_charts(edit self, ledger: Ledger) {
       if _rest.has(it) {
         not @charts.has(it)
       } else {
-        has_right_chart(@charts, @declines, ledger, it)
+        has_right_chart(@charts, @refusals.declines, ledger, it)
       }
     }
 
-    if @declines.get(subject.item) is some(declines) { @charts[subject] = backlog.chart(declines) }
+    if @refusals.declines.get(subject.item) is some(declines) {
+      @charts[subject] = backlog.chart(declines)
+    }
   }
 }
 
@@ -109,7 +113,7 @@ spec fn Dispatcher.is_contested(
   ledger: Ledger,
   now: Now,
 ) -> Bool {
-  warehouse.declines.get(item) is some(places)
+  warehouse.refusals.declines.get(item) is some(places)
     and ((any subject, backlog in ledger.backlogs {
       subject.item == item and backlog.has_detour(places, now.uptime)
     })
@@ -130,7 +134,7 @@ fn Dispatcher.contested_items(self, warehouse: Warehouse, ledger: Ledger, now: N
   var items = Set<Text>()
   for subject, chart in warehouse.charts {
     invariant every it, backlog in ledger.backlogs {
-      if warehouse.declines.get(it.item) is some(places)
+      if warehouse.refusals.declines.get(it.item) is some(places)
           and backlog.has_detour(places, now.uptime) {
         _rest.has(it) or items.has(it.item)
       }
@@ -150,7 +154,7 @@ fn Dispatcher.contested_items(self, warehouse: Warehouse, ledger: Ledger, now: N
     }
 
     if other.open is some(open)
-        and warehouse.declines.get(open.order.subject.item) is some(places)
+        and warehouse.refusals.declines.get(open.order.subject.item) is some(places)
         and places.has(open.order.place) {
       items.add(open.order.subject.item)
     }

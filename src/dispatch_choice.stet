@@ -37,7 +37,7 @@ fn Dispatcher.access(
   }
 
   claim result.is_looking_ahead == (outlook is not :present) and result.uptime == now.uptime
-  claim identical(result.declines, warehouse.declines.get(item) else no_declines)
+  claim identical(result.declines, warehouse.refusals.declines_of(item))
 
   var stocked = List<Stockist>()
   for _, other in @warehouses {
@@ -47,18 +47,18 @@ fn Dispatcher.access(
       }
     }
 
-    if other.is_short(item, now) { continue }
+    if other.shortages.is_short(item, now) { continue }
     stocked.push(Stockist {
-      declines: other.declines.get(item) else no_declines,
-      rejected: other.rejections(item, now),
+      declines: other.refusals.declines_of(item),
+      rejected: other.refusals.rejections_of(item, now),
       is_waited_for: other.is_waited_for(outlook, now),
     })
   }
 
   Access {
     uptime: now.uptime,
-    declines: warehouse.declines.get(item) else no_declines,
-    rejected: warehouse.rejections(item, now),
+    declines: warehouse.refusals.declines_of(item),
+    rejected: warehouse.refusals.rejections_of(item, now),
     is_untried_only,
     is_looking_ahead: outlook is not :present,
     stocked,
@@ -145,11 +145,11 @@ fn Dispatcher.offer(
   }
 
   if not plan.is_open(subject.period, now.calendar) { return none }
-  if warehouse.is_short(subject.item, now) { return none }
+  if warehouse.shortages.is_short(subject.item, now) { return none }
   access = @access(warehouse, subject.item, now, is_untried_only)
   shortfall = try backlog.next(access, warehouse.chart(subject))
   delay = @delay_for(warehouse, subject, shortfall, contested, ledger, plan, now, is_untried_only)
-  last_since = warehouse.last_since(subject.item, is_untried_only)
+  last_since = warehouse.shortages.last_since(subject.item, is_untried_only)
   Offer { subject, shortfall, delay, last_since }
 }
 
@@ -182,7 +182,7 @@ fn Dispatcher.delay_for(
     return :clear
   }
 
-  outlook = warehouse.outlook(subject.item, now)
+  outlook = warehouse.keeping.outlook(subject.item, now)
   ahead = @access(warehouse, subject.item, now, is_untried_only, outlook)
   if @keeps_back(warehouse, subject, shortfall, ahead, ledger, plan, now) { return :kept_back }
   if outlook is :ahead { return :clear }
@@ -234,7 +234,7 @@ fn Dispatcher.keeps_back(
   proved require warehouse.has_charted(ledger)
     and ledger.backlogs.has(subject)
     and ahead.is_looking_ahead
-  proved require identical(ahead.declines, warehouse.declines.get(subject.item) else no_declines)
+  proved require identical(ahead.declines, warehouse.refusals.declines_of(subject.item))
   claim result == (is_wanted or ledger.backlogs[subject].would_crowd_out(shortfall.place, ahead))
 
   if ahead.rules_out_detours() {

@@ -8,12 +8,15 @@ spec fn goes_behind(last_since: Duration?, other: Duration?) -> Bool {
 }
 
 spec fn Warehouse.puts_behind(self, item: Str, other: Str, is_untried_only: Bool) -> Bool {
-  goes_behind(@last_since(item, is_untried_only), @last_since(other, is_untried_only))
+  goes_behind(
+    @shortages.last_since(item, is_untried_only),
+    @shortages.last_since(other, is_untried_only),
+  )
 }
 
 // When the last 422 for this item and place stops standing, if there has been one.
 spec fn Warehouse.declined_until(self, item: Str, place: Str) -> Duration? {
-  if @declines.get(item) is some(places) { places.get(place) } else { none }
+  if @refusals.declines.get(item) is some(places) { places.get(place) } else { none }
 }
 
 spec fn Warehouse.has_422_standing(self, item: Str, place: Str, now: Now) -> Bool {
@@ -21,7 +24,9 @@ spec fn Warehouse.has_422_standing(self, item: Str, place: Str, now: Now) -> Boo
 }
 
 spec fn Warehouse.has_400_standing(self, item: Str, place: Str, now: Now) -> Bool {
-  now.uptime < @rejected_until and @rejected.get(item) is some(places) and places.has(place)
+  now.uptime < @refusals.rejected_until
+    and @refusals.rejected.get(item) is some(places)
+    and places.has(place)
 }
 
 // Whether a 422, a 400 or a 413 stands.
@@ -32,12 +37,12 @@ spec fn Warehouse.has_turned_down(self, item: Str, place: Str, now: Now) -> Bool
 // Whether it has a 422 standing or is short of the item, or else its answer is worth waiting for.
 spec fn Warehouse.rules_out(self, item: Str, place: Str, outlook: Outlook, now: Now) -> Bool {
   @has_422_standing(item, place, now)
-    or (@short_until.get(item) is some(until) and now.uptime < until)
+    or (@shortages.short_until.get(item) is some(until) and now.uptime < until)
     or not (outlook is :present
       or now.uptime < @rests_until
       or (@open is some(open) and open.is_in_doubt)
       or @has_400_standing(item, place, now)
-      or (outlook is :ahead_impatiently and @is_getting_nowhere))
+      or (outlook is :ahead_impatiently and @last_reply is :repeated_422 | :accepted_none))
 }
 
 // Whether every order that was in doubt still is, except perhaps at one warehouse.
@@ -57,9 +62,9 @@ spec fn keeps_doubts(before: Dispatcher, after: Dispatcher, apart_from: Str?) ->
 spec fn keeps_turns(before: Dispatcher, after: Dispatcher) -> Bool {
   every name, warehouse in before.warehouses {
     after.warehouses.get(name) is some(later)
-      and later.declines == warehouse.declines
-      and later.has_declined_again == warehouse.has_declined_again
-      and later.lacks == warehouse.lacks
+      and later.refusals.declines == warehouse.refusals.declines
+      and later.last_reply == warehouse.last_reply
+      and later.shortages.lacks == warehouse.shortages.lacks
   }
 }
 
@@ -67,7 +72,7 @@ spec fn keeps_turns(before: Dispatcher, after: Dispatcher) -> Bool {
 spec fn Dispatcher.is_cut_off(self, item: Str, place: Str, now: Now) -> Bool {
   every _, warehouse in @warehouses {
     warehouse.has_422_standing(item, place, now)
-      or (warehouse.short_until.get(item) is some(until) and now.uptime < until)
+      or (warehouse.shortages.short_until.get(item) is some(until) and now.uptime < until)
   }
 }
 
@@ -103,7 +108,7 @@ spec fn Dispatcher.kept_for(
   now: Now,
   is_untried_only: Bool,
 ) -> Access {
-  @access(warehouse, item, now, is_untried_only, warehouse.outlook(item, now))
+  @access(warehouse, item, now, is_untried_only, warehouse.keeping.outlook(item, now))
 }
 
 // Whether a report with this rank is waiting for goods that the warehouse may be asked for. Its
@@ -129,7 +134,7 @@ spec fn Dispatcher.could_take(
       and backlog.would_crowd_out(first.place, ahead))
     and plan.period_ends.get(subject.period) is some(end)
     and now.calendar < end
-    and now.uptime >= (warehouse.short_until.get(subject.item) else now.uptime)
+    and now.uptime >= (warehouse.shortages.short_until.get(subject.item) else now.uptime)
     and every _, other in @warehouses {
       if other.open is some(open) and open.order.subject.item == subject.item {
         open.is_in_doubt
@@ -155,7 +160,7 @@ spec fn Dispatcher.is_due(
   access = @access(warehouse, subject.item, now, is_untried_only)
   ahead = @kept_for(warehouse, subject.item, now, is_untried_only)
   plan.is_open(subject.period, now.calendar)
-    and last_since == warehouse.last_since(subject.item, is_untried_only)
+    and last_since == warehouse.shortages.last_since(subject.item, is_untried_only)
     and shortfall.quantity > 0
     and ledger.backlogs.get(subject) is some(backlog)
     and backlog.is_route(shortfall.place, shortfall.destination, access)
