@@ -6,6 +6,11 @@ pub type Declines = Map<Text, Duration>
 pub const no_declines = Declines()
 pub const no_places = Set<Text>()
 
+// The places that an order may name. After a repeated 422, the untried ones get a turn.
+pub type Scope =
+  | anywhere
+  | untried  // those that the warehouse has never declined for the item
+
 // A warehouse that isn't being left alone as short of the item.
 pub data Stockist {
   declines: read Declines,
@@ -17,7 +22,7 @@ pub data Access {
   uptime: Duration,
   declines: read Declines,
   rejected: read Set<Text>,  // the places for which a 400 or a 413 stands
-  is_untried_only: Bool,     // whether to leave out every place that it has ever declined
+  scope: Scope,
   // Whether this is about what the warehouse should keep the item for, and not what it can be asked
   // now. That's only places that it has declined, supposing that the others will too.
   is_looking_ahead: Bool = false,
@@ -57,7 +62,7 @@ pub fn Access.rules_out_detours(self) -> Bool {
 
 // Whether an order may name this place.
 pub fn Access.allows(self, place: Str) -> Bool {
-  not @is_closed(place) and not (@is_untried_only and @declines.has(place))
+  not @is_closed(place) and not (@scope is :untried and @declines.has(place))
 }
 
 pub spec fn Access.is_unlimited(self) -> Bool {

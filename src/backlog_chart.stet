@@ -178,7 +178,7 @@ fn Backlog.has_nothing_to_order_at(self, id: PlaceId, access: Access, chart: Cha
   if access.is_looking_ahead or chart.stands(id, access.uptime) {
     not is_declined or @tally.own_gap(id) <= 0 or @destination(id, access) is none
   } else {
-    (is_declined and access.is_untried_only) or @tally.own_gap(id) <= 0
+    (is_declined and access.scope is :untried) or @tally.own_gap(id) <= 0
   }
 }
 

@@ -1,7 +1,7 @@
 // Decides which warehouse to call with which order, and when. Each has one order at a time.
 part dispatch_charts, dispatch_choice, dispatch_memory, dispatch_terms
 
-import ./access { Access, Declines, Stockist, no_declines, no_places }
+import ./access { Access, Declines, Scope, Stockist, no_declines, no_places }
 import ./backlog {
   Backlog, Chart, Rank, Shortfall, Urgency, no_chart, nothing_waits_ahead, no_place_is_cut_off,
 }
@@ -88,14 +88,14 @@ pub fn Dispatcher.start_order(
   // A free warehouse is offered a need that's at least as urgent as any that it could take. If it
   // has just declined a place again, that's among the places that it has never declined, unless it
   // could take none of those. It may only pass over an item that it lacks, and only for another.
-  spec is_untried =
-    before.last_reply is :repeated_422 and result is some(it) and not before.has_declined(it)
+  spec scope = before.scope_of(result)
+  spec choice = (old self).choice(name, ledger, plan, now, scope)
   claim every subject, _ in ledger.backlogs {
     every rank: Rank {
-      if is_free and (old self).could_take(before, subject, rank, ledger, plan, now, is_untried) {
+      if is_free and choice.could_take(subject, rank) {
         result is some(order)
           and (order.urgency.level >= rank.urgency.level
-            or before.puts_behind(subject.item, order.subject.item, is_untried))
+            or before.puts_behind(subject.item, order.subject.item, scope))
       }
     }
   }
@@ -103,9 +103,8 @@ pub fn Dispatcher.start_order(
   // An item that goes last never keeps it from another that it could take.
   claim every subject, _ in ledger.backlogs {
     every rank: Rank {
-      if result is some(order)
-          and (old self).could_take(before, subject, rank, ledger, plan, now, is_untried) {
-        not before.puts_behind(order.subject.item, subject.item, is_untried)
+      if result is some(order) and choice.could_take(subject, rank) {
+        not before.puts_behind(order.subject.item, subject.item, scope)
       }
     }
   }
@@ -114,8 +113,8 @@ pub fn Dispatcher.start_order(
     every rank: Rank {
       if is_free
           and before.last_reply is :repeated_422
-          and (old self).could_take(before, subject, rank, ledger, plan, now, true) {
-        is_untried
+          and choice.within(:untried).could_take(subject, rank) {
+        scope is :untried
       }
     }
   }
@@ -134,8 +133,8 @@ pub fn Dispatcher.start_order(
   // else for exactly that limit.
   claim if result is some(order) {
     limit = plan.order_limits.get(name)
-    order.quantity <= (limit else order.quantity) and any is_untried_only: Bool {
-      access = (old self).access(before, order.subject.item, now, is_untried_only)
+    order.quantity <= (limit else order.quantity) and any used: Scope {
+      access = choice.within(used).access(order.subject.item)
       ledger.backlogs[order.subject].next(access, before.chart(order.subject)) is some(first)
         and first.place == order.place
         and first.rank.urgency == order.urgency
@@ -152,7 +151,7 @@ pub fn Dispatcher.start_order(
   // That place is the nearest around it which has a report, and which this one hasn't turned down.
   claim if result is some(order) and order.by_way_of is some(outer) {
     backlog = ledger.backlogs[order.subject]
-    (old self).is_cut_off(order.subject.item, order.place, now)
+    choice.is_cut_off(order.subject.item, order.place)
       and before.has_422_standing(order.subject.item, order.place, now)
       and is_within(order.place, outer)
       and backlog.reported(outer) > 0
@@ -166,12 +165,10 @@ pub fn Dispatcher.start_order(
   // It takes no stock from a more urgent need that this warehouse could supply by way of a
   // district. After a repeated 422, that needn't count a district which it has declined too.
   claim if result is some(order) {
-    any is_untried_only: Bool {
-      ahead = (old self).kept_for(before, order.subject.item, now, is_untried_only)
-      (before.last_reply is :repeated_422 or not is_untried_only)
-        and not (old self).is_wanted_above(
-          order.subject.item, order.urgency, ahead, ledger, plan, now,
-        )
+    any used: Scope {
+      ahead = choice.within(used).kept_for(order.subject.item)
+      (before.last_reply is :repeated_422 or used is :anywhere)
+        and not choice.is_wanted_above(order.subject.item, order.urgency, ahead)
     }
   }
 
@@ -182,9 +179,9 @@ pub fn Dispatcher.start_order(
         and ledger.backlogs[order.subject].is_toward_demand(order.place, order.quantity, served)
         and every subject, _ in ledger.backlogs {
           every rank: Rank {
-            if (old self).could_take(before, subject, rank, ledger, plan, now, is_untried) {
+            if choice.could_take(subject, rank) {
               served.is_no_later_than(rank)
-                or before.puts_behind(subject.item, order.subject.item, is_untried)
+                or before.puts_behind(subject.item, order.subject.item, scope)
             }
           }
         }
@@ -197,12 +194,12 @@ pub fn Dispatcher.start_order(
   // There may be so many declined places that some 422 has always lapsed, so they take turns with
   // the others.
   untried: List<Offer> = if warehouse.last_reply is :repeated_422 {
-    @offers(warehouse, ledger, plan, now, is_untried_only: true)
+    @choice(name, ledger, plan, now, :untried).offers()
   } else {
     []
   }
 
-  offers = @offers(warehouse, ledger, plan, now, is_untried_only: false)
+  offers = @choice(name, ledger, plan, now, :anywhere).offers()
   @warehouses[name].keeping.time_waits(untried + offers, now)
   Offer { subject, shortfall, delay, .. } = try (first_of(untried) else first_of(offers))
   spec served = shortfall.rank
@@ -220,9 +217,9 @@ pub fn Dispatcher.start_order(
   // This names the rank that the last claim is about.
   prove every rival, _ in ledger.backlogs {
     every rank: Rank {
-      is_turn = before.last_reply is :repeated_422 and not before.has_declined(order)
-      if (old self).could_take(before, rival, rank, ledger, plan, now, is_turn) {
-        served.is_no_later_than(rank) or before.puts_behind(rival.item, order.subject.item, is_turn)
+      used = before.scope_of(order)
+      if (old self).choice(name, ledger, plan, now, used).could_take(rival, rank) {
+        served.is_no_later_than(rank) or before.puts_behind(rival.item, order.subject.item, used)
       }
     }
   }
@@ -288,10 +285,8 @@ pub fn Dispatcher.finish_call(
   claim if outcome is :not_taken(_) and before is some(open) and not open.is_in_doubt {
     earlier = (old @warehouses)[name]
     if earlier.shortages.lacks.has(open.order.subject.item) {
-      @warehouses[name].shortages.last_since(
-        open.order.subject.item,
-        earlier.last_reply is :repeated_422,
-      ) == now.uptime
+      scope: Scope = if earlier.last_reply is :repeated_422 { :untried } else { :anywhere }
+      @warehouses[name].shortages.last_since(open.order.subject.item, scope) == now.uptime
     } else {
       every item, lack in earlier.shortages.lacks {
         @warehouses[name].shortages.lacks.get(item) is some(later)

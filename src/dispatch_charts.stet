@@ -106,16 +106,10 @@ fn mark_charts(
 
 // Whether a need for this item that the warehouse has declined is in the queue with a detour, or
 // is in an open order.
-spec fn Dispatcher.is_contested(
-  self,
-  warehouse: Warehouse,
-  item: Str,
-  ledger: Ledger,
-  now: Now,
-) -> Bool {
-  warehouse.refusals.declines.get(item) is some(places)
-    and ((any subject, backlog in ledger.backlogs {
-      subject.item == item and backlog.has_detour(places, now.uptime)
+spec fn Choice.is_contested(self, item: Str) -> Bool {
+  @warehouse.refusals.declines.get(item) is some(places)
+    and ((any subject, backlog in @ledger.backlogs {
+      subject.item == item and backlog.has_detour(places, @now.uptime)
     })
       or any _, other in @warehouses {
         other.open is some(open)
@@ -125,22 +119,22 @@ spec fn Dispatcher.is_contested(
 }
 
 // The only items that a warehouse might have to keep back.
-fn Dispatcher.contested_items(self, warehouse: Warehouse, ledger: Ledger, now: Now) -> Set<Text> {
-  proved require warehouse.has_charted(ledger)
+fn Choice.contested_items(self) -> Set<Text> {
+  proved require @warehouse.has_charted(@ledger)
   claim every item: Text {
-    if @is_contested(warehouse, item, ledger, now) { result.has(item) }
+    if @is_contested(item) { result.has(item) }
   }
 
   var items = Set<Text>()
-  for subject, chart in warehouse.charts {
-    invariant every it, backlog in ledger.backlogs {
-      if warehouse.refusals.declines.get(it.item) is some(places)
-          and backlog.has_detour(places, now.uptime) {
+  for subject, chart in @warehouse.charts {
+    invariant every it, backlog in @ledger.backlogs {
+      if @warehouse.refusals.declines.get(it.item) is some(places)
+          and backlog.has_detour(places, @now.uptime) {
         _rest.has(it) or items.has(it.item)
       }
     }
 
-    if ledger.backlogs[subject].may_have_detour(chart, now.uptime) { items.add(subject.item) }
+    if @ledger.backlogs[subject].may_have_detour(chart, @now.uptime) { items.add(subject.item) }
   }
 
   spec queued = items
@@ -148,13 +142,13 @@ fn Dispatcher.contested_items(self, warehouse: Warehouse, ledger: Ledger, now: N
     invariant every it in queued { items.has(it) }
     invariant every name, it in @warehouses {
       if it.open is some(open)
-          and warehouse.declined_until(open.order.subject.item, open.order.place) is not none {
+          and @warehouse.declined_until(open.order.subject.item, open.order.place) is not none {
         _rest.has(name) or items.has(open.order.subject.item)
       }
     }
 
     if other.open is some(open)
-        and warehouse.refusals.declines.get(open.order.subject.item) is some(places)
+        and @warehouse.refusals.declines.get(open.order.subject.item) is some(places)
         and places.has(open.order.place) {
       items.add(open.order.subject.item)
     }
@@ -163,37 +157,28 @@ fn Dispatcher.contested_items(self, warehouse: Warehouse, ledger: Ledger, now: N
   items
 }
 
-proof fn nothing_is_kept_back(
-  dispatcher: Dispatcher,
-  item: Str,
-  ahead: Access,
-  ledger: Ledger,
-  plan: Plan,
-  now: Now,
-) {
+proof fn nothing_is_kept_back(choice: Choice, item: Str, ahead: Access) {
   require ahead.is_looking_ahead
   require ahead.rules_out_detours()
-    or ((every subject, backlog in ledger.backlogs {
+    or ((every subject, backlog in choice.ledger.backlogs {
       subject.item != item or not backlog.has_detour(ahead.declines, ahead.uptime)
     })
-      and every _, other in dispatcher.warehouses {
+      and every _, other in choice.warehouses {
         if other.open is some(open) and open.order.subject.item == item {
           not ahead.declines.has(open.order.place)
         }
       })
 
-  claim every urgency: Urgency {
-    not dispatcher.is_wanted_above(item, urgency, ahead, ledger, plan, now)
-  }
+  claim every urgency: Urgency { not choice.is_wanted_above(item, urgency, ahead) }
 
-  claim every subject, backlog in ledger.backlogs {
+  claim every subject, backlog in choice.ledger.backlogs {
     every place: Text {
       subject.item != item or not backlog.would_crowd_out(place, ahead)
     }
   }
 
   if ahead.rules_out_detours() { no_place_is_cut_off(ahead) }
-  prove every subject, backlog in ledger.backlogs {
+  prove every subject, backlog in choice.ledger.backlogs {
     if subject.item == item {
       (every urgency: Urgency { not backlog.is_waiting_above(urgency, ahead) })
         and every place: Text { not backlog.would_crowd_out(place, ahead) }

@@ -164,9 +164,9 @@ fn Shortages.is_short(self, item: Str, now: Now) -> Bool {
 // the clock alone, a slow warehouse could always be due to be asked for something that it lacks.
 // Declined needs don't count for a turn that they can't have, or such items could take all of
 // those.
-fn Shortages.last_since(self, item: Str, is_untried_only: Bool) -> Duration? {
+fn Shortages.last_since(self, item: Str, scope: Scope) -> Duration? {
   lack = try @lacks.get(item)
-  count = if is_untried_only { lack.untried_orders } else { lack.other_orders }
+  count = if scope is :untried { lack.untried_orders } else { lack.other_orders }
   if count < @lacks.size { lack.since } else { none }
 }
 

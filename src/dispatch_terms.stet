@@ -1,17 +1,16 @@
 // The terms that the dispatcher's claims are stated in. None of this is built into the program.
 part of dispatch
 
+// ## One warehouse
+
 // Whether one item goes behind another, whatever their urgency. Of two that go last, the one that
 // has waited longer goes first.
 spec fn goes_behind(last_since: Duration?, other: Duration?) -> Bool {
   last_since is some(time) and (if other is some(earlier) { earlier < time })
 }
 
-spec fn Warehouse.puts_behind(self, item: Str, other: Str, is_untried_only: Bool) -> Bool {
-  goes_behind(
-    @shortages.last_since(item, is_untried_only),
-    @shortages.last_since(other, is_untried_only),
-  )
+spec fn Warehouse.puts_behind(self, item: Str, other: Str, scope: Scope) -> Bool {
+  goes_behind(@shortages.last_since(item, scope), @shortages.last_since(other, scope))
 }
 
 // When the last 422 for this item and place stops standing, if there has been one.
@@ -45,6 +44,89 @@ spec fn Warehouse.rules_out(self, item: Str, place: Str, outlook: Outlook, now: 
       or (outlook is :ahead_impatiently and @last_reply is :repeated_422 | :accepted_none))
 }
 
+// ## Choosing an order
+
+// Whether an order, if there's one, is the turn for the untried places that follows a repeated 422.
+spec fn Warehouse.scope_of(self, order: Order?) -> Scope {
+  is_untried = order is some(it) and not @has_declined(it)
+  if @last_reply is :repeated_422 and is_untried { :untried } else { :anywhere }
+}
+
+spec fn Choice.within(self, scope: Scope) -> Choice { Choice { ..self, scope } }
+
+// Whether every warehouse has a 422 standing for this place and item, or is short of the item.
+spec fn Choice.is_cut_off(self, item: Str, place: Str) -> Bool {
+  every _, warehouse in @warehouses {
+    warehouse.has_422_standing(item, place, @now)
+      or (warehouse.shortages.short_until.get(item) is some(until) and @now.uptime < until)
+  }
+}
+
+// Whether `ahead` reaches a need for this item that's more urgent than this. It may be for any open
+// period, and be in the queue or in an order that's awaiting its first response.
+spec fn Choice.is_wanted_above(self, item: Str, urgency: Urgency, ahead: Access) -> Bool {
+  any subject, backlog in @ledger.backlogs {
+    subject.item == item
+      and @plan.is_open(subject.period, @now.calendar)
+      and (backlog.is_waiting_above(urgency, ahead) or any _, other in @warehouses {
+        other.open is some(open)
+          and not open.is_in_doubt
+          and open.order.subject == subject
+          and open.order.urgency.level > urgency.level
+          and backlog.reaches(open.order.place, ahead)
+      })
+  }
+}
+
+// The places that the warehouse has declined, and should keep the item for.
+spec fn Choice.kept_for(self, item: Str) -> Access {
+  @access(item, @warehouse.keeping.outlook(item, @now))
+}
+
+// Whether a report with this rank is waiting for goods that the warehouse may be asked for. Its
+// period is open, the warehouse hasn't just run short of the item and isn't keeping it back, the
+// goods have a route, and no more urgent order for the item is awaiting its first response, apart
+// from those that a turn for the untried places doesn't wait for.
+spec fn Choice.could_take(self, subject: Subject, rank: Rank) -> Bool {
+  ahead = @kept_for(subject.item)
+  access = @access(subject.item)
+  @ledger.backlogs.get(subject) is some(backlog)
+    and backlog.is_waiting(rank, access)
+    and not @is_wanted_above(subject.item, rank.urgency, ahead)
+    and not (backlog.next(access, @warehouse.chart(subject)) is some(first)
+      and backlog.would_crowd_out(first.place, ahead))
+    and @plan.period_ends.get(subject.period) is some(end)
+    and @now.calendar < end
+    and @now.uptime >= (@warehouse.shortages.short_until.get(subject.item) else @now.uptime)
+    and every _, other in @warehouses {
+      if other.open is some(open) and open.order.subject.item == subject.item {
+        open.is_in_doubt
+          or open.order.urgency.level <= rank.urgency.level
+          or (@scope is :untried
+            and @warehouse.has_declined(open.order)
+            and other.has_declined(open.order))
+      }
+    }
+}
+
+// Whether an offer is for its queue's first shortfall, and only goes if nothing is kept back.
+spec fn Choice.is_due(self, offer: Offer) -> Bool {
+  Offer { subject, shortfall, last_since, .. } = offer
+  access = @access(subject.item)
+  ahead = @kept_for(subject.item)
+  @plan.is_open(subject.period, @now.calendar)
+    and last_since == @warehouse.shortages.last_since(subject.item, @scope)
+    and shortfall.quantity > 0
+    and @ledger.backlogs.get(subject) is some(backlog)
+    and backlog.is_route(shortfall.place, shortfall.destination, access)
+    and backlog.has_room_for(shortfall.place, shortfall.quantity)
+    and backlog.is_toward_demand(shortfall.place, shortfall.quantity, shortfall.rank)
+    and backlog.next(access, @warehouse.chart(subject)) == shortfall
+    and not (offer.can_go() and @is_wanted_above(subject.item, shortfall.rank.urgency, ahead))
+}
+
+// ## What a change keeps
+
 // Whether every order that was in doubt still is, except perhaps at one warehouse.
 spec fn keeps_doubts(before: Dispatcher, after: Dispatcher, apart_from: Str?) -> Bool {
   every name, warehouse in before.warehouses {
@@ -66,107 +148,4 @@ spec fn keeps_turns(before: Dispatcher, after: Dispatcher) -> Bool {
       and later.last_reply == warehouse.last_reply
       and later.shortages.lacks == warehouse.shortages.lacks
   }
-}
-
-// Whether every warehouse has a 422 standing for this place and item, or is short of the item.
-spec fn Dispatcher.is_cut_off(self, item: Str, place: Str, now: Now) -> Bool {
-  every _, warehouse in @warehouses {
-    warehouse.has_422_standing(item, place, now)
-      or (warehouse.shortages.short_until.get(item) is some(until) and now.uptime < until)
-  }
-}
-
-// Whether `ahead` reaches a need for this item that's more urgent than this. It may be for any open
-// period, and be in the queue or in an order that's awaiting its first response.
-spec fn Dispatcher.is_wanted_above(
-  self,
-  item: Str,
-  urgency: Urgency,
-  ahead: Access,
-  ledger: Ledger,
-  plan: Plan,
-  now: Now,
-) -> Bool {
-  any subject, backlog in ledger.backlogs {
-    subject.item == item
-      and plan.is_open(subject.period, now.calendar)
-      and (backlog.is_waiting_above(urgency, ahead) or any _, other in @warehouses {
-        other.open is some(open)
-          and not open.is_in_doubt
-          and open.order.subject == subject
-          and open.order.urgency.level > urgency.level
-          and backlog.reaches(open.order.place, ahead)
-      })
-  }
-}
-
-// The places that a warehouse has declined, and should keep the item for.
-spec fn Dispatcher.kept_for(
-  self,
-  warehouse: Warehouse,
-  item: Str,
-  now: Now,
-  is_untried_only: Bool,
-) -> Access {
-  @access(warehouse, item, now, is_untried_only, warehouse.keeping.outlook(item, now))
-}
-
-// Whether a report with this rank is waiting for goods that the warehouse may be asked for. Its
-// period is open, the warehouse hasn't just run short of the item and isn't keeping it back, the
-// goods have a route, and no more urgent order for the item is awaiting its first response, apart
-// from those that a turn for the untried places doesn't wait for.
-spec fn Dispatcher.could_take(
-  self,
-  warehouse: Warehouse,
-  subject: Subject,
-  rank: Rank,
-  ledger: Ledger,
-  plan: Plan,
-  now: Now,
-  is_untried_only: Bool,
-) -> Bool {
-  ahead = @kept_for(warehouse, subject.item, now, is_untried_only)
-  access = @access(warehouse, subject.item, now, is_untried_only)
-  ledger.backlogs.get(subject) is some(backlog)
-    and backlog.is_waiting(rank, access)
-    and not @is_wanted_above(subject.item, rank.urgency, ahead, ledger, plan, now)
-    and not (backlog.next(access, warehouse.chart(subject)) is some(first)
-      and backlog.would_crowd_out(first.place, ahead))
-    and plan.period_ends.get(subject.period) is some(end)
-    and now.calendar < end
-    and now.uptime >= (warehouse.shortages.short_until.get(subject.item) else now.uptime)
-    and every _, other in @warehouses {
-      if other.open is some(open) and open.order.subject.item == subject.item {
-        open.is_in_doubt
-          or open.order.urgency.level <= rank.urgency.level
-          or (is_untried_only
-            and warehouse.has_declined(open.order)
-            and other.has_declined(open.order))
-      }
-    }
-}
-
-// Whether an offer is for its queue's first shortfall, and only goes if nothing is kept back.
-spec fn Dispatcher.is_due(
-  self,
-  offer: Offer,
-  warehouse: Warehouse,
-  ledger: Ledger,
-  plan: Plan,
-  now: Now,
-  is_untried_only: Bool,
-) -> Bool {
-  Offer { subject, shortfall, last_since, .. } = offer
-  access = @access(warehouse, subject.item, now, is_untried_only)
-  ahead = @kept_for(warehouse, subject.item, now, is_untried_only)
-  plan.is_open(subject.period, now.calendar)
-    and last_since == warehouse.shortages.last_since(subject.item, is_untried_only)
-    and shortfall.quantity > 0
-    and ledger.backlogs.get(subject) is some(backlog)
-    and backlog.is_route(shortfall.place, shortfall.destination, access)
-    and backlog.has_room_for(shortfall.place, shortfall.quantity)
-    and backlog.is_toward_demand(shortfall.place, shortfall.quantity, shortfall.rank)
-    and backlog.next(access, warehouse.chart(subject)) == shortfall
-    and not (offer.can_go()
-      and @is_wanted_above(subject.item, shortfall.rank.urgency, ahead, ledger, plan, now))
 }

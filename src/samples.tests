@@ -89,7 +89,7 @@ pub fn ledger_after(events: [Event]) -> Ledger {
 
 // The access of a warehouse that has turned down nothing.
 pub fn anywhere() -> Access {
-  Access { uptime: 0s, declines: no_declines, rejected: no_places, is_untried_only: false }
+  Access { uptime: 0s, declines: no_declines, rejected: no_places, scope: :anywhere }
 }
 
 // A deeper tree, for drawn tests.
