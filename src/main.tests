@@ -1,13 +1,15 @@
 // These tests run the real main against fake warehouses, on a simulated disk, network and clock.
 // Each test begins on 2027-03-01 at 09:00 UTC.
-import json
+import json { Json }
 import tasks
+import time
 import server/scenarios {
   CommandResult, FakeResponse, HostProcess, PeerRequest, Peers, peer_address, run_command, set_peer,
   start_command, write_file, wait, power_loss, set_disk_fault, set_peer_behavior, Behavior,
-  move_clock, main_host, read_file,
+  move_clock, main_host,
 }
 import ./backlog { Urgency }
+import ./plan { Quantities, Quantity }
 import ./samples { Spot, blankets, correction, is_inside, line, withdrawal }
 
 with scenarios
@@ -96,15 +98,69 @@ with Peers = Warehouses {}
 
 const run_worker = "run --plan plan.json --data data"
 
-fn plan_text() -> Text {
-  `{"places":["delta/ashford","delta/brook"],"items":["blanket","water"],`
-    + `"kits":{"family":{"blanket":2,"water":20}},"periods":{"w1":"2027-03-01T09:20:00Z"},`
-    + "\"warehouses\":\{\"north\":\"{peer_address("north")}\",\"south\":\"{peer_address("south")}\"\}\}"
+// What to put in plan.json. There's one period, w1.
+data SamplePlan {
+  places: List<Text> = ["delta/ashford", "delta/brook", "hill/crag"],
+  items: List<Text> = ["blanket", "water", "tent"],
+  kits: Map<Text, Quantities>? = none,
+  length: Duration = 20m,  // of the period, from when the test begins
+  warehouses: List<Text> = ["north", "south"],
+  urls: Map<Text, Text> = Map(),  // for those that aren't at a fake's address
+  order_limits: Text? = none,     // in JSON, so that it can be wrong in any way
 }
 
-fn with_plan(story: fn()) {
-  plan = plan_text()
-  scenarios.run(main, autostart: false, files: [("plan.json", plan)], story)
+data PlanJson is Json {
+  places: List<Text>,
+  items: List<Text>,
+  kits: Map<Text, Quantities>?,
+  periods: Map<Text, Moment>,
+  warehouses: Map<Text, Text>,
+  order_limits: json.RawJson?,
+}
+
+fn SamplePlan.json(self) -> Text {
+  start = time.parse("2027-03-01T09:00:00Z") else panic("it's a time")
+  json.encode(PlanJson {
+    places: @places,
+    items: @items,
+    kits: @kits,
+    periods: Map.of_pairs([("w1", start + @length)]),
+    warehouses: Map.of(@warehouses, name => (name, @urls.get(name) else peer_address(name))),
+    order_limits: @order_limits.map(text => json.RawJson.read_json(text) else panic("it's JSON")),
+  })
+}
+
+const north_only = SamplePlan { warehouses: ["north"] }
+
+fn family_kit(
+  contents: [(Text, Quantity)] = [("blanket", 2), ("water", 20)],
+) -> Map<Text, Quantities> {
+  Map.of_pairs([("family", Map.of_pairs(contents))])
+}
+
+fn with_plan(plan: SamplePlan = SamplePlan {}, story: fn()) {
+  scenarios.run(main, autostart: false, files: [("plan.json", plan.json())], story)
+}
+
+// The next worker to start takes this up.
+fn change_plan(plan: SamplePlan) { write_file("plan.json", plan.json()) }
+
+fn set_stock(stock: [(Text, Int)]) {
+  for (name, count) in stock { Peers.stock[name] = count }
+}
+
+// Starts a worker on one batch of requests, and leaves its input open.
+fn start_worker(options: Str = "", requests: [Text] = []) -> HostProcess {
+  worker = start_command("{run_worker} {options}".trim())
+  if not requests.is_empty() { type_lines(worker, requests) }
+  worker
+}
+
+fn type_lines(worker: HostProcess, lines: [Text]) { worker.type_text("{lines.join("\n")}\n") }
+
+fn kill(worker: HostProcess) {
+  worker.signal(:kill)
+  expect worker.wait_for_exit(1s) is not none
 }
 
 fn shipments() -> List<Text> {
@@ -128,12 +184,12 @@ fn heard(output: Str, team: Str) -> List<Text> {
 }
 
 fn ask(worker: HostProcess, team: Str, place: Str, count: Int, urgency: Str = "routine") {
-  worker.type_text("{line(team, place, blankets(count), urgency)}\n")
+  type_lines(worker, [line(team, place, blankets(count), urgency)])
 }
 
 test "overlapping requests are held, merged and ordered once, and every team hears" {
   with_plan(() => {
-    worker = start_command(run_worker)
+    worker = start_worker()
     ask(worker, "red", "delta/ashford", 40)
     wait(2s)
     ask(worker, "blue", "delta/ashford", 50)
@@ -157,7 +213,7 @@ test "overlapping requests are held, merged and ordered once, and every team hea
 
 test "a steady stream of requests doesn't extend the hold, and the next one gets its own" {
   with_plan(() => {
-    worker = start_command(run_worker)
+    worker = start_worker()
     for count in 1..=3 {
       expect shipments().is_empty()
       ask(worker, "team {count}", "delta", count * 10)
@@ -177,13 +233,13 @@ test "a steady stream of requests doesn't extend the hold, and the next one gets
 
 test "the hold ends with the input, and a request that was being held survives a kill" {
   with_plan(() => {
-    killed = start_command("{run_worker} --hold 10m")
+    killed = start_worker("--hold 10m")
     ask(killed, "red", "delta", 10)
     wait(1m)
-    killed.signal(:kill)
-    expect killed.wait_for_exit(1s) is not none and shipments().is_empty()
+    kill(killed)
+    expect shipments().is_empty()
 
-    worker = start_command("{run_worker} --hold 10m")
+    worker = start_worker("--hold 10m")
     worker.close_input()
     expect worker.wait_for_exit(5s) == 0 and heard(worker.stdout(), "red") == ["covered 10"]
   })
@@ -201,8 +257,8 @@ test "a later run subtracts what's already on the way" {
 
 test "a partial acceptance returns to the queue, and what's never covered expires" {
   with_plan(() => {
-    Peers.stock = Map.of_pairs([("north", 30), ("south", 0)])
-    worker = start_command(run_worker)
+    set_stock([("north", 30), ("south", 0)])
+    worker = start_worker()
     ask(worker, "red", "delta/ashford", 100)
     ask(worker, "blue", "delta/brook", 40, "critical")
     wait(10s)
@@ -229,7 +285,7 @@ test "a request that's sent again counts once, and a bad line doesn't stop the o
 }
 
 test "a request with an unknown name, or for too much, is refused and isn't remembered" {
-  with_plan(() => {
+  with_plan(SamplePlan { kits: family_kit() }, () => {
     (request, reason) = each(
       (
         line("red", "delta/ashford", `"items":{"blanket":40,"item8":10}`, "critical"),
@@ -283,12 +339,12 @@ test "a --retry or a --timeout of 0 is refused" {
 test "an order with no answer counts as on the way, even after a power cut, until it's answered" {
   with_plan(() => {
     set_peer("north", :slow(15s))
-    worker = start_command(run_worker)
+    worker = start_worker()
     ask(worker, "red", "delta", 100)
     wait(2m)
     power_loss()
 
-    restarted = start_command(run_worker)
+    restarted = start_worker()
     ask(restarted, "blue", "delta/brook", 130)
     wait(2m)
     expect shipments() == ["north: 100/100 blanket to delta", "south: 30/30 blanket to delta/brook"]
@@ -303,9 +359,9 @@ test "an order with no answer counts as on the way, even after a power cut, unti
 }
 
 // North ships 100 blankets, but its answer comes too late.
-fn start_with_order_in_doubt() -> HostProcess {
+fn leave_order_in_doubt() -> HostProcess {
   set_peer("north", :slow(15s))
-  worker = start_command(run_worker)
+  worker = start_worker()
   ask(worker, "red", "delta", 100)
   wait(30s)
   expect shipments() == ["north: 100/100 blanket to delta"]
@@ -314,10 +370,10 @@ fn start_with_order_in_doubt() -> HostProcess {
 
 test "after a restart, a call that has no effect doesn't free an order that may have shipped" {
   with_plan(() => {
-    _ = start_with_order_in_doubt()
+    _ = leave_order_in_doubt()
     power_loss()
     set_peer("north", each(:down, :status(429), :status(401), :status(400)))
-    worker = start_command(run_worker)
+    worker = start_worker()
     worker.close_input()
     wait(2m)
     expect shipments() == ["north: 100/100 blanket to delta"] and worker.stdout() == ""
@@ -330,7 +386,7 @@ test "after a restart, a call that has no effect doesn't free an order that may 
 
 test "the worker stays for an order in doubt, even once every request has expired" {
   with_plan(() => {
-    worker = start_with_order_in_doubt()
+    worker = leave_order_in_doubt()
     worker.close_input()
     wait(25m)
     expect heard(worker.stdout(), "red") == ["waiting 0", "expired 0"]
@@ -353,7 +409,7 @@ test "an order that a warehouse plainly didn't take goes to another" {
 test "an order that's rejected as a bad request doesn't delay the others" {
   with_plan(() => {
     Peers.refusals[("blanket", "delta/ashford")] = 400
-    worker = start_command(run_worker)
+    worker = start_worker()
     ask(worker, "red", "delta/ashford", 5_000_000_000, "critical")
     ask(worker, "blue", "delta/brook", 50, "urgent")
     wait(5m)
@@ -372,7 +428,7 @@ test "whichever orders the warehouses object to, all the others are shipped" (
   needs: [(Urgency, Objection?); 4],
 ) {
   with_plan(() => {
-    worker = start_command("{run_worker} --hold 1s --retry 1s")
+    worker = start_worker("--hold 1s --retry 1s")
     var expected = List<(Text, Text, Int)>()
     for at, (urgency, objection) in needs {
       (item, place) = (["blanket", "water"][at % 2], ["delta/ashford", "delta/brook"][at / 2])
@@ -382,7 +438,7 @@ test "whichever orders the warehouses object to, all the others are shipped" (
         expected.push((item, place, 5))
       }
 
-      worker.type_text("{line("team {at}", place, "\"items\":\{\"{item}\":5\}", urgency.name)}\n")
+      type_lines(worker, [line("team {at}", place, "\"items\":\{\"{item}\":5\}", urgency.name)])
     }
 
     wait(10s)
@@ -399,7 +455,7 @@ test "a busy warehouse is left alone for as long as it asks" {
       headers: [("retry-after", "120")],
     })
 
-    worker = start_command(run_worker)
+    worker = start_worker()
     ask(worker, "red", "delta", 10)
     wait(10s)
     set_peer("north", :ok)
@@ -412,8 +468,8 @@ test "a busy warehouse is left alone for as long as it asks" {
 
 test "setting the clock back doesn't stretch the hold or a pause" {
   with_plan(() => {
-    Peers.stock = Map.of_pairs([("north", 0), ("south", 0)])
-    worker = start_command(run_worker)
+    set_stock([("north", 0), ("south", 0)])
+    worker = start_worker()
     ask(worker, "red", "delta", 10)
     wait(1s)
     move_clock(0s - 1h)
@@ -430,7 +486,7 @@ test "setting the clock back doesn't stretch the hold or a pause" {
 test "a slow warehouse's answer counts if it comes within --timeout" {
   with_plan(() => {
     set_peer("north", :slow(15s))
-    worker = start_command("{run_worker} --timeout 20s")
+    worker = start_worker("--timeout 20s")
     ask(worker, "red", "delta", 10)
     wait(25s)
     expect heard(worker.stdout(), "red") == ["waiting 0", "covered 10"]
@@ -439,7 +495,7 @@ test "a slow warehouse's answer counts if it comes within --timeout" {
 
 test "a notice that couldn't be printed is printed by the next run" {
   with_plan(() => {
-    worker = start_command(run_worker)
+    worker = start_worker()
     ask(worker, "red", "delta", 10)
     wait(2s)
     worker.close_output()
@@ -450,7 +506,7 @@ test "a notice that couldn't be printed is printed by the next run" {
 
 test "a request that can't be saved isn't confirmed or ordered" {
   with_plan(() => {
-    worker = start_command("{run_worker} --hold 0s")
+    worker = start_worker("--hold 0s")
     wait(1s)
     set_disk_fault(:full)
     ask(worker, "red", "delta", 10)
@@ -496,13 +552,13 @@ fn expect_exact_supply_after(trouble: fn(Str) -> CommandResult) {
 }
 
 test "whatever fails, exactly what's needed is shipped, and every team hears" {
-  with_plan(() => {
+  with_plan(SamplePlan { kits: family_kit() }, () => {
     expect_exact_supply_after(input => simulate(() => run_command(run_worker, input)))
   })
 }
 
 test "unreliable warehouses ship exactly what's needed" {
-  with_plan(() => {
+  with_plan(SamplePlan { kits: family_kit() }, () => {
     for name in ["north", "south"] { set_peer(name, :flaky(40)) }
     expect_exact_supply_after(input => {
       simulate(only: [], () => run_command("{run_worker} --retry 1s --timeout 2s", input))
@@ -512,19 +568,10 @@ test "unreliable warehouses ship exactly what's needed" {
 
 // ## Places that a warehouse can't reach
 
-fn use_plan(warehouses: [Text], places: [Text]) {
-  addresses = Map.of(warehouses, name => (name, peer_address(name)))
-  write_file(
-    "plan.json",
-    `{"items":["blanket","water","tent"],"periods":{"w1":"2027-03-01T09:20:00Z"},`
-      + "\"places\":{json.encode(copy places)},\"warehouses\":{json.encode(addresses)}\}",
-  )
-}
-
 test "a village that every warehouse declines is supplied through its district" {
   with_plan(() => {
     Peers.refusals[("blanket", "delta/ashford")] = 422
-    worker = start_command(run_worker)
+    worker = start_worker()
     ask(worker, "red", "delta/ashford", 120, "critical")
     ask(worker, "blue", "delta", 120)
     wait(10s)
@@ -570,11 +617,10 @@ test "a cut-off village's goods keep their urgency, and its team hears that they
 }
 
 test "a cut-off village's goods are its own, even if its district doesn't get its remainder" {
-  with_plan(() => {
-    use_plan(["north"], ["delta/ashford"])
+  with_plan(north_only, () => {
     Peers.stock["north"] = 50
-    worker = start_command(run_worker)
-    worker.type_text("{flood_ashford()}\n")
+    worker = start_worker()
+    type_lines(worker, [flood_ashford()])
     wait(1m)
     expect deliveries() == ["50 critical to delta"]
     expect outcome(worker.stdout(), "red") == "covered 50, 50 from above"
@@ -598,10 +644,9 @@ test "a village's goods go straight to it if any warehouse that has some can get
 }
 
 test "a cut-off village waits until a place around it has a report, and passes over any without" {
-  with_plan(() => {
-    use_plan(["north"], ["p/d/a"])
+  with_plan(SamplePlan { ..north_only, places: ["p/d/a"] }, () => {
     Peers.refusals[("blanket", "p/d/a")] = 422
-    worker = start_command(run_worker)
+    worker = start_worker()
     ask(worker, "red", "p/d/a", 50)
     if each(false, true) {
       wait(11m)
@@ -620,10 +665,9 @@ test "a cut-off village waits until a place around it has a report, and passes o
 }
 
 test "an order by way of a district still counts for its village after a power cut" {
-  with_plan(() => {
-    use_plan(["north"], ["delta/ashford"])
+  with_plan(north_only, () => {
     Peers.refusals[("blanket", "delta/ashford")] = 422
-    worker = start_command(run_worker)
+    worker = start_worker()
     ask(worker, "red", "delta/ashford", 50)
     wait(10s)
     set_peer("north", :slow(15s))
@@ -634,7 +678,7 @@ test "an order by way of a district still counts for its village after a power c
 
     // The road has reopened, and south could deliver there.
     Peers.refusals.clear()
-    use_plan(["south", "north"], ["delta/ashford"])
+    change_plan(SamplePlan { warehouses: ["south", "north"] })
     set_peer("north", :ok)
     result = run_command(run_worker)
     expect result.exit_code == 0 and shipments() == ["north: 50/50 blanket to delta"]
@@ -665,9 +709,8 @@ fn need_of(spot: Spot, situations: [Situation]) -> Int {
 test "whichever places are flooded, a team is covered if goods can get to it or a team around it" (
   situations: [Situation; 6],
 ) {
-  with_plan(() => {
-    use_plan(["north", "south"], Spot.all.map(it => "{it.path}"))
-    worker = start_command("{run_worker} --hold 1s")
+  with_plan(SamplePlan { places: Spot.all.map(it => "{it.path}") }, () => {
+    worker = start_worker("--hold 1s")
     for spot in Spot.all {
       Situation { report, is_flooded } = situations[Int(spot)]
       if is_flooded { Peers.refusals[("blanket", spot.path)] = 422 }
@@ -692,18 +735,17 @@ test "whichever places are flooded, a team is covered if goods can get to it or 
 }
 
 test "a declined need is offered again after 10 minutes, whatever is declined meanwhile" {
-  with_plan(() => {
-    others: List<Text> = ["delta/brook", "delta/cove", "delta/dale"]
-    use_plan(["north"], others + ["delta/ashford"])
+  others: List<Text> = ["delta/brook", "delta/cove", "delta/dale"]
+  with_plan(SamplePlan { ..north_only, places: others + ["delta/ashford"] }, () => {
     for place in others { Peers.refusals[("water", place)] = 422 }
     Peers.refusals[("blanket", "delta/ashford")] = 422
-    worker = start_command("{run_worker} --hold 0s")
+    worker = start_worker("--hold 0s")
     ask(worker, "red", "delta/ashford", 50, "critical")
     for minute in 1..=12 {
       wait(1m)
       Peers.refusals.swap_remove(("blanket", "delta/ashford"))
       if minute % 4 == 0 {
-        worker.type_text("{line("team {minute}", others[minute / 4 - 1], `"items":{"water":5}`)}\n")
+        type_lines(worker, [line("team {minute}", others[minute / 4 - 1], `"items":{"water":5}`)])
       }
 
       if minute == 9 { expect shipments().is_empty() }
@@ -718,25 +760,15 @@ test "a declined need is offered again after 10 minutes, whatever is declined me
 
 // ## Stock that's kept back for a village
 
-// Starts a worker on one batch of requests. The plan lists the warehouses in this order.
-fn start_with_stock(stock: [(Text, Int)], requests: [Text]) -> HostProcess {
-  use_plan(stock.map(it => it.0), ["delta/ashford", "delta/brook", "hill/crag"])
-  for (name, count) in stock { Peers.stock[name] = count }
-  worker = start_command("{run_worker} --hold 1s")
-  worker.type_text("{requests.join("\n")}\n")
-  worker
-}
-
 fn expect_ashford_covered_by_way_of_delta(worker: HostProcess) {
   expect outcome(worker.stdout(), "red") == "covered 50, 50 from above"
   expect outcome(worker.stdout(), "blue") == "partial 50, 0 from above"
 }
 
 test "a cut-off village gets the last blankets, however the plan lists the warehouses" {
-  with_plan(() => {
-    stock: List<(Text, Int)> = [("north", 50), ("south", 0)]
-    worker =
-      start_with_stock(if each(false, true) { stock.reversed() } else { stock }, [flood_ashford()])
+  with_plan(SamplePlan { warehouses: each(["north", "south"], ["south", "north"]) }, () => {
+    set_stock([("north", 50), ("south", 0)])
+    worker = start_worker("--hold 1s", [flood_ashford()])
     wait(10s)
     expect deliveries() == ["50 critical to delta"]
     expect_ashford_covered_by_way_of_delta(worker)
@@ -744,8 +776,9 @@ test "a cut-off village gets the last blankets, however the plan lists the wareh
 }
 
 test "each of several warehouses keeps its blankets for a cut-off village" {
-  with_plan(() => {
-    worker = start_with_stock([("north", 20), ("south", 20), ("east", 10)], [flood_ashford()])
+  with_plan(SamplePlan { warehouses: ["north", "south", "east"] }, () => {
+    set_stock([("north", 20), ("south", 20), ("east", 10)])
+    worker = start_worker("--hold 1s", [flood_ashford()])
     wait(10s)
     expect deliveries() == ["10 critical to delta", "20 critical to delta", "20 critical to delta"]
     expect_ashford_covered_by_way_of_delta(worker)
@@ -755,7 +788,8 @@ test "each of several warehouses keeps its blankets for a cut-off village" {
 test "blankets are kept for what's left once another warehouse has delivered to the village" {
   with_plan(() => {
     Peers.has_boats.add("south")
-    worker = start_with_stock([("north", 30), ("south", 20)], [flood_ashford()])
+    set_stock([("north", 30), ("south", 20)])
+    worker = start_worker("--hold 1s", [flood_ashford()])
     wait(10s)
     expect deliveries() == ["20 critical to delta/ashford", "30 critical to delta"]
     expect outcome(worker.stdout(), "red") == "covered 50, 30 from above"
@@ -766,7 +800,8 @@ test "blankets are kept back while another warehouse is slow to answer about som
   with_plan(() => {
     set_peer("south", :slow(2s))
     tents = line("green", "hill/crag", `"items":{"tent":5}`, "critical")
-    worker = start_with_stock([("north", 50), ("south", 0)], [flood_ashford(), tents])
+    set_stock([("north", 50), ("south", 0)])
+    worker = start_worker("--hold 1s", [flood_ashford(), tents])
     wait(4500ms)
     expect shipments() == ["south: 5/5 tent to hill/crag"]
 
@@ -779,7 +814,8 @@ test "blankets are kept back while another warehouse is slow to answer about som
 test "nothing is kept back for a warehouse that's paused, down or in doubt, or rejects the order" {
   with_plan(() => {
     set_peer("south", each(:status(429), :status(500), :down, :status(400), :status(413)))
-    worker = start_with_stock([("north", 50), ("south", 0)], [flood_ashford()])
+    set_stock([("north", 50), ("south", 0)])
+    worker = start_worker("--hold 1s", [flood_ashford()])
     wait(5s)
     expect deliveries() == ["50 routine to delta"]
     expect outcome(worker.stdout(), "red") == "waiting 0, 0 from above"
@@ -789,13 +825,11 @@ test "nothing is kept back for a warehouse that's paused, down or in doubt, or r
 test "nothing is kept back for a village that has no team around it" {
   with_plan(() => {
     Peers.refusals[("blanket", "delta/ashford")] = 422
-    worker = start_with_stock(
-      [("north", 50), ("south", 0)],
-      [
-        line("red", "delta/ashford", blankets(50), "critical"),
-        line("green", "hill/crag", blankets(50)),
-      ],
-    )
+    set_stock([("north", 50), ("south", 0)])
+    worker = start_worker("--hold 1s", [
+      line("red", "delta/ashford", blankets(50), "critical"),
+      line("green", "hill/crag", blankets(50)),
+    ])
     wait(5s)
     expect deliveries() == ["50 routine to hill/crag"]
     expect outcome(worker.stdout(), "red") == "waiting 0, 0 from above"
@@ -805,7 +839,8 @@ test "nothing is kept back for a village that has no team around it" {
 test "blankets that come in with a repeated 422 are kept for the village too" {
   with_plan(() => {
     Peers.restocks[("north", "delta/ashford")] = Deque.of([0, 50])
-    worker = start_with_stock([("north", 0), ("south", 0)], [flood_ashford()])
+    set_stock([("north", 0), ("south", 0)])
+    worker = start_worker("--hold 1s", [flood_ashford()])
     wait(10m)
     expect deliveries().is_empty()
 
@@ -820,7 +855,8 @@ test "they're kept even if that 422 is for another place, and the village's own 
     Peers.refusals[("blanket", "hill/crag")] = 422
     Peers.restocks[("north", "hill/crag")] = Deque.of([0, 50])
     crag = line("green", "hill/crag", blankets(50), "critical")
-    worker = start_with_stock([("north", 0), ("south", 0)], [crag, flood_ashford()])
+    set_stock([("north", 0), ("south", 0)])
+    worker = start_worker("--hold 1s", [crag, flood_ashford()])
     wait(11m)
     expect deliveries() == ["50 critical to delta"]
     expect_ashford_covered_by_way_of_delta(worker)
@@ -830,14 +866,12 @@ test "they're kept even if that 422 is for another place, and the village's own 
 test "a routine village can't take those blankets in the turn of a critical district" {
   with_plan(() => {
     Peers.refusals[("blanket", "delta/ashford")] = 422
-    worker = start_with_stock(
-      [("north", 50), ("south", 0)],
-      [
-        line("red", "delta/ashford", blankets(50), "critical"),
-        line("blue", "delta", blankets(50), "critical"),
-        line("green", "delta/brook", blankets(50)),
-      ],
-    )
+    set_stock([("north", 50), ("south", 0)])
+    worker = start_worker("--hold 1s", [
+      line("red", "delta/ashford", blankets(50), "critical"),
+      line("blue", "delta", blankets(50), "critical"),
+      line("green", "delta/brook", blankets(50)),
+    ])
     wait(10s)
     expect deliveries() == ["50 critical to delta"]
     expect outcome(worker.stdout(), "red") == "covered 50, 50 from above"
@@ -849,7 +883,7 @@ test "a routine village can't take those blankets in the turn of a critical dist
 // Sends one batch of lines, and returns what's printed until it has had its full effect.
 fn send(worker: HostProcess, lines: [Text]) -> List<Text> {
   printed = worker.stdout().size
-  worker.type_text("{lines.join("\n")}\n")
+  type_lines(worker, lines)
   wait(4s)
   worker.stdout()[printed..].lines().map(it => "{it}")
 }
@@ -857,12 +891,6 @@ fn send(worker: HostProcess, lines: [Text]) -> List<Text> {
 fn restock(count: Int) {
   Peers.stock["north"] = count
   wait(35s)
-}
-
-fn start_with_north(stock: Int, requests: [Text]) -> HostProcess {
-  worker = start_with_stock([("north", stock)], requests)
-  wait(4s)
-  worker
 }
 
 fn refusal(team: Str, id: Str, number: Int, reason: Str) -> Text {
@@ -881,8 +909,10 @@ test "a withdrawal of a request that was never sent is refused" {
 }
 
 test "a withdrawn request no longer gives its place a need, an urgency or a turn" {
-  with_plan(() => {
-    worker = start_with_north(0, [
+  with_plan(north_only, () => {
+    Peers.stock["north"] = 0
+    worker = start_worker("--hold 1s")
+    _ = send(worker, [
       line("red", "delta/ashford", blankets(400), "critical"),
       line("blue", "delta/brook", blankets(50)),
       line("green", "delta/ashford", blankets(100)),
@@ -894,9 +924,11 @@ test "a withdrawn request no longer gives its place a need, an urgency or a turn
 }
 
 test "a withdrawn request no longer lets its district take goods for a cut-off village" {
-  with_plan(() => {
+  with_plan(north_only, () => {
     Peers.refusals[("blanket", "delta/ashford")] = 422
-    worker = start_with_north(0, [
+    Peers.stock["north"] = 0
+    worker = start_worker("--hold 1s")
+    _ = send(worker, [
       line("red", "delta/ashford", blankets(50)),
       line("green", "delta", blankets(120)),
     ])
@@ -907,17 +939,18 @@ test "a withdrawn request no longer lets its district take goods for a cut-off v
 }
 
 test "a withdrawn request's order in doubt still counts for its place, even after a kill" {
-  with_plan(() => {
+  with_plan(north_only, () => {
     set_peer("north", :status(500))
-    killed = start_with_north(0, [line("red", "delta/ashford", blankets(400))])
+    Peers.stock["north"] = 0
+    killed = start_worker("--hold 1s")
+    _ = send(killed, [line("red", "delta/ashford", blankets(400))])
     expect send(killed, [withdrawal("red")]) == [red_withdrawn]
     _ = send(killed, [line("blue", "delta/ashford", blankets(300))])
     expect heard(killed.stdout(), "blue") == ["waiting 0"]
-    killed.signal(:kill)
-    expect killed.wait_for_exit(1s) is not none
+    kill(killed)
 
-    write_file("plan.json", plan_text())
-    worker = start_command(run_worker)
+    change_plan(SamplePlan {})
+    worker = start_worker()
     worker.close_input()
     wait(1m)
     expect shipments().is_empty() and worker.stdout() == ""
@@ -934,7 +967,7 @@ test "a withdrawn request's order in doubt still counts for its place, even afte
 test "a withdrawal is held like a request, and survives a kill" {
   with_plan(() => {
     expect run_command(run_worker, line("red", "delta", blankets(10))).exit_code == 0
-    killed = start_command("{run_worker} --hold 10m")
+    killed = start_worker("--hold 10m")
     expect send(killed, [withdrawal("red")]).is_empty()
     _ = send(killed, [withdrawal("red")])
     expect heard(killed.stdout(), "red") == ["covered 10"]
@@ -945,14 +978,14 @@ test "a withdrawal is held like a request, and survives a kill" {
 
 test "an expired request can be withdrawn, and nothing brings it back" {
   with_plan(() => {
-    Peers.stock = Map.of_pairs([("north", 0), ("south", 0)])
+    set_stock([("north", 0), ("south", 0)])
     request = line("red", "delta", blankets(5))
     expect heard(run_command("{run_worker} --retry 10m", request).stdout, "red").last()
       == "expired 0"
     expect run_command(run_worker, withdrawal("red")).stdout == "{red_withdrawn}\n"
 
     Peers.stock["north"] = 100
-    write_file("plan.json", plan_text().replace("09:20", "10:00"))
+    change_plan(SamplePlan { length: 1h })
     expect run_command(run_worker, request).stdout == "{red_withdrawn}\n"
     reason = "an earlier request has this id, and that one no longer stands"
     expect run_command(run_worker, line("red", "delta", blankets(6))).stdout
@@ -996,7 +1029,8 @@ test "a line that names no request is refused after the usual checks, and isn't 
 
 fn catch_mistake_within_hold() {
   blue = line("blue", "delta/brook", blankets(300), "critical")
-  worker = start_with_north(1000, [from_red(4000), correction(from_red(400)), blue])
+  worker = start_worker("--hold 1s")
+  _ = send(worker, [from_red(4000), correction(from_red(400)), blue])
   worker.close_input()
   expect worker.wait_for_exit(5s) == 0
   expect worker.stdout().contains(red_replaced) and worker.stdout().contains(red_covered)
@@ -1004,7 +1038,7 @@ fn catch_mistake_within_hold() {
 }
 
 test "a mistake that's caught within the hold is never ordered for" {
-  with_plan(() => {
+  with_plan(north_only, () => {
     catch_mistake_within_hold()
     expect Peers.shipments.values().map(it => "{it.ordered} {it.place}")
       == ["400 delta/ashford", "300 delta/brook"]
@@ -1012,9 +1046,9 @@ test "a mistake that's caught within the hold is never ordered for" {
 }
 
 test "after a restart, repeats get their status, and only a standing request can be changed" {
-  with_plan(() => {
+  with_plan(north_only, () => {
     catch_mistake_within_hold()
-    worker = start_command("{run_worker} --hold 1s")
+    worker = start_worker("--hold 1s")
     withdrawn = `{"team":"red","id":"2","status":"withdrawn"}`
     exchanges: List<(Text, Text)> = [
       (from_red(4000), red_replaced),
@@ -1034,9 +1068,10 @@ test "after a restart, repeats get their status, and only a standing request can
 }
 
 test "a village's surplus meets its later needs and its district's, but not its neighbor's" {
-  with_plan(() => {
+  with_plan(north_only, () => {
     district = each(1500, 900)
-    worker = start_with_north(1000, [
+    worker = start_worker("--hold 1s")
+    _ = send(worker, [
       from_red(4000),
       line("blue", "delta/brook", blankets(300)),
       line("green", "delta", blankets(district)),
@@ -1056,13 +1091,14 @@ test "a village's surplus meets its later needs and its district's, but not its 
 }
 
 test "a correction keeps its turn, unless it's for another place" {
-  with_plan(() => {
+  with_plan(north_only, () => {
     (place, expected) = each(
       ("delta/ashford", "350 critical to delta/ashford"),
       ("hill/crag", "300 critical to delta/brook, 50 critical to hill/crag"),
     )
-    worker =
-      start_with_north(0, [from_red(400), line("blue", "delta/brook", blankets(300), "critical")])
+    Peers.stock["north"] = 0
+    worker = start_worker("--hold 1s")
+    _ = send(worker, [from_red(400), line("blue", "delta/brook", blankets(300), "critical")])
     _ = send(worker, [correction(from_red(350, place))])
     restock(350)
     expect deliveries().join(", ") == expected
@@ -1070,9 +1106,10 @@ test "a correction keeps its turn, unless it's for another place" {
 }
 
 test "a cut-off village's mistaken goods are shared out again" {
-  with_plan(() => {
+  with_plan(north_only, () => {
     Peers.refusals[("blanket", "delta/ashford")] = 422
-    worker = start_with_north(1000, [
+    worker = start_worker("--hold 1s")
+    _ = send(worker, [
       from_red(4000),
       line("blue", "delta/brook", blankets(300)),
       line("green", "delta", blankets(100)),
@@ -1087,10 +1124,9 @@ test "a cut-off village's mistaken goods are shared out again" {
 }
 
 test "a district keeps what it was promised of the goods that its village frees" {
-  with_plan(() => {
-    use_plan(["north"], ["p/d/a", "p/e"])
+  with_plan(SamplePlan { ..north_only, places: ["p/d/a", "p/e"] }, () => {
     Peers.stock["north"] = 200
-    worker = start_command("{run_worker} --hold 1s")
+    worker = start_worker("--hold 1s")
     _ = send(worker, [line("gold", "p", blankets(200))])
     _ = send(worker, [line("red", "p/d/a", blankets(200)), line("green", "p/d", blankets(80))])
     _ = send(worker, [line("blue", "p/e", blankets(150), "critical")])
@@ -1108,10 +1144,11 @@ test "a district keeps what it was promised of the goods that its village frees"
 }
 
 test "whatever fails, just the last of a chain of corrections is shipped" {
-  with_plan(() => {
-    killed = start_with_north(0, [from_red(4000), line("blue", "hill/crag", blankets(9))])
-    killed.signal(:kill)
-    expect killed.wait_for_exit(1s) is not none
+  with_plan(north_only, () => {
+    Peers.stock["north"] = 0
+    killed = start_worker("--hold 1s")
+    _ = send(killed, [from_red(4000), line("blue", "hill/crag", blankets(9))])
+    kill(killed)
 
     changes = [
       correction(from_red(400)),
@@ -1131,12 +1168,6 @@ test "whatever fails, just the last of a chain of corrections is shipped" {
 
 // ## Goods from above, once a need has gone
 
-// North is the only warehouse, and has plenty.
-fn start_with_places(places: [Text]) -> HostProcess {
-  use_plan(["north"], places)
-  start_command("{run_worker} --hold 1s --retry 1s")
-}
-
 // Sends routine reports, each once the one before has had its full effect.
 fn report_in_turn(worker: HostProcess, reports: [(Str, Str, Int)]) {
   for (team, place, count) in reports { _ = send(worker, [line(team, place, blankets(count))]) }
@@ -1154,9 +1185,8 @@ fn expect_brook_to_get_its_own(worker: HostProcess) {
 }
 
 test "a village keeps the district's goods that it was told of, even once it has a surplus" {
-  with_plan(() => {
-    places: List<Text> = ["delta/ashford", "delta/brook"]
-    worker = start_with_places(places)
+  with_plan(north_only, () => {
+    worker = start_worker("--hold 1s --retry 1s")
     report_in_turn(worker, [
       ("green", "delta", 50),
       ("gold", "delta/ashford", 50),
@@ -1166,7 +1196,7 @@ test "a village keeps the district's goods that it was told of, even once it has
     expect outcome(worker.stdout(), "gold") == "covered 50, 50 from above"
     if each(false, true) {
       kill(worker)
-      expect_brook_to_get_its_own(start_with_places(places))
+      expect_brook_to_get_its_own(start_worker("--hold 1s --retry 1s"))
     } else {
       expect_brook_to_get_its_own(worker)
     }
@@ -1174,8 +1204,8 @@ test "a village keeps the district's goods that it was told of, even once it has
 }
 
 test "it also keeps them if its surplus comes from an order that was in doubt" {
-  with_plan(() => {
-    worker = start_with_places(["delta/ashford", "delta/brook"])
+  with_plan(north_only, () => {
+    worker = start_worker("--hold 1s --retry 1s")
     report_in_turn(worker, [("green", "delta", 50)])
     set_peer("north", :status(500))
     report_in_turn(worker, [("red", "delta/ashford", 100)])
@@ -1193,8 +1223,8 @@ test "it also keeps them if its surplus comes from an order that was in doubt" {
 }
 
 test "only the goods from above that are beyond its largest standing request are freed" {
-  with_plan(() => {
-    worker = start_with_places(["delta/ashford", "delta/brook"])
+  with_plan(north_only, () => {
+    worker = start_worker("--hold 1s --retry 1s")
     report_in_turn(worker, [
       ("green", "delta", 80),
       ("gold", "delta/ashford", 30),
@@ -1213,8 +1243,8 @@ test "only the goods from above that are beyond its largest standing request are
 }
 
 test "a district keeps the province's goods, however much was delivered inside it" {
-  with_plan(() => {
-    worker = start_with_places(["p/d/a", "p/e"])
+  with_plan(SamplePlan { ..north_only, places: ["p/d/a", "p/e"] }, () => {
+    worker = start_worker("--hold 1s --retry 1s")
     report_in_turn(worker, [("green", "p", 50), ("gold", "p/d", 50), ("red", "p/d/a", 100)])
     _ = send(worker, [withdrawal("red")])
     report_in_turn(worker, [("blue", "p/e", 50)])
@@ -1224,9 +1254,8 @@ test "a district keeps the province's goods, however much was delivered inside i
 }
 
 test "a request that's still being held also keeps the goods from above that it was told of" {
-  with_plan(() => {
-    use_plan(["north"], ["p/d/a", "p/e"])
-    worker = start_command("{run_worker} --hold 3s --retry 1s")
+  with_plan(SamplePlan { ..north_only, places: ["p/d/a", "p/e"] }, () => {
+    worker = start_worker("--hold 3s --retry 1s")
     report_in_turn(worker, [("green", "p", 50), ("gold", "p/d/a", 50)])
 
     // Another 50 for the village go by way of p/d, and are in doubt when their need goes.
@@ -1240,7 +1269,7 @@ test "a request that's still being held also keeps the goods from above that it 
     wait(1200ms)
     expect outcome(worker.stdout(), "pink") == "covered 50, 50 from above"
     is_withdrawn = each(false, true)
-    if is_withdrawn { worker.type_text("{withdrawal("pink")}\n") }
+    if is_withdrawn { type_lines(worker, [withdrawal("pink")]) }
     set_peer("north", :ok)
     wait(1500ms)
     expect deliveries() == ["50 routine to p", "50 routine to p/d"]
@@ -1255,18 +1284,7 @@ test "a request that's still being held also keeps the goods from above that it 
 
 // ## Order limits
 
-// Gives plan.json these `order_limits`, in place of any that it had.
-fn set_limits(limits: Str) {
-  plan = read_file("plan.json") else panic("there's a plan")
-  others = plan[..plan.size - 1].cut_text(`,"order_limits"`).0
-  write_file("plan.json", "{others},\"order_limits\":{limits}\}")
-}
-
-fn limit_north_to_100(warehouses: [Text] = ["north"]) {
-  use_plan(warehouses, ["delta/ashford", "delta/brook"])
-  set_limits(`{"north":100}`)
-  Peers.capacity["north"] = 100
-}
+const north_limited_to_100 = SamplePlan { ..north_only, order_limits: `{"north":100}` }
 
 // The orders that weren't turned down, in the order that they came.
 fn orders() -> List<Text> {
@@ -1274,8 +1292,7 @@ fn orders() -> List<Text> {
 }
 
 test "limits may be empty, or anything from 1 to 10^12" {
-  with_plan(() => {
-    set_limits(each(`{}`, `{"north": 1, "south": 1000000000000}`))
+  with_plan(SamplePlan { order_limits: each(`{}`, `{"north": 1, "south": 1000000000000}`) }, () => {
     result = run_command(run_worker, withdrawal("red"))
     expect result.exit_code == 0
     expect result.stdout == refusal("red", "1", 1, "there's no request '1'") + "\n"
@@ -1293,7 +1310,6 @@ fn expect_bad_plan(reason: Str) {
 test "any other limit is a bad plan, and the message names its warehouse" {
   with_plan(() => {
     name = each("south", "St. Anne's quay")
-    write_file("plan.json", plan_text().replace(`"south":`, "\"{name}\":"))
     limit = each(
       "0",
       "-1",
@@ -1308,22 +1324,26 @@ test "any other limit is a bad plan, and the message names its warehouse" {
       "[100]",
       `{"blanket":100}`,
     )
-    set_limits("\{\"north\":100,\"{name}\":{limit}\}")
+    change_plan(SamplePlan {
+      warehouses: ["north", name],
+      urls: Map.of_pairs([(name, peer_address("south"))]),
+      order_limits: "\{\"north\":100,\"{name}\":{limit}\}",
+    })
+
     expect_bad_plan("the order limit for '{name}' has to be a whole number from 1 to 10^12")
   })
 }
 
 test "a limit for a warehouse that isn't in the plan is a bad plan" {
-  with_plan(() => {
-    set_limits(`{"north":100,"harbor":100}`)
+  with_plan(SamplePlan { order_limits: `{"north":100,"harbor":100}` }, () => {
     expect_bad_plan("there's an order limit for an unknown warehouse, 'harbor'")
   })
 }
 
 test "a critical need that's too large for the boat is split, and all of it goes first" {
-  with_plan(() => {
-    limit_north_to_100()
-    worker = start_command("{run_worker} --retry 10m")
+  with_plan(north_limited_to_100, () => {
+    Peers.capacity["north"] = 100
+    worker = start_worker("--retry 10m")
     ask(worker, "blue", "delta/brook", 80)
     ask(worker, "red", "delta/ashford", 250, "critical")
     worker.close_input()
@@ -1340,8 +1360,8 @@ test "a critical need that's too large for the boat is split, and all of it goes
 }
 
 test "a district's remainder is split too" {
-  with_plan(() => {
-    limit_north_to_100()
+  with_plan(north_limited_to_100, () => {
+    Peers.capacity["north"] = 100
     requests = [line("red", "delta/ashford", blankets(50)), line("green", "delta", blankets(250))]
     result = run_command(run_worker, requests.join("\n"))
     expect orders() == [
@@ -1355,10 +1375,10 @@ test "a district's remainder is split too" {
 }
 
 test "a warehouse is only short once it accepts less than it was asked for" {
-  with_plan(() => {
-    limit_north_to_100()
+  with_plan(north_limited_to_100, () => {
+    Peers.capacity["north"] = 100
     Peers.stock["north"] = 130
-    worker = start_command("{run_worker} --hold 1s")
+    worker = start_worker("--hold 1s")
     _ = send(worker, [line("red", "delta/ashford", blankets(250))])
     expect heard(worker.stdout(), "red").last() == "partial 130"
 
@@ -1373,8 +1393,8 @@ test "a warehouse is only short once it accepts less than it was asked for" {
 }
 
 test "a warehouse with no limit takes all of the rest" {
-  with_plan(() => {
-    limit_north_to_100(["north", "south"])
+  with_plan(SamplePlan { order_limits: `{"north":100}` }, () => {
+    Peers.capacity["north"] = 100
     expect run_command(run_worker, line("red", "delta/ashford", blankets(250))).exit_code == 0
     expect orders().sorted()
       == ["north: 100 routine to delta/ashford", "south: 150 routine to delta/ashford"]
@@ -1382,8 +1402,8 @@ test "a warehouse with no limit takes all of the rest" {
 }
 
 test "each part of a cut-off village's need keeps its urgency, and counts for the village" {
-  with_plan(() => {
-    limit_north_to_100()
+  with_plan(north_limited_to_100, () => {
+    Peers.capacity["north"] = 100
     Peers.refusals[("blanket", "delta/ashford")] = 422
     result = run_command(run_worker, "{from_red(150)}\n{line("green", "delta", blankets(150))}")
     expect orders() == ["north: 100 critical to delta", "north: 50 critical to delta"]
@@ -1392,30 +1412,24 @@ test "each part of a cut-off village's need keeps its urgency, and counts for th
   })
 }
 
-fn kill(worker: HostProcess) {
-  worker.signal(:kill)
-  expect worker.wait_for_exit(1s) is not none
-}
-
 test "a limit can be added, raised, lowered and removed, by restarting on the same folder" {
-  with_plan(() => {
-    use_plan(["north"], ["delta/ashford"])
+  with_plan(north_only, () => {
     Peers.capacity["north"] = 100
-    first = start_command("{run_worker} --hold 1s")
+    first = start_worker("--hold 1s")
     _ = send(first, [from_red(1000)])
     expect shipments().is_empty()
     kill(first)
 
     Peers.capacity.clear()
     for (limits, stock) in [(`{"north":100}`, 150), (`{"north":300}`, 400), (`{"north":20}`, 30)] {
-      set_limits(limits)
+      change_plan(SamplePlan { ..north_only, order_limits: limits })
       Peers.stock["north"] = stock
-      worker = start_command(run_worker)
+      worker = start_worker()
       wait(4s)
       kill(worker)
     }
 
-    set_limits("\{\}")
+    change_plan(SamplePlan { ..north_only, order_limits: `{}` })
     Peers.stock["north"] = 1000
     expect heard(run_command(run_worker).stdout, "red").last() == "covered 1000"
     expect Peers.shipments.values().map(it => (it.accepted, it.ordered))
@@ -1424,17 +1438,16 @@ test "a limit can be added, raised, lowered and removed, by restarting on the sa
 }
 
 test "an order in doubt is repeated unchanged under a lower limit, and only the rest is split" {
-  with_plan(() => {
-    use_plan(["north"], ["delta"])
+  with_plan(north_only, () => {
     set_peer("north", :status(500))
-    killed = start_command("{run_worker} --hold 1s")
+    killed = start_worker("--hold 1s")
     _ = send(killed, [from_red(250, "delta")])
     kill(killed)
 
-    set_limits(`{"north":100}`)
+    change_plan(north_limited_to_100)
     set_peer("north", :ok)
     Peers.stock["north"] = 30
-    worker = start_command(run_worker)
+    worker = start_worker()
     wait(4s)
     restock(1000)
     expect heard(worker.stdout(), "red") == ["partial 30", "covered 250"]
@@ -1444,12 +1457,12 @@ test "an order in doubt is repeated unchanged under a lower limit, and only the 
 }
 
 test "a correction applies to the rest of a split need" {
-  with_plan(() => {
-    limit_north_to_100()
+  with_plan(north_limited_to_100, () => {
+    Peers.capacity["north"] = 100
     set_peer("north", :slow(5s))
-    worker = start_command("{run_worker} --hold 1s")
+    worker = start_worker("--hold 1s")
     _ = send(worker, [from_red(4000)])
-    worker.type_text("{correction(from_red(130))}\n")
+    type_lines(worker, [correction(from_red(130))])
     worker.close_input()
     expect worker.wait_for_exit(1m) == 0
     expect Peers.shipments.values().map(it => it.ordered) == [100, 30]
@@ -1457,11 +1470,11 @@ test "a correction applies to the rest of a split need" {
 }
 
 test "whatever fails, and whatever the limit becomes, a split need is shipped just once" {
-  with_plan(() => {
-    limit_north_to_100()
+  with_plan(north_limited_to_100, () => {
+    Peers.capacity["north"] = 100
     requests = "{line("blue", "delta/brook", blankets(80))}\n{from_red(250)}"
     _ = simulate(() => run_command(run_worker, requests))
-    set_limits(`{"north":60}`)
+    change_plan(SamplePlan { ..north_only, order_limits: `{"north":60}` })
     result = run_command(run_worker, requests)
     expect result.exit_code == 0 and heard(result.stdout, "red").last() == "covered 250"
     expect shipped("blanket", "delta/ashford") == 250 and shipped("blanket", "delta/brook") == 80
@@ -1470,24 +1483,20 @@ test "whatever fails, and whatever the limit becomes, a split need is shipped ju
 
 // ## A slow warehouse that lacks many items
 
-// North takes 5 s over each answer, and has none of item1 to item8, which red needs critically.
-fn start_with_slow_north(others: [Text]) -> HostProcess {
-  items = List.filled_by(8, at => "item{at + 1}")
-  villages = List.filled_by(20, at => "fen/{at}")
-  use_plan(["north"], villages + ["delta/ashford", "delta/brook", "hill/crag"])
-  plan = read_file("plan.json") else panic("there's a plan")
-  write_file(
-    "plan.json",
-    plan.replace(`["blanket","water","tent"]`, json.encode(items + ["blanket"])),
-  )
-  for item in items { _ = Peers.lacking.get_or_insert(item, 1000) }
-  set_peer("north", :slow(5s))
+fn lacked_items() -> List<Text> { List.filled_by(8, at => "item{at + 1}") }
 
-  worker = start_command(run_worker)
-  wanted = json.encode(Map.of(items, item => (item, 10)))
-  worker.type_text("{line("red", "delta/ashford", "\"items\":{wanted}", "critical")}\n")
-  worker.type_text("{others.join("\n")}\n")
-  worker
+fn shortage_plan() -> SamplePlan {
+  places = List.filled_by(20, at => "fen/{at}") + north_only.places
+  SamplePlan { ..north_only, places, items: lacked_items() + ["blanket"] }
+}
+
+// North takes 5 s over each answer, and has none of item1 to item8. Returns red's critical request
+// for them.
+fn slow_north_lacks_8_items() -> Text {
+  for item in lacked_items() { _ = Peers.lacking.get_or_insert(item, 1000) }
+  set_peer("north", :slow(5s))
+  wanted = json.encode(Map.of(lacked_items(), item => (item, 10)))
+  line("red", "delta/ashford", "\"items\":{wanted}", "critical")
 }
 
 // The items of north's first orders, and how many of each it accepted.
@@ -1502,8 +1511,9 @@ fn from_blue(urgency: Str = "critical") -> Text {
 }
 
 test "a slow warehouse is asked for what it has, and for each item that it lacks" {
-  with_plan(() => {
-    worker = start_with_slow_north([from_blue(each("critical", "routine"))])
+  with_plan(shortage_plan(), () => {
+    worker =
+      start_worker(requests: [slow_north_lacks_8_items(), from_blue(each("critical", "routine"))])
     asked = first_orders(20)
     expect asked.has(("blanket", 40)) and asked.has(("item8", 0))
     expect heard(worker.stdout(), "blue").last() == "covered 40"
@@ -1511,9 +1521,9 @@ test "a slow warehouse is asked for what it has, and for each item that it lacks
 }
 
 test "it's asked again for an item that it lacked and has since got" {
-  with_plan(() => {
+  with_plan(shortage_plan(), () => {
     Peers.lacking["item8"] = 1
-    _ = start_with_slow_north([from_blue()])
+    _ = start_worker(requests: [slow_north_lacks_8_items(), from_blue()])
     asked = first_orders(40)
     first = asked.find(("item8", 0)) else panic("it's asked for item8")
     expect asked[first + 1..].first_items(20).has(("item8", 10))
@@ -1521,17 +1531,22 @@ test "it's asked again for an item that it lacked and has since got" {
 }
 
 test "the items that it lacks don't all come between one routine need and the next" {
-  with_plan(() => {
-    worker = start_with_slow_north(List.filled_by(20, at => line("{at}", "fen/{at}", blankets(40))))
+  with_plan(shortage_plan(), () => {
+    villages = List.filled_by(20, at => line("{at}", "fen/{at}", blankets(40)))
+    worker = start_worker(requests: [slow_north_lacks_8_items()] + villages)
     expect first_orders(100).count(it => it == ("blanket", 40)) == 20
     for at in 0..20 { expect heard(worker.stdout(), "{at}").last() == "covered 40" }
   })
 }
 
 test "its last blankets still go to the most urgent need" {
-  with_plan(() => {
+  with_plan(shortage_plan(), () => {
     Peers.stock["north"] = 40
-    _ = start_with_slow_north([line("gold", "hill/crag", blankets(40)), from_blue()])
+    _ = start_worker(requests: [
+      slow_north_lacks_8_items(),
+      line("gold", "hill/crag", blankets(40)),
+      from_blue(),
+    ])
     wait(4m)
     expect deliveries() == ["40 critical to delta/brook"]
   })
@@ -1541,17 +1556,9 @@ test "its last blankets still go to the most urgent need" {
 
 fn hill_villages() -> List<Text> { List.filled_by(25, at => "hill/{at}") }
 
-fn start_with_defaults(requests: [Text], warehouses: [Text] = ["north"]) -> HostProcess {
-  use_plan(warehouses, hill_villages() + ["delta/ashford", "delta/brook", "hill/crag"])
-  plan = read_file("plan.json") else panic("there's a plan")
-  write_file(
-    "plan.json",
-    plan.replace(`"water","tent"`, `"rice","soap","insulin"`).replace("09:20", "10:00"),
-  )
-
-  worker = start_command(run_worker)
-  worker.type_text("{requests.join("\n")}\n")
-  worker
+fn hour_plan() -> SamplePlan {
+  items: List<Text> = ["blanket", "rice", "soap", "insulin"]
+  SamplePlan { ..north_only, places: hill_villages() + north_only.places, items, length: 1h }
 }
 
 fn critical_rice() -> Text {
@@ -1568,55 +1575,55 @@ fn answers_within(calls: Size) -> List<(Text, Int)> {
 }
 
 test "a warehouse that takes one call a second ships what it has, and is asked again for the rest" {
-  with_plan(() => {
+  with_plan(hour_plan(), () => {
     Peers.rate_limit = :one_a_second
     if each(false, true) {
       Peers.when_busy = FakeResponse { status: 503, headers: [("retry-after", "1")] }
     }
 
     Peers.lacking["rice"] = 1000
-    worker = start_with_defaults([critical_rice(), from_blue("routine")])
+    worker = start_worker(requests: [critical_rice(), from_blue("routine")])
     expect answers_within(6).first_items(3) == [("rice", 0), ("blanket", 40), ("rice", 0)]
     expect heard(worker.stdout(), "blue").last() == "covered 40"
   })
 }
 
 test "a warehouse that's too busy for two calls in three ships what it has" {
-  with_plan(() => {
+  with_plan(hour_plan(), () => {
     Peers.rate_limit = :one_in(3)
     Peers.lacking["rice"] = 1000
-    _ = start_with_defaults([critical_rice(), from_blue("routine")])
+    _ = start_worker(requests: [critical_rice(), from_blue("routine")])
     expect answers_within(10).has(("blanket", 40))
   })
 }
 
 test "a busy warehouse ships an item that it lacked and has since got" {
-  with_plan(() => {
+  with_plan(hour_plan(), () => {
     Peers.rate_limit = :one_a_second
     Peers.lacking = Map.of_pairs([("rice", 1000), ("soap", 1)])
     soap = line("gold", "delta/brook", `"items":{"soap":10}`, "critical")
-    _ = start_with_defaults([critical_rice(), soap])
+    _ = start_worker(requests: [critical_rice(), soap])
     expect answers_within(12).has(("soap", 10))
   })
 }
 
 test "a busy warehouse ships what it has, however many villages it declines" {
-  with_plan(() => {
+  with_plan(hour_plan(), () => {
     Peers.rate_limit = :one_a_second
     for village in hill_villages() { Peers.refusals[("blanket", village)] = 422 }
     hill = hill_villages().map(village => line(village, village, blankets(5), "critical"))
-    worker = start_with_defaults(hill + [from_blue("routine")])
+    worker = start_worker(requests: hill + [from_blue("routine")])
     wait(20m)
     expect heard(worker.stdout(), "blue").last() == "covered 40"
   })
 }
 
 test "a more urgent need that's merged while a busy warehouse is left alone gets its stock" {
-  with_plan(() => {
+  with_plan(hour_plan(), () => {
     Peers.rate_limit = :one_a_second
     Peers.lacking["rice"] = 1000
     Peers.stock["north"] = 40
-    worker = start_with_defaults([critical_rice(), from_blue("routine")])
+    worker = start_worker(requests: [critical_rice(), from_blue("routine")])
     wait(10s)
     expect Peers.calls.size == 2
     ask(worker, "gold", "hill/crag", 40, "critical")
@@ -1628,9 +1635,9 @@ test "a more urgent need that's merged while a busy warehouse is left alone gets
 // ## An order that always gets a 404
 
 test "a routine item's 404 doesn't keep a critical one from shipping, if both were lacked" {
-  with_plan(() => {
+  with_plan(hour_plan(), () => {
     Peers.stock["north"] = 0
-    worker = start_with_defaults([
+    worker = start_worker(requests: [
       line("red", "delta/ashford", `"items":{"rice":5}`),
       line("blue", "delta/brook", `"items":{"insulin":5}`, "critical"),
     ])
@@ -1645,19 +1652,19 @@ test "a routine item's 404 doesn't keep a critical one from shipping, if both we
 }
 
 test "nor if just the critical one was lacked" {
-  with_plan(() => {
+  with_plan(hour_plan(), () => {
     Peers.refusals[("blanket", "delta/brook")] = 404
     Peers.lacking["rice"] = 1
-    _ = start_with_defaults([critical_rice(), from_blue("routine")])
+    _ = start_worker(requests: [critical_rice(), from_blue("routine")])
     expect answers_within(6) == [("rice", 0), ("rice", 10)]
   })
 }
 
 test "nor if the critical one was declined twice" {
-  with_plan(() => {
+  with_plan(hour_plan(), () => {
     Peers.refusals[("blanket", "delta/brook")] = 404
     Peers.refusals[("rice", "delta/ashford")] = 422
-    worker = start_with_defaults([critical_rice(), from_blue("routine")])
+    worker = start_worker(requests: [critical_rice(), from_blue("routine")])
     wait(15m)
     expect worker.stderr().count("answered 422") == 2
 
@@ -1670,12 +1677,12 @@ test "nor if the critical one was declined twice" {
 // ## Warehouses whose pauses end together
 
 test "a busy warehouse ships what it has, even if the one before it in the plan is down" {
-  with_plan(() => {
+  with_plan(SamplePlan { ..hour_plan(), warehouses: ["south", "north"] }, () => {
     set_peer("south", :down)
     Peers.rate_limit = :one_a_second
     Peers.lacking["rice"] = 1000
     rice = line("red", "delta/ashford", `"items":{"rice":10}`)
-    _ = start_with_defaults([rice, from_blue()], ["south", "north"])
+    _ = start_worker(requests: [rice, from_blue()])
     wait(4m)
     expect deliveries() == ["40 critical to delta/brook"]
   })
@@ -1693,7 +1700,9 @@ fn make_useless(name: Str, trouble: Trouble) {
 }
 
 test "whatever pauses it, and whatever ails the others, a warehouse gets to ship a critical need" {
-  with_plan(() => {
+  var names: List<Text> = ["south", "east"]
+  names.insert(each(0..3), "north")
+  with_plan(SamplePlan { ..hour_plan(), warehouses: names }, () => {
     Peers.lacking["rice"] = 1000
     if each(false, true) {
       Peers.rate_limit = :one_a_second
@@ -1701,10 +1710,8 @@ test "whatever pauses it, and whatever ails the others, a warehouse gets to ship
       Peers.refusals[("rice", "delta/ashford")] = 404
     }
 
-    var names: List<Text> = ["south", "east"]
-    names.insert(each(0..3), "north")
     rice = line("red", "delta/ashford", `"items":{"rice":10}`)
-    _ = start_with_defaults([rice, from_blue()], names)
+    _ = start_worker(requests: [rice, from_blue()])
     for name in ["south", "east"] { make_useless(name, each(Trouble.all)) }
     wait(2m)
     expect deliveries() == ["40 critical to delta/brook"]
@@ -1716,7 +1723,7 @@ test "whatever pauses it, and whatever ails the others, a warehouse gets to ship
 // Leaves an order for 100 blankets in doubt at north, and returns its id as the log gives it.
 fn strand_an_order() -> Text {
   set_peer("north", :stall)
-  worker = start_command(run_worker)
+  worker = start_worker()
   ask(worker, "red", "delta/brook", 100)
   wait(1m)
   worker.signal(:term)
@@ -1730,7 +1737,8 @@ fn strand_an_order() -> Text {
 test "the operator resolves an order whose warehouse is gone, and the rest is ordered elsewhere" {
   with_plan(() => {
     id = strand_an_order()
-    write_file("plan.json", plan_text().replace(`"north":`, `"west":`))
+    urls: Map<Text, Text> = Map.of_pairs([("west", peer_address("north"))])
+    change_plan(SamplePlan { warehouses: ["west", "south"], urls })
     set_peer("north", :down)
     expect run_command(run_worker) == CommandResult {
       exit_code: 2,
@@ -1783,8 +1791,11 @@ test "resolve only speaks for a journal that a worker made, and leaves any other
 test "a place or an item can't be renamed until its period has ended" {
   with_plan(() => {
     expect run_command(run_worker, line("red", "delta/brook", blankets(5))).exit_code == 0
-    name = each("brook", "blanket")
-    write_file("plan.json", plan_text().replace(name, "other"))
+    (name, renamed) = each(
+      ("brook", SamplePlan { places: ["delta/ashford", "delta/other"] }),
+      ("blanket", SamplePlan { items: ["other", "water"] }),
+    )
+    change_plan(renamed)
     refused = run_command(run_worker)
     expect refused.exit_code == 2 and refused.stderr.ends_with("{name}' is still in use\n")
     wait(20m)
@@ -1794,20 +1805,23 @@ test "a place or an item can't be renamed until its period has ended" {
 
 test "a period that's extended takes up its expired requests again" {
   with_plan(() => {
-    Peers.stock = Map.of_pairs([("north", 0), ("south", 0)])
+    set_stock([("north", 0), ("south", 0)])
     first = run_command("{run_worker} --retry 10m", line("red", "delta", blankets(5)))
     expect heard(first.stdout, "red") == ["waiting 0", "expired 0"]
     Peers.stock["north"] = 5
-    write_file("plan.json", plan_text().replace("09:20", "10:00"))
+    change_plan(SamplePlan { length: 1h })
     expect heard(run_command(run_worker).stdout, "red") == ["waiting 0", "covered 5"]
   })
 }
 
 test "a bad plan is refused before anything is done" {
   with_plan(() => {
-    (right, wrong) =
-      each(("http://", "ftp://"), (`"kits"`, `"kit"`), ("delta/brook", "delta//brook"))
-    write_file("plan.json", plan_text().replace(right, wrong))
+    text = each(
+      SamplePlan { urls: Map.of_pairs([("north", "ftp://127.0.0.1/north")]) }.json(),
+      SamplePlan { places: ["delta/ashford", "delta//brook"] }.json(),
+      SamplePlan { kits: family_kit() }.json().replace(`"kits"`, `"kit"`),  // a misspelled field
+    )
+    write_file("plan.json", text)
     result = run_command(run_worker, line("red", "delta", blankets(5)))
     expect result.exit_code == 2 and result.stderr.starts_with("relief: bad plan: ")
     expect result.stdout == "" and shipments().is_empty()
@@ -1815,16 +1829,14 @@ test "a bad plan is refused before anything is done" {
 }
 
 test "a plan whose kit has an unknown item is refused" {
-  with_plan(() => {
-    write_file("plan.json", plan_text().replace(`"water":20`, `"soap":1`))
+  with_plan(SamplePlan { kits: family_kit([("blanket", 2), ("soap", 1)]) }, () => {
     result = run_command(run_worker)
     expect result.exit_code == 2 and result.stdout == "" and result.stderr.contains("soap")
   })
 }
 
 test "a plan with no warehouses is refused" {
-  with_plan(() => {
-    write_file("plan.json", plan_text().cut_text(`"north"`).0 + "}}")
+  with_plan(SamplePlan { warehouses: [] }, () => {
     expect run_command(run_worker)
       == CommandResult { exit_code: 2, stderr: "relief: bad plan: it has no warehouses\n" }
   })
