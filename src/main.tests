@@ -163,10 +163,25 @@ fn kill(worker: HostProcess) {
   expect worker.wait_for_exit(1s) is not none
 }
 
-fn shipments() -> List<Text> {
-  Peers.shipments.values()
-    .map(it => "{it.warehouse}: {it.accepted}/{it.ordered} {it.item} to {it.place}")
-    .sorted()
+fn any_order(_shipment: Shipment) -> Bool { true }
+fn with_goods(shipment: Shipment) -> Bool { shipment.accepted > 0 }
+
+// The orders that weren't turned down, with how much of each was accepted. They're sorted by
+// warehouse, and each one's are in the order that they came.
+fn orders(is_wanted: fn(Shipment) -> Bool = any_order) -> List<Text> {
+  Peers.shipments.values().filter(is_wanted).sorted_by(it => it.warehouse[..]).map(it => {
+    "{it.warehouse}: {it.accepted}/{it.ordered} {it.urgency} {it.item} to {it.place}"
+  })
+}
+
+// Waits, and then returns the item of each of north's first calls that it gave a quantity for, and
+// that quantity.
+fn answers_to_first(calls: Size, within: Duration) -> List<(Text, Int)> {
+  wait(within)
+  Peers.calls.first_items(calls).filter_map(id => {
+    shipment = try Peers.shipments.get(id)
+    (copy shipment.item, shipment.accepted)
+  })
 }
 
 // Returns each status that a team heard, with the number of blankets that it was promised.
@@ -195,10 +210,11 @@ test "overlapping requests are held, merged and ordered once, and every team hea
     ask(worker, "blue", "delta/ashford", 50)
     ask(worker, "green", "delta", 120)
     wait(2s)
-    expect shipments().is_empty()
+    expect orders().is_empty()
 
     wait(5s)
-    expect shipments() == ["north: 50/50 blanket to delta/ashford", "south: 70/70 blanket to delta"]
+    expect orders()
+      == ["north: 50/50 routine blanket to delta/ashford", "south: 70/70 routine blanket to delta"]
     expect heard(worker.stdout(), "red") == ["waiting 0", "covered 40"]
     expect heard(worker.stdout(), "blue") == ["waiting 0", "covered 50"]
     expect heard(worker.stdout(), "green") == ["waiting 0", "covered 120"]
@@ -215,19 +231,20 @@ test "a steady stream of requests doesn't extend the hold, and the next one gets
   with_plan(() => {
     worker = start_worker()
     for count in 1..=3 {
-      expect shipments().is_empty()
+      expect orders().is_empty()
       ask(worker, "team {count}", "delta", count * 10)
       wait(2s)
     }
 
-    expect shipments() == ["north: 30/30 blanket to delta"]
+    expect orders() == ["north: 30/30 routine blanket to delta"]
     for count in 4..=6 {
       expect Peers.shipments.size == 1
       ask(worker, "team {count}", "delta", count * 11)
       wait(2s)
     }
 
-    expect shipments() == ["north: 30/30 blanket to delta", "north: 36/36 blanket to delta"]
+    expect orders()
+      == ["north: 30/30 routine blanket to delta", "north: 36/36 routine blanket to delta"]
   })
 }
 
@@ -237,7 +254,7 @@ test "the hold ends with the input, and a request that was being held survives a
     ask(killed, "red", "delta", 10)
     wait(1m)
     kill(killed)
-    expect shipments().is_empty()
+    expect orders().is_empty()
 
     worker = start_worker("--hold 10m")
     worker.close_input()
@@ -249,7 +266,8 @@ test "a later run subtracts what's already on the way" {
   with_plan(() => {
     expect run_command(run_worker, line("red", "delta", blankets(100))).exit_code == 0
     later = run_command(run_worker, line("blue", "delta/brook", blankets(130)))
-    expect shipments() == ["north: 100/100 blanket to delta", "north: 30/30 blanket to delta/brook"]
+    expect orders()
+      == ["north: 100/100 routine blanket to delta", "north: 30/30 routine blanket to delta/brook"]
     expect later.stdout.ends_with(`{"requested":130,"accepted":130,"from_above":100}}}` + "\n")
     expect heard(later.stdout, "red").is_empty()
   })
@@ -280,7 +298,7 @@ test "a request that's sent again counts once, and a bad line doesn't stop the o
     expect first.exit_code == 0 and first.stdout.contains(`{"status":"refused","line":2,`)
     expect heard(first.stdout, "red") == ["waiting 0", "refused", "covered 10"]
     expect heard(run_command(run_worker, request).stdout, "red") == ["covered 10"]
-    expect shipments() == ["north: 10/10 blanket to delta"]
+    expect orders() == ["north: 10/10 routine blanket to delta"]
   })
 }
 
@@ -347,7 +365,8 @@ test "an order with no answer counts as on the way, even after a power cut, unti
     restarted = start_worker()
     ask(restarted, "blue", "delta/brook", 130)
     wait(2m)
-    expect shipments() == ["north: 100/100 blanket to delta", "south: 30/30 blanket to delta/brook"]
+    expect orders()
+      == ["north: 100/100 routine blanket to delta", "south: 30/30 routine blanket to delta/brook"]
     expect heard(restarted.stdout(), "red") == ["partial 30"]
 
     set_peer("north", :ok)
@@ -364,7 +383,7 @@ fn leave_order_in_doubt() -> HostProcess {
   worker = start_worker()
   ask(worker, "red", "delta", 100)
   wait(30s)
-  expect shipments() == ["north: 100/100 blanket to delta"]
+  expect orders() == ["north: 100/100 routine blanket to delta"]
   worker
 }
 
@@ -376,7 +395,8 @@ test "after a restart, a call that has no effect doesn't free an order that may 
     worker = start_worker()
     worker.close_input()
     wait(2m)
-    expect shipments() == ["north: 100/100 blanket to delta"] and worker.stdout() == ""
+    expect orders() == ["north: 100/100 routine blanket to delta"]
+    expect worker.stdout() == ""
 
     set_peer("north", :ok)
     expect worker.wait_for_exit(1m) == 0 and heard(worker.stdout(), "red") == ["covered 100"]
@@ -402,7 +422,7 @@ test "an order that a warehouse plainly didn't take goes to another" {
   with_plan(() => {
     set_peer("north", each(:down, :status(429), :status(422), :status(401)))
     expect run_command(run_worker, line("red", "delta", blankets(10))).exit_code == 0
-    expect shipments() == ["south: 10/10 blanket to delta"]
+    expect orders() == ["south: 10/10 routine blanket to delta"]
   })
 }
 
@@ -510,7 +530,7 @@ test "a request that can't be saved isn't confirmed or ordered" {
     wait(1s)
     set_disk_fault(:full)
     ask(worker, "red", "delta", 10)
-    expect worker.wait_for_exit(1m) == 1 and worker.stdout() == "" and shipments().is_empty()
+    expect worker.wait_for_exit(1m) == 1 and worker.stdout() == "" and orders().is_empty()
   })
 }
 
@@ -519,7 +539,7 @@ test "two workers can't share a journal" {
     request = line("red", "delta", blankets(10))
     runs = tasks.map_index(2, _ => run_command(run_worker, request))
     expect runs.map(run => run.exit_code).sorted() == [0, 1]
-    expect shipments() == ["north: 10/10 blanket to delta"]
+    expect orders() == ["north: 10/10 routine blanket to delta"]
   })
 }
 
@@ -575,18 +595,11 @@ test "a village that every warehouse declines is supplied through its district" 
     ask(worker, "red", "delta/ashford", 120, "critical")
     ask(worker, "blue", "delta", 120)
     wait(10s)
-    expect shipments() == ["north: 120/120 blanket to delta"]
+    expect orders() == ["north: 120/120 critical blanket to delta"]
     for team in ["red", "blue"] {
       expect heard(worker.stdout(), team) == ["waiting 0", "covered 120"]
     }
   })
-}
-
-fn deliveries() -> List<Text> {
-  Peers.shipments.values()
-    .filter(it => it.accepted > 0)
-    .map(it => "{it.accepted} {it.urgency} to {it.place}")
-    .sorted()
 }
 
 // Returns the last status that a team heard, and the blankets that it was promised.
@@ -610,7 +623,9 @@ fn flood_ashford() -> Text {
 test "a cut-off village's goods keep their urgency, and its team hears that they're above it" {
   with_plan(() => {
     result = run_command(run_worker, flood_ashford())
-    expect result.exit_code == 0 and deliveries() == ["50 critical to delta", "70 routine to delta"]
+    expect result.exit_code == 0
+    expect orders(with_goods)
+      == ["north: 50/50 critical blanket to delta", "north: 70/70 routine blanket to delta"]
     expect outcome(result.stdout, "red") == "covered 50, 50 from above"
     expect outcome(result.stdout, "blue") == "covered 120, 0 from above"
   })
@@ -622,7 +637,7 @@ test "a cut-off village's goods are its own, even if its district doesn't get it
     worker = start_worker()
     type_lines(worker, [flood_ashford()])
     wait(1m)
-    expect deliveries() == ["50 critical to delta"]
+    expect orders(with_goods) == ["north: 50/50 critical blanket to delta"]
     expect outcome(worker.stdout(), "red") == "covered 50, 50 from above"
     expect outcome(worker.stdout(), "blue") == "partial 50, 0 from above"
   })
@@ -632,13 +647,17 @@ test "a village's goods go straight to it if any warehouse that has some can get
   with_plan(() => {
     Peers.has_boats.add("south")
     (stock, expected, from_above) = each(
-      (1000, "north: 70/70 blanket to delta, south: 50/50 blanket to delta/ashford", 0),
-      (0, "north: 50/50 blanket to delta, north: 70/70 blanket to delta", 50),
+      (
+        1000,
+        "north: 70/70 routine blanket to delta, south: 50/50 critical blanket to delta/ashford",
+        0,
+      ),
+      (0, "north: 50/50 critical blanket to delta, north: 70/70 routine blanket to delta", 50),
     )
     Peers.stock["south"] = stock
     result = run_command(run_worker, flood_ashford())
     expect result.exit_code == 0
-    expect shipments().filter(it => not it.contains(" 0/")).join(", ") == expected
+    expect orders(with_goods).join(", ") == expected
     expect outcome(result.stdout, "red") == "covered 50, {from_above} from above"
   })
 }
@@ -650,12 +669,13 @@ test "a cut-off village waits until a place around it has a report, and passes o
     ask(worker, "red", "p/d/a", 50)
     if each(false, true) {
       wait(11m)
-      expect shipments().is_empty() and heard(worker.stdout(), "red") == ["waiting 0"]
+      expect orders().is_empty() and heard(worker.stdout(), "red") == ["waiting 0"]
     }
 
     ask(worker, "blue", "p", 80)
     wait(10s)
-    expect deliveries() == ["30 routine to p", "50 routine to p"]
+    expect orders(with_goods)
+      == ["north: 50/50 routine blanket to p", "north: 30/30 routine blanket to p"]
     expect outcome(worker.stdout(), "red") == "covered 50, 50 from above"
 
     ask(worker, "green", "p/d", 50)
@@ -681,7 +701,8 @@ test "an order by way of a district still counts for its village after a power c
     change_plan(SamplePlan { warehouses: ["south", "north"] })
     set_peer("north", :ok)
     result = run_command(run_worker)
-    expect result.exit_code == 0 and shipments() == ["north: 50/50 blanket to delta"]
+    expect result.exit_code == 0
+    expect orders() == ["north: 50/50 routine blanket to delta"]
     expect outcome(result.stdout, "red") == "covered 50, 50 from above"
   })
 }
@@ -691,7 +712,11 @@ test "whatever fails, a cut-off village's goods are shipped just once" {
     requests = flood_ashford()
     _ = simulate(() => run_command(run_worker, requests))
     result = run_command(run_worker, requests)
-    expect result.exit_code == 0 and deliveries() == ["50 critical to delta", "70 routine to delta"]
+    expect result.exit_code == 0
+
+    // The faults decide which warehouse ships each.
+    expect orders(with_goods).map(it => it.trim_prefix("north: ").trim_prefix("south: ")).sorted()
+      == ["50/50 critical blanket to delta", "70/70 routine blanket to delta"]
     expect outcome(result.stdout, "red") == "covered 50, 50 from above"
   })
 }
@@ -748,9 +773,9 @@ test "a declined need is offered again after 10 minutes, whatever is declined me
         type_lines(worker, [line("team {minute}", others[minute / 4 - 1], `"items":{"water":5}`)])
       }
 
-      if minute == 9 { expect shipments().is_empty() }
+      if minute == 9 { expect orders().is_empty() }
       if minute == 11 {
-        expect shipments() == ["north: 50/50 blanket to delta/ashford"]
+        expect orders() == ["north: 50/50 critical blanket to delta/ashford"]
       }
     }
 
@@ -770,7 +795,7 @@ test "a cut-off village gets the last blankets, however the plan lists the wareh
     set_stock([("north", 50), ("south", 0)])
     worker = start_worker("--hold 1s", [flood_ashford()])
     wait(10s)
-    expect deliveries() == ["50 critical to delta"]
+    expect orders(with_goods) == ["north: 50/50 critical blanket to delta"]
     expect_ashford_covered_by_way_of_delta(worker)
   })
 }
@@ -780,7 +805,11 @@ test "each of several warehouses keeps its blankets for a cut-off village" {
     set_stock([("north", 20), ("south", 20), ("east", 10)])
     worker = start_worker("--hold 1s", [flood_ashford()])
     wait(10s)
-    expect deliveries() == ["10 critical to delta", "20 critical to delta", "20 critical to delta"]
+    expect orders(with_goods) == [
+      "east: 10/10 critical blanket to delta",
+      "north: 20/50 critical blanket to delta",
+      "south: 20/30 critical blanket to delta",
+    ]
     expect_ashford_covered_by_way_of_delta(worker)
   })
 }
@@ -791,7 +820,10 @@ test "blankets are kept for what's left once another warehouse has delivered to 
     set_stock([("north", 30), ("south", 20)])
     worker = start_worker("--hold 1s", [flood_ashford()])
     wait(10s)
-    expect deliveries() == ["20 critical to delta/ashford", "30 critical to delta"]
+    expect orders(with_goods) == [
+      "north: 30/30 critical blanket to delta",
+      "south: 20/50 critical blanket to delta/ashford",
+    ]
     expect outcome(worker.stdout(), "red") == "covered 50, 30 from above"
   })
 }
@@ -803,10 +835,11 @@ test "blankets are kept back while another warehouse is slow to answer about som
     set_stock([("north", 50), ("south", 0)])
     worker = start_worker("--hold 1s", [flood_ashford(), tents])
     wait(4500ms)
-    expect shipments() == ["south: 5/5 tent to hill/crag"]
+    expect orders() == ["south: 5/5 critical tent to hill/crag"]
 
     wait(10s)
-    expect deliveries() == ["5 critical to hill/crag", "50 critical to delta"]
+    expect orders(with_goods)
+      == ["north: 50/50 critical blanket to delta", "south: 5/5 critical tent to hill/crag"]
     expect_ashford_covered_by_way_of_delta(worker)
   })
 }
@@ -817,7 +850,7 @@ test "nothing is kept back for a warehouse that's paused, down or in doubt, or r
     set_stock([("north", 50), ("south", 0)])
     worker = start_worker("--hold 1s", [flood_ashford()])
     wait(5s)
-    expect deliveries() == ["50 routine to delta"]
+    expect orders(with_goods) == ["north: 50/70 routine blanket to delta"]
     expect outcome(worker.stdout(), "red") == "waiting 0, 0 from above"
   })
 }
@@ -831,7 +864,7 @@ test "nothing is kept back for a village that has no team around it" {
       line("green", "hill/crag", blankets(50)),
     ])
     wait(5s)
-    expect deliveries() == ["50 routine to hill/crag"]
+    expect orders(with_goods) == ["north: 50/50 routine blanket to hill/crag"]
     expect outcome(worker.stdout(), "red") == "waiting 0, 0 from above"
   })
 }
@@ -842,10 +875,10 @@ test "blankets that come in with a repeated 422 are kept for the village too" {
     set_stock([("north", 0), ("south", 0)])
     worker = start_worker("--hold 1s", [flood_ashford()])
     wait(10m)
-    expect deliveries().is_empty()
+    expect orders(with_goods).is_empty()
 
     wait(1m)
-    expect deliveries() == ["50 critical to delta"]
+    expect orders(with_goods) == ["north: 50/50 critical blanket to delta"]
     expect_ashford_covered_by_way_of_delta(worker)
   })
 }
@@ -858,7 +891,7 @@ test "they're kept even if that 422 is for another place, and the village's own 
     set_stock([("north", 0), ("south", 0)])
     worker = start_worker("--hold 1s", [crag, flood_ashford()])
     wait(11m)
-    expect deliveries() == ["50 critical to delta"]
+    expect orders(with_goods) == ["north: 50/50 critical blanket to delta"]
     expect_ashford_covered_by_way_of_delta(worker)
   })
 }
@@ -873,7 +906,7 @@ test "a routine village can't take those blankets in the turn of a critical dist
       line("green", "delta/brook", blankets(50)),
     ])
     wait(10s)
-    expect deliveries() == ["50 critical to delta"]
+    expect orders(with_goods) == ["north: 50/50 critical blanket to delta"]
     expect outcome(worker.stdout(), "red") == "covered 50, 50 from above"
   })
 }
@@ -919,7 +952,10 @@ test "a withdrawn request no longer gives its place a need, an urgency or a turn
     ])
     expect send(worker, [withdrawal("red")]) == [red_withdrawn]
     restock(120)
-    expect deliveries() == ["50 routine to delta/brook", "70 routine to delta/ashford"]
+    expect orders(with_goods) == [
+      "north: 50/50 routine blanket to delta/brook",
+      "north: 70/100 routine blanket to delta/ashford",
+    ]
   })
 }
 
@@ -934,7 +970,7 @@ test "a withdrawn request no longer lets its district take goods for a cut-off v
     ])
     _ = send(worker, [withdrawal("green")])
     restock(1000)
-    expect deliveries().is_empty() and heard(worker.stdout(), "red") == ["waiting 0"]
+    expect orders(with_goods).is_empty() and heard(worker.stdout(), "red") == ["waiting 0"]
   })
 }
 
@@ -953,13 +989,18 @@ test "a withdrawn request's order in doubt still counts for its place, even afte
     worker = start_worker()
     worker.close_input()
     wait(1m)
-    expect shipments().is_empty() and worker.stdout() == ""
+    expect orders().is_empty() and worker.stdout() == ""
 
     Peers.stock["north"] = each(400, 100)
-    var expected: List<Text> = ["north: {Peers.stock["north"]}/400 blanket to delta/ashford"]
-    if Peers.stock["north"] == 100 { expected.push("south: 200/200 blanket to delta/ashford") }
+    var expected: List<Text> = [
+      "north: {Peers.stock["north"]}/400 routine blanket to delta/ashford",
+    ]
+    if Peers.stock["north"] == 100 {
+      expected.push("south: 200/200 routine blanket to delta/ashford")
+    }
+
     set_peer("north", :ok)
-    expect worker.wait_for_exit(1m) == 0 and shipments() == expected
+    expect worker.wait_for_exit(1m) == 0 and orders() == expected
     expect heard(worker.stdout(), "blue").last() == "covered 300"
   })
 }
@@ -990,7 +1031,7 @@ test "an expired request can be withdrawn, and nothing brings it back" {
     reason = "an earlier request has this id, and that one no longer stands"
     expect run_command(run_worker, line("red", "delta", blankets(6))).stdout
       == "{refusal("red", "1", 1, reason)}\n{red_withdrawn}\n"
-    expect deliveries().is_empty()
+    expect orders(with_goods).is_empty()
   })
 }
 
@@ -1080,9 +1121,12 @@ test "a village's surplus meets its later needs and its district's, but not its 
     restock(10_000)
     _ = send(worker, [line("gold", "delta/ashford", blankets(900))])
 
-    var expected: List<Text> = ["1000 critical to delta/ashford", "300 routine to delta/brook"]
-    if district == 1500 { expected.insert(1, "200 routine to delta") }
-    expect deliveries() == expected
+    var expected: List<Text> = [
+      "north: 1000/4000 critical blanket to delta/ashford",
+      "north: 300/300 routine blanket to delta/brook",
+    ]
+    if district == 1500 { expected.push("north: 200/200 routine blanket to delta") }
+    expect orders(with_goods) == expected
     expect heard(worker.stdout(), "blue").last() == "covered 300"
     expect heard(worker.stdout(), "green").last() == "covered {district}"
     expect district == 1500 or heard(worker.stdout(), "green") == ["waiting 0", "covered 900"]
@@ -1093,15 +1137,18 @@ test "a village's surplus meets its later needs and its district's, but not its 
 test "a correction keeps its turn, unless it's for another place" {
   with_plan(north_only, () => {
     (place, expected) = each(
-      ("delta/ashford", "350 critical to delta/ashford"),
-      ("hill/crag", "300 critical to delta/brook, 50 critical to hill/crag"),
+      ("delta/ashford", "north: 350/350 critical blanket to delta/ashford"),
+      (
+        "hill/crag",
+        "north: 300/300 critical blanket to delta/brook, north: 50/350 critical blanket to hill/crag",
+      ),
     )
     Peers.stock["north"] = 0
     worker = start_worker("--hold 1s")
     _ = send(worker, [from_red(400), line("blue", "delta/brook", blankets(300), "critical")])
     _ = send(worker, [correction(from_red(350, place))])
     restock(350)
-    expect deliveries().join(", ") == expected
+    expect orders(with_goods).join(", ") == expected
   })
 }
 
@@ -1116,7 +1163,7 @@ test "a cut-off village's mistaken goods are shared out again" {
     ])
     _ = send(worker, [correction(from_red(400))])
     restock(1000)
-    expect deliveries() == ["1000 critical to delta"]
+    expect orders(with_goods) == ["north: 1000/4000 critical blanket to delta"]
     expect worker.stdout().contains(red_covered.replace(`"from_above":0`, `"from_above":400`))
     expect outcome(worker.stdout(), "blue") == "covered 300, 300 from above"
     expect heard(worker.stdout(), "green") == ["waiting 0", "covered 100"]
@@ -1139,7 +1186,8 @@ test "a district keeps what it was promised of the goods that its village frees"
     expect outcome(again, "green") == "covered 80, 80 from above"
     restock(1000)
     expect Peers.shipments.values().last()?.ordered == 30
-    expect deliveries() == ["200 routine to p", "30 critical to p/e"]
+    expect orders(with_goods)
+      == ["north: 200/200 routine blanket to p", "north: 30/30 critical blanket to p/e"]
   })
 }
 
@@ -1162,7 +1210,8 @@ test "whatever fails, just the last of a chain of corrections is shipped" {
     expect heard(second.stdout, "blue").last() == "withdrawn"
 
     Peers.stock["north"] = 1000
-    expect run_command(run_worker).exit_code == 0 and deliveries() == ["40 routine to delta/brook"]
+    expect run_command(run_worker).exit_code == 0
+    expect orders(with_goods) == ["north: 40/40 routine tent to delta/brook"]
   })
 }
 
@@ -1177,8 +1226,11 @@ fn red_corrects_to(count: Int) -> Text { correction(line("red", "delta/ashford",
 
 fn expect_brook_to_get_its_own(worker: HostProcess) {
   report_in_turn(worker, [("blue", "delta/brook", 50)])
-  expect deliveries()
-    == ["50 routine to delta", "50 routine to delta/ashford", "50 routine to delta/brook"]
+  expect orders(with_goods) == [
+    "north: 50/50 routine blanket to delta",
+    "north: 50/50 routine blanket to delta/ashford",
+    "north: 50/50 routine blanket to delta/brook",
+  ]
   expect outcome(worker.stdout(), "blue") == "covered 50, 0 from above"
   worker.close_input()
   expect worker.wait_for_exit(5s) == 0
@@ -1232,8 +1284,11 @@ test "only the goods from above that are beyond its largest standing request are
     ])
     _ = send(worker, [withdrawal("red")])
     report_in_turn(worker, [("blue", "delta/brook", 60)])
-    expect deliveries()
-      == ["10 routine to delta/brook", "20 routine to delta/ashford", "80 routine to delta"]
+    expect orders(with_goods) == [
+      "north: 80/80 routine blanket to delta",
+      "north: 20/20 routine blanket to delta/ashford",
+      "north: 10/10 routine blanket to delta/brook",
+    ]
     expect outcome(worker.stdout(), "blue") == "covered 60, 50 from above"
 
     // A new notice counts what was delivered to the village first.
@@ -1248,7 +1303,11 @@ test "a district keeps the province's goods, however much was delivered inside i
     report_in_turn(worker, [("green", "p", 50), ("gold", "p/d", 50), ("red", "p/d/a", 100)])
     _ = send(worker, [withdrawal("red")])
     report_in_turn(worker, [("blue", "p/e", 50)])
-    expect deliveries() == ["50 routine to p", "50 routine to p/d/a", "50 routine to p/e"]
+    expect orders(with_goods) == [
+      "north: 50/50 routine blanket to p",
+      "north: 50/50 routine blanket to p/d/a",
+      "north: 50/50 routine blanket to p/e",
+    ]
     expect outcome(worker.stdout(), "blue") == "covered 50, 0 from above"
   })
 }
@@ -1272,7 +1331,8 @@ test "a request that's still being held also keeps the goods from above that it 
     if is_withdrawn { type_lines(worker, [withdrawal("pink")]) }
     set_peer("north", :ok)
     wait(1500ms)
-    expect deliveries() == ["50 routine to p", "50 routine to p/d"]
+    expect orders(with_goods)
+      == ["north: 50/50 routine blanket to p", "north: 50/50 routine blanket to p/d"]
 
     wait(2s)
     report_in_turn(worker, [("blue", "p/e", 50)])
@@ -1285,11 +1345,6 @@ test "a request that's still being held also keeps the goods from above that it 
 // ## Order limits
 
 const north_limited_to_100 = SamplePlan { ..north_only, order_limits: `{"north":100}` }
-
-// The orders that weren't turned down, in the order that they came.
-fn orders() -> List<Text> {
-  Peers.shipments.values().map(it => "{it.warehouse}: {it.ordered} {it.urgency} to {it.place}")
-}
 
 test "limits may be empty, or anything from 1 to 10^12" {
   with_plan(SamplePlan { order_limits: each(`{}`, `{"north": 1, "south": 1000000000000}`) }, () => {
@@ -1349,10 +1404,10 @@ test "a critical need that's too large for the boat is split, and all of it goes
     worker.close_input()
     expect worker.wait_for_exit(5s) == 0
     expect orders() == [
-      "north: 100 critical to delta/ashford",
-      "north: 100 critical to delta/ashford",
-      "north: 50 critical to delta/ashford",
-      "north: 80 routine to delta/brook",
+      "north: 100/100 critical blanket to delta/ashford",
+      "north: 100/100 critical blanket to delta/ashford",
+      "north: 50/50 critical blanket to delta/ashford",
+      "north: 80/80 routine blanket to delta/brook",
     ]
     expect heard(worker.stdout(), "red").last() == "covered 250"
     expect heard(worker.stdout(), "blue").last() == "covered 80"
@@ -1365,9 +1420,9 @@ test "a district's remainder is split too" {
     requests = [line("red", "delta/ashford", blankets(50)), line("green", "delta", blankets(250))]
     result = run_command(run_worker, requests.join("\n"))
     expect orders() == [
-      "north: 50 routine to delta/ashford",
-      "north: 100 routine to delta",
-      "north: 100 routine to delta",
+      "north: 50/50 routine blanket to delta/ashford",
+      "north: 100/100 routine blanket to delta",
+      "north: 100/100 routine blanket to delta",
     ]
     expect heard(result.stdout, "red").last() == "covered 50"
     expect heard(result.stdout, "green").last() == "covered 250"
@@ -1396,8 +1451,10 @@ test "a warehouse with no limit takes all of the rest" {
   with_plan(SamplePlan { order_limits: `{"north":100}` }, () => {
     Peers.capacity["north"] = 100
     expect run_command(run_worker, line("red", "delta/ashford", blankets(250))).exit_code == 0
-    expect orders().sorted()
-      == ["north: 100 routine to delta/ashford", "south: 150 routine to delta/ashford"]
+    expect orders() == [
+      "north: 100/100 routine blanket to delta/ashford",
+      "south: 150/150 routine blanket to delta/ashford",
+    ]
   })
 }
 
@@ -1406,7 +1463,8 @@ test "each part of a cut-off village's need keeps its urgency, and counts for th
     Peers.capacity["north"] = 100
     Peers.refusals[("blanket", "delta/ashford")] = 422
     result = run_command(run_worker, "{from_red(150)}\n{line("green", "delta", blankets(150))}")
-    expect orders() == ["north: 100 critical to delta", "north: 50 critical to delta"]
+    expect orders()
+      == ["north: 100/100 critical blanket to delta", "north: 50/50 critical blanket to delta"]
     expect outcome(result.stdout, "red") == "covered 150, 150 from above"
     expect outcome(result.stdout, "green") == "covered 150, 0 from above"
   })
@@ -1417,7 +1475,7 @@ test "a limit can be added, raised, lowered and removed, by restarting on the sa
     Peers.capacity["north"] = 100
     first = start_worker("--hold 1s")
     _ = send(first, [from_red(1000)])
-    expect shipments().is_empty()
+    expect orders().is_empty()
     kill(first)
 
     Peers.capacity.clear()
@@ -1499,13 +1557,6 @@ fn slow_north_lacks_8_items() -> Text {
   line("red", "delta/ashford", "\"items\":{wanted}", "critical")
 }
 
-// The items of north's first orders, and how many of each it accepted.
-fn first_orders(count: Size) -> List<(Text, Int)> {
-  wait(5s * (count + 2))
-  expect Peers.shipments.size >= count
-  Peers.shipments.values()[..count].map(it => (it.item, it.accepted))
-}
-
 fn from_blue(urgency: Str = "critical") -> Text {
   line("blue", "delta/brook", blankets(40), urgency)
 }
@@ -1514,8 +1565,8 @@ test "a slow warehouse is asked for what it has, and for each item that it lacks
   with_plan(shortage_plan(), () => {
     worker =
       start_worker(requests: [slow_north_lacks_8_items(), from_blue(each("critical", "routine"))])
-    asked = first_orders(20)
-    expect asked.has(("blanket", 40)) and asked.has(("item8", 0))
+    asked = answers_to_first(20, within: 110s)
+    expect asked.size == 20 and asked.has(("blanket", 40)) and asked.has(("item8", 0))
     expect heard(worker.stdout(), "blue").last() == "covered 40"
   })
 }
@@ -1524,7 +1575,8 @@ test "it's asked again for an item that it lacked and has since got" {
   with_plan(shortage_plan(), () => {
     Peers.lacking["item8"] = 1
     _ = start_worker(requests: [slow_north_lacks_8_items(), from_blue()])
-    asked = first_orders(40)
+    asked = answers_to_first(40, within: 210s)
+    expect asked.size == 40
     first = asked.find(("item8", 0)) else panic("it's asked for item8")
     expect asked[first + 1..].first_items(20).has(("item8", 10))
   })
@@ -1534,7 +1586,8 @@ test "the items that it lacks don't all come between one routine need and the ne
   with_plan(shortage_plan(), () => {
     villages = List.filled_by(20, at => line("{at}", "fen/{at}", blankets(40)))
     worker = start_worker(requests: [slow_north_lacks_8_items()] + villages)
-    expect first_orders(100).count(it => it == ("blanket", 40)) == 20
+    asked = answers_to_first(100, within: 510s)
+    expect asked.size == 100 and asked.count(it => it == ("blanket", 40)) == 20
     for at in 0..20 { expect heard(worker.stdout(), "{at}").last() == "covered 40" }
   })
 }
@@ -1548,7 +1601,7 @@ test "its last blankets still go to the most urgent need" {
       from_blue(),
     ])
     wait(4m)
-    expect deliveries() == ["40 critical to delta/brook"]
+    expect orders(with_goods) == ["north: 40/40 critical blanket to delta/brook"]
   })
 }
 
@@ -1565,15 +1618,6 @@ fn critical_rice() -> Text {
   line("red", "delta/ashford", `"items":{"rice":10}`, "critical")
 }
 
-// The item of each of north's first calls that it gave a quantity for, and that quantity.
-fn answers_within(calls: Size) -> List<(Text, Int)> {
-  wait(31s * calls)
-  Peers.calls.first_items(calls).filter_map(id => {
-    shipment = try Peers.shipments.get(id)
-    (copy shipment.item, shipment.accepted)
-  })
-}
-
 test "a warehouse that takes one call a second ships what it has, and is asked again for the rest" {
   with_plan(hour_plan(), () => {
     Peers.rate_limit = :one_a_second
@@ -1583,7 +1627,8 @@ test "a warehouse that takes one call a second ships what it has, and is asked a
 
     Peers.lacking["rice"] = 1000
     worker = start_worker(requests: [critical_rice(), from_blue("routine")])
-    expect answers_within(6).first_items(3) == [("rice", 0), ("blanket", 40), ("rice", 0)]
+    expect answers_to_first(6, within: 186s).first_items(3)
+      == [("rice", 0), ("blanket", 40), ("rice", 0)]
     expect heard(worker.stdout(), "blue").last() == "covered 40"
   })
 }
@@ -1593,7 +1638,7 @@ test "a warehouse that's too busy for two calls in three ships what it has" {
     Peers.rate_limit = :one_in(3)
     Peers.lacking["rice"] = 1000
     _ = start_worker(requests: [critical_rice(), from_blue("routine")])
-    expect answers_within(10).has(("blanket", 40))
+    expect answers_to_first(10, within: 310s).has(("blanket", 40))
   })
 }
 
@@ -1603,7 +1648,7 @@ test "a busy warehouse ships an item that it lacked and has since got" {
     Peers.lacking = Map.of_pairs([("rice", 1000), ("soap", 1)])
     soap = line("gold", "delta/brook", `"items":{"soap":10}`, "critical")
     _ = start_worker(requests: [critical_rice(), soap])
-    expect answers_within(12).has(("soap", 10))
+    expect answers_to_first(12, within: 372s).has(("soap", 10))
   })
 }
 
@@ -1628,7 +1673,7 @@ test "a more urgent need that's merged while a busy warehouse is left alone gets
     expect Peers.calls.size == 2
     ask(worker, "gold", "hill/crag", 40, "critical")
     wait(4m)
-    expect deliveries() == ["40 critical to hill/crag"]
+    expect orders(with_goods) == ["north: 40/40 critical blanket to hill/crag"]
   })
 }
 
@@ -1642,11 +1687,12 @@ test "a routine item's 404 doesn't keep a critical one from shipping, if both we
       line("blue", "delta/brook", `"items":{"insulin":5}`, "critical"),
     ])
     wait(10s)
-    expect shipments() == ["north: 0/5 insulin to delta/brook", "north: 0/5 rice to delta/ashford"]
+    expect orders()
+      == ["north: 0/5 critical insulin to delta/brook", "north: 0/5 routine rice to delta/ashford"]
 
     Peers.refusals[("rice", "delta/ashford")] = 404
     Peers.restocks[("north", "delta/ashford")] = Deque.of([1000])
-    expect answers_within(10).has(("insulin", 5))
+    expect answers_to_first(10, within: 310s).has(("insulin", 5))
     expect heard(worker.stdout(), "blue").last() == "covered"
   })
 }
@@ -1656,7 +1702,7 @@ test "nor if just the critical one was lacked" {
     Peers.refusals[("blanket", "delta/brook")] = 404
     Peers.lacking["rice"] = 1
     _ = start_worker(requests: [critical_rice(), from_blue("routine")])
-    expect answers_within(6) == [("rice", 0), ("rice", 10)]
+    expect answers_to_first(6, within: 186s) == [("rice", 0), ("rice", 10)]
   })
 }
 
@@ -1670,7 +1716,7 @@ test "nor if the critical one was declined twice" {
 
     Peers.refusals.swap_remove(("rice", "delta/ashford"))
     wait(10m)
-    expect shipments() == ["north: 10/10 rice to delta/ashford"]
+    expect orders() == ["north: 10/10 critical rice to delta/ashford"]
   })
 }
 
@@ -1684,7 +1730,7 @@ test "a busy warehouse ships what it has, even if the one before it in the plan 
     rice = line("red", "delta/ashford", `"items":{"rice":10}`)
     _ = start_worker(requests: [rice, from_blue()])
     wait(4m)
-    expect deliveries() == ["40 critical to delta/brook"]
+    expect orders(with_goods) == ["north: 40/40 critical blanket to delta/brook"]
   })
 }
 
@@ -1714,7 +1760,7 @@ test "whatever pauses it, and whatever ails the others, a warehouse gets to ship
     _ = start_worker(requests: [rice, from_blue()])
     for name in ["south", "east"] { make_useless(name, each(Trouble.all)) }
     wait(2m)
-    expect deliveries() == ["40 critical to delta/brook"]
+    expect orders(with_goods) == ["north: 40/40 critical blanket to delta/brook"]
   })
 }
 
@@ -1753,7 +1799,7 @@ test "the operator resolves an order whose warehouse is gone, and the rest is or
     }
 
     expect heard(run_command(run_worker).stdout, "red") == ["partial 60", "covered 100"]
-    expect shipments() == ["south: 40/40 blanket to delta/brook"]
+    expect orders() == ["south: 40/40 routine blanket to delta/brook"]
   })
 }
 
@@ -1824,7 +1870,7 @@ test "a bad plan is refused before anything is done" {
     write_file("plan.json", text)
     result = run_command(run_worker, line("red", "delta", blankets(5)))
     expect result.exit_code == 2 and result.stderr.starts_with("relief: bad plan: ")
-    expect result.stdout == "" and shipments().is_empty()
+    expect result.stdout == "" and orders().is_empty()
   })
 }
 
