@@ -378,7 +378,7 @@ test "a more urgent need goes ahead of the rest of a split one" {
   expect desk.fill_orders("north") == ["7 blanket to moor", "5 blanket to hill"]
 }
 
-test "another warehouse takes the rest, even while the first part is in doubt" {
+test "another warehouse takes the rest of a split need, even while the first part is in doubt" {
   var desk = critical_and_routine()
   desk.limit_north(30)
   expect desk.call("north") == "30 blanket to delta/brook"
@@ -520,7 +520,7 @@ test "blankets aren't kept waiting for a warehouse that lacks many other items" 
     == ["50 urgent", "70 routine"] + List<Text>.filled(9, "1 routine")
 }
 
-test "blankets aren't kept for ever for one that's still finding out which items it lacks" {
+test "blankets aren't kept for ever for a warehouse that's still finding out which items it lacks" {
   seconds = [("north", 2), ("south", 20)]
   var desk = desk_with([])
   desk.merge(List.filled_by(45, at => reported("moor", 5, :critical, "{at}")))
@@ -588,7 +588,7 @@ test "items that a warehouse lacks go last for one order each, or else the longe
   expect desk.next_items(8) == "blanket blanket blanket rice soap salt blanket rice"
 }
 
-test "an item that it lacks is asked for again, even if it never takes the order that went ahead" {
+test "a lacked item is asked for again, even if the order that went ahead of it gets a 404" {
   var desk = desk_with([])
   desk.merge([reported("moor", 5, :critical, "rice"), reported("fen", 1, :routine)])
   expect desk.next_items(1) == "rice" and desk.call("north") == "1 blanket to fen"
@@ -678,7 +678,7 @@ test "whatever a warehouse lacks, it ships what it has or gets, and is asked aga
   expect_every_item_ordered(shortage, if is_busy { :busy(0s) } else { :not_taken(0s) })
 }
 
-test "occasional 404s for the items that it lacks don't keep it from a less urgent one" {
+test "occasional 404s for the items that a warehouse lacks don't keep it from a less urgent one" {
   shelves: Shelves = [
     (:urgent, :never_any),
     (:urgent, :after_first_order),
@@ -859,7 +859,7 @@ test "a 404 after a repeated 422 doesn't use up the turn of its item's declined 
   desk.expect_calls([("crag", :declined), ("fen", :not_taken(0s)), ("moor", :accepted(5))])
 }
 
-test "after a 400, an item that it lacks keeps its turn for the next place" {
+test "after a 400, an item that a warehouse lacks keeps its turn for the next place" {
   var desk = lone_north()
   desk.merge([reported("moor", 5, :critical, "rice"), reported("crag", 5, :urgent, "rice")])
   desk.merge([reported("fen", 20, :routine)])

@@ -869,7 +869,7 @@ test "nothing is kept back for a village that has no team around it" {
   })
 }
 
-test "blankets that come in with a repeated 422 are kept for the village too" {
+test "blankets that come in with a repeated 422 are kept for the cut-off village" {
   with_plan(() => {
     Peers.restocks[("north", "delta/ashford")] = Deque.of([0, 50])
     set_stock([("north", 0), ("south", 0)])
@@ -883,7 +883,7 @@ test "blankets that come in with a repeated 422 are kept for the village too" {
   })
 }
 
-test "they're kept even if that 422 is for another place, and the village's own has lapsed" {
+test "blankets that come in with another place's 422 are kept for a village whose own has lapsed" {
   with_plan(() => {
     Peers.refusals[("blanket", "hill/crag")] = 422
     Peers.restocks[("north", "hill/crag")] = Deque.of([0, 50])
@@ -896,7 +896,7 @@ test "they're kept even if that 422 is for another place, and the village's own 
   })
 }
 
-test "a routine village can't take those blankets in the turn of a critical district" {
+test "a routine village can't take a cut-off one's blankets in the turn of a critical district" {
   with_plan(() => {
     Peers.refusals[("blanket", "delta/ashford")] = 422
     set_stock([("north", 50), ("south", 0)])
@@ -1255,7 +1255,7 @@ test "a village keeps the district's goods that it was told of, even once it has
   })
 }
 
-test "it also keeps them if its surplus comes from an order that was in doubt" {
+test "a village keeps the district's goods if its surplus comes from an order that was in doubt" {
   with_plan(north_only, () => {
     worker = start_worker("--hold 1s --retry 1s")
     report_in_turn(worker, [("green", "delta", 50)])
@@ -1274,7 +1274,7 @@ test "it also keeps them if its surplus comes from an order that was in doubt" {
   })
 }
 
-test "only the goods from above that are beyond its largest standing request are freed" {
+test "only the goods from above that are beyond a place's largest standing request are freed" {
   with_plan(north_only, () => {
     worker = start_worker("--hold 1s --retry 1s")
     report_in_turn(worker, [
@@ -1312,7 +1312,7 @@ test "a district keeps the province's goods, however much was delivered inside i
   })
 }
 
-test "a request that's still being held also keeps the goods from above that it was told of" {
+test "a request that's still being held keeps the goods from above that it was told of" {
   with_plan(SamplePlan { ..north_only, places: ["p/d/a", "p/e"] }, () => {
     worker = start_worker("--hold 3s --retry 1s")
     report_in_turn(worker, [("green", "p", 50), ("gold", "p/d/a", 50)])
@@ -1346,7 +1346,7 @@ test "a request that's still being held also keeps the goods from above that it 
 
 const north_limited_to_100 = SamplePlan { ..north_only, order_limits: `{"north":100}` }
 
-test "limits may be empty, or anything from 1 to 10^12" {
+test "order limits may be empty, or anything from 1 to 10^12" {
   with_plan(SamplePlan { order_limits: each(`{}`, `{"north": 1, "south": 1000000000000}`) }, () => {
     result = run_command(run_worker, withdrawal("red"))
     expect result.exit_code == 0
@@ -1362,7 +1362,7 @@ fn expect_bad_plan(reason: Str) {
   expect paths_on_disk() == before
 }
 
-test "any other limit is a bad plan, and the message names its warehouse" {
+test "a limit that isn't a whole number from 1 to 10^12 is a bad plan that names its warehouse" {
   with_plan(() => {
     name = each("south", "St. Anne's quay")
     limit = each(
@@ -1414,7 +1414,7 @@ test "a critical need that's too large for the boat is split, and all of it goes
   })
 }
 
-test "a district's remainder is split too" {
+test "a district's remainder is split by an order limit" {
   with_plan(north_limited_to_100, () => {
     Peers.capacity["north"] = 100
     requests = [line("red", "delta/ashford", blankets(50)), line("green", "delta", blankets(250))]
@@ -1447,7 +1447,7 @@ test "a warehouse is only short once it accepts less than it was asked for" {
   })
 }
 
-test "a warehouse with no limit takes all of the rest" {
+test "a warehouse with no limit takes all of the rest of a split need" {
   with_plan(SamplePlan { order_limits: `{"north":100}` }, () => {
     Peers.capacity["north"] = 100
     expect run_command(run_worker, line("red", "delta/ashford", blankets(250))).exit_code == 0
@@ -1571,7 +1571,7 @@ test "a slow warehouse is asked for what it has, and for each item that it lacks
   })
 }
 
-test "it's asked again for an item that it lacked and has since got" {
+test "a slow warehouse is asked again for an item that it lacked and has since got" {
   with_plan(shortage_plan(), () => {
     Peers.lacking["item8"] = 1
     _ = start_worker(requests: [slow_north_lacks_8_items(), from_blue()])
@@ -1582,7 +1582,7 @@ test "it's asked again for an item that it lacked and has since got" {
   })
 }
 
-test "the items that it lacks don't all come between one routine need and the next" {
+test "the items that a slow warehouse lacks don't all come between one routine need and the next" {
   with_plan(shortage_plan(), () => {
     villages = List.filled_by(20, at => line("{at}", "fen/{at}", blankets(40)))
     worker = start_worker(requests: [slow_north_lacks_8_items()] + villages)
@@ -1592,7 +1592,7 @@ test "the items that it lacks don't all come between one routine need and the ne
   })
 }
 
-test "its last blankets still go to the most urgent need" {
+test "a slow warehouse that lacks many items gives its last blankets to the most urgent need" {
   with_plan(shortage_plan(), () => {
     Peers.stock["north"] = 40
     _ = start_worker(requests: [
@@ -1697,7 +1697,7 @@ test "a routine item's 404 doesn't keep a critical one from shipping, if both we
   })
 }
 
-test "nor if just the critical one was lacked" {
+test "a routine item's 404 doesn't keep a critical one from shipping, if just that one was lacked" {
   with_plan(hour_plan(), () => {
     Peers.refusals[("blanket", "delta/brook")] = 404
     Peers.lacking["rice"] = 1
@@ -1706,7 +1706,7 @@ test "nor if just the critical one was lacked" {
   })
 }
 
-test "nor if the critical one was declined twice" {
+test "a routine item's 404 doesn't keep a critical one from shipping, if it was declined twice" {
   with_plan(hour_plan(), () => {
     Peers.refusals[("blanket", "delta/brook")] = 404
     Peers.refusals[("rice", "delta/ashford")] = 422

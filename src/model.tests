@@ -678,7 +678,7 @@ test "each warehouse is offered the first need that it could take, and all are m
   world.expect_recovery()
 }
 
-test "that also holds in a flood, when the warehouses keep declining the same places" (seed: u64) {
+test "the model agrees in a flood, when the warehouses keep declining the same places" (seed: u64) {
   var world = World.new(), rng = random.new(seed)
   flooded = Spot.all.filter(_ => rng.below(3) > 0)
   for at in 0..150 {
@@ -747,7 +747,7 @@ fn World.take_step_in_flood(edit self, flooded: [Spot], edit rng: random.Rng) {
   }
 }
 
-test "that also holds as teams correct and withdraw, and no standing request loses a promise" (
+test "the model agrees as teams correct and withdraw, and no standing request loses a promise" (
   seed: u64,
 ) {
   var world = World.new(), rng = random.new(seed)
