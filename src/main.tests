@@ -383,6 +383,31 @@ test "a request with an unknown name, or for too much, is refused and isn't reme
   })
 }
 
+test "a malformed line is refused to its team, with the reason" {
+  with_plan(SamplePlan { ..north_only, kits: family_kit() }, () => {
+    twice = line("red", "delta/ashford", `"items":{"blanket":40,"blanket":4}`, "urgent")
+    (team, input, reason) = each(
+      ("red", `{"team":"red","id":"1","withdraw":false}`, "withdraw must be true"),
+      ("red", twice, "items.blanket appears twice"),
+      (" ", line(" ", "delta/ashford", blankets(40), "urgent"), "team can't be blank"),
+    )
+    result = run_command(run_worker, "{input}\n")
+    expect result.exit_code == 0 and result.stdout == refusal(team, "1", 1, reason) + "\n"
+  })
+}
+
+test "a request with a misspelled field is refused whole, so it can't be withdrawn" {
+  with_plan(SamplePlan { ..north_only, kits: family_kit() }, () => {
+    request = line("red", "delta/ashford", `"items":{"blanket":40},"kit":{"family":5}`, "urgent")
+    result = run_command(run_worker, "{request}\n{withdrawal("red")}\n")
+    expect result.exit_code == 0
+      and result.stdout.lines() == [
+        refusal("red", "1", 1, "kit isn't allowed here. Did you mean kits?"),
+        refusal("red", "1", 2, "there's no request '1'"),
+      ]
+  })
+}
+
 test "blank lines count in a refusal's line number" {
   with_plan(() => {
     request = line("red", "delta/ashford", `"items":{"water":10,"insulin":5}`, "critical")

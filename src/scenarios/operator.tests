@@ -115,10 +115,16 @@ test "a bad plan is refused before anything is done" {
   })
 }
 
-test "a plan whose kit has an unknown item is refused" {
-  with_plan(SamplePlan { kits: family_kit([("blanket", 2), ("soap", 1)]) }, () => {
+test "a bad plan's message says what's wrong with it" {
+  (plan, word) = each(
+    (SamplePlan { kits: family_kit([("blanket", 2), ("soap", 1)]) }, "soap"),
+    (SamplePlan { kits: family_kit([("blanket", 0)]) }, "family"),
+    (SamplePlan { places: ["delta/ashford", "delta/ brook"] }, "padded"),
+    (SamplePlan { urls: Map.of_pairs([("north", "ftp://127.0.0.1/north")]) }, "north"),
+  )
+  with_plan(plan, () => {
     result = run_command(run_worker)
-    expect result.exit_code == 2 and result.stdout == "" and result.stderr.contains("soap")
+    expect result.exit_code == 2 and result.stdout == "" and result.stderr.contains(word)
   })
 }
 
