@@ -2,6 +2,8 @@ import random
 import ./plan { OrderLimit }
 import ./samples { blankets, ledger_after, line, received, reported, sample_plan, start }
 
+// ## The desk, which plays the worker's part
+
 type Desk {
   ledger: Ledger,
   dispatcher: Dispatcher,
@@ -9,12 +11,24 @@ type Desk {
   uptime: Duration = 0s,
 }
 
-fn desk_with(lines: [Text]) -> Desk {
-  ledger = ledger_after(lines.map(text => received(text)) + [Event.merged])
-  Desk { ledger, dispatcher: Dispatcher.new(["north", "south"], 30s, "run") }
+fn Desk.now(self) -> Now { Now { calendar: start + @uptime, uptime: @uptime } }
+
+fn Desk.merge(edit self, reports: [Event]) {
+  for event in reports { @ledger.apply(event) }
+  @ledger.apply(:merged)
+  @dispatcher.make_charts(@ledger)
 }
 
-fn Desk.now(self) -> Now { Now { calendar: start + @uptime, uptime: @uptime } }
+fn Desk.limit_north(edit self, limit: OrderLimit) {
+  @plan = sample_plan(Map.of_pairs([("north", limit)]))
+}
+
+// The order that a warehouse has yet to answer.
+fn Desk.open_order(self, name: Str) -> Order? { @dispatcher.warehouses[name].open?.order }
+
+fn Desk.accepted(self, item: Str, place: Str) -> Int {
+  @ledger.cover(Subject { item, period: "w1" }, place).accepted
+}
 
 // Returns what the warehouse is sent now, or "" for nothing.
 fn Desk.call(edit self, name: Str) -> Text {
@@ -26,6 +40,66 @@ fn Desk.call(edit self, name: Str) -> Text {
 
 fn Desk.reply(edit self, name: Str, outcome: Outcome) {
   if @dispatcher.finish_call(name, outcome, @ledger, @now()) is some(event) { @ledger.apply(event) }
+}
+
+// Waits until north gets an order, or for longer than any pause or refusal lasts.
+fn Desk.await_order(edit self) -> Order? {
+  for _ in 0..30 {
+    if @call("north") != "" { break }
+    @uptime += 30s
+  }
+
+  @open_order("north")
+}
+
+// North gets an order for each of these places in turn.
+fn Desk.expect_calls(edit self, calls: [(Str, Outcome)]) {
+  for (place, outcome) in calls {
+    expect @await_order()?.place == place
+    @reply("north", outcome)
+  }
+}
+
+// Returns the orders that a warehouse gets at once, if it accepts all of each.
+fn Desk.fill_orders(edit self, name: Str) -> List<Text> {
+  var orders = List<Text>()
+  loop {
+    text = @call(name)
+    order = @open_order(name) else return orders
+    orders.push(text)
+    @reply(name, :accepted(order.quantity))
+  }
+}
+
+// North's next orders. It takes 30 s over each, and accepts just the blankets.
+fn Desk.next_items(edit self, count: Int) -> Text {
+  var items = List<Text>()
+  for _ in 0..count {
+    _ = @call("north")
+    order = @open_order("north") else panic("it has an order")
+    items.push(order.subject.item)
+    @uptime += 30s
+    @reply("north", :accepted(if order.subject.item == "blanket" { order.quantity } else { 0 }))
+  }
+
+  items.join(" ")
+}
+
+// ## Where the tests start from
+
+fn desk_with(lines: [Text]) -> Desk {
+  ledger = ledger_after(lines.map(text => received(text)) + [Event.merged])
+  Desk { ledger, dispatcher: Dispatcher.new(["north", "south"], 30s, "run") }
+}
+
+// North is the only warehouse, and has a limit of 10. The period outlasts any test.
+fn lone_north() -> Desk {
+  ends: Map<Text, Moment> = Map.of_pairs([("w1", start + 1000h)])
+  Desk {
+    ledger: Ledger.new(),
+    dispatcher: Dispatcher.new(["north"], 30s, "run"),
+    plan: Plan.new([], [], Map(), ends, Map.of_pairs([("north", 10)])),
+  }
 }
 
 fn blankets_and_water() -> Desk {
@@ -41,6 +115,28 @@ fn critical_and_routine() -> Desk {
     line("blue", "delta/brook", blankets(50), "critical"),
   ])
 }
+
+fn village_and_district() -> Desk {
+  desk_with([
+    line("red", "delta/ashford", blankets(50), "critical"),
+    line("blue", "delta", blankets(50)),
+  ])
+}
+
+// Ashford is critical, and north has just declined it.
+fn after_north_declines(others: [Event]) -> Desk {
+  var desk = village_and_district()
+  desk.merge(others)
+  expect desk.call("north") == "50 blanket to delta/ashford"
+  desk.reply("north", :declined)
+  desk
+}
+
+fn urgent_ashford() -> List<Event> {
+  [reported("delta/ashford", 50, :urgent), reported("delta", 120, :routine)]
+}
+
+// ## The next order
 
 test "warehouses work side by side, each on one order, and the most urgent goes first" {
   var desk = blankets_and_water()
@@ -133,12 +229,89 @@ test "a 422 doesn't extend the wait after a 400, nor a 400 the wait after a 422"
   expect desk.call("north") == "50 blanket to delta/brook"
 }
 
-fn village_and_district() -> Desk {
-  desk_with([
-    line("red", "delta/ashford", blankets(50), "critical"),
-    line("blue", "delta", blankets(50)),
-  ])
+test "a routine order can't take the stock that a critical one may come back for" {
+  var desk = critical_and_routine()
+  expect desk.call("north") == "50 blanket to delta/brook" and desk.call("south") == ""
+  desk.reply("north", :accepted(0))
+  expect desk.call("south") == "50 blanket to delta/brook"
 }
+
+test "an order in doubt is repeated until it's answered, and never goes to another warehouse" {
+  var desk = critical_and_routine()
+  _ = desk.call("north")
+  desk.reply("north", :unknown)
+  expect desk.call("north") == "" and desk.call("south") == "20 blanket to delta/ashford"
+  desk.reply("south", :accepted(20))
+
+  desk.uptime = 30s
+  expect desk.call("north") == "run-1 again" and desk.call("north") == ""
+  desk.reply("north", each(:busy(0s), :not_taken(0s)))
+  expect desk.call("south") == ""
+
+  desk.uptime = 60s
+  expect desk.call("north") == "run-1 again"
+  desk.reply("north", :accepted(45))
+  expect desk.call("south") == "5 blanket to delta/brook"
+}
+
+test "an order that's taken over from an earlier run is in doubt" {
+  var desk = critical_and_routine()
+  _ = desk.call("north")
+  desk.dispatcher = Dispatcher.new(["north", "south"], 30s, "later")
+  desk.dispatcher.resume(desk.ledger.unanswered["run-1"])
+  expect desk.call("north") == "run-1 again"
+  desk.reply("north", each(:busy(0s), :not_taken(0s)))
+  expect desk.ledger.unanswered.has("run-1")
+  expect desk.call("south") == "20 blanket to delta/ashford"
+}
+
+test "nothing is ordered for a period that has ended" {
+  var desk = blankets_and_water()
+  desk.uptime = 1h
+  expect desk.call("north") == ""
+}
+
+// Each answer takes a minute, so there's always a critical village whose 422 has lapsed.
+// By minute 45, both warehouses have declined them all.
+test "more declined villages than can be asked about in 10 minutes don't delay a routine need" {
+  var desk = desk_with([])
+  desk.merge(List.filled_by(20, at => reported("hills/{at + 1}", 50, :critical)))
+
+  names = ["north", "south"]
+  supplier = each(names)
+  for minute in 0..50 {
+    desk.uptime = 1m * minute
+    if minute == 45 { desk.merge([reported("delta", 20, :routine)]) }
+
+    for name in names {
+      if desk.open_order(name) is some(order) {
+        is_served = name == supplier and order.place == "delta"
+        desk.reply(name, if is_served { :accepted(20) } else { :declined })
+      }
+
+      for free in names { _ = desk.call(free) }
+    }
+  }
+
+  expect desk.accepted("blanket", "delta") == 20
+}
+
+test "declined needs keep the queue's order, even if the last are then never offered again" {
+  var desk = desk_with([])
+  desk.merge(List.filled_by(12, at => reported("hills/{at + 1}", 50, :critical)))
+
+  var offered = List<Text>()
+  for _ in 0..24 {
+    offered.push(desk.call("north").trim_prefix("50 blanket to hills/"))
+    desk.uptime += 1m
+    desk.reply("north", :declined)
+  }
+
+  // The twelfth only gets the turn after a repeated 422, while it's still untried.
+  expect offered.join(" ") == "1 2 3 4 5 6 7 8 9 10 11 1 12 2 3 4 5 6 7 8 9 10 1 11"
+}
+
+// ## Cut-off villages, and keeping an item back
 
 test "a village isn't cut off by a warehouse that answers 400 or 404, is busy or is in doubt" {
   var desk = village_and_district()
@@ -176,55 +349,6 @@ test "a refusal of an order that goes by way of a district is about the district
   desk.reply("south", :declined)
   desk.uptime = 10m
   expect desk.call("north") == "50 blanket to delta/ashford"
-}
-
-// Each answer takes a minute, so there's always a critical village whose 422 has lapsed.
-// By minute 45, both warehouses have declined them all.
-test "more declined villages than can be asked about in 10 minutes don't delay a routine need" {
-  var desk = desk_with([])
-  desk.merge(List.filled_by(20, at => reported("hills/{at + 1}", 50, :critical)))
-
-  names = ["north", "south"]
-  supplier = each(names)
-  for minute in 0..50 {
-    desk.uptime = 1m * minute
-    if minute == 45 { desk.merge([reported("delta", 20, :routine)]) }
-
-    for name in names {
-      if desk.dispatcher.warehouses[name].open is some(open) {
-        is_served = name == supplier and open.order.place == "delta"
-        desk.reply(name, if is_served { :accepted(20) } else { :declined })
-      }
-
-      for free in names { _ = desk.call(free) }
-    }
-  }
-
-  expect desk.ledger.cover(Subject { item: "blanket", period: "w1" }, "delta").accepted == 20
-}
-
-test "declined needs keep the queue's order, even if the last are then never offered again" {
-  var desk = desk_with([])
-  desk.merge(List.filled_by(12, at => reported("hills/{at + 1}", 50, :critical)))
-
-  var offered = List<Text>()
-  for _ in 0..24 {
-    offered.push(desk.call("north").trim_prefix("50 blanket to hills/"))
-    desk.uptime += 1m
-    desk.reply("north", :declined)
-  }
-
-  // The twelfth only gets the turn after a repeated 422, while it's still untried.
-  expect offered.join(" ") == "1 2 3 4 5 6 7 8 9 10 11 1 12 2 3 4 5 6 7 8 9 10 1 11"
-}
-
-// Ashford is critical, and north has just declined it.
-fn after_north_declines(others: [Event]) -> Desk {
-  var desk = village_and_district()
-  desk.merge(others)
-  expect desk.call("north") == "50 blanket to delta/ashford"
-  desk.reply("north", :declined)
-  desk
 }
 
 test "a warehouse that keeps blankets back gets other items, and blankets that are as urgent" {
@@ -285,64 +409,7 @@ test "two warehouses that keep blankets for different villages are each asked ab
   expect desk.call("north") == "50 blanket to delta" and desk.call("south") == "30 blanket to delta"
 }
 
-test "a routine order can't take the stock that a critical one may come back for" {
-  var desk = critical_and_routine()
-  expect desk.call("north") == "50 blanket to delta/brook" and desk.call("south") == ""
-  desk.reply("north", :accepted(0))
-  expect desk.call("south") == "50 blanket to delta/brook"
-}
-
-test "an order in doubt is repeated until it's answered, and never goes to another warehouse" {
-  var desk = critical_and_routine()
-  _ = desk.call("north")
-  desk.reply("north", :unknown)
-  expect desk.call("north") == "" and desk.call("south") == "20 blanket to delta/ashford"
-  desk.reply("south", :accepted(20))
-
-  desk.uptime = 30s
-  expect desk.call("north") == "run-1 again" and desk.call("north") == ""
-  desk.reply("north", each(:busy(0s), :not_taken(0s)))
-  expect desk.call("south") == ""
-
-  desk.uptime = 60s
-  expect desk.call("north") == "run-1 again"
-  desk.reply("north", :accepted(45))
-  expect desk.call("south") == "5 blanket to delta/brook"
-}
-
-test "an order that's taken over from an earlier run is in doubt" {
-  var desk = critical_and_routine()
-  _ = desk.call("north")
-  desk.dispatcher = Dispatcher.new(["north", "south"], 30s, "later")
-  desk.dispatcher.resume(desk.ledger.unanswered["run-1"])
-  expect desk.call("north") == "run-1 again"
-  desk.reply("north", each(:busy(0s), :not_taken(0s)))
-  expect desk.ledger.unanswered.has("run-1")
-  expect desk.call("south") == "20 blanket to delta/ashford"
-}
-
-test "nothing is ordered for a period that has ended" {
-  var desk = blankets_and_water()
-  desk.uptime = 1h
-  expect desk.call("north") == ""
-}
-
 // ## Order limits
-
-fn Desk.limit_north(edit self, limit: OrderLimit) {
-  @plan = sample_plan(Map.of_pairs([("north", limit)]))
-}
-
-// Returns the orders that a warehouse gets at once, if it accepts all of each.
-fn Desk.fill_orders(edit self, name: Str) -> List<Text> {
-  var orders = List<Text>()
-  loop {
-    text = @call(name)
-    open = @dispatcher.warehouses[name].open else return orders
-    orders.push(text)
-    @reply(name, :accepted(open.order.quantity))
-  }
-}
 
 test "an order is cut to exactly its own warehouse's limit, and only if it's larger" {
   (name, limit, expected) =
@@ -468,9 +535,9 @@ fn Desk.run_until(
   var shipped = List<Text>()
   while @uptime < end {
     for (name, length) in seconds {
-      if @uptime.seconds() % length == 0 and @dispatcher.warehouses[name].open is some(open) {
-        Order { subject, quantity, urgency, .. } = open.order
-        outcome = answer_of(open.order, has_blankets)
+      if @uptime.seconds() % length == 0 and @open_order(name) is some(order) {
+        Order { subject, quantity, urgency, .. } = order
+        outcome = answer_of(order, has_blankets)
         if subject.item == "blanket" and outcome == :accepted(quantity) {
           shipped.push("{quantity} {urgency.name}")
         }
@@ -485,16 +552,6 @@ fn Desk.run_until(
   }
 
   shipped
-}
-
-fn Desk.merge(edit self, reports: [Event]) {
-  for event in reports { @ledger.apply(event) }
-  @ledger.apply(:merged)
-  @dispatcher.make_charts(@ledger)
-}
-
-fn urgent_ashford() -> List<Event> {
-  [reported("delta/ashford", 50, :urgent), reported("delta", 120, :routine)]
 }
 
 test "blankets aren't kept for ever for a village that's behind too many declined needs" {
@@ -565,20 +622,6 @@ test "blankets are kept for as long as the other warehouse is getting through mo
 
 // ## Items that a warehouse lacks
 
-// North's next orders. It takes 30 s over each, and accepts just the blankets.
-fn Desk.next_items(edit self, count: Int) -> Text {
-  var items = List<Text>()
-  for _ in 0..count {
-    _ = @call("north")
-    Open { order, .. } = @dispatcher.warehouses["north"].open else panic("it has an order")
-    items.push(order.subject.item)
-    @uptime += 30s
-    @reply("north", :accepted(if order.subject.item == "blanket" { order.quantity } else { 0 }))
-  }
-
-  items.join(" ")
-}
-
 test "items that a warehouse lacks go last for one order each, or else the longest waiting first" {
   var desk = desk_with([])
   desk.merge([reported("moor", 5, :urgent, "salt"), reported("moor", 5, :critical, "rice")])
@@ -595,16 +638,6 @@ test "a lacked item is asked for again, even if the order that went ahead of it 
   desk.reply("north", :not_taken(0s))
   desk.uptime += 30s
   expect desk.call("north") == "5 rice to moor"
-}
-
-// North is the only warehouse, and has a limit of 10. The period outlasts any test.
-fn lone_north() -> Desk {
-  ends: Map<Text, Moment> = Map.of_pairs([("w1", start + 1000h)])
-  Desk {
-    ledger: Ledger.new(),
-    dispatcher: Dispatcher.new(["north"], 30s, "run"),
-    plan: Plan.new([], [], Map(), ends, Map.of_pairs([("north", 10)])),
-  }
 }
 
 type Stock = plenty | never_any | after_first_order
@@ -628,7 +661,7 @@ fn Desk.run_through(edit self, shortage: Shortage, excuse: Outcome) -> Map<Text,
   for _ in 0..30 + 8 * shortage.tries.pow(2) * (shortage.shelves.size + shortage.declined + 1) {
     if @call("north") == "" { @uptime += 10m }
     _ = @call("north")
-    Open { order, .. } = @dispatcher.warehouses["north"].open else break
+    order = @open_order("north") else break
     item = order.subject.item
     @uptime += 1s * shortage.pace
     calls.increment((item, order.place))
@@ -666,7 +699,7 @@ fn expect_every_item_ordered(shortage: Shortage, excuse: Outcome) {
     if stock is :never_any {
       expect (answers.get("{at}") else 0) >= 2
     } else {
-      expect desk.ledger.cover(Subject { item: "{at}", period: "w1" }, "moor").accepted == 10
+      expect desk.accepted("{at}", "moor") == 10
     }
   }
 }
@@ -695,16 +728,6 @@ test "occasional 404s for the items that a warehouse lacks don't keep it from a 
 }
 
 // ## Orders that a warehouse doesn't take
-
-// Waits until north gets an order, or for longer than any pause or refusal lasts.
-fn Desk.await_order(edit self) -> Order? {
-  for _ in 0..30 {
-    if @call("north") != "" { break }
-    @uptime += 30s
-  }
-
-  @dispatcher.warehouses["north"].open?.order
-}
 
 test "an order in doubt uses up one turn, however often it's repeated" {
   var desk = lone_north()
@@ -761,8 +784,8 @@ test "whichever calls a warehouse is too busy for, it ships all that it has or g
   }
 
   for at, want in wants {
-    cover = desk.ledger.cover(Subject { item: "{want.shelf}", period: "w1" }, "{at}")
-    expect cover.accepted == 10 or want.is_flooded or shelves[want.shelf] is :never_any
+    accepted = desk.accepted("{want.shelf}", "{at}")
+    expect accepted == 10 or want.is_flooded or shelves[want.shelf] is :never_any
   }
 }
 
@@ -838,14 +861,6 @@ test "an order that always gets a 4xx never keeps a more urgent need from being 
     for refusal in [Outcome.not_taken(pause.length), :rejected(pause.length), :declined] {
       expect_more_urgent_needs_offered(refusal, pause, edit rng)
     }
-  }
-}
-
-// North gets an order for each of these places in turn.
-fn Desk.expect_calls(edit self, calls: [(Str, Outcome)]) {
-  for (place, outcome) in calls {
-    expect @await_order()?.place == place
-    @reply("north", outcome)
   }
 }
 
