@@ -8,23 +8,22 @@ import json
 import os
 import random
 import subprocess
+import sys
 import threading
 import time
 
+sys.dont_write_bytecode = True
+import load
+
 random.seed(1)
-districts = [f"province/d{n}" for n in range(int(os.environ.get("DISTRICTS", 10)))]
-villages = {district: [f"{district}/v{n}" for n in range(40)] for district in districts}
-items = [f"item{n}" for n in range(10)]
+plan, requests = load.flood(districts=int(os.environ.get("DISTRICTS", 10)))
+items = plan["items"]
 limits = {"w1": 30, "w3": 200}
 
-requests = []
-for place in districts + [village for inside in villages.values() for village in inside]:
-    for team in ["red", "blue", "green"]:
-        most = 3000 if place in villages else 100
-        wanted = {item: random.randint(1, most) for item in random.sample(items, 4)}
-        urgency = random.choice(["critical", "urgent", "routine"])
-        requests.append({"team": team, "id": place, "place": place, "period": "w1", "urgency": urgency, "items": wanted})
-random.shuffle(requests)
+villages = {}
+for place in plan["places"]:
+    if place.count("/") == 2:
+        villages.setdefault(place.rpartition("/")[0], []).append(place)
 
 
 def largest_reports(lines):
@@ -80,9 +79,8 @@ threading.Thread(target=server.serve_forever, daemon=True).start()
 
 with open("plan.json", "w") as file:
     json.dump({
-        "places": [village for inside in villages.values() for village in inside],
-        "items": items,
-        "periods": {"w1": "2099-01-01T00:00:00Z"},
+        **plan,
+        "places": [village for inside in villages.values() for village in inside],  # These imply their districts.
         "warehouses": {f"w{n}": f"http://127.0.0.1:{server.server_port}/w{n}" for n in range(4)},
         "order_limits": limits,
     }, file)

@@ -1,4 +1,4 @@
-# Times the built program, $PROGRAM, on a large batch of requests, against warehouses that answer at once.
+# Draws large batches of requests, and times the built program, $PROGRAM, on one, against warehouses that answer at once.
 import collections
 import json
 import os
