@@ -1,5 +1,5 @@
 // Decides which warehouse to call with which order, and when. Each has one order at a time.
-part dispatch_charts, dispatch_choice, dispatch_memory, dispatch_terms
+part dispatch_charts, dispatch_choice, dispatch_memory, dispatch_terms, proofs/dispatch
 
 import ./access { Access, Declines, Scope, Stockist, no_declines, no_places }
 import ./backlog {
@@ -113,7 +113,7 @@ pub fn Dispatcher.start_order(
     every rank: Rank {
       if is_free
           and before.last_reply is :repeated_422
-          and choice.within(:untried).could_take(subject, rank) {
+          and (old self).choice(name, ledger, plan, now, :untried).could_take(subject, rank) {
         scope is :untried
       }
     }
@@ -133,8 +133,8 @@ pub fn Dispatcher.start_order(
   // else for exactly that limit.
   claim if result is some(order) {
     limit = plan.order_limits.get(name)
-    order.quantity <= (limit else order.quantity) and any used: Scope {
-      access = choice.within(used).access(order.subject.item)
+    order.quantity <= (limit else order.quantity) and any kind: Scope {
+      access = (old self).choice(name, ledger, plan, now, kind).access(order.subject.item)
       ledger.backlogs[order.subject].next(access, before.chart(order.subject)) is some(first)
         and first.place == order.place
         and first.rank.urgency == order.urgency
@@ -165,9 +165,9 @@ pub fn Dispatcher.start_order(
   // It takes no stock from a more urgent need that this warehouse could supply by way of a
   // district. After a repeated 422, that needn't count a district which it has declined too.
   claim if result is some(order) {
-    any used: Scope {
-      ahead = choice.within(used).kept_for(order.subject.item)
-      (before.last_reply is :repeated_422 or used is :anywhere)
+    any kind: Scope {
+      ahead = (old self).choice(name, ledger, plan, now, kind).kept_for(order.subject.item)
+      (before.last_reply is :repeated_422 or kind is :anywhere)
         and not choice.is_wanted_above(order.subject.item, order.urgency, ahead)
     }
   }
@@ -201,8 +201,15 @@ pub fn Dispatcher.start_order(
 
   offers = @choice(name, ledger, plan, now, :anywhere).offers()
   @warehouses[name].keeping.time_waits(untried + offers, now)
-  Offer { subject, shortfall, delay, .. } = try (first_of(untried) else first_of(offers))
-  spec served = shortfall.rank
+  spec used: Scope = if first_of(untried) is none { :anywhere } else { :untried }
+  spec made = (old self).choice(name, ledger, plan, now, used)
+  chosen = try (first_of(untried) else first_of(offers))
+  Offer { subject, shortfall, delay, .. } = chosen
+  prove made.is_due(chosen) and chosen.can_go()
+  prove made.access(subject.item).allows(shortfall.destination)
+  prove not before.has_turned_down(subject.item, shortfall.destination, now)
+  prove used is :anywhere or before.declined_until(subject.item, shortfall.destination) is none
+  prove not made.is_wanted_above(subject.item, shortfall.rank.urgency, made.kept_for(subject.item))
   @order_count += 1
   order = Order {
     id: "{@id_prefix}-{@order_count}",
@@ -214,16 +221,21 @@ pub fn Dispatcher.start_order(
     by_way_of: if shortfall.destination == shortfall.place { none } else { shortfall.destination },
   }
 
+  prove order.destination() == shortfall.destination
+  prove used is :anywhere or before.scope_of(order) is :untried
+
   // This names the rank that the last claim is about.
+  spec served = shortfall.rank
+  spec kind = before.scope_of(order)
   prove every rival, _ in ledger.backlogs {
     every rank: Rank {
-      used = before.scope_of(order)
-      if (old self).choice(name, ledger, plan, now, used).could_take(rival, rank) {
-        served.is_no_later_than(rank) or before.puts_behind(rival.item, order.subject.item, used)
+      if (old self).choice(name, ledger, plan, now, kind).could_take(rival, rank) {
+        served.is_no_later_than(rank) or before.puts_behind(rival.item, order.subject.item, kind)
       }
     }
   }
 
+  prove ledger.backlogs[order.subject].is_toward_demand(order.place, order.quantity, served)
   @warehouses[name].open = Open { order, is_in_doubt: false, is_being_sent: true }
   @warehouses[name].keeping.has_given_up = delay is :given_up
   order

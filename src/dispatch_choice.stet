@@ -54,22 +54,13 @@ fn first_of(offers: [Offer]) -> Offer? {
 
 fn Choice.offers(self) -> List<Offer> {
   proved require @warehouse.has_charted(@ledger)
-  claim every subject, _ in @ledger.backlogs {
-    every rank: Rank {
-      if @could_take(subject, rank) {
-        any offer in result {
-          offer.can_go()
-            and offer.subject == subject
-            and offer.shortfall.rank.is_no_later_than(rank)
-        }
-      }
-    }
-  }
-
-  claim every offer in result { @is_due(offer) }
+  claim @are_all_offers(result)
+  claim @is_best(first_of(result))
 
   contested = @contested_items()
-  @ledger.backlogs.filter_map((subject, backlog) => @offer(subject, backlog, contested))
+  offers = @ledger.backlogs.filter_map((subject, backlog) => @offer(subject, backlog, contested))
+  proof first_offer_is_best(self, offers)
+  offers
 }
 
 fn Choice.offer(self, subject: Subject, backlog: Backlog, contested: Set<Text>) -> Offer? {

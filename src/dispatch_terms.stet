@@ -52,8 +52,6 @@ spec fn Warehouse.scope_of(self, order: Order?) -> Scope {
   if @last_reply is :repeated_422 and is_untried { :untried } else { :anywhere }
 }
 
-spec fn Choice.within(self, scope: Scope) -> Choice { Choice { ..self, scope } }
-
 // Whether every warehouse has a 422 standing for this place and item, or is short of the item.
 spec fn Choice.is_cut_off(self, item: Str, place: Str) -> Bool {
   every _, warehouse in @warehouses {
@@ -123,6 +121,39 @@ spec fn Choice.is_due(self, offer: Offer) -> Bool {
     and backlog.is_toward_demand(shortfall.place, shortfall.quantity, shortfall.rank)
     and backlog.next(access, @warehouse.chart(subject)) == shortfall
     and not (offer.can_go() and @is_wanted_above(subject.item, shortfall.rank.urgency, ahead))
+}
+
+// Whether these offers are all due, and one that can go is no later than each need it could take.
+spec fn Choice.are_all_offers(self, offers: [Offer]) -> Bool {
+  (every offer in offers { @is_due(offer) }) and every subject, _ in @ledger.backlogs {
+    every rank: Rank {
+      if @could_take(subject, rank) {
+        any offer in offers {
+          offer.can_go()
+            and offer.subject == subject
+            and offer.shortfall.rank.is_no_later_than(rank)
+        }
+      }
+    }
+  }
+}
+
+// Whether an offer rightly goes ahead of a need with this subject and rank.
+spec fn Choice.goes_first(self, offer: Offer, subject: Subject, rank: Rank) -> Bool {
+  not @warehouse.puts_behind(offer.subject.item, subject.item, @scope)
+    and (offer.shortfall.rank.is_no_later_than(rank)
+      or @warehouse.puts_behind(subject.item, offer.subject.item, @scope))
+}
+
+// Whether this offer is due and goes ahead of every need that the warehouse could take, or else
+// there's no offer and no such need.
+spec fn Choice.is_best(self, first: Offer?) -> Bool {
+  (if first is some(offer) { offer.can_go() and @is_due(offer) })
+    and every subject, _ in @ledger.backlogs {
+      every rank: Rank {
+        if @could_take(subject, rank) { first is some(offer) and @goes_first(offer, subject, rank) }
+      }
+    }
 }
 
 // ## What a change keeps
