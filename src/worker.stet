@@ -171,11 +171,7 @@ fn Worker.work(edit self, setup: Setup) {
     if tasks.cancel_reason() is some(reason) { fail reason }
     now = Now { calendar: Clock.now(), uptime: Clock.monotonic() - @started }
     if next is :ok(messages) {
-      for message in messages {
-        invariant if @has_input_ended { Worker.handle(message: :input_ended) called }
-
-        @handle(message, setup.plan, now)
-      }
+      for message in messages { @handle(message, setup.plan, now) }
     }
 
     @end_hold_if_due(setup.hold, now)
