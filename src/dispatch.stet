@@ -201,15 +201,8 @@ pub fn Dispatcher.start_order(
 
   offers = @choice(name, ledger, plan, now, :anywhere).offers()
   @warehouses[name].keeping.time_waits(untried + offers, now)
-  spec used: Scope = if first_of(untried) is none { :anywhere } else { :untried }
-  spec made = (old self).choice(name, ledger, plan, now, used)
-  chosen = try (first_of(untried) else first_of(offers))
-  Offer { subject, shortfall, delay, .. } = chosen
-  prove made.is_due(chosen) and chosen.can_go()
-  prove made.access(subject.item).allows(shortfall.destination)
-  prove not before.has_turned_down(subject.item, shortfall.destination, now)
-  prove used is :anywhere or before.declined_until(subject.item, shortfall.destination) is none
-  prove not made.is_wanted_above(subject.item, shortfall.rank.urgency, made.kept_for(subject.item))
+  Offer { subject, shortfall, delay, .. } = try (first_of(untried) else first_of(offers))
+  spec served = shortfall.rank
   @order_count += 1
   order = Order {
     id: "{@id_prefix}-{@order_count}",
@@ -221,11 +214,19 @@ pub fn Dispatcher.start_order(
     by_way_of: if shortfall.destination == shortfall.place { none } else { shortfall.destination },
   }
 
-  prove order.destination() == shortfall.destination
+  // The order is as good as the offer that it came from, in the scope that made that offer.
+  spec used: Scope = if first_of(untried) is none { :anywhere } else { :untried }
+  spec made = (old self).choice(name, ledger, plan, now, used)
+  spec item = order.subject.item
+  spec to = order.destination()
+  prove (first_of(untried) else first_of(offers)) is some(it) and made.is_due(it) and it.can_go()
+  prove made.access(item).allows(to)
+  prove not before.has_turned_down(item, to, now)
+  prove used is :anywhere or before.declined_until(item, to) is none
+  prove not made.is_wanted_above(item, order.urgency, made.kept_for(item))
   prove used is :anywhere or before.scope_of(order) is :untried
 
   // This names the rank that the last claim is about.
-  spec served = shortfall.rank
   spec kind = before.scope_of(order)
   prove every rival, _ in ledger.backlogs {
     every rank: Rank {
@@ -236,6 +237,7 @@ pub fn Dispatcher.start_order(
   }
 
   prove ledger.backlogs[order.subject].is_toward_demand(order.place, order.quantity, served)
+
   @warehouses[name].open = Open { order, is_in_doubt: false, is_being_sent: true }
   @warehouses[name].keeping.has_given_up = delay is :given_up
   order

@@ -19,6 +19,11 @@ fn Dispatcher.choice(
   now: Now,
   scope: Scope,
 ) -> Choice {
+  // The claims about orders are stated in terms of this, so it mustn't change what it's given.
+  claim identical(result.warehouse, @warehouses[name]) and identical(result.warehouses, @warehouses)
+  claim identical(result.ledger, ledger) and identical(result.plan, plan)
+  claim result.now == now and result.scope == scope
+
   Choice { warehouse: @warehouses[name], warehouses: @warehouses, ledger, plan, now, scope }
 }
 
