@@ -200,7 +200,7 @@ pub fn Dispatcher.start_order(
   }
 
   offers = @choice(name, ledger, plan, now, :anywhere).offers()
-  @warehouses[name].keeping.time_waits(untried + offers, now)
+  @warehouses[name].keeping.time_waits([untried[..], offers[..]], now)
   Offer { subject, shortfall, delay, .. } = try (first_of(untried) else first_of(offers))
   spec served = shortfall.rank
   @order_count += 1

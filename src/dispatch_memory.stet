@@ -191,11 +191,14 @@ fn Keeping.learn(edit self, call: Call) {
 }
 
 // An item's wait starts when it's first kept back, and ends if there's no order for it to delay.
-fn Keeping.time_waits(edit self, offers: [Offer], now: Now) {
-  @since.retain((item, _) => offers.any(offer => offer.subject.item == item))
-  for offer in offers {
-    if offer.delay is :kept_back and not @since.has(offer.subject.item) {
-      @since[offer.subject.item] = now.uptime
+// It takes each scope's offers, since joining them would copy them all for every order.
+fn Keeping.time_waits(edit self, lists: [[Offer]], now: Now) {
+  @since.retain((item, _) => lists.any(offers => offers.any(offer => offer.subject.item == item)))
+  for offers in lists {
+    for offer in offers {
+      if offer.delay is :kept_back and not @since.has(offer.subject.item) {
+        @since[offer.subject.item] = now.uptime
+      }
     }
   }
 }
