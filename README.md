@@ -253,7 +253,7 @@ These are only tested:
 - That the exception after a repeated 422 is only used for a place that was never declined.
 - That an order which only has its urgency from a district waits too.
 - That warehouses which reach different places don't all wait for each other, and that routine needs are met while another warehouse goes round up to 30 declined needs.
-- That thousands of declined needs add little to the time for each order (test/cost_per_order.py), and that the rest take at most twice as long (slow/declined.py, which is run by hand).
+- That thousands of declined needs add little to the time for each order (test/cost_per_order.py), and that the rest take at most twice as long, or three times if four warehouses all decline them (slow/declined.py, which is run by hand).
 
 ### Saving and stopping
 It's proved that:
