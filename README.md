@@ -60,7 +60,7 @@ Each line of input is a request or a withdrawal. A request has `items`, `kits` o
 
     {"team":"red","id":"1","place":"delta/ashford","period":"first-response","urgency":"urgent","items":{"blanket":40}}
 
-Each line of output is a notice, which is printed when a request's status changes, or more of it is accepted.
+Requests are held for a few seconds, so that those which arrive together are merged before anything is ordered. Each line of output is a notice, which is printed when a request's status changes, or more of it is accepted.
 
     {"team":"red","id":"1","status":"covered","items":{"blanket":{"requested":40,"accepted":40,"from_above":0}}}
 

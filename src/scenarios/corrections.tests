@@ -218,7 +218,8 @@ test "a correction keeps its turn, unless it's for another place" {
       ("delta/ashford", "north: 350/350 critical blanket to delta/ashford"),
       (
         "hill/crag",
-        "north: 300/300 critical blanket to delta/brook, north: 50/350 critical blanket to hill/crag",
+        "north: 300/300 critical blanket to delta/brook, "
+          + "north: 50/350 critical blanket to hill/crag",
       ),
     )
     Peers.stock["north"] = 0
